@@ -1,0 +1,60 @@
+// A file of dancers: the marks that its curve goes through, and when it goes.
+import json { Json }
+import ./stage { Spot }
+
+pub const most_marks = 12
+pub const most_dancers = 16
+pub const longest_delay = 15
+
+// The music's first count is 1. Everyone takes one step to a count.
+pub type Count = Int where 1 <= it <= 999, "Enter a whole count from 1 to 999."
+pub type Delay = Int where 0 <= it <= longest_delay
+pub type Dancers = Int where 1 <= it <= most_dancers, "A file has from 1 to 16 dancers."
+pub type Spacing = Int where 1 <= it <= 16, "Enter from 1 to 16 whole counts."
+pub type Stride = Int where 20 <= it <= 200, "Enter from 20 to 200 cm."
+
+// A file is known by its color.
+pub table Ribbon | label: Str {
+  rose           | "Rose"
+  gold           | "Gold"
+  jade           | "Jade"
+  iris           | "Iris"
+}
+
+pub Ribbon is Json
+
+// A pin is the count of the music on which the leader stands on the mark. A delay doesn't move it.
+pub data Mark is Json { spot: Spot, pin: Count? = none }
+
+// The leader enters `delay` counts after the `cue`, and each dancer follows `spacing` counts behind
+// the one before. Where no pin lies ahead to set the pace, they walk at about `easy_stride`.
+pub data DanceFile is Json {
+  ribbon: Ribbon,
+  marks: List<Mark>,
+  dancers: Dancers = 6,
+  spacing: Spacing = 3,
+  cue: Count = 1,
+  delay: Delay = 0,
+  easy_stride: Stride = 55,
+} where 2 <= marks.size <= most_marks and are_in_order(cue + delay, marks)
+
+// The first mark belongs to the entry, and each pin comes after the entry and the pins before it.
+pub fn are_in_order(entry: Int, marks: [Mark]) -> Bool {
+  marks.size.all_below(i => {
+    pin = marks[i].pin else return true
+    i > 0 and pin > entry and marks[..i].all(earlier => (earlier.pin else 0) < pin)
+  })
+}
+
+pub fn DanceFile.entry(self) -> Int { @cue + @delay }
+
+// The same file with another delay, or none if it would then enter too late to make its first pin.
+pub fn DanceFile.delayed(self, delay: Delay) -> DanceFile? {
+  claim (result is none) == any mark in @marks { mark.pin is some(pin) and pin <= @cue + delay }
+  claim if result is some(file) { file.entry() == @cue + delay and file.marks == @marks }
+
+  if are_in_order(@cue + delay, @marks) { DanceFile { ..self, delay } } else { none }
+}
+
+// Marks are lettered from A, so that they aren't mistaken for counts.
+pub fn letter(mark: Int) -> Text { "{Char(u8(65 + mark))}" }

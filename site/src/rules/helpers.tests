@@ -1,0 +1,23 @@
+// Pieces whose figures can be worked out by hand.
+import ./dance_file { Count, DanceFile, Mark, Ribbon }
+import ./piece { Piece }
+import ./stage { Across, Spot, Stage, Upstage }
+
+pub const ten_by_eight = Stage { width: 1000, depth: 800 }
+
+pub fn mark(x: Across, y: Upstage, pin: Count? = none) -> Mark { Mark { spot: Spot { x, y }, pin } }
+
+// Three dancers, four counts apart, who take steps of 50 cm.
+pub fn trio(ribbon: Ribbon, take marks: List<Mark>) -> DanceFile {
+  DanceFile { ribbon, marks, dancers: 3, spacing: 4, easy_stride: 50 }
+}
+
+pub fn piece_of(take files: List<DanceFile>) -> Piece { Piece { stage: ten_by_eight, files } }
+
+// Rose goes 8 m across and Gold goes 8 m downstage. Both leaders reach the middle on count 9.
+pub fn plus_sign(gold_pin: Count? = none) -> Piece {
+  piece_of([
+    trio(:rose, [mark(-400, 400), mark(400, 400)]),
+    trio(:gold, [mark(0, 800), mark(0, 0, pin: gold_pin)]),
+  ])
+}

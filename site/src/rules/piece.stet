@@ -1,0 +1,33 @@
+// A piece is all that the director has entered. Everything else is worked out from it.
+import json { Json }
+import ./dance_file { DanceFile, Delay, Ribbon, Stride }
+import ./stage { Stage }
+
+// Times between counts are kept in hundredths of a count.
+pub const ticks_per_count = 100
+
+pub type Gap = Int where 1 <= it <= 8 * ticks_per_count
+pub type Tempo = Int where 30 <= it <= 240, "Enter from 30 to 240 counts a minute."
+
+// `gap` is the least time between two dancers at a crossing, and `stride` is the longest step.
+pub data Limits is Json { gap: Gap = ticks_per_count, stride: Stride = 75 }
+
+pub data Piece is Json {
+  stage: Stage,
+  files: List<DanceFile> = [],
+  limits: Limits = Limits {},
+  tempo: Tempo = 108,
+}
+  where files.size.all_below(i => files[..i].all(earlier => earlier.ribbon != files[i].ribbon)),
+    files.all(file => file.marks.all(mark => stage.holds(mark.spot)))
+
+pub fn Piece.find(self, ribbon: Ribbon) -> Int? { @files.find_where(file => file.ribbon == ribbon) }
+
+// The same piece with another delay for one file, or none if that file would miss its first pin.
+pub fn Piece.delayed(self, index: Int, delay: Delay) -> Piece? {
+  require 0 <= index < @files.size
+
+  var files = @files
+  files[index] = try @files[index].delayed(delay)
+  Piece { ..self, files }
+}

@@ -1,0 +1,31 @@
+// The stage, and places on it. Lengths here are in centimeters.
+import json { Json }
+
+pub type Side = Int where 400 <= it <= 3000, "must be from 4 to 30 meters"
+pub type Across = Int where -1500 <= it <= 1500
+pub type Upstage = Int where 0 <= it <= 3000
+
+// x runs from the center line toward stage left, which is the audience's right, and y runs upstage
+// from the front edge. Measuring from the center line makes a mirror image exact.
+pub data Spot is Json { x: Across, y: Upstage }
+
+pub data Stage is Json { width: Side, depth: Side }
+
+pub fn Spot.mirrored(self) -> Spot { Spot { x: -@x, y: @y } }
+
+pub fn Stage.holds(self, spot: Spot) -> Bool {
+  -(@width / 2) <= spot.x <= @width / 2 and spot.y <= @depth
+}
+
+// The spot on the stage that's nearest to a place which may be off it.
+pub fn Stage.nearest(self, x: Int, y: Int) -> Spot {
+  claim @holds(result)
+
+  Spot { x: x.clamp(-(@width / 2), @width / 2), y: y.clamp(0, @depth) }
+}
+
+test "a place off the stage is brought to its edge" {
+  stage = Stage { width: 1000, depth: 800 }
+  expect stage.nearest(-900, 900) == Spot { x: -500, y: 800 }
+  expect stage.nearest(120, -1) == Spot { x: 120, y: 0 }
+}
