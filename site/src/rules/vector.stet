@@ -1,0 +1,26 @@
+// A place or a direction on the floor, for the sums that need fractions.
+import ./stage { Spot }
+
+pub data Vector { x: F64 = 0.0, y: F64 = 0.0 }
+pub Vector is vector
+
+pub fn Vector.of(spot: Spot) -> Vector { Vector { x: F64(spot.x), y: F64(spot.y) } }
+
+pub fn Vector.dot(self, other: Vector) -> F64 { @x * other.x + @y * other.y }
+pub fn Vector.length(self) -> F64 { @dot(self).sqrt() }
+
+// The same direction with a length of one. A vector of zero has no direction, and stays zero.
+pub fn Vector.unit(self) -> Vector {
+  if @length() == 0.0 { self } else { self / @length() }
+}
+
+// How far this is from the nearest place on the segment between two others.
+pub fn Vector.distance_to_segment(self, from: Vector, to: Vector) -> F64 {
+  span = to - from
+  if span.length() == 0.0 { return (self - from).length() }
+  share = ((self - from).dot(span) / span.dot(span)).clamp(0.0, 1.0)
+  (self - from - span * share).length()
+}
+
+// Halves round away from zero, so that a place and its mirror image round alike.
+pub fn rounded(value: F64) -> Int { value.round().to_int_clamped(-1_000_000, 1_000_000) }
