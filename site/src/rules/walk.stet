@@ -1,0 +1,157 @@
+// Where each dancer of a file is at each moment. They all take the leader's steps, in canon.
+// Distances are in millimeters along the track, and times are in ticks.
+import ./dance_file { DanceFile, Dancers, Spacing }
+import ./piece { ticks_per_count }
+import ./track { mm_per_cm }
+
+// `footfalls[n]` is how far along the leader is, n counts after the `entry`.
+pub type Walk {
+  pub readonly entry: Int,
+  pub readonly dancers: Dancers,
+  pub readonly spacing: Spacing,
+  pub readonly footfalls: List<Size>,
+}
+  claim @footfalls.size >= 1 and @footfalls[0] == 0
+  claim never_goes_back(@footfalls)
+
+spec fn never_goes_back(distances: [Size]) -> Bool {
+  every later in 0..distances.size {
+    every earlier in 0..later { distances[earlier] <= distances[later] }
+  }
+}
+
+// Takes even steps from each pin to the next, and easy ones from the last pin to the exit.
+pub fn Walk.new(file: DanceFile, marks_along: [Size]) -> Walk {
+  require marks_along.size == file.marks.size and marks_along.is_sorted()
+  claim result.entry == file.cue + file.delay
+  claim result.dancers == file.dancers and result.spacing == file.spacing
+
+  // The leader is on each pinned mark on its count, whatever the delay, and ends on the last mark.
+  claim every i, mark in file.marks {
+    if mark.pin is some(pin) { result.footfalls.get(pin - result.entry) == marks_along[i] }
+  }
+
+  claim result.footfalls.last() == marks_along.last()
+
+  var footfalls: List<Size> = [0]
+  for i, mark in file.marks {
+    invariant footfalls.size >= 1 and footfalls[0] == 0 and never_goes_back(footfalls)
+    invariant footfalls[footfalls.size - 1] <= marks_along[max(i - 1, 0)] or footfalls.size == 1
+    invariant every later in i..file.marks.size {
+      if file.marks[later].pin is some(pin) { pin - file.entry() >= footfalls.size }
+    }
+
+    invariant every done in 0..i {
+      if file.marks[done].pin is some(pin) {
+        footfalls.get(pin - file.entry()) == marks_along[done]
+      }
+    }
+
+    pin = mark.pin else continue
+    step_evenly(edit footfalls, marks_along[i], pin - file.entry() - (footfalls.size - 1))
+  }
+
+  exit = marks_along[marks_along.size - 1]
+  rest = exit - footfalls[footfalls.size - 1]
+  if rest > 0 {
+    step_evenly(edit footfalls, exit, rest.ceil_div(file.easy_stride * mm_per_cm))
+  }
+
+  Walk { entry: file.entry(), dancers: file.dancers, spacing: file.spacing, footfalls }
+}
+
+fn step_evenly(edit footfalls: List<Size>, to: Size, steps: Int) {
+  proved require steps >= 1 and footfalls.size >= 1 and footfalls[footfalls.size - 1] <= to
+  proved require never_goes_back(footfalls)
+  claim footfalls.size == old footfalls.size + steps and footfalls[footfalls.size - 1] == to
+  claim every i, footfall in old footfalls { footfalls[i] == footfall }
+  claim never_goes_back(footfalls)
+
+  from = footfalls[footfalls.size - 1]
+  for step in 1..=steps {
+    invariant footfalls.size == old footfalls.size + step - 1 and never_goes_back(footfalls)
+    invariant footfalls[footfalls.size - 1] == from + (to - from) * (step - 1) / steps
+    invariant every i, footfall in old footfalls { footfalls[i] == footfall }
+
+    footfalls.push(from + (to - from) * step / steps)
+  }
+}
+
+// The count on which a dancer steps on. The leader is dancer 0.
+pub fn Walk.entry_of(self, dancer: Int) -> Int { @entry + dancer * @spacing }
+
+pub fn Walk.exit_of(self, dancer: Int) -> Int { @entry_of(dancer) + @footfalls.size - 1 }
+
+pub fn Walk.is_on_stage(self, dancer: Int, time: Int) -> Bool {
+  @entry_of(dancer) * ticks_per_count <= time <= @exit_of(dancer) * ticks_per_count
+}
+
+// How far along a dancer is. She waits at the first mark before her entry, and stays at the last.
+pub fn Walk.along(self, dancer: Int, time: Int) -> Int {
+  @leader_along(time - @entry_of(dancer) * ticks_per_count)
+}
+
+fn Walk.leader_along(self, since_entry: Int) -> Int {
+  if since_entry <= 0 { return 0 }
+  step = since_entry / ticks_per_count
+  if step >= @footfalls.size - 1 { return @footfalls[@footfalls.size - 1] }
+  @footfalls[step] + part_of(@stride(step), since_entry % ticks_per_count)
+}
+
+// How much of a stride has been covered, some ticks into its count.
+fn part_of(stride: Size, ticks: Size) -> Int {
+  require ticks < ticks_per_count
+  claim 0 <= result <= stride
+
+  stride * ticks / ticks_per_count
+}
+
+// When a dancer first gets that far along, to the nearest tick.
+pub fn Walk.arrival(self, dancer: Int, along: Size) -> Int {
+  @entry_of(dancer) * ticks_per_count + @time_to(along)
+}
+
+// How long it takes from the entry to get that far along.
+pub fn Walk.time_to(self, along: Size) -> Int {
+  behind = @footfalls.partition_point(footfall => footfall < along)
+  if behind == 0 { return 0 }
+  step = behind - 1
+  if behind == @footfalls.size { return step * ticks_per_count }
+  stride = @stride(step)
+  step * ticks_per_count + ((along - @footfalls[step]) * ticks_per_count + stride / 2) / stride
+}
+
+// The length of a step. The first is step 0.
+pub fn Walk.stride(self, step: Int) -> Int { @footfalls[step + 1] - @footfalls[step] }
+
+// The length of the step that takes the dancers to a place.
+pub fn Walk.stride_into(self, along: Size) -> Int {
+  behind = @footfalls.partition_point(footfall => footfall < along)
+  if 0 < behind < @footfalls.size { @stride(behind - 1) } else { 0 }
+}
+
+pub fn Walk.longest_stride(self) -> Int {
+  claim every step in 1..@footfalls.size { @footfalls[step] - @footfalls[step - 1] <= result }
+  claim result == 0
+    or any step in 1..@footfalls.size { @footfalls[step] - @footfalls[step - 1] == result }
+
+  var longest = 0
+  for step in 0..@footfalls.size - 1 { longest = max(longest, @stride(step)) }
+  longest
+}
+
+// At no moment is a dancer further along than one who is ahead of her in the file, and she gets to
+// every place later.
+pub proof fn dancers_keep_their_order(walk: Walk, ahead: Int, behind: Int, time: Int, along: Size) {
+  require 0 <= ahead < behind < walk.dancers
+  claim walk.along(behind, time) <= walk.along(ahead, time)
+  claim walk.arrival(behind, along) >= walk.arrival(ahead, along) + ticks_per_count
+}
+
+// Each dancer steps on from the first mark on a whole count, and isn't on stage before it.
+pub proof fn entries_fall_on_whole_counts(walk: Walk, dancer: Int, time: Int) {
+  require 0 <= dancer < walk.dancers
+  require walk.is_on_stage(dancer, time) and not walk.is_on_stage(dancer, time - 1)
+  claim time % ticks_per_count == 0
+  claim walk.along(dancer, time) == 0 and walk.arrival(dancer, 0) == time
+}
