@@ -27,15 +27,17 @@ pub fn Track.through(spots: [Spot], stage: Stage) -> Track {
   var track = Track { vertices: [vertex_at(places[0], stage)], marks_along: [0] }
   var walked = 0.0
   for span in 0..places.size - 1 {
-    // Two marks on one spot are a pause, which needs only one segment.
-    segments = if spots[span] == spots[span + 1] { 1 } else { segments_per_span }
-    for step in 1..=segments {
+    is_pause = spots[span] == spots[span + 1]
+    for step in 1..=segments_per_span {
       last = track.last()
-      next = vertex_at(between(places, span, F64(step) / F64(segments)), stage)
-      walked += Vector { x: F64(next.x - last.x), y: F64(next.y - last.y) }.length()
+      next = vertex_at(between(places, span, F64(step) / F64(segments_per_span)), stage)
+      length = Vector { x: F64(next.x - last.x), y: F64(next.y - last.y) }.length()
 
-      // Even a pause moves a millimeter along, so that its start and its end can be told apart.
-      track.vertices.push(Vertex { ..next, along: max(last.along + 1, rounded(walked)) })
+      // Two marks on one spot are a pause. That's the only segment that goes nowhere, and it counts
+      // as a millimeter, so that its start and its end can be told apart.
+      if length == 0.0 and not (is_pause and step == 1) { continue }
+      walked += max(length, 1.0)
+      track.vertices.push(Vertex { ..next, along: rounded(walked) })
     }
 
     track.marks_along.push(track.last().along)

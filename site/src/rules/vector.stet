@@ -23,4 +23,4 @@ pub fn Vector.distance_to_segment(self, from: Vector, to: Vector) -> F64 {
 }
 
 // Halves round away from zero, so that a place and its mirror image round alike.
-pub fn rounded(value: F64) -> Int { value.round().to_int_clamped(-1_000_000, 1_000_000) }
+pub fn rounded(value: F64) -> Int { value.round().to_int_clamped(-(1 << 40), 1 << 40) }

@@ -1,0 +1,87 @@
+import ./helpers { ten_by_eight }
+
+fn track_of(places: [(Int, Int)]) -> Track {
+  Track.through(places.map(((x, y)) => ten_by_eight.nearest(x, y)), ten_by_eight)
+}
+
+fn contacts(first: [(Int, Int)], second: [(Int, Int)]) -> List<List<(Int, Int)>> {
+  among([track_of(first), track_of(second)])
+    .map(crossing => { crossing.contacts.map(it => (Int(it.first), Int(it.second))) })
+}
+
+test "two straight tracks cross once, between their vertices or on one" {
+  expect contacts([(-400, 310), (400, 310)], [(130, 0), (130, 800)]) == [[(5300, 3100)]]
+  expect contacts([(-400, 400), (400, 400)], [(0, 800), (0, 0)]) == [[(4000, 4000)]]
+}
+
+test "tracks that only touch have a crossing, and those a centimeter apart don't" {
+  expect contacts([(-400, 400), (400, 400)], [(50, 800), (50, 400)]) == [[(4500, 4000)]]
+  expect contacts([(-400, 400), (400, 400)], [(50, 800), (50, 401)]).is_empty()
+}
+
+test "a shared lane is one crossing, which has both of its ends" {
+  [lane] = contacts([(-400, 400), (100, 400)], [(400, 400), (-100, 400)]) else panic("not one")
+  expect lane.has((3000, 5000)) and lane.has((5000, 3000))
+}
+
+test "a lane stays one crossing when one track's segments are much the longer" {
+  expect contacts([(-500, 400), (500, 400)], [(100, 400), (-100, 400)]).size == 1
+}
+
+test "an arch crosses a straight track twice" {
+  expect contacts([(-400, 100), (0, 700), (400, 100)], [(-500, 300), (500, 300)]).size == 2
+}
+
+test "a track that loops crosses itself, and one that only bends doesn't" {
+  looped = track_of([(-400, 100), (100, 500), (0, 700), (-100, 500), (400, 100)])
+  expect among([looped]).map(it => (it.is_loop(), it.place([looped]).x.abs() < 0.2))
+    == [(true, true)]
+  expect among([track_of([(-400, 100), (0, 700), (400, 100)])]).is_empty()
+}
+
+test "two marks a centimeter apart aren't taken for a pause or a loop" {
+  expect among([track_of([(-400, 400), (0, 400), (1, 400), (400, 400)])]).is_empty()
+}
+
+test "a pause on a crossing has a contact for its start and one for its end" {
+  paused = track_of([(-400, 400), (0, 400), (0, 400), (400, 400)])
+  found = among([paused, track_of([(0, 800), (0, 0)])]).filter(it => not it.is_loop())
+  expect found.map(crossing => crossing.contacts.map(it => Int(it.first))) == [[4000, 4001]]
+}
+
+fn wandering(from: (Int, Int), by_way_of: [(u16, u16)], to: (Int, Int)) -> Track {
+  stops = by_way_of[..min(by_way_of.size, 5)].map(((x, y)) => (Int(x) % 1001 - 500, Int(y) % 801))
+  track_of([from] + stops + [to])
+}
+
+test "a track from wing to wing always meets one from back to front" (
+  across: List<(u16, u16)>,
+  down: List<(u16, u16)>,
+) {
+  tracks = [wandering((-500, 400), across, (500, 300)), wandering((0, 800), down, (100, 0))]
+  found = among(tracks)
+  expect found.any(crossing => not crossing.is_loop())
+
+  // Each contact is the same place on both tracks, to within the rounding of millimeters.
+  for crossing in found {
+    for contact in crossing.contacts {
+      here = tracks[crossing.first].place_at(contact.first)
+      expect (here - tracks[crossing.second].place_at(contact.second)).length() < 0.3
+    }
+  }
+}
+
+// A track from one side to the other crosses its mirror image wherever it crosses the center line.
+test "each pass over the center line is a crossing with the mirror image" (
+  stops: List<(u16, u16)>,
+) {
+  track = wandering((-500, 400), stops, (500, 300))
+  mirror = Track { ..track, vertices: track.vertices.map(it => Vertex { ..it, x: -it.x }) }
+  found = among([track, mirror]).filter(it => not it.is_loop()).flat_map(it => it.contacts)
+  for i in 1..track.vertices.size {
+    (from, to) = (track.vertices[i - 1], track.vertices[i])
+    if from.x * to.x < 0 {
+      expect found.any(it => [it.first, it.second].all(along => from.along <= along <= to.along))
+    }
+  }
+}
