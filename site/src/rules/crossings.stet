@@ -54,9 +54,12 @@ fn is_one_visit(contact: Contact) -> Bool { contact.first == contact.second }
 fn runs(touches: [Touch]) -> List<List<Touch>> {
   var found = List<List<Touch>>()
   for touch in touches {
-    var joined = found.filter(run => is_beside(touch, run)).flat_map(run => copy run)
+    var joined = List<Touch>()
+    while found.find_where(run => is_beside(touch, run)) is some(at) {
+      if joined.is_empty() { joined = found.remove(at) } else { joined.append(found.remove(at)) }
+    }
+
     joined.push(touch)
-    found.retain(run => not is_beside(touch, run))
     found.push(joined)
   }
 

@@ -6,7 +6,7 @@ import ./track { mm_per_cm }
 
 // `footfalls[n]` is how far along the leader is, n counts after the `entry`.
 pub type Walk {
-  pub readonly entry: Int,
+  pub readonly entry: Size,
   pub readonly dancers: Dancers,
   pub readonly spacing: Spacing,
   pub readonly footfalls: List<Size>,

@@ -1,0 +1,125 @@
+// How two files take turns at a crossing. Times are in ticks.
+import ./crossings { Crossing }
+import ./piece { Gap }
+import ./walk { Walk }
+
+// The rule for a crossing: any two dancers who use it are at least `gap` apart.
+pub spec fn keeps_gap(crossing: Crossing, first: Walk, second: Walk, gap: Int) -> Bool {
+  every one in 0..first.dancers { is_clear(crossing, first, second, one, second.dancers, gap) }
+}
+
+// Whether one dancer of the first file is apart from the leading `others` of the second.
+spec fn is_clear(
+  crossing: Crossing,
+  first: Walk,
+  second: Walk,
+  one: Int,
+  others: Int,
+  gap: Int,
+) -> Bool {
+  every other in 0..others {
+    (crossing.is_loop() and one == other) or are_apart(crossing, first, second, one, other, gap)
+  }
+}
+
+// One of the two passes every point of the crossing at least `gap` before the other does. That it's
+// the same one throughout stops them from meeting head on in a shared lane.
+spec fn are_apart(
+  crossing: Crossing,
+  first: Walk,
+  second: Walk,
+  one: Int,
+  other: Int,
+  gap: Int,
+) -> Bool {
+  (every at in crossing.contacts {
+    second.arrival(other, at.second) - first.arrival(one, at.first) >= gap
+  })
+    or (every at in crossing.contacts {
+      first.arrival(one, at.first) - second.arrival(other, at.second) >= gap
+    })
+}
+
+// The shortest time between two dancers at a crossing. It's none for a soloist's own loop.
+pub fn tightest_gap(crossing: Crossing, first: Walk, second: Walk) -> Int? {
+  claim every gap: Gap {
+    keeps_gap(crossing, first, second, gap) == ((result else gap) >= gap)
+  }
+
+  var tightest: Int? = none
+  for one in 0..first.dancers {
+    invariant every gap: Gap {
+      ((tightest else gap) >= gap)
+        == every done in 0..one { is_clear(crossing, first, second, done, second.dancers, gap) }
+    }
+
+    spec before = tightest
+    for other in 0..second.dancers {
+      invariant every gap: Gap {
+        ((tightest else gap) >= gap)
+          == ((before else gap) >= gap and is_clear(crossing, first, second, one, other, gap))
+      }
+
+      if crossing.is_loop() and one == other { continue }
+      between = gap_between(crossing, first, second, one, other)
+      tightest = min(between, tightest else between)
+    }
+  }
+
+  tightest
+}
+
+fn gap_between(crossing: Crossing, first: Walk, second: Walk, one: Int, other: Int) -> Int {
+  claim every gap: Gap {
+    are_apart(crossing, first, second, one, other, gap) == (result >= gap)
+  }
+
+  leads =
+    crossing.contacts.map(at => second.arrival(other, at.second) - first.arrival(one, at.first))
+  least = leads.min() else panic("a crossing has a contact")
+  most = leads.max() else panic("a crossing has a contact")
+  max(0, max(least, -most))
+}
+
+// One dancer's going through a crossing. In a loop, `is_first` says that it's her first time.
+pub data Pass { is_first: Bool, dancer: Int, time: Int }
+
+// Everyone who goes through a crossing, in the order in which they do.
+pub fn passes(crossing: Crossing, first: Walk, second: Walk) -> List<Pass> {
+  at = crossing.contacts[0]
+  firsts = List.filled_by(first.dancers, dancer => {
+    Pass { is_first: true, dancer, time: first.arrival(dancer, at.first) }
+  })
+
+  seconds = List.filled_by(second.dancers, dancer => {
+    Pass { is_first: false, dancer, time: second.arrival(dancer, at.second) }
+  })
+
+  (firsts + seconds).sorted_by(pass => pass.time)
+}
+
+// The places in `passes` at which the turn goes to the other file.
+fn handovers(passes: [Pass]) -> List<Int> {
+  var found = List<Int>()
+  for i in 1..passes.size {
+    if passes[i].is_first != passes[i - 1].is_first { found.push(i) }
+  }
+
+  found
+}
+
+// How many times a dancer goes through between two of the other file. The more, the more even.
+pub fn threaded(passes: [Pass]) -> Int { max(handovers(passes).size - 1, 0) }
+
+// In a zipper, the files take strict turns for as long as both are at the crossing.
+pub table Weave | label: Str {
+  zipper        | "Zipper"
+  uneven        | "Uneven"
+  apart         | "One, then the other"
+}
+
+pub fn weave(passes: [Pass]) -> Weave {
+  turns = handovers(passes)
+  if turns.size < 2 { return :apart }
+  if turns[turns.size - 1] - turns[0] == turns.size - 1 { :zipper } else { :uneven }
+}
