@@ -1,0 +1,79 @@
+// Tries each entry delay for one file, with the others left as they are.
+import ./crossings { Crossing }
+import ./dance_file { Delay, longest_delay }
+import ./piece { Piece }
+import ./plan { Pattern, Problem }
+import ./walk { Walk }
+import ./zipper
+
+// How well the files thread: how many crossings are zippers, how many times a dancer goes between
+// two of another file, and the tightest gap of all.
+pub data Threading { zippers: Int = 0, threaded: Int = 0, gap: Int? = none }
+
+pub fn Threading.of(crossings: [Crossing], walks: [Walk]) -> Threading {
+  var total = Threading {}
+  for crossing in crossings {
+    passes = plan.passes_at(crossing, walks)
+    total = total.with_more(Threading {
+      zippers: if zipper.weave(passes) == :zipper { 1 } else { 0 },
+      threaded: zipper.threaded(passes),
+      gap: plan.gap_at(crossing, walks),
+    })
+  }
+
+  total
+}
+
+pub fn Threading.with_more(self, more: Threading) -> Threading {
+  gap = if @gap is some(own) { some(min(own, more.gap else own)) } else { more.gap }
+  Threading { zippers: @zippers + more.zippers, threaded: @threaded + more.threaded, gap }
+}
+
+// The greater is the better. Among files that never interleave, a wider gap is only a longer wait.
+pub fn Threading.rank(self) -> (Int, Int, Int) {
+  (@zippers, @threaded, if @threaded > 0 { @gap else 0 } else { 0 })
+}
+
+// A refusal gives the first problem that was found.
+pub type Outcome = offered(Threading) | refused(Problem) | misses_pin
+
+pub spec fn is_safe(piece: Piece, pattern: Pattern) -> Bool {
+  plan.is_safe(pattern.crossings, pattern.walks(piece), piece.limits)
+}
+
+// The outcome of each delay from 0 up. A delay is offered if the whole piece is then safe, and only
+// then.
+pub fn try_delays(piece: Piece, pattern: Pattern, file: Size) -> List<Outcome> {
+  claim result.size == longest_delay + 1
+  claim every delay: Delay {
+    (result[delay] is :offered(_))
+      == (piece.delayed(file, delay) is some(delayed) and is_safe(delayed, pattern))
+  }
+
+  List.filled_by(longest_delay + 1, delay => try_delay(piece, pattern, file, delay))
+}
+
+fn try_delay(piece: Piece, pattern: Pattern, file: Size, delay: Delay) -> Outcome {
+  delayed = piece.delayed(file, delay) else return :misses_pin
+  walks = pattern.walks(delayed)
+  match plan.problems(pattern.crossings, walks, piece.limits).first() {
+    some(problem) => :refused(problem)
+    none => :offered(Threading.of(pattern.crossings, walks))
+  }
+}
+
+// The offered delay that threads best. Of several that are as good, it's the shortest.
+pub fn best(outcomes: [Outcome]) -> Int? {
+  claim if result is some(delay) { outcomes.get(delay) is some(:offered(_)) }
+  claim (result is none) == every outcome in outcomes { outcome is not :offered(_) }
+
+  var chosen: Int? = none, best_rank = (0, 0, 0)
+  for delay, outcome in outcomes {
+    :offered(threading) = outcome else continue
+    if chosen is none or threading.rank() > best_rank {
+      (chosen, best_rank) = (delay, threading.rank())
+    }
+  }
+
+  chosen
+}

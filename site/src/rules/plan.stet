@@ -1,0 +1,94 @@
+// What follows from a piece: its tracks, its crossings, everyone's steps, and what's wrong with it.
+import ./crossings { Crossing }
+import ./piece { Limits, Piece, ticks_per_count }
+import ./track { Track, mm_per_cm }
+import ./walk { Walk }
+import ./zipper { Pass }
+
+// The floor pattern doesn't depend on any timing, so one serves for every delay that's tried.
+pub data Pattern { tracks: List<Track>, crossings: List<Crossing> }
+
+pub fn Pattern.of(piece: Piece) -> Pattern {
+  tracks = piece.files.map(file => Track.through(file.marks.map(mark => mark.spot), piece.stage))
+  found = crossings.among(tracks)
+  Pattern { tracks, crossings: found }
+}
+
+pub fn Pattern.walks(self, piece: Piece) -> List<Walk> {
+  claim result.size == piece.files.size
+  claim every i, file in piece.files { result[i] == Walk(file, @tracks[i].marks_along) }
+
+  List.filled_by(piece.files.size, i => Walk(piece.files[i], @tracks[i].marks_along))
+}
+
+// The brief's rule: every crossing has the requested gap, and nobody's stride exceeds the limit.
+pub spec fn is_safe(crossings: [Crossing], walks: [Walk], limits: Limits) -> Bool {
+  (every crossing in crossings {
+    max(crossing.first, crossing.second) < walks.size
+      and zipper.keeps_gap(crossing, walks[crossing.first], walks[crossing.second], limits.gap)
+  })
+    and every walk in walks {
+      every step in 1..walk.footfalls.size {
+        walk.footfalls[step] - walk.footfalls[step - 1] <= limits.stride * mm_per_cm
+      }
+    }
+}
+
+// What the rule is for, from a dancer's side. In a safe piece, she never has to cover more than the
+// limit in one count.
+pub proof fn nobody_has_to_leap(
+  crossings: [Crossing],
+  walks: [Walk],
+  limits: Limits,
+  file: Size,
+  dancer: Size,
+  count: Size,
+) {
+  require is_safe(crossings, walks, limits) and file < walks.size
+  claim walks[file].along(dancer, (count + 1) * ticks_per_count)
+      - walks[file].along(dancer, count * ticks_per_count)
+    <= limits.stride * mm_per_cm
+}
+
+// Nor is she ever due at a point of a crossing at the same moment as someone from the other file.
+pub proof fn nobody_collides(crossings: [Crossing], walks: [Walk], limits: Limits, at: Size) {
+  require is_safe(crossings, walks, limits) and at < crossings.size and not crossings[at].is_loop()
+
+  spec first = walks[crossings[at].first]
+  spec second = walks[crossings[at].second]
+  claim every contact in crossings[at].contacts {
+    every one in 0..first.dancers {
+      every other in 0..second.dancers {
+        first.arrival(one, contact.first) != second.arrival(other, contact.second)
+      }
+    }
+  }
+}
+
+// Gaps are in ticks, and strides are in millimeters.
+pub type Problem = too_close(crossing: Size, gap: Int) | too_long(file: Size, stride: Int)
+
+pub fn problems(crossings: [Crossing], walks: [Walk], limits: Limits) -> List<Problem> {
+  claim result.is_empty() == is_safe(crossings, walks, limits)
+
+  var found = List<Problem>()
+  for i, walk in walks {
+    stride = walk.longest_stride()
+    if stride > limits.stride * mm_per_cm { found.push(:too_long(i, stride)) }
+  }
+
+  for i, crossing in crossings {
+    gap = gap_at(crossing, walks) else continue
+    if gap < limits.gap { found.push(:too_close(i, gap)) }
+  }
+
+  found
+}
+
+pub fn gap_at(crossing: Crossing, walks: [Walk]) -> Int? {
+  zipper.tightest_gap(crossing, walks[crossing.first], walks[crossing.second])
+}
+
+pub fn passes_at(crossing: Crossing, walks: [Walk]) -> List<Pass> {
+  zipper.passes(crossing, walks[crossing.first], walks[crossing.second])
+}
