@@ -21,7 +21,9 @@ pub data Piece is Json {
   where files.size.all_below(i => files[..i].all(earlier => earlier.ribbon != files[i].ribbon)),
     files.all(file => file.marks.all(mark => stage.holds(mark.spot)))
 
-pub fn Piece.find(self, ribbon: Ribbon) -> Int? { @files.find_where(file => file.ribbon == ribbon) }
+pub fn Piece.find(self, ribbon: Ribbon) -> Size? {
+  @files.find_where(file => file.ribbon == ribbon)
+}
 
 // The same piece with another delay for one file, or none if that file would miss its first pin.
 pub fn Piece.delayed(self, index: Int, delay: Delay) -> Piece? {

@@ -1,0 +1,27 @@
+// How the page writes its figures.
+import ./rules/piece { ticks_per_count }
+import ./rules/track { mm_per_cm }
+
+// Such as "2.45 m", or "14 m".
+pub fn meters(cm: Int) -> Text { "{hundredths(cm)} m" }
+
+// A stride is rounded up, so that one which is over the limit never reads as if it were at it.
+pub fn stride(mm: Int) -> Text { "{mm.ceil_div(mm_per_cm)} cm" }
+
+// A moment in the music, such as "13" or "13.45".
+pub fn count(time: Int) -> Text { hundredths(time) }
+
+// A length of time, such as "1 count" or "0.75 counts".
+pub fn counts(ticks: Int) -> Text {
+  if ticks == ticks_per_count { "1 count" } else { "{hundredths(ticks)} counts" }
+}
+
+fn hundredths(n: Int) -> Text {
+  (whole, part) = (n / 100, n % 100)
+  if part == 0 { return "{whole}" }
+  if part % 10 == 0 { "{whole}.{part / 10}" } else { "{whole}.{part.zero_pad(2)}" }
+}
+
+expect [meters(1400), meters(250), meters(5)] == ["14 m", "2.5 m", "0.05 m"]
+expect [stride(750), stride(751)] == ["75 cm", "76 cm"]
+expect [counts(100), counts(0), counts(175)] == ["1 count", "0 counts", "1.75 counts"]
