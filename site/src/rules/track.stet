@@ -70,9 +70,19 @@ fn between(places: [Vector], span: Int, t: F64) -> Vector {
 
 // At a mark, the curve heads halfway between the way it came and the way it goes on.
 fn heading(places: [Vector], mark: Int) -> Vector {
-  came = places[mark] - places[max(mark - 1, 0)]
-  goes = places[min(mark + 1, places.size - 1)] - places[mark]
-  (came.unit() + goes.unit()).unit()
+  last = places.size - 1
+  if last == 1 { return (places[1] - places[0]).unit() }
+  if mark == 0 { return arc_end(places[1] - places[0], heading(places, 1)) }
+  if mark == last {
+    return arc_end(places[last] - places[last - 1], heading(places, last - 1))
+  }
+
+  ((places[mark] - places[mark - 1]).unit() + (places[mark + 1] - places[mark]).unit()).unit()
+}
+
+// The first and last spans are arcs, which leave their chord at the same angle at both ends.
+fn arc_end(chord: Vector, other_end: Vector) -> Vector {
+  chord.unit() * (2.0 * other_end.dot(chord.unit())) - other_end
 }
 
 // The place that's `along` millimeters from the entry, in centimeters.

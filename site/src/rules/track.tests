@@ -14,9 +14,9 @@ test "a diagonal is as long as Pythagoras says" {
   expect track_of([(0, 0), (300, 400)]).marks_along == [0, 5000]
 }
 
-test "between marks on a circle, the track is within 1% of the arc's length" {
+test "between marks on a circle, each span is within 1% of the arc's length" {
   along = track_of([(-200, 400), (0, 600), (200, 400), (0, 200)]).marks_along
-  expect (along[2] - along[1] - 3142).abs() < 31
+  for span in 0..3 { expect (along[span + 1] - along[span] - 3142).abs() < 31 }
 }
 
 test "a track goes through its marks, and never leaves the stage" (
