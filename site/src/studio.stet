@@ -1,9 +1,12 @@
 // The piece that's open, the file that's chosen, and all that follows from them.
+import storage
 import ./examples
 import ./rules/dance_file { Ribbon }
 import ./rules/plan { Pattern }
 
-pub var piece = examples.swans()
+live saved = storage.slot("piece", examples.swans())
+
+pub live piece = @saved.value
 
 pub live pattern = Pattern.of(@piece)
 pub live walks = @pattern.walks(@piece)

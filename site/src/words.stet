@@ -25,3 +25,22 @@ fn hundredths(n: Int) -> Text {
 expect [meters(1400), meters(250), meters(5)] == ["14 m", "2.5 m", "0.05 m"]
 expect [stride(750), stride(751)] == ["75 cm", "76 cm"]
 expect [counts(100), counts(0), counts(175)] == ["1 count", "0 counts", "1.75 counts"]
+
+// Dancers count in eights. Count 13 is "2nd eight, 5".
+pub fn in_eights(count: Int) -> Text {
+  "{ordinal((count - 1) / 8 + 1)} eight, {(count - 1) % 8 + 1}"
+}
+
+fn ordinal(n: Int) -> Text {
+  ending = match if 11 <= n % 100 <= 13 { 0 } else { n % 10 } {
+    1 => "st"
+    2 => "nd"
+    3 => "rd"
+    else => "th"
+  }
+
+  "{n}{ending}"
+}
+
+expect [8, 9, 24, 81, 161].map(in_eights)
+  == ["1st eight, 8", "2nd eight, 1", "3rd eight, 8", "11th eight, 1", "21st eight, 1"]

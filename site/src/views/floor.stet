@@ -6,6 +6,7 @@ import ../rules/vector { Vector }
 import ../rules/walk { Walk }
 import ../studio
 import ./boards { Boards }
+import ./dancers { Dancers }
 
 live fit = Frame(studio.piece.stage)
 
@@ -27,6 +28,7 @@ pub view Floor() {
         <text y="-29">"{i + 1}"</text>
       </g>
     }
+    <Dancers fit={@fit}/>
     if studio.chosen is some(i) {
       file = studio.piece.files[i]
       for mark, _ in file.marks key mark { <Handle file={file} mark={mark}/> }

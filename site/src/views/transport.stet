@@ -1,0 +1,50 @@
+// The controls under the stage, which play the piece or go to a moment of it.
+import icons { Icon }
+import ../playback
+import ../rules/piece { ticks_per_count }
+import ../words
+
+pub view Transport() {
+  live count = playback.time / ticks_per_count
+
+  <div class="transport">
+    <button
+      class="play icon"
+      aria-label={if playback.is_playing { "Pause" } else { "Play" }}
+      disabled={playback.last_count == 1}
+      on.click={playback.toggle()}
+    >
+      <Icon name={if playback.is_playing { icons.pause } else { icons.play }}/>
+    </button>
+    <button
+      class="ghost icon"
+      aria-label="Back a count"
+      data-tip="Back a count"
+      on.click={playback.step_back()}
+    >
+      <Icon name={icons.chevron_left}/>
+    </button>
+    <button
+      class="ghost icon"
+      aria-label="On a count"
+      data-tip="On a count"
+      on.click={playback.step_forward()}
+    >
+      <Icon name={icons.chevron_right}/>
+    </button>
+    <input
+      type="range"
+      aria-label="Moment in the music"
+      aria-valuetext="Count {@count}"
+      min={playback.start}
+      max={playback.end}
+      step="10"
+      value={playback.time}
+      on.input={playback.go_to(value)}
+    />
+    <p class="now">
+      <strong>"Count {@count}"</strong>
+      <small>{words.in_eights(@count)}</small>
+    </p>
+  </div>
+}
