@@ -33,3 +33,30 @@ h1 i { font-weight: 400; color: var(--muted-foreground) }
   color: var(--foreground);
   background: radial-gradient(ellipse at 50% 100%, #33243f, var(--night) 75%);
 }
+
+.studio { display: grid; grid-template-columns: minmax(0, 1fr) 23rem; gap: 1.25rem; align-items: start }
+.desk { display: grid; gap: 0.8rem; min-width: 0 }
+.desk [role="tabpanel"] { display: grid; gap: 0.8rem; padding-top: 0.7rem }
+.fields { display: grid; grid-auto-flow: column; grid-auto-columns: minmax(0, 1fr); gap: 0.5rem }
+.toolbar { --gap: 0.25rem }
+
+h2 { margin: 0 0 0.5rem; font-size: 1.1rem; font-weight: 600 }
+h2 small { margin-left: 0.3rem; font: 400 0.8rem var(--font-sans); color: var(--muted-foreground) }
+
+.dot { white-space: nowrap }
+
+.dot::before {
+  content: "";
+  display: inline-block;
+  width: 0.65em;
+  height: 0.65em;
+  margin-right: 0.4em;
+  border-radius: 50%;
+  background: var(--ribbon);
+  print-color-adjust: exact;
+}
+
+@media (max-width: 60rem) {
+  .app { padding-inline: 0.6rem }
+  .studio { grid-template-columns: minmax(0, 1fr) }
+}

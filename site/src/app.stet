@@ -1,17 +1,21 @@
 import widgets/tooltips
+import ./views/desk { Desk }
 import ./views/floor { Floor }
+import ./views/toolbar { Toolbar }
 import ./views/transport { Transport }
 
 view Page() {
   <div class="app">
     <header>
       <h1>"Crossing Lines " <i>"of Dancers"</i></h1>
+      <Toolbar/>
     </header>
-    <main>
+    <main class="studio">
       <section class="theater dark" aria-label="Floor pattern">
         <Floor/>
         <Transport/>
       </section>
+      <Desk/>
     </main>
     <tooltips.Tooltips/>
   </div>

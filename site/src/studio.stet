@@ -1,10 +1,15 @@
 // The piece that's open, the file that's chosen, and all that follows from them.
 import storage
+import extra/undo
 import ./examples
 import ./rules/dance_file { Ribbon }
+import ./rules/piece { Piece }
 import ./rules/plan { Pattern }
 
-live saved = storage.slot("piece", examples.swans())
+var history = undo.History<Piece>.new(max_steps: 200)
+
+// After another tab has changed the piece, Undo here would erase that work.
+live saved = storage.slot("piece", examples.swans(), on.outside_change: @history.clear())
 
 pub live piece = @saved.value
 
@@ -26,4 +31,24 @@ pub fn choose(ribbon: Ribbon) { @chosen_ribbon = ribbon }
 
 pub fn is_too_close(crossing: Int) -> Bool {
   @problems.any(problem => problem is :too_close(at, _) and at == crossing)
+}
+
+// Every change to the piece comes through here, and is one step for Undo.
+pub fn save(take changed: Piece) {
+  if changed == @saved.value { return }
+  @history.record(@saved.value)
+  @saved.set(changed)
+}
+
+pub live can_undo = @history.can_undo()
+pub live can_redo = @history.can_redo()
+
+pub fn go_back() {
+  var earlier = copy @saved.value
+  if @history.undo(edit earlier) { @saved.set(earlier) }
+}
+
+pub fn go_forward() {
+  var later = copy @saved.value
+  if @history.redo(edit later) { @saved.set(later) }
 }

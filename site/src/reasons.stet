@@ -1,0 +1,55 @@
+// Sentences that say what's wrong with a piece.
+import ./rules/crossings { Crossing }
+import ./rules/dance_file { letter }
+import ./rules/piece { Piece }
+import ./rules/plan { Pattern, Problem }
+import ./words
+
+// Such as "Rose and Gold", or "Rose and itself" for a loop.
+pub fn files_at(crossing: Crossing, piece: Piece) -> Text {
+  second = if crossing.is_loop() { "itself" } else { piece.files[crossing.second].ribbon.label }
+  "{piece.files[crossing.first].ribbon.label} and {second}"
+}
+
+pub fn problem(problem: Problem, piece: Piece) -> Text {
+  match problem {
+    :too_close(crossing, 0) => "Dancers collide at crossing {crossing + 1}."
+    :too_close(crossing, gap) => "Crossing {crossing + 1} has a gap of only {words.counts(gap)}."
+    :too_long(file, stride) =>
+      "{piece.files[file].ribbon.label} needs strides of {words.stride(stride)}."
+  }
+}
+
+// What to try when none of a file's delays is offered. It names a problem that no delay could mend,
+// if there is one.
+pub fn advice(piece: Piece, pattern: Pattern, problems: [Problem], file: Size) -> Text {
+  name = piece.files[file].ribbon.label
+  for found in problems {
+    match found {
+      :too_long(other, _) if other != file => {
+        return "{piece.files[other].ribbon.label}’s strides are too long, whatever {name} does."
+      }
+      :too_close(at, _) => {
+        crossing = pattern.crossings[at]
+        if crossing.first != file and crossing.second != file {
+          return "Crossing {at + 1} isn’t on {name}’s way, so it needs another file to change."
+        }
+
+        if pin_before(crossing, piece, pattern, file) is some(mark) {
+          return "Crossing {at + 1} comes after {name}’s pin at {letter(mark)}, so no delay moves it."
+        }
+      }
+      else => {}
+    }
+  }
+
+  "Try dragging a curve, moving a pin, or leaving more counts between dancers."
+}
+
+fn pin_before(crossing: Crossing, piece: Piece, pattern: Pattern, file: Size) -> Int? {
+  mark = try piece.files[file].marks.find_where(it => it.pin is not none)
+  pinned = pattern.tracks[file].marks_along[mark]
+  is_after =
+    crossing.contacts.all(at => pinned <= if crossing.first == file { at.first } else { at.second })
+  if is_after { mark } else { none }
+}

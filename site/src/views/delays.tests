@@ -1,0 +1,81 @@
+import test_tabs { BrowserTab, css, open_tab, role }
+import ../page_helpers { open_with }
+import ../rules/helpers { mark, piece_of, plus_sign, trio }
+
+with test_tabs
+
+fn offered(tab: BrowserTab) -> List<Text> { tab.texts(css(".tile[aria-disabled=false] strong")) }
+fn verdict(tab: BrowserTab) -> List<Text> { tab.texts(css(".verdict :is(h2, p)")) }
+
+// Gold has 16 - delay counts for its 8 m, and gets to the middle half of the delay after Rose.
+test "each tile offers its delay, or says why not" {
+  tab = open_with(plus_sign(gold_pin: 17))
+  expect tab.texts(css(".tile small"))[..8] == [
+    "Collision", "Gap 0.5", "Zipper", "Zipper", "Zipper", "Zipper", "Stride 80 cm", "Stride 89 cm",
+  ]
+  expect offered(tab) == ["+2", "+3", "+4", "+5"]
+  expect tab.texts(css(".tile.best strong")) == ["+4"]
+  expect tab.texts(css(".advice")) == ["Gold threads best with +4, entering on count 5."]
+}
+
+test "taking a delay mends the piece, outlasts a reload, and can be undone" {
+  tab = open_with(plus_sign(gold_pin: 17))
+  expect verdict(tab) == ["1 problem to mend", "Dancers collide at crossing 1."]
+  expect tab.is_disabled("Undo")
+  tab.double_click("Delay 4: Zipper")
+  mended: List<Text> = [
+    "Every crossing zips",
+    "The tightest gap is 2 counts.",
+    "The longest stride is 67 cm.",
+  ]
+  expect verdict(tab) == mended
+  expect tab.texts(css(".flag")) == ["enter 5", "count 17"]
+    and tab.count(css(".crossing.clash")) == 0
+  tab.click("Undo")
+  expect tab.count(css(".crossing.clash")) == 1 and tab.is_disabled("Undo")
+  tab.click("Redo")
+  tab.reload()
+  expect verdict(tab) == mended
+}
+
+test "a delay that isn't offered can't be taken" {
+  tab = open_with(plus_sign())
+  tab.fire_event("Delay 4: Collision", "click")
+  expect tab.texts(css(".tile[aria-pressed=true] strong")) == ["+0"]
+}
+
+test "the offers follow the limits, and a limit that makes no sense is turned down" {
+  tab = open_with(plus_sign(gold_pin: 17))
+  tab.type("Longest stride", "80")
+  tab.press("enter")
+  expect offered(tab) == ["+2", "+3", "+4", "+5", "+6"]
+  tab.type("Least gap", "1.5")
+  tab.press("enter")
+  expect offered(tab) == ["+3", "+4", "+5"]
+  tab.type(each("Least gap", "Longest stride"), each("0", "-1", "wide", "", "999"))
+  tab.press("enter")
+  expect offered(tab) == ["+3", "+4", "+5"]
+}
+
+test "a stride that's over the limit is reported and marked on the floor" {
+  tab = open_with(piece_of([trio(:rose, [mark(-400, 0), mark(-200, 0, pin: 3), mark(400, 0)])]))
+  expect verdict(tab) == ["1 problem to mend", "Rose needs strides of 100 cm."]
+  expect tab.attribute(css(".too-long"), "d") == "M305.0,570.0h0M370.0,570.0h0"
+  expect tab.texts(css(".tile small"))[..3] == ["Stride 100 cm", "Stride 200 cm", "Misses pin"]
+}
+
+test "when a pin fixes a crossing, the page says so, and the other file can still be delayed" {
+  gold = trio(:gold, [mark(0, 800), mark(0, 600, pin: 5), mark(0, 0)])
+  tab = open_with(piece_of([trio(:rose, [mark(-400, 400), mark(400, 400)]), gold]))
+  expect tab.texts(css(".advice"))
+    == ["No delay is offered. Crossing 1 comes after Gold’s pin at B, so no delay moves it."]
+  tab.click(role(:tab, "Rose"))
+  expect offered(tab)[..4] == ["+1", "+2", "+3", "+5"]
+}
+
+test "a change in another tab shows here, and Undo doesn't erase it" {
+  tab = open_with(plus_sign())
+  tab.click("Delay 1: Zipper")
+  open_tab("/").click("Delay 2: Zipper")
+  expect tab.texts(css(".flag")) == ["enter 3"] and tab.is_disabled("Undo")
+}

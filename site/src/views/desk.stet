@@ -1,0 +1,33 @@
+// The panel beside the stage, which has the verdict, the limits and the chosen file.
+import widgets/tabs
+import ../studio
+import ./delays { Delays }
+import ./limits { LimitFields }
+import ./verdict { Verdict }
+
+pub view Desk() {
+  <aside class="desk" aria-label="Timing">
+    <Verdict/>
+    <LimitFields/>
+    if studio.chosen is some(index) {
+      ribbon = studio.piece.files[index].ribbon
+      <div>
+        <tabs.Tabs
+          id="files"
+          aria-label="Files"
+          items={studio.piece.files.map(file => file.ribbon)}
+          selected={ribbon}
+          on.select={studio.choose(value)}
+        >
+          view label(item) { <span class="dot ribbon-{item.name}">{item.label}</span> }
+        </tabs.Tabs>
+        <tabs.Panel id="files" key={ribbon}>
+          <section>
+            <h2>"Entry delay " <small>"counts after the cue"</small></h2>
+            <Delays index={index}/>
+          </section>
+        </tabs.Panel>
+      </div>
+    }
+  </aside>
+}

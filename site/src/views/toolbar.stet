@@ -1,0 +1,26 @@
+// The buttons that act on the whole piece.
+import icons { Icon }
+import ../studio
+
+pub view Toolbar() {
+  <div class="row end toolbar">
+    <button
+      class="ghost icon"
+      aria-label="Undo"
+      data-tip="Undo"
+      disabled={not studio.can_undo}
+      on.click={studio.go_back()}
+    >
+      <Icon name={icons.undo_2}/>
+    </button>
+    <button
+      class="ghost icon"
+      aria-label="Redo"
+      data-tip="Redo"
+      disabled={not studio.can_redo}
+      on.click={studio.go_forward()}
+    >
+      <Icon name={icons.redo_2}/>
+    </button>
+  </div>
+}
