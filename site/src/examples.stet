@@ -1,5 +1,5 @@
 // Pieces to start from.
-import ./rules/dance_file { Count, DanceFile, Mark, Ribbon }
+import ./rules/dance_file { Count, DanceFile, Mark }
 import ./rules/piece { Limits, Piece }
 import ./rules/stage { Across, Spot, Stage, Upstage }
 
@@ -18,13 +18,9 @@ pub fn swans() -> Piece {
   rose = DanceFile { ribbon: :rose, marks, dancers: 8 }
   Piece {
     stage: opera_house,
-    files: [rose, mirrored(rose, :gold)],
+    files: [rose, rose.mirrored(:gold)],
     limits: Limits { gap: 80, stride: 75 },
   }
 }
 
 fn mark(x: Across, y: Upstage, pin: Count? = none) -> Mark { Mark { spot: Spot { x, y }, pin } }
-
-fn mirrored(file: DanceFile, ribbon: Ribbon) -> DanceFile {
-  DanceFile { ..file, ribbon, marks: file.marks.map(it => Mark { ..it, spot: it.spot.mirrored() }) }
-}

@@ -56,5 +56,9 @@ pub fn DanceFile.delayed(self, delay: Delay) -> DanceFile? {
   if are_in_order(@cue + delay, @marks) { DanceFile { ..self, delay } } else { none }
 }
 
+pub fn DanceFile.mirrored(self, ribbon: Ribbon) -> DanceFile {
+  DanceFile { ..self, ribbon, marks: @marks.map(mark => Mark { ..mark, spot: mark.spot.mirrored() }) }
+}
+
 // Marks are lettered from A, so that they aren't mistaken for counts.
 pub fn letter(mark: Int) -> Text { "{Char(u8(65 + mark))}" }

@@ -1,0 +1,91 @@
+// The changes that can be made to a piece's files. Each returns the changed piece, or none if that
+// would break one of its rules.
+import ./dance_file { Count, DanceFile, Mark, Ribbon, are_in_order, most_marks }
+import ./piece { Piece }
+import ./stage { Spot }
+
+pub type Reshape = move(mark: Size, to: Spot) | insert(mark: Size, at: Spot) | remove(mark: Size)
+
+fn Reshape.mirrored(self) -> Reshape {
+  match self {
+    :move(mark, to) => :move(mark, to.mirrored())
+    :insert(mark, at) => :insert(mark, at.mirrored())
+    :remove(mark) => :remove(mark)
+  }
+}
+
+// With `mirror_too`, the file's mirror image changes in the same way, and so stays its mirror
+// image.
+pub fn reshape(piece: Piece, file: Size, change: Reshape, mirror_too: Bool) -> Piece? {
+  var files = piece.files
+  files[file] = try reshaped(piece.files[file], change)
+  if mirror_too and mirror_of(piece, file) is some(twin) {
+    files[twin] = try reshaped(piece.files[twin], change.mirrored())
+  }
+
+  Piece { ..piece, files }
+}
+
+fn reshaped(file: DanceFile, change: Reshape) -> DanceFile? {
+  var marks = file.marks
+  match change {
+    :move(mark, to) => marks[mark].spot = to
+    :insert(mark, at) => marks.insert(mark, Mark { spot: at })
+    :remove(mark) => _ = marks.remove(mark)
+  }
+
+  if not (2 <= marks.size <= most_marks) { return none }
+
+  // A pinned mark that has become the first takes the entry's count.
+  marks[0].pin = none
+  DanceFile { ..file, marks }
+}
+
+// Another file whose marks are this one's, reflected in the center line.
+pub fn mirror_of(piece: Piece, file: Size) -> Size? {
+  own = piece.files[file]
+  piece.files.find_where(other => {
+    other.ribbon != own.ribbon
+      and other.marks.map(mark => mark.spot) == own.marks.map(mark => mark.spot.mirrored())
+  })
+}
+
+pub fn pin(piece: Piece, file: Size, mark: Size, count: Count?) -> Piece? {
+  var marks = piece.files[file].marks
+  marks[mark].pin = count
+  if not are_in_order(piece.files[file].entry(), marks) { return none }
+  with_file(piece, file, DanceFile { ..piece.files[file], marks })
+}
+
+// A new cue starts the search afresh, so it clears the delay.
+pub fn cue(piece: Piece, file: Size, cue: Count) -> Piece? {
+  if not are_in_order(cue, piece.files[file].marks) { return none }
+  with_file(piece, file, DanceFile { ..piece.files[file], cue, delay: 0 })
+}
+
+pub fn with_file(piece: Piece, index: Size, take file: DanceFile) -> Piece {
+  var files = piece.files
+  files[index] = file
+  Piece { ..piece, files }
+}
+
+pub fn without_file(piece: Piece, index: Size) -> Piece {
+  var files = piece.files
+  _ = files.remove(index)
+  Piece { ..piece, files }
+}
+
+pub fn free_ribbon(piece: Piece) -> Ribbon? {
+  Ribbon.all.first_where(ribbon => piece.find(ribbon) is none)
+}
+
+// A new file comes last.
+pub fn add_file(piece: Piece, spots: [Spot]) -> Piece? {
+  file = DanceFile { ribbon: try free_ribbon(piece), marks: spots.map(spot => Mark { spot }) }
+  Piece { ..piece, files: piece.files + [file] }
+}
+
+// A mirror image has the same pins and entry, so the two meet wherever they cross the center line.
+pub fn add_mirror(piece: Piece, file: Size) -> Piece? {
+  Piece { ..piece, files: piece.files + [piece.files[file].mirrored(try free_ribbon(piece))] }
+}
