@@ -1,11 +1,13 @@
+import widgets/toasts
 import widgets/tooltips
+import ./shaping
 import ./views/desk { Desk }
 import ./views/floor { Floor }
 import ./views/toolbar { Toolbar }
 import ./views/transport { Transport }
 
 view Page() {
-  <div class="app">
+  <div class="app" on.keydown.escape={shaping.cancel()}>
     <header>
       <h1>"Crossing Lines " <i>"of Dancers"</i></h1>
       <Toolbar/>
@@ -17,6 +19,7 @@ view Page() {
       </section>
       <Desk/>
     </main>
+    <toasts.ToastList/>
     <tooltips.Tooltips/>
   </div>
 }

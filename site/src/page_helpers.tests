@@ -24,3 +24,30 @@ pub fn places(tab: BrowserTab, selector: Str) -> List<(Int, Int)> {
 }
 
 fn to_cm(units: F64) -> Int { (units / 0.65).round().to_int() else panic("not a number") }
+
+// A place on that stage, in the units of its picture.
+pub fn in_picture(x: Int, y: Int) -> (F64, F64) { (500.0 + F64(x) * 0.65, 570.0 - F64(y) * 0.65) }
+
+pub fn point_at(tab: BrowserTab, x: Int, y: Int) {
+  (across, down) = in_picture(x, y)
+  tab.point_at(css(".floor"), across, down)
+}
+
+// Presses at the first place and moves through the rest, without letting go.
+pub fn pull(tab: BrowserTab, way: [(Int, Int)]) {
+  for i, place in way {
+    point_at(tab, place.0, place.1)
+    if i == 0 { tab.pointer_down() }
+  }
+}
+
+pub fn drag(tab: BrowserTab, way: [(Int, Int)]) {
+  pull(tab, way)
+  tab.pointer_up()
+}
+
+// The marks of a file as they're saved.
+pub fn saved_marks(tab: BrowserTab, file: Int) -> List<(Int, Int)> {
+  piece = json.try_decode<Piece>(tab.stored(:local, "piece") else "") else panic("nothing is saved")
+  piece.files[file].marks.map(mark => (Int(mark.spot.x), Int(mark.spot.y)))
+}

@@ -9,9 +9,16 @@ import ./rules/plan { Pattern }
 var history = undo.History<Piece>.new(max_steps: 200)
 
 // After another tab has changed the piece, Undo here would erase that work.
-live saved = storage.slot("piece", examples.swans(), on.outside_change: @history.clear())
+live saved = storage.slot("piece", examples.swans(), on.outside_change: {
+  @history.clear()
+  forget_gesture()
+})
 
-pub live piece = @saved.value
+// While a curve is being dragged, the page shows a draft, which is only saved when it's let go.
+pub var draft: Piece? = none
+
+pub live saved_piece = @saved.value
+pub live piece = @draft else @saved.value
 
 pub live pattern = Pattern.of(@piece)
 pub live walks = @pattern.walks(@piece)
@@ -27,7 +34,25 @@ fn find_chosen() -> Size? {
   Size.of(@piece.files.size - 1)
 }
 
-pub fn choose(ribbon: Ribbon) { @chosen_ribbon = ribbon }
+var picked_mark: Size? = none
+
+// The mark of the chosen file that's being worked on.
+pub live chosen_mark: Size? = find_chosen_mark()
+
+fn find_chosen_mark() -> Size? {
+  file = @piece.files[try @chosen]
+  mark = try @picked_mark
+  if file.ribbon == @chosen_ribbon and mark < file.marks.size { mark } else { none }
+}
+
+pub fn choose(ribbon: Ribbon, mark: Size? = none) {
+  (@chosen_ribbon, @picked_mark) = (ribbon, mark)
+}
+
+pub fn show_draft(take draft: Piece) { @draft = draft }
+
+// A dropped draft may have had a mark that the saved piece lacks, so no mark stays chosen.
+pub fn forget_gesture() { (@draft, @picked_mark) = (none, none) }
 
 pub fn is_too_close(crossing: Int) -> Bool {
   @problems.any(problem => problem is :too_close(at, _) and at == crossing)
@@ -35,6 +60,7 @@ pub fn is_too_close(crossing: Int) -> Bool {
 
 // Every change to the piece comes through here, and is one step for Undo.
 pub fn save(take changed: Piece) {
+  @draft = none
   if changed == @saved.value { return }
   @history.record(@saved.value)
   @saved.set(changed)
@@ -44,11 +70,13 @@ pub live can_undo = @history.can_undo()
 pub live can_redo = @history.can_redo()
 
 pub fn go_back() {
+  forget_gesture()
   var earlier = copy @saved.value
   if @history.undo(edit earlier) { @saved.set(earlier) }
 }
 
 pub fn go_forward() {
+  forget_gesture()
   var later = copy @saved.value
   if @history.redo(edit later) { @saved.set(later) }
 }

@@ -57,7 +57,11 @@ pub fn DanceFile.delayed(self, delay: Delay) -> DanceFile? {
 }
 
 pub fn DanceFile.mirrored(self, ribbon: Ribbon) -> DanceFile {
-  DanceFile { ..self, ribbon, marks: @marks.map(mark => Mark { ..mark, spot: mark.spot.mirrored() }) }
+  DanceFile {
+    ..self,
+    ribbon,
+    marks: @marks.map(mark => Mark { ..mark, spot: mark.spot.mirrored() }),
+  }
 }
 
 // Marks are lettered from A, so that they aren't mistaken for counts.

@@ -4,7 +4,9 @@ text { text-anchor: middle; dominant-baseline: central; font-weight: 650 }
 .curve, .footfalls { fill: none; stroke: var(--ribbon); stroke-linecap: round; stroke-linejoin: round }
 .curve { stroke-width: 2; opacity: 0.5 }
 .chosen .curve { stroke-width: 3; opacity: 0.9 }
-.footfalls { stroke-width: 6; opacity: 0.75 }
+.reach { fill: none; stroke: transparent; stroke-width: 26; cursor: grab }
+.file:hover .curve { opacity: 1 }
+.footfalls { stroke-width: 6; opacity: 0.75; pointer-events: none }
 .chosen .footfalls { stroke-width: 8; opacity: 1 }
 .file .footfalls.too-long { stroke: var(--clash); stroke-width: 11; opacity: 1 }
 
@@ -14,13 +16,7 @@ text { text-anchor: middle; dominant-baseline: central; font-weight: 650 }
 .crossing.clash circle { stroke-width: 2.5; stroke-dasharray: 5 4 }
 .crossing text { fill: currentColor; font-size: 17px; translate: 0 -4px }
 
-.handle rect { fill: var(--night); stroke: var(--ribbon); stroke-width: 2 }
-.handle text { fill: var(--ribbon); font-size: 13px }
-.flag rect { fill: var(--ribbon); stroke: none }
-.flag text { fill: var(--night) }
-
 @media (max-width: 40rem) {
   .floor { --label-size: 24px }
-  .grip { scale: 1.7 }
   .crossing text { font-size: 30px; translate: 0 -12px }
 }

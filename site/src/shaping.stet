@@ -1,0 +1,119 @@
+// Changes to the shape of a curve, by the pointer or by the keys.
+import widgets/toasts
+import ./frame { Frame }
+import ./rules/dance_file { most_marks }
+import ./rules/edits { Reshape }
+import ./rules/piece { Piece }
+import ./rules/reach { Hold }
+import ./rules/stage { Spot }
+import ./rules/vector { Vector, rounded }
+import ./studio
+
+// Marks land on a grid, in centimeters, which is as fine as anyone can tape a floor.
+pub const grid = 5
+
+// A press becomes a drag once the pointer has gone this many pixels.
+const slack = 4.0
+
+pub var moves_mirror = true
+
+pub fn set_moves_mirror(is_on: Bool) { @moves_mirror = is_on }
+
+// `before` is the piece as it was at the press, and `from` is where on the floor that was.
+data Pull { pointer: Int, hold: Hold, before: Piece, from: Vector, has_moved: Bool = false }
+
+var pull: Pull? = none
+
+pub live is_pulling = @pull is not none
+
+pub fn press(event: PointerEvent) {
+  if event.button != 0 or (@pull is some(held) and held.pointer != event.id) { return }
+
+  // If this pointer was still thought to be down, its release was lost.
+  if @is_pulling { cancel() }
+  chosen = studio.chosen else return
+  (piece, from) = (studio.saved_piece, place_of(event))
+  within = cm_per_pixel(event) * (if event.touch { 24.0 } else { 14.0 })
+  hold = reach.hold_at(piece, studio.pattern.tracks, chosen, from, within)
+    else return studio.forget_gesture()
+
+  studio.choose(piece.files[hold.file].ribbon, mark: if hold.is_new { none } else { hold.mark })
+  @pull = Pull { pointer: event.id, hold, before: piece, from }
+}
+
+pub fn drag(event: PointerEvent) {
+  held = copy @pull else return
+  if held.pointer != event.id { return }
+
+  // Undo, a key or another tab may have changed the piece under the pointer.
+  if held.before != studio.saved_piece { return cancel() }
+
+  moved = place_of(event) - held.from
+  if not held.has_moved and moved.length() < slack * cm_per_pixel(event) { return }
+  @pull = Pull { ..held, has_moved: true }
+
+  (file, mark, spot) = (held.hold.file, held.hold.mark, snapped(held.hold.place + moved))
+  change: Reshape = if held.hold.is_new { :insert(mark, spot) } else { :move(mark, spot) }
+  draft = edits.reshape(held.before, file, change, @moves_mirror) else {
+    say_full()
+    return cancel()
+  }
+
+  studio.choose(draft.files[file].ribbon, mark: mark)
+  studio.show_draft(draft)
+}
+
+pub fn release(event: PointerEvent) {
+  if @pull?.pointer != event.id { return }
+  @pull = none
+  if studio.draft is some(draft) { studio.save(draft) }
+}
+
+pub fn cancel() {
+  @pull = none
+  studio.forget_gesture()
+}
+
+pub fn place_of(event: PointerEvent) -> Vector {
+  Frame(studio.piece.stage)
+    .to_floor(Vector { x: event.x, y: event.y } * (frame.width / event.width))
+}
+
+fn cm_per_pixel(event: PointerEvent) -> F64 {
+  frame.width / event.width / Frame(studio.piece.stage).scale
+}
+
+pub fn snapped(place: Vector) -> Spot {
+  studio.piece.stage.nearest(
+    rounded(place.x / F64(grid)) * grid,
+    rounded(place.y / F64(grid)) * grid,
+  )
+}
+
+fn say_full() {
+  toasts.show("A file can have up to {most_marks} marks. Remove one first.")
+}
+
+// Moves a mark by a number of centimeters toward stage left and upstage.
+pub fn nudge(file: Size, mark: Size, across: Int, up: Int) {
+  spot = studio.piece.files[file].marks[mark].spot
+  _ = apply(file, :move(mark, studio.piece.stage.nearest(spot.x + across, spot.y + up)))
+}
+
+// Adds a mark on the curve, halfway from one mark to the next.
+pub fn add_after(file: Size, mark: Size) {
+  track = studio.pattern.tracks[file]
+  halfway = snapped(track.place_at((track.marks_along[mark] + track.marks_along[mark + 1]) / 2))
+  if not apply(file, :insert(mark + 1, halfway)) { return say_full() }
+  studio.choose(studio.piece.files[file].ribbon, mark: mark + 1)
+}
+
+pub fn remove(file: Size, mark: Size) {
+  if not apply(file, :remove(mark)) { return toasts.show("A file needs an entry and an exit.") }
+  studio.forget_gesture()
+}
+
+fn apply(file: Size, change: Reshape) -> Bool {
+  studio.save(edits.reshape(studio.piece, file, change, @moves_mirror) else return false)
+  true
+}

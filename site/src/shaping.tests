@@ -1,0 +1,81 @@
+import test_tabs { css }
+import ./page_helpers { in_picture, open_with, places, point_at, saved_marks }
+import ./rules/helpers { mark, piece_of, plus_sign, trio }
+
+with test_tabs
+
+test "a dragged mark changes the offers as it goes, and is one step for Undo" {
+  tab = open_with(plus_sign())
+  page_helpers.pull(tab, [(0, 800), (0, 750), (0, 700)])
+  expect tab.is_visible("Every crossing zips") and saved_marks(tab, 1) == [(0, 800), (0, 0)]
+  tab.pointer_up()
+  expect saved_marks(tab, 1) == [(0, 700), (0, 0)]
+  tab.click("Undo")
+  expect places(tab, ".handle") == [(0, 800), (0, 0)] and tab.is_disabled("Undo")
+}
+
+test "a click on a curve only chooses its file, and a pull makes a new mark" {
+  tab = open_with(plus_sign())
+  page_helpers.drag(tab, [(-200, 400)])
+  expect places(tab, ".handle") == [(-400, 400), (400, 400)] and tab.is_disabled("Undo")
+  page_helpers.drag(tab, [(-200, 400), (-200, 600)])
+  page_helpers.drag(tab, [(400, 400), (560, 300)])
+  expect saved_marks(tab, 0) == [(-400, 400), (-200, 600), (500, 300)]
+}
+
+test "a mirror image follows the drag" {
+  rose = trio(:rose, [mark(-400, 700), mark(400, 100)])
+  tab = open_with(piece_of([rose, rose.mirrored(:gold)]))
+  page_helpers.drag(tab, [(200, 550), (100, 700)])
+  expect saved_marks(tab, 1) == [(400, 700), (100, 700), (-400, 100)]
+  expect saved_marks(tab, 0) == [(-400, 700), (-100, 700), (400, 100)]
+}
+
+test "Escape drops a drag, even if the pointer goes on" {
+  tab = open_with(plus_sign())
+  page_helpers.pull(tab, [(0, 200), (200, 200)])
+  expect tab.count(css(".handle")) == 3
+  tab.press("escape")
+  point_at(tab, 300, 200)
+  tab.pointer_up()
+  expect places(tab, ".handle") == [(0, 800), (0, 0)] and tab.is_disabled("Undo")
+}
+
+test "a drag is dropped if another tab changes the piece meanwhile" {
+  tab = open_with(plus_sign())
+  page_helpers.pull(tab, [(0, 0), (200, 200)])
+  tab.store(:local, "piece", `{"stage":{"width":1000,"depth":800}}`)
+  point_at(tab, 300, 200)
+  tab.pointer_up()
+  expect tab.is_visible("The stage is empty")
+}
+
+test "a second finger is ignored, and a touch that's canceled changes nothing" {
+  tab = open_with(plus_sign())
+  ((x, y), (far_x, far_y)) = (in_picture(0, 0), in_picture(400, 400))
+  tab.finger_down(css(".floor"), x, y)
+  tab.finger_move(css(".floor"), far_x, y)
+  tab.finger_down(css(".floor"), far_x, far_y, finger: 2)
+  tab.finger_move(css(".floor"), x, far_y, finger: 2)
+  tab.finger_up(finger: 2)
+  expect places(tab, ".handle") == [(0, 800), (400, 0)]
+  tab.cancel_touch()
+  expect places(tab, ".handle") == [(0, 800), (0, 0)] and tab.is_disabled("Undo")
+}
+
+test "a thirteenth mark is refused" {
+  tab = open_with(piece_of([trio(:rose, List.filled_by(12, i => mark(i * 80 - 440, 400)))]))
+  page_helpers.drag(tab, [(0, 400), (0, 500), (0, 600)])
+  expect tab.count(css(".handle")) == 12
+  expect tab.count(css(".toast")) == 1 and tab.has_text(css(".toast"), "up to 12 marks")
+}
+
+test "the keys move and remove a mark, but leave an entry and an exit" {
+  tab = open_with(piece_of([trio(:rose, [mark(-400, 0), mark(0, 400), mark(400, 0)])]))
+  for key in ["right", "shift+up", "down"] { tab.press_in("Mark B", key) }
+  expect saved_marks(tab, 0) == [(-400, 0), (5, 445), (400, 0)]
+  tab.press_in("Mark A", "delete")
+  tab.press_in("Mark A", "delete")
+  expect saved_marks(tab, 0) == [(5, 445), (400, 0)]
+  expect tab.has_text(css(".toast"), "needs an entry and an exit")
+}
