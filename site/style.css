@@ -38,6 +38,7 @@ h1 i { font-weight: 400; color: var(--muted-foreground) }
 .desk { display: grid; gap: 0.8rem; min-width: 0 }
 .desk [role="tabpanel"] { display: grid; gap: 0.8rem; padding-top: 0.7rem }
 .fields { display: grid; grid-auto-flow: column; grid-auto-columns: minmax(0, 1fr); gap: 0.5rem }
+.fields.two-by-two { grid-template-rows: auto auto }
 .toolbar { --gap: 0.25rem }
 
 h2 { margin: 0 0 0.5rem; font-size: 1.1rem; font-weight: 600 }

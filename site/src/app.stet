@@ -3,6 +3,7 @@ import widgets/tooltips
 import ./shaping
 import ./views/desk { Desk }
 import ./views/floor { Floor }
+import ./views/prompt { Prompt }
 import ./views/toolbar { Toolbar }
 import ./views/transport { Transport }
 
@@ -14,6 +15,7 @@ view Page() {
     </header>
     <main class="studio">
       <section class="theater dark" aria-label="Floor pattern">
+        <Prompt/>
         <Floor/>
         <Transport/>
       </section>

@@ -51,3 +51,9 @@ pub fn saved_marks(tab: BrowserTab, file: Int) -> List<(Int, Int)> {
   piece = json.try_decode<Piece>(tab.stored(:local, "piece") else "") else panic("nothing is saved")
   piece.files[file].marks.map(mark => (Int(mark.spot.x), Int(mark.spot.y)))
 }
+
+// Types in a field, and presses Enter.
+pub fn enter(tab: BrowserTab, field: Str, text: Str) {
+  tab.type(field, text)
+  tab.press("enter")
+}

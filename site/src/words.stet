@@ -1,9 +1,18 @@
 // How the page writes its figures.
 import ./rules/piece { ticks_per_count }
+import ./rules/stage { Spot }
 import ./rules/track { mm_per_cm }
 
 // Such as "2.45 m", or "14 m".
 pub fn meters(cm: Int) -> Text { "{hundredths(cm)} m" }
+
+// A floor mark, as it's measured from the center line and the front edge. Stage left and stage
+// right are the dancer's own, as she faces the audience.
+pub fn spot(spot: Spot) -> Text {
+  side = if spot.x > 0 { "SL" } else { "SR" }
+  across = if spot.x == 0 { "Center" } else { "{meters(spot.x.abs())} {side}" }
+  "{across}, {meters(spot.y)} up"
+}
 
 // A stride is rounded up, so that one which is over the limit never reads as if it were at it.
 pub fn stride(mm: Int) -> Text { "{mm.ceil_div(mm_per_cm)} cm" }

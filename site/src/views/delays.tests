@@ -1,5 +1,5 @@
 import test_tabs { BrowserTab, css, open_tab, role }
-import ../page_helpers { open_with }
+import ../page_helpers { enter, open_with }
 import ../rules/helpers { mark, piece_of, plus_sign, trio }
 
 with test_tabs
@@ -46,15 +46,15 @@ test "a delay that isn't offered can't be taken" {
 
 test "the offers follow the limits, and a limit that makes no sense is turned down" {
   tab = open_with(plus_sign(gold_pin: 17))
-  tab.type("Longest stride", "80")
-  tab.press("enter")
+  enter(tab, "Longest stride", "80")
   expect offered(tab) == ["+2", "+3", "+4", "+5", "+6"]
-  tab.type("Least gap", "1.5")
-  tab.press("enter")
+  enter(tab, "Least gap", "1.5")
   expect offered(tab) == ["+3", "+4", "+5"]
-  tab.type(each("Least gap", "Longest stride"), each("0", "-1", "wide", "", "999"))
-  tab.press("enter")
-  expect offered(tab) == ["+3", "+4", "+5"]
+  for text in ["0", "-1", "wide", "", "999"] {
+    enter(tab, "Least gap", text)
+    enter(tab, "Longest stride", text)
+    expect offered(tab) == ["+3", "+4", "+5"]
+  }
 }
 
 test "a stride that's over the limit is reported and marked on the floor" {

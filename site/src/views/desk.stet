@@ -2,7 +2,9 @@
 import widgets/tabs
 import ../studio
 import ./delays { Delays }
+import ./file_settings { FileSettings }
 import ./limits { LimitFields }
+import ./marks { Marks }
 import ./verdict { Verdict }
 
 pub view Desk() {
@@ -25,6 +27,11 @@ pub view Desk() {
           <section>
             <h2>"Entry delay " <small>"counts after the cue"</small></h2>
             <Delays index={index}/>
+          </section>
+          <FileSettings index={index}/>
+          <section>
+            <h2>"Marks " <small>"type a count to pin the leader to it"</small></h2>
+            <Marks index={index}/>
           </section>
         </tabs.Panel>
       </div>

@@ -1,0 +1,55 @@
+// The controls that pin a mark to a count.
+import icons { Icon }
+import widgets/toasts
+import ../rules/dance_file { Count, letter }
+import ../rules/edits
+import ../rules/piece { ticks_per_count }
+import ../studio
+import ../words
+
+// While a mark isn't pinned, its field is empty and shows when the leader happens to pass.
+pub view PinField(file: Size, mark: Size, label: Str) {
+  pin = (studio.piece.files.get(file)?.marks.get(mark) else return).pin
+
+  <span class="pin" class.pinned={pin is not none}>
+    <input
+      inputmode="numeric"
+      aria-label={label}
+      placeholder={words.count(arrival(file, mark))}
+      value={pin}
+      on.change={set_pin(file, mark, value)}
+    />
+    <button
+      class="ghost icon small"
+      aria-label="{label} is pinned"
+      aria-pressed={pin is not none}
+      data-tip={if pin is not none { "Unpin" } else { "Pin to the nearest count" }}
+      on.click={toggle_pin(file, mark)}
+    >
+      <Icon name={icons.pin}/>
+    </button>
+  </span>
+}
+
+fn arrival(file: Size, mark: Size) -> Int {
+  studio.walks[file].arrival(0, studio.pattern.tracks[file].marks_along[mark])
+}
+
+fn toggle_pin(file: Size, mark: Size) {
+  if studio.piece.files[file].marks[mark].pin is not none { return set_pin(file, mark, none) }
+  nearest = Count.of((arrival(file, mark) + ticks_per_count / 2) / ticks_per_count)
+    else return toasts.show("A pin can’t be later than count 999.")
+  set_pin(file, mark, nearest)
+}
+
+fn set_pin(file: Size, mark: Size, count: Count?) {
+  studio.save(edits.pin(studio.piece, file, mark, count) else return explain(file, mark))
+}
+
+fn explain(index: Size, mark: Size) {
+  file = studio.piece.files[index]
+  after = file.marks[..mark].filter_map(it => it.pin).last().map(pin => Int(pin)) else file.entry()
+  before =
+    file.marks[mark + 1..].filter_map(it => it.pin).first().map(pin => " and before count {pin}")
+  toasts.show("Mark {letter(mark)} has to come after count {after}{before else ""}.")
+}
