@@ -29,13 +29,21 @@ h1 { margin: 0; font-size: 1.4rem; font-weight: 600 }
 h1 i { font-weight: 400; color: var(--muted-foreground) }
 
 .theater {
+  grid-area: theater;
   border-radius: 14px;
   color: var(--foreground);
   background: radial-gradient(ellipse at 50% 100%, #33243f, var(--night) 75%);
 }
 
-.studio { display: grid; grid-template-columns: minmax(0, 1fr) 23rem; gap: 1.25rem; align-items: start }
-.desk { display: grid; gap: 0.8rem; min-width: 0 }
+.studio {
+  display: grid;
+  grid-template: "theater desk" auto "crossings desk" 1fr / minmax(0, 1fr) 23rem;
+  gap: 0.6rem 1.25rem;
+  align-items: start;
+}
+
+.crossings { grid-area: crossings; min-width: 0 }
+.desk { grid-area: desk; display: grid; gap: 0.8rem; min-width: 0 }
 .desk [role="tabpanel"] { display: grid; gap: 0.8rem; padding-top: 0.7rem }
 .fields { display: grid; grid-auto-flow: column; grid-auto-columns: minmax(0, 1fr); gap: 0.5rem }
 .fields.two-by-two { grid-template-rows: auto auto }
@@ -59,5 +67,5 @@ h2 small { margin-left: 0.3rem; font: 400 0.8rem var(--font-sans); color: var(--
 
 @media (max-width: 60rem) {
   .app { padding-inline: 0.6rem }
-  .studio { grid-template-columns: minmax(0, 1fr) }
+  .studio { grid-template: "theater" "desk" "crossings" / minmax(0, 1fr) }
 }

@@ -1,6 +1,7 @@
 import widgets/toasts
 import widgets/tooltips
 import ./shaping
+import ./views/crossing_table { CrossingTable }
 import ./views/desk { Desk }
 import ./views/floor { Floor }
 import ./views/prompt { Prompt }
@@ -20,6 +21,7 @@ view Page() {
         <Transport/>
       </section>
       <Desk/>
+      <CrossingTable/>
     </main>
     <toasts.ToastList/>
     <tooltips.Tooltips/>
