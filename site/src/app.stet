@@ -1,6 +1,5 @@
 import widgets/toasts
 import widgets/tooltips
-import ./shaping
 import ./views/crossing_table { CrossingTable }
 import ./views/desk { Desk }
 import ./views/floor { Floor }
@@ -9,7 +8,7 @@ import ./views/toolbar { Toolbar }
 import ./views/transport { Transport }
 
 view Page() {
-  <div class="app" on.keydown.escape={shaping.cancel()}>
+  <div class="app" on.keydown.escape={floor.let_go()}>
     <header>
       <h1>"Crossing Lines " <i>"of Dancers"</i></h1>
       <Toolbar/>

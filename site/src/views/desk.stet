@@ -2,6 +2,7 @@
 import widgets/tabs
 import ../studio
 import ./delays { Delays }
+import ./file_buttons { FileButtons }
 import ./file_settings { FileSettings }
 import ./limits { LimitFields }
 import ./marks { Marks }
@@ -29,6 +30,7 @@ pub view Desk() {
             <Delays index={index}/>
           </section>
           <FileSettings index={index}/>
+          <FileButtons index={index}/>
           <section>
             <h2>"Marks " <small>"type a count to pin the leader to it"</small></h2>
             <Marks index={index}/>

@@ -10,6 +10,9 @@ text { text-anchor: middle; dominant-baseline: central; font-weight: 650 }
 .chosen .footfalls { stroke-width: 8; opacity: 1 }
 .file .footfalls.too-long { stroke: var(--clash); stroke-width: 11; opacity: 1 }
 
+.drawing, .drawing .reach { cursor: crosshair }
+.stroke { fill: none; stroke: white; stroke-width: 4; stroke-linecap: round; stroke-linejoin: round }
+
 .crossing { color: var(--clear); pointer-events: none }
 .crossing.clash { color: var(--clash) }
 .crossing circle { fill: currentColor; fill-opacity: 0.14; stroke: currentColor; stroke-width: 1.5 }

@@ -1,4 +1,5 @@
 // The stage seen from above, with each file's curve and the crossings between them.
+import ../casting
 import ../frame { Frame }
 import ../rules/track { Track, mm_per_cm }
 import ../rules/walk { Walk }
@@ -10,16 +11,29 @@ import ./handles { Handles }
 
 live fit = Frame(studio.piece.stage)
 
+// Drops whatever is being dragged or drawn.
+pub fn let_go() {
+  casting.drop_pen()
+  shaping.cancel()
+}
+
 pub view Floor() {
   <svg
     class="floor"
     viewBox="0 0 {frame.width} {frame.height}"
     role="group"
     aria-label="Stage"
-    on.pointerdown={shaping.press(event)}
-    on.pointermove={shaping.drag(event)}
-    on.pointerup={shaping.release(event)}
-    on.pointercancel={shaping.cancel()}
+    class.drawing={casting.is_drawing}
+    on.pointerdown={if casting.is_drawing { casting.press(event) } else { shaping.press(event) }}
+    on.pointermove={
+      casting.drag(event)
+      shaping.drag(event)
+    }
+    on.pointerup={
+      casting.release(event)
+      shaping.release(event)
+    }
+    on.pointercancel={let_go()}
   >
     <Boards stage={studio.piece.stage}/>
     for i, file in studio.piece.files key file.ribbon {
@@ -38,7 +52,11 @@ pub view Floor() {
       </g>
     }
     <Dancers fit={@fit}/>
-    if studio.chosen is some(index) { <Handles index={index} fit={@fit}/> }
+    if casting.is_drawing {
+      <polyline class="stroke" points={casting.stroke.map(place => @fit.point(place)).join(" ")}/>
+    } else if studio.chosen is some(index) {
+      <Handles index={index} fit={@fit}/>
+    }
   </svg>
 }
 

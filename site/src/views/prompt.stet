@@ -1,5 +1,6 @@
 // The line above the stage, which says what to do, or has the controls of the chosen mark.
 import icons { Icon }
+import ../casting
 import ../rules/dance_file { letter }
 import ../shaping
 import ../studio
@@ -8,9 +9,14 @@ import ./pins { PinField }
 
 pub view Prompt() {
   <div class="prompt">
-    if studio.chosen is some(file) and studio.chosen_mark is some(mark) {
+    if casting.is_drawing {
+      <p><b>"Draw the new file’s way across the stage, from its entry to its exit."</b></p>
+      if studio.chosen is not none {
+        <button class="small" on.click={casting.drop_pen()}>"Cancel"</button>
+      }
+    } else if studio.chosen is some(file) and studio.chosen_mark is some(mark) {
       <MarkControls key={(file, mark)} index={file} mark={mark}/>
-    } else if studio.chosen is not none {
+    } else {
       <p>"Pull a curve to reshape it. Click a mark to pin it to a count."</p>
     }
   </div>

@@ -11,7 +11,8 @@ pub view Teeth(passes: List<Pass>, first: Ribbon, second: Ribbon, gap: Int) {
   live from = passes[0].time - gap / 2
   live scale = (width - 2.0 * margin) / F64(passes[passes.size - 1].time + gap - gap / 2 - @from)
   live tooth = max(F64(gap) * @scale, 2.0)
-  live order = passes.map(pass => "{(if pass.is_first { first } else { second }).label} {pass.dancer + 1}")
+  live order =
+    passes.map(pass => "{(if pass.is_first { first } else { second }).label} {pass.dancer + 1}")
 
   fn x(time: Int) -> F64 { (margin + F64(time - @from) * @scale).round_to(1) }
 
@@ -21,8 +22,16 @@ pub view Teeth(passes: List<Pass>, first: Ribbon, second: Ribbon, gap: Int) {
     for pass in passes key (pass.is_first, pass.dancer) {
       ribbon = if pass.is_first { first } else { second }
       <g class="tooth ribbon-{ribbon.name}" transform="translate({x(pass.time)})">
-        <rect x={-@tooth / 2.0} y={if pass.is_first { 13 } else { 20 }} width={@tooth} height="17" rx="3"/>
-        <text y={if pass.is_first { 9 } else { 49 }}>"{pass.dancer + 1}"</text>
+        <rect
+          x={-@tooth / 2.0}
+          y={if pass.is_first { 13 } else { 20 }}
+          width={@tooth}
+          height="17"
+          rx="3"
+        />
+        <text y={if pass.is_first { 9 } else { 49 }}>
+          "{pass.dancer + 1}"
+        </text>
       </g>
     }
     <line class="playhead" x1={x(playback.time)} x2={x(playback.time)} y1="10" y2="40"/>

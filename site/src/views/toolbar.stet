@@ -1,9 +1,11 @@
 // The buttons that act on the whole piece.
 import icons { Icon }
 import ../studio
+import ./file_buttons { AddFileMenu }
 
 pub view Toolbar() {
   <div class="row end toolbar">
+    <AddFileMenu/>
     <button
       class="ghost icon"
       aria-label="Undo"

@@ -1,0 +1,62 @@
+import test_tabs { BrowserTab, css, role }
+import ./page_helpers { open_with, saved_marks }
+import ./rules/helpers { mark, piece_of, plus_sign, trio }
+
+with test_tabs
+
+fn files(tab: BrowserTab) -> List<Text> { tab.texts(css("#files [role=tab]")) }
+
+fn add_by(tab: BrowserTab, how: Str) {
+  tab.click("Add a file")
+  tab.click(how)
+}
+
+test "a stroke becomes a file, even if it starts in the wings or on another curve" {
+  tab = open_with(plus_sign())
+  add_by(tab, "Draw it on the stage")
+  page_helpers.drag(tab, [(-560, 400), (-300, 510), (-100, 600), (400, 100)])
+  expect files(tab) == ["Rose", "Gold", "Jade"]
+  expect saved_marks(tab, 2) == [(-500, 400), (-100, 600), (400, 100)]
+  expect tab.count(css(".handle")) == 3
+}
+
+test "a click while drawing adds nothing, and Escape drops a stroke" {
+  tab = open_with(plus_sign())
+  add_by(tab, "Draw it on the stage")
+  page_helpers.drag(tab, [(200, 200)])
+  expect tab.has_text(css(".toast"), "Hold the pointer down")
+  page_helpers.pull(tab, [(-400, 700), (400, 700)])
+  tab.press("escape")
+  tab.pointer_up()
+  expect files(tab) == ["Rose", "Gold"] and tab.count(css(".handle")) == 2
+}
+
+test "a mirror image is added once, and can be let go its own way" {
+  tab = open_with(piece_of([trio(:rose, [mark(-400, 700), mark(300, 100, pin: 20)])]))
+  tab.click("Add its mirror image")
+  expect saved_marks(tab, 1) == [(400, 700), (-300, 100)] and tab.value("Count at B") == "20"
+  expect not tab.is_visible("Add its mirror image")
+  tab.click("Reshape Rose as its mirror")
+  tab.press_in("Mark A", "left")
+  expect (saved_marks(tab, 0)[0], saved_marks(tab, 1)[0]) == ((-400, 700), (395, 700))
+  expect tab.is_visible("Add its mirror image")
+}
+
+test "a straight file and its mirror image meet head on" {
+  tab = open_with(piece_of([]))
+  add_by(tab, "Straight across")
+  tab.click("Add its mirror image")
+  expect tab.is_visible("Dancers collide at crossing 1.")
+  expect tab.count(css(".tile[aria-disabled=false]")) == 0
+}
+
+test "there's room for four files, and all of them can be removed and brought back" {
+  tab = open_with(plus_sign())
+  for _ in 0..2 { add_by(tab, "Straight across") }
+  expect files(tab) == ["Rose", "Gold", "Jade", "Iris"] and tab.is_disabled("Add a file")
+  tab.click(role(:tab, "Gold"))
+  for name in ["Gold", "Iris", "Jade", "Rose"] { tab.click("Remove {name}") }
+  expect tab.is_visible("The stage is empty") and tab.is_disabled("Play")
+  tab.click("Undo")
+  expect files(tab) == ["Rose"]
+}
