@@ -79,3 +79,17 @@ test "a change in another tab shows here, and Undo doesn't erase it" {
   open_tab("/").click("Delay 2: Zipper")
   expect tab.texts(css(".flag")) == ["enter 3"] and tab.is_disabled("Undo")
 }
+
+test "the best entries are found for all the files, or the page says that there are none" {
+  tab = open_with(plus_sign())
+  tab.click("Delay 9: Clear")
+  expect verdict(tab)[0] == "Safe, but not a zipper"
+  tab.click("Find the best entries")
+  expect tab.has_text(css(".toast"), "The best entries are Rose on 1, Gold on 3.")
+  expect verdict(tab)[..2] == ["Every crossing zips", "The tightest gap is 2 counts."]
+
+  enter(tab, "Longest stride", "40")
+  tab.click("Find the best entries")
+  expect tab.is_visible("No mix of delays up to 15 counts keeps to the limits.")
+  expect tab.texts(css(".flag")) == ["enter 3"]
+}

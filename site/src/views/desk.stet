@@ -6,12 +6,14 @@ import ./file_buttons { FileButtons }
 import ./file_settings { FileSettings }
 import ./limits { LimitFields }
 import ./marks { Marks }
+import ./thread_button { ThreadButton }
 import ./verdict { Verdict }
 
 pub view Desk() {
   <aside class="desk" aria-label="Timing">
     <Verdict/>
     <LimitFields/>
+    <ThreadButton/>
     if studio.chosen is some(index) {
       ribbon = studio.piece.files[index].ribbon
       <div>

@@ -1,0 +1,74 @@
+import ./dance_file { Ribbon }
+import ./helpers { mark, piece_of, plus_sign, trio }
+
+fn delays(piece: Piece) -> List<Int>? {
+  thread_all(piece, Pattern.of(piece)).map(found => found.files.map(file => Int(file.delay)))
+}
+
+test "two files take turns evenly, with as little waiting as they can" {
+  expect delays(plus_sign()) == [0, 2]
+}
+
+test "two pairs that both clash are mended together" {
+  var piece = plus_sign()
+  piece.files.push(trio(:jade, [mark(200, 100), mark(400, 100)]))
+  piece.files.push(trio(:iris, [mark(300, 0), mark(300, 200)]))
+  expect every_file_is_stuck(piece)
+  expect delays(piece) == [0, 2, 0, 2]
+}
+
+fn every_file_is_stuck(piece: Piece) -> Bool {
+  4.all_below(file => offers.best(offers.try_delays(piece, Pattern.of(piece), file)) is none)
+}
+
+test "there's no mix if a stride is too long whatever the delay" {
+  expect delays(plus_sign(gold_pin: 9)) is none
+}
+
+type Place = Int where 0 <= it <= 8
+type Few = Int where 1 <= it <= 4
+
+data Way {
+  from: Place,
+  by_way_of: (Place, Place),
+  to: Place,
+  dancers: Few,
+  spacing: Few,
+  has_pin: Bool,
+}
+
+// A file that goes from stage right to stage left, in 28 counts if it's pinned.
+fn file_for(way: Way, ribbon: Ribbon) -> DanceFile {
+  marks = [
+    mark(-400, way.from * 100),
+    mark(way.by_way_of.0 * 100 - 400, way.by_way_of.1 * 100),
+    mark(400, way.to * 100, pin: if way.has_pin { 29 } else { none }),
+  ]
+  DanceFile { ribbon, marks, dancers: way.dancers, spacing: way.spacing + 1 }
+}
+
+fn score(piece: Piece, pattern: Pattern) -> ((Int, Int, Int), Int) {
+  (
+    Threading.of(pattern.crossings, pattern.walks(piece)).rank(),
+    -piece.files.sum(it => Int(it.delay)),
+  )
+}
+
+test "nothing that's offered a file at a time beats the search" (
+  one: Way,
+  two: Way,
+  three: Way,
+  delay: u8,
+) {
+  piece = piece_of([file_for(one, :rose), file_for(two, :gold), file_for(three, :jade)])
+  pattern = Pattern.of(piece)
+  found = thread_all(piece, pattern)
+  for second in 0..delay_count {
+    tried = (piece.delayed(0, delay % 16) else panic("late")).delayed(1, second) else panic("late")
+    for third, outcome in offers.try_delays(tried, pattern, 2) {
+      if outcome is not :offered(_) { continue }
+      rival = tried.delayed(2, third) else panic("late")
+      expect found is some(best) and score(best, pattern) >= score(rival, pattern)
+    }
+  }
+}
