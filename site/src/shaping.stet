@@ -6,11 +6,8 @@ import ./rules/edits { Reshape }
 import ./rules/piece { Piece }
 import ./rules/reach { Hold }
 import ./rules/stage { Spot }
-import ./rules/vector { Vector, rounded }
+import ./rules/vector { Vector }
 import ./studio
-
-// Marks land on a grid, in centimeters, which is as fine as anyone can tape a floor.
-pub const grid = 5
 
 // A press becomes a drag once the pointer has gone this many pixels.
 const slack = 4.0
@@ -83,12 +80,7 @@ fn cm_per_pixel(event: PointerEvent) -> F64 {
   frame.width / event.width / Frame(studio.piece.stage).scale
 }
 
-pub fn snapped(place: Vector) -> Spot {
-  studio.piece.stage.nearest(
-    rounded(place.x / F64(grid)) * grid,
-    rounded(place.y / F64(grid)) * grid,
-  )
-}
+pub fn snapped(place: Vector) -> Spot { place.snapped_to(studio.piece.stage) }
 
 fn say_full() {
   toasts.show("A file can have up to {most_marks} marks. Remove one first.")

@@ -92,3 +92,7 @@ pub fn gap_at(crossing: Crossing, walks: [Walk]) -> Int? {
 pub fn passes_at(crossing: Crossing, walks: [Walk]) -> List<Pass> {
   zipper.passes(crossing, walks[crossing.first], walks[crossing.second])
 }
+
+pub fn longest_stride(walks: [Walk]) -> Int {
+  walks.map(walk => walk.longest_stride()).max() else 0
+}

@@ -1,6 +1,9 @@
 // The stage, and places on it. Lengths here are in centimeters.
 import json { Json }
 
+// Marks land on a grid, which is as fine as anyone can tape a floor.
+pub const grid = 5
+
 pub type Side = Int where 400 <= it <= 3000, "must be from 4 to 30 meters"
 pub type Across = Int where -1500 <= it <= 1500
 pub type Upstage = Int where 0 <= it <= 3000

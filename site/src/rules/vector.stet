@@ -1,5 +1,5 @@
 // A place or a direction on the floor, for the sums that need fractions.
-import ./stage { Spot }
+import ./stage { Spot, Stage, grid }
 
 pub data Vector { x: F64 = 0.0, y: F64 = 0.0 }
 pub Vector is vector
@@ -20,6 +20,11 @@ pub fn Vector.distance_to_segment(self, from: Vector, to: Vector) -> F64 {
   if span.length() == 0.0 { return (self - from).length() }
   share = ((self - from).dot(span) / span.dot(span)).clamp(0.0, 1.0)
   (self - from - span * share).length()
+}
+
+// The nearest point of the grid that's on the stage.
+pub fn Vector.snapped_to(self, stage: Stage) -> Spot {
+  stage.nearest(rounded(@x / F64(grid)) * grid, rounded(@y / F64(grid)) * grid)
 }
 
 // Halves round away from zero, so that a place and its mirror image round alike.

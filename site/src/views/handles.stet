@@ -2,6 +2,7 @@
 // keys.
 import ../frame { Frame }
 import ../rules/dance_file { letter }
+import ../rules/stage { grid }
 import ../rules/vector { Vector }
 import ../shaping
 import ../studio
@@ -42,7 +43,7 @@ view Flag(text: Str) {
 
 fn press_key(event: KeyEvent, file: Size, mark: Size) {
   if event.ctrl or event.meta or event.alt or shaping.is_pulling { return }
-  step = if event.shift { 10 * shaping.grid } else { shaping.grid }
+  step = if event.shift { 10 * grid } else { grid }
   studio.choose(studio.piece.files[file].ribbon, mark: mark)
   match event.key {
     "ArrowLeft" => shaping.nudge(file, mark, -step, 0)

@@ -2,10 +2,12 @@
 import icons { Icon }
 import ../studio
 import ./file_buttons { AddFileMenu }
+import ./refit_dialog { RefitButton }
 
 pub view Toolbar() {
   <div class="row end toolbar">
     <AddFileMenu/>
+    <RefitButton/>
     <button
       class="ghost icon"
       aria-label="Undo"

@@ -2,6 +2,7 @@
 import icons { Icon }
 import ../reasons
 import ../rules/offers { Threading }
+import ../rules/plan
 import ../studio
 import ../words
 
@@ -25,7 +26,7 @@ pub view Verdict() {
 view Good() {
   crossings = studio.pattern.crossings
   threading = Threading.of(crossings, studio.walks)
-  stride = words.stride(studio.walks.map(walk => walk.longest_stride()).max() else 0)
+  stride = words.stride(plan.longest_stride(studio.walks))
 
   <div>
     <h2>

@@ -1,0 +1,35 @@
+// Moves a piece to another stage. The music is the same, so every pin and entry keeps its count.
+import ./dance_file { DanceFile, Mark }
+import ./piece { Piece }
+import ./stage { Spot, Stage }
+import ./vector { Vector }
+
+pub table Fit | label: Str {
+  scale       | "Scale the pattern to the new stage"
+  trim        | "Keep its size, and pull in the marks that don’t fit"
+}
+
+pub fn refit(piece: Piece, stage: Stage, fit: Fit) -> Piece {
+  claim result.stage == stage and result.files.size == piece.files.size
+  claim every i, file in result.files {
+    file.entry() == piece.files[i].entry()
+      and file.marks.size == piece.files[i].marks.size
+      and every at, mark in file.marks {
+        stage.holds(mark.spot) and mark.pin == piece.files[i].marks[at].pin
+      }
+  }
+
+  files = piece.files.map(file => {
+    marks = file.marks.map(mark => Mark { ..mark, spot: moved(mark.spot, piece.stage, stage, fit) })
+    DanceFile { ..file, marks }
+  })
+
+  Piece { ..piece, stage, files }
+}
+
+fn moved(spot: Spot, from: Stage, to: Stage, fit: Fit) -> Spot {
+  if fit == :trim or from == to { return to.nearest(spot.x, spot.y) }
+  x = F64(spot.x * to.width) / F64(from.width)
+  y = F64(spot.y * to.depth) / F64(from.depth)
+  Vector { x, y }.snapped_to(to)
+}

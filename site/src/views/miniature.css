@@ -1,0 +1,9 @@
+svg { display: block; width: 100% }
+rect { fill: var(--muted); stroke: var(--input); stroke-width: 2 }
+.center-line { stroke: var(--input); stroke-width: 2; stroke-dasharray: 24 10 4 10 }
+polyline { fill: none; stroke: var(--ribbon); stroke-width: 9; stroke-linecap: round; stroke-linejoin: round }
+.faint { stroke-width: 5; opacity: 0.35 }
+text { text-anchor: middle; dominant-baseline: central }
+.audience { fill: var(--muted-foreground); font-size: 32px }
+.mark circle { fill: var(--ribbon) }
+.mark text { fill: var(--card); font-size: 40px; font-weight: 700 }

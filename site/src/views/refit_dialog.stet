@@ -1,0 +1,89 @@
+// Asks for another stage's size, and shows what the piece would be like on it.
+import icons { Icon }
+import widgets/dialog
+import ../rules/piece { Piece }
+import ../rules/plan { Pattern }
+import ../rules/refit { Fit }
+import ../rules/stage { Stage }
+import ../studio
+import ../words
+import ./field { Field }
+import ./miniature { Miniature }
+
+type Meters = Decimal(1)
+type Side = Meters where 4 <= it <= 30, "Enter from 4 to 30 meters, to one decimal place."
+
+pub view RefitButton() {
+  var is_open = false
+
+  <button aria-label="Refit the stage" on.click={@is_open = true}>
+    <Icon name={icons.scaling}/><span class="wide-only">"Refit the stage"</span>
+  </button>
+  if @is_open { <RefitDialog on.close={@is_open = false}/> }
+}
+
+view RefitDialog(on.close) {
+  var width: Side? = Side.of(Meters.units(studio.piece.stage.width / 10))
+  var depth: Side? = Side.of(Meters.units(studio.piece.stage.depth / 10))
+  var fit = Fit.scale
+
+  live refitted = stage_of(@width, @depth).map(stage => refit.refit(studio.piece, stage, @fit))
+
+  fn accept() {
+    studio.save(copy @refitted else return)
+    on.close()
+  }
+
+  <dialog.Dialog aria-label="Refit to another stage" on.close={on.close()}>
+    <form on.submit={accept()}>
+      <h2>"Refit to another stage"</h2>
+      <div class="fields">
+        <Field label="Width" unit="m">
+          <input inputmode="decimal" required value={edit @width}/>
+        </Field>
+        <Field label="Depth" unit="m">
+          <input inputmode="decimal" required value={edit @depth}/>
+        </Field>
+      </div>
+      <fieldset aria-label="What happens to the pattern">
+        for choice in Fit.all {
+          <label>
+            <input type="radio" name="fit" checked={@fit == choice} on.change={@fit = choice}/>
+            {choice.label}
+          </label>
+        }
+      </fieldset>
+      if @refitted is some(piece) {
+        <Preview piece={piece}/>
+      } else {
+        <p class="empty">"Enter a width and a depth from 4 to 30 meters."</p>
+      }
+      <footer>
+        <button type="button" on.click={on.close()}>"Cancel"</button>
+        <button class="primary" disabled={@refitted is none}>"Refit"</button>
+      </footer>
+    </form>
+  </dialog.Dialog>
+}
+
+fn stage_of(width: Side?, depth: Side?) -> Stage? {
+  Stage { width: (try width).units * 10, depth: (try depth).units * 10 }
+}
+
+view Preview(piece: Piece) {
+  pattern = Pattern.of(piece)
+  walks = pattern.walks(piece)
+  problems = plan.problems(pattern.crossings, walks, piece.limits).size
+  (before, after) = (plan.longest_stride(studio.walks), plan.longest_stride(walks))
+
+  <Miniature piece={piece} tracks={pattern.tracks} label="The pattern on the new stage"/>
+  <p class="preview muted">
+    "Pins and entries keep their counts. "
+    "The longest stride would be {words.stride(after)}, and is now {words.stride(before)}. "
+    if problems == 0 {
+      "Everything would keep to the limits."
+    } else {
+      "There would be {problems.with_noun("problem")} to mend."
+    }
+  </p>
+}

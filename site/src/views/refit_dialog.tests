@@ -1,0 +1,47 @@
+import test_tabs { BrowserTab, css }
+import ../page_helpers { open_with, saved_marks }
+import ../rules/helpers { plus_sign }
+
+with test_tabs
+
+fn open_dialog() -> BrowserTab {
+  tab = open_with(plus_sign(gold_pin: 13))
+  tab.click("Refit the stage")
+  tab
+}
+
+// Gold has 12 counts for the stage's whole depth. On the new stage, Rose is in the middle on count
+// 7, and so is Gold.
+test "a refit is previewed, scales the marks, keeps the pins, and can be undone" {
+  tab = open_dialog()
+  expect (tab.value("Width"), tab.value("Depth")) == ("10.0", "8.0")
+  tab.type("Width", "7.5")
+  tab.type("Depth", "6.6")
+  expect tab.has_text(css(".preview"), "would be 55 cm, and is now 67 cm. There would be 1 problem")
+  tab.click("Refit")
+  expect tab.is_visible("Upstage · 7.5 m wide × 6.6 m deep")
+  expect saved_marks(tab, 0) == [(-300, 330), (300, 330)] and tab.value("Count at B") == "13"
+  tab.click("Undo")
+  expect saved_marks(tab, 0) == [(-400, 400), (400, 400)]
+}
+
+test "a pattern can keep its size" {
+  tab = open_dialog()
+  tab.type("Width", "7")
+  tab.click("Keep its size, and pull in the marks that don’t fit")
+  tab.click("Refit")
+  expect saved_marks(tab, 0) == [(-350, 400), (350, 400)]
+}
+
+test "a size that's missing or impossible changes nothing, and is forgotten at Cancel" {
+  tab = open_dialog()
+  for text in ["", "3.9", "31", "wide"] {
+    tab.type("Width", text)
+    tab.press("enter")
+    expect tab.is_disabled("Refit")
+  }
+
+  tab.click("Cancel")
+  tab.click("Refit the stage")
+  expect tab.value("Width") == "10.0" and saved_marks(tab, 0) == [(-400, 400), (400, 400)]
+}
