@@ -69,3 +69,8 @@ h2 small { margin-left: 0.3rem; font: 400 0.8rem var(--font-sans); color: var(--
   .app { padding-inline: 0.6rem }
   .studio { grid-template: "theater" "desk" "crossings" / minmax(0, 1fr) }
 }
+
+@media print {
+  .app { padding: 0 }
+  .app > header { display: none }
+}

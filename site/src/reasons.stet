@@ -5,10 +5,12 @@ import ./rules/piece { Piece }
 import ./rules/plan { Pattern, Problem }
 import ./words
 
-// Such as "Rose and Gold", or "Rose and itself" for a loop.
+// Such as "Rose and Gold", or "Rose’s loop".
 pub fn files_at(crossing: Crossing, piece: Piece) -> Text {
-  second = if crossing.is_loop() { "itself" } else { piece.files[crossing.second].ribbon.label }
-  "{piece.files[crossing.first].ribbon.label} and {second}"
+  first = piece.files[crossing.first].ribbon.label
+  if crossing.is_pause() { return "{first}’s pause" }
+  if crossing.is_loop() { return "{first}’s loop" }
+  "{first} and {piece.files[crossing.second].ribbon.label}"
 }
 
 pub fn problem(problem: Problem, piece: Piece) -> Text {

@@ -20,6 +20,16 @@ pub fn stride(mm: Int) -> Text { "{mm.ceil_div(mm_per_cm)} cm" }
 // A moment in the music, such as "13" or "13.45".
 pub fn count(time: Int) -> Text { hundredths(time) }
 
+// A dancer can't use a finer count than a quarter, so the cards round to one.
+pub fn nearest_quarter(time: Int) -> Int { (time + quarter / 2) / quarter * quarter }
+
+const quarter = ticks_per_count / 4
+
+// Such as "13" or "13½".
+pub fn in_quarters(time: Int) -> Text {
+  "{time / ticks_per_count}{["", "¼", "½", "¾"][time % ticks_per_count / quarter]}"
+}
+
 // A length of time, such as "1 count" or "0.75 counts".
 pub fn counts(ticks: Int) -> Text {
   if ticks == ticks_per_count { "1 count" } else { "{hundredths(ticks)} counts" }
@@ -53,3 +63,6 @@ fn ordinal(n: Int) -> Text {
 
 expect [8, 9, 24, 81, 161].map(in_eights)
   == ["1st eight, 8", "2nd eight, 1", "3rd eight, 8", "11th eight, 1", "21st eight, 1"]
+
+expect [812, 813, 875, 888].map(time => in_quarters(nearest_quarter(time)))
+  == ["8", "8¼", "8¾", "9"]

@@ -12,6 +12,11 @@ pub data Crossing { first: Size, second: Size, contacts: List<Contact> }
 
 pub fn Crossing.is_loop(self) -> Bool { @first == @second }
 
+// Where a file stands still, each dancer has to be gone before the next comes, as in a tiny loop.
+pub fn Crossing.is_pause(self) -> Bool {
+  @is_loop() and @contacts.all(contact => contact.second - contact.first <= 1)
+}
+
 // The crossings come pair by pair, in the order in which the first file of the pair passes them.
 pub fn among(tracks: [Track]) -> List<Crossing> {
   var crossings = List<Crossing>()

@@ -28,6 +28,7 @@ pub data Mark is Json { spot: Spot, pin: Count? = none }
 
 // The leader enters `delay` counts after the `cue`, and each dancer follows `spacing` counts behind
 // the one before. Where no pin lies ahead to set the pace, they walk at about `easy_stride`.
+// `names` says who dances each place, as far as that has been filled in.
 pub data DanceFile is Json {
   ribbon: Ribbon,
   marks: List<Mark>,
@@ -36,6 +37,7 @@ pub data DanceFile is Json {
   cue: Count = 1,
   delay: Delay = 0,
   easy_stride: Stride = 55,
+  names: List<Text> = [],
 } where 2 <= marks.size <= most_marks and are_in_order(cue + delay, marks)
 
 // The first mark belongs to the entry, and each pin comes after the entry and the pins before it.
@@ -56,10 +58,20 @@ pub fn DanceFile.delayed(self, delay: Delay) -> DanceFile? {
   if are_in_order(@cue + delay, @marks) { DanceFile { ..self, delay } } else { none }
 }
 
+pub fn DanceFile.with_name(self, dancer: Size, name: Str) -> DanceFile {
+  names =
+    List.filled_by(max(@names.size, dancer + 1), i => if i == dancer { name } else { @name(i) })
+  DanceFile { ..self, names }
+}
+
+pub fn DanceFile.name(self, dancer: Int) -> Text { @names.get(dancer) else "" }
+
+// Other dancers, who go the same way on the other side of the stage.
 pub fn DanceFile.mirrored(self, ribbon: Ribbon) -> DanceFile {
   DanceFile {
     ..self,
     ribbon,
+    names: [],
     marks: @marks.map(mark => Mark { ..mark, spot: mark.spot.mirrored() }),
   }
 }

@@ -130,6 +130,18 @@ pub fn Walk.stride_into(self, along: Size) -> Int {
   if 0 < behind < @footfalls.size { @stride(behind - 1) } else { 0 }
 }
 
+// The longest of the steps that cover any of the way from one place to another.
+pub fn Walk.stride_between(self, from: Size, to: Size) -> Int {
+  var longest = 0
+  for step in 0..@footfalls.size - 1 {
+    if @footfalls[step] < to and from < @footfalls[step + 1] {
+      longest = max(longest, @stride(step))
+    }
+  }
+
+  longest
+}
+
 pub fn Walk.longest_stride(self) -> Int {
   claim every step in 1..@footfalls.size { @footfalls[step] - @footfalls[step - 1] <= result }
   claim result == 0

@@ -37,8 +37,9 @@ pub view Marks(index: Size) {
 
 fn rows(index: Size) -> List<Row> {
   marks = studio.piece.files[index].marks
+  along = studio.pattern.tracks[index].marks_along
   List.filled_by(marks.size, mark => {
-    stride = studio.walks[index].stride_into(studio.pattern.tracks[index].marks_along[mark])
+    stride = studio.walks[index].stride_between(along[max(mark - 1, 0)], along[mark])
     Row { mark, place: words.spot(marks[mark].spot), stride }
   })
 }

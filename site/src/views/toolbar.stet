@@ -4,10 +4,12 @@ import ../studio
 import ./file_buttons { AddFileMenu }
 import ./refit_dialog { RefitButton }
 
-pub view Toolbar() {
+pub view Toolbar(is_on_floor: Bool) {
   <div class="row end toolbar">
-    <AddFileMenu/>
-    <RefitButton/>
+    if is_on_floor {
+      <AddFileMenu/>
+      <RefitButton/>
+    }
     <button
       class="ghost icon"
       aria-label="Undo"

@@ -1,0 +1,85 @@
+import test_tabs { BrowserTab, css, role }
+import ../page_helpers { enter, open_with }
+import ../rules/dance_file { DanceFile }
+import ../rules/helpers { mark, piece_of, plus_sign, trio }
+
+with test_tabs
+
+fn show_cards(tab: BrowserTab) { tab.click(role(:tab, "Dancers’ cards")) }
+
+fn lines(tab: BrowserTab, title: Str) -> List<Text> {
+  tab.texts(css("[aria-label='{title}'] li > *")).chunks(4).map(parts => parts.join(" | "))
+}
+
+// With a delay of 3, Gold has 13 counts for 8 m, and its leader is in the middle on 10.5. Rose's
+// dancers are there on 9, 13 and 17.
+test "each dancer's card has her own marks and counts, and whom she goes between" {
+  tab = open_with(plus_sign(gold_pin: 17))
+  tab.click("Delay 3: Zipper")
+  show_cards(tab)
+  expect tab.texts(css("article h2"))
+    == ["Rose 1", "Rose 2", "Rose 3", "Gold 1", "Gold 2", "Gold 3"]
+  expect tab.texts(css(".follows"))[3..5] == ["You lead.", "Follow Gold 1, 4 counts behind."]
+  expect lines(tab, "Gold 2") == [
+    "8 | Enter at A | 1st eight, 8 | Center, 8 m up",
+    "14½ | Cross between Rose 2 and 3 | 2nd eight, 6 | Center, 4 m up",
+    "21 | Exit at B in 62 cm strides | 3rd eight, 5 | Center, 0 m up",
+  ]
+  expect lines(tab, "Rose 1") == [
+    "1 | Enter at A | 1st eight, 1 | 4 m SR, 4 m up",
+    "9 | Cross ahead of Gold 1 | 2nd eight, 1 | Center, 4 m up",
+    "17 | Exit at B in 50 cm strides | 3rd eight, 1 | 4 m SL, 4 m up",
+  ]
+  expect lines(tab, "Gold 3")[1] == "18½ | Cross behind Rose 3 | 3rd eight, 2 | Center, 4 m up"
+  expect tab.count(css(".danger")) == 0
+
+  // Her little picture has her own file's marks, and the other file is faint.
+  expect tab.attribute(css("[aria-label='Gold 2'] .mark", text: "A"), "transform")
+    == "translate(500.0,50.0)"
+  expect tab.count(css("[aria-label='Gold 2'] .faint.ribbon-rose")) == 1
+}
+
+test "a card has each change of stride, and a pause" {
+  marks = [mark(-400, 0), mark(-100, 0, pin: 5), mark(-100, 0, pin: 7), mark(400, 0)]
+  tab = open_with(piece_of([DanceFile { ..trio(:jade, marks), dancers: 1 }]))
+  show_cards(tab)
+  expect tab.texts(css("li .count")) == ["1", "5", "5", "7", "17"]
+  expect tab.texts(css("li .task")) == [
+    "Enter at A",
+    "Reach B in 75 cm strides",
+    "Stand still",
+    "Go on from C",
+    "Exit at D in 50 cm strides",
+  ]
+}
+
+test "a pause that lasts until the next dancer comes is a collision" {
+  marks = [mark(-400, 0), mark(-100, 0, pin: 5), mark(-100, 0, pin: 11), mark(400, 0)]
+  tab = open_with(piece_of([trio(:jade, marks)]))
+  expect tab.is_visible("1 · Jade’s pause") and tab.is_visible("Dancers collide at crossing 1.")
+  show_cards(tab)
+  expect tab.texts(css("[aria-label='Jade 2'] .danger")) == ["Too close"]
+}
+
+test "the cards of a piece that isn't safe say so" {
+  tab = open_with(plus_sign(gold_pin: 9))
+  show_cards(tab)
+  expect tab.has_text(css(".alert"), "aren’t safe to dance yet. The floor has 2 problems")
+  expect tab.texts(css("[aria-label='Gold 2'] .danger")) == ["Too close", "Too long"]
+}
+
+test "a name stays on its own card, and isn't copied to a mirror image" {
+  tab = open_with(piece_of([trio(:rose, [mark(-400, 700), mark(300, 100)])]))
+  show_cards(tab)
+  enter(tab, "Who dances Rose 2", " Inès ")
+  tab.reload()
+  tab.click("Add its mirror image")
+  show_cards(tab)
+  expect ["Rose 1", "Rose 2", "Gold 2"].map(it => tab.value("Who dances {it}")) == ["", "Inès", ""]
+}
+
+test "an empty stage has no cards" {
+  tab = open_with(piece_of([]))
+  show_cards(tab)
+  expect tab.has_text(css(".empty"), "There are no dancers yet.")
+}
