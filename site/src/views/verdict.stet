@@ -5,16 +5,24 @@ import ../rules/offers { Threading }
 import ../rules/plan
 import ../studio
 import ../words
+import ./closest_pass { ClosestPass }
 
-const most_listed = 2
+const most_listed = 3
 
 pub view Verdict() {
-  <div class="verdict" class.clash={not studio.problems.is_empty()} role="status">
+  live is_within_limits = studio.problems.is_empty()
+
+  <div
+    class="verdict"
+    class.clash={not @is_within_limits}
+    class.tight={@is_within_limits and closest_pass.is_tight}
+    role="status"
+  >
     if studio.piece.files.is_empty() {
       <Icon name={icons.spline}/>
       <div><h2>"The stage is empty"</h2><p>"Add a file of dancers to begin."</p></div>
-    } else if studio.problems.is_empty() {
-      <Icon name={icons.circle_check}/>
+    } else if @is_within_limits {
+      <Icon name={if closest_pass.is_tight { icons.triangle_alert } else { icons.circle_check }}/>
       <Good/>
     } else {
       <Icon name={icons.triangle_alert}/>
@@ -30,7 +38,9 @@ view Good() {
 
   <div>
     <h2>
-      if crossings.is_empty() {
+      if closest_pass.is_tight {
+        "Within the limits, but tight"
+      } else if crossings.is_empty() {
         "Nothing crosses yet"
       } else if threading.zippers == crossings.size {
         "Every crossing zips"
@@ -42,6 +52,7 @@ view Good() {
     </h2>
     if threading.gap is some(gap) { <p>"The tightest gap is {words.counts(gap)}."</p> }
     <p>"The longest stride is {stride}."</p>
+    <ClosestPass/>
   </div>
 }
 
