@@ -1,7 +1,7 @@
 // The piece that's open, the file that's chosen, and all that follows from them.
 import storage
 import extra/undo
-import ./examples
+import ./examples { Example }
 import ./rules/dance_file { Ribbon }
 import ./rules/piece { Piece }
 import ./rules/plan { Pattern }
@@ -9,7 +9,7 @@ import ./rules/plan { Pattern }
 var history = undo.History<Piece>.new(max_steps: 200)
 
 // After another tab has changed the piece, Undo here would erase that work.
-live saved = storage.slot("piece", examples.swans(), on.outside_change: {
+live saved = storage.slot("piece", Example.swans.piece(), on.outside_change: {
   @history.clear()
   forget_gesture()
 })

@@ -33,7 +33,7 @@ pub data DanceFile is Json {
   ribbon: Ribbon,
   marks: List<Mark>,
   dancers: Dancers = 6,
-  spacing: Spacing = 3,
+  spacing: Spacing = 4,
   cue: Count = 1,
   delay: Delay = 0,
   easy_stride: Stride = 55,

@@ -1,7 +1,7 @@
 // Tries each entry delay for one file, with the others left as they are.
 import ./crossings { Crossing }
 import ./dance_file { Delay, longest_delay }
-import ./piece { Piece }
+import ./piece { Piece, ticks_per_count }
 import ./plan { Pattern, Problem }
 import ./walk { Walk }
 import ./zipper
@@ -29,9 +29,11 @@ pub fn Threading.with_more(self, more: Threading) -> Threading {
   Threading { zippers: @zippers + more.zippers, threaded: @threaded + more.threaded, gap }
 }
 
-// The greater is the better. Among files that never interleave, a wider gap is only a longer wait.
+// The greater is the better. Gaps are compared in quarters of a count, since nobody would wait for
+// less. Among files that never interleave, a wider gap is only a longer wait.
 pub fn Threading.rank(self) -> (Int, Int, Int) {
-  (@zippers, @threaded, if @threaded > 0 { @gap else 0 } else { 0 })
+  quarters = (@gap else 0) * 4 / ticks_per_count
+  (@zippers, @threaded, if @threaded > 0 { quarters } else { 0 })
 }
 
 // A refusal gives the first problem that was found.

@@ -2,6 +2,7 @@
 import icons { Icon }
 import ../studio
 import ./file_buttons { AddFileMenu }
+import ./piece_menu { PieceMenu }
 import ./refit_dialog { RefitButton }
 
 pub view Toolbar(is_on_floor: Bool) {
@@ -28,5 +29,6 @@ pub view Toolbar(is_on_floor: Bool) {
     >
       <Icon name={icons.redo_2}/>
     </button>
+    <PieceMenu/>
   </div>
 }
