@@ -70,6 +70,13 @@ h2 small { margin-left: 0.3rem; font: 400 0.8rem var(--font-sans); color: var(--
   .studio { grid-template: "theater" "desk" "crossings" / minmax(0, 1fr) }
 }
 
+@media (max-width: 40rem) {
+  .app > header { justify-content: space-between; gap: 0.4rem 0.5rem }
+  h1 { font-size: 1.2rem }
+  h1 i { display: none }
+  .toolbar { width: 100%; justify-content: space-between }
+}
+
 @media print {
   .app { padding: 0 }
   .app > header { display: none }

@@ -8,3 +8,17 @@ test "the page opens on two mirrored files that clash at both of their crossings
   expect tab.texts(css(".crossing.clash")) == ["1", "2"]
   expect tab.texts(css(".flag")) == ["enter 1", "count 37"]
 }
+
+test "the stage and the delays are on the first screen, and both screens fit a phone" {
+  tab = open_tab("/")
+  tab.resize(1366, 650)
+  for part in [".theater", ".delays"] {
+    box = tab.bounding_box(css(part))
+    expect box.y + box.height <= 650.0
+  }
+
+  tab.resize(360, 740)
+  expect not tab.overflows_horizontally(css("html"))
+  tab.click("Dancers’ cards")
+  expect not tab.overflows_horizontally(css("html"))
+}

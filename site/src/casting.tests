@@ -7,13 +7,13 @@ with test_tabs
 fn files(tab: BrowserTab) -> List<Text> { tab.texts(css("#files [role=tab]")) }
 
 fn add_by(tab: BrowserTab, how: Str) {
-  tab.click("Add a file")
+  tab.click("Add dancers")
   tab.click(how)
 }
 
 test "a stroke becomes a file, even if it starts in the wings or on another curve" {
   tab = open_with(plus_sign())
-  add_by(tab, "Draw it on the stage")
+  add_by(tab, "Draw a file on the stage")
   page_helpers.drag(tab, [(-560, 400), (-300, 510), (-100, 600), (400, 100)])
   expect files(tab) == ["Rose", "Gold", "Jade"]
   expect saved_marks(tab, 2) == [(-500, 400), (-100, 600), (400, 100)]
@@ -22,7 +22,7 @@ test "a stroke becomes a file, even if it starts in the wings or on another curv
 
 test "a click while drawing adds nothing, and Escape drops a stroke" {
   tab = open_with(plus_sign())
-  add_by(tab, "Draw it on the stage")
+  add_by(tab, "Draw a file on the stage")
   page_helpers.drag(tab, [(200, 200)])
   expect tab.has_text(css(".toast"), "Hold the pointer down")
   page_helpers.pull(tab, [(-400, 700), (400, 700)])
@@ -44,7 +44,7 @@ test "a mirror image is added once, and can be let go its own way" {
 
 test "a straight file and its mirror image meet head on" {
   tab = open_with(piece_of([]))
-  add_by(tab, "Straight across")
+  add_by(tab, "A file straight across")
   tab.click("Add its mirror image")
   expect tab.is_visible("Dancers collide at crossing 1.")
   expect tab.count(css(".tile[aria-disabled=false]")) == 0
@@ -52,8 +52,8 @@ test "a straight file and its mirror image meet head on" {
 
 test "there's room for four files, and all of them can be removed and brought back" {
   tab = open_with(plus_sign())
-  for _ in 0..2 { add_by(tab, "Straight across") }
-  expect files(tab) == ["Rose", "Gold", "Jade", "Iris"] and tab.is_disabled("Add a file")
+  for _ in 0..2 { add_by(tab, "A file straight across") }
+  expect files(tab) == ["Rose", "Gold", "Jade", "Iris"] and tab.is_disabled("Add dancers")
   tab.click(role(:tab, "Gold"))
   for name in ["Gold", "Iris", "Jade", "Rose"] { tab.click("Remove {name}") }
   expect tab.is_visible("The stage is empty") and tab.is_disabled("Play")

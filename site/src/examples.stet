@@ -36,8 +36,8 @@ fn braid() -> List<DanceFile> {
 }
 
 fn lattice() -> List<DanceFile> {
-  rose = file(:rose, 6, [(-300, 900), (100, 620), (700, 250)])
-  jade = file(:jade, 6, [(-700, 760), (-220, 480), (250, 0)])
+  rose = file(:rose, 6, [(-700, 820), (-250, 840), (130, 610), (400, 360), (700, 270)])
+  jade = file(:jade, 6, [(-700, 660), (-330, 580), (-20, 330), (300, 80), (700, 70)])
   [copy rose, rose.mirrored(:gold), copy jade, jade.mirrored(:iris)]
 }
 

@@ -37,6 +37,8 @@ small { font-size: 0.72rem; color: var(--muted-foreground) }
 @media print {
   .key button { display: none }
   .deck { grid-template-columns: repeat(2, 1fr); gap: 0.5cm }
-  .dancer-card :global(svg) { width: 70%; margin-inline: auto }
+  .dancer-card { padding-block: 0.3rem }
+  .dancer-card :global(svg) { width: 58%; margin-inline: auto }
+  li { padding-block: 0.1rem; line-height: 1.2 }
   input::placeholder { color: transparent }
 }

@@ -3,7 +3,6 @@ import ../playback
 import ../rules/moments { Figure }
 import ../rules/vector { rounded }
 import ../studio
-import ../words
 
 // Two dancers whose centers are nearer than this, in centimeters, can't pass even side on.
 const shoulder_room = 30
@@ -21,9 +20,9 @@ pub view ClosestPass() {
   brush = @closest else return
 
   <p class="closest">
-    "{title(brush.one)} and {title(brush.other)} {if @is_tight { "brush" } else { "come closest" }}, at "
-    <button class="link" on.click={playback.go_to(brush.time)}>
-      "{rounded(brush.distance)} cm on count {words.in_quarters(words.nearest_quarter(brush.time))}"
+    "{title(brush.one)} and {title(brush.other)} {if @is_tight { "brush, only" } else { "pass" }} "
+    <button class="link" data-tip="Show this on the stage" on.click={playback.go_to(brush.time)}>
+      "{rounded(brush.distance)} cm apart"
     </button>
     "."
   </p>

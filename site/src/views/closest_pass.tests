@@ -9,8 +9,8 @@ with test_tabs
 test "dancers at a crossing come closest halfway between their turns" {
   tab = open_with(plus_sign())
   tab.click("Delay 2: Zipper")
-  expect tab.texts(css(".closest")) == ["Rose 1 and Gold 1 come closest, at 71 cm on count 10."]
-  tab.click("71 cm on count 10")
+  expect tab.texts(css(".closest")) == ["Rose 1 and Gold 1 pass 71 cm apart."]
+  tab.click("71 cm apart")
   expect tab.value("Moment in the music") == "1000" and tab.count(css(".tight")) == 0
 }
 
@@ -18,12 +18,16 @@ test "files that pass too near are warned of, though their curves never meet" {
   rose = trio(:rose, [mark(-400, 400), mark(400, 400)])
   tab = open_with(piece_of([rose, trio(:gold, [mark(400, 420), mark(-400, 420)])]))
   expect tab.is_visible("Within the limits, but tight") and tab.count(css(".tight")) == 1
-  expect tab.texts(css(".closest")) == ["Rose 1 and Gold 1 brush, at 20 cm on count 9."]
+  expect tab.texts(css(".closest")) == ["Rose 1 and Gold 1 brush, only 20 cm apart."]
+  tab.click("20 cm apart")
+  expect tab.value("Moment in the music") == "900"
   tab.click(role(:tab, "Dancers’ cards"))
   expect tab.has_text(css(".alert"), "would brush")
 }
 
 test "a file that bunches up before a late pin is warned of" {
   tab = open_with(piece_of([trio(:rose, [mark(0, 400), mark(100, 400, pin: 21)])]))
-  expect tab.texts(css(".closest")) == ["Rose 1 and Rose 2 brush, at 20 cm on count 5."]
+  expect tab.texts(css(".closest")) == ["Rose 1 and Rose 2 brush, only 20 cm apart."]
+  tab.click("20 cm apart")
+  expect tab.value("Moment in the music") == "500"
 }

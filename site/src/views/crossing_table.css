@@ -2,3 +2,8 @@
 .two-lines { display: grid; justify-items: start; line-height: 1.35 }
 .gap { justify-items: end }
 button, small { white-space: nowrap; font-size: 0.8rem; font-weight: 400 }
+
+@media (max-width: 40rem) {
+  .crossings :global(.teeth) { grid-column: 1 / -1; flex-basis: 100% }
+  .gap { justify-items: start }
+}

@@ -5,7 +5,10 @@ import ../rules/helpers { mark, piece_of, plus_sign, trio }
 with test_tabs
 
 fn offered(tab: BrowserTab) -> List<Text> { tab.texts(css(".tile[aria-disabled=false] strong")) }
-fn verdict(tab: BrowserTab) -> List<Text> { tab.texts(css(".verdict :is(h2, p):not(.closest)")) }
+
+fn verdict(tab: BrowserTab) -> List<Text> {
+  tab.texts(css(".verdict :is(h2, p):not(.closest, .hint)"))
+}
 
 // Gold has 16 - delay counts for its 8 m, and gets to the middle half of the delay after Rose.
 test "each tile offers its delay, or says why not" {

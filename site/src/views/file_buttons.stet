@@ -8,18 +8,18 @@ import ../studio
 
 pub view AddFileMenu() {
   <menus.Menu
-    aria-label="Add a file"
+    aria-label="Add dancers"
     disabled={casting.is_full}
     data-tip={if casting.is_full { "A piece has up to four files." } else { none }}
   >
     view label() {
-      <Icon name={icons.plus}/> <span class="wide-only">"Add a file"</span>
+      <Icon name={icons.plus}/> <span class="wide-only">"Add dancers"</span>
     }
     <menus.MenuItem on.click={casting.take_pen()}>
-      <Icon name={icons.pencil}/>"Draw it on the stage"
+      <Icon name={icons.pencil}/>"Draw a file on the stage"
     </menus.MenuItem>
     <menus.MenuItem on.click={casting.add_straight()}>
-      <Icon name={icons.move_right}/>"Straight across"
+      <Icon name={icons.move_right}/>"A file straight across"
     </menus.MenuItem>
   </menus.Menu>
 }

@@ -1,8 +1,19 @@
-.floor { display: block; width: 100%; user-select: none; touch-action: none }
+/* The stage and its controls fit the window's height. Only the width is set, since the pointer's
+   place is worked out from it. */
+.floor {
+  display: block;
+  width: min(100%, max(30rem, (100vh - 11.5rem) * 1000 / 620));
+  margin-inline: auto;
+  user-select: none;
+  touch-action: none;
+}
+
+.playing:not(:hover) :global(.handle) { opacity: 0.2 }
 text { text-anchor: middle; dominant-baseline: central; font-weight: 650 }
 
-.curve, .footfalls { fill: none; stroke: var(--ribbon); stroke-linecap: round; stroke-linejoin: round }
+.curve, .footfalls, .arrow { fill: none; stroke: var(--ribbon); stroke-linecap: round; stroke-linejoin: round }
 .curve { stroke-width: 2; opacity: 0.5 }
+.arrow { stroke-width: 2.5; pointer-events: none }
 .chosen .curve { stroke-width: 3; opacity: 0.9 }
 .reach { fill: none; stroke: transparent; stroke-width: 26; cursor: grab }
 .file:hover .curve { opacity: 1 }

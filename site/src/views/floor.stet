@@ -1,6 +1,7 @@
 // The stage seen from above, with each file's curve and the crossings between them.
 import ../casting
 import ../frame { Frame }
+import ../playback
 import ../rules/track { Track, mm_per_cm }
 import ../rules/walk { Walk }
 import ../shaping
@@ -23,6 +24,7 @@ pub view Floor() {
     viewBox="0 0 {frame.width} {frame.height}"
     role="group"
     aria-label="Stage"
+    class.playing={playback.is_playing}
     class.drawing={casting.is_drawing}
     on.pointerdown={if casting.is_drawing { casting.press(event) } else { shaping.press(event) }}
     on.pointermove={
@@ -69,6 +71,15 @@ view Curve(track: Track, walk: Walk) {
 
   <polyline class="curve" points={points}/>
   <polyline class="reach" points={points}/>
+  <path class="arrow" d="M16,-7 l8,7 l-8,7" transform={past_the_exit(track)}/>
   <path class="footfalls" d={@fit.dots(walk.footfalls.map(along => track.place_at(along)))}/>
   <path class="footfalls too-long" d={@fit.dots(too_long.map(along => track.place_at(along)))}/>
+}
+
+// Puts an arrow on the last mark, pointing the way that the dancers leave.
+fn past_the_exit(track: Track) -> Text {
+  last = track.vertices.size - 1
+  (before, exit) = (track.vertices[last - 1].in_cm(), track.vertices[last].in_cm())
+  degrees = (before.y - exit.y).atan2(exit.x - before.x).to_degrees()
+  "translate({@fit.point(exit)}) rotate({degrees.to_fixed(0)})"
 }

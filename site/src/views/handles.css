@@ -1,4 +1,4 @@
-.handle { cursor: grab; outline: none }
+.handle { cursor: grab; outline: none; transition: opacity 0.3s }
 rect { fill: var(--night); stroke: var(--ribbon); stroke-width: 2 }
 text { fill: var(--ribbon); font-size: 13px; font-weight: 650; text-anchor: middle; dominant-baseline: central }
 

@@ -15,3 +15,4 @@
 h2 { margin: 0 0 0.1rem; font-size: 1.15rem; color: inherit }
 .verdict :global(p) { margin: 0; font-size: 0.85rem; line-height: 1.4; color: var(--foreground) }
 .verdict :global(.link) { font: inherit }
+.verdict .hint { color: var(--muted-foreground) }

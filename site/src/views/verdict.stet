@@ -20,7 +20,7 @@ pub view Verdict() {
   >
     if studio.piece.files.is_empty() {
       <Icon name={icons.spline}/>
-      <div><h2>"The stage is empty"</h2><p>"Add a file of dancers to begin."</p></div>
+      <div><h2>"The stage is empty"</h2><p>"Draw a file of dancers on it to begin."</p></div>
     } else if @is_within_limits {
       <Icon name={if closest_pass.is_tight { icons.triangle_alert } else { icons.circle_check }}/>
       <Good/>
@@ -63,6 +63,9 @@ view Bad() {
     <h2>{problems.size.with_noun("problem")} " to mend"</h2>
     for i, problem in problems[..min(problems.size, most_listed)] key i {
       <p>{reasons.problem(problem, studio.piece)}</p>
+    }
+    if problems.size < most_listed {
+      <p class="hint">"Delay a file’s entry, or change its curve."</p>
     }
   </div>
 }
