@@ -1,6 +1,7 @@
 import widgets/tabs
 import widgets/toasts
 import widgets/tooltips
+import ./keys
 import ./views/card_deck { CardDeck }
 import ./views/crossing_table { CrossingTable }
 import ./views/desk { Desk }
@@ -17,7 +18,7 @@ table Screen | label: Str {
 var screen = Screen.floor
 
 view Page() {
-  <div class="app" on.keydown.escape={floor.let_go()}>
+  <div class="app" on.keydown={keys.press(event)}>
     <header>
       <h1>"Crossing Lines " <i>"of Dancers"</i></h1>
       <tabs.Tabs

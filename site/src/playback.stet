@@ -1,4 +1,5 @@
 // The moment of the music that's shown, and the run-through that moves it on.
+import ./metronome
 import ./rules/moments
 import ./rules/piece { ticks_per_count }
 import ./studio
@@ -37,7 +38,13 @@ task run_through {
   run while @is_playing
 
   var last_frame = await Window.next_frame()
+  var last_clicked = (@time - 1) / ticks_per_count
   while @time < @end {
+    if @time / ticks_per_count > last_clicked {
+      last_clicked = @time / ticks_per_count
+      metronome.click(last_clicked)
+    }
+
     now = await Window.next_frame()
 
     // A hidden tab gets no frames, so a long gap counts as a short one.

@@ -15,6 +15,7 @@ pub view Toolbar(is_on_floor: Bool) {
       class="ghost icon"
       aria-label="Undo"
       data-tip="Undo"
+      data-tip-keys="Ctrl+Z"
       disabled={not studio.can_undo}
       on.click={studio.go_back()}
     >
@@ -24,6 +25,7 @@ pub view Toolbar(is_on_floor: Bool) {
       class="ghost icon"
       aria-label="Redo"
       data-tip="Redo"
+      data-tip-keys="Ctrl+Shift+Z"
       disabled={not studio.can_redo}
       on.click={studio.go_forward()}
     >

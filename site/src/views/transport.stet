@@ -1,5 +1,6 @@
 // The controls under the stage, which play the piece or go to a moment of it.
 import icons { Icon }
+import ../metronome
 import ../playback
 import ../rules/piece { ticks_per_count }
 import ../words
@@ -11,23 +12,27 @@ pub view Transport() {
     <button
       class="play icon"
       aria-label={if playback.is_playing { "Pause" } else { "Play" }}
+      data-tip="Play or pause"
+      data-tip-keys="P"
       disabled={playback.last_count == 1}
       on.click={playback.toggle()}
     >
       <Icon name={if playback.is_playing { icons.pause } else { icons.play }}/>
     </button>
     <button
-      class="ghost icon"
+      class="ghost icon wide-only"
       aria-label="Back a count"
       data-tip="Back a count"
+      data-tip-keys=","
       on.click={playback.step_back()}
     >
       <Icon name={icons.chevron_left}/>
     </button>
     <button
-      class="ghost icon"
+      class="ghost icon wide-only"
       aria-label="On a count"
       data-tip="On a count"
+      data-tip-keys="."
       on.click={playback.step_forward()}
     >
       <Icon name={icons.chevron_right}/>
@@ -46,5 +51,14 @@ pub view Transport() {
       <strong>"Count {@count}"</strong>
       <small>{words.in_eights(@count)}</small>
     </p>
+    <button
+      class="ghost icon"
+      aria-label="Click the counts"
+      data-tip="Click the counts"
+      aria-pressed={metronome.is_on}
+      on.click={metronome.toggle()}
+    >
+      <Icon name={if metronome.is_on { icons.volume_2 } else { icons.volume_x }}/>
+    </button>
   </div>
 }
