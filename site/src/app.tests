@@ -22,3 +22,30 @@ test "the stage and the delays are on the first screen, and both screens fit a p
   tab.click("Dancers’ cards")
   expect not tab.overflows_horizontally(css("html"))
 }
+
+test "a saved piece that's damaged gives way to the first example" {
+  tab = open_tab("/")
+  tab.store(
+    :local,
+    "piece",
+    `{"stage":{"width":1000,"depth":800},"files":[{"ribbon":"rose","marks":[]}]}`,
+  )
+  tab.reload()
+  expect tab.texts(css(".flag")) == ["enter 1", "count 37"]
+}
+
+test "Escape closes a dialog or a menu" {
+  tab = open_tab("/")
+  (opener, inside) = each(("Refit the stage", "Width"), ("Start from", "A braid"))
+  tab.click(opener)
+  expect tab.is_visible(inside)
+  tab.press("escape")
+  expect not tab.is_visible(inside)
+}
+
+test "clicking and typing at random never breaks the page" {
+  set_time_limit(120s)
+  tab = open_tab("/")
+  tab.set_frame_rate(2)
+  tab.run_random_steps(150)
+}

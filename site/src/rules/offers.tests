@@ -1,4 +1,5 @@
-import ./helpers { mark, plus_sign, trio }
+import ./dance_file { DanceFile, Mark, Ribbon }
+import ./helpers { mark, plus_sign, ten_by_eight, trio }
 import ./piece { Limits }
 
 fn outcomes(piece: Piece, file: Size = 1) -> List<Outcome> {
@@ -52,4 +53,67 @@ test "no delay is offered while two other files clash, or another's stride is to
 
   piece.files[0].easy_stride = 100
   expect best(outcomes(piece, file: 2)) is none
+}
+
+// What follows is a plain model of two straight files, which shares no code with the page. One goes
+// from wing to wing and the other from back to front, so they cross once, and each has its exit
+// pinned.
+type Offset = Int where -300 <= it <= 300
+type Few = Int where 1 <= it <= 6
+type Length = Int where 0 <= it <= 20
+
+data Straight { from: Offset, to: Offset, dancers: Few, spacing: Few, extra_counts: Length }
+
+fn Straight.exit(self) -> Int { 18 + @extra_counts }
+
+// The moments at which its dancers are a share of the way along.
+fn Straight.times(self, entry: Int, share: F64) -> List<F64> {
+  List.filled_by(@dancers, i => F64(entry + i * @spacing) + share * F64(@exit() - entry))
+}
+
+fn model_gap(across: Straight, down: Straight, delay: Int) -> F64 {
+  // Across is at (-500 + 1000s, y + rise s), and down is at (x + drift t, 800 - 800t).
+  (y, rise) = (F64(400 + across.from), F64(across.to - across.from))
+  (x, drift) = (F64(down.from), F64(down.to - down.from))
+  t = (800.0 - y - rise * (x + 500.0) / 1000.0) / (800.0 + rise * drift / 1000.0)
+  s = (x + 500.0 + drift * t) / 1000.0
+
+  var gap = F64.infinity()
+  for one in across.times(1, s) {
+    for other in down.times(1 + delay, t) { gap = min(gap, (one - other).abs()) }
+  }
+
+  gap
+}
+
+fn model_stride(across: Straight, down: Straight, delay: Int) -> F64 {
+  max(
+    F64(across.to - across.from).hypot(1000.0) / F64(across.exit() - 1),
+    F64(down.to - down.from).hypot(800.0) / F64(down.exit() - 1 - delay),
+  )
+}
+
+fn Straight.file(self, ribbon: Ribbon, take marks: List<Mark>) -> DanceFile {
+  DanceFile { ribbon, marks, dancers: @dancers, spacing: @spacing }
+}
+
+test "the offers agree with the model, wherever rounding couldn't decide" (
+  across: Straight,
+  down: Straight,
+  quarters: Few,
+) {
+  files = [
+    across.file(:rose, [
+      mark(-500, 400 + across.from),
+      mark(500, 400 + across.to, pin: across.exit()),
+    ]),
+    down.file(:gold, [mark(down.from, 800), mark(down.to, 0, pin: down.exit())]),
+  ]
+  piece = Piece { stage: ten_by_eight, files, limits: Limits { gap: quarters * 25, stride: 75 } }
+  for delay, outcome in outcomes(piece) {
+    spare_time = model_gap(across, down, delay) - F64(quarters) / 4.0
+    spare_stride = 75.0 - model_stride(across, down, delay)
+    if spare_time > 0.03 and spare_stride > 0.2 { expect outcome is :offered(_) }
+    if spare_time < -0.03 or spare_stride < -0.2 { expect outcome is :refused(_) }
+  }
 }
