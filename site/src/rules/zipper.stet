@@ -1,6 +1,6 @@
 // How two files take turns at a crossing. Times are in ticks.
-import ./crossings { Crossing }
-import ./piece { Gap }
+import ./crossings { Contact, Crossing }
+import ./piece { Gap, ticks_per_count }
 import ./walk { Walk }
 
 // The rule for a crossing: any two dancers who use it are at least `gap` apart.
@@ -33,11 +33,16 @@ spec fn are_apart(
   gap: Int,
 ) -> Bool {
   (every at in crossing.contacts {
-    second.arrival(other, at.second) - first.arrival(one, at.first) >= gap
+    due(second, other, at.second) - due(first, one, at.first) >= gap
   })
     or (every at in crossing.contacts {
-      first.arrival(one, at.first) - second.arrival(other, at.second) >= gap
+      due(first, one, at.first) - due(second, other, at.second) >= gap
     })
+}
+
+// When a dancer gets to a place on her track.
+spec fn due(walk: Walk, dancer: Int, along: Size) -> Int {
+  (walk.entry + dancer * walk.spacing) * ticks_per_count + walk.time_to(along)
 }
 
 // The shortest time between two dancers at a crossing. It's none for a soloist's own loop.
@@ -46,6 +51,7 @@ pub fn tightest_gap(crossing: Crossing, first: Walk, second: Walk) -> Int? {
     keeps_gap(crossing, first, second, gap) == ((result else gap) >= gap)
   }
 
+  lead = Lead.of(crossing, first, second)
   var tightest: Int? = none
   for one in 0..first.dancers {
     invariant every gap: Gap {
@@ -61,7 +67,7 @@ pub fn tightest_gap(crossing: Crossing, first: Walk, second: Walk) -> Int? {
       }
 
       if crossing.is_loop() and one == other { continue }
-      between = gap_between(crossing, first, second, one, other)
+      between = lead.gap_between(crossing, first, second, one, other)
       tightest = min(between, tightest else between)
     }
   }
@@ -69,16 +75,46 @@ pub fn tightest_gap(crossing: Crossing, first: Walk, second: Walk) -> Int? {
   tightest
 }
 
-fn gap_between(crossing: Crossing, first: Walk, second: Walk, one: Int, other: Int) -> Int {
+// The least and the most by which the first file's leader is ahead of the second's, over the points
+// of a crossing. Everyone takes their leader's steps, so nobody else has to be timed.
+data Lead { least: Int, most: Int }
+
+fn lead_at(at: Contact, first: Walk, second: Walk) -> Int {
+  second.arrival(0, at.second) - first.arrival(0, at.first)
+}
+
+spec fn Lead.is_of(self, crossing: Crossing, first: Walk, second: Walk) -> Bool {
+  (every at in crossing.contacts { @least <= lead_at(at, first, second) <= @most })
+    and (any at in crossing.contacts { lead_at(at, first, second) == @least })
+    and (any at in crossing.contacts { lead_at(at, first, second) == @most })
+}
+
+fn Lead.of(crossing: Crossing, first: Walk, second: Walk) -> Lead {
+  claim result.is_of(crossing, first, second)
+
+  leads = crossing.contacts.map(at => lead_at(at, first, second))
+  Lead { least: leads.min() else panic("no contact"), most: leads.max() else panic("no contact") }
+}
+
+fn Lead.gap_between(
+  self,
+  crossing: Crossing,
+  first: Walk,
+  second: Walk,
+  one: Int,
+  other: Int,
+) -> Int {
+  proved require @is_of(crossing, first, second)
   claim every gap: Gap {
     are_apart(crossing, first, second, one, other, gap) == (result >= gap)
   }
 
-  leads =
-    crossing.contacts.map(at => second.arrival(other, at.second) - first.arrival(one, at.first))
-  least = leads.min() else panic("a crossing has a contact")
-  most = leads.max() else panic("a crossing has a contact")
-  max(0, max(least, -most))
+  shift = (other * second.spacing - one * first.spacing) * ticks_per_count
+  prove every at in crossing.contacts {
+    due(second, other, at.second) - due(first, one, at.first) == lead_at(at, first, second) + shift
+  }
+
+  max(0, max(@least + shift, -(@most + shift)))
 }
 
 // One dancer's going through a crossing. In a loop, `is_first` says that it's her first time.
