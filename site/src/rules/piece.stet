@@ -28,6 +28,15 @@ pub fn Piece.find(self, ribbon: Ribbon) -> Size? {
 // The same piece with another delay for one file, or none if that file would miss its first pin.
 pub fn Piece.delayed(self, index: Int, delay: Delay) -> Piece? {
   require 0 <= index < @files.size
+  claim (result is none) == (@files[index].delayed(delay) is none)
+  claim if result is some(piece) {
+    piece.limits == @limits
+      and piece.stage == @stage
+      and piece.files.size == @files.size
+      and every i, file in piece.files {
+        file == DanceFile { ..@files[i], delay: if i == index { delay } else { @files[i].delay } }
+      }
+  }
 
   var files = @files
   files[index] = try @files[index].delayed(delay)

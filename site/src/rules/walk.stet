@@ -113,6 +113,16 @@ pub fn Walk.arrival(self, dancer: Int, along: Size) -> Int {
 
 // How long it takes from the entry to get that far along.
 pub fn Walk.time_to(self, along: Size) -> Int {
+  // It's within the step that gets there, and off by no more than half a tick.
+  claim if along == 0 { result == 0 }
+  claim every step in 0..@footfalls.size - 1 {
+    spec stride = @footfalls[step + 1] - @footfalls[step]
+    spec exact = (along - @footfalls[step]) * ticks_per_count
+    if @footfalls[step] < along <= @footfalls[step + 1] {
+      -stride <= 2 * ((result - step * ticks_per_count) * stride - exact) <= stride
+    }
+  }
+
   behind = @footfalls.partition_point(footfall => footfall < along)
   if behind == 0 { return 0 }
   step = behind - 1
