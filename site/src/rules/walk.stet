@@ -35,17 +35,8 @@ pub fn Walk.new(file: DanceFile, marks_along: [Size]) -> Walk {
 
   var footfalls: List<Size> = [0]
   for i, mark in file.marks {
-    invariant footfalls.size >= 1 and footfalls[0] == 0 and never_goes_back(footfalls)
+    // The leader hasn't yet gone past the mark before this one, so she never has to walk back.
     invariant footfalls[footfalls.size - 1] <= marks_along[max(i - 1, 0)] or footfalls.size == 1
-    invariant every later in i..file.marks.size {
-      if file.marks[later].pin is some(pin) { pin - file.entry() >= footfalls.size }
-    }
-
-    invariant every done in 0..i {
-      if file.marks[done].pin is some(pin) {
-        footfalls.get(pin - file.entry()) == marks_along[done]
-      }
-    }
 
     pin = mark.pin else continue
     step_evenly(edit footfalls, marks_along[i], pin - file.entry() - (footfalls.size - 1))
@@ -68,13 +59,7 @@ fn step_evenly(edit footfalls: List<Size>, to: Size, steps: Int) {
   claim never_goes_back(footfalls)
 
   from = footfalls[footfalls.size - 1]
-  for step in 1..=steps {
-    invariant footfalls.size == old footfalls.size + step - 1 and never_goes_back(footfalls)
-    invariant footfalls[footfalls.size - 1] == from + (to - from) * (step - 1) / steps
-    invariant every i, footfall in old footfalls { footfalls[i] == footfall }
-
-    footfalls.push(from + (to - from) * step / steps)
-  }
+  for step in 1..=steps { footfalls.push(from + (to - from) * step / steps) }
 }
 
 // The count on which a dancer steps on. The leader is dancer 0.

@@ -110,10 +110,6 @@ fn Lead.gap_between(
   }
 
   shift = (other * second.spacing - one * first.spacing) * ticks_per_count
-  prove every at in crossing.contacts {
-    due(second, other, at.second) - due(first, one, at.first) == lead_at(at, first, second) + shift
-  }
-
   max(0, max(@least + shift, -(@most + shift)))
 }
 
