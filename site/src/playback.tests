@@ -1,7 +1,6 @@
 import test_tabs { css, wait }
-import ./page_helpers { open_with, places }
+import ./page_helpers { enter, open_with, places }
 import ./rules/helpers { plus_sign }
-import ./rules/piece { Piece }
 
 with test_tabs
 
@@ -18,7 +17,8 @@ test "each dancer is drawn where she is on that count, and only while she's on s
 }
 
 test "a run-through starts at the top, keeps the tempo, pauses, and stops at the last exit" {
-  tab = open_with(Piece { ..plus_sign(), tempo: 120 })
+  tab = open_with(plus_sign())
+  enter(tab, "Tempo", "120")
   tab.set_frame_rate(10)
   tab.click("Play")
   wait(4250ms)

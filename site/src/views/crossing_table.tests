@@ -18,6 +18,7 @@ test "a crossing shows who goes through it, when, and how closely" {
   teeth = [1, 3, 6].map(n => tab.attribute(css(":nth-child({n} of .tooth)"), "transform") else "")
   expect teeth == ["translate(26.9)", "translate(207.1)", "translate(413.1)"]
   expect tab.attribute(css(":nth-child(3 of .tooth)"), "class") == "tooth ribbon-gold"
+  expect tab.attribute(css(":nth-child(3 of .tooth) rect"), "width") == "25.75"
 
   tab.click("Counts 9 to 24")
   expect tab.value("Moment in the music") == "1650"

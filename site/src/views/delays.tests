@@ -96,3 +96,30 @@ test "the best entries are found for all the files, or the page says that there 
   expect tab.is_visible("No mix of delays up to 15 counts keeps to the limits.")
   expect tab.texts(css(".flag")) == ["enter 3"]
 }
+
+test "a tile's tooltip has the count of its entry, and the reason in full" {
+  var piece = plus_sign()
+  piece.files[1].cue = 3
+  tab = open_with(piece)
+  expect tab.attribute("Delay 1: Zipper", "data-tip")
+    == "Enter on count 4. The tightest gap is 1 count."
+  expect tab.attribute("Delay 2: Collision", "data-tip")
+    == "Enter on count 5. Dancers collide at crossing 1."
+}
+
+// Jade crosses Gold's way long after Gold has gone, and Iris crosses nobody's.
+test "with more files, the page says how many crossings zip, and whose problem is whose" {
+  var piece = plus_sign()
+  piece.files.push(trio(:jade, [mark(-400, 100), mark(400, 100)]))
+  piece.files.push(trio(:iris, [mark(200, 700), mark(400, 700)]))
+  piece.files[2].cue = 50
+  tab = open_with(piece)
+  expect tab.texts(css(".advice"))
+    == ["No delay is offered. Crossing 1 isn’t on Iris’s way, so it needs another file to change."]
+  tab.click(role(:tab, "Gold"))
+  tab.click("Delay 2: Part zipper")
+  expect verdict(tab)[0] == "Safe, with zippers at 1 of 2"
+  expect tab.texts(css(".advice")) == ["Gold has its best delay, and enters on count 3."]
+  enter(tab, "Longest stride", "45")
+  expect tab.has_text(css(".advice"), "Rose’s strides are too long, whatever Gold does.")
+}

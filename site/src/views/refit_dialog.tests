@@ -18,6 +18,9 @@ test "a refit is previewed, scales the marks, keeps the pins, and can be undone"
   tab.type("Width", "7.5")
   tab.type("Depth", "6.6")
   expect tab.has_text(css(".preview"), "would be 55 cm, and is now 67 cm. There would be 1 problem")
+
+  // Rose starts 3 m from the center and 3.3 m up, and 6.6 m is drawn as 520 units.
+  expect (tab.attribute(css("dialog .ribbon-rose"), "points") else "").starts_with("263.6,310.0 ")
   tab.click("Refit")
   expect tab.is_visible("Upstage · 7.5 m wide × 6.6 m deep")
   expect saved_marks(tab, 0) == [(-300, 330), (300, 330)] and tab.value("Count at B") == "13"
