@@ -51,8 +51,8 @@ These are proved, for calls that return, in site/src/rules:
   exceeds the limit.** That covers all the files, and not just the delayed one. Every such delay is
   offered, if it leaves a count before the first pin, and the starred one is among them. Finding the
   crossings and measuring the curves are only tested.
-- In a piece that keeps to those limits, nobody covers more than the longest stride in a count, and no
-  two dancers of different files are due on a point of a crossing together.
+- In a piece that keeps to those limits, nobody covers more than the longest stride from one count to
+  the next, and no two dancers of different files are due together at a crossing that was found.
 - The leader is on each pinned mark on its count, and ends on the last mark.
 - A refit keeps every pin and entry, and leaves every mark on the stage.
 
