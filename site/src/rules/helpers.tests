@@ -12,6 +12,10 @@ pub fn trio(ribbon: Ribbon, take marks: List<Mark>) -> DanceFile {
   DanceFile { ribbon, marks, dancers: 3, spacing: 4, easy_stride: 50 }
 }
 
+pub fn soloist(ribbon: Ribbon, take marks: List<Mark>) -> DanceFile {
+  DanceFile { ..trio(ribbon, marks), dancers: 1 }
+}
+
 pub fn piece_of(take files: List<DanceFile>) -> Piece { Piece { stage: ten_by_eight, files } }
 
 // Rose goes 8 m across and Gold goes 8 m downstage. Both leaders reach the middle on count 9.
@@ -21,3 +25,6 @@ pub fn plus_sign(gold_pin: Count? = none) -> Piece {
     trio(:gold, [mark(0, 800), mark(0, 0, pin: gold_pin)]),
   ])
 }
+
+// A straight 10 m, from upstage right to downstage left.
+pub fn diagonal() -> List<Mark> { [mark(-400, 700), mark(400, 100)] }

@@ -1,7 +1,7 @@
 import test_tabs { BrowserTab, css, role }
 import ../page_helpers { enter, open_with }
 import ../rules/dance_file { DanceFile }
-import ../rules/helpers { mark, piece_of, plus_sign, trio }
+import ../rules/helpers { diagonal, mark, piece_of, plus_sign, trio }
 
 with test_tabs
 
@@ -9,6 +9,10 @@ fn show_cards(tab: BrowserTab) { tab.click(role(:tab, "Dancers’ cards")) }
 
 fn lines(tab: BrowserTab, title: Str) -> List<Text> {
   tab.texts(css("[aria-label='{title}'] li > *")).chunks(4).map(parts => parts.join(" | "))
+}
+
+fn tasks(tab: BrowserTab, title: Str) -> List<Text> {
+  tab.texts(css("[aria-label='{title}'] .task"))
 }
 
 // With a delay of 3, Gold has 13 counts for 8 m, and its leader is in the middle on 10.5. Rose's
@@ -82,4 +86,16 @@ test "an empty stage has no cards" {
   tab = open_with(piece_of([]))
   show_cards(tab)
   expect tab.has_text(css(".empty"), "There are no dancers yet.")
+}
+
+test "files that go the same way along a diagonal have one crossing to rehearse" {
+  gold = trio(:gold, [mark(-400, 700), mark(0, 400), mark(400, 100)])
+  tab = open_with(piece_of([trio(:rose, diagonal()), DanceFile { ..gold, delay: 2 }]))
+  expect tab.texts(css(".crossings .gap > *")) == ["2 counts", "Zipper"]
+  show_cards(tab)
+  for title in tab.texts(css("article h2")) {
+    expect tasks(tab, title).count(task => task.starts_with("Cross")) == 1
+  }
+
+  expect tasks(tab, "Rose 2").has("Cross between Gold 1 and 2")
 }

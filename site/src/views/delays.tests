@@ -1,10 +1,17 @@
 import test_tabs { BrowserTab, css, open_tab, role }
 import ../page_helpers { enter, open_with }
-import ../rules/helpers { mark, piece_of, plus_sign, trio }
+import ../rules/helpers { diagonal, mark, piece_of, plus_sign, soloist, trio }
 
 with test_tabs
 
 fn offered(tab: BrowserTab) -> List<Text> { tab.texts(css(".tile[aria-disabled=false] strong")) }
+
+fn captions(tab: BrowserTab) -> List<Text> { tab.texts(css(".tile small")) }
+
+// So many tiles in a row with each caption.
+fn tiles(rows: [(Int, Str)]) -> List<Text> {
+  rows.flat_map(((count, caption)) => List.filled(count, "{caption}"))
+}
 
 fn verdict(tab: BrowserTab) -> List<Text> {
   tab.texts(css(".verdict :is(h2, p):not(.closest, .hint)"))
@@ -122,4 +129,34 @@ test "with more files, the page says how many crossings zip, and whose problem i
   expect tab.texts(css(".advice")) == ["Gold has its best delay, and enters on count 3."]
   enter(tab, "Longest stride", "45")
   expect tab.has_text(css(".advice"), "Rose’s strides are too long, whatever Gold does.")
+}
+
+// Rose is on the diagonal from count 1 to count 21.
+test "nobody is sent head on along a diagonal until the other has left it" {
+  gold = soloist(:gold, [mark(400, 100), mark(0, 400), mark(-400, 700)])
+  tab = open_with(piece_of([soloist(:rose, diagonal()), gold]))
+  expect tab.count(css(".crossing")) == 1
+  for file in ["Rose", "Gold"] {
+    tab.click(role(:tab, file))
+    expect captions(tab) == tiles([(16, "Collision")])
+  }
+
+  tab.click("Find the best entries")
+  expect tab.is_visible("No mix of delays up to 15 counts keeps to the limits.")
+
+  enter(tab, "Cue", "21")
+  expect captions(tab) == tiles([(1, "Collision"), (15, "Clear")])
+  expect tab.texts(css(".tile.best strong")) == ["+1"]
+}
+
+// Gold leaves the diagonal on count 11, at a place that Rose takes 5 counts to reach.
+test "a lane that's only part of a diagonal is one crossing too" {
+  gold = soloist(:gold, [mark(200, 250), mark(-200, 550)])
+  tab = open_with(piece_of([soloist(:rose, diagonal()), gold]))
+  expect tab.count(css(".crossing")) == 1 and offered(tab).is_empty()
+  tab.click(role(:tab, "Rose"))
+  expect captions(tab) == tiles([(6, "Collision"), (10, "Clear")])
+  tab.click("Find the best entries")
+  expect tab.has_text(css(".toast"), "The best entries are Rose on 7, Gold on 1.")
+  expect verdict(tab)[1] == "The tightest gap is 1 count."
 }
