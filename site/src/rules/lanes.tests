@@ -1,0 +1,134 @@
+// Files whose marks all lie on one straight line, which may run any way across the stage.
+import ./dance_file { DanceFile, Mark, Ribbon }
+import ./helpers { mark, piece_of, soloist }
+import ./moments
+import ./offers { Outcome }
+import ./piece { Limits, Piece }
+import ./plan { Pattern }
+import ./search
+
+type Few = Int where 1 <= it <= 3
+type Counts = Int where 1 <= it <= 12
+type Pace = Int where -12 <= it <= 12
+type Slope = Int where -30 <= it <= 30
+
+// A mark is so many paces from the middle of the stage. If it's pinned, that's so many counts after
+// the pin before.
+data Stop { pace: Pace, pinned_after: Counts? }
+
+// The stops come in any order, so a file may turn back along its own lane, or pause.
+data Way { from: Pace, stops: List<Stop>, to: Stop, dancers: Few, spacing: Counts, cue: Counts }
+
+fn mark_at(pace: Int, line: (Int, Int)) -> Mark { mark(pace * line.0, 400 + pace * line.1) }
+
+// `line` is one pace, in centimeters across and up.
+fn Way.file(self, ribbon: Ribbon, line: (Int, Int)) -> DanceFile {
+  var marks: List<Mark> = [mark_at(@from, line)], count: Int = @cue
+  for stop in @stops[..min(@stops.size, 3)] + [@to] {
+    marks.push(mark_at(stop.pace, line))
+    count += (stop.pinned_after else continue) + 4
+    marks[marks.size - 1].pin = count
+  }
+
+  DanceFile { ribbon, marks, dancers: @dancers, spacing: @spacing, cue: @cue, easy_stride: 50 }
+}
+
+fn along(line: (Int, Int), rose: Way, gold: Way) -> Piece {
+  var piece = piece_of([rose.file(:rose, line), gold.file(:gold, line)])
+  piece.limits.stride = 200
+  piece
+}
+
+fn outcomes(piece: Piece) -> List<Outcome> {
+  pattern = Pattern.of(piece)
+  offers.try_delays(piece, pattern, 0) + offers.try_delays(piece, pattern, 1)
+}
+
+test "a straight lane gets the same offers whichever way it runs" (rose: Way, gold: Way) {
+  for (across, turned) in [(25, (20, 15)), (25, (-7, 24)), (25, (0, -25)), (5, (3, -4))] {
+    expect outcomes(along(turned, rose, gold)) == outcomes(along((across, 0), rose, gold))
+  }
+}
+
+// This goes by where the dancers are on the floor, and knows nothing of crossings.
+fn do_dancers_meet(piece: Piece, pattern: Pattern) -> Bool {
+  moments.closest_pass(pattern.tracks, pattern.walks(piece)) is some(brush) and brush.distance < 0.5
+}
+
+test "no delay is offered or found by which two dancers meet in a lane" (
+  rose: Way,
+  gold: Way,
+  slope: Slope,
+) {
+  piece = along((37, slope), rose, gold)
+  pattern = Pattern.of(piece)
+  for delay, outcome in offers.try_delays(piece, pattern, 1) {
+    if outcome is not :offered(_) { continue }
+    expect not do_dancers_meet(piece.delayed(1, delay) else panic("late"), pattern)
+  }
+
+  if search.thread_all(piece, pattern) is some(found) { expect not do_dancers_meet(found, pattern) }
+}
+
+fn crossings_among(ways: [List<Mark>]) -> Int {
+  files = List.filled_by(ways.size, i => soloist(Ribbon.all[i], ways[i]))
+  Pattern.of(piece_of(files)).crossings.size
+}
+
+fn through(paces: [Int], line: (Int, Int)) -> List<Mark> { paces.map(pace => mark_at(pace, line)) }
+
+test "a lane is one crossing, wherever each file's marks lie on it" (
+  rose: List<Pace>,
+  gold: List<Pace>,
+  across: Slope,
+  up: Slope,
+) {
+  if (across, up) == (0, 0) { return }
+  ways = [rose, gold].map(paces => {
+    in_order = Set.of([-1, 1] + paces[..min(paces.size, 5)].map(it => Int(it))).into_list().sorted()
+    through(in_order, (across, up))
+  })
+
+  expect crossings_among(ways) == 1 and crossings_among([ways[0], ways[1].reversed()]) == 1
+}
+
+test "a file that comes back along its own lane has one crossing" (
+  from: Pace,
+  to: Pace,
+  across: Slope,
+  up: Slope,
+) {
+  if (across, up) == (0, 0) { return }
+  expect crossings_among([through([from, 13, to], (across, up))]) == 1
+}
+
+test "a file that ends on another's lane touches it, whichever way that runs" (
+  at: Pace,
+  slope: Slope,
+) {
+  line = (37, slope)
+  expect crossings_among([through([-13, 13], line), [mark(0, 0), mark_at(at, line)]]) == 1
+}
+
+test "nobody walks through a dancer who stands on her way" (at: Pace, slope: Slope) {
+  line = (37, slope)
+  spot = mark_at(at, line).spot
+  gold = soloist(:gold, [
+    mark(spot.x, 0),
+    mark(spot.x, spot.y, pin: 9),
+    mark(spot.x, spot.y, pin: 60),
+    mark(spot.x, 800),
+  ])
+  piece = piece_of([DanceFile { ..soloist(:rose, through([-13, 13], line)), cue: 10 }, gold])
+  expect outcomes(Piece { ..piece, limits: Limits { stride: 200 } })
+    .all(it => it is not :offered(_))
+}
+
+// Each pair is a pace along the line, and a move that takes a mark just a centimeter off it.
+test "lanes that are a centimeter apart don't cross" (by_way_of: Few) {
+  for (line, aside) in [((25, 0), (0, 1)), ((20, 15), (1, 2)), ((7, -24), (-1, 7))] {
+    beside =
+      through([-13, by_way_of, 13], line).map(it => mark(it.spot.x + aside.0, it.spot.y + aside.1))
+    expect crossings_among([through([13, -13], line), beside]) == 0
+  }
+}
