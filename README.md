@@ -32,6 +32,10 @@ count, Ctrl+Z undoes, and Escape drops a drag.
 - A delay moves the entry and not the pins, so it lengthens the strides up to the first pin.
 - A crossing is anywhere that two curves cross, touch or share a lane, or where a file loops through
   itself or stands still. Two marks on one spot, pinned to different counts, make such a pause.
+- Two curves share a lane where they stay within 5 mm of each other from one mark to another, of either
+  file, or for about a meter. So does a file that comes back along its own way. A lane is one crossing,
+  at any angle, and of any two dancers the same one has to be ahead by the least gap all along it. A mark
+  within 5 mm of a curve touches it. Curves that stay further apart than that don't cross.
 - A safe delay is offered even if one file merely waits for the other. Its tile then says *Clear* and
   not *Zipper*. The best delay has the most zippers, then the most dancers going between two others,
   then the widest gap in quarter counts, and then the least waiting.
@@ -67,7 +71,7 @@ figures and drawings. Nothing tests the metronome's sound, or a real printer.
 ## The code
 
 site/src/rules has the rules, with no vars or views. Read `dance_file`, `track`, `walk`, `crossings`,
-`zipper`, `plan` and `offers`, in that order. site/src has the page's state, starting from `studio`,
+`lanes`, `zipper`, `plan` and `offers`, in that order. site/src has the page's state, starting from `studio`,
 and site/src/views draws it.
 
 It uses Stet's look, data_table, undo, uploads, icons, dialog, menus, tabs, toasts, tooltips and

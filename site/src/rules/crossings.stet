@@ -1,5 +1,6 @@
 // Finds every place where two tracks meet, or where one meets itself.
-import ./track { Track, Vertex }
+import ./lanes { Nearness }
+import ./track { Pause, Track, Vertex }
 import ./vector { Vector }
 
 // A point that's on both tracks, given by how far along each it is.
@@ -21,10 +22,10 @@ pub fn Crossing.is_pause(self) -> Bool {
 pub fn among(tracks: [Track]) -> List<Crossing> {
   var crossings = List<Crossing>()
   for first in 0..tracks.size {
-    for second in first..tracks.size {
-      for run in runs(touches(tracks[first], tracks[second], is_loop: first == second)) {
-        contacts = Set.of(run.flat_map(touch => touch.contacts))
-        crossings.push(Crossing { first, second, contacts: contacts.into_list() })
+    crossings.append(within(tracks[first], first))
+    for second in first + 1..tracks.size {
+      for contacts in meetings(tracks[first], tracks[second]) {
+        crossings.push(Crossing { first, second, contacts })
       }
     }
   }
@@ -32,28 +33,75 @@ pub fn among(tracks: [Track]) -> List<Crossing> {
   crossings
 }
 
-// Where segment `i` of one track meets segment `j` of the other.
-data Touch { i: Int, j: Int, contacts: List<Contact> }
+// A file's own loops, and its pauses, where the next dancer may walk into one who is standing.
+fn within(track: Track, file: Size) -> List<Crossing> {
+  pauses = track.pauses()
+  loops = meetings(track, track, is_loop: true)
+    .filter(contacts => not contacts.all(it => is_one_visit(it, pauses)))
+    .map(contacts => Crossing { first: file, second: file, contacts })
 
-fn touches(first: Track, second: Track, is_loop: Bool = false) -> List<Touch> {
+  stands = pauses.map(pause => {
+    contacts = [pause.from, pause.to].map(second => Contact { first: pause.from, second })
+    Crossing { first: file, second: file, contacts }
+  })
+
+  (loops + stands).sorted_by(crossing => crossing.contacts.map(it => it.first).max() else 0)
+}
+
+// The contacts at each place where two tracks meet.
+fn meetings(first: Track, second: Track, is_loop: Bool = false) -> List<List<Contact>> {
+  runs(touches(first, second, is_loop))
+    .flat_map(stretch => crossings_in(stretch))
+    .map(contacts => Set.of(contacts).into_list())
+}
+
+// Where segment `i` of one track meets segment `j` of the other, and where it's `near` it.
+data Touch { i: Int, j: Int, contacts: List<Contact>, near: List<Nearness> }
+
+// The contacts of each crossing in a stretch where two tracks are near. A lane has all of its
+// length. Any other crossing is just where the curves meet, which they may do twice, or not at all.
+fn crossings_in(stretch: [Touch]) -> List<List<Contact>> {
+  near = stretch.flat_map(touch => touch.near)
+  if lanes.is_lane(near) { return [near.map(it => it.contact)] }
+
+  met = runs(stretch.filter(touch => not touch.contacts.is_empty()))
+    .map(run => run.flat_map(touch => touch.contacts))
+
+  // The corners of a diagonal may pass just beside a mark that's on it. That mustn't hide a touch,
+  // nor a pause, which has more than one mark.
+  marks = near.filter(it => it.is_mark).map(it => it.contact)
+  mark = marks.first() else return met
+  if met.is_empty() or marks.any(it => it != mark) { [met.flat_map(it => it) + marks] } else { met }
+}
+
+fn touches(first: Track, second: Track, is_loop: Bool) -> List<Touch> {
+  pauses = first.pauses()
+  boxes = List.filled_by(
+    second.vertices.size - 1,
+    j => Bounds.of(second.vertices[j], second.vertices[j + 1]),
+  )
   var found = List<Touch>()
   for i in 1..first.vertices.size {
     (a, b) = (first.vertices[i - 1], first.vertices[i])
+    reach = Bounds.of(a, b, room: lanes.width + 1)
     for j in (if is_loop { i + 1 } else { 1 })..second.vertices.size {
+      if reach.misses(boxes[j - 1]) { continue }
       (c, d) = (second.vertices[j - 1], second.vertices[j])
-      if are_far_apart(a, b, c, d) { continue }
-      contacts = contacts_of(a, b, c, d)
-      if contacts.all(it => is_loop and is_one_visit(it)) { continue }
-      found.push(Touch { i, j, contacts })
+      (contacts, near) = (contacts_of(a, b, c, d), lanes.near(first, i, second, j))
+      both = contacts + near.map(it => it.contact)
+      if both.all(it => is_loop and is_one_visit(it, pauses)) { continue }
+      found.push(Touch { i, j, contacts, near })
     }
   }
 
   found
 }
 
-// A track's segments touch end to end, and that's no crossing. The two ends of a pause are a
-// millimeter apart, and do count, since the next dancer may walk into one who is standing.
-fn is_one_visit(contact: Contact) -> Bool { contact.first == contact.second }
+// A track's segments touch end to end, and across a pause, and that's no loop.
+fn is_one_visit(contact: Contact, pauses: [Pause]) -> Bool {
+  contact.first == contact.second
+    or pauses.any(pause => pause.from <= contact.first and contact.second <= pause.to)
+}
 
 // Touches in neighboring segments are one crossing.
 fn runs(touches: [Touch]) -> List<List<Touch>> {
@@ -75,11 +123,20 @@ fn is_beside(touch: Touch, run: [Touch]) -> Bool {
   run.any(other => (touch.i - other.i).abs() <= 1 and (touch.j - other.j).abs() <= 1)
 }
 
-fn are_far_apart(a: Vertex, b: Vertex, c: Vertex, d: Vertex) -> Bool {
-  max(a.x, b.x) < min(c.x, d.x)
-    or max(c.x, d.x) < min(a.x, b.x)
-    or max(a.y, b.y) < min(c.y, d.y)
-    or max(c.y, d.y) < min(a.y, b.y)
+// The box round a segment, with some millimeters of `room` on each side.
+data Bounds { left: Int, right: Int, front: Int, back: Int }
+
+fn Bounds.of(a: Vertex, b: Vertex, room: Int = 0) -> Bounds {
+  Bounds {
+    left: min(a.x, b.x) - room,
+    right: max(a.x, b.x) + room,
+    front: min(a.y, b.y) - room,
+    back: max(a.y, b.y) + room,
+  }
+}
+
+fn Bounds.misses(self, other: Bounds) -> Bool {
+  @right < other.left or other.right < @left or @back < other.front or other.back < @front
 }
 
 // Segments ab and cd may cut through each other, or an end of one may lie on the other.
@@ -117,7 +174,10 @@ fn along_at_cut(a: Vertex, b: Vertex, from: Vertex, to: Vertex) -> Size {
 
 // How far along its track the segment is at a point, or none if the point isn't on it.
 fn along_at(point: Vertex, from: Vertex, to: Vertex) -> Size? {
-  if side(point, from, to) != 0 or are_far_apart(point, point, from, to) { return none }
+  if side(point, from, to) != 0 or Bounds.of(point, point).misses(Bounds.of(from, to)) {
+    return none
+  }
+
   part_way(from, to, blocks_between(from, point), max(blocks_between(from, to), 1))
 }
 

@@ -1,4 +1,5 @@
 import ./helpers { ten_by_eight }
+import ./track { whole_mm }
 
 fn track_of(places: [(Int, Int)]) -> Track {
   Track.through(places.map(((x, y)) => ten_by_eight.nearest(x, y)), ten_by_eight)
@@ -12,6 +13,12 @@ fn contacts(first: [(Int, Int)], second: [(Int, Int)]) -> List<List<(Int, Int)>>
 test "two straight tracks cross once, between their vertices or on one" {
   expect contacts([(-400, 310), (400, 310)], [(130, 0), (130, 800)]) == [[(5300, 3100)]]
   expect contacts([(-400, 400), (400, 400)], [(0, 800), (0, 0)]) == [[(4000, 4000)]]
+}
+
+test "a shallow cut is still one point, even at a mark" {
+  expect contacts([(-400, 400), (400, 400)], [(400, 410), (-400, 390)]) == [[(4000, 4001)]]
+  expect contacts([(-400, 400), (400, 400)], [(400, 410), (0, 400), (-400, 390)])
+    == [[(4000, 4001)]]
 }
 
 test "tracks that only touch have a crossing, and those a centimeter apart don't" {
@@ -54,6 +61,10 @@ fn wandering(from: (Int, Int), by_way_of: [(u16, u16)], to: (Int, Int)) -> Track
   track_of([from] + stops + [to])
 }
 
+fn has_corner(track: Track, along: Int) -> Bool {
+  track.vertices.any(vertex => whole_mm(vertex.point.along) == along)
+}
+
 test "a track from wing to wing always meets one from back to front" (
   across: List<(u16, u16)>,
   down: List<(u16, u16)>,
@@ -62,13 +73,22 @@ test "a track from wing to wing always meets one from back to front" (
   found = among(tracks)
   expect found.any(crossing => not crossing.is_loop())
 
-  // Each contact is the same place on both tracks, to within the rounding of millimeters.
+  // Each contact is the same place on both tracks, to within the rounding of millimeters. Only a
+  // corner of one track may be beside the other instead, by up to a lane's width.
   for crossing in found {
     for contact in crossing.contacts {
-      here = tracks[crossing.first].place_at(contact.first)
-      expect (here - tracks[crossing.second].place_at(contact.second)).length() < 0.3
+      (first, second) = (tracks[crossing.first], tracks[crossing.second])
+      apart = (first.place_at(contact.first) - second.place_at(contact.second)).length()
+      is_corner = has_corner(first, contact.first) or has_corner(second, contact.second)
+      expect apart < 0.3 + if is_corner { 0.5 } else { 0.0 }
     }
   }
+}
+
+fn mirrored(vertex: Vertex) -> Vertex {
+  var image = vertex
+  (image.x, image.point.place.x) = (-vertex.x, -vertex.point.place.x)
+  image
 }
 
 // A track from one side to the other crosses its mirror image wherever it crosses the center line.
@@ -76,12 +96,15 @@ test "each pass over the center line is a crossing with the mirror image" (
   stops: List<(u16, u16)>,
 ) {
   track = wandering((-500, 400), stops, (500, 300))
-  mirror = Track { ..track, vertices: track.vertices.map(it => Vertex { ..it, x: -it.x }) }
+  mirror = Track { ..track, vertices: track.vertices.map(mirrored) }
   found = among([track, mirror]).filter(it => not it.is_loop()).flat_map(it => it.contacts)
   for i in 1..track.vertices.size {
     (from, to) = (track.vertices[i - 1], track.vertices[i])
     if from.x * to.x < 0 {
-      expect found.any(it => [it.first, it.second].all(along => from.along <= along <= to.along))
+      // A cut is measured between the corners, and a lane between the points that they stand for.
+      start = min(from.along, whole_mm(from.point.along))
+      end = max(to.along, whole_mm(to.point.along))
+      expect found.any(it => [it.first, it.second].all(along => start <= along <= end))
     }
   }
 }

@@ -1,6 +1,6 @@
 // Files whose marks all lie on one straight line, which may run any way across the stage.
 import ./dance_file { DanceFile, Mark, Ribbon }
-import ./helpers { mark, piece_of, soloist }
+import ./helpers { diagonal, mark, piece_of, soloist }
 import ./moments
 import ./offers { Outcome }
 import ./piece { Limits, Piece }
@@ -70,6 +70,13 @@ test "no delay is offered or found by which two dancers meet in a lane" (
   if search.thread_all(piece, pattern) is some(found) { expect not do_dancers_meet(found, pattern) }
 }
 
+// Rose stands on her exit until count 7, and Gold stands there from her entry until count 8.
+test "a pause at the end of a lane meets another at its start" {
+  rose = soloist(:rose, [mark(0, 400), mark(40, 430, pin: 6), mark(40, 430)])
+  gold = soloist(:gold, [mark(40, 430), mark(40, 430, pin: 8), mark(0, 400)])
+  expect outcomes(piece_of([rose, gold]))[16 + 6] is :refused(:too_close(_, 0))
+}
+
 fn crossings_among(ways: [List<Mark>]) -> Int {
   files = List.filled_by(ways.size, i => soloist(Ribbon.all[i], ways[i]))
   Pattern.of(piece_of(files)).crossings.size
@@ -131,4 +138,17 @@ test "lanes that are a centimeter apart don't cross" (by_way_of: Few) {
       through([-13, by_way_of, 13], line).map(it => mark(it.spot.x + aside.0, it.spot.y + aside.1))
     expect crossings_among([through([13, -13], line), beside]) == 0
   }
+}
+
+// Gold's marks are 2 mm off the diagonal.
+test "curves that stay within half a centimeter share a lane, whether or not they ever cut" {
+  expect crossings_among([diagonal(), [mark(201, 249), mark(-199, 549)]]) == 1
+  expect crossings_among([diagonal(), [mark(400, 100), mark(1, 399), mark(-400, 700)]]) == 1
+}
+
+// These two are within 5 mm of each other for the middle 4 m, where neither has a mark.
+test "a long stretch is a lane even with no mark on it" {
+  rose = soloist(:rose, [mark(-400, 400), mark(400, 400)])
+  gold = soloist(:gold, [mark(400, 401), mark(-400, 399)])
+  expect outcomes(piece_of([rose, gold]))[..8].all(it => it is :refused(:too_close(0, 0)))
 }

@@ -11,33 +11,43 @@ const segments_per_span = 24
 // share makes four marks on a circle come out round.
 const reach = 0.39
 
+// Sums that should come out equal may differ by this many millimeters.
+pub const hair = 0.000001
+
+// A place on the curve, and how far it is from the entry, in millimeters that aren't rounded.
+pub data Point { place: Vector, along: F64 }
+
 // A corner between two segments, in millimeters. `along` is how far it is from the entry. Whole
-// numbers let the search for crossings be exact.
-pub data Vertex { x: Int, y: Int, along: Size }
+// numbers let the search for cuts be exact, but they make a diagonal zigzag, so lanes are found
+// from the `point` that the corner stands for.
+pub data Vertex { x: Int, y: Int, along: Size, point: Point }
 
 // `marks_along` is how far each mark is from the entry, in millimeters.
 pub data Track { vertices: List<Vertex>, marks_along: List<Size> }
 
 pub fn Vertex.in_cm(self) -> Vector { Vector { x: F64(@x), y: F64(@y) } / F64(mm_per_cm) }
 
+// A half goes up even if it's a hair short, so that one distance rounds alike on any two tracks.
+pub fn whole_mm(along: F64) -> Size { rounded(along + hair) }
+
 pub fn Track.through(spots: [Spot], stage: Stage) -> Track {
   require spots.size >= 2
 
   places = spots.map(spot => Vector.of(spot))
-  var track = Track { vertices: [vertex_at(places[0], stage)], marks_along: [0] }
-  var walked = 0.0
+  entry = Point { place: on_stage(places[0], stage), along: 0.0 }
+  var track = Track { vertices: [vertex_for(entry, 0.0)], marks_along: [0] }
   for span in 0..places.size - 1 {
-    is_pause = spots[span] == spots[span + 1]
-    for step in 1..=segments_per_span {
-      last = track.last()
-      next = vertex_at(between(places, span, F64(step) / F64(segments_per_span)), stage)
-      length = Vector { x: F64(next.x - last.x), y: F64(next.y - last.y) }.length()
+    (from, to) = (on_stage(places[span], stage), on_stage(places[span + 1], stage))
+    curve = List.filled_by(segments_per_span, step => {
+      on_stage(between(places, span, F64(step + 1) / F64(segments_per_span)), stage)
+    })
 
-      // Two marks on one spot are a pause. That's the only segment that goes nowhere, and it counts
-      // as a millimeter, so that its start and its end can be told apart.
-      if length == 0.0 and not (is_pause and step == 1) { continue }
-      walked += max(length, 1.0)
-      track.vertices.push(Vertex { ..next, along: rounded(walked) })
+    if spots[span] == spots[span + 1] {
+      track.add_pause()
+    } else if curve.all(place => place.distance_to_segment(from, to) < hair) {
+      track.add_line(from, curve)
+    } else {
+      track.add_bend(curve)
     }
 
     track.marks_along.push(track.last().along)
@@ -46,16 +56,78 @@ pub fn Track.through(spots: [Spot], stage: Stage) -> Track {
   track
 }
 
+// Two marks on one spot are a pause. That's the only segment that goes nowhere, and it counts as a
+// millimeter, so that its start and its end can be told apart.
+fn Track.add_pause(edit self) {
+  point = Point { ..@last().point, along: @last().point.along + 1.0 }
+  @vertices.push(vertex_for(point, point.along))
+}
+
+// A straight span is measured along its line and not along the zigzag of its corners, so that it
+// takes as many steps whichever way it runs.
+fn Track.add_line(edit self, from: Vector, line: [Vector]) {
+  (start, to) = (@last().point.along, line[line.size - 1])
+  end = Point { place: to, along: start + (to - from).length() }
+  for place in line {
+    point = Point { place, along: start + (place - from).length() }
+    if not has_room(@last().point, point) or not has_room(point, end) { continue }
+    @vertices.push(vertex_for(point, start + (corner_at(place) - from).dot((to - from).unit())))
+  }
+
+  @vertices.push(vertex_for(end, end.along))
+}
+
+// The corners of two points that are only a few millimeters apart could come in the wrong order.
+fn has_room(from: Point, to: Point) -> Bool { whole_mm(to.along) - whole_mm(from.along) >= 4 }
+
+fn Track.add_bend(edit self, curve: [Vector]) {
+  for place in curve {
+    last = @last().point
+    length = (corner_at(place) - corner_at(last.place)).length()
+    along = last.along + length
+    if length > 0.0 { @vertices.push(vertex_for(Point { place, along }, along)) }
+  }
+
+  // The last corner stands for the mark itself, even if an earlier place was rounded to it.
+  @vertices[@vertices.size - 1].point.place = curve[curve.size - 1]
+}
+
+// How far along the track is at the first and the last of several marks in a row on one spot.
+pub data Pause { from: Size, to: Size }
+
+pub fn Track.pauses(self) -> List<Pause> {
+  var found = List<Pause>()
+  for i in 1..@vertices.size {
+    (from, to) = (@vertices[i - 1], @vertices[i])
+    if (from.x, from.y) != (to.x, to.y) { continue }
+    if found.last()?.to == from.along {
+      found[found.size - 1].to = to.along
+    } else {
+      found.push(Pause { from: from.along, to: to.along })
+    }
+  }
+
+  found
+}
+
+pub fn Track.is_mark(self, vertex: Vertex) -> Bool { @marks_along.has(vertex.along) }
+
 fn Track.last(self) -> Vertex { @vertices[@vertices.size - 1] }
 
-// A curve that would swing off the stage runs along its edge instead.
-fn vertex_at(place: Vector, stage: Stage) -> Vertex {
-  side = stage.width / 2 * mm_per_cm
-  Vertex {
-    x: rounded(place.x * F64(mm_per_cm)).clamp(-side, side),
-    y: rounded(place.y * F64(mm_per_cm)).clamp(0, stage.depth * mm_per_cm),
-    along: 0,
+// The same place in millimeters. A curve that would swing off the stage runs along its edge
+// instead.
+fn on_stage(place: Vector, stage: Stage) -> Vector {
+  side = F64(stage.width / 2 * mm_per_cm)
+  Vector {
+    x: (place.x * F64(mm_per_cm)).clamp(-side, side),
+    y: (place.y * F64(mm_per_cm)).clamp(0.0, F64(stage.depth * mm_per_cm)),
   }
+}
+
+fn corner_at(place: Vector) -> Vector { Vector { x: place.x.round(), y: place.y.round() } }
+
+fn vertex_for(point: Point, along: F64) -> Vertex {
+  Vertex { x: rounded(point.place.x), y: rounded(point.place.y), along: whole_mm(along), point }
 }
 
 // A place on the cubic Bézier curve from one mark to the next, where `t` goes from 0 to 1.
@@ -77,7 +149,12 @@ fn heading(places: [Vector], mark: Int) -> Vector {
     return arc_end(places[last] - places[last - 1], heading(places, last - 1))
   }
 
-  ((places[mark] - places[mark - 1]).unit() + (places[mark + 1] - places[mark]).unit()).unit()
+  (came, goes) = (places[mark] - places[mark - 1], places[mark + 1] - places[mark])
+
+  // One that turns straight back has no heading, though on a diagonal the sum below may not be
+  // zero.
+  if came.cross(goes) == 0.0 and came.dot(goes) < 0.0 { return Vector {} }
+  (came.unit() + goes.unit()).unit()
 }
 
 // The first and last spans are arcs, which leave their chord at the same angle at both ends.

@@ -7,6 +7,10 @@ pub Vector is vector
 pub fn Vector.of(spot: Spot) -> Vector { Vector { x: F64(spot.x), y: F64(spot.y) } }
 
 pub fn Vector.dot(self, other: Vector) -> F64 { @x * other.x + @y * other.y }
+
+// This is positive if the other points to the left, negative if to the right, and zero if in line.
+pub fn Vector.cross(self, other: Vector) -> F64 { @x * other.y - @y * other.x }
+
 pub fn Vector.length(self) -> F64 { @dot(self).sqrt() }
 
 // The same direction with a length of one. A vector of zero has no direction, and stays zero.
