@@ -1,7 +1,7 @@
 import test_tabs { BrowserTab, css, role }
 import ../page_helpers { enter, open_with }
 import ../rules/dance_file { DanceFile }
-import ../rules/helpers { diagonal, mark, piece_of, plus_sign, trio }
+import ../rules/helpers { diagonal, mark, pausing_rose, piece_of, plus_sign, trio }
 
 with test_tabs
 
@@ -98,4 +98,17 @@ test "files that go the same way along a diagonal have one crossing to rehearse"
   }
 
   expect tasks(tab, "Rose 2").has("Cross between Gold 1 and 2")
+}
+
+test "a card says to stand still only where the pins make her stop" {
+  tab = open_with(piece_of([pausing_rose(from: none, to: none)]))
+  show_cards(tab)
+  expect tab.count(css(".task")) == 12 and not tab.is_visible("Stand still")
+
+  pinned = open_with(piece_of([pausing_rose()]))
+  show_cards(pinned)
+  expect lines(pinned, "Rose 1")[2..4] == [
+    "5 | Stand still | 1st eight, 5 | 2 m SR, 4 m up",
+    "7 | Go on from C | 1st eight, 7 | 2 m SR, 4 m up",
+  ]
 }

@@ -1,6 +1,6 @@
 import test_tabs { BrowserTab, css, open_tab, role }
 import ../page_helpers { enter, open_with }
-import ../rules/helpers { diagonal, mark, piece_of, plus_sign, soloist, trio }
+import ../rules/helpers { diagonal, mark, pausing_rose, piece_of, plus_sign, soloist, trio }
 
 with test_tabs
 
@@ -159,4 +159,27 @@ test "a lane that's only part of a diagonal is one crossing too" {
   tab.click("Find the best entries")
   expect tab.has_text(css(".toast"), "The best entries are Rose on 7, Gold on 1.")
   expect verdict(tab)[1] == "The tightest gap is 1 count."
+}
+
+// Rose's dancers are in the middle on 11, 15 and 19, and Gold's on 9, 13 and 17 after their delay.
+test "a pause is left out of how many crossings zip" {
+  tab = open_with(piece_of([pausing_rose(), trio(:gold, [mark(0, 800), mark(0, 0)])]))
+  expect captions(tab) == tiles([
+    (2, "Zipper"), (1, "Collision"), (3, "Zipper"), (1, "Collision"), (3, "Zipper"),
+    (1, "Collision"), (5, "Clear"),
+  ])
+  expect verdict(tab)[0] == "Every crossing zips"
+  expect tab.texts(css(".crossings .two-lines > *"))[..4]
+    == ["1 · Rose’s pause", "Counts 5 to 13", "2 counts", "Pause"]
+  tab.click("Delay 11: Clear")
+  expect verdict(tab)[0] == "Safe, but not a zipper"
+}
+
+test "a file that pauses alone crosses nothing, but still needs the gap" {
+  tab = open_with(piece_of([pausing_rose()]))
+  expect captions(tab)[..2] == ["Clear", "Clear"] and tab.texts(css(".tile.best strong")) == ["+0"]
+  expect verdict(tab)[..2] == ["Nothing crosses yet", "The tightest gap is 2 counts."]
+  enter(tab, "Count at C", "9")
+  expect verdict(tab)[1] == "Dancers collide at crossing 1." and offered(tab).is_empty()
+  expect tab.texts(css(".crossings .gap > *")) == ["0 counts", "Too close"]
 }
