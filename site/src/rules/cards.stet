@@ -1,7 +1,7 @@
 // What one dancer needs to know: where to be on which count, and whom to go between.
 import ./crossings { Crossing }
 import ./dance_file { Ribbon }
-import ./piece { Piece }
+import ./piece { Piece, ticks_per_count }
 import ./plan { Pattern }
 import ./stage { Spot }
 import ./vector { rounded }
@@ -61,7 +61,7 @@ fn crossing_cues(
     for i, pass in passes {
       if file_of(pass, crossing) != file or pass.dancer != dancer { continue }
       if crossing.is_pause() {
-        if pass.is_first {
+        if pass.is_first and stands_at(crossing, walks[file]) {
           found.push(Cue { time: pass.time, spot, task: :stand(index) })
         }
 
@@ -75,6 +75,11 @@ fn crossing_cues(
   }
 
   found
+}
+
+// Unless pins hold her there for a count, a dancer walks straight through two marks on one spot.
+fn stands_at(pause: Crossing, walk: Walk) -> Bool {
+  pause.contacts.any(it => walk.time_to(it.second) - walk.time_to(it.first) >= ticks_per_count)
 }
 
 fn file_of(pass: Pass, crossing: Crossing) -> Size {

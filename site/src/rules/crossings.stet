@@ -6,17 +6,16 @@ import ./vector { Vector }
 // A point that's on both tracks, given by how far along each it is.
 pub data Contact { first: Size, second: Size }
 
+// At a pause, each dancer has to be gone before the next comes, so it's timed as a tiny loop.
+pub type Kind = plain | pause | loop_with_pause
+
 // `first` and `second` are the files' places in the piece, and are equal where a file loops through
-// itself. A plain crossing has one contact. Files that share a lane have many.
-pub data Crossing { first: Size, second: Size, contacts: List<Contact> }
+// itself. A cut has one contact. Files that share a lane have many.
+pub data Crossing { first: Size, second: Size, contacts: List<Contact>, kind: Kind = :plain }
   where not contacts.is_empty()
 
 pub fn Crossing.is_loop(self) -> Bool { @first == @second }
-
-// Where a file stands still, each dancer has to be gone before the next comes, as in a tiny loop.
-pub fn Crossing.is_pause(self) -> Bool {
-  @is_loop() and @contacts.all(contact => contact.second - contact.first <= 1)
-}
+pub fn Crossing.is_pause(self) -> Bool { @kind == :pause }
 
 // The crossings come pair by pair, in the order in which the first file of the pair passes them.
 pub fn among(tracks: [Track]) -> List<Crossing> {
@@ -38,14 +37,22 @@ fn within(track: Track, file: Size) -> List<Crossing> {
   pauses = track.pauses()
   loops = meetings(track, track, is_loop: true)
     .filter(contacts => not contacts.all(it => is_one_visit(it, pauses)))
-    .map(contacts => Crossing { first: file, second: file, contacts })
+    .map(contacts => {
+      kind: Kind = if has_pause_inside(contacts, pauses) { :loop_with_pause } else { :plain }
+      Crossing { first: file, second: file, contacts, kind }
+    })
 
   stands = pauses.map(pause => {
     contacts = [pause.from, pause.to].map(second => Contact { first: pause.from, second })
-    Crossing { first: file, second: file, contacts }
+    Crossing { first: file, second: file, contacts, kind: :pause }
   })
 
   (loops + stands).sorted_by(crossing => crossing.contacts.map(it => it.first).max() else 0)
+}
+
+// Whether a dancer pauses between her two times through a loop.
+fn has_pause_inside(contacts: [Contact], pauses: [Pause]) -> Bool {
+  pauses.any(pause => contacts.any(it => it.first <= pause.from and pause.to <= it.second))
 }
 
 // The contacts at each place where two tracks meet.

@@ -31,5 +31,10 @@ pub fn diagonal() -> List<Mark> { [mark(-400, 700), mark(400, 100)] }
 
 // Rose goes 8 m across, by way of two marks on one spot that's 2 m along.
 pub fn pausing_rose(from: Count? = 5, to: Count? = 7) -> DanceFile {
-  trio(:rose, [mark(-400, 400), mark(-200, 400, pin: from), mark(-200, 400, pin: to), mark(400, 400)])
+  trio(:rose, [
+    mark(-400, 400),
+    mark(-200, 400, pin: from),
+    mark(-200, 400, pin: to),
+    mark(400, 400),
+  ])
 }

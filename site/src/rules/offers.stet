@@ -7,7 +7,7 @@ import ./walk { Walk }
 import ./zipper
 
 // How well the files thread: how many crossings are zippers, how many times a dancer goes between
-// two of another file, and the tightest gap of all.
+// two of another file, and the tightest gap of all. A pause only counts toward the gap.
 pub data Threading { zippers: Int = 0, threaded: Int = 0, gap: Int? = none }
 
 pub fn Threading.of(crossings: [Crossing], walks: [Walk]) -> Threading {
@@ -19,8 +19,8 @@ pub fn Threading.of(crossings: [Crossing], walks: [Walk]) -> Threading {
   for crossing in crossings {
     passes = plan.passes_at(crossing, walks)
     total = total.with_more(Threading {
-      zippers: if zipper.weave(passes) == :zipper { 1 } else { 0 },
-      threaded: zipper.threaded(passes),
+      zippers: if zipper.weave(crossing, passes) == :zipper { 1 } else { 0 },
+      threaded: zipper.threaded(crossing, passes),
       gap: plan.gap_at(crossing, walks),
     })
   }

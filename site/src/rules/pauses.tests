@@ -1,4 +1,5 @@
 // Files that have several marks in a row on one spot, which may or may not make them stand.
+import ../words
 import ./cards
 import ./dance_file { DanceFile, Mark }
 import ./helpers { mark, piece_of, trio }
@@ -113,5 +114,5 @@ test "a card says to stand still just where she's on one spot from one count to 
 
   told = cards.cues(piece, pattern, walks, 0, 0).filter(cue => cue.task is :stand(_))
   expect told.size == min(stands.size, 1)
-  for cue in told { expect (cue.time - stands[0]).abs() <= 1 }
+  for cue in told { expect words.nearest_quarter(cue.time) == stands[0] }
 }

@@ -14,6 +14,9 @@ pub fn Pattern.of(piece: Piece) -> Pattern {
   Pattern { tracks, crossings: found }
 }
 
+// How many crossings could be zippers, which is all but the pauses.
+pub fn Pattern.most_zippers(self) -> Int { @crossings.count(it => not it.is_pause()) }
+
 pub fn Pattern.walks(self, piece: Piece) -> List<Walk> {
   claim result.size == piece.files.size
   claim every i, file in piece.files { result[i] == Walk(file, @tracks[i].marks_along) }

@@ -131,8 +131,9 @@ pub fn passes(crossing: Crossing, first: Walk, second: Walk) -> List<Pass> {
 }
 
 // The places in `passes` at which the turn goes to the other file.
-fn handovers(passes: [Pass]) -> List<Int> {
+fn handovers(crossing: Crossing, passes: [Pass]) -> List<Int> {
   var found = List<Int>()
+  if has_no_turns(crossing, passes) { return found }
   for i in 1..passes.size {
     if passes[i].is_first != passes[i - 1].is_first { found.push(i) }
   }
@@ -140,18 +141,32 @@ fn handovers(passes: [Pass]) -> List<Int> {
   found
 }
 
+// A dancer who comes to a pause and goes on takes no turn with anyone. Nor does she if a lane or a
+// loop is just her way there and back, and she has left it before the next one comes.
+fn has_no_turns(crossing: Crossing, passes: [Pass]) -> Bool {
+  match crossing.kind {
+    :plain => false
+    :pause => true
+    :loop_with_pause => passes.is_sorted_by(pass => pass.dancer)
+  }
+}
+
 // How many times a dancer goes through between two of the other file. The more, the more even.
-pub fn threaded(passes: [Pass]) -> Int { max(handovers(passes).size - 1, 0) }
+pub fn threaded(crossing: Crossing, passes: [Pass]) -> Int {
+  max(handovers(crossing, passes).size - 1, 0)
+}
 
 // In a zipper, the files take strict turns for as long as both are at the crossing.
 pub table Weave | label: Str {
   zipper        | "Zipper"
   uneven        | "Uneven"
   apart         | "One, then the other"
+  pause         | "Pause"
 }
 
-pub fn weave(passes: [Pass]) -> Weave {
-  turns = handovers(passes)
+pub fn weave(crossing: Crossing, passes: [Pass]) -> Weave {
+  if crossing.is_pause() { return :pause }
+  turns = handovers(crossing, passes)
   if turns.size < 2 { return :apart }
   if turns[turns.size - 1] - turns[0] == turns.size - 1 { :zipper } else { :uneven }
 }

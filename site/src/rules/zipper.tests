@@ -40,6 +40,7 @@ test "files weave as a zipper, unevenly or not at all" {
     (walk(2, spacing: 2), "abbaba", Weave.uneven, 3),
     (walk(11), "aaabbb", Weave.apart, 0),
   )
-  found = passes(crossing_at([(4000, 4000)]), walk(1), second)
-  expect (order(found), weave(found), threaded(found)) == (letters, kind, between)
+  middle = crossing_at([(4000, 4000)])
+  found = passes(middle, walk(1), second)
+  expect (order(found), weave(middle, found), threaded(middle, found)) == (letters, kind, between)
 }

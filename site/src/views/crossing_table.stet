@@ -80,7 +80,7 @@ view Gap(index: Int) {
     if studio.is_too_close(index) {
       <small class="danger">"Too close"</small>
     } else {
-      <small>{zipper.weave(plan.passes_at(crossing, studio.walks)).label}</small>
+      <small>{zipper.weave(crossing, plan.passes_at(crossing, studio.walks)).label}</small>
     }
   </div>
 }

@@ -45,7 +45,7 @@ fn take_up(index: Size, delay: Delay) {
 fn caption(outcome: Outcome) -> Text {
   match outcome {
     :offered(threading) if threading.zippers == 0 => "Clear"
-    :offered(threading) if threading.zippers < studio.pattern.crossings.size => "Part zipper"
+    :offered(threading) if threading.zippers < studio.pattern.most_zippers() => "Part zipper"
     :offered(_) => "Zipper"
     :refused(:too_close(_, 0)) => "Collision"
     :refused(:too_close(_, gap)) => "Gap {words.count(gap)}"

@@ -32,22 +32,22 @@ pub view Verdict() {
 }
 
 view Good() {
-  crossings = studio.pattern.crossings
-  threading = Threading.of(crossings, studio.walks)
+  most_zippers = studio.pattern.most_zippers()
+  threading = Threading.of(studio.pattern.crossings, studio.walks)
   stride = words.stride(plan.longest_stride(studio.walks))
 
   <div>
     <h2>
       if closest_pass.is_tight {
         "Within the limits, but tight"
-      } else if crossings.is_empty() {
+      } else if most_zippers == 0 {
         "Nothing crosses yet"
-      } else if threading.zippers == crossings.size {
+      } else if threading.zippers == most_zippers {
         "Every crossing zips"
       } else if threading.zippers == 0 {
         "Safe, but not a zipper"
       } else {
-        "Safe, with zippers at {threading.zippers} of {crossings.size}"
+        "Safe, with zippers at {threading.zippers} of {most_zippers}"
       }
     </h2>
     if threading.gap is some(gap) { <p>"The tightest gap is {words.counts(gap)}."</p> }
