@@ -45,6 +45,8 @@ count, Ctrl+Z undoes, and Escape drops a drag.
   then the widest gap in quarter counts, and then the least waiting.
 - A time gap says nothing about curves that only run close together. So the page also warns when two
   dancers come within 30 cm, center to center. That warning doesn't withdraw an offer.
+- A field that refuses a number gives its name and its range, and the piece stays as it was. A comma
+  does for a decimal point.
 - Distances are kept to a millimeter, and times to a hundredth of a count. A piece has up to 4 files,
   each with up to 16 dancers, 12 marks and 15 counts of delay.
 

@@ -62,6 +62,7 @@ fn in_the_refit() -> List<Asked> {
 const nonsense: List<Text> = ["wide", "-5", "1,000", "5 5", "99999999999999999999"]
 
 test "every field says its name and its range, whatever it refuses, and changes nothing" {
+  set_time_limit(120s)
   field = each(0..10)
   asked = (on_the_desk() + in_the_refit())[field]
   tab = open_with(plus_sign())

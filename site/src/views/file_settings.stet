@@ -1,9 +1,8 @@
 // How many dance in a file, and when and how they go.
-import widgets/toasts
 import ../rules/dance_file { Count, DanceFile }
 import ../rules/edits
 import ../studio
-import ./field { Field }
+import ./field { NumberField, refuse }
 
 pub view FileSettings(index: Size) {
   live file = studio.piece.files[index]
@@ -11,36 +10,46 @@ pub view FileSettings(index: Size) {
   fn set(take changed: DanceFile) { studio.save(edits.with_file(studio.piece, index, changed)) }
 
   <div class="fields two-by-two">
-    <Field label="Dancers" unit="">
-      <input
-        inputmode="numeric"
-        value={@file.dancers}
-        on.change={set(DanceFile { ..@file, dancers: value })}
-      />
-    </Field>
-    <Field label="Spacing" unit="counts apart">
-      <input
-        inputmode="numeric"
-        value={@file.spacing}
-        on.change={set(DanceFile { ..@file, spacing: value })}
-      />
-    </Field>
-    <Field label="Cue" unit="earliest count">
-      <input inputmode="numeric" value={@file.cue} on.change={set_cue(index, value)}/>
-    </Field>
-    <Field label="Easy stride" unit="cm, if no pin is ahead">
-      <input
-        inputmode="numeric"
-        value={@file.easy_stride}
-        on.change={set(DanceFile { ..@file, easy_stride: value })}
-      />
-    </Field>
+    <NumberField
+      label="Dancers"
+      unit=""
+      quantity={:dancers}
+      number={@file.dancers}
+      on.accept={set(DanceFile { ..@file, dancers: value })}
+    />
+    <NumberField
+      label="Spacing"
+      unit="counts apart"
+      quantity={:spacing}
+      number={@file.spacing}
+      on.accept={set(DanceFile { ..@file, spacing: value })}
+    />
+    <NumberField
+      label="Cue"
+      unit="earliest count"
+      quantity={:count}
+      number={@file.cue}
+      on.accept={set_cue(index, value)}
+    />
+    <NumberField
+      label="Easy stride"
+      unit="cm, if no pin is ahead"
+      quantity={:stride}
+      number={@file.easy_stride}
+      on.accept={set(DanceFile { ..@file, easy_stride: value })}
+    />
   </div>
 }
 
 fn set_cue(index: Size, cue: Count) {
   studio.save(
-    edits.cue(studio.piece, index, cue)
-      else return toasts.show("The cue has to come before the file’s first pin.")
+    edits.cue(studio.piece, index, cue) else return explain_cue(studio.piece.files[index])
+  )
+}
+
+fn explain_cue(file: DanceFile) {
+  pin = file.marks.filter_map(it => it.pin).first() else panic("only a pin rules out a cue")
+  refuse(
+    "Cue: Enter a whole number from 1 to {pin - 1}. The cue has to come before the file’s first pin."
   )
 }

@@ -4,8 +4,10 @@ import widgets/toasts
 import ../rules/dance_file { Count, letter }
 import ../rules/edits
 import ../rules/piece { ticks_per_count }
+import ../rules/quantities { Quantity }
 import ../studio
 import ../words
+import ./field { refuse }
 
 // While a mark isn't pinned, its field is empty and shows when the leader happens to pass.
 pub view PinField(file: Size, mark: Size, label: Str) {
@@ -16,15 +18,15 @@ pub view PinField(file: Size, mark: Size, label: Str) {
       inputmode="numeric"
       aria-label={label}
       placeholder={words.count(arrival(file, mark))}
-      value={pin}
-      on.change={set_pin(file, mark, value)}
+      value={pin.map(count => "{count}") else ""}
+      on.change={read_pin(file, mark, label, value)}
     />
     <button
       class="ghost icon small"
       aria-label="{label} is pinned"
       aria-pressed={pin is not none}
       data-tip={if pin is not none { "Unpin" } else { "Pin to the nearest count" }}
-      on.click={toggle_pin(file, mark)}
+      on.click={toggle_pin(file, mark, label)}
     >
       <Icon name={icons.pin}/>
     </button>
@@ -35,21 +37,30 @@ fn arrival(file: Size, mark: Size) -> Int {
   studio.walks[file].arrival(0, studio.pattern.tracks[file].marks_along[mark])
 }
 
-fn toggle_pin(file: Size, mark: Size) {
-  if studio.piece.files[file].marks[mark].pin is not none { return set_pin(file, mark, none) }
+fn read_pin(file: Size, mark: Size, label: Str, typed: Str) {
+  if typed.is_blank() { return set_pin(file, mark, label, none) }
+  count: Count = Quantity.count.read(typed) else return refuse(Quantity.count.refusal(label))
+  set_pin(file, mark, label, count)
+}
+
+fn toggle_pin(file: Size, mark: Size, label: Str) {
+  if studio.piece.files[file].marks[mark].pin is not none {
+    return set_pin(file, mark, label, none)
+  }
+
   nearest = Count.of((arrival(file, mark) + ticks_per_count / 2) / ticks_per_count)
     else return toasts.show("A pin can’t be later than count 999.")
-  set_pin(file, mark, nearest)
+  set_pin(file, mark, label, nearest)
 }
 
-fn set_pin(file: Size, mark: Size, count: Count?) {
-  studio.save(edits.pin(studio.piece, file, mark, count) else return explain(file, mark))
+fn set_pin(file: Size, mark: Size, label: Str, count: Count?) {
+  studio.save(edits.pin(studio.piece, file, mark, count) else return explain(file, mark, label))
 }
 
-fn explain(index: Size, mark: Size) {
+fn explain(index: Size, mark: Size, label: Str) {
   file = studio.piece.files[index]
   after = file.marks[..mark].filter_map(it => it.pin).last().map(pin => Int(pin)) else file.entry()
   before =
     file.marks[mark + 1..].filter_map(it => it.pin).first().map(pin => " and before count {pin}")
-  toasts.show("Mark {letter(mark)} has to come after count {after}{before else ""}.")
+  refuse("{label}: Mark {letter(mark)} has to come after count {after}{before else ""}.")
 }

@@ -3,6 +3,7 @@ import icons { Icon }
 import widgets/dialog
 import ../rules/piece { Piece }
 import ../rules/plan { Pattern }
+import ../rules/quantities { Quantity }
 import ../rules/refit { Fit }
 import ../rules/stage { Stage }
 import ../studio
@@ -10,8 +11,7 @@ import ../words
 import ./field { Field }
 import ./miniature { Miniature }
 
-type Meters = Decimal(1)
-type Side = Meters where 4 <= it <= 30, "Enter from 4 to 30 meters, to one decimal place."
+const side = Quantity.side
 
 pub view RefitButton() {
   var is_open = false
@@ -23,8 +23,8 @@ pub view RefitButton() {
 }
 
 view RefitDialog(on.close) {
-  var width: Side? = Side.of(Meters.units(studio.piece.stage.width / 10))
-  var depth: Side? = Side.of(Meters.units(studio.piece.stage.depth / 10))
+  var width = side.write(studio.piece.stage.width / 10)
+  var depth = side.write(studio.piece.stage.depth / 10)
   var fit = Fit.scale
 
   live refitted = stage_of(@width, @depth).map(stage => refit.refit(studio.piece, stage, @fit))
@@ -56,7 +56,10 @@ view RefitDialog(on.close) {
       if @refitted is some(piece) {
         <Preview piece={piece}/>
       } else {
-        <p class="empty">"Enter a width and a depth from 4 to 30 meters."</p>
+        <div class="empty" role="status">
+          if side.read(@width) is none { <p>{side.refusal("Width")}</p> }
+          if side.read(@depth) is none { <p>{side.refusal("Depth")}</p> }
+        </div>
       }
       <footer>
         <button type="button" on.click={on.close()}>"Cancel"</button>
@@ -66,8 +69,8 @@ view RefitDialog(on.close) {
   </dialog.Dialog>
 }
 
-fn stage_of(width: Side?, depth: Side?) -> Stage? {
-  Stage { width: (try width).units * 10, depth: (try depth).units * 10 }
+fn stage_of(width: Str, depth: Str) -> Stage? {
+  Stage { width: (try side.read(width)) * 10, depth: (try side.read(depth)) * 10 }
 }
 
 view Preview(piece: Piece) {

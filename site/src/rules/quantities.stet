@@ -1,0 +1,69 @@
+// The numbers that can be typed, and what each field accepts.
+import unicode
+import ./dance_file { most_dancers }
+
+type Tenths = Decimal(1)
+type Hundredths = Decimal(2)
+
+pub table Precision | parts: F64 | noun: Str        | limit: Str {
+  whole             | 1.0        | "a whole number" | ""
+  tenths            | 10.0       | "a number"       | ", to one decimal place"
+  hundredths        | 100.0      | "a number"       | ", to two decimal places"
+}
+
+// A quantity is counted in its last place, so a gap is in ticks, and a side in tenths of a meter.
+pub table Quantity | least: Int | most: Int    | precision: Precision | unit: Str {
+  gap              | 1          | 800          | :hundredths          | " counts"
+  stride           | 20         | 200          | :whole               | " cm"
+  tempo            | 30         | 240          | :whole               | " bpm"
+  dancers          | 1          | most_dancers | :whole               | ""
+  spacing          | 1          | 16           | :whole               | " counts"
+  count            | 1          | 999          | :whole               | ""
+  side             | 40         | 300          | :tenths              | " m"
+}
+
+// What was typed, or none if it isn't accepted.
+pub fn Quantity.read(self, typed: Str) -> Int? {
+  claim if result is some(number) { @least <= number <= @most }
+
+  text = respelled(typed)
+
+  // "1,000" could be one or a thousand.
+  if (text.cut('.').1 else "").size >= 3 { return none }
+  number = match @precision {
+    :whole => try text.to_int()
+    :tenths => (try Tenths.read(text)).units
+    :hundredths => (try Hundredths.read(text)).units
+  }
+
+  if @least <= number <= @most { number } else { none }
+}
+
+// A keyboard may have another language's digits, or a comma for its decimal point.
+fn respelled(typed: Str) -> Text {
+  var text = ""
+  for char in unicode.trim(typed).chars {
+    if unicode.digit_value(char) is some(digit) {
+      text.add("{digit}")
+    } else {
+      text.push_char(if char is ',' | '٫' { '.' } else { char })
+    }
+  }
+
+  text
+}
+
+// A number as its field shows it, such as "1.50".
+pub fn Quantity.write(self, number: Int) -> Text {
+  match @precision {
+    :whole => "{number}"
+    :tenths => "{Tenths.units(number)}"
+    :hundredths => "{Hundredths.units(number)}"
+  }
+}
+
+// What the field with that label says when it refuses something.
+pub fn Quantity.refusal(self, label: Str) -> Text {
+  (least, most) = (F64(@least) / @precision.parts, F64(@most) / @precision.parts)
+  "{label}: Enter {@precision.noun} from {least} to {most}{@unit}{@precision.limit}."
+}
