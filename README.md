@@ -63,16 +63,20 @@ These are proved, for calls that return, in site/src/rules:
   crossings and measuring the curves are only tested.
 - In a piece that keeps to those limits, nobody covers more than the longest stride from one count to
   the next, and no two dancers of different files are due together at a crossing that was found.
+- A pause is never a zipper, and nobody goes between two others in it. Finding the pauses, and the
+  words on the tiles and in the verdict, are only tested.
 - The leader is on each pinned mark on its count, and ends on the last mark.
 - A refit keeps every pin and entry, and leaves every mark on the stage.
 
 *Find the best entries* isn't proved itself. Its answer is checked on every call, by the same proved
 check as the tiles.
 
-These are only tested: the curves and their crossings, that steps are even, which delays are best and
-what counts as a zipper, mirroring, the 30 cm warning, the cards, and all that the page draws and does.
-The offers are compared with a separate model of two straight files, and page tests read back the
-figures and drawings. Nothing tests the metronome's sound, or a real printer.
+These are only tested: the curves with their crossings and lanes, that steps are even, which delays are
+best and what counts as a zipper, mirroring, the 30 cm warning, the cards, the fields' messages, and all
+that the page draws and does. The offers are compared with a separate model of two straight files.
+Straight lanes are drawn at many angles, to check that they get the same offers and that no two dancers
+meet in them. Page tests read back the figures and drawings. Nothing tests the metronome's sound, or a
+real printer.
 
 ## The code
 

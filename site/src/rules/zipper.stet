@@ -153,6 +153,8 @@ fn has_no_turns(crossing: Crossing, passes: [Pass]) -> Bool {
 
 // How many times a dancer goes through between two of the other file. The more, the more even.
 pub fn threaded(crossing: Crossing, passes: [Pass]) -> Int {
+  claim if crossing.is_pause() { result == 0 }
+
   max(handovers(crossing, passes).size - 1, 0)
 }
 
@@ -165,6 +167,8 @@ pub table Weave | label: Str {
 }
 
 pub fn weave(crossing: Crossing, passes: [Pass]) -> Weave {
+  claim (result == :pause) == crossing.is_pause()
+
   if crossing.is_pause() { return :pause }
   turns = handovers(crossing, passes)
   if turns.size < 2 { return :apart }
