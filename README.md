@@ -38,8 +38,8 @@ count, Ctrl+Z undoes, and Escape drops a drag.
   within 5 mm of a curve touches it. Curves that stay further apart than that don't cross.
 - A pause needs the least gap and has a row among the crossings, but it's never a zipper. It's left out
   of how many crossings zip, and of the goings between. A loop or a lane with a pause in it is no zipper
-  either, if each dancer has left it before the next comes. A card only says *Stand still* where she
-  stays for a count or more.
+  either, if each dancer has left it before the next comes. Two marks on one spot have that row
+  even if they aren't pinned, but a card only says *Stand still* where she stays for a count or more.
 - A safe delay is offered even if one file merely waits for the other. Its tile then says *Clear* and
   not *Zipper*. The best delay has the most zippers, then the most dancers going between two others,
   then the widest gap in quarter counts, and then the least waiting.

@@ -152,3 +152,18 @@ test "a long stretch is a lane even with no mark on it" {
   gold = soloist(:gold, [mark(400, 401), mark(-400, 399)])
   expect outcomes(piece_of([rose, gold]))[..8].all(it => it is :refused(:too_close(0, 0)))
 }
+
+test "a curve that's shared is one lane too, and nobody is sent head on along it" (
+  from: Slope,
+  by_way_of: (Slope, Slope),
+  to: Slope,
+) {
+  arch = [
+    mark(-400, 400 + from * 5),
+    mark(by_way_of.0 * 5, 400 + by_way_of.1 * 5),
+    mark(400, 400 + to * 5),
+  ]
+  piece = piece_of([soloist(:rose, arch), soloist(:gold, arch.reversed())])
+  expect Pattern.of(piece).crossings.size == 1
+  expect outcomes(piece).all(it => it is :refused(:too_close(0, 0)))
+}
