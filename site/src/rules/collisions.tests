@@ -1,0 +1,135 @@
+// Checks the crossings that are found, and the delays that are offered, against a plain model of
+// the floor. It tries every segment against every other, and shares no sums with the page.
+import ./crossings { Crossing }
+import ./offers
+import ./piece { Piece }
+import ./plan { Pattern }
+import ./search
+import ./tangles { tangle }
+import ./track { Track, Vertex }
+import ./walk { Walk }
+
+// A point of the floor that two files both pass, or one file twice, by how far along each it is.
+data Meeting { first: Int, second: Int, first_along: F64, second_along: F64 }
+
+fn meetings(tracks: [Track]) -> List<Meeting> {
+  var found = List<Meeting>()
+  for first, one in tracks {
+    for second in first..tracks.size {
+      other = tracks[second]
+      for i in 1..one.vertices.size {
+        for j in (if first == second { i + 1 } else { 1 })..other.vertices.size {
+          (a, b) = (one.vertices[i - 1], one.vertices[i])
+          (c, d) = (other.vertices[j - 1], other.vertices[j])
+          for (s, t) in shares_in_common(a, b, c, d) {
+            (first_along, second_along) = (along_at(a, b, s), along_at(c, d, t))
+            if first == second and first_along == second_along { continue }
+            found.push(Meeting { first, second, first_along, second_along })
+          }
+        }
+      }
+    }
+  }
+
+  found
+}
+
+fn along_at(from: Vertex, to: Vertex, share: F64) -> F64 {
+  F64(from.along) + F64(to.along - from.along) * share
+}
+
+// Solves a + s(b - a) = c + t(d - c). Parallel segments can only meet at an end of one of them.
+fn shares_in_common(a: Vertex, b: Vertex, c: Vertex, d: Vertex) -> List<(F64, F64)> {
+  determinant = (b.x - a.x) * (d.y - c.y) - (b.y - a.y) * (d.x - c.x)
+  if determinant != 0 {
+    s = F64((c.x - a.x) * (d.y - c.y) - (c.y - a.y) * (d.x - c.x)) / F64(determinant)
+    t = F64((c.x - a.x) * (b.y - a.y) - (c.y - a.y) * (b.x - a.x)) / F64(determinant)
+    return if 0.0 <= s <= 1.0 and 0.0 <= t <= 1.0 { [(s, t)] } else { [] }
+  }
+
+  var found = List<(F64, F64)>()
+  for (share, own, other) in [(0.0, a, c), (1.0, b, d)] {
+    if share_at(own, c, d) is some(t) { found.push((share, t)) }
+    if share_at(other, a, b) is some(s) { found.push((s, share)) }
+  }
+
+  found
+}
+
+fn share_at(point: Vertex, from: Vertex, to: Vertex) -> F64? {
+  (x, y, across, up) = (point.x - from.x, point.y - from.y, to.x - from.x, to.y - from.y)
+  if (across, up) == (0, 0) {
+    return if (x, y) == (0, 0) { 0.0 } else { none }
+  }
+
+  (ahead, whole) = (x * across + y * up, across * across + up * up)
+  if x * up == y * across and 0 <= ahead <= whole { F64(ahead) / F64(whole) } else { none }
+}
+
+// Corners are rounded to millimeters, and that moves a very shallow cut along the curves. In
+// 400,000 tangles, none was moved by more than 18 mm.
+const leeway = 30.0
+
+fn is_among(along: F64, contacts: [Size]) -> Bool {
+  contacts.any(it => F64(it) <= along + leeway) and contacts.any(it => along - leeway <= F64(it))
+}
+
+fn covers(crossing: Crossing, meeting: Meeting) -> Bool {
+  (crossing.first, crossing.second) == (meeting.first, meeting.second)
+    and is_among(meeting.first_along, crossing.contacts.map(it => it.first))
+    and is_among(meeting.second_along, crossing.contacts.map(it => it.second))
+}
+
+test "no crossing is missed among curves, loops and pauses" (seed: u64) {
+  pattern = Pattern.of(tangle(seed))
+  for meeting in meetings(pattern.tracks) {
+    expect pattern.crossings.any(crossing => covers(crossing, meeting))
+  }
+}
+
+// The count on which the leader gets to a place, and by how much rounding could change that. A
+// pause is a millimeter long, and has to be timed exactly.
+fn timing(walk: Walk, along: F64) -> (F64, F64) {
+  var count = F64(walk.entry), doubt = 0.005
+  for step in 1..walk.footfalls.size {
+    (from, to) = (F64(walk.footfalls[step - 1]), F64(walk.footfalls[step]))
+    if from < along {
+      count += if to <= along { 1.0 } else { (along - from) / (to - from) }
+    }
+
+    if to - from > 1.0 and from - leeway < along < to + leeway {
+      doubt = max(doubt, 0.005 + leeway / (to - from))
+    }
+  }
+
+  (count, doubt)
+}
+
+// The meetings at which two dancers are less than the least gap apart.
+fn too_close(piece: Piece, pattern: Pattern, all: [Meeting]) -> List<Meeting> {
+  walks = pattern.walks(piece)
+  all.filter(meeting => {
+    (first, second) = (piece.files[meeting.first], piece.files[meeting.second])
+    (comes, doubt) = timing(walks[meeting.first], meeting.first_along)
+    (other_comes, other_doubt) = timing(walks[meeting.second], meeting.second_along)
+    not Int(first.dancers).all_below(one => Int(second.dancers).all_below(other => {
+      apart = other_comes - comes + F64(other * second.spacing - one * first.spacing)
+      (meeting.first, one) == (meeting.second, other)
+        or apart.abs() + doubt + other_doubt >= F64(piece.limits.gap) / 100.0
+    }))
+  })
+}
+
+test "every delay that's offered or found has the gap wherever curves meet" (seed: u64) {
+  piece = tangle(seed)
+  pattern = Pattern.of(piece)
+  all = meetings(pattern.tracks)
+  for delay, outcome in offers.try_delays(piece, pattern, 0) {
+    if outcome is not :offered(_) { continue }
+    expect too_close(piece.delayed(0, delay) else panic("late"), pattern, all) == []
+  }
+
+  if search.thread_all(piece, pattern) is some(found) {
+    expect too_close(found, pattern, all) == []
+  }
+}

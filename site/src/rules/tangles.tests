@@ -1,0 +1,90 @@
+// Pieces drawn at random, which lean toward what's hard to judge: loops, pauses, turns back, curves
+// that run along the stage's edge, and marks that are on another curve or just beside it.
+import random { Rng }
+import ./dance_file { DanceFile, Mark, Ribbon }
+import ./helpers { piece_of, ten_by_eight }
+import ./piece { Limits, Piece }
+import ./stage { Spot }
+import ./track { Track }
+import ./vector { rounded }
+
+pub fn tangle(seed: u64, most_files: Int = 3) -> Piece {
+  var rng = random.new(seed), ways = List<List<Spot>>()
+  for _ in 0..rng.between(1, most_files) { ways.push(way(edit rng, ways)) }
+
+  var files = List<DanceFile>()
+  for i, spots in ways { files.push(file_along(edit rng, Ribbon.all[i], spots)) }
+  Piece { ..piece_of(files), limits: Limits { gap: 25 * rng.between(1, 6), stride: 200 } }
+}
+
+fn pick<T: Copy>(edit rng: Rng, items: [T]) -> T { rng.choice(items) else panic("no choice") }
+
+// A way may start as another file's, and then has a mark or two changed.
+fn way(edit rng: Rng, others: [List<Spot>]) -> List<Spot> {
+  if others.is_empty() or rng.chance(0.7) {
+    var spots: List<Spot> = [anywhere(edit rng)]
+    for _ in 0..rng.between(1, 5) { spots.push(next_spot(edit rng, spots, others)) }
+    return if rng.chance(0.5) { spots.reversed() } else { spots }
+  }
+
+  var spots = pick(edit rng, others)
+  if rng.chance(0.5) { spots.reverse() }
+  if rng.chance(0.3) { spots = spots.map(spot => spot.mirrored()) }
+  for _ in 0..rng.below(3) {
+    at = rng.below(spots.size)
+    spots[at] = if rng.chance(0.5) { beside(edit rng, spots[at]) } else { anywhere(edit rng) }
+  }
+
+  spots
+}
+
+fn next_spot(edit rng: Rng, so_far: [Spot], others: [List<Spot>]) -> Spot {
+  last = so_far[so_far.size - 1]
+  ways = others + [so_far]
+  match rng.below(10) {
+    0 | 1 => last
+    2 => beside(edit rng, last)
+    3 => pick(edit rng, ways.flat_map(it => it))
+    4 | 5 => on_curve(edit rng, pick(edit rng, ways))
+    else => anywhere(edit rng)
+  }
+}
+
+// On a coarse grid, marks often fall in line, on the stage's edge or in its corner.
+fn anywhere(edit rng: Rng) -> Spot {
+  step = pick(edit rng, [1, 5, 100, 200])
+  ten_by_eight.nearest(rng.between(-560, 560) / step * step, rng.between(-60, 860) / step * step)
+}
+
+fn beside(edit rng: Rng, spot: Spot) -> Spot {
+  step = pick(edit rng, [1, 5, 20])
+  ten_by_eight.nearest(spot.x + rng.between(-1, 1) * step, spot.y + rng.between(-1, 1) * step)
+}
+
+fn on_curve(edit rng: Rng, spots: [Spot]) -> Spot {
+  if spots.size < 2 { return spots[0] }
+  track = Track.through(spots, ten_by_eight)
+  place = track.place_at(rng.between(0, track.marks_along[spots.size - 1]))
+  ten_by_eight.nearest(rounded(place.x), rounded(place.y))
+}
+
+// Pins leave time for a stride of about a meter, and hold a dancer in a pause for up to 4 counts.
+fn file_along(edit rng: Rng, ribbon: Ribbon, spots: [Spot]) -> DanceFile {
+  along = Track.through(spots, ten_by_eight).marks_along
+  cue = rng.between(1, 20)
+  var marks = spots.map(spot => Mark { spot }), count = cue
+  for i in 1..marks.size {
+    count += (along[i] - along[i - 1]) / 1000 + rng.between(1, 4)
+    is_in_pause = spots[i] == spots[i - 1] or spots.get(i + 1) == spots[i]
+    if rng.chance(if is_in_pause { 0.8 } else { 0.2 }) { marks[i].pin = count }
+  }
+
+  DanceFile {
+    ribbon,
+    marks,
+    cue,
+    dancers: rng.between(1, 3),
+    spacing: rng.between(2, 16),
+    easy_stride: rng.between(40, 120),
+  }
+}
