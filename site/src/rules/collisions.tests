@@ -12,7 +12,9 @@ import ./walk { Walk }
 // A point of the floor that two files both pass, or one file twice, by how far along each it is.
 data Meeting { first: Int, second: Int, first_along: F64, second_along: F64 }
 
-fn meetings(tracks: [Track]) -> List<Meeting> {
+fn meetings(tracks: [Track]) -> List<Meeting> { common_points(tracks) + touching_marks(tracks) }
+
+fn common_points(tracks: [Track]) -> List<Meeting> {
   var found = List<Meeting>()
   for first, one in tracks {
     for second in first..tracks.size {
@@ -28,6 +30,47 @@ fn meetings(tracks: [Track]) -> List<Meeting> {
           }
         }
       }
+    }
+  }
+
+  found
+}
+
+// A mark within 5 mm of a curve touches it. That's measured from the curve before it's rounded.
+fn touching_marks(tracks: [Track]) -> List<Meeting> {
+  var found = List<Meeting>()
+  for own, track in tracks {
+    for mark in track.vertices.filter(it => track.marks_along.has(it.along)) {
+      for other, curve in tracks {
+        for along in passing(curve, mark) {
+          if own == other and (along - F64(mark.along)).abs() < leeway { continue }
+          ends = [(own, F64(mark.along)), (other, along)]
+          (first, second) = if ends[0] < ends[1] { (ends[0], ends[1]) } else { (ends[1], ends[0]) }
+          found.push(Meeting {
+            first: first.0,
+            second: second.0,
+            first_along: first.1,
+            second_along: second.1,
+          })
+        }
+      }
+    }
+  }
+
+  found
+}
+
+// How far along a curve is at the nearest point of each segment that's within 5 mm of a mark.
+fn passing(curve: Track, mark: Vertex) -> List<F64> {
+  var found = List<F64>()
+  for i in 1..curve.vertices.size {
+    (from, to) = (curve.vertices[i - 1].point, curve.vertices[i].point)
+    (x, y) = (F64(mark.x) - from.place.x, F64(mark.y) - from.place.y)
+    (across, up) = (to.place.x - from.place.x, to.place.y - from.place.y)
+    whole = across * across + up * up
+    share = if whole == 0.0 { 1.0 } else { ((x * across + y * up) / whole).clamp(0.0, 1.0) }
+    if (x - across * share).hypot(y - up * share) <= 5.0 {
+      found.push(from.along + (to.along - from.along) * share)
     }
   }
 

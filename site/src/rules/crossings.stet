@@ -74,11 +74,20 @@ fn crossings_in(stretch: [Touch]) -> List<List<Contact>> {
   met = runs(stretch.filter(touch => not touch.contacts.is_empty()))
     .map(run => run.flat_map(touch => touch.contacts))
 
-  // The corners of a diagonal may pass just beside a mark that's on it. That mustn't hide a touch,
-  // nor a pause, which has more than one mark.
+  // A mark touches the other curve, and is timed too unless the curves meet right there. A pause
+  // has more than one mark, and so is always timed.
   marks = near.filter(it => it.is_mark).map(it => it.contact)
   mark = marks.first() else return met
-  if met.is_empty() or marks.any(it => it != mark) { [met.flat_map(it => it) + marks] } else { met }
+  cuts = met.flat_map(it => it)
+  if marks.all(it => it == mark) and cuts.any(it => is_at(it, mark)) { met } else { [cuts + marks] }
+}
+
+// A curve that cuts another squarely enough does so within this many millimeters of a mark that's
+// beside it.
+const same_place = 2 * lanes.width
+
+fn is_at(one: Contact, other: Contact) -> Bool {
+  (one.first - other.first).abs() <= same_place and (one.second - other.second).abs() <= same_place
 }
 
 fn touches(first: Track, second: Track, is_loop: Bool) -> List<Touch> {

@@ -26,6 +26,21 @@ test "tracks that only touch have a crossing, and those a centimeter apart don't
   expect contacts([(-400, 400), (400, 400)], [(50, 800), (50, 401)]).is_empty()
 }
 
+// The second track cuts the first 26 cm before its own exit, which is 4 mm from the first.
+test "a mark beside a curve touches it, even if the two have just cut" {
+  expect contacts([(-500, 400), (500, 410)], [(-400, 390), (360, 409)])
+    == [[(8336, 7338), (8600, 7602)]]
+}
+
+// The top of the arch is a corner between two segments, and the other track ends 3 mm above it.
+test "a mark that's just outside a corner of a curve touches it" {
+  arch = [(-400, 140), (-200, 400), (200, 400), (400, 140)]
+  top = track_of(arch).vertices.first_where(it => it.x == 0)?.along else panic("no top")
+  expect contacts(arch, [(0, 800), (0, 452)]) == [[(top, 3480)]]
+  expect contacts([(0, 452), (0, 800)], arch) == [[(0, top)]]
+  expect contacts(arch, [(0, 800), (0, 453)]).is_empty()
+}
+
 test "a shared lane is one crossing, which has both of its ends" {
   [lane] = contacts([(-400, 400), (100, 400)], [(400, 400), (-100, 400)]) else panic("not one")
   expect lane.has((3000, 5000)) and lane.has((5000, 3000))

@@ -27,19 +27,33 @@ pub fn near(first: Track, i: Int, second: Track, j: Int) -> List<Nearness> {
   (c, d) = (second.vertices[j - 1], second.vertices[j])
   var found = List<Nearness>()
   for end in [a, b] {
-    beside = along_beside(end.point.place, c.point, d.point) else continue
+    beside = along_passing(end, first, second, j) else continue
     contact = Contact { first: whole_mm(end.point.along), second: beside }
     found.push(Nearness { contact, place: end.point.place, is_mark: first.is_mark(end) })
   }
 
   for end in [c, d] {
-    beside = along_beside(end.point.place, a.point, b.point) else continue
+    beside = along_passing(end, second, first, i) else continue
     contact = Contact { first: beside, second: whole_mm(end.point.along) }
     found.push(Nearness { contact, place: end.point.place, is_mark: second.is_mark(end) })
   }
 
   if cut(a.point, b.point, c.point, d.point) is some(nearness) { found.push(nearness) }
   found
+}
+
+// How far along a track is as its segment `i` passes a vertex of `own`. A mark that's just outside
+// a corner is beside neither of the corner's segments, but it still touches the curve there.
+fn along_passing(vertex: Vertex, own: Track, track: Track, i: Int) -> Size? {
+  (place, from, corner) = (vertex.point.place, track.vertices[i - 1].point, track.vertices[i].point)
+  if along_beside(place, from, corner) is some(along) { return along }
+
+  offset = place - corner.place
+  if offset.length() > F64(width) + hair or not own.is_mark(vertex) { return none }
+  to = (try track.vertices.get(i + 1)).point
+  is_outside =
+    offset.dot(corner.place - from.place) > 0.0 and offset.dot(to.place - corner.place) < 0.0
+  if is_outside { whole_mm(corner.along) } else { none }
 }
 
 fn cut(a: Point, b: Point, c: Point, d: Point) -> Nearness? {
