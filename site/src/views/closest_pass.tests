@@ -1,6 +1,8 @@
 import test_tabs { css, role }
 import ../page_helpers { open_with }
-import ../rules/helpers { mark, piece_of, plus_sign, trio }
+import ../rules/helpers { mark, piece_of, plus_sign, soloist, trio }
+import ../rules/dance_file { DanceFile }
+import ../rules/piece { Limits, Piece }
 
 with test_tabs
 
@@ -30,4 +32,21 @@ test "a file that bunches up before a late pin is warned of" {
   expect tab.texts(css(".closest")) == ["Rose 1 and Rose 2 brush, only 20 cm apart."]
   tab.click("20 cm apart")
   expect tab.value("Moment in the music") == "500"
+}
+
+// Each takes strides of 2 m, and turns back on count 3.12. On the quarter counts
+// before and after that, they're 50 cm apart or more.
+test "two dancers who run at each other and turn back aren't called safe" {
+  rose = DanceFile {
+    ..soloist(:rose, [mark(-425, 400), mark(-1, 400), mark(-377, 400)]),
+    easy_stride: 200,
+  }
+
+  tab = open_with(Piece {
+    ..piece_of([rose, rose.mirrored(:gold)]),
+    limits: Limits { stride: 200 },
+  })
+
+  expect tab.texts(css(".verdict h2")) == ["Within the limits, but tight"]
+  expect tab.texts(css(".closest")) == ["Rose 1 and Gold 1 brush, only 2 cm apart."]
 }
