@@ -42,6 +42,14 @@ pub data DanceFile is Json {
 
 // The first mark belongs to the entry, and each pin comes after the entry and the pins before it.
 pub fn are_in_order(entry: Int, marks: [Mark]) -> Bool {
+  claim result == every i, mark in marks {
+    if mark.pin is some(pin) {
+      i != 0 and entry < pin and every later in i + 1..marks.size {
+        if marks[later].pin is some(next) { pin < next }
+      }
+    }
+  }
+
   marks.size.all_below(i => {
     pin = marks[i].pin else return true
     i > 0 and pin > entry and marks[..i].all(earlier => (earlier.pin else 0) < pin)
@@ -53,7 +61,7 @@ pub fn DanceFile.entry(self) -> Int { @cue + @delay }
 // The same file with another delay, or none if it would then enter too late to make its first pin.
 pub fn DanceFile.delayed(self, delay: Delay) -> DanceFile? {
   claim (result is none) == any mark in @marks { mark.pin is some(pin) and pin <= @cue + delay }
-  claim if result is some(file) { file.entry() == @cue + delay and file.marks == @marks }
+  claim if result is some(file) { file == DanceFile { ..self, delay } }
 
   if are_in_order(@cue + delay, @marks) { DanceFile { ..self, delay } } else { none }
 }

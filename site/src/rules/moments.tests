@@ -1,6 +1,3 @@
-import ./dance_file { DanceFile }
-import ./helpers { mark, piece_of, soloist }
-import ./piece { Piece }
 import ./plan { Pattern }
 import ./tangles { tangle }
 

@@ -12,8 +12,8 @@ pub data Threading { zippers: Int = 0, threaded: Int = 0, gap: Int? = none }
 
 pub fn Threading.of(crossings: [Crossing], walks: [Walk]) -> Threading {
   // A pause is never a zipper, and nobody goes between two others in it.
-  claim result.zippers <= crossings.count(it => not it.is_pause())
-  claim if crossings.all(it => it.is_pause()) { result.threaded == 0 }
+  claim result.zippers <= crossings.count(it => it.kind != :pause)
+  claim if crossings.all(it => it.kind == :pause) { result.threaded == 0 }
 
   var total = Threading {}
   for crossing in crossings {

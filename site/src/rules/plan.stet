@@ -55,7 +55,8 @@ pub proof fn nobody_has_to_leap(
 
 // Nor is she ever due at a point of a crossing at the same moment as someone from the other file.
 pub proof fn nobody_collides(crossings: [Crossing], walks: [Walk], limits: Limits, at: Size) {
-  require is_safe(crossings, walks, limits) and at < crossings.size and not crossings[at].is_loop()
+  require is_safe(crossings, walks, limits) and at < crossings.size
+  require crossings[at].first != crossings[at].second
 
   spec first = walks[crossings[at].first]
   spec second = walks[crossings[at].second]

@@ -1,7 +1,7 @@
 // Moves a piece to another stage. The music is the same, so every pin and entry keeps its count.
 import ./dance_file { DanceFile, Mark }
 import ./piece { Piece }
-import ./stage { Spot, Stage }
+import ./stage { Spot, Stage, is_on }
 import ./vector { Vector }
 
 pub table Fit | label: Str {
@@ -11,11 +11,12 @@ pub table Fit | label: Str {
 
 pub fn refit(piece: Piece, stage: Stage, fit: Fit) -> Piece {
   claim result.stage == stage and result.files.size == piece.files.size
+  claim result.limits == piece.limits and result.tempo == piece.tempo
   claim every i, file in result.files {
-    file.entry() == piece.files[i].entry()
+    DanceFile { ..file, marks: piece.files[i].marks } == piece.files[i]
       and file.marks.size == piece.files[i].marks.size
       and every at, mark in file.marks {
-        stage.holds(mark.spot) and mark.pin == piece.files[i].marks[at].pin
+        is_on(mark.spot, stage) and mark.pin == piece.files[i].marks[at].pin
       }
   }
 

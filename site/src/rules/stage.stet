@@ -16,13 +16,25 @@ pub data Stage is Json { width: Side, depth: Side }
 
 pub fn Spot.mirrored(self) -> Spot { Spot { x: -@x, y: @y } }
 
+// A spot on an edge is on the stage. Claims say it in these words, and don't rely on `holds`.
+pub spec fn is_on(spot: Spot, stage: Stage) -> Bool {
+  2 * spot.x.abs() <= stage.width and 0 <= spot.y <= stage.depth
+}
+
 pub fn Stage.holds(self, spot: Spot) -> Bool {
+  claim result == is_on(spot, self)
+
   -(@width / 2) <= spot.x <= @width / 2 and spot.y <= @depth
 }
 
 // The spot on the stage that's nearest to a place which may be off it.
 pub fn Stage.nearest(self, x: Int, y: Int) -> Spot {
-  claim @holds(result)
+  claim is_on(result, self)
+  claim every spot: Spot {
+    if is_on(spot, self) {
+      (result.x - x).abs() <= (spot.x - x).abs() and (result.y - y).abs() <= (spot.y - y).abs()
+    }
+  }
 
   Spot { x: x.clamp(-(@width / 2), @width / 2), y: y.clamp(0, @depth) }
 }

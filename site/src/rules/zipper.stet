@@ -8,7 +8,8 @@ pub spec fn keeps_gap(crossing: Crossing, first: Walk, second: Walk, gap: Int) -
   every one in 0..first.dancers { is_clear(crossing, first, second, one, second.dancers, gap) }
 }
 
-// Whether one dancer of the first file is apart from the leading `others` of the second.
+// Whether one dancer of the first file is apart from the leading `others` of the second. In her own
+// file's loop, she needn't be apart from herself.
 spec fn is_clear(
   crossing: Crossing,
   first: Walk,
@@ -18,7 +19,8 @@ spec fn is_clear(
   gap: Int,
 ) -> Bool {
   every other in 0..others {
-    (crossing.is_loop() and one == other) or are_apart(crossing, first, second, one, other, gap)
+    (crossing.first, one) == (crossing.second, other)
+      or are_apart(crossing, first, second, one, other, gap)
   }
 }
 
@@ -80,13 +82,19 @@ pub fn tightest_gap(crossing: Crossing, first: Walk, second: Walk) -> Int? {
 data Lead { least: Int, most: Int }
 
 fn lead_at(at: Contact, first: Walk, second: Walk) -> Int {
+  claim result == lead_due(at, first, second)
+
   second.arrival(0, at.second) - first.arrival(0, at.first)
 }
 
+spec fn lead_due(at: Contact, first: Walk, second: Walk) -> Int {
+  due(second, 0, at.second) - due(first, 0, at.first)
+}
+
 spec fn Lead.is_of(self, crossing: Crossing, first: Walk, second: Walk) -> Bool {
-  (every at in crossing.contacts { @least <= lead_at(at, first, second) <= @most })
-    and (any at in crossing.contacts { lead_at(at, first, second) == @least })
-    and (any at in crossing.contacts { lead_at(at, first, second) == @most })
+  (every at in crossing.contacts { @least <= lead_due(at, first, second) <= @most })
+    and (any at in crossing.contacts { lead_due(at, first, second) == @least })
+    and (any at in crossing.contacts { lead_due(at, first, second) == @most })
 }
 
 fn Lead.of(crossing: Crossing, first: Walk, second: Walk) -> Lead {
@@ -153,7 +161,7 @@ fn has_no_turns(crossing: Crossing, passes: [Pass]) -> Bool {
 
 // How many times a dancer goes through between two of the other file. The more, the more even.
 pub fn threaded(crossing: Crossing, passes: [Pass]) -> Int {
-  claim if crossing.is_pause() { result == 0 }
+  claim if crossing.kind == :pause { result == 0 }
 
   max(handovers(crossing, passes).size - 1, 0)
 }
@@ -167,7 +175,7 @@ pub table Weave | label: Str {
 }
 
 pub fn weave(crossing: Crossing, passes: [Pass]) -> Weave {
-  claim (result == :pause) == crossing.is_pause()
+  claim (result == :pause) == (crossing.kind == :pause)
 
   if crossing.is_pause() { return :pause }
   turns = handovers(crossing, passes)
