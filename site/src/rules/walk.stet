@@ -1,6 +1,6 @@
 // Where each dancer of a file is at each moment. They all take the leader's steps, in canon.
 // Distances are in millimeters along the track, and times are in ticks.
-import ./dance_file { DanceFile, Dancers, Spacing }
+import ./dance_file { DanceFile, Dancers, Mark, Spacing }
 import ./piece { ticks_per_count }
 import ./track { mm_per_cm }
 
@@ -20,6 +20,36 @@ spec fn never_goes_back(distances: [Size]) -> Bool {
   }
 }
 
+spec fn length_of(footfalls: [Size], step: Int) -> Int {
+  if 0 <= step < footfalls.size - 1 { footfalls[step + 1] - footfalls[step] } else { 0 }
+}
+
+// Whether the leader comes to a pinned mark between the start of one step and that of a later one.
+spec fn has_pin_between(file: DanceFile, earlier: Int, later: Int) -> Bool {
+  any mark in file.marks {
+    mark.pin is some(pin) and earlier < pin - file.cue - file.delay <= later
+  }
+}
+
+// How many steps it is from the entry to the last of these marks that's pinned, if any is.
+spec fn steps_to_last_pin(marks: [Mark], entry: Int) -> Int {
+  last = marks.last() else return 0
+  if last.pin is some(pin) {
+    pin - entry
+  } else {
+    steps_to_last_pin(marks[..marks.size - 1], entry)
+  }
+}
+
+spec fn are_even(footfalls: [Size], file: DanceFile) -> Bool {
+  every later in 0..footfalls.size - 1 {
+    every earlier in 0..later {
+      has_pin_between(file, earlier, later)
+        or (length_of(footfalls, later) - length_of(footfalls, earlier)).abs() <= 1
+    }
+  }
+}
+
 // Takes even steps from each pin to the next, and easy ones from the last pin to the exit.
 pub fn Walk.new(file: DanceFile, marks_along: [Size]) -> Walk {
   require marks_along.size == file.marks.size and marks_along.is_sorted()
@@ -33,10 +63,27 @@ pub fn Walk.new(file: DanceFile, marks_along: [Size]) -> Walk {
 
   claim result.footfalls.last() == marks_along.last()
 
+  // Any two steps with no pin between them are within a millimeter of each other.
+  claim are_even(result.footfalls, file)
+
+  // After the last pin, no step is longer than the easy stride, and one step fewer wouldn't do.
+  spec pinned = steps_to_last_pin(file.marks, file.cue + file.delay)
+  spec easy = file.easy_stride * mm_per_cm
+  claim 0 <= pinned < result.footfalls.size
+  claim every step in pinned..result.footfalls.size - 1 {
+    length_of(result.footfalls, step) <= easy
+  }
+
+  claim (result.footfalls.size - 2 - pinned) * easy
+    < marks_along[marks_along.size - 1] - result.footfalls[pinned]
+
   var footfalls: List<Size> = [0]
   for i, mark in file.marks {
     // The leader hasn't yet gone past the mark before this one, so she never has to walk back.
     invariant footfalls[footfalls.size - 1] <= marks_along[max(i - 1, 0)] or footfalls.size == 1
+    invariant footfalls.size - 1 == steps_to_last_pin(file.marks[..i], file.cue + file.delay)
+    invariant are_even(footfalls, file)
+    invariant footfalls.size == 1 or has_pin_between(file, footfalls.size - 2, footfalls.size - 1)
 
     pin = mark.pin else continue
     step_evenly(edit footfalls, marks_along[i], pin - file.entry() - (footfalls.size - 1))
@@ -58,8 +105,28 @@ fn step_evenly(edit footfalls: List<Size>, to: Size, steps: Int) {
   claim every i, footfall in old footfalls { footfalls[i] == footfall }
   claim never_goes_back(footfalls)
 
+  // Each step is its share of the way, rounded up or down.
+  spec way = to - (old footfalls)[old footfalls.size - 1]
+  claim every step in old footfalls.size - 1..footfalls.size - 1 {
+    way / steps <= length_of(footfalls, step) <= way.ceil_div(steps)
+  }
+
   from = footfalls[footfalls.size - 1]
-  for step in 1..=steps { footfalls.push(from + (to - from) * step / steps) }
+  for step in 1..=steps {
+    invariant footfalls.size == old footfalls.size + step - 1
+    invariant footfalls[footfalls.size - 1] == from + way * (step - 1) / steps
+    invariant every done in old footfalls.size - 1..footfalls.size - 1 {
+      way / steps <= length_of(footfalls, done) <= way.ceil_div(steps)
+    }
+
+    proof shares_are_even(way, steps, step)
+    footfalls.push(from + (to - from) * step / steps)
+  }
+}
+
+proof fn shares_are_even(way: Int, steps: Int, step: Int) {
+  require way >= 0 and 1 <= step <= steps
+  claim way / steps <= way * step / steps - way * (step - 1) / steps <= way.ceil_div(steps)
 }
 
 // The count on which a dancer steps on. The leader is dancer 0.
@@ -73,6 +140,17 @@ pub fn Walk.is_on_stage(self, dancer: Int, time: Int) -> Bool {
 
 // How far along a dancer is. She waits at the first mark before her entry, and stays at the last.
 pub fn Walk.along(self, dancer: Int, time: Int) -> Int {
+  spec since_entry = time - (@entry + dancer * @spacing) * ticks_per_count
+  spec step = since_entry / ticks_per_count
+  spec ticks = since_entry % ticks_per_count
+  claim result
+    == if since_entry <= 0 {
+      0
+    } else {
+      @footfalls[min(step, @footfalls.size - 1)]
+        + length_of(@footfalls, step) * ticks / ticks_per_count
+    }
+
   @leader_along(time - @entry_of(dancer) * ticks_per_count)
 }
 
@@ -91,8 +169,15 @@ fn part_of(stride: Size, ticks: Size) -> Int {
   stride * ticks / ticks_per_count
 }
 
+// The claims' own word for when a dancer gets to a place on her track.
+pub spec fn Walk.due(self, dancer: Int, along: Size) -> Int {
+  (@entry + dancer * @spacing) * ticks_per_count + @time_to(along)
+}
+
 // When a dancer first gets that far along, to the nearest tick.
 pub fn Walk.arrival(self, dancer: Int, along: Size) -> Int {
+  claim result == @due(dancer, along)
+
   @entry_of(dancer) * ticks_per_count + @time_to(along)
 }
 
@@ -100,6 +185,10 @@ pub fn Walk.arrival(self, dancer: Int, along: Size) -> Int {
 pub fn Walk.time_to(self, along: Size) -> Int {
   // It's within the step that gets there, and off by no more than half a tick.
   claim if along == 0 { result == 0 }
+  claim if along > @footfalls[@footfalls.size - 1] {
+    result == (@footfalls.size - 1) * ticks_per_count
+  }
+
   claim every step in 0..@footfalls.size - 1 {
     spec stride = @footfalls[step + 1] - @footfalls[step]
     spec exact = (along - @footfalls[step]) * ticks_per_count
@@ -125,8 +214,21 @@ pub fn Walk.stride_into(self, along: Size) -> Int {
   if 0 < behind < @footfalls.size { @stride(behind - 1) } else { 0 }
 }
 
-// The longest of the steps that cover any of the way from one place to another.
+// Whether `stride` is the longest of the steps that cover any of the way from one place to another.
+pub spec fn Walk.has_longest(self, stride: Int, from: Int, to: Int) -> Bool {
+  (every step in 0..@footfalls.size - 1 {
+    @footfalls[step + 1] <= from or to <= @footfalls[step] or length_of(@footfalls, step) <= stride
+  })
+    and (stride == 0 or any step in 0..@footfalls.size - 1 {
+      from < @footfalls[step + 1]
+        and @footfalls[step] < to
+        and length_of(@footfalls, step) == stride
+    })
+}
+
 pub fn Walk.stride_between(self, from: Size, to: Size) -> Int {
+  claim @has_longest(result, from, to)
+
   var longest = 0
   for step in 0..@footfalls.size - 1 {
     if @footfalls[step] < to and from < @footfalls[step + 1] {

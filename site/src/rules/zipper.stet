@@ -35,16 +35,11 @@ spec fn are_apart(
   gap: Int,
 ) -> Bool {
   (every at in crossing.contacts {
-    due(second, other, at.second) - due(first, one, at.first) >= gap
+    second.due(other, at.second) - first.due(one, at.first) >= gap
   })
     or (every at in crossing.contacts {
-      due(first, one, at.first) - due(second, other, at.second) >= gap
+      first.due(one, at.first) - second.due(other, at.second) >= gap
     })
-}
-
-// When a dancer gets to a place on her track.
-spec fn due(walk: Walk, dancer: Int, along: Size) -> Int {
-  (walk.entry + dancer * walk.spacing) * ticks_per_count + walk.time_to(along)
 }
 
 // The shortest time between two dancers at a crossing. It's none for a soloist's own loop.
@@ -88,7 +83,7 @@ fn lead_at(at: Contact, first: Walk, second: Walk) -> Int {
 }
 
 spec fn lead_due(at: Contact, first: Walk, second: Walk) -> Int {
-  due(second, 0, at.second) - due(first, 0, at.first)
+  second.due(0, at.second) - first.due(0, at.first)
 }
 
 spec fn Lead.is_of(self, crossing: Crossing, first: Walk, second: Walk) -> Bool {
