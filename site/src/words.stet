@@ -21,7 +21,11 @@ pub fn stride(mm: Int) -> Text { "{mm.ceil_div(mm_per_cm)} cm" }
 pub fn count(time: Int) -> Text { hundredths(time) }
 
 // A dancer can't use a finer count than a quarter, so the cards round to one.
-pub fn nearest_quarter(time: Int) -> Int { (time + quarter / 2) / quarter * quarter }
+pub fn nearest_quarter(time: Int) -> Int {
+  claim if time >= 0 { result % 25 == 0 and (result - time).abs() <= 12 }
+
+  (time + quarter / 2) / quarter * quarter
+}
 
 const quarter = ticks_per_count / 4
 

@@ -1,12 +1,15 @@
 // What one dancer needs to know: where to be on which count, and whom to go between.
 import ./crossings { Crossing }
-import ./dance_file { Ribbon }
+import ./dance_file { Mark, Ribbon }
 import ./piece { Piece, ticks_per_count }
 import ./plan { Pattern }
 import ./stage { Spot }
+import ./track { mm_per_cm }
 import ./vector { rounded }
 import ./walk { Walk }
 import ./zipper { Pass }
+
+part proofs/cards
 
 pub data Dancer { ribbon: Ribbon, place: Int }
 
@@ -21,8 +24,99 @@ pub type Task =
 
 pub data Cue { time: Int, spot: Spot, task: Task }
 
+// Whether a cue gives a mark its own spot, the moment at which the dancer's walk gets there, and
+// the longest step that she takes on the way from the mark before.
+spec fn is_for_mark(
+  cue: Cue,
+  mark: Int,
+  marks: [Mark],
+  along: [Size],
+  walk: Walk,
+  dancer: Int,
+) -> Bool {
+  0 <= mark < min(marks.size, along.size)
+    and cue.spot == marks[mark].spot
+    and cue.time == walk.due(dancer, along[mark])
+    and match cue.task {
+      :enter => mark == 0
+      :reach(to, stride) => to == mark
+        and 0 < mark < marks.size - 1
+        and walk.has_longest(stride, along[mark - 1], along[mark])
+      :exit(to, stride) => to == mark
+        and 0 < mark == marks.size - 1
+        and walk.has_longest(stride, along[mark - 1], along[mark])
+      else => false
+    }
+}
+
+// Whether the dancer's walk gets to a crossing at that moment, by either of the ways through it.
+spec fn is_due_at(time: Int, crossing: Crossing, walk: Walk, file: Size, dancer: Int) -> Bool {
+  (crossing.first == file and time == walk.due(dancer, crossing.contacts[0].first))
+    or (crossing.second == file and time == walk.due(dancer, crossing.contacts[0].second))
+}
+
+spec fn is_for_crossing(
+  cue: Cue,
+  crossings: [Crossing],
+  walk: Walk,
+  file: Size,
+  dancer: Int,
+) -> Bool {
+  match cue.task {
+    :cross(at, _, _) => at < crossings.size
+      and crossings[at].kind != :pause
+      and is_due_at(cue.time, crossings[at], walk, file, dancer)
+    :stand(at) => at < crossings.size
+      and crossings[at].kind == :pause
+      and is_due_at(cue.time, crossings[at], walk, file, dancer)
+    else => false
+  }
+}
+
+spec fn has_cue_for(cues: [Cue], crossing: Int, time: Int) -> Bool {
+  any cue in cues {
+    cue.task is :cross(at, _, _) and at == crossing and cue.time == time
+  }
+}
+
+spec fn misses_no_crossing(
+  cues: [Cue],
+  crossings: [Crossing],
+  walk: Walk,
+  file: Size,
+  dancer: Int,
+) -> Bool {
+  every at, crossing in crossings {
+    crossing.kind == :pause
+      or not (0 <= dancer < walk.dancers)
+      or ((crossing.first != file
+          or has_cue_for(cues, at, walk.due(dancer, crossing.contacts[0].first)))
+        and (crossing.second != file
+          or has_cue_for(cues, at, walk.due(dancer, crossing.contacts[0].second))))
+  }
+}
+
 // A dancer's cues, in the order in which she meets them.
 pub fn cues(piece: Piece, pattern: Pattern, walks: [Walk], file: Size, dancer: Int) -> List<Cue> {
+  spec own = piece.files[file].marks
+  spec along = pattern.tracks[file].marks_along
+
+  // The card has every mark and every crossing of her walk, each at the moment when she's there.
+  claim every mark in 0..own.size {
+    any cue in result { is_for_mark(cue, mark, own, along, walks[file], dancer) }
+  }
+
+  claim misses_no_crossing(result, pattern.crossings, walks[file], file, dancer)
+
+  // It has nothing else.
+  claim every cue in result {
+    is_for_crossing(cue, pattern.crossings, walks[file], file, dancer)
+      or any mark in 0..own.size { is_for_mark(cue, mark, own, along, walks[file], dancer) }
+  }
+
+  claim result.last() is some(cue) and cue.task is :exit(..)
+  claim every i in 1..result.size - 1 { result[i - 1].time <= result[i].time }
+
   marks = mark_cues(piece, pattern.tracks[file].marks_along, walks[file], file, dancer)
   last = marks.size - 1
   on_the_way = marks[..last] + crossing_cues(piece, pattern, walks, file, dancer)
@@ -30,6 +124,11 @@ pub fn cues(piece: Piece, pattern: Pattern, walks: [Walk], file: Size, dancer: I
 }
 
 fn mark_cues(piece: Piece, along: [Size], walk: Walk, file: Size, dancer: Int) -> List<Cue> {
+  claim result.size == piece.files[file].marks.size
+  claim every mark, cue in result {
+    is_for_mark(cue, mark, piece.files[file].marks, along, walk, dancer)
+  }
+
   marks = piece.files[file].marks
   List.filled_by(marks.size, i => {
     stride = walk.stride_between(along[max(i - 1, 0)], along[i])
@@ -53,12 +152,28 @@ fn crossing_cues(
   file: Size,
   dancer: Int,
 ) -> List<Cue> {
+  require file < walks.size
+  claim every cue in result {
+    is_for_crossing(cue, pattern.crossings, walks[file], file, dancer)
+  }
+
+  claim misses_no_crossing(result, pattern.crossings, walks[file], file, dancer)
+
   var found = List<Cue>()
   for index, crossing in pattern.crossings {
+    invariant misses_no_crossing(found, pattern.crossings[..index], walks[file], file, dancer)
+
     place = crossing.place(pattern.tracks)
     spot = piece.stage.nearest(rounded(place.x), rounded(place.y))
     passes = plan.passes_at(crossing, walks)
     for i, pass in passes {
+      invariant misses_no_crossing(found, pattern.crossings[..index], walks[file], file, dancer)
+      invariant every done in passes[..i] {
+        if crossing.kind != :pause and file_of(done, crossing) == file and done.dancer == dancer {
+          has_cue_for(found, index, done.time)
+        }
+      }
+
       if file_of(pass, crossing) != file or pass.dancer != dancer { continue }
       if crossing.is_pause() {
         if pass.is_first and stands_at(crossing, walks[file]) {

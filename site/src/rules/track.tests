@@ -1,4 +1,6 @@
 import ./helpers { ten_by_eight }
+import ./plan { Pattern }
+import ./tangles { tangle }
 
 fn track_of(places: [(Int, Int)]) -> Track {
   Track.through(places.map(((x, y)) => ten_by_eight.nearest(x, y)), ten_by_eight)
@@ -41,4 +43,27 @@ test "a mirror image is exactly as long" (first: Spot, second: Spot, rest: List<
   spots = [first, second] + rest
   mirrored = Track.through(spots.map(spot => spot.mirrored()), stage)
   expect mirrored.marks_along == Track.through(spots, stage).marks_along
+}
+
+// The claims about a card's counts rely on this.
+test "a track starts from 0, and each corner and each mark is further than the last" (seed: u64) {
+  for track in Pattern.of(tangle(seed)).tracks {
+    for along in [track.marks_along, track.vertices.map(it => it.along)] {
+      expect along[0] == 0 and (along.size - 1).all_below(i => along[i] < along[i + 1])
+    }
+  }
+}
+
+// A stride is judged by how far along the track it goes, so that has to be how far it really is.
+test "between any two marks, a track measures what a tape along the curve would" (seed: u64) {
+  for track in Pattern.of(tangle(seed)).tracks {
+    var tape = 0.0, start = 0
+    for i in 1..track.vertices.size {
+      (from, to) = (track.vertices[i - 1], track.vertices[i])
+      tape += F64(to.x - from.x).hypot(F64(to.y - from.y))
+      if not track.is_mark(to) { continue }
+      expect (F64(to.along - start) - tape).abs() <= 3.0
+      (tape, start) = (0.0, to.along)
+    }
+  }
 }

@@ -63,6 +63,13 @@ pub fn Walk.new(file: DanceFile, marks_along: [Size]) -> Walk {
 
   claim result.footfalls.last() == marks_along.last()
 
+  // She doesn't get there early, and wait.
+  claim every i in 1..file.marks.size {
+    if file.marks[i].pin is some(pin) and marks_along[i - 1] < marks_along[i] {
+      result.footfalls[pin - result.entry - 1] < marks_along[i]
+    }
+  }
+
   // Any two steps with no pin between them are within a millimeter of each other.
   claim are_even(result.footfalls, file)
 
@@ -83,16 +90,28 @@ pub fn Walk.new(file: DanceFile, marks_along: [Size]) -> Walk {
     invariant footfalls[footfalls.size - 1] <= marks_along[max(i - 1, 0)] or footfalls.size == 1
     invariant footfalls.size - 1 == steps_to_last_pin(file.marks[..i], file.cue + file.delay)
     invariant are_even(footfalls, file)
+    invariant every done in 1..i {
+      if file.marks[done].pin is some(pin) and marks_along[done - 1] < marks_along[done] {
+        pin - file.entry() < footfalls.size
+          and footfalls[pin - file.entry() - 1] < marks_along[done]
+      }
+    }
+
     invariant footfalls.size == 1 or has_pin_between(file, footfalls.size - 2, footfalls.size - 1)
 
     pin = mark.pin else continue
+    spec before = footfalls
     step_evenly(edit footfalls, marks_along[i], pin - file.entry() - (footfalls.size - 1))
+    proof stays_even(before, footfalls, file)
   }
 
   exit = marks_along[marks_along.size - 1]
   rest = exit - footfalls[footfalls.size - 1]
   if rest > 0 {
+    spec before = footfalls
     step_evenly(edit footfalls, exit, rest.ceil_div(file.easy_stride * mm_per_cm))
+    proof stays_even(before, footfalls, file)
+    proof enough_steps_are_easy(rest, easy)
   }
 
   Walk { entry: file.entry(), dancers: file.dancers, spacing: file.spacing, footfalls }
@@ -107,6 +126,8 @@ fn step_evenly(edit footfalls: List<Size>, to: Size, steps: Int) {
 
   // Each step is its share of the way, rounded up or down.
   spec way = to - (old footfalls)[old footfalls.size - 1]
+  claim if way > 0 { footfalls[footfalls.size - 2] < to }
+  claim are_even_from(footfalls, old footfalls.size - 1)
   claim every step in old footfalls.size - 1..footfalls.size - 1 {
     way / steps <= length_of(footfalls, step) <= way.ceil_div(steps)
   }
@@ -122,6 +143,27 @@ fn step_evenly(edit footfalls: List<Size>, to: Size, steps: Int) {
     proof shares_are_even(way, steps, step)
     footfalls.push(from + (to - from) * step / steps)
   }
+}
+
+spec fn are_even_from(footfalls: [Size], start: Int) -> Bool {
+  every later in start..footfalls.size - 1 {
+    every earlier in start..later {
+      (length_of(footfalls, later) - length_of(footfalls, earlier)).abs() <= 1
+    }
+  }
+}
+
+// Even steps that start from the entry or from a pin leave the whole walk even.
+proof fn stays_even(before: [Size], after: [Size], file: DanceFile) {
+  require 1 <= before.size <= after.size and every i, footfall in before { after[i] == footfall }
+  require before.size == 1 or has_pin_between(file, before.size - 2, before.size - 1)
+  require are_even(before, file) and are_even_from(after, before.size - 1)
+  claim are_even(after, file)
+}
+
+proof fn enough_steps_are_easy(way: Int, stride: Int) {
+  require way > 0 and stride > 0
+  claim way.ceil_div(way.ceil_div(stride)) <= stride
 }
 
 proof fn shares_are_even(way: Int, steps: Int, step: Int) {
@@ -185,6 +227,10 @@ pub fn Walk.arrival(self, dancer: Int, along: Size) -> Int {
 pub fn Walk.time_to(self, along: Size) -> Int {
   // It's within the step that gets there, and off by no more than half a tick.
   claim if along == 0 { result == 0 }
+  claim every step in 1..@footfalls.size {
+    if @footfalls[step - 1] < along == @footfalls[step] { result == step * ticks_per_count }
+  }
+
   claim if along > @footfalls[@footfalls.size - 1] {
     result == (@footfalls.size - 1) * ticks_per_count
   }

@@ -119,8 +119,29 @@ fn Lead.gap_between(
 // One dancer's going through a crossing. In a loop, `is_first` says that it's her first time.
 pub data Pass { is_first: Bool, dancer: Int, time: Int }
 
+pub spec fn Pass.is_due(self, crossing: Crossing, first: Walk, second: Walk) -> Bool {
+  if @is_first {
+    0 <= @dancer < first.dancers and @time == first.due(@dancer, crossing.contacts[0].first)
+  } else {
+    0 <= @dancer < second.dancers and @time == second.due(@dancer, crossing.contacts[0].second)
+  }
+}
+
 // Everyone who goes through a crossing, in the order in which they do.
 pub fn passes(crossing: Crossing, first: Walk, second: Walk) -> List<Pass> {
+  // Each dancer of each file goes through, when she's due at the crossing's first point.
+  claim every pass in result { pass.is_due(crossing, first, second) }
+  claim every one in 0..first.dancers {
+    any pass in result { pass.is_first and pass.dancer == one }
+  }
+
+  claim every other in 0..second.dancers {
+    any pass in result { not pass.is_first and pass.dancer == other }
+  }
+
+  claim result.size == first.dancers + second.dancers
+  claim every i in 1..result.size { result[i - 1].time <= result[i].time }
+
   at = crossing.contacts[0]
   firsts = List.filled_by(first.dancers, dancer => {
     Pass { is_first: true, dancer, time: first.arrival(dancer, at.first) }
