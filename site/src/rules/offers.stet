@@ -33,9 +33,16 @@ pub fn Threading.with_more(self, more: Threading) -> Threading {
   Threading { zippers: @zippers + more.zippers, threaded: @threaded + more.threaded, gap }
 }
 
+// The order of the README: the most zippers, then the most goings between, then the widest gap.
+spec fn Threading.merit(self) -> (Int, Int, Int) {
+  (@zippers, @threaded, if @threaded > 0 and @gap is some(gap) { gap / 25 } else { 0 })
+}
+
 // The greater is the better. Gaps are compared in quarters of a count, since nobody would wait for
 // less. Among files that never interleave, a wider gap is only a longer wait.
 pub fn Threading.rank(self) -> (Int, Int, Int) {
+  claim result == @merit()
+
   quarters = (@gap else 0) * 4 / ticks_per_count
   (@zippers, @threaded, if @threaded > 0 { quarters } else { 0 })
 }
@@ -72,6 +79,17 @@ fn try_delay(piece: Piece, pattern: Pattern, file: Size, delay: Delay) -> Outcom
 pub fn best(outcomes: [Outcome]) -> Int? {
   claim if result is some(delay) { outcomes.get(delay) is some(:offered(_)) }
   claim (result is none) == every outcome in outcomes { outcome is not :offered(_) }
+  claim if result is some(delay) and outcomes[delay] is :offered(starred) {
+    every other, outcome in outcomes {
+      if outcome is :offered(rival) {
+        if other < delay {
+          rival.merit() < starred.merit()
+        } else {
+          rival.merit() <= starred.merit()
+        }
+      }
+    }
+  }
 
   var chosen: Int? = none, best_rank = (0, 0, 0)
   for delay, outcome in outcomes {

@@ -29,12 +29,13 @@ pub spec fn is_safe(crossings: [Crossing], walks: [Walk], limits: Limits) -> Boo
   (every crossing in crossings {
     max(crossing.first, crossing.second) < walks.size
       and zipper.keeps_gap(crossing, walks[crossing.first], walks[crossing.second], limits.gap)
-  })
-    and every walk in walks {
-      every step in 1..walk.footfalls.size {
-        walk.footfalls[step] - walk.footfalls[step - 1] <= limits.stride * mm_per_cm
-      }
-    }
+  }) and every walk in walks { keeps_stride(walk, limits) }
+}
+
+pub spec fn keeps_stride(walk: Walk, limits: Limits) -> Bool {
+  every step in 1..walk.footfalls.size {
+    walk.footfalls[step] - walk.footfalls[step - 1] <= limits.stride * mm_per_cm
+  }
 }
 
 // What the rule is for, from a dancer's side. In a safe piece, she never has to cover more than the

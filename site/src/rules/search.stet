@@ -3,27 +3,72 @@
 import ./crossings { Crossing }
 import ./dance_file { DanceFile, longest_delay }
 import ./offers { Threading }
-import ./piece { Piece }
+import ./piece { Limits, Piece }
 import ./plan { Pattern }
 import ./walk { Walk }
+import ./zipper
+
+part proofs/search
 
 const delay_count = longest_delay + 1
+
+spec fn differs_only_in_delays(other: Piece, piece: Piece) -> Bool {
+  (other.stage, other.limits, other.tempo) == (piece.stage, piece.limits, piece.tempo)
+    and other.files.size == piece.files.size
+    and every i, file in other.files {
+      (file.ribbon, file.marks, file.names)
+          == (piece.files[i].ribbon, piece.files[i].marks, piece.files[i].names)
+        and (file.dancers, file.spacing) == (piece.files[i].dancers, piece.files[i].spacing)
+        and (file.cue, file.easy_stride) == (piece.files[i].cue, piece.files[i].easy_stride)
+    }
+}
 
 // The piece with the delays that thread best, or none if no mix is safe. Of several that are as
 // good, it has the least delay in all.
 pub fn thread_all(piece: Piece, pattern: Pattern) -> Piece? {
+  require pattern.crossings.all(it => it.first <= it.second < piece.files.size)
   claim if result is some(found) { offers.is_safe(found, pattern) }
-
-  mix = try best_from(Mix {}, pairings(piece, pattern))
-  var files = List<DanceFile>()
-  for i, file in piece.files { files.push(try file.delayed(mix.delays[i])) }
-  found = Piece { ..piece, files }
-
-  // The search only proposes. This is the same proved check that decides each single offer.
-  if not plan.problems(pattern.crossings, pattern.walks(found), found.limits).is_empty() {
-    panic("the search proposed delays that aren't safe")
+  claim if result is some(found) { differs_only_in_delays(found, piece) }
+  claim if result is none {
+    every other: Piece {
+      if differs_only_in_delays(other, piece) and pattern.walks(other) returns _ {
+        not offers.is_safe(other, pattern)
+      }
+    }
   }
 
+  walks = walks_by_delay(piece, pattern)
+  pairs = pairings(walks, pattern.crossings, piece.limits)
+  prove every other: Piece {
+    if differs_only_in_delays(other, piece) and pattern.walks(other) returns _ {
+      offers.is_safe(other, pattern) == allows(pairs, delays_of(other))
+    }
+  } by {
+    prove every i, file in other.files { piece.files[i].delayed(file.delay) == file }
+    safe_mixes_are_the_allowed(
+      pattern.walks(other),
+      delays_of(other),
+      walks,
+      pattern.crossings,
+      piece.limits,
+      pairs,
+    )
+  }
+
+  mix = try best_from(Mix {}, pairs)
+  var files = List<DanceFile>()
+  for i, file in piece.files {
+    prove fits(pairs, i, i, mix.delays[i], mix.delays[i])
+    files.push(try file.delayed(mix.delays[i]))
+  }
+
+  found = Piece { ..piece, files }
+  prove differs_only_in_delays(found, piece) and delays_of(found) == mix.delays
+
+  // This is the same check that decides each single offer, and the step proves that it never fails.
+  problems = plan.problems(pattern.crossings, pattern.walks(found), found.limits)
+  prove problems.is_empty()
+  if not problems.is_empty() { panic("the search proposed delays that aren't safe") }
   found
 }
 
@@ -35,11 +80,32 @@ type Pairing = List<List<Threading?>>
 
 // `pairings[later][earlier]` is for two files, and `pairings[file][file]` for a file by itself.
 fn best_from(mix: Mix, pairings: [List<Pairing>]) -> Mix? {
+  proved require is_triangle(pairings)
+  claim if allows(pairings, mix.delays) and result is some(best) {
+    best.delays.size == pairings.size and allows(pairings, best.delays)
+  }
+
+  claim if result is none {
+    every delays: List<Int> { not completes(delays, mix.delays, pairings) }
+  }
+
   file = mix.delays.size
   if file == pairings.size { return mix }
 
   var found = List<Mix>()
   for delay in 0..delay_count {
+    invariant every it in found {
+      if allows(pairings, mix.delays) {
+        it.delays.size == pairings.size and allows(pairings, it.delays)
+      }
+    }
+
+    invariant if found.is_empty() {
+      every delays: List<Int> {
+        not completes(delays, mix.delays, pairings) or delays[file] >= delay
+      }
+    }
+
     longer = extended(mix, delay, pairings[file]) else continue
     found.push(best_from(longer, pairings) else continue)
   }
@@ -48,6 +114,11 @@ fn best_from(mix: Mix, pairings: [List<Pairing>]) -> Mix? {
 }
 
 fn extended(mix: Mix, delay: Int, pairings: [Pairing]) -> Mix? {
+  claim if result is some(longer) { longer.delays == mix.delays + [delay] }
+  claim (result is not none) == every earlier, pairing in pairings {
+    has_entry(pairing, (mix.delays + [delay]).get(earlier) else -1, delay)
+  }
+
   delays = mix.delays + [delay]
   var threading = mix.threading
   for earlier, pairing in pairings {
@@ -57,25 +128,42 @@ fn extended(mix: Mix, delay: Int, pairings: [Pairing]) -> Mix? {
   Mix { delays, threading }
 }
 
-fn pairings(piece: Piece, pattern: Pattern) -> List<List<Pairing>> {
-  walks = List.filled_by(piece.files.size, file => {
+// Each file's walk with each delay, or none where it would miss its first pin.
+fn walks_by_delay(piece: Piece, pattern: Pattern) -> List<List<Walk?>> {
+  claim are_walks_of(result, piece, pattern)
+
+  List.filled_by(piece.files.size, file => {
     List.filled_by(delay_count, delay => {
       piece.files[file].delayed(delay).map(it => Walk(it, pattern.tracks[file].marks_along))
     })
   })
+}
 
-  List.filled_by(piece.files.size, later => List.filled_by(later + 1, earlier => {
-    shared = pattern.crossings.filter(it => it.first == earlier and it.second == later)
-    pairing(shared, walks[earlier], walks[later], piece)
+fn pairings(walks: [List<Walk?>], crossings: [Crossing], limits: Limits) -> List<List<Pairing>> {
+  claim are_pairings_of(result, walks, crossings, limits)
+
+  List.filled_by(walks.size, later => List.filled_by(later + 1, earlier => {
+    pairing(crossings, earlier, later, walks[earlier], walks[later], limits)
   }))
 }
 
 // The two files are judged as if they were alone on the stage.
-fn pairing(shared: [Crossing], firsts: [Walk?], seconds: [Walk?], piece: Piece) -> Pairing {
+fn pairing(
+  crossings: [Crossing],
+  earlier: Int,
+  later: Int,
+  firsts: [Walk?],
+  seconds: [Walk?],
+  limits: Limits,
+) -> Pairing {
+  claim is_pairing_of(result, crossings, earlier, later, firsts, seconds, limits)
+
+  shared = crossings.filter(it => it.first == earlier and it.second == later)
   alone = shared.map(it => Crossing { ..it, first: 0, second: if it.is_loop() { 0 } else { 1 } })
   firsts.map(first => seconds.map(second => {
     walks = [copy try first, copy try second]
-    is_safe = plan.problems(alone, walks, piece.limits).is_empty()
+    is_safe = plan.problems(alone, walks, limits).is_empty()
+    proof alone_is_the_same(crossings, shared, alone, earlier, later, walks[0], walks[1], limits)
     if is_safe { some(Threading.of(alone, walks)) } else { none }
   }))
 }

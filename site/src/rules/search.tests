@@ -1,5 +1,6 @@
 import ./dance_file { Ribbon }
 import ./helpers { mark, piece_of, plus_sign, trio }
+import ./tangles { tangle }
 
 fn delays(piece: Piece) -> List<Int>? {
   thread_all(piece, Pattern.of(piece)).map(found => found.files.map(file => Int(file.delay)))
@@ -71,4 +72,25 @@ test "nothing that's offered a file at a time beats the search" (
       expect found is some(best) and score(best, pattern) >= score(rival, pattern)
     }
   }
+}
+
+fn every_mix(piece: Piece) -> List<Piece> {
+  var mixes: List<Piece> = [copy piece]
+  for file in 0..piece.files.size {
+    mixes = mixes.flat_map(
+      mix => List.filled_by(16, delay => mix.delayed(file, delay)).filter_map(it => it)
+    )
+  }
+
+  mixes
+}
+
+test "among loops and pauses, the search finds the best of all the safe mixes" (seed: u64) {
+  piece = tangle(seed, most_files: 2)
+  pattern = Pattern.of(piece)
+  scores = every_mix(piece)
+    .filter(mix => plan.problems(pattern.crossings, pattern.walks(mix), mix.limits).is_empty())
+    .map(mix => score(mix, pattern))
+
+  expect thread_all(piece, pattern).map(found => score(found, pattern)) == scores.max()
 }
