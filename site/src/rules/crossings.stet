@@ -19,6 +19,8 @@ pub fn Crossing.is_pause(self) -> Bool { @kind == :pause }
 
 // The crossings come pair by pair, in the order in which the first file of the pair passes them.
 pub fn among(tracks: [Track]) -> List<Crossing> {
+  claim every crossing in result { crossing.first <= crossing.second < tracks.size }
+
   var crossings = List<Crossing>()
   for first in 0..tracks.size {
     crossings.append(within(tracks[first], first))

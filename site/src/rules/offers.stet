@@ -1,7 +1,7 @@
 // Tries each entry delay for one file, with the others left as they are.
 import ./crossings { Crossing }
 import ./dance_file { Delay, longest_delay }
-import ./piece { Piece, ticks_per_count }
+import ./piece { Gap, Piece, ticks_per_count }
 import ./plan { Pattern, Problem }
 import ./walk { Walk }
 import ./zipper
@@ -14,6 +14,13 @@ pub fn Threading.of(crossings: [Crossing], walks: [Walk]) -> Threading {
   // A pause is never a zipper, and nobody goes between two others in it.
   claim result.zippers <= crossings.count(it => it.kind != :pause)
   claim if crossings.all(it => it.kind == :pause) { result.threaded == 0 }
+
+  // The tightest gap is the widest that every crossing keeps.
+  claim every gap: Gap {
+    ((result.gap else gap) >= gap) == every crossing in crossings {
+      zipper.keeps_gap(crossing, walks[crossing.first], walks[crossing.second], gap)
+    }
+  }
 
   var total = Threading {}
   for crossing in crossings {

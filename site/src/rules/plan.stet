@@ -1,5 +1,5 @@
 // What follows from a piece: its tracks, its crossings, everyone's steps, and what's wrong with it.
-import ./crossings { Crossing }
+import ./crossings { Contact, Crossing }
 import ./piece { Limits, Piece, ticks_per_count }
 import ./track { Track, mm_per_cm }
 import ./walk { Walk }
@@ -54,19 +54,40 @@ pub proof fn nobody_has_to_leap(
     <= limits.stride * mm_per_cm
 }
 
-// Nor is she ever due at a point of a crossing at the same moment as someone from the other file.
+// Nor is she ever due at a point of a crossing at the same moment as anyone else, whether from
+// another file, or from her own in a loop or a pause.
 pub proof fn nobody_collides(crossings: [Crossing], walks: [Walk], limits: Limits, at: Size) {
   require is_safe(crossings, walks, limits) and at < crossings.size
-  require crossings[at].first != crossings[at].second
 
   spec first = walks[crossings[at].first]
   spec second = walks[crossings[at].second]
   claim every contact in crossings[at].contacts {
     every one in 0..first.dancers {
       every other in 0..second.dancers {
-        first.arrival(one, contact.first) != second.arrival(other, contact.second)
+        (crossings[at].first, one) == (crossings[at].second, other)
+          or first.arrival(one, contact.first) != second.arrival(other, contact.second)
       }
     }
+  }
+}
+
+// Nor does anyone come to a pause while the dancer before her is still standing there.
+pub proof fn nobody_walks_into_a_pause(
+  crossings: [Crossing],
+  walks: [Walk],
+  limits: Limits,
+  at: Size,
+  from: Size,
+  to: Size,
+) {
+  require is_safe(crossings, walks, limits) and at < crossings.size
+  require crossings[at].first == crossings[at].second
+  require crossings[at].contacts
+    == [Contact { first: from, second: from }, Contact { first: from, second: to }]
+
+  spec walk = walks[crossings[at].first]
+  claim every behind in 1..walk.dancers {
+    walk.arrival(behind, from) >= walk.arrival(behind - 1, to) + limits.gap
   }
 }
 
@@ -75,6 +96,17 @@ pub type Problem = too_close(crossing: Size, gap: Int) | too_long(file: Size, st
 
 pub fn problems(crossings: [Crossing], walks: [Walk], limits: Limits) -> List<Problem> {
   claim result.is_empty() == is_safe(crossings, walks, limits)
+
+  // The crossings and files that it names are just the ones at fault.
+  claim every at, crossing in crossings {
+    (any problem in result { problem is :too_close(named, _) and named == at })
+      != zipper.keeps_gap(crossing, walks[crossing.first], walks[crossing.second], limits.gap)
+  }
+
+  claim every file, walk in walks {
+    (any problem in result { problem is :too_long(named, _) and named == file })
+      != keeps_stride(walk, limits)
+  }
 
   var found = List<Problem>()
   for i, walk in walks {
