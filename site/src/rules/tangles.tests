@@ -6,7 +6,8 @@ import ./helpers { piece_of, ten_by_eight }
 import ./piece { Limits, Piece }
 import ./stage { Spot }
 import ./track { Track }
-import ./vector { rounded }
+import ./vector { Vector, rounded }
+import ./walk { Walk }
 
 pub fn tangle(seed: u64, most_files: Int = 3) -> Piece {
   var rng = random.new(seed), ways = List<List<Spot>>()
@@ -87,4 +88,27 @@ fn file_along(edit rng: Rng, ribbon: Ribbon, spots: [Spot]) -> DanceFile {
     spacing: rng.between(2, 16),
     easy_stride: rng.between(40, 120),
   }
+}
+
+// The nearest that any two dancers come, in centimeters, by looking at them all on every tick.
+pub fn least_distance(tracks: [Track], walks: [Walk]) -> F64? {
+  last = walks.map(it => it.entry + it.dancers * it.spacing + it.footfalls.size).max() else 0
+  var least: F64? = none
+  for time in 0..=last * 100 {
+    var places = List<Vector>()
+    for file, walk in walks {
+      for dancer in 0..walk.dancers {
+        steps = time - (walk.entry + dancer * walk.spacing) * 100
+        if steps < 0 or steps > (walk.footfalls.size - 1) * 100 { continue }
+        place = tracks[file].place_at(walk.along(dancer, time))
+        for other in places {
+          least = min((place - other).length(), least else F64.infinity())
+        }
+
+        places.push(place)
+      }
+    }
+  }
+
+  least
 }

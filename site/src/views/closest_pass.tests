@@ -1,8 +1,11 @@
+import json
 import test_tabs { css, role }
 import ../page_helpers { open_with }
 import ../rules/helpers { mark, piece_of, plus_sign, soloist, trio }
 import ../rules/dance_file { DanceFile }
 import ../rules/piece { Limits, Piece }
+import ../rules/plan { Pattern }
+import ../rules/tangles { least_distance, tangle }
 
 with test_tabs
 
@@ -49,4 +52,29 @@ test "two dancers who run at each other and turn back aren't called safe" {
 
   expect tab.texts(css(".verdict h2")) == ["Within the limits, but tight"]
   expect tab.texts(css(".closest")) == ["Rose 1 and Gold 1 brush, only 2 cm apart."]
+}
+
+// This goes by where the dancers are on the floor, and knows nothing of crossings.
+test "nobody meets on the floor in a piece that the page calls safe" {
+  set_time_limit(120s)
+  var called_safe = 0, warned = 0
+  for seed in 0..40 {
+    tab = open_with(tangle(u64(seed)))
+    tab.click("Find the best entries")
+    piece =
+      json.try_decode<Piece>(tab.stored(:local, "piece") else "") else panic("nothing is saved")
+    pattern = Pattern.of(piece)
+    least = least_distance(pattern.tracks, pattern.walks(piece)) else F64.infinity()
+    if tab.count(css(".verdict.tight")) == 1 {
+      warned += 1
+      expect least < 32.0
+    } else if tab.count(css(".verdict.clash")) == 0 {
+      called_safe += 1
+      expect least > 28.0
+    }
+
+    tab.close()
+  }
+
+  expect called_safe >= 10 and warned >= 2
 }
