@@ -7,6 +7,7 @@ import ./plan { Pattern }
 import ./search
 import ./tangles { tangle }
 import ./track { Track, Vertex }
+import ./vector { Vector }
 import ./walk { Walk }
 
 // A point of the floor that two files both pass, or one file twice, by how far along each it is.
@@ -42,7 +43,7 @@ fn touching_marks(tracks: [Track]) -> List<Meeting> {
   for own, track in tracks {
     for mark in track.vertices.filter(it => track.marks_along.has(it.along)) {
       for other, curve in tracks {
-        for along in passing(curve, mark) {
+        for along in passing(curve, mark.point.place) {
           if own == other and (along - F64(mark.along)).abs() < leeway { continue }
           ends = [(own, F64(mark.along)), (other, along)]
           (first, second) = if ends[0] < ends[1] { (ends[0], ends[1]) } else { (ends[1], ends[0]) }
@@ -60,12 +61,12 @@ fn touching_marks(tracks: [Track]) -> List<Meeting> {
   found
 }
 
-// How far along a curve is at the nearest point of each segment that's within 5 mm of a mark.
-fn passing(curve: Track, mark: Vertex) -> List<F64> {
+// How far along a curve is at the nearest point of each segment that's within 5 mm of a place.
+fn passing(curve: Track, place: Vector) -> List<F64> {
   var found = List<F64>()
   for i in 1..curve.vertices.size {
     (from, to) = (curve.vertices[i - 1].point, curve.vertices[i].point)
-    (x, y) = (F64(mark.x) - from.place.x, F64(mark.y) - from.place.y)
+    (x, y) = (place.x - from.place.x, place.y - from.place.y)
     (across, up) = (to.place.x - from.place.x, to.place.y - from.place.y)
     whole = across * across + up * up
     share = if whole == 0.0 { 1.0 } else { ((x * across + y * up) / whole).clamp(0.0, 1.0) }
@@ -124,9 +125,47 @@ fn covers(crossing: Crossing, meeting: Meeting) -> Bool {
 }
 
 test "no crossing is missed among curves, loops and pauses" (seed: u64) {
-  pattern = Pattern.of(tangle(seed))
+  pattern = Pattern.of(tangle(seed, most_files: 4))
   for meeting in meetings(pattern.tracks) {
     expect pattern.crossings.any(crossing => covers(crossing, meeting))
+  }
+}
+
+fn place_on(track: Track, along: F64) -> Vector? {
+  i = try track.vertices.find_where(it => it.point.along > along)
+  (from, to) = (track.vertices[i - 1].point, track.vertices[i].point)
+  from.place + (to.place - from.place) * ((along - from.along) / (to.along - from.along))
+}
+
+// The two ends of each stretch in which two files stay within 5 mm of each other for over a meter.
+// It walks along the first in paces of so many millimeters.
+fn long_lanes(tracks: [Track], first: Int, second: Int, pace: F64) -> List<(Meeting, Meeting)> {
+  var found = List<(Meeting, Meeting)>(), open = List<(Meeting, Meeting)>(), first_along = 0.0
+  while place_on(tracks[first], first_along) is some(place) {
+    open = passing(tracks[second], place).map(second_along => {
+      here = Meeting { first, second, first_along, second_along }
+      start = open.first_where(it => (it.1.second_along - second_along).abs() < pace + 10.0)?.0
+      (start else here, here)
+    })
+
+    found.append(open.filter(it => it.1.first_along - it.0.first_along > 1000.0))
+    first_along += pace
+  }
+
+  found
+}
+
+fn has_its_lanes(pattern: Pattern, second: Int, pace: F64) -> Bool {
+  long_lanes(pattern.tracks, 0, second, pace).all(((start, end)) => {
+    pattern.crossings.any(crossing => covers(crossing, start) and covers(crossing, end))
+  })
+}
+
+// Long paces are quick, but may step over a break between two lanes. Short ones then decide.
+test "a lane of over a meter is one crossing, from where it starts to where it ends" (seed: u64) {
+  pattern = Pattern.of(tangle(seed))
+  for second in 1..pattern.tracks.size {
+    expect has_its_lanes(pattern, second, 50.0) or has_its_lanes(pattern, second, 1.0)
   }
 }
 

@@ -80,6 +80,19 @@ fn has_corner(track: Track, along: Int) -> Bool {
   track.vertices.any(vertex => whole_mm(vertex.point.along) == along)
 }
 
+fn unrounded_place(track: Track, along: Int) -> Vector {
+  i = track.vertices.find_where(it => it.point.along > F64(along)) else track.vertices.size - 1
+  (from, to) = (track.vertices[i - 1].point, track.vertices[i].point)
+  from.place + (to.place - from.place) * ((F64(along) - from.along) / (to.along - from.along))
+}
+
+// Whether two places on the curves are 5 mm apart, give or take the rounding of how far along they
+// are.
+fn is_at_lanes_edge(first: Track, first_along: Int, second: Track, second_along: Int) -> Bool {
+  apart = unrounded_place(first, first_along) - unrounded_place(second, second_along)
+  (apart.length() - 5.0).abs() <= 1.0
+}
+
 test "a track from wing to wing always meets one from back to front" (
   across: List<(u16, u16)>,
   down: List<(u16, u16)>,
@@ -89,13 +102,15 @@ test "a track from wing to wing always meets one from back to front" (
   expect found.any(crossing => not crossing.is_loop())
 
   // Each contact is the same place on both tracks, to within the rounding of millimeters. Only a
-  // corner of one track may be beside the other instead, by up to a lane's width.
+  // corner of one track, or the place where it enters a lane, may be beside the other instead, by
+  // up to a lane's width.
   for crossing in found {
     for contact in crossing.contacts {
       (first, second) = (tracks[crossing.first], tracks[crossing.second])
       apart = (first.place_at(contact.first) - second.place_at(contact.second)).length()
       is_corner = has_corner(first, contact.first) or has_corner(second, contact.second)
-      expect apart < 0.3 + if is_corner { 0.5 } else { 0.0 }
+      is_beside = is_corner or is_at_lanes_edge(first, contact.first, second, contact.second)
+      expect apart < 0.3 + if is_beside { 0.5 } else { 0.0 }
     }
   }
 }

@@ -16,12 +16,13 @@ pub data Nearness { contact: Contact, place: Vector, is_mark: Bool = false }
 // Whether an unbroken stretch of such places is a lane, and not just a cut or a touch.
 pub fn is_lane(stretch: [Nearness]) -> Bool {
   marks = stretch.filter(it => it.is_mark)
+  along = stretch.map(it => it.contact.first)
   marks.any(it => (it.place - marks[0].place).length() > F64(width))
-    or stretch.any(it => (it.contact.first - stretch[0].contact.first).abs() >= shortest_unmarked)
+    or (along.max() else 0) - (along.min() else 0) >= shortest_unmarked
 }
 
-// Where an end of one segment lies beside the other, and where the two cut. Segment `i` of a track
-// is the one that ends at vertex `i`.
+// Where an end of one segment lies beside the other, where the two cut, and where they come within
+// a lane's width. Segment `i` of a track is the one that ends at vertex `i`.
 pub fn near(first: Track, i: Int, second: Track, j: Int) -> List<Nearness> {
   (a, b) = (first.vertices[i - 1], first.vertices[i])
   (c, d) = (second.vertices[j - 1], second.vertices[j])
@@ -38,7 +39,17 @@ pub fn near(first: Track, i: Int, second: Track, j: Int) -> List<Nearness> {
     found.push(Nearness { contact, place: end.point.place, is_mark: second.is_mark(end) })
   }
 
-  if cut(a.point, b.point, c.point, d.point) is some(nearness) { found.push(nearness) }
+  heading = (d.point.place - c.point.place).unit()
+  (before, after) =
+    (heading.cross(a.point.place - c.point.place), heading.cross(b.point.place - c.point.place))
+  for aside in [0.0, -F64(width), F64(width)] {
+    if min(before, after) > aside - hair or max(before, after) < aside + hair { continue }
+    place = a.point.place + (b.point.place - a.point.place) * ((before - aside) / (before - after))
+    on_first = along_beside(place, a.point, b.point) else continue
+    on_second = along_beside(place, c.point, d.point) else continue
+    found.push(Nearness { contact: Contact { first: on_first, second: on_second }, place })
+  }
+
   found
 }
 
@@ -54,15 +65,6 @@ fn along_passing(vertex: Vertex, own: Track, track: Track, i: Int) -> Size? {
   is_outside =
     offset.dot(corner.place - from.place) > 0.0 and offset.dot(to.place - corner.place) < 0.0
   if is_outside { whole_mm(corner.along) } else { none }
-}
-
-fn cut(a: Point, b: Point, c: Point, d: Point) -> Nearness? {
-  heading = (d.place - c.place).unit()
-  (before, after) = (heading.cross(a.place - c.place), heading.cross(b.place - c.place))
-  if min(before, after) > -hair or max(before, after) < hair { return none }
-  place = a.place + (b.place - a.place) * (before / (before - after))
-  contact = Contact { first: try along_beside(place, a, b), second: try along_beside(place, c, d) }
-  Nearness { contact, place }
 }
 
 // How far along its track a segment is as it passes a place, or none if it doesn't pass that near.

@@ -6,6 +6,7 @@ import ./offers { Outcome }
 import ./piece { Limits, Piece }
 import ./plan { Pattern }
 import ./search
+import ./stage { Stage }
 
 type Few = Int where 1 <= it <= 3
 type Counts = Int where 1 <= it <= 12
@@ -151,6 +152,21 @@ test "a long stretch is a lane even with no mark on it" {
   rose = soloist(:rose, [mark(-400, 400), mark(400, 400)])
   gold = soloist(:gold, [mark(400, 401), mark(-400, 399)])
   expect outcomes(piece_of([rose, gold]))[..8].all(it => it is :refused(:too_close(0, 0)))
+}
+
+// Each track has a corner in the middle, and the next ones are 1.25 m away. They're within 5 mm of
+// each other for 2 m if Gold's ends are 7 cm off Rose's, and for 88 cm if they're 17 cm off.
+test "a lane is found between the corners of long curves, if it's a meter long" {
+  (aside, length) = each((7, 2143), (17, 0))
+  files = [
+    soloist(:rose, [mark(-1500, 400), mark(1500, 400)]),
+    soloist(:gold, [mark(1500, 400 + aside), mark(-1500, 400 - aside)]),
+  ]
+
+  [crossing] = Pattern.of(Piece { stage: Stage { width: 3000, depth: 800 }, files }).crossings
+    else panic("not one")
+  along = crossing.contacts.map(it => Int(it.first)).sorted()
+  expect (along[along.size - 1] - along[0] - length).abs() <= 1
 }
 
 test "a curve that's shared is one lane too, and nobody is sent head on along it" (
