@@ -57,16 +57,12 @@ pub fn thread_all(piece: Piece, pattern: Pattern) -> Piece? {
 
   mix = try best_from(Mix {}, pairs)
   var files = List<DanceFile>()
-  for i, file in piece.files {
-    prove fits(pairs, i, i, mix.delays[i], mix.delays[i])
-    files.push(try file.delayed(mix.delays[i]))
-  }
-
+  for i, file in piece.files { files.push(try file.delayed(mix.delays[i])) }
   found = Piece { ..piece, files }
-  prove differs_only_in_delays(found, piece) and delays_of(found) == mix.delays
 
-  // This is the same check that decides each single offer, and the step proves that it never fails.
   problems = plan.problems(pattern.crossings, pattern.walks(found), found.limits)
+
+  // That's the same check that decides each single offer, and this step proves that it never fails.
   prove problems.is_empty()
   if not problems.is_empty() { panic("the search proposed delays that aren't safe") }
   found

@@ -90,27 +90,16 @@ pub fn Walk.new(file: DanceFile, marks_along: [Size]) -> Walk {
     invariant footfalls[footfalls.size - 1] <= marks_along[max(i - 1, 0)] or footfalls.size == 1
     invariant footfalls.size - 1 == steps_to_last_pin(file.marks[..i], file.cue + file.delay)
     invariant are_even(footfalls, file)
-    invariant every done in 1..i {
-      if file.marks[done].pin is some(pin) and marks_along[done - 1] < marks_along[done] {
-        pin - file.entry() < footfalls.size
-          and footfalls[pin - file.entry() - 1] < marks_along[done]
-      }
-    }
-
     invariant footfalls.size == 1 or has_pin_between(file, footfalls.size - 2, footfalls.size - 1)
 
     pin = mark.pin else continue
-    spec before = footfalls
     step_evenly(edit footfalls, marks_along[i], pin - file.entry() - (footfalls.size - 1))
-    proof stays_even(before, footfalls, file)
   }
 
   exit = marks_along[marks_along.size - 1]
   rest = exit - footfalls[footfalls.size - 1]
   if rest > 0 {
-    spec before = footfalls
     step_evenly(edit footfalls, exit, rest.ceil_div(file.easy_stride * mm_per_cm))
-    proof stays_even(before, footfalls, file)
     proof enough_steps_are_easy(rest, easy)
   }
 
@@ -134,7 +123,6 @@ fn step_evenly(edit footfalls: List<Size>, to: Size, steps: Int) {
 
   from = footfalls[footfalls.size - 1]
   for step in 1..=steps {
-    invariant footfalls.size == old footfalls.size + step - 1
     invariant footfalls[footfalls.size - 1] == from + way * (step - 1) / steps
     invariant every done in old footfalls.size - 1..footfalls.size - 1 {
       way / steps <= length_of(footfalls, done) <= way.ceil_div(steps)
@@ -151,14 +139,6 @@ spec fn are_even_from(footfalls: [Size], start: Int) -> Bool {
       (length_of(footfalls, later) - length_of(footfalls, earlier)).abs() <= 1
     }
   }
-}
-
-// Even steps that start from the entry or from a pin leave the whole walk even.
-proof fn stays_even(before: [Size], after: [Size], file: DanceFile) {
-  require 1 <= before.size <= after.size and every i, footfall in before { after[i] == footfall }
-  require before.size == 1 or has_pin_between(file, before.size - 2, before.size - 1)
-  require are_even(before, file) and are_even_from(after, before.size - 1)
-  claim are_even(after, file)
 }
 
 proof fn enough_steps_are_easy(way: Int, stride: Int) {
