@@ -43,8 +43,10 @@ count, Ctrl+Z undoes, and Escape drops a drag.
 - A safe delay is offered even if one file merely waits for the other. Its tile then says *Clear* and
   not *Zipper*. The best delay has the most zippers, then the most dancers going between two others,
   then the widest gap in quarter counts, and then the least waiting.
-- A time gap says nothing about curves that only run close together. So the page also warns when two
-  dancers come within 30 cm, center to center. That warning doesn't withdraw an offer.
+- A time gap says nothing about curves that only run close together, even within 5 mm for less than a
+  lane, or about a dancer who creeps away from a crossing. So the page also warns when two dancers come
+  within 30 cm, center to center, and the verdict doesn't call that safe. That warning waits until a
+  dragged curve is let go, and doesn't withdraw an offer.
 - A field that refuses a number gives its name and its range, and the piece stays as it was. A comma
   does for a decimal point.
 - Distances are kept to a millimeter, and times to a hundredth of a count. A piece has up to 4 files,
@@ -52,37 +54,65 @@ count, Ctrl+Z undoes, and Escape drops a drag.
 
 ## The rules that it keeps
 
-These are proved, for calls that return, in site/src/rules:
+These are proved, for calls that return, in site/src/rules. The proofs start from the curves as they
+were measured and the crossings that were found. Measuring and finding are only tested.
 
 - **Dancers keep their order within a file.** At no moment is a dancer further along than one who is
   ahead of her, and she gets to every place at least a count later.
 - **Entries fall on whole counts.**
 - **A delay is offered only if every crossing that was found has the requested gap, and nobody's stride
   exceeds the limit.** That covers all the files, and not just the delayed one. Every such delay is
-  offered, if it leaves a count before the first pin, and the starred one is among them. Finding the
-  crossings and measuring the curves are only tested.
+  offered, if it leaves a count before the first pin. The starred one ranks best among them, and is the
+  shortest that does. Counting the zippers and the goings between, which decide the rank, is only tested.
+- **Find the best entries changes nothing but the delays, and what it finds keeps to those limits.**
+  If it finds none, no mix of delays does. That its mix is the best of the safe ones is only tested.
 - In a piece that keeps to those limits, nobody covers more than the longest stride from one count to
-  the next, and no two dancers of different files are due together at a crossing that was found.
-- A pause is never a zipper, and nobody goes between two others in it. Finding the pauses, and the
-  words on the tiles and in the verdict, are only tested.
-- The leader is on each pinned mark on its count, and ends on the last mark.
-- A refit keeps every pin and entry, and leaves every mark on the stage.
+  the next, and no two dancers are due together at a crossing that was found, even in their own file's
+  loop. A dancer comes to a pause that was found at least the gap after the one before her has left it.
+- The crossings and files that are blamed are just the ones at fault, and the tightest gap is the
+  widest that every crossing keeps, as far as the 8 counts that can be asked for.
+- The leader is on each pinned mark on its count, and ends on the last mark. Any two steps with no pin
+  between them are within a millimeter of each other. After the last pin, none is longer than the
+  easy stride, and there are as few as that allows.
+- **A card follows the walk that it's given.** It has every mark and every crossing of that walk, at
+  the moment when she gets there, with each mark's spot and the longest stride on the way to it. A lane
+  is given by one of its points, and the only other lines are for pauses. So in a piece that keeps to
+  the limits, no card asks for a longer stride, and the moments on two files' cards at a crossing are at
+  least the gap apart. Rounding a moment to a quarter moves it by less than an eighth of a count.
+- A card has her enter on her count and reach a pinned mark on its count, later than her leader by
+  just her place in the file. That holds if each mark was measured as further than the one before,
+  starting from 0, which is only tested.
+- A pause is never a zipper, and nobody goes between two others in it.
+- A refit leaves every mark on the stage, and changes nothing but the stage and where the marks are.
 
-*Find the best entries* isn't proved itself. Its answer is checked on every call, by the same proved
-check as the tiles.
+These are checked as the page runs, whenever a piece is changed or opened: its marks are on the stage,
+and its pins come in order after the entry. The two functions that check it have proved claims.
 
-These are only tested: the curves with their crossings and lanes, that steps are even, which delays are
-best and what counts as a zipper, mirroring, the 30 cm warning, the cards, the fields' messages, and all
-that the page draws and does. The offers are compared with a separate model of two straight files.
-Straight lanes are drawn at many angles, to check that they get the same offers and that no two dancers
-meet in them. Page tests read back the figures and drawings. Nothing tests the metronome's sound, or a
-real printer.
+Everything else is only tested. Several tests draw random tangles, with loops, pauses, turns back and
+marks on other curves, and compare the page's answers with plain models:
+
+- Every point that two curves have in common, every mark within 5 mm of a curve, and every lane of over
+  a meter between two files is part of a crossing, to within 3 cm along the curves. Every delay that's
+  offered or found has the gap at those points and marks.
+- The closest pass is right to within 2 cm, against a look at every two dancers on every hundredth of
+  a count. So when the verdict has neither a problem nor a warning, nobody meets on the floor.
+- The search's mix is as good as the best of all the mixes, for up to two files. For three, it's
+  compared with some of them.
+- A dancer is on each spot of her card at its moment, and whom she goes between agrees with the other
+  cards. Each span is as long as a tape along it would say.
+
+The offers are also compared with a separate model of two straight files. Straight lanes are drawn at
+many angles, to check that they get the same offers and that no two dancers meet in them. Other tests
+cover what counts as a zipper, where a card says *Stand still*, mirroring and the fields' messages.
+No proof covers what the page draws, or that it gives the cards the same walks as the verdict, so page
+tests read back its words, figures and drawings. Nothing tests the metronome's sound, or a real printer.
 
 ## The code
 
 site/src/rules has the rules, with no vars or views. Read `dance_file`, `track`, `walk`, `crossings`,
-`lanes`, `zipper`, `plan` and `offers`, in that order. site/src has the page's state, starting from `studio`,
-and site/src/views draws it.
+`lanes`, `zipper`, `plan` and `offers`, in that order. The longer proofs about `search` and `cards` are in
+its proofs folder, and the models of the floor in collisions.tests and tangles.tests. site/src has the page's
+state, starting from `studio`, and site/src/views draws it.
 
 It uses Stet's look, data_table, undo, uploads, icons, dialog, menus, tabs, toasts, tooltips and
 shortcuts. It leaves these, which might have fitted:
