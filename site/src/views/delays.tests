@@ -1,5 +1,6 @@
 import test_tabs { BrowserTab, css, open_tab, role }
 import ../page_helpers { enter, open_with }
+import ../rules/dance_file { DanceFile }
 import ../rules/helpers { diagonal, mark, pausing_rose, piece_of, plus_sign, soloist, trio }
 
 with test_tabs
@@ -182,4 +183,20 @@ test "a file that pauses alone crosses nothing, but still needs the gap" {
   enter(tab, "Count at C", "9")
   expect verdict(tab)[1] == "Dancers collide at crossing 1." and offered(tab).is_empty()
   expect tab.texts(css(".crossings .gap > *")) == ["0 counts", "Too close"]
+}
+
+// Each dancer is down and back in 8 counts, and the next comes 4 counts after that.
+test "a file that goes down a dead end one at a time is no zipper" {
+  rose = trio(:rose, [mark(0, 800), mark(0, 600), mark(0, 800)])
+  tab = open_with(piece_of([DanceFile { ..rose, spacing: 12 }]))
+  expect verdict(tab)[..2] == ["Safe, but not a zipper", "The tightest gap is 4 counts."]
+  expect captions(tab) == tiles([(16, "Clear")])
+  expect tab.texts(css(".crossings .gap small")) == ["One, then the other"]
+}
+
+// The pause straightens the curve after it, so that she comes back along her own way.
+test "a pause that bends a lone file into a dead end doesn't make it a zipper" {
+  marks = [mark(-400, 400), mark(0, 400), mark(0, 400), mark(0, 500), mark(0, 450)]
+  tab = open_with(piece_of([DanceFile { ..trio(:rose, marks), spacing: 12 }]))
+  expect verdict(tab)[0] == "Safe, but not a zipper"
 }
