@@ -198,3 +198,15 @@ pub fn weave(crossing: Crossing, passes: [Pass]) -> Weave {
   if turns.size < 2 { return :apart }
   if turns[turns.size - 1] - turns[0] == turns.size - 1 { :zipper } else { :uneven }
 }
+
+// A file takes no turns with itself where each dancer has been through both ways before the next
+// one comes, whatever the shape of the place.
+pub proof fn one_at_a_time_is_no_zipper(crossing: Crossing, walk: Walk) {
+  spec at = crossing.contacts[0]
+  require crossing.first == crossing.second
+  require walk.due(0, at.second) < walk.due(1, at.first)
+  require walk.due(0, at.first) < walk.due(1, at.second)
+  claim if passes(crossing, walk, walk) returns found {
+    weave(crossing, found) != :zipper and threaded(crossing, found) == 0
+  }
+}

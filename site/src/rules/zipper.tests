@@ -1,6 +1,8 @@
 import ./crossings { Contact }
-import ./dance_file { Count, DanceFile, Spacing }
+import ./dance_file { Count, DanceFile, Dancers, Spacing }
 import ./helpers { mark, trio }
+import ./plan { Pattern }
+import ./tangles { tangle }
 
 // Three dancers who walk 8 m in 16 counts.
 fn walk(cue: Count, spacing: Spacing = 4) -> Walk {
@@ -43,4 +45,22 @@ test "files weave as a zipper, unevenly or not at all" {
   middle = crossing_at([(4000, 4000)])
   found = passes(middle, walk(1), second)
   expect (order(found), weave(middle, found), threaded(middle, found)) == (letters, kind, between)
+}
+
+test "a file zips with itself just where its leader comes back among those who follow her" (
+  seed: u64,
+  dancers: Dancers,
+) {
+  var piece = tangle(seed, most_files: 1)
+  piece.files[0].dancers = dancers
+  pattern = Pattern.of(piece)
+  file = pattern.walks(piece)[0]
+  for crossing in pattern.crossings.filter(it => it.kind != :pause) {
+    at = crossing.contacts[0]
+    comes_back = file.arrival(0, at.second)
+    is_among = file.arrival(1, at.first) <= comes_back < file.arrival(dancers - 1, at.first)
+    found = passes(crossing, file, file)
+    expect weave(crossing, found) == if is_among { :zipper } else { :apart }
+    expect (threaded(crossing, found) > 0) == is_among
+  }
 }
