@@ -37,7 +37,7 @@ count, Ctrl+Z undoes, and Escape drops a drag.
   at any angle, and of any two dancers the same one has to be ahead by the least gap all along it. A mark
   within 5 mm of a curve touches it. Curves that stay further apart than that don't cross.
 - A pause needs the least gap and has a row among the crossings, but it's never a zipper. It's left out
-  of how many crossings zip, and of the goings between. A loop or a lane with a pause in it is no zipper
+  of how many crossings zip, and of the goings between. A file's own loop or lane is no zipper
   either, if each dancer has left it before the next comes. Two marks on one spot have that row
   even if they aren't pinned, but a card only says *Stand still* where she stays for a count or more.
 - A safe delay is offered even if one file merely waits for the other. Its tile then says *Clear* and
@@ -82,7 +82,8 @@ were measured and the crossings that were found. Measuring and finding are only 
 - A card has her enter on her count and reach a pinned mark on its count, later than her leader by
   just her place in the file. That holds if each mark was measured as further than the one before,
   starting from 0, which is only tested.
-- A pause is never a zipper, and nobody goes between two others in it.
+- A pause is never a zipper, and nobody goes between two others in it. The same goes for a file's own
+  loop or lane, if each dancer has been through both ways before the next comes.
 - A refit leaves every mark on the stage, and changes nothing but the stage and where the marks are.
 
 These are checked as the page runs, whenever a piece is changed or opened: its marks are on the stage,

@@ -7,7 +7,7 @@ import ./vector { Vector }
 pub data Contact { first: Size, second: Size }
 
 // At a pause, each dancer has to be gone before the next comes, so it's timed as a tiny loop.
-pub type Kind = plain | pause | loop_with_pause
+pub type Kind = plain | pause
 
 // `first` and `second` are the files' places in the piece, and are equal where a file loops through
 // itself. A cut has one contact. Files that share a lane have many.
@@ -39,10 +39,7 @@ fn within(track: Track, file: Size) -> List<Crossing> {
   pauses = track.pauses()
   loops = meetings(track, track, is_loop: true)
     .filter(contacts => not contacts.all(it => is_one_visit(it, pauses)))
-    .map(contacts => {
-      kind: Kind = if has_pause_inside(contacts, pauses) { :loop_with_pause } else { :plain }
-      Crossing { first: file, second: file, contacts, kind }
-    })
+    .map(contacts => Crossing { first: file, second: file, contacts })
 
   stands = pauses.map(pause => {
     contacts = [pause.from, pause.to].map(second => Contact { first: pause.from, second })
@@ -50,11 +47,6 @@ fn within(track: Track, file: Size) -> List<Crossing> {
   })
 
   (loops + stands).sorted_by(crossing => crossing.contacts.map(it => it.first).max() else 0)
-}
-
-// Whether a dancer pauses between her two times through a loop.
-fn has_pause_inside(contacts: [Contact], pauses: [Pause]) -> Bool {
-  pauses.any(pause => contacts.any(it => it.first <= pause.from and pause.to <= it.second))
 }
 
 // The contacts at each place where two tracks meet.

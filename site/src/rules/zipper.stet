@@ -165,14 +165,10 @@ fn handovers(crossing: Crossing, passes: [Pass]) -> List<Int> {
   found
 }
 
-// A dancer who comes to a pause and goes on takes no turn with anyone. Nor does she if a lane or a
-// loop is just her way there and back, and she has left it before the next one comes.
+// A dancer who comes to a pause and goes on takes no turn with anyone. Nor does she in her own
+// file's loop or lane, if she has left it before the next one comes.
 fn has_no_turns(crossing: Crossing, passes: [Pass]) -> Bool {
-  match crossing.kind {
-    :plain => false
-    :pause => true
-    :loop_with_pause => passes.is_sorted_by(pass => pass.dancer)
-  }
+  crossing.is_pause() or (crossing.is_loop() and passes.is_sorted_by(pass => pass.dancer))
 }
 
 // How many times a dancer goes through between two of the other file. The more, the more even.
@@ -203,9 +199,11 @@ pub fn weave(crossing: Crossing, passes: [Pass]) -> Weave {
 // one comes, whatever the shape of the place.
 pub proof fn one_at_a_time_is_no_zipper(crossing: Crossing, walk: Walk) {
   spec at = crossing.contacts[0]
+
   require crossing.first == crossing.second
   require walk.due(0, at.second) < walk.due(1, at.first)
   require walk.due(0, at.first) < walk.due(1, at.second)
+
   claim if passes(crossing, walk, walk) returns found {
     weave(crossing, found) != :zipper and threaded(crossing, found) == 0
   }
