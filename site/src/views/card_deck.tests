@@ -1,7 +1,7 @@
 import test_tabs { BrowserTab, css, role }
 import ../page_helpers { enter, open_with }
 import ../rules/dance_file { DanceFile }
-import ../rules/helpers { diagonal, mark, pausing_rose, piece_of, plus_sign, trio }
+import ../rules/helpers { diagonal, mark, pausing_rose, piece_of, plus_sign, soloist, trio }
 
 with test_tabs
 
@@ -111,4 +111,22 @@ test "a card says to stand still only where the pins make her stop" {
     "5 | Stand still | 1st eight, 5 | 2 m SR, 4 m up",
     "7 | Go on from C | 1st eight, 7 | 2 m SR, 4 m up",
   ]
+}
+
+test "a card doesn't send her on from the middle of a stand, or give her strides in it" {
+  (until, middle) = each((13, "9"), (6, "5½"))
+  rose = soloist(:rose, [
+    mark(-400, 400),
+    mark(-200, 400, pin: 5),
+    mark(-200, 400),
+    mark(-200, 400, pin: until),
+    mark(400, 400),
+  ])
+
+  tab = open_with(piece_of([rose]))
+  strides = tab.texts(css(".marks td:last-child span"))
+  show_cards(tab)
+  expect tab.texts(css("li .count"))[2..5] == ["5", "{middle}", "{until}"]
+  expect tasks(tab, "Rose 1")[2..5] == ["Stand still", "Be on C", "Go on from D"]
+  expect strides == ["50 cm", "0 cm", "0 cm", "50 cm"]
 }
