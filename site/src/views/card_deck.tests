@@ -2,6 +2,11 @@ import test_tabs { BrowserTab, css, role }
 import ../page_helpers { enter, open_with }
 import ../rules/dance_file { DanceFile }
 import ../rules/helpers { diagonal, mark, pausing_rose, piece_of, plus_sign, soloist, trio }
+import ../rules/plan { Pattern }
+import ../rules/tangles { tangle }
+import ../rules/track { Track }
+import ../rules/vector { Vector }
+import ../rules/walk { Walk }
 
 with test_tabs
 
@@ -129,4 +134,30 @@ test "a card doesn't send her on from the middle of a stand, or give her strides
   expect tab.texts(css("li .count"))[2..5] == ["5", "{middle}", "{until}"]
   expect tasks(tab, "Rose 1")[2..5] == ["Stand still", "Be on C", "Go on from D"]
   expect strides == ["50 cm", "0 cm", "0 cm", "50 cm"]
+}
+
+// Whether the leader is anywhere but on a cue's spot, in the count that starts at that moment.
+fn is_off_spot(cue: Cue, from: Int, track: Track, walk: Walk) -> Bool {
+  not 101.all_below(ticks => track.place_at(walk.along(0, from + ticks)) == Vector.of(cue.spot))
+}
+
+// This goes by where she is on the floor, in the count before each line and in the count after it.
+test "she moves off wherever her card says to go on, and stands until it does" (seed: u64) {
+  piece = tangle(seed, most_files: 1)
+  pattern = Pattern.of(piece)
+  (track, walks) = (pattern.tracks[0], pattern.walks(piece))
+  var stand: Cue? = none
+  for cue in cards.cues(piece, pattern, walks, 0, 0) {
+    said = instruction(cue.task)
+    if stand is some(start) {
+      expect (track.place_at(walks[0].along(0, cue.time)) - Vector.of(start.spot)).length() < 2.0
+    }
+
+    if said.ends_with("strides") { expect is_off_spot(cue, cue.time - 100, track, walks[0]) }
+    if said == "Stand still" { stand = cue }
+    if said.starts_with("Go on") {
+      expect is_off_spot(cue, cue.time, track, walks[0])
+      stand = none
+    }
+  }
 }
