@@ -40,6 +40,7 @@ count, Ctrl+Z undoes, and Escape drops a drag.
   of how many crossings zip, and of the goings between. A file's own loop or lane is no zipper
   either, if each dancer has left it before the next comes. Two marks on one spot have that row
   even if they aren't pinned, but a card only says *Stand still* where she stays for a count or more.
+  It sends her on from the last of the marks, and says *Be on* for any in the middle.
 - A safe delay is offered even if one file merely waits for the other. Its tile then says *Clear* and
   not *Zipper*. The best delay has the most zippers, then the most dancers going between two others,
   then the widest gap in quarter counts, and then the least waiting.
@@ -75,8 +76,9 @@ were measured and the crossings that were found. Measuring and finding are only 
   between them are within a millimeter of each other. After the last pin, none is longer than the
   easy stride, and there are as few as that allows.
 - **A card follows the walk that it's given.** It has every mark and every crossing of that walk, at
-  the moment when she gets there, with each mark's spot and the longest stride on the way to it. A lane
-  is given by one of its points, and the only other lines are for pauses. So in a piece that keeps to
+  the moment when she gets there, with each mark's spot and the longest stride on the way to it. It
+  only sends her on from a mark if the next is somewhere else. A lane is given by one of its points,
+  and the only other lines are for pauses. So in a piece that keeps to
   the limits, no card asks for a longer stride, and the moments on two files' cards at a crossing are at
   least the gap apart. Rounding a moment to a quarter moves it by less than an eighth of a count.
 - A card has her enter on her count and reach a pinned mark on its count, later than her leader by

@@ -13,11 +13,14 @@ part proofs/cards
 
 pub data Dancer { ribbon: Ribbon, place: Int }
 
-// A stride is the one that takes her to the mark, in millimeters. At a crossing, she goes `behind`
-// one dancer of the other file and `ahead_of` the next.
+// A stride is the one that takes her to the mark, in millimeters. Of several marks on one spot, she
+// can `reach` the first, `remain` on any in the middle, and `leave` the last. At a crossing, she
+// goes `behind` one dancer of the other file and `ahead_of` the next.
 pub type Task =
   | enter
   | reach(mark: Size, stride: Int)
+  | remain(mark: Size)
+  | leave(mark: Size)
   | exit(mark: Size, stride: Int)
   | stand(crossing: Size)
   | cross(crossing: Size, behind: Dancer?, ahead_of: Dancer?)
@@ -25,7 +28,8 @@ pub type Task =
 pub data Cue { time: Int, spot: Spot, task: Task }
 
 // Whether a cue gives a mark its own spot, the moment at which the dancer's walk gets there, and
-// the longest step that she takes on the way from the mark before.
+// the longest step that she takes on the way from the mark before. She's only sent on from a mark
+// if the next one is somewhere else.
 spec fn is_for_mark(
   cue: Cue,
   mark: Int,
@@ -41,10 +45,22 @@ spec fn is_for_mark(
       :enter => mark == 0
       :reach(to, stride) => to == mark
         and 0 < mark < marks.size - 1
+        and marks[mark - 1].spot != cue.spot
         and walk.has_longest(stride, along[mark - 1], along[mark])
+      :remain(on) => on == mark
+        and 0 < mark < marks.size - 1
+        and marks[mark - 1].spot == cue.spot == marks[mark + 1].spot
+      :leave(from) => from == mark
+        and 0 < mark < marks.size - 1
+        and marks[mark - 1].spot == cue.spot
+        and marks[mark + 1].spot != cue.spot
       :exit(to, stride) => to == mark
         and 0 < mark == marks.size - 1
-        and walk.has_longest(stride, along[mark - 1], along[mark])
+        and if marks[mark - 1].spot == cue.spot {
+          stride == 0
+        } else {
+          walk.has_longest(stride, along[mark - 1], along[mark])
+        }
       else => false
     }
 }
@@ -131,17 +147,28 @@ fn mark_cues(piece: Piece, along: [Size], walk: Walk, file: Size, dancer: Int) -
 
   marks = piece.files[file].marks
   List.filled_by(marks.size, i => {
-    stride = walk.stride_between(along[max(i - 1, 0)], along[i])
+    stride = stride_to(i, marks, along, walk)
     task: Task = if i == 0 {
       :enter
     } else if i == marks.size - 1 {
       :exit(i, stride)
-    } else {
+    } else if marks[i - 1].spot != marks[i].spot {
       :reach(i, stride)
+    } else if marks[i + 1].spot == marks[i].spot {
+      :remain(i)
+    } else {
+      :leave(i)
     }
 
     Cue { time: walk.arrival(dancer, along[i]), spot: marks[i].spot, task }
   })
+}
+
+// The longest step on the way to a mark. It takes none to get to one that she's already on, though
+// a pause is measured as a millimeter.
+pub fn stride_to(mark: Int, marks: [Mark], along: [Size], walk: Walk) -> Int {
+  if mark == 0 or marks[mark - 1].spot == marks[mark].spot { return 0 }
+  walk.stride_between(along[mark - 1], along[mark])
 }
 
 // A dancer goes through her own file's loop twice, and so has two cues for it.

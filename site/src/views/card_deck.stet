@@ -94,9 +94,10 @@ view Line(cue: Cue) {
 fn instruction(task: Task) -> Text {
   match task {
     :enter => "Enter at A"
-    :reach(mark, stride) if stride <= 1 => "Go on from {letter(mark)}"
     :reach(mark, stride) => "Reach {letter(mark)} in {words.stride(stride)} strides"
-    :exit(mark, stride) if stride <= 1 => "Exit at {letter(mark)}"
+    :remain(mark) => "Be on {letter(mark)}"
+    :leave(mark) => "Go on from {letter(mark)}"
+    :exit(mark, 0) => "Exit at {letter(mark)}"
     :exit(mark, stride) => "Exit at {letter(mark)} in {words.stride(stride)} strides"
     :stand(_) => "Stand still"
     :cross(_, some(a), some(b)) => "Cross between {title_of(a)} and {b.place + 1}"

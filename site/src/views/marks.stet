@@ -1,6 +1,7 @@
 // A file's marks, with the leader's count at each and the stride that takes her there.
 import fields
 import extra/data_table { column }
+import ../rules/cards
 import ../rules/dance_file { letter }
 import ../rules/track { mm_per_cm }
 import ../studio
@@ -39,7 +40,7 @@ fn rows(index: Size) -> List<Row> {
   marks = studio.piece.files[index].marks
   along = studio.pattern.tracks[index].marks_along
   List.filled_by(marks.size, mark => {
-    stride = studio.walks[index].stride_between(along[max(mark - 1, 0)], along[mark])
+    stride = cards.stride_to(mark, marks, along, studio.walks[index])
     Row { mark, place: words.spot(marks[mark].spot), stride }
   })
 }

@@ -15,7 +15,8 @@ pub proof fn a_card_keeps_to_the_music(piece: Piece, pattern: Pattern, file: Siz
     every cue in card {
       match cue.task {
         :enter => along[0] > 0 or cue.time == (own.cue + own.delay + later) * ticks_per_count
-        :reach(mark, _) | :exit(mark, _) => if own.marks[mark].pin is some(pin)
+        :reach(mark, _) | :remain(mark) | :leave(mark) | :exit(mark, _) => if own.marks[mark].pin
+              is some(pin)
             and along[mark - 1] < along[mark] {
           cue.time == (pin + later) * ticks_per_count
         }
