@@ -5,6 +5,7 @@ import ../rules/helpers { mark, piece_of, plus_sign, soloist, trio }
 import ../rules/dance_file { DanceFile }
 import ../rules/piece { Limits, Piece }
 import ../rules/plan { Pattern }
+import ../rules/stage { Upstage }
 import ../rules/tangles { least_distance, tangle }
 
 with test_tabs
@@ -77,4 +78,30 @@ test "nobody meets on the floor in a piece that the page calls safe" {
   }
 
   expect called_safe >= 10 and warned >= 2
+}
+
+// Rose and Gold go head on, so far apart at each end. Jade crosses both, long after they've gone.
+fn passing_files(at_entry: Upstage, at_exit: Upstage) -> Piece {
+  piece_of([
+    trio(:rose, [mark(-400, 400), mark(400, 400)]),
+    DanceFile { ..soloist(:jade, [mark(0, 800), mark(0, 0)]), cue: 50 },
+    trio(:gold, [mark(400, 400 + at_entry), mark(-400, 400 + at_exit)]),
+  ])
+}
+
+test "a curve that's held where its dancers would brush others isn't called safe" {
+  tab = open_with(passing_files(20, 300))
+  expect tab.texts(css(".verdict h2")) == ["Safe, but not a zipper"]
+  page_helpers.pull(tab, [(-400, 700), (-400, 420)])
+  expect tab.texts(css(".verdict h2")) == ["Within the limits, but not a zipper"]
+  expect tab.is_visible("Let go to see how near the dancers pass.")
+  tab.pointer_up()
+  expect tab.texts(css(".verdict h2")) == ["Within the limits, but tight"]
+}
+
+test "a refit that would make dancers brush says so before it's made" {
+  tab = open_with(passing_files(40, 40))
+  tab.click("Refit the stage")
+  tab.type("Depth", "4")
+  expect tab.has_text(css(".preview"), "but two dancers would brush, only 20 cm apart.")
 }
