@@ -1,5 +1,5 @@
 import json
-import test_tabs { css, role }
+import test_tabs { BrowserTab, css, role }
 import ../page_helpers { open_with }
 import ../rules/helpers { mark, piece_of, plus_sign, soloist, trio }
 import ../rules/dance_file { DanceFile }
@@ -104,4 +104,37 @@ test "a refit that would make dancers brush says so before it's made" {
   tab.click("Refit the stage")
   tab.type("Depth", "4")
   expect tab.has_text(css(".preview"), "but two dancers would brush, only 20 cm apart.")
+}
+
+fn is_reassuring(tab: BrowserTab) -> Bool {
+  tab.attribute(css(".verdict"), "class") == "verdict" or tab.has_text(css(".verdict"), "Safe")
+}
+
+// The verdict at rest is compared with the floor above, so here it stands for the truth.
+test "what's said ahead of a drag or a refit never hides a warning that comes after it" {
+  set_time_limit(120s)
+  var tight_drags = 0, tight_refits = 0, roomy_refits = 0
+  for seed in 0..40 {
+    piece = tangle(u64(seed))
+    tab = open_with(piece)
+    tab.click("Find the best entries")
+    entry = piece.files[0].marks[0].spot
+    page_helpers.pull(tab, [(entry.x, entry.y), (entry.x * 9 / 10, entry.y * 9 / 10 + 40)])
+    was_reassuring = is_reassuring(tab)
+    tab.pointer_up()
+    if tab.count(css(".verdict.tight")) == 1 {
+      tight_drags += 1
+      expect not was_reassuring
+    }
+
+    tab.click("Refit the stage")
+    for side in ["Width", "Depth"] { tab.type(side, "4") }
+    said = ["to mend", "would brush"].map(it => tab.has_text(css(".preview"), it))
+    tab.click("Refit")
+    expect said == [".clash", ".tight"].map(it => tab.count(css(".verdict{it}")) == 1)
+    if said[1] { tight_refits += 1 } else if is_reassuring(tab) { roomy_refits += 1 }
+    tab.close()
+  }
+
+  expect min(tight_drags, min(tight_refits, roomy_refits)) >= 2
 }
