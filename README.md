@@ -46,8 +46,8 @@ count, Ctrl+Z undoes, and Escape drops a drag.
   then the widest gap in quarter counts, and then the least waiting.
 - A time gap says nothing about curves that only run close together, even within 5 mm for less than a
   lane, or about a dancer who creeps away from a crossing. So the page also warns when two dancers come
-  within 30 cm, center to center, and the verdict doesn't call that safe. That warning waits until a
-  dragged curve is let go, and doesn't withdraw an offer.
+  within 30 cm, center to center, in the verdict and in a refit's preview. That warning doesn't withdraw
+  an offer. It waits until a dragged curve is let go, and till then the verdict calls nothing safe.
 - A field that refuses a number gives its name and its range, and the piece stays as it was. A comma
   does for a decimal point.
 - Distances are kept to a millimeter, and times to a hundredth of a count. A piece has up to 4 files,

@@ -27,6 +27,11 @@ pub fn last_count(walks: [Walk]) -> Int {
 // Two dancers at their nearest. The `distance` between their centers is in centimeters.
 pub data Brush { one: Figure, other: Figure, time: Int, distance: F64 }
 
+// Two dancers whose centers are nearer than this, in centimeters, can't pass even side on.
+const shoulder_room = 30
+
+pub fn Brush.is_tight(self) -> Bool { rounded(@distance) < shoulder_room }
+
 const ticks_between_looks = ticks_per_count / 4
 
 // Between two looks at the stage, two dancers are taken to go in straight lines, unless together

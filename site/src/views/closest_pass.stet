@@ -4,19 +4,24 @@ import ../rules/moments { Figure }
 import ../rules/vector { rounded }
 import ../studio
 
-// Two dancers whose centers are nearer than this, in centimeters, can't pass even side on.
-const shoulder_room = 30
+// Finding it takes a look at every moment of the piece, so that waits until a dragged curve is let
+// go. Until then, nothing can be called safe.
+pub live is_known = studio.draft is none
 
-// This looks at every moment of the piece, so it waits until a dragged curve is let go.
-live closest = if studio.draft is none {
+live closest = if @is_known {
   moments.closest_pass(studio.pattern.tracks, studio.walks)
 } else {
   none
 }
 
-pub live is_tight = @closest is some(brush) and rounded(brush.distance) < shoulder_room
+pub live is_tight = @closest is some(brush) and brush.is_tight()
 
 pub view ClosestPass() {
+  if not @is_known {
+    <p class="closest">"Let go to see how near the dancers pass."</p>
+    return
+  }
+
   brush = @closest else return
 
   <p class="closest">

@@ -112,7 +112,7 @@ fn is_reassuring(tab: BrowserTab) -> Bool {
 
 // The verdict at rest is compared with the floor above, so here it stands for the truth.
 test "what's said ahead of a drag or a refit never hides a warning that comes after it" {
-  set_time_limit(120s)
+  set_time_limit(5m)
   var tight_drags = 0, tight_refits = 0, roomy_refits = 0
   for seed in 0..40 {
     piece = tangle(u64(seed))

@@ -16,13 +16,18 @@ pub view Verdict() {
     class="verdict"
     class.clash={not @is_within_limits}
     class.tight={@is_within_limits and closest_pass.is_tight}
+    class.pending={@is_within_limits and not closest_pass.is_known}
     role="status"
   >
     if studio.piece.files.is_empty() {
       <Icon name={icons.spline}/>
       <div><h2>"The stage is empty"</h2><p>"Draw a file of dancers on it to begin."</p></div>
     } else if @is_within_limits {
-      <Icon name={if closest_pass.is_tight { icons.triangle_alert } else { icons.circle_check }}/>
+      if closest_pass.is_tight {
+        <Icon name={icons.triangle_alert}/>
+      } else {
+        <Icon name={if closest_pass.is_known { icons.circle_check } else { icons.circle_dashed }}/>
+      }
       <Good/>
     } else {
       <Icon name={icons.triangle_alert}/>
@@ -45,9 +50,10 @@ view Good() {
       } else if threading.zippers == most_zippers {
         "Every crossing zips"
       } else if threading.zippers == 0 {
-        "Safe, but not a zipper"
+        "{if closest_pass.is_known { "Safe" } else { "Within the limits" }}, but not a zipper"
       } else {
-        "Safe, with zippers at {threading.zippers} of {most_zippers}"
+        if closest_pass.is_known { "Safe, with zippers" } else { "Zippers" }
+        " at {threading.zippers} of {most_zippers}"
       }
     </h2>
     if threading.gap is some(gap) { <p>"The tightest gap is {words.counts(gap)}."</p> }
