@@ -161,3 +161,12 @@ test "she moves off wherever her card says to go on, and stands until it does" (
     }
   }
 }
+
+test "a name is kept even if the page is closed while it's still being typed" {
+  tab = open_with(plus_sign())
+  show_cards(tab)
+  tab.type("Who dances Gold 3", "Ann Lee")
+  tab.reload()
+  show_cards(tab)
+  expect tab.value("Who dances Gold 3") == "Ann Lee"
+}
