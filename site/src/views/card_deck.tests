@@ -1,7 +1,9 @@
+import json
 import test_tabs { BrowserTab, css, role }
 import ../page_helpers { enter, open_with }
 import ../rules/dance_file { DanceFile }
 import ../rules/helpers { diagonal, mark, pausing_rose, piece_of, plus_sign, soloist, trio }
+import ../rules/piece { Piece }
 import ../rules/plan { Pattern }
 import ../rules/tangles { tangle }
 import ../rules/track { Track }
@@ -169,4 +171,55 @@ test "a name is kept even if the page is closed while it's still being typed" {
   tab.reload()
   show_cards(tab)
   expect tab.value("Who dances Gold 3") == "Ann Lee"
+}
+
+fn saved_names(tab: BrowserTab) -> List<Text> {
+  piece = json.try_decode<Piece>(tab.stored(:local, "piece") else "") else panic("nothing is saved")
+  List.filled_by(3, dancer => piece.files[0].name(dancer).trim())
+}
+
+fn shown_names(tab: BrowserTab) -> List<Text> {
+  List.filled_by(3, dancer => tab.value("Who dances Rose {dancer + 1}").trim())
+}
+
+type Place = Int where 1 <= it <= 3
+
+table Name | typed: Str {
+  short    | "Ann"
+  spaced   | " Mary Lou "
+  blank    | ""
+}
+
+type Step = write(Place, Name) | press_enter | leave_field | undo | redo
+
+test "whatever names the cards show are the ones that are saved, after any step" (
+  steps: List<Step>,
+) {
+  tab = open_with(piece_of([trio(:rose, diagonal())]))
+  show_cards(tab)
+  for step in steps[..min(steps.size, 8)] {
+    match step {
+      :write(place, name) => tab.type("Who dances Rose {place}", name.typed)
+      :press_enter => tab.press("enter")
+      :leave_field => tab.focus("Print the cards")
+      :undo => tab.press_in("Print the cards", "ctrl+z")
+      :redo => tab.press_in("Print the cards", "ctrl+shift+z")
+    }
+
+    expect saved_names(tab) == shown_names(tab)
+  }
+}
+
+test "each name is one step for Undo, however many letters it has" {
+  tab = open_with(plus_sign())
+  show_cards(tab)
+  tab.type("Who dances Rose 1", "Mary Lou ")
+  enter(tab, "Who dances Rose 2", "Ann")
+  enter(tab, "Who dances Rose 2", "Inès")
+  for names in [["Mary Lou", "Ann", ""], ["Mary Lou", "", ""], ["", "", ""]] {
+    tab.click("Undo")
+    expect shown_names(tab).join("|") == names.join("|")
+  }
+
+  expect tab.is_disabled("Undo")
 }
