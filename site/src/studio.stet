@@ -58,11 +58,11 @@ pub fn is_too_close(crossing: Int) -> Bool {
   @problems.any(problem => problem is :too_close(at, _) and at == crossing)
 }
 
-// Every change to the piece comes through here, and is one step for Undo.
-pub fn save(take changed: Piece) {
+// Every change to the piece comes through here. It's one step for Undo, unless it `joins` the last.
+pub fn save(take changed: Piece, joins: Bool = false) {
   @draft = none
   if changed == @saved.value { return }
-  @history.record(@saved.value)
+  if not joins { @history.record(@saved.value) }
   @saved.set(changed)
 }
 

@@ -48,15 +48,7 @@ view Card(index: Size, dancer: Size) {
   <article class="dancer-card ribbon-{file.ribbon.name}" aria-label={title}>
     <header>
       <h2>{title}</h2>
-      <input
-        aria-label="Who dances {title}"
-        placeholder="Dancer’s name"
-        maxlength="40"
-        value={file.name(dancer)}
-        on.change={studio.save(
-          edits.with_file(studio.piece, index, file.with_name(dancer, value.trim()))
-        )}
-      />
+      <NameField index={index} dancer={dancer} label="Who dances {title}"/>
     </header>
     <p class="follows">
       if dancer == 0 {
@@ -75,6 +67,34 @@ view Card(index: Size, dancer: Size) {
       for i, cue in cues key i { <Line cue={cue}/> }
     </ol>
   </article>
+}
+
+// A name is saved at each letter, since the page may be closed before its field is left.
+view NameField(index: Size, dancer: Size, label: Str) {
+  var has_begun = false
+
+  fn rename(name: Str) {
+    file = studio.piece.files[index]
+    if name == file.name(dancer) { return }
+    studio.save(
+      edits.with_file(studio.piece, index, file.with_name(dancer, name)),
+      joins: @has_begun,
+    )
+    @has_begun = true
+  }
+
+  <input
+    aria-label={label}
+    placeholder="Dancer’s name"
+    maxlength="40"
+    value={studio.piece.files.get(index)?.name(dancer) else ""}
+    on.input={rename(value)}
+    on.change={
+      rename(value.trim())
+      @has_begun = false
+    }
+    on.blur={@has_begun = false}
+  />
 }
 
 view Line(cue: Cue) {
