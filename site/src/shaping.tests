@@ -1,6 +1,6 @@
 import test_tabs { css }
 import ./page_helpers { in_picture, open_with, places, point_at, saved_marks }
-import ./rules/helpers { mark, piece_of, plus_sign, trio }
+import ./rules/helpers { mark, pausing_rose, piece_of, plus_sign, trio }
 
 with test_tabs
 
@@ -78,4 +78,20 @@ test "the keys move and remove a mark, but leave an entry and an exit" {
   tab.press_in("Mark A", "delete")
   expect saved_marks(tab, 0) == [(5, 445), (400, 0)]
   expect tab.has_text(css(".toast"), "needs an entry and an exit")
+}
+
+test "a press on two marks that share a spot takes the one that's drawn on top" {
+  tab = open_with(piece_of([pausing_rose()]))
+  page_helpers.drag(tab, [(-200, 400), (-100, 600)])
+  expect saved_marks(tab, 0) == [(-400, 400), (-200, 400), (-100, 600), (400, 400)]
+}
+
+// C's handle covers the middle of B's.
+test "Delete removes the mark that a click has chosen, and not the one beside it" {
+  marks = [mark(-400, 400), mark(0, 400), mark(10, 400, pin: 9), mark(400, 400)]
+  tab = open_with(piece_of([trio(:rose, marks)]))
+  page_helpers.drag(tab, [(0, 400)])
+  expect tab.texts(css(".chosen-mark b")) == ["Rose B"]
+  tab.press("delete")
+  expect saved_marks(tab, 0) == [(-400, 400), (10, 400), (400, 400)]
 }
