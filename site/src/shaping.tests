@@ -1,6 +1,9 @@
-import test_tabs { css }
+import test_tabs { css, role }
 import ./page_helpers { in_picture, open_with, places, point_at, saved_marks }
 import ./rules/helpers { mark, pausing_rose, piece_of, plus_sign, trio }
+import ./rules/plan { Pattern }
+import ./rules/tangles { tangle }
+import ./rules/vector { rounded }
 
 with test_tabs
 
@@ -94,4 +97,30 @@ test "Delete removes the mark that a click has chosen, and not the one beside it
   expect tab.texts(css(".chosen-mark b")) == ["Rose B"]
   tab.press("delete")
   expect saved_marks(tab, 0) == [(-400, 400), (10, 400), (400, 400)]
+}
+
+test "after a click or a pull anywhere on a curve, the keys move just the mark that's lit up" {
+  set_time_limit(3m)
+  piece = tangle(u64(each(0..6)))
+  tab = open_with(piece)
+  tab.click(role(:tab, "Rose"))
+  for track in Pattern.of(piece).tracks {
+    for along in track.marks_along + [track.marks_along[1] / 2] {
+      (x, y) = (rounded(track.place_at(along).x), rounded(track.place_at(along).y))
+      is_mark = track.marks_along.has(along)
+      page_helpers.drag(tab, if is_mark { [(x, y)] } else { [(x, y), (x + 30, y)] })
+      [lit] = tab.texts(css(".handle[aria-pressed=true] .grip > text")) else continue
+      at = Int(lit[0]) - 'A'
+      var marks = places(tab, ".handle")
+
+      // Of the marks on one spot, the last is drawn on top.
+      if is_mark { expect not marks[at + 1..].has(marks[at]) }
+
+      (key, step) = if marks[at].1 > 400 { ("down", -5) } else { ("up", 5) }
+      tab.press(key)
+      marks[at].1 += step
+      expect places(tab, ".handle") == marks
+      for _ in 0..2 { tab.press("ctrl+z") }
+    }
+  }
 }
