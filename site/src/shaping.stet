@@ -64,7 +64,13 @@ pub fn release(event: PointerEvent) {
   if @pull?.pointer != event.id { return }
   @pull = none
   if studio.draft is some(draft) { studio.save(draft) }
+
+  // The browser gave the focus to whatever was on top, which may not be the mark that was held.
+  if studio.chosen_mark is some(mark) { focus_on(mark) }
 }
+
+// The keys go to the handle that has the focus.
+fn focus_on(mark: Size) { Window.focus("mark-{mark}") }
 
 pub fn cancel() {
   @pull = none

@@ -22,6 +22,7 @@ pub fn hold_at(piece: Piece, tracks: [Track], chosen: Size, place: Vector, reach
   if mark.distance <= reach { mark.hold } else { curve.hold }
 }
 
+// Of several marks on one spot, it's the last, which is drawn on top.
 fn nearest_mark(piece: Piece, file: Size, place: Vector) -> Candidate {
   marks = piece.files[file].marks
   nearest(List.filled_by(marks.size, mark => {
@@ -30,7 +31,7 @@ fn nearest_mark(piece: Piece, file: Size, place: Vector) -> Candidate {
       hold: Hold { file, mark, is_new: false, place: at },
       distance: (place - at).length(),
     }
-  }))
+  }).reversed())
 }
 
 fn nearest_span(track: Track, file: Size, place: Vector) -> Candidate {

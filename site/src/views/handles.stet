@@ -12,6 +12,7 @@ pub view Handles(index: Size, fit: Frame) {
 
   for i, mark in file.marks key i {
     <g
+      id="mark-{i}"
       class="handle ribbon-{file.ribbon.name}"
       transform="translate({fit.point(Vector.of(mark.spot))})"
       tabindex="0"
