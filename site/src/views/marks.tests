@@ -74,3 +74,10 @@ test "a cue is a whole count before the first pin, and a new one clears the dela
   enter(tab, "Cue", "3")
   expect tab.texts(css(".flag")) == ["enter 3", "count 17"]
 }
+
+test "the keys alone can add a mark after any other, and go on to move it" {
+  tab = open_line()
+  tab.focus("Mark A")
+  for key in ["tab", "tab", "+", "shift+up"] { tab.press(key) }
+  expect saved_marks(tab, 0) == [(-400, 250), (-180, 250), (0, 250), (200, 300), (400, 250)]
+}
