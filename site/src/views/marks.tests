@@ -81,3 +81,23 @@ test "the keys alone can add a mark after any other, and go on to move it" {
   for key in ["tab", "tab", "+", "shift+up"] { tab.press(key) }
   expect saved_marks(tab, 0) == [(-400, 250), (-180, 250), (0, 250), (200, 300), (400, 250)]
 }
+
+// Tab can't get from a mark to these buttons without choosing other marks on the way.
+test "each button of the chosen mark names a key that does the same on its handle" {
+  handle = "Mark {each("A", "B", "C", "D")}"
+  tab = open_line()
+  before = tab.stored(:local, "piece")
+  tab.focus(handle)
+  for n in 1..=tab.count(css(".prompt > button")) {
+    button = css(".prompt > :nth-child({n} of button)")
+    key = tab.attribute(button, "data-tip-keys") else panic("this button has no key")
+    if not tab.is_disabled(button) { tab.click(button) }
+    by_button = tab.stored(:local, "piece")
+    tab.store(:local, "piece", before)
+    tab.press_in(handle, key.lower_ascii())
+    expect tab.stored(:local, "piece") == by_button
+    tab.store(:local, "piece", before)
+    tab.focus("Play")
+    tab.focus(handle)
+  }
+}
