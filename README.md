@@ -21,8 +21,8 @@ are experimental, and it has only been tried in Chromium.
    or says why it can't. *Find the best entries* tries every mix of delays for all the files.
 4. **Play it, and print the cards.** A piece can also be downloaded, and opened elsewhere.
 
-The arrow keys move a focused mark, and Delete removes it. P plays, the comma and the period step by a
-count, Ctrl+Z undoes, and Escape drops a drag.
+The arrow keys move a focused mark, + adds one after it, and Delete removes it. P plays, the comma and
+the period step by a count, Ctrl+Z undoes, and Escape drops a drag.
 
 ## How it reads the brief
 

@@ -98,12 +98,14 @@ pub fn nudge(file: Size, mark: Size, across: Int, up: Int) {
   _ = apply(file, :move(mark, studio.piece.stage.nearest(spot.x + across, spot.y + up)))
 }
 
-// Adds a mark on the curve, halfway from one mark to the next.
+// Adds a mark on the curve, halfway from one mark to the next. Nothing comes after the exit.
 pub fn add_after(file: Size, mark: Size) {
   track = studio.pattern.tracks[file]
+  if mark == track.marks_along.size - 1 { return }
   halfway = snapped(track.place_at((track.marks_along[mark] + track.marks_along[mark + 1]) / 2))
   if not apply(file, :insert(mark + 1, halfway)) { return say_full() }
   studio.choose(studio.piece.files[file].ribbon, mark: mark + 1)
+  focus_on(mark + 1)
 }
 
 pub fn remove(file: Size, mark: Size) {

@@ -51,6 +51,7 @@ fn press_key(event: KeyEvent, file: Size, mark: Size) {
     "ArrowRight" => shaping.nudge(file, mark, step, 0)
     "ArrowUp" => shaping.nudge(file, mark, 0, step)
     "ArrowDown" => shaping.nudge(file, mark, 0, -step)
+    "+" => if not event.repeat { shaping.add_after(file, mark) }
     "Delete" | "Backspace" => if not event.repeat { shaping.remove(file, mark) }
     else => return
   }

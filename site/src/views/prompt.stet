@@ -38,6 +38,7 @@ view MarkControls(index: Size, mark: Size) {
     class="ghost icon small"
     aria-label="Add a mark after this one"
     data-tip="Add a mark after this one"
+    data-tip-keys="+"
     disabled={mark == file.marks.size - 1}
     on.click={shaping.add_after(index, mark)}
   >
@@ -47,6 +48,7 @@ view MarkControls(index: Size, mark: Size) {
     class="ghost icon small"
     aria-label="Remove this mark"
     data-tip="Remove this mark"
+    data-tip-keys="Delete"
     on.click={shaping.remove(index, mark)}
   >
     <Icon name={icons.trash_2}/>
