@@ -200,3 +200,13 @@ test "a pause that bends a lone file into a dead end doesn't make it a zipper" {
   tab = open_with(piece_of([DanceFile { ..trio(:rose, marks), spacing: 12 }]))
   expect verdict(tab)[0] == "Safe, but not a zipper"
 }
+
+test "when the easy stride is over the limit, the page says to shorten it" {
+  tab = open_with(piece_of([trio(:rose, [mark(-400, 400), mark(400, 400)])]))
+  enter(tab, "Longest stride", "45")
+  expect tab.texts(css(".advice"))
+    == ["No delay is offered. Rose’s easy stride is over the limit, so shorten it."]
+  expect tab.texts(css(".hint")) == ["Shorten an easy stride, or leave more counts for a pin."]
+  enter(tab, "Easy stride", "45")
+  expect offered(tab).size == 16
+}
