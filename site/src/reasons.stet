@@ -3,6 +3,7 @@ import ./rules/crossings { Crossing }
 import ./rules/dance_file { letter }
 import ./rules/piece { Piece }
 import ./rules/plan { Pattern, Problem }
+import ./rules/track { mm_per_cm }
 import ./words
 
 // Such as "Rose and Gold", or "Rose’s loop".
@@ -31,6 +32,9 @@ pub fn advice(piece: Piece, pattern: Pattern, problems: [Problem], file: Size) -
       :too_long(other, _) if other != file => {
         return "{piece.files[other].ribbon.label}’s strides are too long, whatever {name} does."
       }
+      :too_long(_, _) if is_easy_stride_too_long(piece, pattern, file) => {
+        return "{name}’s easy stride is over the limit, so shorten it."
+      }
       :too_close(at, _) => {
         crossing = pattern.crossings[at]
         if crossing.first != file and crossing.second != file {
@@ -46,6 +50,14 @@ pub fn advice(piece: Piece, pattern: Pattern, problems: [Problem], file: Size) -
   }
 
   "Try dragging a curve, moving a pin, or leaving more counts between dancers."
+}
+
+// The easy stride sets the steps after the last pin, and no delay changes those.
+fn is_easy_stride_too_long(piece: Piece, pattern: Pattern, file: Size) -> Bool {
+  along = pattern.tracks[file].marks_along
+  last_pin = piece.files[file].marks.find_last_where(it => it.pin is not none) else 0
+  stride = pattern.walks(piece)[file].stride_between(along[last_pin], along[along.size - 1])
+  stride > piece.limits.stride * mm_per_cm
 }
 
 fn pin_before(crossing: Crossing, piece: Piece, pattern: Pattern, file: Size) -> Int? {

@@ -71,7 +71,13 @@ view Bad() {
       <p>{reasons.problem(problem, studio.piece)}</p>
     }
     if problems.size < most_listed {
-      <p class="hint">"Delay a file’s entry, or change its curve."</p>
+      <p class="hint">
+        if problems.any(problem => problem is :too_close(..)) {
+          "Delay a file’s entry, or change its curve."
+        } else {
+          "Shorten an easy stride, or leave more counts for a pin."
+        }
+      </p>
     }
   </div>
 }
