@@ -63,8 +63,9 @@ were measured and the crossings that were found. Measuring and finding are only 
 - **Entries fall on whole counts.**
 - **A delay is offered only if every crossing that was found has the requested gap, and nobody's stride
   exceeds the limit.** That covers all the files, and not just the delayed one. Every such delay is
-  offered, if it leaves a count before the first pin. The starred one ranks best among them, and is the
-  shortest that does. Counting the zippers and the goings between, which decide the rank, is only tested.
+  offered, if it leaves a count before the first pin. Each is ranked by how the piece threads with that
+  delay. The starred one ranks best among them, and is the shortest that does.
+  Counting the zippers and the goings between, which decide the rank, is only tested.
 - **Find the best entries changes nothing but the delays, and what it finds keeps to those limits.**
   If it finds none, no mix of delays does. That its mix is the best of the safe ones is only tested.
 - In a piece that keeps to those limits, nobody covers more than the longest stride from one count to

@@ -70,6 +70,13 @@ pub fn try_delays(piece: Piece, pattern: Pattern, file: Size) -> List<Outcome> {
       == (piece.delayed(file, delay) is some(delayed) and is_safe(delayed, pattern))
   }
 
+  // An offer is ranked by how the piece threads with that delay.
+  claim every delay: Delay {
+    if result[delay] is :offered(threading) and piece.delayed(file, delay) is some(delayed) {
+      threading == Threading.of(pattern.crossings, pattern.walks(delayed))
+    }
+  }
+
   List.filled_by(longest_delay + 1, delay => try_delay(piece, pattern, file, delay))
 }
 
