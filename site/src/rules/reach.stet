@@ -25,13 +25,15 @@ pub fn hold_at(piece: Piece, tracks: [Track], chosen: Size, place: Vector, reach
 // Of several marks on one spot, it's the last, which is drawn on top.
 fn nearest_mark(piece: Piece, file: Size, place: Vector) -> Candidate {
   marks = piece.files[file].marks
-  nearest(List.filled_by(marks.size, mark => {
+  candidates = List.filled_by(marks.size, mark => {
     at = Vector.of(marks[mark].spot)
     Candidate {
       hold: Hold { file, mark, is_new: false, place: at },
       distance: (place - at).length(),
     }
-  }).reversed())
+  })
+
+  nearest(candidates.reversed())
 }
 
 fn nearest_span(track: Track, file: Size, place: Vector) -> Candidate {
