@@ -12,6 +12,25 @@ are experimental, and it has only been tried in Chromium.
     stet prove          # proves the claims
     stet release        # writes the site to site/dist
 
+## Questions for the owner
+
+1. **Should a delay that makes two dancers hit each other be offered?** It is, if their curves just miss,
+   cut at a shallow angle, or meet where one dancer is creeping. Its tile says *Clear* or *Zipper*, and
+   it may get the star or be found as the best. Only the 30 cm warning tells. A refit can cause this,
+   since it rounds marks to 5 cm: a 10 by 8 m piece with a shared diagonal, refitted to 8.3 by 6.6 m,
+   sends two dancers head on 2 cm apart with every tile *Clear*. Such delays could be withdrawn, or
+   marked and ranked last.
+2. **Should a card carry that warning?** It's printed once above the cards, so one that's cut out lacks it.
+3. **Should a refused tile give the tightest gap?** It gives the first that's too small. In the first
+   example, Gold's +1 says *Gap 0.64*, and its other crossing has 0.36.
+4. **Should the least gap go in quarters of a count?** Cards round to quarters, so with any other gap,
+   two cards' counts can be up to a quarter closer than it, and under 0.25 they can be the same.
+5. **Should two unpinned marks on one spot need the least gap?** They do, though nobody stops. So a file
+   that's spaced closer than the gap gets no offer with them, and does without.
+6. **Is one piece in a browser enough?** Opening another, in any tab, replaces it, and Undo only brings it
+   back until a reload. A browser that's killed can lose its last minute, and a saved piece that can't be
+   read gives way to the first example without a word. A download is the only other copy.
+
 ## Using it
 
 1. **Shape the floor.** Drag a mark, or pull a curve anywhere to make a new one. *Add dancers* draws
@@ -30,6 +49,7 @@ the period step by a count, Ctrl+Z undoes, and Escape drops a drag.
   counts apart. Steps are even between pins. With no pin ahead, they're the file's *easy stride*,
   shortened so that the exit falls on a count.
 - A delay moves the entry and not the pins, so it lengthens the strides up to the first pin.
+  A new cue clears the delay, and a pinned mark that becomes the entry loses its pin.
 - A crossing is anywhere that two curves cross, touch or share a lane, or where a file loops through
   itself or stands still. Two marks on one spot, pinned to different counts, make such a pause.
 - Two curves share a lane where they stay within 5 mm of each other from one mark to another, of either
@@ -49,14 +69,15 @@ the period step by a count, Ctrl+Z undoes, and Escape drops a drag.
   within 30 cm, center to center, in the verdict and in a refit's preview. That warning doesn't withdraw
   an offer. It waits until a dragged curve is let go, and till then the verdict calls nothing safe.
 - A field that refuses a number gives its name and its range, and the piece stays as it was. A comma
-  does for a decimal point.
+  does for a decimal point. A number is saved on Enter or when its field is left, and a dancer's name
+  as it's typed.
 - Distances are kept to a millimeter, and times to a hundredth of a count. A piece has up to 4 files,
   each with up to 16 dancers, 12 marks and 15 counts of delay.
 
 ## The rules that it keeps
 
-These are proved, for calls that return, in site/src/rules. The proofs start from the curves as they
-were measured and the crossings that were found. Measuring and finding are only tested.
+These are proved, for calls that return. The proofs start from the curves as they were measured and
+the crossings that were found. Measuring and finding are only tested.
 
 - **Dancers keep their order within a file.** At no moment is a dancer further along than one who is
   ahead of her, and she gets to every place at least a count later.
@@ -72,22 +93,24 @@ were measured and the crossings that were found. Measuring and finding are only 
   the next, and no two dancers are due together at a crossing that was found, even in their own file's
   loop. A dancer comes to a pause that was found at least the gap after the one before her has left it.
 - The crossings and files that are blamed are just the ones at fault, and the tightest gap is the
-  widest that every crossing keeps, as far as the 8 counts that can be asked for.
+  widest that every crossing keeps, as far as the 8 counts that can be asked for. The figure that's
+  given with each problem is only tested.
 - The leader is on each pinned mark on its count, and ends on the last mark. Any two steps with no pin
   between them are within a millimeter of each other. After the last pin, none is longer than the
   easy stride, and there are as few as that allows.
 - **A card follows the walk that it's given.** It has every mark and every crossing of that walk, at
   the moment when she gets there, with each mark's spot and the longest stride on the way to it. It
   only sends her on from a mark if the next is somewhere else. A lane is given by one of its points,
-  and the only other lines are for pauses. So in a piece that keeps to
-  the limits, no card asks for a longer stride, and the moments on two files' cards at a crossing are at
-  least the gap apart. Rounding a moment to a quarter moves it by less than an eighth of a count.
+  and the only other lines are for pauses. So in a piece that keeps to the limits, no card asks for a
+  longer stride, and the moments on two files' cards at a crossing are at least the gap apart before
+  they're rounded. Rounding a moment to a quarter moves it by less than an eighth of a count.
 - A card has her enter on her count and reach a pinned mark on its count, later than her leader by
   just her place in the file. That holds if each mark was measured as further than the one before,
   starting from 0, which is only tested.
 - A pause is never a zipper, and nobody goes between two others in it. The same goes for a file's own
   loop or lane, if each dancer has been through both ways before the next comes.
 - A refit leaves every mark on the stage, and changes nothing but the stage and where the marks are.
+  That it keeps the pattern's shape is only tested.
 
 These are checked as the page runs, whenever a piece is changed or opened: its marks are on the stage,
 and its pins come in order after the entry. The two functions that check it have proved claims.
@@ -99,11 +122,13 @@ marks on other curves, and compare the page's answers with plain models:
   a meter between two files is part of a crossing, to within 3 cm along the curves. Every delay that's
   offered or found has the gap at those points and marks.
 - The closest pass is right to within 2 cm, against a look at every two dancers on every hundredth of
-  a count. So when the verdict has neither a problem nor a warning, nobody meets on the floor.
+  a count. So when the verdict is green, nobody meets on the floor. A refit's preview warns just when
+  the verdict will, and a held curve isn't called safe if it will be warned of.
 - The search's mix is as good as the best of all the mixes, for up to two files. For three, it's
   compared with some of them.
 - A dancer is on each spot of her card at its moment, and whom she goes between agrees with the other
-  cards. Each span is as long as a tape along it would say.
+  cards. She moves off wherever it says *Go on*, and stands until it does. Each span is as long as a
+  tape along it would say.
 
 The offers are also compared with a separate model of two straight files. Straight lanes are drawn at
 many angles, to check that they get the same offers and that no two dancers meet in them. Other tests
