@@ -210,3 +210,18 @@ test "when the easy stride is over the limit, the page says to shorten it" {
   enter(tab, "Easy stride", "45")
   expect offered(tab).size == 16
 }
+
+// With Gold a count late, crossing 1 has a gap of 0.64, and crossing 2 has 0.36.
+test "a tile that's refused for a gap gives the tightest, and its tip names that crossing" {
+  tab = open_tab("/")
+  expect captions(tab)[..11] == [
+    "Collision", "Gap 0.36", "Gap 0.71", "Zipper", "Zipper", "Gap 0.79", "Gap 0.14", "Gap 0.5",
+    "Zipper", "Gap 0.79", "Stride 82 cm",
+  ]
+  expect tab.texts(css(".tile.best strong")) == ["+4"]
+  for least_gap in ["1", "0.6"] {
+    enter(tab, "Least gap", least_gap)
+    expect tab.attribute("Delay 1: Gap 0.36", "data-tip")
+      == "Enter on count 2. Crossing 2 has a gap of only 0.36 counts."
+  }
+}
