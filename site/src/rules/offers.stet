@@ -61,6 +61,16 @@ pub spec fn is_safe(piece: Piece, pattern: Pattern) -> Bool {
   plan.is_safe(pattern.crossings, pattern.walks(piece), piece.limits)
 }
 
+spec fn is_tightest(at: Size, gap: Int, crossings: [Crossing], walks: [Walk]) -> Bool {
+  at < crossings.size and every asked: Gap {
+    if asked <= gap {
+      every crossing in crossings { plan.has_gap(crossing, walks, asked) }
+    } else {
+      not plan.has_gap(crossings[at], walks, asked)
+    }
+  }
+}
+
 // The outcome of each delay from 0 up. A delay is offered if the whole piece is then safe, and only
 // then.
 pub fn try_delays(piece: Piece, pattern: Pattern, file: Size) -> List<Outcome> {
@@ -74,6 +84,15 @@ pub fn try_delays(piece: Piece, pattern: Pattern, file: Size) -> List<Outcome> {
   claim every delay: Delay {
     if result[delay] is :offered(threading) and piece.delayed(file, delay) is some(delayed) {
       threading == Threading.of(pattern.crossings, pattern.walks(delayed))
+    }
+  }
+
+  // One that's refused for a gap gives the widest that every crossing keeps, and names a crossing
+  // that keeps no more. So asking for that gap is enough.
+  claim every delay: Delay {
+    if result[delay] is :refused(:too_close(at, gap))
+        and piece.delayed(file, delay) is some(delayed) {
+      is_tightest(at, gap, pattern.crossings, pattern.walks(delayed))
     }
   }
 

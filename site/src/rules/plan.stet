@@ -1,6 +1,6 @@
 // What follows from a piece: its tracks, its crossings, everyone's steps, and what's wrong with it.
 import ./crossings { Contact, Crossing }
-import ./piece { Limits, Piece, ticks_per_count }
+import ./piece { Gap, Limits, Piece, ticks_per_count }
 import ./track { Track, mm_per_cm }
 import ./walk { Walk }
 import ./zipper { Pass }
@@ -26,10 +26,13 @@ pub fn Pattern.walks(self, piece: Piece) -> List<Walk> {
 
 // The brief's rule: every crossing has the requested gap, and nobody's stride exceeds the limit.
 pub spec fn is_safe(crossings: [Crossing], walks: [Walk], limits: Limits) -> Bool {
-  (every crossing in crossings {
-    max(crossing.first, crossing.second) < walks.size
-      and zipper.keeps_gap(crossing, walks[crossing.first], walks[crossing.second], limits.gap)
-  }) and every walk in walks { keeps_stride(walk, limits) }
+  (every crossing in crossings { has_gap(crossing, walks, limits.gap) })
+    and every walk in walks { keeps_stride(walk, limits) }
+}
+
+pub spec fn has_gap(crossing: Crossing, walks: [Walk], gap: Int) -> Bool {
+  max(crossing.first, crossing.second) < walks.size
+    and zipper.keeps_gap(crossing, walks[crossing.first], walks[crossing.second], gap)
 }
 
 pub spec fn keeps_stride(walk: Walk, limits: Limits) -> Bool {
@@ -106,6 +109,14 @@ pub fn problems(crossings: [Crossing], walks: [Walk], limits: Limits) -> List<Pr
   claim every file, walk in walks {
     (any problem in result { problem is :too_long(named, _) and named == file })
       != keeps_stride(walk, limits)
+  }
+
+  // A crossing's figure is the widest gap that it keeps.
+  claim every problem in result {
+    if problem is :too_close(at, gap) {
+      at < crossings.size
+        and every asked: Gap { has_gap(crossings[at], walks, asked) == (asked <= gap) }
+    }
   }
 
   var found = List<Problem>()
