@@ -1,7 +1,7 @@
 // Tries each entry delay for one file, with the others left as they are.
 import ./crossings { Crossing }
 import ./dance_file { Delay, longest_delay }
-import ./piece { Gap, Piece, ticks_per_count }
+import ./piece { Gap, Limits, Piece, ticks_per_count }
 import ./plan { Pattern, Problem }
 import ./walk { Walk }
 import ./zipper
@@ -54,7 +54,7 @@ pub fn Threading.rank(self) -> (Int, Int, Int) {
   (@zippers, @threaded, if @threaded > 0 { quarters } else { 0 })
 }
 
-// A refusal gives the first problem that was found.
+// A refusal gives a stride that's too long if there is one, and otherwise the tightest gap.
 pub type Outcome = offered(Threading) | refused(Problem) | misses_pin
 
 pub spec fn is_safe(piece: Piece, pattern: Pattern) -> Bool {
@@ -102,10 +102,18 @@ pub fn try_delays(piece: Piece, pattern: Pattern, file: Size) -> List<Outcome> {
 fn try_delay(piece: Piece, pattern: Pattern, file: Size, delay: Delay) -> Outcome {
   delayed = piece.delayed(file, delay) else return :misses_pin
   walks = pattern.walks(delayed)
-  match plan.problems(pattern.crossings, walks, piece.limits).first() {
+  match refusal(pattern.crossings, walks, piece.limits) {
     some(problem) => :refused(problem)
     none => :offered(Threading.of(pattern.crossings, walks))
   }
+}
+
+fn refusal(crossings: [Crossing], walks: [Walk], limits: Limits) -> Problem? {
+  claim (result is none) == plan.is_safe(crossings, walks, limits)
+  claim if result is some(:too_close(at, gap)) { is_tightest(at, gap, crossings, walks) }
+
+  plan.problems(crossings, walks, limits)
+    .min_by(problem => if problem is :too_close(_, gap) { gap } else { -1 })
 }
 
 // The offered delay that threads best. Of several that are as good, it's the shortest.

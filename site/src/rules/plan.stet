@@ -103,7 +103,7 @@ pub fn problems(crossings: [Crossing], walks: [Walk], limits: Limits) -> List<Pr
   // The crossings and files that it names are just the ones at fault.
   claim every at, crossing in crossings {
     (any problem in result { problem is :too_close(named, _) and named == at })
-      != zipper.keeps_gap(crossing, walks[crossing.first], walks[crossing.second], limits.gap)
+      != has_gap(crossing, walks, limits.gap)
   }
 
   claim every file, walk in walks {
