@@ -1,5 +1,5 @@
 // Pieces whose figures can be worked out by hand.
-import ./dance_file { Count, DanceFile, Mark, Ribbon }
+import ./dance_file { Count, DanceFile, Mark, Ribbon, Spacing }
 import ./piece { Piece }
 import ./stage { Across, Spot, Stage, Upstage }
 
@@ -37,4 +37,10 @@ pub fn pausing_rose(from: Count? = 5, to: Count? = 7) -> DanceFile {
     mark(-200, 400, pin: to),
     mark(400, 400),
   ])
+}
+
+// Two mirrored diagonals, which cut in the middle at 53 degrees.
+pub fn plain_x(spacing: Spacing) -> Piece {
+  rose = DanceFile { ..trio(:rose, [mark(-400, 200), mark(400, 600)]), spacing }
+  piece_of([copy rose, rose.mirrored(:gold)])
 }

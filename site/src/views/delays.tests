@@ -1,7 +1,9 @@
 import test_tabs { BrowserTab, css, open_tab, role }
 import ../page_helpers { enter, open_with }
 import ../rules/dance_file { DanceFile }
-import ../rules/helpers { diagonal, mark, pausing_rose, piece_of, plus_sign, soloist, trio }
+import ../rules/helpers {
+  diagonal, mark, pausing_rose, piece_of, plain_x, plus_sign, soloist, trio,
+}
 
 with test_tabs
 
@@ -224,4 +226,49 @@ test "a tile that's refused for a gap gives the tightest, and its tip names that
     expect tab.attribute("Delay 1: Gap 0.36", "data-tip")
       == "Enter on count 2. Crossing 2 has a gap of only 0.36 counts."
   }
+}
+
+// Marks land on a 5 cm grid, so after the refit the two diagonals just miss each other.
+test "soloists whom a refit sends head on are held back until they have room" {
+  gold = soloist(:gold, [mark(200, 250), mark(-200, 550)])
+  tab = open_with(piece_of([soloist(:rose, diagonal()), gold]))
+  tab.click("Refit the stage")
+  tab.type("Width", "8.3")
+  tab.type("Depth", "6.6")
+  tab.click("Refit")
+  for (file, brushes) in [("Gold", 14), ("Rose", 6)] {
+    tab.click(role(:tab, file))
+    expect captions(tab).map(it => "{it.cut(' ').0}")
+      == tiles([(brushes, "Brush"), (16 - brushes, "Clear")])
+    expect tab.texts(css(".tile.best strong")) == ["+{brushes}"]
+  }
+
+  tab.click("Find the best entries")
+  expect tab.has_text(css(".toast"), "The best entries are Rose on 7, Gold on 1.")
+  expect tab.texts(css(".closest")) == ["Rose 1 and Gold 1 pass 61 cm apart."]
+}
+
+// Three counts apart, one of Rose's dancers is always within a count of one of Gold's.
+test "a zipper in which dancers would brush isn't offered, starred or found" {
+  tab = open_with(plain_x(3))
+  brush = "Brush 22 cm"
+  expect captions(tab) == tiles([
+    (1, "Collision"),
+    (2, brush),
+    (1, "Collision"),
+    (2, brush),
+    (1, "Collision"),
+    (1, brush),
+    (8, "Clear"),
+  ])
+  expect offered(tab)[0] == "+8" and tab.texts(css(".tile.best strong")) == ["+8"]
+  expect tab.attribute("Delay 5: {brush}", "data-tip")
+    == "Enter on count 6. Rose 3 and Gold 1 brush, only 22 cm apart."
+  tab.fire_event("Delay 1: {brush}", "click")
+  expect tab.texts(css(".tile[aria-pressed=true] strong")) == ["+0"]
+
+  tab.click("Find the best entries")
+  expect tab.has_text(css(".toast"), "The best entries are Rose on 1, Gold on 9.")
+  expect verdict(tab)[0] == "Safe, but not a zipper"
+  expect tab.texts(css(".closest")) == ["Rose 3 and Gold 1 pass 44 cm apart."]
 }
