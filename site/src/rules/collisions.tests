@@ -1,11 +1,12 @@
 // Checks the crossings that are found, and the delays that are offered, against a plain model of
 // the floor. It tries every segment against every other, and shares no sums with the page.
 import ./crossings { Crossing }
+import ./dance_file { Delay }
 import ./offers
 import ./piece { Piece }
 import ./plan { Pattern }
 import ./search
-import ./tangles { tangle }
+import ./tangles { least_distance, tangle }
 import ./track { Track, Vertex }
 import ./vector { Vector }
 import ./walk { Walk }
@@ -214,4 +215,36 @@ test "every delay that's offered or found has the gap wherever curves meet" (see
   if search.thread_all(piece, pattern) is some(found) {
     expect too_close(found, pattern, all) == []
   }
+}
+
+// How many centimeters the nearest two dancers have to spare, before that would round to under 30.
+fn spare_room(piece: Piece, pattern: Pattern) -> F64 {
+  (least_distance(pattern.tracks, pattern.walks(piece)) else F64.infinity()) - 29.5
+}
+
+// The model's sums may differ from the page's by this many centimeters.
+const rounding = 0.001
+
+test "a delay that keeps the gap and the stride is offered just if nobody brushes on the floor" (
+  seed: u64,
+  delay: Delay,
+) {
+  piece = tangle(seed)
+  pattern = Pattern.of(piece)
+  file = delay % piece.files.size
+  delayed = piece.delayed(file, delay) else return
+  if not plan.problems(pattern.crossings, pattern.walks(delayed), piece.limits).is_empty() {
+    return
+  }
+
+  spare = spare_room(delayed, pattern)
+  is_offered = offers.try_delays(piece, pattern, file)[delay] is :offered(_)
+  expect if is_offered { spare > -rounding } else { spare < rounding }
+}
+
+test "nobody brushes on the floor with the delays that the search finds" (seed: u64) {
+  piece = tangle(seed)
+  pattern = Pattern.of(piece)
+  found = search.thread_all(piece, pattern) else return
+  expect spare_room(found, pattern) > -rounding
 }
