@@ -1,10 +1,10 @@
 // Files whose marks all lie on one straight line, which may run any way across the stage.
 import ./dance_file { DanceFile, Mark, Ribbon }
 import ./helpers { diagonal, mark, piece_of, soloist }
-import ./moments
 import ./offers { Outcome }
 import ./piece { Limits, Piece }
 import ./plan { Pattern }
+import ./room
 import ./search
 import ./stage { Stage }
 
@@ -53,7 +53,7 @@ test "a straight lane gets the same offers whichever way it runs" (rose: Way, go
 
 // This goes by where the dancers are on the floor, and knows nothing of crossings.
 fn do_dancers_meet(piece: Piece, pattern: Pattern) -> Bool {
-  moments.closest_pass(pattern.tracks, pattern.walks(piece)) is some(brush) and brush.distance < 0.5
+  room.closest_pass(pattern.trails(), pattern.walks(piece))?.distance == 0
 }
 
 test "no delay is offered or found by which two dancers meet in a lane" (

@@ -2,6 +2,7 @@
 import ./crossings { Contact, Crossing }
 import ./piece { Gap, Limits, Piece, ticks_per_count }
 import ./track { Track, mm_per_cm }
+import ./trail { Trail }
 import ./walk { Walk }
 import ./zipper { Pass }
 
@@ -16,6 +17,9 @@ pub fn Pattern.of(piece: Piece) -> Pattern {
 
 // How many crossings could be zippers, which is all but the pauses.
 pub fn Pattern.most_zippers(self) -> Int { @crossings.count(it => not it.is_pause()) }
+
+// These take longer to make than the rest of a pattern, and aren't needed while a curve is dragged.
+pub fn Pattern.trails(self) -> List<Trail> { @tracks.map(track => Trail(track)) }
 
 pub fn Pattern.walks(self, piece: Piece) -> List<Walk> {
   claim result.size == piece.files.size

@@ -156,6 +156,9 @@ pub fn Walk.entry_of(self, dancer: Int) -> Int { @entry + dancer * @spacing }
 
 pub fn Walk.exit_of(self, dancer: Int) -> Int { @entry_of(dancer) + @footfalls.size - 1 }
 
+// How many ticks each dancer takes from her entry to her exit.
+pub fn Walk.duration(self) -> Int { (@footfalls.size - 1) * ticks_per_count }
+
 pub fn Walk.is_on_stage(self, dancer: Int, time: Int) -> Bool {
   @entry_of(dancer) * ticks_per_count <= time <= @exit_of(dancer) * ticks_per_count
 }
@@ -176,7 +179,8 @@ pub fn Walk.along(self, dancer: Int, time: Int) -> Int {
   @leader_along(time - @entry_of(dancer) * ticks_per_count)
 }
 
-fn Walk.leader_along(self, since_entry: Int) -> Int {
+// How far along any dancer is, so many ticks after her own entry.
+pub fn Walk.leader_along(self, since_entry: Int) -> Int {
   if since_entry <= 0 { return 0 }
   step = since_entry / ticks_per_count
   if step >= @footfalls.size - 1 { return @footfalls[@footfalls.size - 1] }

@@ -1,7 +1,6 @@
 // Says how near two dancers come to each other, and warns if they'd brush.
 import ../playback
-import ../rules/moments { Figure }
-import ../rules/vector { rounded }
+import ../rules/room { Performer }
 import ../studio
 
 // Finding it takes a look at every moment of the piece, so that waits until a dragged curve is let
@@ -9,7 +8,7 @@ import ../studio
 pub live is_known = studio.draft is none
 
 live closest = if @is_known {
-  moments.closest_pass(studio.pattern.tracks, studio.walks)
+  room.closest_pass(studio.pattern.trails(), studio.walks)
 } else {
   none
 }
@@ -27,12 +26,12 @@ pub view ClosestPass() {
   <p class="closest">
     "{title(brush.one)} and {title(brush.other)} {if @is_tight { "brush, only" } else { "pass" }} "
     <button class="link" data-tip="Show this on the stage" on.click={playback.go_to(brush.time)}>
-      "{rounded(brush.distance)} cm apart"
+      "{brush.distance} cm apart"
     </button>
     "."
   </p>
 }
 
-fn title(figure: Figure) -> Text {
-  "{studio.piece.files[figure.file].ribbon.label} {figure.dancer + 1}"
+fn title(who: Performer) -> Text {
+  "{studio.piece.files[who.file].ribbon.label} {who.dancer + 1}"
 }

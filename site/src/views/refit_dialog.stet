@@ -1,13 +1,12 @@
 // Asks for another stage's size, and shows what the piece would be like on it.
 import icons { Icon }
 import widgets/dialog
-import ../rules/moments
 import ../rules/piece { Piece }
 import ../rules/plan { Pattern }
 import ../rules/quantities { Quantity }
 import ../rules/refit { Fit }
+import ../rules/room
 import ../rules/stage { Stage }
-import ../rules/vector { rounded }
 import ../studio
 import ../words
 import ./field { Field }
@@ -87,9 +86,9 @@ view Preview(piece: Piece) {
     "The longest stride would be {words.stride(after)}, and is now {words.stride(before)}. "
     if problems > 0 {
       "There would be {problems.with_noun("problem")} to mend."
-    } else if moments.closest_pass(pattern.tracks, walks) is some(brush) and brush.is_tight() {
+    } else if room.closest_pass(pattern.trails(), walks) is some(brush) and brush.is_tight() {
       "It would keep to the limits, but two dancers would brush, only "
-      "{rounded(brush.distance)} cm apart."
+      "{brush.distance} cm apart."
     } else {
       "Everything would keep to the limits."
     }

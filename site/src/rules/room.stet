@@ -1,0 +1,98 @@
+// How near dancers come to each other, anywhere on the stage. A time gap only covers places where
+// curves meet, and not curves that run close by each other, or a file that bunches up.
+import ./piece { ticks_per_count }
+import ./trail { Stretch, Trail, um_per_cm }
+import ./walk { Walk }
+
+// Two dancers whose centers are nearer than this, in centimeters, can't pass even side on.
+pub const shoulder_room = 30
+
+pub data Performer { file: Size, dancer: Int }
+
+// Two dancers at their nearest. The `distance` between their centers is to the nearest centimeter.
+pub data Brush { one: Performer, other: Performer, time: Int, distance: Int }
+
+pub fn Brush.is_tight(self) -> Bool { @distance < shoulder_room }
+
+// A file's way across the floor, and its steps along it.
+pub data Route { file: Size, trail: read Trail, walk: read Walk }
+
+// The nearest that any two dancers come, if that's `under` so many centimeters. By default, it's
+// however far that may be.
+pub fn closest_pass(trails: [Trail], walks: [Walk], under: Int = across_any_stage) -> Brush? {
+  var closest: Brush? = none
+  for later in 0..walks.size {
+    for earlier in 0..=later {
+      first = Route { file: earlier, trail: trails[earlier], walk: walks[earlier] }
+      second = Route { file: later, trail: trails[later], walk: walks[later] }
+      closest = closer(closest, closest_of(first, second, reach(closest, under)))
+    }
+  }
+
+  closest
+}
+
+const across_any_stage = 5000
+
+// The same for a dancer of one file and a dancer of another, or for two of one file.
+pub fn closest_of(first: Route, second: Route, under: Int) -> Brush? {
+  var closest: Brush? = none, lags = Set<Int>()
+  for one in 0..first.walk.dancers {
+    for other in (if first.file == second.file { one + 1 } else { 0 })..second.walk.dancers {
+      // Everyone takes their leader's steps, so two who enter as far apart as two before them only
+      // repeat that pass.
+      if not lags.add(second.walk.entry_of(other) - first.walk.entry_of(one)) { continue }
+      closest = closer(closest, pass_of(first, one, second, other, reach(closest, under)))
+    }
+  }
+
+  closest
+}
+
+// Of two passes that read the same, the earlier is the one to report.
+fn closer(one: Brush?, other: Brush?) -> Brush? {
+  (some(a), some(b)) = (one, other) else return if one is none { other } else { one }
+  if (b.distance, b.time) < (a.distance, a.time) { other } else { one }
+}
+
+// What a pass has to be under, to be as close as the closest so far.
+fn reach(closest: Brush?, under: Int) -> Int {
+  if closest is some(brush) { brush.distance + 1 } else { under }
+}
+
+fn pass_of(first: Route, one: Int, second: Route, other: Int, under: Int) -> Brush? {
+  entry = first.walk.entry_of(one)
+  lag = (second.walk.entry_of(other) - entry) * ticks_per_count
+  (from, to) = (max(0, lag), min(first.walk.duration(), lag + second.walk.duration()))
+  if from > to { return none }
+
+  limit = under * um_per_cm - um_per_cm / 2
+  look = nearest(first, second, lag, from, to, Look { since: from, distance: limit })
+  if look.distance == limit { return none }
+  Brush {
+    one: Performer { file: first.file, dancer: one },
+    other: Performer { file: second.file, dancer: other },
+    time: entry * ticks_per_count + look.since,
+    distance: (look.distance + um_per_cm / 2) / um_per_cm,
+  }
+}
+
+// How many micrometers apart two dancers are, so many ticks `since` the first one's entry.
+data Look { since: Int, distance: Int }
+
+// The tick on which they're nearest, unless none beats the `best` so far. The second enters `lag`
+// ticks after the first. Most of the time they're far apart, and that's ruled out in a few looks.
+fn nearest(first: Route, second: Route, lag: Int, from: Int, to: Int, best: Look) -> Look {
+  (own, theirs) = (first.stretch(from, to), second.stretch(from - lag, to - lag))
+  distance = first.trail.clearance(own, second.trail, theirs)
+  if distance >= best.distance { return best }
+  if from == to { return Look { since: from, distance } }
+
+  middle = (from + to) / 2
+  nearest(first, second, lag, middle + 1, to, nearest(first, second, lag, from, middle, best))
+}
+
+// The way that a dancer goes between two ticks since her entry.
+fn Route.stretch(self, from: Int, to: Int) -> Stretch {
+  Stretch { from: @walk.leader_along(from), to: @walk.leader_along(to) }
+}

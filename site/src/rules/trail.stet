@@ -1,0 +1,89 @@
+// A track as a table of where it is at each millimeter, for measuring between dancers. Places and
+// distances are in whole micrometers, so that no rounding can hide a near pass.
+import ./track { Track }
+import ./vector { rounded }
+
+pub const um_per_cm = 10_000
+
+// No two places on a stage differ by more than its longest side, across or up.
+const longest_side = 3000 * um_per_cm
+
+type Place = Int where -longest_side <= it <= longest_side
+type Apart = Int where 0 <= it <= 2 * longest_side
+
+// One coordinate of each place, and how much it has `moved` on the way there, to and fro.
+type Axis { places: List<Place>, moved: List<Int> }
+  claim @moved.size == @places.size and accounts_for(@moved, @places)
+
+spec fn accounts_for(moved: [Int], places: [Place]) -> Bool {
+  every later in 0..moved.size {
+    every earlier in 0..later {
+      (places[later] - places[earlier]).abs() <= moved[later] - moved[earlier]
+    }
+  }
+}
+
+fn Axis.new(take places: List<Place>) -> Axis {
+  var moved = List<Int>()
+  for i, place in places {
+    invariant moved.size == i and accounts_for(moved, places)
+
+    moved.push(if i == 0 { 0 } else { moved[i - 1] + (place - places[i - 1]).abs() })
+  }
+
+  Axis { places, moved }
+}
+
+// From so many millimeters along a track to so many, including both.
+pub data Stretch { from: Int, to: Int }
+
+// The least and the most that the coordinate can be. To go beyond its ends, it has to come back.
+fn Axis.bounds(self, stretch: Stretch) -> (Int, Int) {
+  claim every along in stretch.from..=stretch.to { result.0 <= @places[along] <= result.1 }
+  claim if stretch.from == stretch.to { result.0 == result.1 }
+
+  ends = @places[stretch.from] + @places[stretch.to]
+  moved = @moved[stretch.to] - @moved[stretch.from]
+  ((ends - moved) / 2, (ends + moved) / 2)
+}
+
+fn Axis.apart(self, own: Stretch, other: Axis, theirs: Stretch) -> Apart {
+  ((low, high), (other_low, other_high)) = (@bounds(own), other.bounds(theirs))
+  max(0, max(low - other_high, other_low - high))
+}
+
+pub type Trail { across: Axis, up: Axis }
+
+pub fn Trail.new(track: Track) -> Trail {
+  var across = List<Place>(), up = List<Place>()
+  for along in 0..=track.marks_along[track.marks_along.size - 1] {
+    place = track.place_at(along) * F64(um_per_cm)
+    across.push(rounded(place.x))
+    up.push(rounded(place.y))
+  }
+
+  Trail { across: Axis(across), up: Axis(up) }
+}
+
+// How far it is from a place on this trail to one on another.
+pub spec fn Trail.distance(self, here: Int, other: Trail, there: Int) -> Int {
+  diagonal(
+    (@across.places[here] - other.across.places[there]).abs(),
+    (@up.places[here] - other.up.places[there]).abs(),
+  )
+}
+
+// Two stretches are at least this far apart. For two single places, it's just how far they are.
+pub fn Trail.clearance(self, own: Stretch, other: Trail, theirs: Stretch) -> Int {
+  claim every here in own.from..=own.to {
+    every there in theirs.from..=theirs.to { result <= @distance(here, other, there) }
+  }
+
+  claim if own.from == own.to and theirs.from == theirs.to {
+    result == @distance(own.from, other, theirs.from)
+  }
+
+  diagonal(@across.apart(own, other.across, theirs), @up.apart(own, other.up, theirs))
+}
+
+fn diagonal(across: Apart, up: Apart) -> Int { (across * across + up * up).isqrt() }
