@@ -66,27 +66,40 @@ fn pass_of(first: Route, one: Int, second: Route, other: Int, under: Int) -> Bru
   (from, to) = (max(0, lag), min(first.walk.duration(), lag + second.walk.duration()))
   if from > to { return none }
 
-  limit = under * um_per_cm - um_per_cm / 2
-  look = nearest(first, second, lag, from, to, Look { since: from, distance: limit })
-  if look.distance == limit { return none }
+  look =
+    nearest(first, second, lag, from, to, Look { since: from, cm: under, to_beat: least_of(under) })
+  if look.cm == under { return none }
   Brush {
     one: Performer { file: first.file, dancer: one },
     other: Performer { file: second.file, dancer: other },
     time: entry * ticks_per_count + look.since,
-    distance: (look.distance + um_per_cm / 2) / um_per_cm,
+    distance: look.cm,
   }
 }
 
-// How many micrometers apart two dancers are, so many ticks `since` the first one's entry.
-data Look { since: Int, distance: Int }
+// Distances that should come out equal may differ by this many micrometers.
+const hair = 5
+
+// A half goes up even if it's a hair short, so that one distance rounds alike in any direction.
+fn whole_cm(um: Int) -> Int { (um + um_per_cm / 2 + hair) / um_per_cm }
+
+// The fewest micrometers that round to so many centimeters.
+fn least_of(cm: Int) -> Int { cm * um_per_cm - um_per_cm / 2 - hair }
+
+// How far apart two dancers are, so many ticks `since` the first one's entry. A later tick is only
+// nearer if it's under `to_beat` micrometers.
+data Look { since: Int, cm: Int, to_beat: Int }
 
 // The tick on which they're nearest, unless none beats the `best` so far. The second enters `lag`
 // ticks after the first. Most of the time they're far apart, and that's ruled out in a few looks.
 fn nearest(first: Route, second: Route, lag: Int, from: Int, to: Int, best: Look) -> Look {
   (own, theirs) = (first.stretch(from, to), second.stretch(from - lag, to - lag))
   distance = first.trail.clearance(own, second.trail, theirs)
-  if distance >= best.distance { return best }
-  if from == to { return Look { since: from, distance } }
+  if distance >= best.to_beat { return best }
+  if from == to {
+    cm = whole_cm(distance)
+    return Look { since: from, cm, to_beat: max(distance - hair, least_of(cm)) }
+  }
 
   middle = (from + to) / 2
   nearest(first, second, lag, middle + 1, to, nearest(first, second, lag, from, middle, best))

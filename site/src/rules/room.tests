@@ -1,8 +1,7 @@
+import ./dance_file { DanceFile }
+import ./helpers { mark, piece_of, trio }
 import ./plan { Pattern }
 import ./tangles { least_distance, tangle }
-
-// The model's sums aren't rounded to micrometers, so a half may go either way.
-fn rounds_to(exact: F64, whole: Int) -> Bool { (exact - F64(whole)).abs() <= 0.501 }
 
 test "the closest pass is as near as any two dancers ever come, to the nearest centimeter" (
   seed: u64,
@@ -14,12 +13,24 @@ test "the closest pass is as near as any two dancers ever come, to the nearest c
   least = least_distance(pattern.tracks, walks)
   expect (found is none) == (least is none)
   brush = found else return
-  expect rounds_to(least else panic("nobody"), brush.distance)
 
-  // The two who are named are that near at the moment that's given.
+  // The model's sums aren't rounded to micrometers, so a half may go either way.
+  expect ((least else panic("nobody")) - F64(brush.distance)).abs() <= 0.501
+
+  // The two who are named are drawn that near at the moment that's given. Drawing rounds a few mm.
   [one, other] = [brush.one, brush.other].map(it => {
     pattern.tracks[it.file].place_at(walks[it.file].along(it.dancer, brush.time))
   }) else panic("not two")
 
-  expect rounds_to((one - other).length(), brush.distance)
+  expect ((one - other).length() - F64(brush.distance)).abs() < 1.0
+}
+
+// Each takes 20 steps of 29.5 cm, a count behind the one before.
+test "a pass is as near, and is first seen at the same moment, whichever way a file runs" {
+  (across, up) = each((590, 0), (472, 354), (-354, 472), (0, 590))
+  marks = [mark(-across / 2, 100), mark(across / 2, 100 + up, pin: 21)]
+  piece = piece_of([DanceFile { ..trio(:rose, marks), spacing: 1 }])
+  pattern = Pattern.of(piece)
+  brush = closest_pass(pattern.trails(), pattern.walks(piece)) else panic("nobody")
+  expect (brush.one.dancer, brush.other.dancer, brush.time, brush.distance) == (0, 1, 200, 30)
 }

@@ -1,6 +1,6 @@
 // A track as a table of where it is at each millimeter, for measuring between dancers. Places and
 // distances are in whole micrometers, so that no rounding can hide a near pass.
-import ./track { Track }
+import ./track { Track, mm_per_cm }
 import ./vector { rounded }
 
 pub const um_per_cm = 10_000
@@ -54,10 +54,17 @@ fn Axis.apart(self, own: Stretch, other: Axis, theirs: Stretch) -> Apart {
 
 pub type Trail { across: Axis, up: Axis }
 
+// It follows the points, since the corners would make a diagonal zigzag.
 pub fn Trail.new(track: Track) -> Trail {
-  var across = List<Place>(), up = List<Place>()
-  for along in 0..=track.marks_along[track.marks_along.size - 1] {
-    place = track.place_at(along) * F64(um_per_cm)
+  points = track.vertices.map(vertex => vertex.point)
+  var across = List<Place>(), up = List<Place>(), next = 1
+  for along in 0..=track.vertices[points.size - 1].along {
+    // The exit was measured to the nearest millimeter, which may be just past it.
+    exact = min(F64(along), points[points.size - 1].along)
+    while points[next].along < exact { next += 1 }
+    (from, to) = (points[next - 1], points[next])
+    share = (exact - from.along) / (to.along - from.along)
+    place = (from.place + (to.place - from.place) * share) * F64(um_per_cm / mm_per_cm)
     across.push(rounded(place.x))
     up.push(rounded(place.y))
   }
