@@ -3,6 +3,7 @@ import ./rules/crossings { Crossing }
 import ./rules/dance_file { letter }
 import ./rules/piece { Piece }
 import ./rules/plan { Pattern, Problem }
+import ./rules/room { Brush }
 import ./rules/track { mm_per_cm }
 import ./words
 
@@ -20,7 +21,15 @@ pub fn problem(problem: Problem, piece: Piece) -> Text {
     :too_close(crossing, gap) => "Crossing {crossing + 1} has a gap of only {words.counts(gap)}."
     :too_long(file, stride) =>
       "{piece.files[file].ribbon.label} needs strides of {words.stride(stride)}."
+    :brush(brush) => "{dancers_in(brush, piece)} brush, only {brush.distance} cm apart."
   }
+}
+
+// Such as "Rose 1 and Gold 2".
+pub fn dancers_in(brush: Brush, piece: Piece) -> Text {
+  [brush.one, brush.other]
+    .map(it => "{piece.files[it.file].ribbon.label} {it.dancer + 1}")
+    .join(" and ")
 }
 
 // What to try when none of a file's delays is offered. It names a problem that no delay could mend,

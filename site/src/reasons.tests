@@ -13,11 +13,11 @@ test "the advice names the easy stride if that's all that's wrong, and never if 
 ) {
   var piece = tangle(seed, most_files: 2)
   pattern = Pattern.of(piece)
-  is_clear = plan.problems(pattern.crossings, pattern.walks(piece), piece.limits).is_empty()
+  is_clear = plan.timing_problems(pattern.crossings, pattern.walks(piece), piece.limits).is_empty()
   piece.limits.stride = limit
   if has_offer(piece, pattern) { return }
 
-  problems = plan.problems(pattern.crossings, pattern.walks(piece), piece.limits)
+  problems = plan.timing_problems(pattern.crossings, pattern.walks(piece), piece.limits)
   is_named = advice(piece, pattern, problems, 0).contains("easy stride")
   if piece.files[0].easy_stride <= limit {
     expect not is_named

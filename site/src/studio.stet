@@ -22,7 +22,7 @@ pub live piece = @draft else @saved.value
 
 pub live pattern = Pattern.of(@piece)
 pub live walks = @pattern.walks(@piece)
-pub live problems = plan.problems(@pattern.crossings, @walks, @piece.limits)
+pub live problems = plan.timing_problems(@pattern.crossings, @walks, @piece.limits)
 
 var chosen_ribbon: Ribbon? = none
 

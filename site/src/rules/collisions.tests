@@ -2,6 +2,7 @@
 // the floor. It tries every segment against every other, and shares no sums with the page.
 import ./crossings { Crossing }
 import ./dance_file { Delay }
+import ./helpers { is_in_time }
 import ./offers
 import ./piece { Piece }
 import ./plan { Pattern }
@@ -208,7 +209,7 @@ test "every delay that's offered or found has the gap wherever curves meet" (see
   pattern = Pattern.of(piece)
   all = meetings(pattern.tracks)
   for delay, outcome in offers.try_delays(piece, pattern, 0) {
-    if outcome is not :offered(_) { continue }
+    if not is_in_time(outcome) { continue }
     expect too_close(piece.delayed(0, delay) else panic("late"), pattern, all) == []
   }
 
@@ -233,7 +234,7 @@ test "a delay that keeps the gap and the stride is offered just if nobody brushe
   pattern = Pattern.of(piece)
   file = delay % piece.files.size
   delayed = piece.delayed(file, delay) else return
-  if not plan.problems(pattern.crossings, pattern.walks(delayed), piece.limits).is_empty() {
+  if not plan.timing_problems(pattern.crossings, pattern.walks(delayed), piece.limits).is_empty() {
     return
   }
 

@@ -1,5 +1,6 @@
 // Pieces whose figures can be worked out by hand.
 import ./dance_file { Count, DanceFile, Mark, Ribbon, Spacing }
+import ./offers { Outcome }
 import ./piece { Piece }
 import ./stage { Across, Spot, Stage, Upstage }
 
@@ -44,3 +45,7 @@ pub fn plain_x(spacing: Spacing) -> Piece {
   rose = DanceFile { ..trio(:rose, [mark(-400, 200), mark(400, 600)]), spacing }
   piece_of([copy rose, rose.mirrored(:gold)])
 }
+
+// Whether a delay got past the gap and the stride. A test of the crossings asks this, since a brush
+// would refuse most of the delays that a missed crossing lets through.
+pub fn is_in_time(outcome: Outcome) -> Bool { outcome is :offered(_) | :refused(:brush(_)) }

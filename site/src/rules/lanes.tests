@@ -1,6 +1,6 @@
 // Files whose marks all lie on one straight line, which may run any way across the stage.
 import ./dance_file { DanceFile, Mark, Ribbon }
-import ./helpers { diagonal, mark, piece_of, soloist }
+import ./helpers { diagonal, is_in_time, mark, piece_of, soloist }
 import ./offers { Outcome }
 import ./piece { Limits, Piece }
 import ./plan { Pattern }
@@ -64,7 +64,7 @@ test "no delay is offered or found by which two dancers meet in a lane" (
   piece = along((37, slope), rose, gold)
   pattern = Pattern.of(piece)
   for delay, outcome in offers.try_delays(piece, pattern, 1) {
-    if outcome is not :offered(_) { continue }
+    if not is_in_time(outcome) { continue }
     expect not do_dancers_meet(piece.delayed(1, delay) else panic("late"), pattern)
   }
 
@@ -128,8 +128,7 @@ test "nobody walks through a dancer who stands on her way" (at: Pace, slope: Slo
     mark(spot.x, 800),
   ])
   piece = piece_of([DanceFile { ..soloist(:rose, through([-13, 13], line)), cue: 10 }, gold])
-  expect outcomes(Piece { ..piece, limits: Limits { stride: 200 } })
-    .all(it => it is not :offered(_))
+  expect outcomes(Piece { ..piece, limits: Limits { stride: 200 } }).all(it => not is_in_time(it))
 }
 
 // Each pair is a pace along the line, and a move that takes a mark just a centimeter off it.

@@ -3,6 +3,7 @@ import ./crossings { Crossing }
 import ./dance_file { Delay, longest_delay }
 import ./piece { Gap, Limits, Piece, ticks_per_count }
 import ./plan { Pattern, Problem }
+import ./trail { Trail }
 import ./walk { Walk }
 import ./zipper
 
@@ -54,11 +55,12 @@ pub fn Threading.rank(self) -> (Int, Int, Int) {
   (@zippers, @threaded, if @threaded > 0 { quarters } else { 0 })
 }
 
-// A refusal gives a stride that's too long if there is one, and otherwise the tightest gap.
+// A refusal gives a stride that's too long if there is one, then the tightest gap, and then the
+// closest pass.
 pub type Outcome = offered(Threading) | refused(Problem) | misses_pin
 
 pub spec fn is_safe(piece: Piece, pattern: Pattern) -> Bool {
-  plan.is_safe(pattern.crossings, pattern.walks(piece), piece.limits)
+  plan.is_safe(pattern.crossings, pattern.trails(), pattern.walks(piece), piece.limits)
 }
 
 spec fn is_tightest(at: Size, gap: Int, crossings: [Crossing], walks: [Walk]) -> Bool {
@@ -96,23 +98,35 @@ pub fn try_delays(piece: Piece, pattern: Pattern, file: Size) -> List<Outcome> {
     }
   }
 
-  List.filled_by(longest_delay + 1, delay => try_delay(piece, pattern, file, delay))
+  // One that's refused for a brush has no other problem, and gives the closest pass of all.
+  claim every delay: Delay {
+    if result[delay] is :refused(:brush(brush)) and piece.delayed(file, delay) is some(delayed) {
+      plan.keeps_time(pattern.crossings, pattern.walks(delayed), piece.limits)
+        and brush.is_closest(pattern.trails(), pattern.walks(delayed))
+    }
+  }
+
+  trails = pattern.trails()
+  List.filled_by(longest_delay + 1, delay => try_delay(piece, pattern, trails, file, delay))
 }
 
-fn try_delay(piece: Piece, pattern: Pattern, file: Size, delay: Delay) -> Outcome {
+fn try_delay(piece: Piece, pattern: Pattern, trails: [Trail], file: Size, delay: Delay) -> Outcome {
   delayed = piece.delayed(file, delay) else return :misses_pin
   walks = pattern.walks(delayed)
-  match refusal(pattern.crossings, walks, piece.limits) {
+  match refusal(pattern.crossings, trails, walks, piece.limits) {
     some(problem) => :refused(problem)
     none => :offered(Threading.of(pattern.crossings, walks))
   }
 }
 
-fn refusal(crossings: [Crossing], walks: [Walk], limits: Limits) -> Problem? {
-  claim (result is none) == plan.is_safe(crossings, walks, limits)
+fn refusal(crossings: [Crossing], trails: [Trail], walks: [Walk], limits: Limits) -> Problem? {
+  claim (result is none) == plan.is_safe(crossings, trails, walks, limits)
   claim if result is some(:too_close(at, gap)) { is_tightest(at, gap, crossings, walks) }
+  claim if result is some(:brush(brush)) {
+    plan.keeps_time(crossings, walks, limits) and brush.is_closest(trails, walks)
+  }
 
-  plan.problems(crossings, walks, limits)
+  plan.problems(crossings, trails, walks, limits)
     .min_by(problem => if problem is :too_close(_, gap) { gap } else { -1 })
 }
 

@@ -1,6 +1,7 @@
 import ./dance_file { DanceFile, Mark, Ribbon }
 import ./helpers { mark, plus_sign, ten_by_eight, trio }
 import ./piece { Limits }
+import ./vector { Vector }
 
 fn outcomes(piece: Piece, file: Size = 1) -> List<Outcome> {
   try_delays(piece, Pattern.of(piece), file)
@@ -93,6 +94,37 @@ fn model_stride(across: Straight, down: Straight, delay: Int) -> F64 {
   )
 }
 
+// A dancer's `place` on the count that she enters, and her `step` on each count until her exit.
+data Mover { entry: F64, exit: F64, place: Vector, step: Vector }
+
+fn Straight.movers(self, entry: Int, from: (Int, Int), to: (Int, Int)) -> List<Mover> {
+  place = Vector { x: F64(from.0), y: F64(from.1) }
+  step = (Vector { x: F64(to.0), y: F64(to.1) } - place) / F64(@exit() - entry)
+  List.filled_by(@dancers, i => {
+    Mover { entry: F64(entry + i * @spacing), exit: F64(@exit() + i * @spacing), place, step }
+  })
+}
+
+fn Mover.at(self, count: F64) -> Vector { @place + @step * (count - @entry) }
+
+// Seen from one dancer, another goes in a straight line for as long as both are on stage.
+fn model_room(across: Straight, down: Straight, delay: Int) -> F64 {
+  movers = across.movers(1, (-500, 400 + across.from), (500, 400 + across.to))
+    + down.movers(1 + delay, (down.from, 800), (down.to, 0))
+
+  var least = F64.infinity()
+  for i, one in movers {
+    for other in movers[..i] {
+      (from, to) = (max(one.entry, other.entry), min(one.exit, other.exit))
+      if from > to { continue }
+      (start, end) = (other.at(from) - one.at(from), other.at(to) - one.at(to))
+      least = min(least, Vector {}.distance_to_segment(start, end))
+    }
+  }
+
+  least
+}
+
 fn Straight.file(self, ribbon: Ribbon, take marks: List<Mark>) -> DanceFile {
   DanceFile { ribbon, marks, dancers: @dancers, spacing: @spacing }
 }
@@ -113,7 +145,12 @@ test "the offers agree with the model, wherever rounding couldn't decide" (
   for delay, outcome in outcomes(piece) {
     spare_time = model_gap(across, down, delay) - F64(quarters) / 4.0
     spare_stride = 75.0 - model_stride(across, down, delay)
-    if spare_time > 0.03 and spare_stride > 0.2 { expect outcome is :offered(_) }
+    spare_room = model_room(across, down, delay) - 29.5
+    if spare_time > 0.03 and spare_stride > 0.2 {
+      if spare_room > 0.3 { expect outcome is :offered(_) }
+      if spare_room < -0.3 { expect outcome is :refused(:brush(_)) }
+    }
+
     if spare_time < -0.03 or spare_stride < -0.2 { expect outcome is :refused(_) }
   }
 }

@@ -1,6 +1,7 @@
 // What follows from a piece: its tracks, its crossings, everyone's steps, and what's wrong with it.
 import ./crossings { Contact, Crossing }
 import ./piece { Gap, Limits, Piece, ticks_per_count }
+import ./room { Brush }
 import ./track { Track, mm_per_cm }
 import ./trail { Trail }
 import ./walk { Walk }
@@ -28,8 +29,13 @@ pub fn Pattern.walks(self, piece: Piece) -> List<Walk> {
   List.filled_by(piece.files.size, i => Walk(piece.files[i], @tracks[i].marks_along))
 }
 
+// A safe piece keeps to all three limits: the gap, the stride and the room.
+pub spec fn is_safe(crossings: [Crossing], trails: [Trail], walks: [Walk], limits: Limits) -> Bool {
+  keeps_time(crossings, walks, limits) and room.keeps_room(trails, walks)
+}
+
 // The brief's rule: every crossing has the requested gap, and nobody's stride exceeds the limit.
-pub spec fn is_safe(crossings: [Crossing], walks: [Walk], limits: Limits) -> Bool {
+pub spec fn keeps_time(crossings: [Crossing], walks: [Walk], limits: Limits) -> Bool {
   (every crossing in crossings { has_gap(crossing, walks, limits.gap) })
     and every walk in walks { keeps_stride(walk, limits) }
 }
@@ -45,8 +51,8 @@ pub spec fn keeps_stride(walk: Walk, limits: Limits) -> Bool {
   }
 }
 
-// What the rule is for, from a dancer's side. In a safe piece, she never has to cover more than the
-// limit in one count.
+// What the rule is for, from a dancer's side. In a piece that keeps it, she never has to cover more
+// than the limit in one count.
 pub proof fn nobody_has_to_leap(
   crossings: [Crossing],
   walks: [Walk],
@@ -55,7 +61,7 @@ pub proof fn nobody_has_to_leap(
   dancer: Size,
   count: Size,
 ) {
-  require is_safe(crossings, walks, limits) and file < walks.size
+  require keeps_time(crossings, walks, limits) and file < walks.size
   claim walks[file].along(dancer, (count + 1) * ticks_per_count)
       - walks[file].along(dancer, count * ticks_per_count)
     <= limits.stride * mm_per_cm
@@ -64,7 +70,7 @@ pub proof fn nobody_has_to_leap(
 // Nor is she ever due at a point of a crossing at the same moment as anyone else, whether from
 // another file, or from her own in a loop or a pause.
 pub proof fn nobody_collides(crossings: [Crossing], walks: [Walk], limits: Limits, at: Size) {
-  require is_safe(crossings, walks, limits) and at < crossings.size
+  require keeps_time(crossings, walks, limits) and at < crossings.size
 
   spec first = walks[crossings[at].first]
   spec second = walks[crossings[at].second]
@@ -87,7 +93,7 @@ pub proof fn nobody_walks_into_a_pause(
   from: Size,
   to: Size,
 ) {
-  require is_safe(crossings, walks, limits) and at < crossings.size
+  require keeps_time(crossings, walks, limits) and at < crossings.size
   require crossings[at].first == crossings[at].second
   require crossings[at].contacts
     == [Contact { first: from, second: from }, Contact { first: from, second: to }]
@@ -99,10 +105,37 @@ pub proof fn nobody_walks_into_a_pause(
 }
 
 // Gaps are in ticks, and strides are in millimeters.
-pub type Problem = too_close(crossing: Size, gap: Int) | too_long(file: Size, stride: Int)
+pub type Problem =
+  | too_close(crossing: Size, gap: Int)
+  | too_long(file: Size, stride: Int)
+  | brush(Brush)
 
-pub fn problems(crossings: [Crossing], walks: [Walk], limits: Limits) -> List<Problem> {
-  claim result.is_empty() == is_safe(crossings, walks, limits)
+// All that's wrong with a piece. Dancers who lack the gap often brush too, so a brush only counts
+// where there's no other problem, and then it's the closest pass.
+pub fn problems(
+  crossings: [Crossing],
+  trails: [Trail],
+  walks: [Walk],
+  limits: Limits,
+) -> List<Problem> {
+  claim result.is_empty() == is_safe(crossings, trails, walks, limits)
+  claim if keeps_time(crossings, walks, limits) {
+    result.size <= 1
+      and every problem in result { problem is :brush(brush) and brush.is_closest(trails, walks) }
+  } else {
+    result == timing_problems(crossings, walks, limits)
+  }
+
+  found = timing_problems(crossings, walks, limits)
+  if not found.is_empty() { return found }
+  brush = room.closest_pass(trails, walks, under: room.shoulder_room) else return []
+  [:brush(brush)]
+}
+
+// The gaps and strides that are wrong, which are quick enough to find while a curve is dragged.
+pub fn timing_problems(crossings: [Crossing], walks: [Walk], limits: Limits) -> List<Problem> {
+  claim result.is_empty() == keeps_time(crossings, walks, limits)
+  claim every problem in result { problem is not :brush(_) }
 
   // The crossings and files that it names are just the ones at fault.
   claim every at, crossing in crossings {

@@ -17,14 +17,86 @@ pub fn Brush.is_tight(self) -> Bool { @distance < shoulder_room }
 // A file's way across the floor, and its steps along it.
 pub data Route { file: Size, trail: read Trail, walk: read Walk }
 
+fn Route.of(file: Size, trails: [Trail], walks: [Walk]) -> Route {
+  Route { file, trail: trails[file], walk: walks[file] }
+}
+
+// The rule for a piece: no two dancers, of one file or of two, are ever too near to pass.
+pub spec fn keeps_room(trails: [Trail], walks: [Walk]) -> Bool {
+  all_stay_apart(trails, walks, shoulder_room)
+}
+
+spec fn all_stay_apart(trails: [Trail], walks: [Walk], cm: Int) -> Bool {
+  every later in 0..walks.size {
+    every earlier in 0..=later {
+      files_stay_apart(Route.of(earlier, trails, walks), Route.of(later, trails, walks), cm)
+    }
+  }
+}
+
+pub spec fn files_stay_apart(first: Route, second: Route, cm: Int) -> Bool {
+  every one in 0..first.walk.dancers {
+    every other in 0..second.walk.dancers {
+      (first.file == second.file and other <= one)
+        or stay_apart(first, second, lag_of(first, one, second, other), cm)
+    }
+  }
+}
+
+// How many ticks after one dancer another enters.
+spec fn lag_of(first: Route, one: Int, second: Route, other: Int) -> Int {
+  second.walk.due(other, 0) - first.walk.due(one, 0)
+}
+
+// Whether two dancers are at least so many centimeters apart on every tick that both are on stage.
+// Ticks are counted `since` the first one's entry, and the second enters `lag` ticks after her.
+spec fn stay_apart(first: Route, second: Route, lag: Int, cm: Int) -> Bool {
+  every since in max(0, lag)..=min(first.walk.duration(), lag + second.walk.duration()) {
+    nearest_cm(distance(first, second, lag, since)) >= cm
+  }
+}
+
+spec fn distance(first: Route, second: Route, lag: Int, since: Int) -> Int {
+  first.trail.distance(
+    first.walk.leader_along(since),
+    second.trail,
+    second.walk.leader_along(since - lag),
+  )
+}
+
+spec fn nearest_cm(um: Int) -> Int { (um + 5000 + hair) / 10_000 }
+
+// Whether its two dancers are both on stage at its time, and just that far apart.
+pub spec fn Brush.is_between(self, first: Route, second: Route) -> Bool {
+  lag = lag_of(first, @one.dancer, second, @other.dancer)
+  since = @time - first.walk.due(@one.dancer, 0)
+  (@one.file, @other.file) == (first.file, second.file)
+    and 0 <= @one.dancer < first.walk.dancers
+    and 0 <= @other.dancer < second.walk.dancers
+    and (first.file != second.file or @one.dancer < @other.dancer)
+    and max(0, lag) <= since <= min(first.walk.duration(), lag + second.walk.duration())
+    and @distance == nearest_cm(distance(first, second, lag, since))
+}
+
+spec fn Brush.happens(self, trails: [Trail], walks: [Walk]) -> Bool {
+  @one.file <= @other.file < walks.size
+    and @is_between(Route.of(@one.file, trails, walks), Route.of(@other.file, trails, walks))
+}
+
+pub spec fn Brush.is_closest(self, trails: [Trail], walks: [Walk]) -> Bool {
+  @happens(trails, walks) and all_stay_apart(trails, walks, @distance)
+}
+
 // The nearest that any two dancers come, if that's `under` so many centimeters. By default, it's
 // however far that may be.
 pub fn closest_pass(trails: [Trail], walks: [Walk], under: Int = across_any_stage) -> Brush? {
+  claim (result is none) == all_stay_apart(trails, walks, under)
+  claim if result is some(brush) { brush.distance < under and brush.is_closest(trails, walks) }
+
   var closest: Brush? = none
   for later in 0..walks.size {
     for earlier in 0..=later {
-      first = Route { file: earlier, trail: trails[earlier], walk: walks[earlier] }
-      second = Route { file: later, trail: trails[later], walk: walks[later] }
+      (first, second) = (Route.of(earlier, trails, walks), Route.of(later, trails, walks))
       closest = closer(closest, closest_of(first, second, reach(closest, under)))
     }
   }

@@ -60,7 +60,7 @@ pub fn thread_all(piece: Piece, pattern: Pattern) -> Piece? {
   for i, file in piece.files { files.push(try file.delayed(mix.delays[i])) }
   found = Piece { ..piece, files }
 
-  problems = plan.problems(pattern.crossings, pattern.walks(found), found.limits)
+  problems = plan.timing_problems(pattern.crossings, pattern.walks(found), found.limits)
 
   // That's the same check that decides each single offer, and this step proves that it never fails.
   prove problems.is_empty()
@@ -158,7 +158,7 @@ fn pairing(
   alone = shared.map(it => Crossing { ..it, first: 0, second: if it.is_loop() { 0 } else { 1 } })
   firsts.map(first => seconds.map(second => {
     walks = [copy try first, copy try second]
-    is_safe = plan.problems(alone, walks, limits).is_empty()
+    is_safe = plan.timing_problems(alone, walks, limits).is_empty()
     proof alone_is_the_same(crossings, shared, alone, earlier, later, walks[0], walks[1], limits)
     if is_safe { some(Threading.of(alone, walks)) } else { none }
   }))

@@ -89,7 +89,9 @@ test "among loops and pauses, the search finds the best of all the safe mixes" (
   piece = tangle(seed, most_files: 2)
   pattern = Pattern.of(piece)
   scores = every_mix(piece)
-    .filter(mix => plan.problems(pattern.crossings, pattern.walks(mix), mix.limits).is_empty())
+    .filter(
+      mix => plan.timing_problems(pattern.crossings, pattern.walks(mix), mix.limits).is_empty()
+    )
     .map(mix => score(mix, pattern))
 
   expect thread_all(piece, pattern).map(found => score(found, pattern)) == scores.max()

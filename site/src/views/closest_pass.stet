@@ -1,6 +1,7 @@
 // Says how near two dancers come to each other, and warns if they'd brush.
 import ../playback
-import ../rules/room { Performer }
+import ../reasons
+import ../rules/room
 import ../studio
 
 // Finding it takes a look at every moment of the piece, so that waits until a dragged curve is let
@@ -24,14 +25,11 @@ pub view ClosestPass() {
   brush = @closest else return
 
   <p class="closest">
-    "{title(brush.one)} and {title(brush.other)} {if @is_tight { "brush, only" } else { "pass" }} "
+    "{reasons.dancers_in(brush, studio.piece)} "
+    "{if @is_tight { "brush, only" } else { "pass" }} "
     <button class="link" data-tip="Show this on the stage" on.click={playback.go_to(brush.time)}>
       "{brush.distance} cm apart"
     </button>
     "."
   </p>
-}
-
-fn title(who: Performer) -> Text {
-  "{studio.piece.files[who.file].ribbon.label} {who.dancer + 1}"
 }

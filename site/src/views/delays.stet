@@ -50,6 +50,7 @@ fn caption(outcome: Outcome) -> Text {
     :refused(:too_close(_, 0)) => "Collision"
     :refused(:too_close(_, gap)) => "Gap {words.count(gap)}"
     :refused(:too_long(_, stride)) => "Stride {words.stride(stride)}"
+    :refused(:brush(brush)) => "Brush {brush.distance} cm"
     :misses_pin => "Misses pin"
   }
 }

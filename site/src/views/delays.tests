@@ -1,9 +1,11 @@
 import test_tabs { BrowserTab, css, open_tab, role }
 import ../page_helpers { enter, open_with }
-import ../rules/dance_file { DanceFile }
+import ../rules/dance_file { Count, DanceFile }
 import ../rules/helpers {
   diagonal, mark, pausing_rose, piece_of, plain_x, plus_sign, soloist, trio,
 }
+import ../rules/piece { Piece }
+import ../rules/stage { Upstage }
 
 with test_tabs
 
@@ -271,4 +273,54 @@ test "a zipper in which dancers would brush isn't offered, starred or found" {
   expect tab.has_text(css(".toast"), "The best entries are Rose on 1, Gold on 9.")
   expect verdict(tab)[0] == "Safe, but not a zipper"
   expect tab.texts(css(".closest")) == ["Rose 3 and Gold 1 pass 44 cm apart."]
+}
+
+test "with a count more between dancers, the X has zippers with room, and the star is on one" {
+  tab = open_with(plain_x(4))
+  (brush, zipper) = ("Brush 22 cm", "Zipper")
+  expect captions(tab)[..11] == [
+    "Collision",
+    brush,
+    zipper,
+    brush,
+    "Collision",
+    brush,
+    zipper,
+    brush,
+    "Collision",
+    brush,
+    "Clear",
+  ]
+  expect tab.texts(css(".tile.best strong")) == ["+2"]
+}
+
+// Rose goes 8 m across, 4 m up, from count 1 to count 17. Gold comes the other way.
+fn head_on(gold_up: Upstage, gold_cue: Count = 1) -> Piece {
+  piece_of([
+    soloist(:rose, [mark(-400, 400), mark(400, 400)]),
+    DanceFile { ..soloist(:gold, [mark(400, gold_up), mark(-400, gold_up)]), cue: gold_cue },
+  ])
+}
+
+test "dancers whose curves never meet brush at 29 cm, and have room at 30" {
+  (up, caption) = each((429, "Brush 29 cm"), (430, "Clear"))
+  tab = open_with(head_on(up))
+  for file in ["Rose", "Gold"] {
+    tab.click(role(:tab, file))
+    expect captions(tab) == tiles([(16, caption)])
+  }
+}
+
+test "a dancer who enters on the count that another exits is on stage with her" {
+  tab = open_with(head_on(405, gold_cue: 10))
+  expect captions(tab) == tiles([(8, "Brush 5 cm"), (8, "Clear")])
+}
+
+test "a smaller gap doesn't bring an offer by which dancers brush" {
+  tab = open_tab("/")
+  enter(tab, "Least gap", "0.6")
+  expect captions(tab)[..10] == [
+    "Collision", "Gap 0.36", "Brush 27 cm", "Zipper", "Zipper", "Zipper", "Gap 0.14", "Gap 0.5",
+    "Zipper", "Zipper",
+  ]
 }

@@ -77,7 +77,7 @@ fn stage_of(width: Str, depth: Str) -> Stage? {
 view Preview(piece: Piece) {
   pattern = Pattern.of(piece)
   walks = pattern.walks(piece)
-  problems = plan.problems(pattern.crossings, walks, piece.limits).size
+  problems = plan.timing_problems(pattern.crossings, walks, piece.limits).size
   (before, after) = (plan.longest_stride(studio.walks), plan.longest_stride(walks))
 
   <Miniature piece={piece} tracks={pattern.tracks} label="The pattern on the new stage"/>

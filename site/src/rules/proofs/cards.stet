@@ -35,7 +35,7 @@ pub proof fn no_card_asks_for_a_leap(
   file: Size,
   dancer: Size,
 ) {
-  require plan.is_safe(pattern.crossings, walks, piece.limits)
+  require plan.keeps_time(pattern.crossings, walks, piece.limits)
   claim if cues(piece, pattern, walks, file, dancer) returns card {
     every cue in card {
       if cue.task is :reach(_, stride) | :exit(_, stride) {
@@ -53,7 +53,7 @@ pub proof fn no_two_cards_clash(
   one: (Size, Size),
   other: (Size, Size),
 ) {
-  require plan.is_safe(pattern.crossings, walks, piece.limits) and one.0 != other.0
+  require plan.keeps_time(pattern.crossings, walks, piece.limits) and one.0 != other.0
   require max(one.0, other.0) < walks.size
   require one.1 < walks[one.0].dancers and other.1 < walks[other.0].dancers
   claim if cues(piece, pattern, walks, one.0, one.1) returns hers

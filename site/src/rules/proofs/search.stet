@@ -113,7 +113,7 @@ proof fn safe_mixes_are_the_allowed(
 ) {
   require are_chosen(chosen, delays, walks) and are_pairings_of(pairings, walks, crossings, limits)
   require every crossing in crossings { crossing.first <= crossing.second < walks.size }
-  claim plan.is_safe(crossings, chosen, limits) == allows(pairings, delays)
+  claim plan.keeps_time(crossings, chosen, limits) == allows(pairings, delays)
 
   prove every later in 0..delays.size {
     every earlier in 0..=later {
@@ -142,7 +142,7 @@ proof fn alone_is_the_same(
   }
 
   spec other = if earlier == later { first } else { second }
-  claim plan.is_safe(alone, [first, second], limits)
+  claim plan.keeps_time(alone, [first, second], limits)
     == go_together(crossings, earlier, later, first, second, limits)
 
   prove every i in 0..shared.size {
