@@ -1,5 +1,5 @@
 import ./dance_file { DanceFile }
-import ./helpers { mark, piece_of, trio }
+import ./helpers { mark, piece_of, soloist, trio }
 import ./plan { Pattern }
 import ./tangles { least_distance, tangle }
 
@@ -33,4 +33,15 @@ test "a pass is as near, and is first seen at the same moment, whichever way a f
   pattern = Pattern.of(piece)
   brush = closest_pass(pattern.trails(), pattern.walks(piece)) else panic("nobody")
   expect (brush.one.dancer, brush.other.dancer, brush.time, brush.distance) == (0, 1, 200, 30)
+}
+
+// When Gold exits, Rose has taken 3 of her 17 steps. That's 145.59 cm, which leaves them 61.42 cm
+// apart. Her walk says 145.5, which would be 61.51.
+test "a pass isn't widened by rounding a walk down" {
+  piece = piece_of([
+    DanceFile { ..soloist(:rose, [mark(-330, 580), mark(330, 85)]), delay: 6 },
+    soloist(:gold, [mark(165, 205), mark(-165, 455)]),
+  ])
+  pattern = Pattern.of(piece)
+  expect closest_pass(pattern.trails(), pattern.walks(piece))?.distance == 61
 }

@@ -91,15 +91,15 @@ fn file_along(edit rng: Rng, ribbon: Ribbon, spots: [Spot]) -> DanceFile {
 }
 
 // A place on the curve before it's rounded, in centimeters.
-fn exact_place(track: Track, along: Int) -> Vector {
-  next = track.vertices.partition_point(it => it.point.along <= F64(along))
-  from = track.vertices[next - 1].point
-  to = track.vertices.get(next)?.point else return from.place / 10.0
-  share = (F64(along) - from.along) / (to.along - from.along)
+fn exact_place(track: Track, along: F64) -> Vector {
+  next = min(track.vertices.partition_point(it => it.point.along <= along), track.vertices.size - 1)
+  (from, to) = (track.vertices[next - 1].point, track.vertices[next].point)
+  share = (along - from.along) / (to.along - from.along)
   (from.place * (1.0 - share) + to.place * share) / 10.0
 }
 
 // The nearest that any two dancers come, in centimeters, by looking at them all on every tick.
+// Each is in the middle of the millimeter that her walk gives.
 pub fn least_distance(tracks: [Track], walks: [Walk]) -> F64? {
   last = walks.map(it => it.entry + it.dancers * it.spacing + it.footfalls.size).max() else 0
   var least: F64? = none
@@ -109,7 +109,7 @@ pub fn least_distance(tracks: [Track], walks: [Walk]) -> F64? {
       for dancer in 0..walk.dancers {
         steps = time - (walk.entry + dancer * walk.spacing) * 100
         if steps < 0 or steps > (walk.footfalls.size - 1) * 100 { continue }
-        place = exact_place(tracks[file], walk.along(dancer, time))
+        place = exact_place(tracks[file], F64(walk.along(dancer, time)) + 0.5)
         for other in places {
           least = min((place - other).length(), least else F64.infinity())
         }

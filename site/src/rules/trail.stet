@@ -5,11 +5,11 @@ import ./vector { rounded }
 
 pub const um_per_cm = 10_000
 
-// No two places on a stage differ by more than its longest side, across or up.
-const longest_side = 3000 * um_per_cm
+// The largest stage is 30 m deep, and a trail may end a millimeter or two past its edge.
+const farthest = 3001 * um_per_cm
 
-type Place = Int where -longest_side <= it <= longest_side
-type Apart = Int where 0 <= it <= 2 * longest_side
+type Place = Int where -farthest <= it <= farthest
+type Apart = Int where 0 <= it <= 2 * farthest
 
 // One coordinate of each place, and how much it has `moved` on the way there, to and fro.
 type Axis { places: List<Place>, moved: List<Int> }
@@ -59,11 +59,11 @@ pub fn Trail.new(track: Track) -> Trail {
   points = track.vertices.map(vertex => vertex.point)
   var across = List<Place>(), up = List<Place>(), next = 1
   for along in 0..=track.vertices[points.size - 1].along {
-    // The exit was measured to the nearest millimeter, which may be just past it.
-    exact = min(F64(along), points[points.size - 1].along)
-    while points[next].along < exact { next += 1 }
+    // A walk is rounded down, so a dancer is taken to be in the middle of her millimeter.
+    middle = F64(along) + 0.5
+    while next < points.size - 1 and points[next].along < middle { next += 1 }
     (from, to) = (points[next - 1], points[next])
-    share = (exact - from.along) / (to.along - from.along)
+    share = (middle - from.along) / (to.along - from.along)
     place = (from.place + (to.place - from.place) * share) * F64(um_per_cm / mm_per_cm)
     across.push(rounded(place.x))
     up.push(rounded(place.y))
