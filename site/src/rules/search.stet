@@ -5,6 +5,8 @@ import ./dance_file { DanceFile, longest_delay }
 import ./offers { Threading }
 import ./piece { Limits, Piece }
 import ./plan { Pattern }
+import ./room { Route }
+import ./trail { Trail }
 import ./walk { Walk }
 import ./zipper
 
@@ -37,8 +39,8 @@ pub fn thread_all(piece: Piece, pattern: Pattern) -> Piece? {
     }
   }
 
-  walks = walks_by_delay(piece, pattern)
-  pairs = pairings(walks, pattern.crossings, piece.limits)
+  (trails, walks) = (pattern.trails(), walks_by_delay(piece, pattern))
+  pairs = pairings(walks, pattern.crossings, trails, piece.limits)
   prove every other: Piece {
     if differs_only_in_delays(other, piece) and pattern.walks(other) returns _ {
       offers.is_safe(other, pattern) == allows(pairs, delays_of(other))
@@ -50,6 +52,7 @@ pub fn thread_all(piece: Piece, pattern: Pattern) -> Piece? {
       delays_of(other),
       walks,
       pattern.crossings,
+      trails,
       piece.limits,
       pairs,
     )
@@ -60,7 +63,7 @@ pub fn thread_all(piece: Piece, pattern: Pattern) -> Piece? {
   for i, file in piece.files { files.push(try file.delayed(mix.delays[i])) }
   found = Piece { ..piece, files }
 
-  problems = plan.timing_problems(pattern.crossings, pattern.walks(found), found.limits)
+  problems = plan.problems(pattern.crossings, trails, pattern.walks(found), found.limits)
 
   // That's the same check that decides each single offer, and this step proves that it never fails.
   prove problems.is_empty()
@@ -135,30 +138,41 @@ fn walks_by_delay(piece: Piece, pattern: Pattern) -> List<List<Walk?>> {
   })
 }
 
-fn pairings(walks: [List<Walk?>], crossings: [Crossing], limits: Limits) -> List<List<Pairing>> {
-  claim are_pairings_of(result, walks, crossings, limits)
+fn pairings(
+  walks: [List<Walk?>],
+  crossings: [Crossing],
+  trails: [Trail],
+  limits: Limits,
+) -> List<List<Pairing>> {
+  claim are_pairings_of(result, walks, crossings, trails, limits)
 
   List.filled_by(walks.size, later => List.filled_by(later + 1, earlier => {
-    pairing(crossings, earlier, later, walks[earlier], walks[later], limits)
+    pairing(crossings, trails, earlier, later, walks[earlier], walks[later], limits)
   }))
 }
 
 // The two files are judged as if they were alone on the stage.
 fn pairing(
   crossings: [Crossing],
-  earlier: Int,
-  later: Int,
+  trails: [Trail],
+  earlier: Size,
+  later: Size,
   firsts: [Walk?],
   seconds: [Walk?],
   limits: Limits,
 ) -> Pairing {
-  claim is_pairing_of(result, crossings, earlier, later, firsts, seconds, limits)
+  claim is_pairing_of(result, crossings, trails, earlier, later, firsts, seconds, limits)
 
   shared = crossings.filter(it => it.first == earlier and it.second == later)
   alone = shared.map(it => Crossing { ..it, first: 0, second: if it.is_loop() { 0 } else { 1 } })
-  firsts.map(first => seconds.map(second => {
-    walks = [copy try first, copy try second]
+  List.filled_by(firsts.size, a => List.filled_by(seconds.size, b => {
+    // A file by itself has only one delay at a time.
+    if earlier == later and a != b { return none }
+    walks = [copy try firsts[a], copy try seconds[b]]
+    first = Route { file: earlier, trail: trails[earlier], walk: walks[0] }
+    second = Route { file: later, trail: trails[later], walk: walks[1] }
     is_safe = plan.timing_problems(alone, walks, limits).is_empty()
+      and room.closest_of(first, second, room.shoulder_room) is none
     proof alone_is_the_same(crossings, shared, alone, earlier, later, walks[0], walks[1], limits)
     if is_safe { some(Threading.of(alone, walks)) } else { none }
   }))

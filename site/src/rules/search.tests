@@ -1,3 +1,4 @@
+import ../examples { Example }
 import ./dance_file { Ribbon }
 import ./helpers { mark, piece_of, plus_sign, trio }
 import ./tangles { tangle }
@@ -24,6 +25,11 @@ fn every_file_is_stuck(piece: Piece) -> Bool {
 
 test "there's no mix if a stride is too long whatever the delay" {
   expect delays(plus_sign(gold_pin: 9)) is none
+}
+
+test "the examples' best entries all have room" {
+  expect [Example.swans, :braid, :lattice].map(it => delays(it.piece()) else [])
+    == [[0, 4], [0, 2], [0, 2, 9, 7]]
 }
 
 type Place = Int where 0 <= it <= 8
@@ -88,9 +94,10 @@ fn every_mix(piece: Piece) -> List<Piece> {
 test "among loops and pauses, the search finds the best of all the safe mixes" (seed: u64) {
   piece = tangle(seed, most_files: 2)
   pattern = Pattern.of(piece)
+  trails = pattern.trails()
   scores = every_mix(piece)
     .filter(
-      mix => plan.timing_problems(pattern.crossings, pattern.walks(mix), mix.limits).is_empty()
+      mix => plan.problems(pattern.crossings, trails, pattern.walks(mix), mix.limits).is_empty()
     )
     .map(mix => score(mix, pattern))
 

@@ -324,3 +324,10 @@ test "a smaller gap doesn't bring an offer by which dancers brush" {
     "Zipper", "Zipper",
   ]
 }
+
+test "if dancers brush with every mix of delays, the search says so, and changes nothing" {
+  tab = open_with(head_on(429))
+  tab.click("Find the best entries")
+  expect tab.is_visible("No mix of delays up to 15 counts keeps to the limits.")
+  expect tab.is_disabled("Undo")
+}

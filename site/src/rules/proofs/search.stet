@@ -5,6 +5,23 @@ part of search
 // The rule for a whole piece, as far as it concerns two of its files, or one by itself.
 spec fn go_together(
   crossings: [Crossing],
+  trails: [Trail],
+  earlier: Size,
+  later: Size,
+  first: Walk,
+  second: Walk,
+  limits: Limits,
+) -> Bool {
+  keep_time(crossings, earlier, later, first, second, limits)
+    and room.files_stay_apart(
+      Route { file: earlier, trail: trails[earlier], walk: first },
+      Route { file: later, trail: trails[later], walk: second },
+      room.shoulder_room,
+    )
+}
+
+spec fn keep_time(
+  crossings: [Crossing],
   earlier: Int,
   later: Int,
   first: Walk,
@@ -65,8 +82,9 @@ spec fn are_walks_of(walks: [List<Walk?>], piece: Piece, pattern: Pattern) -> Bo
 spec fn is_pairing_of(
   pairing: Pairing,
   crossings: [Crossing],
-  earlier: Int,
-  later: Int,
+  trails: [Trail],
+  earlier: Size,
+  later: Size,
   firsts: [Walk?],
   seconds: [Walk?],
   limits: Limits,
@@ -74,9 +92,10 @@ spec fn is_pairing_of(
   pairing.size == firsts.size and every a, row in pairing {
     row.size == seconds.size and every b, entry in row {
       (entry is not none)
-        == (firsts[a] is some(first)
+        == ((earlier != later or a == b)
+          and firsts[a] is some(first)
           and seconds[b] is some(second)
-          and go_together(crossings, earlier, later, first, second, limits))
+          and go_together(crossings, trails, earlier, later, first, second, limits))
     }
   }
 }
@@ -85,11 +104,21 @@ spec fn are_pairings_of(
   pairings: [List<Pairing>],
   walks: [List<Walk?>],
   crossings: [Crossing],
+  trails: [Trail],
   limits: Limits,
 ) -> Bool {
   pairings.size == walks.size and every later, row in pairings {
     row.size == later + 1 and every earlier, pairing in row {
-      is_pairing_of(pairing, crossings, earlier, later, walks[earlier], walks[later], limits)
+      is_pairing_of(
+        pairing,
+        crossings,
+        trails,
+        earlier,
+        later,
+        walks[earlier],
+        walks[later],
+        limits,
+      )
     }
   }
 }
@@ -108,17 +137,19 @@ proof fn safe_mixes_are_the_allowed(
   delays: [Int],
   walks: [List<Walk?>],
   crossings: [Crossing],
+  trails: [Trail],
   limits: Limits,
   pairings: [List<Pairing>],
 ) {
-  require are_chosen(chosen, delays, walks) and are_pairings_of(pairings, walks, crossings, limits)
+  require are_chosen(chosen, delays, walks)
+    and are_pairings_of(pairings, walks, crossings, trails, limits)
   require every crossing in crossings { crossing.first <= crossing.second < walks.size }
-  claim plan.keeps_time(crossings, chosen, limits) == allows(pairings, delays)
+  claim plan.is_safe(crossings, trails, chosen, limits) == allows(pairings, delays)
 
   prove every later in 0..delays.size {
     every earlier in 0..=later {
       fits(pairings, earlier, later, delays[earlier], delays[later])
-        == go_together(crossings, earlier, later, chosen[earlier], chosen[later], limits)
+        == go_together(crossings, trails, earlier, later, chosen[earlier], chosen[later], limits)
     }
   }
 }
@@ -143,7 +174,7 @@ proof fn alone_is_the_same(
 
   spec other = if earlier == later { first } else { second }
   claim plan.keeps_time(alone, [first, second], limits)
-    == go_together(crossings, earlier, later, first, second, limits)
+    == keep_time(crossings, earlier, later, first, second, limits)
 
   prove every i in 0..shared.size {
     zipper.keeps_gap(alone[i], first, other, limits.gap)
