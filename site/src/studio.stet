@@ -22,7 +22,16 @@ pub live piece = @draft else @saved.value
 
 pub live pattern = Pattern.of(@piece)
 pub live walks = @pattern.walks(@piece)
-pub live problems = plan.timing_problems(@pattern.crossings, @walks, @piece.limits)
+pub live trails = @pattern.trails()
+
+// With the limits by themselves, typing a name doesn't look for the problems again.
+live limits = @piece.limits
+pub live problems = plan.problems(@pattern.crossings, @trails, @walks, @limits)
+
+// Looking for a brush would slow a drag, so while a curve is held, the floor's screen goes by the
+// gaps and strides alone, and calls nothing safe.
+pub live is_held = @draft is not none
+pub live timing_problems = plan.timing_problems(@pattern.crossings, @walks, @limits)
 
 var chosen_ribbon: Ribbon? = none
 
@@ -55,7 +64,7 @@ pub fn show_draft(take draft: Piece) { @draft = draft }
 pub fn forget_gesture() { (@draft, @picked_mark) = (none, none) }
 
 pub fn is_too_close(crossing: Int) -> Bool {
-  @problems.any(problem => problem is :too_close(at, _) and at == crossing)
+  @timing_problems.any(problem => problem is :too_close(at, _) and at == crossing)
 }
 
 // Every change to the piece comes through here. It's one step for Undo, unless it `joins` the last.

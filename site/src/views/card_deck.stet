@@ -7,7 +7,6 @@ import ../rules/piece { ticks_per_count }
 import ../rules/track { mm_per_cm }
 import ../studio
 import ../words
-import ./closest_pass
 import ./miniature { Miniature }
 
 pub view CardDeck() {
@@ -29,9 +28,8 @@ pub view CardDeck() {
     <p class="alert danger">
       "These cards aren’t safe to dance yet. The floor has "
       "{studio.problems.size.with_noun("problem")} to mend."
+      if studio.problems is [:brush(_)] { " Two dancers would brush each other." }
     </p>
-  } else if closest_pass.is_tight {
-    <p class="alert warning">"Two dancers would brush each other. The floor shows where."</p>
   }
   <div class="deck">
     for index, file in studio.piece.files key file.ribbon {

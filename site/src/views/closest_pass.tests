@@ -1,7 +1,7 @@
 import json
 import test_tabs { BrowserTab, css, role }
 import ../page_helpers { open_with }
-import ../rules/helpers { mark, piece_of, plus_sign, soloist, trio }
+import ../rules/helpers { mark, piece_of, plain_x, plus_sign, soloist, trio }
 import ../rules/dance_file { DanceFile }
 import ../rules/piece { Limits, Piece }
 import ../rules/plan { Pattern }
@@ -17,23 +17,26 @@ test "dancers at a crossing come closest halfway between their turns" {
   tab.click("Delay 2: Zipper")
   expect tab.texts(css(".closest")) == ["Rose 1 and Gold 1 pass 71 cm apart."]
   tab.click("71 cm apart")
-  expect tab.value("Moment in the music") == "1000" and tab.count(css(".tight")) == 0
+  expect tab.value("Moment in the music") == "1000" and tab.count(css(".verdict.clash")) == 0
 }
 
-test "files that pass too near are warned of, though their curves never meet" {
+test "files that pass too near are a problem, though their curves never meet" {
   rose = trio(:rose, [mark(-400, 400), mark(400, 400)])
   tab = open_with(piece_of([rose, trio(:gold, [mark(400, 420), mark(-400, 420)])]))
-  expect tab.is_visible("Within the limits, but tight") and tab.count(css(".tight")) == 1
+  expect tab.is_visible("1 problem to mend") and tab.count(css(".verdict.clash")) == 1
+  expect tab.texts(css(".hint")) == ["Delay a file’s entry, or change its curve."]
   expect tab.texts(css(".closest")) == ["Rose 1 and Gold 1 brush, only 20 cm apart."]
   tab.click("20 cm apart")
   expect tab.value("Moment in the music") == "900"
   tab.click(role(:tab, "Dancers’ cards"))
-  expect tab.has_text(css(".alert"), "would brush")
+  expect tab.has_text(css(".alert"), "1 problem to mend. Two dancers would brush each other.")
 }
 
-test "a file that bunches up before a late pin is warned of" {
+test "a file that bunches up before a late pin is a problem" {
   tab = open_with(piece_of([trio(:rose, [mark(0, 400), mark(100, 400, pin: 21)])]))
   expect tab.texts(css(".closest")) == ["Rose 1 and Rose 2 brush, only 20 cm apart."]
+  expect tab.texts(css(".hint"))
+    == ["Leave more counts between dancers, or lengthen their strides."]
   tab.click("20 cm apart")
   expect tab.value("Moment in the music") == "500"
 }
@@ -51,33 +54,49 @@ test "two dancers who run at each other and turn back aren't called safe" {
     limits: Limits { stride: 200 },
   })
 
-  expect tab.texts(css(".verdict h2")) == ["Within the limits, but tight"]
+  expect tab.texts(css(".verdict h2")) == ["1 problem to mend"]
   expect tab.texts(css(".closest")) == ["Rose 1 and Gold 1 brush, only 2 cm apart."]
+}
+
+test "a saved piece that brushes opens unchanged, with a problem to mend" {
+  var piece = plain_x(3)
+  piece.files[1].delay = 1
+  tab = open_with(piece)
+  expect tab.texts(css(".flag")) == ["enter 2"]
+    and tab.stored(:local, "piece") == json.encode(piece)
+  expect tab.texts(css(".verdict h2")) == ["1 problem to mend"]
+  expect tab.texts(css(".closest")) == ["Rose 1 and Gold 1 brush, only 22 cm apart."]
+}
+
+fn says_brush(tab: BrowserTab) -> Bool { tab.texts(css(".verdict.clash .closest")).size == 1 }
+
+fn saved_least_distance(tab: BrowserTab) -> F64 {
+  piece = json.try_decode<Piece>(tab.stored(:local, "piece") else "") else panic("nothing is saved")
+  pattern = Pattern.of(piece)
+  least_distance(pattern.tracks, pattern.walks(piece)) else F64.infinity()
 }
 
 // This goes by where the dancers are on the floor, and knows nothing of crossings.
 test "nobody meets on the floor in a piece that the page calls safe" {
-  set_time_limit(120s)
+  set_time_limit(8m)
   var called_safe = 0, warned = 0
   for seed in 0..40 {
     tab = open_with(tangle(u64(seed)))
-    tab.click("Find the best entries")
-    piece =
-      json.try_decode<Piece>(tab.stored(:local, "piece") else "") else panic("nothing is saved")
-    pattern = Pattern.of(piece)
-    least = least_distance(pattern.tracks, pattern.walks(piece)) else F64.infinity()
-    if tab.count(css(".verdict.tight")) == 1 {
-      warned += 1
-      expect least < 32.0
-    } else if tab.count(css(".verdict.clash")) == 0 {
-      called_safe += 1
-      expect least > 28.0
+    for has_searched in [false, true] {
+      if has_searched { tab.click("Find the best entries") }
+      if says_brush(tab) {
+        warned += 1
+        expect saved_least_distance(tab) < 29.501
+      } else if tab.count(css(".verdict.clash")) == 0 {
+        called_safe += 1
+        expect saved_least_distance(tab) > 29.499
+      }
     }
 
     tab.close()
   }
 
-  expect called_safe >= 10 and warned >= 2
+  expect called_safe >= 20 and warned >= 2
 }
 
 // Rose and Gold go head on, so far apart at each end. Jade crosses both, long after they've gone.
@@ -96,14 +115,17 @@ test "a curve that's held where its dancers would brush others isn't called safe
   expect tab.texts(css(".verdict h2")) == ["Within the limits, but not a zipper"]
   expect tab.is_visible("Let go to see how near the dancers pass.")
   tab.pointer_up()
-  expect tab.texts(css(".verdict h2")) == ["Within the limits, but tight"]
+  expect tab.texts(css(".verdict h2")) == ["1 problem to mend"]
 }
 
 test "a refit that would make dancers brush says so before it's made" {
   tab = open_with(passing_files(40, 40))
   tab.click("Refit the stage")
   tab.type("Depth", "4")
-  expect tab.has_text(css(".preview"), "but two dancers would brush, only 20 cm apart.")
+  expect tab.has_text(
+    css(".preview"),
+    "1 problem to mend. On that stage, two dancers would brush, only 20 cm apart.",
+  )
 }
 
 fn is_reassuring(tab: BrowserTab) -> Bool {
@@ -112,7 +134,7 @@ fn is_reassuring(tab: BrowserTab) -> Bool {
 
 // The verdict at rest is compared with the floor above, so here it stands for the truth.
 test "what's said ahead of a drag or a refit never hides a warning that comes after it" {
-  set_time_limit(5m)
+  set_time_limit(10m)
   var tight_drags = 0, tight_refits = 0, roomy_refits = 0
   for seed in 0..40 {
     piece = tangle(u64(seed))
@@ -122,7 +144,7 @@ test "what's said ahead of a drag or a refit never hides a warning that comes af
     page_helpers.pull(tab, [(entry.x, entry.y), (entry.x * 9 / 10, entry.y * 9 / 10 + 40)])
     was_reassuring = is_reassuring(tab)
     tab.pointer_up()
-    if tab.count(css(".verdict.tight")) == 1 {
+    if says_brush(tab) {
       tight_drags += 1
       expect not was_reassuring
     }
@@ -131,7 +153,7 @@ test "what's said ahead of a drag or a refit never hides a warning that comes af
     for side in ["Width", "Depth"] { tab.type(side, "4") }
     said = ["to mend", "would brush"].map(it => tab.has_text(css(".preview"), it))
     tab.click("Refit")
-    expect said == [".clash", ".tight"].map(it => tab.count(css(".verdict{it}")) == 1)
+    expect said == [tab.count(css(".verdict.clash")) == 1, says_brush(tab)]
     if said[1] { tight_refits += 1 } else if is_reassuring(tab) { roomy_refits += 1 }
     tab.close()
   }

@@ -237,7 +237,9 @@ test "soloists whom a refit sends head on are held back until they have room" {
   tab.click("Refit the stage")
   tab.type("Width", "8.3")
   tab.type("Depth", "6.6")
+  expect tab.has_text(css(".preview"), "There would be 1 problem to mend.")
   tab.click("Refit")
+  expect verdict(tab) == ["1 problem to mend"]
   for (file, brushes) in [("Gold", 14), ("Rose", 6)] {
     tab.click(role(:tab, file))
     expect captions(tab).map(it => "{it.cut(' ').0}")

@@ -5,7 +5,6 @@ import ../rules/piece { Piece }
 import ../rules/plan { Pattern }
 import ../rules/quantities { Quantity }
 import ../rules/refit { Fit }
-import ../rules/room
 import ../rules/stage { Stage }
 import ../studio
 import ../words
@@ -77,20 +76,20 @@ fn stage_of(width: Str, depth: Str) -> Stage? {
 view Preview(piece: Piece) {
   pattern = Pattern.of(piece)
   walks = pattern.walks(piece)
-  problems = plan.timing_problems(pattern.crossings, walks, piece.limits).size
+  problems = plan.problems(pattern.crossings, pattern.trails(), walks, piece.limits)
   (before, after) = (plan.longest_stride(studio.walks), plan.longest_stride(walks))
 
   <Miniature piece={piece} tracks={pattern.tracks} label="The pattern on the new stage"/>
   <p class="preview muted">
     "Pins and entries keep their counts. "
     "The longest stride would be {words.stride(after)}, and is now {words.stride(before)}. "
-    if problems > 0 {
-      "There would be {problems.with_noun("problem")} to mend."
-    } else if room.closest_pass(pattern.trails(), walks) is some(brush) and brush.is_tight() {
-      "It would keep to the limits, but two dancers would brush, only "
-      "{brush.distance} cm apart."
-    } else {
+    if problems.is_empty() {
       "Everything would keep to the limits."
+    } else {
+      "There would be {problems.size.with_noun("problem")} to mend."
+    }
+    if problems is [:brush(brush)] {
+      " On that stage, two dancers would brush, only {brush.distance} cm apart."
     }
   </p>
 }

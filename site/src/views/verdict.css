@@ -10,7 +10,6 @@
 }
 
 .verdict.pending { background: var(--secondary); color: var(--foreground) }
-.verdict.tight { background: var(--warning-soft); color: var(--warning) }
 .verdict.clash { background: var(--destructive-soft); color: var(--destructive) }
 .verdict > :global(svg) { flex: none; width: 1.3rem; height: 1.3rem; margin-top: 0.1rem }
 h2 { margin: 0 0 0.1rem; font-size: 1.15rem; color: inherit }

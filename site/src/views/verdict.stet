@@ -5,29 +5,26 @@ import ../rules/offers { Threading }
 import ../rules/plan
 import ../studio
 import ../words
-import ./closest_pass { ClosestPass }
+import ./closest_pass { ClosestPass, Pass }
 
 const most_listed = 3
 
+live problems = if studio.is_held { studio.timing_problems } else { studio.problems }
+
 pub view Verdict() {
-  live is_within_limits = studio.problems.is_empty()
+  live is_within_limits = @problems.is_empty()
 
   <div
     class="verdict"
     class.clash={not @is_within_limits}
-    class.tight={@is_within_limits and closest_pass.is_tight}
-    class.pending={@is_within_limits and not closest_pass.is_known}
+    class.pending={@is_within_limits and studio.is_held}
     role="status"
   >
     if studio.piece.files.is_empty() {
       <Icon name={icons.spline}/>
       <div><h2>"The stage is empty"</h2><p>"Draw a file of dancers on it to begin."</p></div>
     } else if @is_within_limits {
-      if closest_pass.is_tight {
-        <Icon name={icons.triangle_alert}/>
-      } else {
-        <Icon name={if closest_pass.is_known { icons.circle_check } else { icons.circle_dashed }}/>
-      }
+      <Icon name={if studio.is_held { icons.circle_dashed } else { icons.circle_check }}/>
       <Good/>
     } else {
       <Icon name={icons.triangle_alert}/>
@@ -43,16 +40,14 @@ view Good() {
 
   <div>
     <h2>
-      if closest_pass.is_tight {
-        "Within the limits, but tight"
-      } else if most_zippers == 0 {
+      if most_zippers == 0 {
         "Nothing crosses yet"
       } else if threading.zippers == most_zippers {
         "Every crossing zips"
       } else if threading.zippers == 0 {
-        "{if closest_pass.is_known { "Safe" } else { "Within the limits" }}, but not a zipper"
+        "{if studio.is_held { "Within the limits" } else { "Safe" }}, but not a zipper"
       } else {
-        if closest_pass.is_known { "Safe, with zippers" } else { "Zippers" }
+        if studio.is_held { "Zippers" } else { "Safe, with zippers" }
         " at {threading.zippers} of {most_zippers}"
       }
     </h2>
@@ -63,16 +58,20 @@ view Good() {
 }
 
 view Bad() {
-  problems = studio.problems
-
   <div>
-    <h2>{problems.size.with_noun("problem")} " to mend"</h2>
-    for i, problem in problems[..min(problems.size, most_listed)] key i {
-      <p>{reasons.problem(problem, studio.piece)}</p>
+    <h2>{@problems.size.with_noun("problem")} " to mend"</h2>
+    for i, problem in @problems[..min(@problems.size, most_listed)] key i {
+      if problem is :brush(brush) {
+        <Pass brush={brush}/>
+      } else {
+        <p>{reasons.problem(problem, studio.piece)}</p>
+      }
     }
-    if problems.size < most_listed {
+    if @problems.size < most_listed {
       <p class="hint">
-        if problems.any(problem => problem is :too_close(..)) {
+        if @problems is [:brush(brush)] and brush.one.file == brush.other.file {
+          "Leave more counts between dancers, or lengthen their strides."
+        } else if @problems.any(problem => problem is not :too_long(..)) {
           "Delay a file’s entry, or change its curve."
         } else {
           "Shorten an easy stride, or leave more counts for a pin."
