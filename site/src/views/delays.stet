@@ -1,11 +1,28 @@
 // The entry delays of one file. Each tile offers its delay, or says why it can't.
 import ../reasons
-import ../rules/dance_file { Delay }
+import ../rules/dance_file { Delay, longest_delay }
 import ../rules/offers { Outcome }
 import ../studio
 import ../words
 
 pub view Delays(index: Size) {
+  if studio.is_held { <Waiting/> } else { <Tiles index={index}/> }
+}
+
+// Nothing is offered while a curve is held, since nobody has looked for a brush.
+view Waiting() {
+  <div class="delays" role="group" aria-label="Entry delays">
+    for delay in 0..=longest_delay {
+      <button class="plain tile" aria-label="Delay {delay}: Let go to see" aria-disabled={true}>
+        <strong>"+{delay}"</strong>
+        <small>"…"</small>
+      </button>
+    }
+  </div>
+  <p class="advice">"Let go to see which delays are offered."</p>
+}
+
+view Tiles(index: Size) {
   live outcomes = offers.try_delays(studio.piece, studio.pattern, index)
   live best = offers.best(@outcomes)
 

@@ -1,5 +1,5 @@
 import test_tabs { BrowserTab, css, open_tab, role }
-import ../page_helpers { enter, open_with }
+import ../page_helpers { enter, open_with, pull }
 import ../rules/dance_file { Count, DanceFile }
 import ../rules/helpers {
   diagonal, mark, pausing_rose, piece_of, plain_x, plus_sign, soloist, trio,
@@ -332,4 +332,17 @@ test "if dancers brush with every mix of delays, the search says so, and changes
   tab.click("Find the best entries")
   expect tab.is_visible("No mix of delays up to 15 counts keeps to the limits.")
   expect tab.is_disabled("Undo")
+}
+
+test "no tile is offered or starred while a curve is held, until it's let go" {
+  (up, caption) = each((400, "Brush 20 cm"), (600, "Clear"))
+  gold = soloist(:gold, [mark(400, 420), mark(-400, 700)])
+  tab = open_with(piece_of([soloist(:rose, [mark(-400, 400), mark(400, 400)]), gold]))
+  expect captions(tab)[..8] == tiles([(8, "Clear")]) and tab.count(css(".tile.best")) == 1
+  pull(tab, [(-400, 700), (-400, up + 20)])
+  expect captions(tab) == tiles([(16, "…")]) and offered(tab).is_empty()
+  expect tab.count(css(".tile:is(.best, [aria-pressed=true])")) == 0
+  expect tab.texts(css(".advice")) == ["Let go to see which delays are offered."]
+  tab.pointer_up()
+  expect captions(tab)[..8] == tiles([(8, caption)])
 }
