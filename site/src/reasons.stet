@@ -1,6 +1,7 @@
 // Sentences that say what's wrong with a piece.
 import ./rules/crossings { Crossing }
 import ./rules/dance_file { letter }
+import ./rules/edits
 import ./rules/piece { Piece }
 import ./rules/plan { Pattern, Problem }
 import ./rules/room { Brush }
@@ -58,7 +59,18 @@ pub fn advice(piece: Piece, pattern: Pattern, problems: [Problem], file: Size) -
     }
   }
 
-  "Try dragging a curve, moving a pin, or leaving more counts between dancers."
+  brush_among_others(piece, pattern, file)
+    else "Try dragging a curve, moving a pin, or leaving more counts between dancers."
+}
+
+// The piece's own problems may not have this brush, if the file has a closer one or lacks a gap.
+fn brush_among_others(piece: Piece, pattern: Pattern, file: Size) -> Text? {
+  var trails = pattern.trails(), walks = pattern.walks(piece)
+  _ = trails.remove(file)
+  _ = walks.remove(file)
+  brush = try room.closest_pass(trails, walks, under: room.shoulder_room)
+  dancers = dancers_in(brush, edits.without_file(piece, file))
+  "{dancers} brush, whatever {piece.files[file].ribbon.label} does."
 }
 
 // The easy stride sets the steps after the last pin, and no delay changes those.

@@ -346,3 +346,38 @@ test "no tile is offered or starred while a curve is held, until it's let go" {
   tab.pointer_up()
   expect captions(tab)[..8] == tiles([(8, caption)])
 }
+
+test "a file that bunches up leaves no offer for any file, and the others' advice names it" {
+  rose = DanceFile { ..trio(:rose, [mark(-400, 400), mark(400, 400)]), spacing: 1, easy_stride: 25 }
+  tab = open_with(piece_of([rose, trio(:gold, [mark(-400, 700), mark(400, 700)])]))
+  expect captions(tab) == tiles([(16, "Brush 25 cm")])
+  expect tab.texts(css(".advice"))
+    == ["No delay is offered. Rose 1 and Rose 2 brush, whatever Gold does."]
+  tab.click(role(:tab, "Rose"))
+  expect captions(tab) == tiles([(16, "Brush 25 cm")])
+  expect tab.has_text(css(".advice"), "leaving more counts between dancers")
+
+  enter(tab, "Easy stride", "40")
+  for file in ["Rose", "Gold"] {
+    tab.click(role(:tab, file))
+    expect captions(tab) == tiles([(16, "Clear")])
+  }
+}
+
+// Gold and Jade go head on, 20 cm apart. Rose either passes Gold 5 cm away, or cuts across her.
+test "the advice names a brush between two other files, even if the file has a worse problem" {
+  way = each([mark(400, 395), mark(-400, 395)], [mark(0, 800), mark(0, 0)])
+  tab = open_with(piece_of([
+    soloist(:rose, way),
+    soloist(:gold, [mark(-400, 400), mark(400, 400)]),
+    soloist(:jade, [mark(400, 420), mark(-400, 420)]),
+  ]))
+  tab.click(role(:tab, "Rose"))
+  expect tab.texts(css(".advice"))
+    == ["No delay is offered. Gold 1 and Jade 1 brush, whatever Rose does."]
+
+  tab.click(role(:tab, "Jade"))
+  tab.click("Remove Jade")
+  tab.click("Remove Gold")
+  expect verdict(tab)[0] == "Nothing crosses yet" and offered(tab).size == 16
+}
