@@ -2,7 +2,9 @@ import json
 import test_tabs { BrowserTab, css, role }
 import ../page_helpers { enter, open_with }
 import ../rules/dance_file { DanceFile }
-import ../rules/helpers { diagonal, mark, pausing_rose, piece_of, plus_sign, soloist, trio }
+import ../rules/helpers {
+  diagonal, mark, pausing_rose, piece_of, plain_x, plus_sign, soloist, trio,
+}
 import ../rules/piece { Piece }
 import ../rules/plan { Pattern }
 import ../rules/tangles { tangle }
@@ -222,4 +224,20 @@ test "each name is one step for Undo, however many letters it has" {
   }
 
   expect tab.is_disabled("Undo")
+}
+
+fn cards_that_warn(tab: BrowserTab) -> Int {
+  tab.texts(css("article")).count(card => card.contains("Not safe to dance yet"))
+}
+
+test "each card of a piece that brushes says that it isn't safe, until that's mended" {
+  var piece = plain_x(3)
+  piece.files[1].delay = 1
+  tab = open_with(piece)
+  show_cards(tab)
+  expect cards_that_warn(tab) == 6
+  tab.click(role(:tab, "Floor"))
+  tab.click("Delay 8: Clear")
+  show_cards(tab)
+  expect tab.count(css("article")) == 6 and cards_that_warn(tab) == 0
 }
