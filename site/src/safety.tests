@@ -1,6 +1,8 @@
 // The tiles, the verdict, a refit's preview and the cards each say whether a piece is safe.
 import test_tabs { BrowserTab, css, role }
 import ./page_helpers { open_with }
+import ./rules/piece { Piece }
+import ./rules/plan { Pattern }
 import ./rules/tangles { tangle }
 
 with test_tabs
@@ -31,24 +33,29 @@ fn cards_call_safe(tab: BrowserTab) -> List<Bool> {
   said
 }
 
+type State = safe | brushing | out_of_time
+
+fn state_of(piece: Piece) -> State {
+  pattern = Pattern.of(piece)
+  match plan.problems(pattern.crossings, pattern.trails(), pattern.walks(piece), piece.limits) {
+    [] => :safe
+    [:brush(_)] => :brushing
+    else => :out_of_time
+  }
+}
+
+// Few tangles have a brush and nothing else wrong, so it draws until it has enough of each kind.
 test "the tiles, a refit's preview and every card agree with the verdict" {
   set_time_limit(5m)
-  var safe = 0, brushing = 0, other_problems = 0
-  for seed in 0..40 {
-    tab = open_with(tangle(u64(seed)))
-    is_safe = is_called_safe(tab)
-    said = tiles_call_safe(tab) + [preview_calls_safe(tab)] + cards_call_safe(tab)
-    expect said.size >= 3 and said.all(it => it == is_safe)
-    if is_safe {
-      safe += 1
-    } else if tab.has_text(css(".verdict"), "brush") {
-      brushing += 1
-    } else {
-      other_problems += 1
-    }
-
+  state = each(State.safe, State.brushing, State.out_of_time)
+  var seed: u64 = 0
+  for _ in 0..8 {
+    seed += 1
+    while state_of(tangle(seed)) != state { seed += 1 }
+    tab = open_with(tangle(seed))
+    said =
+      [is_called_safe(tab), preview_calls_safe(tab)] + tiles_call_safe(tab) + cards_call_safe(tab)
+    expect said.size >= 4 and said.all(it => it == (state == :safe))
     tab.close()
   }
-
-  expect min(safe, min(brushing, other_problems)) >= 2
 }

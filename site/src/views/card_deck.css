@@ -17,6 +17,17 @@ h2 { flex: none; margin: 0; font-size: 1.4rem; color: var(--ribbon) }
 input { flex: 1; min-width: 0; border: none; border-bottom: 1px dotted var(--input); border-radius: 0; background: none; box-shadow: none }
 .follows { margin: 0; font-size: 0.8rem; color: var(--muted-foreground) }
 
+/* It has a border and no fill, since a printer may leave out backgrounds and colors. */
+.unsafe {
+  margin: 0.3rem 0;
+  padding: 0.15rem 0.5rem;
+  border: 2px solid;
+  border-radius: 6px;
+  color: var(--destructive);
+  font-weight: 700;
+  text-align: center;
+}
+
 ol { margin: 0.3rem 0 0; padding: 0; list-style: none }
 
 li {

@@ -48,6 +48,7 @@ view Card(index: Size, dancer: Size) {
       <h2>{title}</h2>
       <NameField index={index} dancer={dancer} label="Who dances {title}"/>
     </header>
+    if not studio.problems.is_empty() { <p class="unsafe">"Not safe to dance yet"</p> }
     <p class="follows">
       if dancer == 0 {
         "You lead."

@@ -1,6 +1,6 @@
 import json
 import test_tabs { BrowserTab, css, role }
-import ../page_helpers { enter, open_with }
+import ../page_helpers { enter, open_with, pull }
 import ../rules/dance_file { DanceFile }
 import ../rules/helpers {
   diagonal, mark, pausing_rose, piece_of, plain_x, plus_sign, soloist, trio,
@@ -236,8 +236,19 @@ test "each card of a piece that brushes says that it isn't safe, until that's me
   tab = open_with(piece)
   show_cards(tab)
   expect cards_that_warn(tab) == 6
+  tab.set_printing(true)
+  expect cards_that_warn(tab) == 6 and not tab.is_visible("Print the cards")
+  tab.set_printing(false)
   tab.click(role(:tab, "Floor"))
   tab.click("Delay 8: Clear")
   show_cards(tab)
   expect tab.count(css("article")) == 6 and cards_that_warn(tab) == 0
+}
+
+test "the cards warn of a brush even if they're opened while its curve is still held" {
+  gold = soloist(:gold, [mark(400, 420), mark(-400, 700)])
+  tab = open_with(piece_of([soloist(:rose, [mark(-400, 400), mark(400, 400)]), gold]))
+  pull(tab, [(-400, 700), (-400, 420)])
+  tab.press_in(role(:tab, "Dancers’ cards"), "enter")
+  expect cards_that_warn(tab) == 2
 }
