@@ -4,6 +4,8 @@ import ./piece { ticks_per_count }
 import ./trail { Stretch, Trail, um_per_cm }
 import ./walk { Walk }
 
+part proofs/room
+
 // Two dancers whose centers are nearer than this, in centimeters, can't pass even side on.
 pub const shoulder_room = 30
 
@@ -21,72 +23,6 @@ fn Route.of(file: Size, trails: [Trail], walks: [Walk]) -> Route {
   Route { file, trail: trails[file], walk: walks[file] }
 }
 
-// The rule for a piece: no two dancers, of one file or of two, are ever too near to pass.
-pub spec fn keeps_room(trails: [Trail], walks: [Walk]) -> Bool {
-  all_stay_apart(trails, walks, shoulder_room)
-}
-
-spec fn all_stay_apart(trails: [Trail], walks: [Walk], cm: Int) -> Bool {
-  every later in 0..walks.size {
-    every earlier in 0..=later {
-      files_stay_apart(Route.of(earlier, trails, walks), Route.of(later, trails, walks), cm)
-    }
-  }
-}
-
-pub spec fn files_stay_apart(first: Route, second: Route, cm: Int) -> Bool {
-  every one in 0..first.walk.dancers {
-    every other in 0..second.walk.dancers {
-      (first.file == second.file and other <= one)
-        or stay_apart(first, second, lag_of(first, one, second, other), cm)
-    }
-  }
-}
-
-// How many ticks after one dancer another enters.
-spec fn lag_of(first: Route, one: Int, second: Route, other: Int) -> Int {
-  second.walk.due(other, 0) - first.walk.due(one, 0)
-}
-
-// Whether two dancers are at least so many centimeters apart on every tick that both are on stage.
-// Ticks are counted `since` the first one's entry, and the second enters `lag` ticks after her.
-spec fn stay_apart(first: Route, second: Route, lag: Int, cm: Int) -> Bool {
-  every since in max(0, lag)..=min(first.walk.duration(), lag + second.walk.duration()) {
-    nearest_cm(distance(first, second, lag, since)) >= cm
-  }
-}
-
-spec fn distance(first: Route, second: Route, lag: Int, since: Int) -> Int {
-  first.trail.distance(
-    first.walk.leader_along(since),
-    second.trail,
-    second.walk.leader_along(since - lag),
-  )
-}
-
-spec fn nearest_cm(um: Int) -> Int { (um + 5000 + hair) / 10_000 }
-
-// Whether its two dancers are both on stage at its time, and just that far apart.
-pub spec fn Brush.is_between(self, first: Route, second: Route) -> Bool {
-  lag = lag_of(first, @one.dancer, second, @other.dancer)
-  since = @time - first.walk.due(@one.dancer, 0)
-  (@one.file, @other.file) == (first.file, second.file)
-    and 0 <= @one.dancer < first.walk.dancers
-    and 0 <= @other.dancer < second.walk.dancers
-    and (first.file != second.file or @one.dancer < @other.dancer)
-    and max(0, lag) <= since <= min(first.walk.duration(), lag + second.walk.duration())
-    and @distance == nearest_cm(distance(first, second, lag, since))
-}
-
-spec fn Brush.happens(self, trails: [Trail], walks: [Walk]) -> Bool {
-  @one.file <= @other.file < walks.size
-    and @is_between(Route.of(@one.file, trails, walks), Route.of(@other.file, trails, walks))
-}
-
-pub spec fn Brush.is_closest(self, trails: [Trail], walks: [Walk]) -> Bool {
-  @happens(trails, walks) and all_stay_apart(trails, walks, @distance)
-}
-
 // The nearest that any two dancers come, if that's `under` so many centimeters. By default, it's
 // however far that may be.
 pub fn closest_pass(trails: [Trail], walks: [Walk], under: Int = across_any_stage) -> Brush? {
@@ -95,7 +31,20 @@ pub fn closest_pass(trails: [Trail], walks: [Walk], under: Int = across_any_stag
 
   var closest: Brush? = none
   for later in 0..walks.size {
-    for earlier in 0..=later {
+    invariant if closest is some(brush) { brush.distance < under and brush.happens(trails, walks) }
+    invariant every done in 0..later {
+      stays_apart_from(done, done + 1, trails, walks, closest?.distance else under)
+    }
+
+    spec before = closest?.distance else under
+    for earlier in 0..later + 1 {
+      invariant if closest is some(brush) {
+        brush.distance < under and brush.happens(trails, walks)
+      }
+
+      invariant (closest?.distance else under) <= before
+      invariant stays_apart_from(later, earlier, trails, walks, closest?.distance else under)
+
       (first, second) = (Route.of(earlier, trails, walks), Route.of(later, trails, walks))
       closest = closer(closest, closest_of(first, second, reach(closest, under)))
     }
@@ -108,17 +57,56 @@ const across_any_stage = 5000
 
 // The same for a dancer of one file and a dancer of another, or for two of one file.
 pub fn closest_of(first: Route, second: Route, under: Int) -> Brush? {
-  var closest: Brush? = none, lags = Set<Int>()
-  for one in 0..first.walk.dancers {
-    for other in (if first.file == second.file { one + 1 } else { 0 })..second.walk.dancers {
-      // Everyone takes their leader's steps, so two who enter as far apart as two before them only
-      // repeat that pass.
-      if not lags.add(second.walk.entry_of(other) - first.walk.entry_of(one)) { continue }
-      closest = closer(closest, pass_of(first, one, second, other, reach(closest, under)))
+  claim (result is none) == files_stay_apart(first, second, under)
+  claim if result is some(brush) {
+    brush.distance < under
+      and brush.is_between(first, second)
+      and files_stay_apart(first, second, brush.distance)
+  }
+
+  by_lag = couples(first, second)
+  var closest: Brush? = none
+  for lag, couple in by_lag {
+    invariant if closest is some(brush) {
+      brush.distance < under and brush.is_between(first, second)
+    }
+
+    invariant every done, _ in by_lag {
+      _rest.has(done) or stay_apart(first, second, done, closest?.distance else under)
+    }
+
+    closest =
+      closer(closest, pass_of(first, couple.0, second, couple.1, lag, reach(closest, under)))
+  }
+
+  prove every lag, _ in by_lag { stay_apart(first, second, lag, closest?.distance else under) }
+  prove files_stay_apart(first, second, closest?.distance else under)
+  closest
+}
+
+// The first two dancers who enter with each lag. Everyone takes their leader's steps, so any others
+// only repeat their pass.
+fn couples(first: Route, second: Route) -> Map<Int, (Int, Int)> {
+  claim every lag, (one, other) in result {
+    are_two(first, one, second, other) and lag == lag_of(first, one, second, other)
+  }
+
+  claim every one in 0..first.walk.dancers {
+    every other in 0..second.walk.dancers {
+      if are_two(first, one, second, other) { result.has(lag_of(first, one, second, other)) }
     }
   }
 
-  closest
+  var found = Map<Int, (Int, Int)>()
+  for one in 0..first.walk.dancers {
+    for other in 0..second.walk.dancers {
+      if first.file == second.file and other <= one { continue }
+      lag = (second.walk.entry_of(other) - first.walk.entry_of(one)) * ticks_per_count
+      if not found.has(lag) { found[lag] = (one, other) }
+    }
+  }
+
+  found
 }
 
 // Of two passes that read the same, the earlier is the one to report.
@@ -132,9 +120,11 @@ fn reach(closest: Brush?, under: Int) -> Int {
   if closest is some(brush) { brush.distance + 1 } else { under }
 }
 
-fn pass_of(first: Route, one: Int, second: Route, other: Int, under: Int) -> Brush? {
-  entry = first.walk.entry_of(one)
-  lag = (second.walk.entry_of(other) - entry) * ticks_per_count
+fn pass_of(first: Route, one: Int, second: Route, other: Int, lag: Int, under: Int) -> Brush? {
+  proved require are_two(first, one, second, other) and lag == lag_of(first, one, second, other)
+  claim stay_apart(first, second, lag, result?.distance else under)
+  claim if result is some(brush) { brush.distance < under and brush.is_between(first, second) }
+
   (from, to) = (max(0, lag), min(first.walk.duration(), lag + second.walk.duration()))
   if from > to { return none }
 
@@ -144,7 +134,7 @@ fn pass_of(first: Route, one: Int, second: Route, other: Int, under: Int) -> Bru
   Brush {
     one: Performer { file: first.file, dancer: one },
     other: Performer { file: second.file, dancer: other },
-    time: entry * ticks_per_count + look.since,
+    time: first.walk.entry_of(one) * ticks_per_count + look.since,
     distance: look.cm,
   }
 }
@@ -160,17 +150,26 @@ fn least_of(cm: Int) -> Int { cm * um_per_cm - um_per_cm / 2 - hair }
 
 // How far apart two dancers are, so many ticks `since` the first one's entry. A later tick is only
 // nearer if it's under `to_beat` micrometers.
-data Look { since: Int, cm: Int, to_beat: Int }
+type Look { since: Int, cm: Int, to_beat: Int }
+  claim nearest_cm(@to_beat) == @cm
 
 // The tick on which they're nearest, unless none beats the `best` so far. The second enters `lag`
 // ticks after the first. Most of the time they're far apart, and that's ruled out in a few looks.
 fn nearest(first: Route, second: Route, lag: Int, from: Int, to: Int, best: Look) -> Look {
+  proved require 0 <= from <= to
+  claim result.to_beat <= best.to_beat
+  claim every since in from..=to { distance(first, second, lag, since) >= result.to_beat }
+  claim result == best
+    or (from <= result.since <= to
+      and distance(first, second, lag, result.since) < best.to_beat
+      and result.cm == nearest_cm(distance(first, second, lag, result.since)))
+
   (own, theirs) = (first.stretch(from, to), second.stretch(from - lag, to - lag))
-  distance = first.trail.clearance(own, second.trail, theirs)
-  if distance >= best.to_beat { return best }
+  um = first.trail.clearance(own, second.trail, theirs)
+  if um >= best.to_beat { return best }
   if from == to {
-    cm = whole_cm(distance)
-    return Look { since: from, cm, to_beat: max(distance - hair, least_of(cm)) }
+    cm = whole_cm(um)
+    return Look { since: from, cm, to_beat: max(um - hair, least_of(cm)) }
   }
 
   middle = (from + to) / 2
@@ -179,5 +178,13 @@ fn nearest(first: Route, second: Route, lag: Int, from: Int, to: Int, best: Look
 
 // The way that a dancer goes between two ticks since her entry.
 fn Route.stretch(self, from: Int, to: Int) -> Stretch {
+  claim result.from == @walk.gone(from) and result.to == @walk.gone(to)
+  claim every since in from..=to { result.from <= @walk.gone(since) <= result.to }
+
+  prove every since in from..=to { @walk.gone(from) <= @walk.gone(since) <= @walk.gone(to) } by {
+    walk.nobody_goes_back(@walk, from, since)
+    walk.nobody_goes_back(@walk, since, to)
+  }
+
   Stretch { from: @walk.leader_along(from), to: @walk.leader_along(to) }
 }

@@ -34,12 +34,15 @@ fn Axis.new(take places: List<Place>) -> Axis {
   Axis { places, moved }
 }
 
+// Code that looked past the end of a trail would panic, so no claim rests on the 0.
+spec fn Axis.at(self, along: Int) -> Place { @places.get(along) else 0 }
+
 // From so many millimeters along a track to so many, including both.
 pub data Stretch { from: Int, to: Int }
 
 // The least and the most that the coordinate can be. To go beyond its ends, it has to come back.
 fn Axis.bounds(self, stretch: Stretch) -> (Int, Int) {
-  claim every along in stretch.from..=stretch.to { result.0 <= @places[along] <= result.1 }
+  claim every along in stretch.from..=stretch.to { result.0 <= @at(along) <= result.1 }
   claim if stretch.from == stretch.to { result.0 == result.1 }
 
   ends = @places[stretch.from] + @places[stretch.to]
@@ -48,6 +51,10 @@ fn Axis.bounds(self, stretch: Stretch) -> (Int, Int) {
 }
 
 fn Axis.apart(self, own: Stretch, other: Axis, theirs: Stretch) -> Apart {
+  claim every here in own.from..=own.to {
+    every there in theirs.from..=theirs.to { result <= (@at(here) - other.at(there)).abs() }
+  }
+
   ((low, high), (other_low, other_high)) = (@bounds(own), other.bounds(theirs))
   max(0, max(low - other_high, other_low - high))
 }
@@ -75,8 +82,8 @@ pub fn Trail.new(track: Track) -> Trail {
 // How far it is from a place on this trail to one on another.
 pub spec fn Trail.distance(self, here: Int, other: Trail, there: Int) -> Int {
   diagonal(
-    (@across.places[here] - other.across.places[there]).abs(),
-    (@up.places[here] - other.up.places[there]).abs(),
+    (@across.at(here) - other.across.at(there)).abs(),
+    (@up.at(here) - other.up.at(there)).abs(),
   )
 }
 
@@ -90,7 +97,23 @@ pub fn Trail.clearance(self, own: Stretch, other: Trail, theirs: Stretch) -> Int
     result == @distance(own.from, other, theirs.from)
   }
 
-  diagonal(@across.apart(own, other.across, theirs), @up.apart(own, other.up, theirs))
+  (across, up) = (@across.apart(own, other.across, theirs), @up.apart(own, other.up, theirs))
+  prove every wider: Apart {
+    every deeper: Apart {
+      if across <= wider and up <= deeper { diagonal(across, up) <= diagonal(wider, deeper) }
+    }
+  } by {
+    diagonals_grow(across, up, wider, deeper)
+  }
+
+  diagonal(across, up)
 }
 
 fn diagonal(across: Apart, up: Apart) -> Int { (across * across + up * up).isqrt() }
+
+proof fn diagonals_grow(across: Apart, up: Apart, wider: Apart, deeper: Apart) {
+  require across <= wider and up <= deeper
+  claim diagonal(across, up) <= diagonal(wider, deeper)
+
+  prove across * across <= wider * wider and up * up <= deeper * deeper
+}

@@ -179,8 +179,21 @@ pub fn Walk.along(self, dancer: Int, time: Int) -> Int {
   @leader_along(time - @entry_of(dancer) * ticks_per_count)
 }
 
+pub spec fn Walk.gone(self, since_entry: Int) -> Int {
+  if since_entry <= 0 { return 0 }
+  (step, ticks) = (since_entry / ticks_per_count, since_entry % ticks_per_count)
+  @footfalls[min(step, @footfalls.size - 1)] + length_of(@footfalls, step) * ticks / ticks_per_count
+}
+
+pub proof fn nobody_goes_back(walk: Walk, earlier: Int, later: Int) {
+  require earlier <= later
+  claim walk.gone(earlier) <= walk.gone(later)
+}
+
 // How far along any dancer is, so many ticks after her own entry.
 pub fn Walk.leader_along(self, since_entry: Int) -> Int {
+  claim result == @gone(since_entry)
+
   if since_entry <= 0 { return 0 }
   step = since_entry / ticks_per_count
   if step >= @footfalls.size - 1 { return @footfalls[@footfalls.size - 1] }

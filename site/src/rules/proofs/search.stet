@@ -13,6 +13,7 @@ spec fn go_together(
   limits: Limits,
 ) -> Bool {
   keep_time(crossings, earlier, later, first, second, limits)
+    and max(earlier, later) < trails.size
     and room.files_stay_apart(
       Route { file: earlier, trail: trails[earlier], walk: first },
       Route { file: later, trail: trails[later], walk: second },

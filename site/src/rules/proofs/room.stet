@@ -1,0 +1,130 @@
+// What it means for dancers to keep room, and what follows from it on the floor.
+part of room
+
+// The rule for a piece: no two dancers, of one file or of two, are ever too near to pass.
+pub spec fn keeps_room(trails: [Trail], walks: [Walk]) -> Bool {
+  all_stay_apart(trails, walks, shoulder_room)
+}
+
+spec fn all_stay_apart(trails: [Trail], walks: [Walk], cm: Int) -> Bool {
+  every later in 0..walks.size { stays_apart_from(later, later + 1, trails, walks, cm) }
+}
+
+// Whether one file stays apart from the first few, which may include itself.
+spec fn stays_apart_from(later: Size, few: Int, trails: [Trail], walks: [Walk], cm: Int) -> Bool {
+  every earlier in 0..few {
+    earlier <= later < min(walks.size, trails.size)
+      and files_stay_apart(Route.of(earlier, trails, walks), Route.of(later, trails, walks), cm)
+  }
+}
+
+pub spec fn files_stay_apart(first: Route, second: Route, cm: Int) -> Bool {
+  every one in 0..first.walk.dancers {
+    every other in 0..second.walk.dancers {
+      if are_two(first, one, second, other) {
+        stay_apart(first, second, lag_of(first, one, second, other), cm)
+      }
+    }
+  }
+}
+
+// Two of one file are given with the one who's ahead first.
+spec fn are_two(first: Route, one: Int, second: Route, other: Int) -> Bool {
+  0 <= one < first.walk.dancers
+    and 0 <= other < second.walk.dancers
+    and (first.file != second.file or one < other)
+}
+
+// How many ticks after one dancer another enters.
+spec fn lag_of(first: Route, one: Int, second: Route, other: Int) -> Int {
+  second.walk.due(other, 0) - first.walk.due(one, 0)
+}
+
+// Whether two dancers are at least so many centimeters apart on every tick that both are on stage.
+// Ticks are counted `since` the first one's entry, and the second enters `lag` ticks after her.
+spec fn stay_apart(first: Route, second: Route, lag: Int, cm: Int) -> Bool {
+  every since in max(0, lag)..=min(first.walk.duration(), lag + second.walk.duration()) {
+    nearest_cm(distance(first, second, lag, since)) >= cm
+  }
+}
+
+spec fn distance(first: Route, second: Route, lag: Int, since: Int) -> Int {
+  first.trail.distance(first.walk.gone(since), second.trail, second.walk.gone(since - lag))
+}
+
+spec fn nearest_cm(um: Int) -> Int { (um + 5000 + hair).floor_div(10_000) }
+
+// Whether its two dancers are both on stage at its time, and just that far apart.
+pub spec fn Brush.is_between(self, first: Route, second: Route) -> Bool {
+  lag = lag_of(first, @one.dancer, second, @other.dancer)
+  since = @time - first.walk.due(@one.dancer, 0)
+  (@one.file, @other.file) == (first.file, second.file)
+    and are_two(first, @one.dancer, second, @other.dancer)
+    and max(0, lag) <= since <= min(first.walk.duration(), lag + second.walk.duration())
+    and @distance == nearest_cm(distance(first, second, lag, since))
+}
+
+spec fn Brush.happens(self, trails: [Trail], walks: [Walk]) -> Bool {
+  @one.file <= @other.file < min(walks.size, trails.size)
+    and @is_between(Route.of(@one.file, trails, walks), Route.of(@other.file, trails, walks))
+}
+
+pub spec fn Brush.is_closest(self, trails: [Trail], walks: [Walk]) -> Bool {
+  @happens(trails, walks) and all_stay_apart(trails, walks, @distance)
+}
+
+// What the rule is for, from a dancer's side. Whenever she's on stage, anyone else who is there is
+// at least 29.5 cm away, but for a hair.
+pub proof fn nobody_brushes(
+  trails: [Trail],
+  walks: [Walk],
+  one: Performer,
+  other: Performer,
+  time: Int,
+) {
+  require keeps_room(trails, walks) and one != other
+  require max(one.file, other.file) < min(walks.size, trails.size)
+
+  spec hers = walks[one.file]
+  spec theirs = walks[other.file]
+
+  require 0 <= one.dancer < hers.dancers and hers.is_on_stage(one.dancer, time)
+  require 0 <= other.dancer < theirs.dancers and theirs.is_on_stage(other.dancer, time)
+
+  claim trails[one.file].distance(
+    hers.along(one.dancer, time),
+    trails[other.file],
+    theirs.along(other.dancer, time),
+  ) >= 294_995
+
+  spec first = Route.of(one.file, trails, walks)
+  spec second = Route.of(other.file, trails, walks)
+  if (one.file, one.dancer) < (other.file, other.dancer) {
+    spec lag = lag_of(first, one.dancer, second, other.dancer)
+    prove stay_apart(first, second, lag, shoulder_room)
+    prove distance(first, second, lag, time - hers.due(one.dancer, 0)) >= 294_995
+  } else {
+    spec lag = lag_of(second, other.dancer, first, one.dancer)
+    prove stay_apart(second, first, lag, shoulder_room)
+    prove distance(second, first, lag, time - theirs.due(other.dancer, 0)) >= 294_995
+  }
+}
+
+// Nor is anyone blamed for a pass that doesn't happen.
+pub proof fn a_brush_is_real(brush: Brush, trails: [Trail], walks: [Walk]) {
+  require max(brush.one.file, brush.other.file) < min(walks.size, trails.size)
+  require brush.is_closest(trails, walks)
+
+  spec hers = walks[brush.one.file]
+  spec theirs = walks[brush.other.file]
+  claim brush.one != brush.other
+  claim hers.is_on_stage(brush.one.dancer, brush.time)
+    and theirs.is_on_stage(brush.other.dancer, brush.time)
+  claim brush.distance == nearest_cm(
+    trails[brush.one.file].distance(
+      hers.along(brush.one.dancer, brush.time),
+      trails[brush.other.file],
+      theirs.along(brush.other.dancer, brush.time),
+    )
+  )
+}
