@@ -38,10 +38,6 @@ pub fn closest_pass(trails: [Trail], walks: [Walk], under: Int = across_any_stag
 
     spec before = closest?.distance else under
     for earlier in 0..later + 1 {
-      invariant if closest is some(brush) {
-        brush.distance < under and brush.happens(trails, walks)
-      }
-
       invariant (closest?.distance else under) <= before
       invariant stays_apart_from(later, earlier, trails, walks, closest?.distance else under)
 
@@ -53,6 +49,7 @@ pub fn closest_pass(trails: [Trail], walks: [Walk], under: Int = across_any_stag
   closest
 }
 
+// This is more centimeters than the largest stage has from corner to corner.
 const across_any_stage = 5000
 
 // The same for a dancer of one file and a dancer of another, or for two of one file.
@@ -182,6 +179,7 @@ fn Route.stretch(self, from: Int, to: Int) -> Stretch {
   claim every since in from..=to { result.from <= @walk.gone(since) <= result.to }
 
   prove every since in from..=to { @walk.gone(from) <= @walk.gone(since) <= @walk.gone(to) } by {
+    // She's between the two ends throughout, since she never goes back.
     walk.nobody_goes_back(@walk, from, since)
     walk.nobody_goes_back(@walk, since, to)
   }

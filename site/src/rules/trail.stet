@@ -97,23 +97,7 @@ pub fn Trail.clearance(self, own: Stretch, other: Trail, theirs: Stretch) -> Int
     result == @distance(own.from, other, theirs.from)
   }
 
-  (across, up) = (@across.apart(own, other.across, theirs), @up.apart(own, other.up, theirs))
-  prove every wider: Apart {
-    every deeper: Apart {
-      if across <= wider and up <= deeper { diagonal(across, up) <= diagonal(wider, deeper) }
-    }
-  } by {
-    diagonals_grow(across, up, wider, deeper)
-  }
-
-  diagonal(across, up)
+  diagonal(@across.apart(own, other.across, theirs), @up.apart(own, other.up, theirs))
 }
 
 fn diagonal(across: Apart, up: Apart) -> Int { (across * across + up * up).isqrt() }
-
-proof fn diagonals_grow(across: Apart, up: Apart, wider: Apart, deeper: Apart) {
-  require across <= wider and up <= deeper
-  claim diagonal(across, up) <= diagonal(wider, deeper)
-
-  prove across * across <= wider * wider and up * up <= deeper * deeper
-}

@@ -102,11 +102,9 @@ pub proof fn nobody_brushes(
   if (one.file, one.dancer) < (other.file, other.dancer) {
     spec lag = lag_of(first, one.dancer, second, other.dancer)
     prove stay_apart(first, second, lag, shoulder_room)
-    prove distance(first, second, lag, time - hers.due(one.dancer, 0)) >= 294_995
   } else {
     spec lag = lag_of(second, other.dancer, first, one.dancer)
     prove stay_apart(second, first, lag, shoulder_room)
-    prove distance(second, first, lag, time - theirs.due(other.dancer, 0)) >= 294_995
   }
 }
 
