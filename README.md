@@ -12,32 +12,14 @@ are experimental, and it has only been tried in Chromium.
     stet prove          # proves the claims
     stet release        # writes the site to site/dist
 
-## Questions for the owner
-
-1. **Should a delay that makes two dancers hit each other be offered?** It is, if their curves just miss,
-   cut at a shallow angle, or meet where one dancer is creeping. Its tile says *Clear* or *Zipper*, and
-   it may get the star or be found as the best. Only the 30 cm warning tells. A refit can cause this,
-   since it rounds marks to 5 cm: a 10 by 8 m piece with a shared diagonal, refitted to 8.3 by 6.6 m,
-   sends two dancers head on 2 cm apart with every tile *Clear*. Such delays could be withdrawn, or
-   marked and ranked last.
-2. **Should a card carry that warning?** It's printed once above the cards, so one that's cut out lacks it.
-3. **Should a refused tile give the tightest gap?** It gives the first that's too small. In the first
-   example, Gold's +1 says *Gap 0.64*, and its other crossing has 0.36.
-4. **Should the least gap go in quarters of a count?** Cards round to quarters, so with any other gap,
-   two cards' counts can be up to a quarter closer than it, and under 0.25 they can be the same.
-5. **Should two unpinned marks on one spot need the least gap?** They do, though nobody stops. So a file
-   that's spaced closer than the gap gets no offer with them, and does without.
-6. **Is one piece in a browser enough?** Opening another, in any tab, replaces it, and Undo only brings it
-   back until a reload. A browser that's killed can lose its last minute, and a saved piece that can't be
-   read gives way to the first example without a word. A download is the only other copy.
-
 ## Using it
 
 1. **Shape the floor.** Drag a mark, or pull a curve anywhere to make a new one. *Add dancers* draws
    another file, and *Add its mirror image* reflects one. *Refit the stage* moves it all to another size.
 2. **Pin marks to counts.** The leader is on a pinned mark on that count of the music, whatever the delay.
-3. **Choose an entry.** Enter the least gap and the longest stride. Each tile then offers its delay,
-   or says why it can't. *Find the best entries* tries every mix of delays for all the files.
+3. **Choose an entry.** Enter the least gap and the longest stride. The third limit is room, which is
+   always 30 cm. Each tile then offers its delay, or says why it can't.
+   *Find the best entries* tries every mix of delays for all the files.
 4. **Play it, and print the cards.** A piece can also be downloaded, and opened elsewhere.
 
 The arrow keys move a focused mark, + adds one after it, and Delete removes it. P plays, the comma and
@@ -58,16 +40,26 @@ the period step by a count, Ctrl+Z undoes, and Escape drops a drag.
   within 5 mm of a curve touches it. Curves that stay further apart than that don't cross.
 - A pause needs the least gap and has a row among the crossings, but it's never a zipper. It's left out
   of how many crossings zip, and of the goings between. A file's own loop or lane is no zipper
-  either, if each dancer has left it before the next comes. Two marks on one spot have that row
-  even if they aren't pinned, but a card only says *Stand still* where she stays for a count or more.
-  It sends her on from the last of the marks, and says *Be on* for any in the middle.
+  either, if each dancer has left it before the next comes. Two marks on one spot have that row,
+  and need the gap, even if they aren't pinned. But a card only says *Stand still* where she stays for a
+  count or more. It sends her on from the last of the marks, and says *Be on* for any in the middle.
 - A safe delay is offered even if one file merely waits for the other. Its tile then says *Clear* and
   not *Zipper*. The best delay has the most zippers, then the most dancers going between two others,
   then the widest gap in quarter counts, and then the least waiting.
-- A time gap says nothing about curves that only run close together, even within 5 mm for less than a
-  lane, or about a dancer who creeps away from a crossing. So the page also warns when two dancers come
-  within 30 cm, center to center, in the verdict and in a refit's preview. That warning doesn't withdraw
-  an offer. It waits until a dragged curve is let go, and till then the verdict calls nothing safe.
+- A time gap says nothing about curves that only run close together, or about a dancer who creeps away
+  from a crossing. So room is a limit too. Two dancers, of one file or of two, *brush* if both are on
+  stage and their centers are under 30 cm apart, to the nearest centimeter. A dancer is on stage from
+  her entry to her exit, including both. A piece is safe if it keeps the gap, the stride and the room.
+- A refused tile gives a missed pin, or else a stride that's too long, or else the tightest gap of the
+  piece, or else its closest pass. A brush counts as one problem, and only where there's no other. Of
+  several passes that read the same, the first is named.
+- While a curve is held, the tiles offer nothing and the verdict calls nothing safe.
+- While the piece has any problem, each card says *Not safe to dance yet*.
+- The least gap is in hundredths of a count. Cards round to quarters, so two cards' counts can be up to a
+  quarter closer than the gap.
+- A browser holds one piece. Opening another, in any tab, replaces it, and Undo only brings it back until
+  a reload. A browser that's killed can lose its last minute, and a saved piece that can't be read gives
+  way to the first example. A download is the only other copy.
 - A field that refuses a number gives its name and its range, and the piece stays as it was. A comma
   does for a decimal point. A number is saved on Enter or when its field is left, and a dancer's name
   as it's typed.
@@ -82,19 +74,25 @@ the crossings that were found. Measuring and finding are only tested.
 - **Dancers keep their order within a file.** At no moment is a dancer further along than one who is
   ahead of her, and she gets to every place at least a count later.
 - **Entries fall on whole counts.**
-- **A delay is offered only if every crossing that was found has the requested gap, and nobody's stride
-  exceeds the limit.** That covers all the files, and not just the delayed one. Every such delay is
-  offered, if it leaves a count before the first pin. Each is ranked by how the piece threads with that
-  delay. The starred one ranks best among them, and is the shortest that does.
+- **A delay is offered only if every crossing that was found has the requested gap, nobody's stride
+  exceeds the limit, and no two dancers brush.** That covers all the files, and not just the delayed one.
+  Every such delay is offered, if it leaves a count before the first pin. Each is ranked by how the piece
+  threads with that delay. The starred one ranks best among them, and is the shortest that does.
   Counting the zippers and the goings between, which decide the rank, is only tested.
+- A delay that's refused for a gap gives the widest that every crossing keeps, and names a crossing that
+  keeps no more. One that's refused for a brush keeps the gap and the stride, and gives the closest pass.
 - **Find the best entries changes nothing but the delays, and what it finds keeps to those limits.**
   If it finds none, no mix of delays does. That its mix is the best of the safe ones is only tested.
 - In a piece that keeps to those limits, nobody covers more than the longest stride from one count to
   the next, and no two dancers are due together at a crossing that was found, even in their own file's
   loop. A dancer comes to a pause that was found at least the gap after the one before her has left it.
+- In such a piece, on every hundredth of a count, any two dancers who are on stage are 30 cm apart or
+  more, to the nearest centimeter. Two who are named for the closest pass are both on stage at its moment,
+  and just that far apart, and no two are ever nearer. Where a curve is at each millimeter along it is
+  part of the measuring.
 - The crossings and files that are blamed are just the ones at fault, and the tightest gap is the
   widest that every crossing keeps, as far as the 8 counts that can be asked for. The figure that's
-  given with each problem is only tested.
+  given with a stride that's too long is only tested.
 - The leader is on each pinned mark on its count, and ends on the last mark. Any two steps with no pin
   between them are within a millimeter of each other. After the last pin, none is longer than the
   easy stride, and there are as few as that allows.
@@ -121,9 +119,11 @@ marks on other curves, and compare the page's answers with plain models:
 - Every point that two curves have in common, every mark within 5 mm of a curve, and every lane of over
   a meter between two files is part of a crossing, to within 3 cm along the curves. Every delay that's
   offered or found has the gap at those points and marks.
-- The closest pass is right to within 2 cm, against a look at every two dancers on every hundredth of
-  a count. So when the verdict is green, nobody meets on the floor. A refit's preview warns just when
-  the verdict will, and a held curve isn't called safe if it will be warned of.
+- The closest pass is right to the nearest centimeter, against a look at every two dancers on every
+  hundredth of a count. By that model, a delay that keeps the gap and the stride is offered just if
+  nobody brushes, and nobody does with the search's mix or when the verdict is green.
+- The tiles, the verdict, a refit's preview and every card agree on whether a piece is safe, and a held
+  curve isn't called safe if it will brush.
 - The search's mix is as good as the best of all the mixes, for up to two files. For three, it's
   compared with some of them.
 - A dancer is on each spot of her card at its moment, and whom she goes between agrees with the other
@@ -139,9 +139,9 @@ tests read back its words, figures and drawings. Nothing tests the metronome's s
 ## The code
 
 site/src/rules has the rules, with no vars or views. Read `dance_file`, `track`, `walk`, `crossings`,
-`lanes`, `zipper`, `plan` and `offers`, in that order. The longer proofs about `search` and `cards` are in
-its proofs folder, and the models of the floor in collisions.tests and tangles.tests. site/src has the page's
-state, starting from `studio`, and site/src/views draws it.
+`lanes`, `zipper`, `trail`, `room`, `plan` and `offers`, in that order. The longer proofs about `room`,
+`search` and `cards` are in its proofs folder, and the models of the floor in collisions.tests and
+tangles.tests. site/src has the page's state, starting from `studio`, and site/src/views draws it.
 
 It uses Stet's look, data_table, undo, uploads, icons, dialog, menus, tabs, toasts, tooltips and
 shortcuts. It leaves these, which might have fitted:
