@@ -17,10 +17,12 @@ are experimental, and it has only been tried in Chromium.
 1. **Shape the floor.** Drag a mark, or pull a curve anywhere to make a new one. *Add dancers* draws
    another file, and *Add its mirror image* reflects one. *Refit the stage* moves it all to another size.
 2. **Pin marks to counts.** The leader is on a pinned mark on that count of the music, whatever the delay.
-3. **Choose an entry.** Enter the least gap and the longest stride. The third limit is room, which is
+3. **Hold a picture.** A whole file stops on one count, and goes on together. *Add to every file* stops
+   them all, and a hold's row shows its picture on the stage.
+4. **Choose an entry.** Enter the least gap and the longest stride. The third limit is room, which is
    always 30 cm. Each tile then offers its delay, or says why it can't.
    *Find the best entries* tries every mix of delays for all the files.
-4. **Play it, and print the cards.** A piece can also be downloaded, and opened elsewhere.
+5. **Play it, and print the cards.** A piece can also be downloaded, and opened elsewhere.
 
 The arrow keys move a focused mark, + adds one after it, and Delete removes it. P plays, the comma and
 the period step by a count, Ctrl+Z undoes, and Escape drops a drag.
@@ -50,9 +52,9 @@ the period step by a count, Ctrl+Z undoes, and Escape drops a drag.
   from a crossing. So room is a limit too. Two dancers, of one file or of two, *brush* if both are on
   stage and their centers are under 30 cm apart, to the nearest centimeter. A dancer is on stage from
   her entry to her exit, including both. A piece is safe if it keeps the gap, the stride and the room.
-- A refused tile gives a missed pin, or else a stride that's too long, or else the tightest gap of the
-  piece, or else its closest pass. A brush counts as one problem, and only where there's no other. Of
-  several passes that read the same, the first is named.
+- A refused tile gives a missed pin, or else a missed hold, or else the longest stride of the piece if
+  that's too long, or else its tightest gap, or else its closest pass. A brush counts as one problem, and
+  only where there's no other. Of several passes that read the same, the first is named.
 - While a curve is held, the tiles offer nothing and the verdict calls nothing safe.
 - While the piece has any problem, each card says *Not safe to dance yet*.
 - The least gap is in hundredths of a count. Cards round to quarters, so two cards' counts can be up to a
@@ -64,7 +66,28 @@ the period step by a count, Ctrl+Z undoes, and Escape drops a drag.
   does for a decimal point. A number is saved on Enter or when its field is left, and a dancer's name
   as it's typed.
 - Distances are kept to a millimeter, and times to a hundredth of a count. A piece has up to 4 files,
-  each with up to 16 dancers, 12 marks and 15 counts of delay.
+  each with up to 16 dancers, 12 marks, 4 holds and 15 counts of delay.
+
+### Holds
+
+- A hold belongs to a file. It begins on a whole count, lasts 1 to 32 counts, and ends by 999. From 7
+  for 8, every dancer lands on 7, stands until 15, and lands her next step on 16.
+- Spacing counts steps, so a hold puts off everything later in its file. Anyone due to enter on its first
+  count waits offstage until its last, and anyone who exits on its first count is gone. Pins keep their
+  counts, so the strides to the next pin lengthen, and stay even.
+- A hold begins after its leader's entry, and after the hold before it has ended. A pin may be on its
+  first count, but on no other, up to and including its last. A hold, pin or cue that breaks this is
+  refused with the reason, and a delay that does says *Misses hold*. A hold for every file is one step
+  for Undo, and if any file refuses it, none gets it.
+- Delays, cues, refits and the search never move a hold. A new mirror image gets its file's holds.
+- Gaps are in counts of the music. A dancer who holds on a crossing, or at any point of a lane, is there
+  until she leaves, and the gap runs from her leaving to the next one's coming. Within 5 mm of a crossing
+  is on it. Standing dancers need their 30 cm too. Zippers go by the order of coming.
+- A dancer who's on stage for a hold has *Hold for 8 counts* and *Go on* on her card, with her own spot.
+  A mark or crossing that she reaches on the first count comes before the hold.
+- A card never sends her off a spot that she has to stay on. If a hold ends while she's in a pause, it
+  says *Go on standing still*. If a pause ends as a hold begins, it says *Be on* the pause's last mark.
+- The bar of counts ends at the last exit, so a hold that begins after that has no mark and no picture.
 
 ## The rules that it keeps
 
