@@ -55,7 +55,7 @@ pub fn Threading.rank(self) -> (Int, Int, Int) {
   (@zippers, @threaded, if @threaded > 0 { quarters } else { 0 })
 }
 
-// A refusal gives a stride that's too long if there is one, then the tightest gap, and then the
+// A refusal gives the longest stride if that's too long, then the tightest gap, and then the
 // closest pass.
 pub type Outcome = offered(Threading) | refused(Problem) | misses_pin
 
@@ -73,6 +73,12 @@ spec fn is_tightest(at: Size, gap: Int, crossings: [Crossing], walks: [Walk]) ->
   }
 }
 
+spec fn is_longest(file: Size, stride: Int, walks: [Walk]) -> Bool {
+  file < walks.size
+    and walks[file].takes_a_step_of(stride)
+    and every walk in walks { walk.keeps_within(stride) }
+}
+
 // The outcome of each delay from 0 up. A delay is offered if the whole piece is then safe, and only
 // then.
 pub fn try_delays(piece: Piece, pattern: Pattern, file: Size) -> List<Outcome> {
@@ -86,6 +92,14 @@ pub fn try_delays(piece: Piece, pattern: Pattern, file: Size) -> List<Outcome> {
   claim every delay: Delay {
     if result[delay] is :offered(threading) and piece.delayed(file, delay) is some(delayed) {
       threading == Threading.of(pattern.crossings, pattern.walks(delayed))
+    }
+  }
+
+  // One that's refused for a stride gives the longest of the piece, and names a file that takes it.
+  claim every delay: Delay {
+    if result[delay] is :refused(:too_long(named, stride))
+        and piece.delayed(file, delay) is some(delayed) {
+      is_longest(named, stride, pattern.walks(delayed))
     }
   }
 
@@ -121,13 +135,17 @@ fn try_delay(piece: Piece, pattern: Pattern, trails: [Trail], file: Size, delay:
 
 fn refusal(crossings: [Crossing], trails: [Trail], walks: [Walk], limits: Limits) -> Problem? {
   claim (result is none) == plan.is_safe(crossings, trails, walks, limits)
+  claim if result is some(:too_long(file, stride)) { is_longest(file, stride, walks) }
   claim if result is some(:too_close(at, gap)) { is_tightest(at, gap, crossings, walks) }
   claim if result is some(:brush(brush)) {
     plan.keeps_time(crossings, walks, limits) and brush.is_closest(trails, walks)
   }
 
-  plan.problems(crossings, trails, walks, limits)
-    .min_by(problem => if problem is :too_close(_, gap) { gap } else { -1 })
+  plan.problems(crossings, trails, walks, limits).min_by(problem => match problem {
+    :too_long(_, stride) => -stride
+    :too_close(_, gap) => gap
+    :brush(_) => 0
+  })
 }
 
 // The offered delay that threads best. Of several that are as good, it's the shortest.

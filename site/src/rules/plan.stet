@@ -46,9 +46,7 @@ pub spec fn has_gap(crossing: Crossing, walks: [Walk], gap: Int) -> Bool {
 }
 
 pub spec fn keeps_stride(walk: Walk, limits: Limits) -> Bool {
-  every step in 1..walk.footfalls.size {
-    walk.footfalls[step] - walk.footfalls[step - 1] <= limits.stride * mm_per_cm
-  }
+  walk.keeps_within(limits.stride * mm_per_cm)
 }
 
 // What the rule is for, from a dancer's side. In a piece that keeps it, she never has to cover more
@@ -146,6 +144,16 @@ pub fn timing_problems(crossings: [Crossing], walks: [Walk], limits: Limits) -> 
   claim every file, walk in walks {
     (any problem in result { problem is :too_long(named, _) and named == file })
       != keeps_stride(walk, limits)
+  }
+
+  // A file's figure is its longest stride.
+  claim every problem in result {
+    if problem is :too_long(file, stride) {
+      file < walks.size
+        and stride > limits.stride * mm_per_cm
+        and walks[file].takes_a_step_of(stride)
+        and walks[file].keeps_within(stride)
+    }
   }
 
   // A crossing's figure is the widest gap that it keeps.

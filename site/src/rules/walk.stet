@@ -282,10 +282,17 @@ pub fn Walk.stride_between(self, from: Size, to: Size) -> Int {
   longest
 }
 
+pub spec fn Walk.keeps_within(self, stride: Int) -> Bool {
+  every step in 1..@footfalls.size { @footfalls[step] - @footfalls[step - 1] <= stride }
+}
+
+pub spec fn Walk.takes_a_step_of(self, stride: Int) -> Bool {
+  any step in 1..@footfalls.size { @footfalls[step] - @footfalls[step - 1] == stride }
+}
+
 pub fn Walk.longest_stride(self) -> Int {
-  claim every step in 1..@footfalls.size { @footfalls[step] - @footfalls[step - 1] <= result }
-  claim result == 0
-    or any step in 1..@footfalls.size { @footfalls[step] - @footfalls[step - 1] == result }
+  claim @keeps_within(result)
+  claim result == 0 or @takes_a_step_of(result)
 
   var longest = 0
   for step in 0..@footfalls.size - 1 { longest = max(longest, @stride(step)) }

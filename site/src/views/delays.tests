@@ -381,3 +381,17 @@ test "the advice names a brush between two other files, even if the file has a w
   tab.click("Remove Gold")
   expect verdict(tab)[0] == "Nothing crosses yet" and offered(tab).size == 16
 }
+
+// Rose has 10 counts for her 8 m, and Gold has 8.
+test "a tile that's refused for a stride gives the longest, and its tip names that file" {
+  tab = open_with(piece_of([
+    trio(:rose, [mark(-400, 400), mark(400, 400, pin: 11)]),
+    trio(:gold, [mark(-400, 700), mark(400, 700, pin: 9)]),
+  ]))
+  expect tab.has_text(css(".advice"), "Rose’s strides are too long, whatever Gold does.")
+  tab.click(role(:tab, "Rose"))
+  expect tab.attribute("Delay 0: Stride 100 cm", "data-tip")
+    == "Enter on count 1. Gold needs strides of 100 cm."
+  expect tab.attribute("Delay 3: Stride 115 cm", "data-tip")
+    == "Enter on count 4. Rose needs strides of 115 cm."
+}
