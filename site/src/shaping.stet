@@ -4,7 +4,7 @@ import ./frame { Frame }
 import ./rules/dance_file { most_marks }
 import ./rules/edits { Reshape }
 import ./rules/piece { Piece }
-import ./rules/reach { Hold }
+import ./rules/reach { Grip }
 import ./rules/stage { Spot }
 import ./rules/vector { Vector }
 import ./studio
@@ -17,7 +17,7 @@ pub var moves_mirror = true
 pub fn set_moves_mirror(is_on: Bool) { @moves_mirror = is_on }
 
 // `before` is the piece as it was at the press, and `from` is where on the floor that was.
-data Pull { pointer: Int, hold: Hold, before: Piece, from: Vector, has_moved: Bool = false }
+data Pull { pointer: Int, grip: Grip, before: Piece, from: Vector, has_moved: Bool = false }
 
 var pull: Pull? = none
 
@@ -31,11 +31,11 @@ pub fn press(event: PointerEvent) {
   chosen = studio.chosen else return
   (piece, from) = (studio.saved_piece, place_of(event))
   within = cm_per_pixel(event) * (if event.touch { 24.0 } else { 14.0 })
-  hold = reach.hold_at(piece, studio.pattern.tracks, chosen, from, within)
+  grip = reach.grip_at(piece, studio.pattern.tracks, chosen, from, within)
     else return studio.forget_gesture()
 
-  studio.choose(piece.files[hold.file].ribbon, mark: if hold.is_new { none } else { hold.mark })
-  @pull = Pull { pointer: event.id, hold, before: piece, from }
+  studio.choose(piece.files[grip.file].ribbon, mark: if grip.is_new { none } else { grip.mark })
+  @pull = Pull { pointer: event.id, grip, before: piece, from }
 }
 
 pub fn drag(event: PointerEvent) {
@@ -49,8 +49,8 @@ pub fn drag(event: PointerEvent) {
   if not held.has_moved and moved.length() < slack * cm_per_pixel(event) { return }
   @pull = Pull { ..held, has_moved: true }
 
-  (file, mark, spot) = (held.hold.file, held.hold.mark, snapped(held.hold.place + moved))
-  change: Reshape = if held.hold.is_new { :insert(mark, spot) } else { :move(mark, spot) }
+  (file, mark, spot) = (held.grip.file, held.grip.mark, snapped(held.grip.place + moved))
+  change: Reshape = if held.grip.is_new { :insert(mark, spot) } else { :move(mark, spot) }
   draft = edits.reshape(held.before, file, change, @moves_mirror) else {
     say_full()
     return cancel()

@@ -4,22 +4,22 @@ import ./track { Track }
 import ./vector { Vector }
 
 // A press on the curve between two marks takes hold of a new one, which would be at `mark`.
-pub data Hold { file: Size, mark: Size, is_new: Bool, place: Vector }
+pub data Grip { file: Size, mark: Size, is_new: Bool, place: Vector }
 
-data Candidate { hold: Hold, distance: F64 }
+data Candidate { grip: Grip, distance: F64 }
 
 // The chosen file's marks come first, since they're drawn on top. Then it's the nearest curve, and
 // the chosen file's where two lie together. `reach` is in centimeters.
-pub fn hold_at(piece: Piece, tracks: [Track], chosen: Size, place: Vector, reach: F64) -> Hold? {
+pub fn grip_at(piece: Piece, tracks: [Track], chosen: Size, place: Vector, reach: F64) -> Grip? {
   on_top = nearest_mark(piece, chosen, place)
-  if on_top.distance <= reach { return on_top.hold }
+  if on_top.distance <= reach { return on_top.grip }
 
   curves = List.filled_by(tracks.size, file => nearest_span(tracks[file], file, place))
-  curve = try curves.min_by(it => (it.distance.round(), it.hold.file != chosen))
+  curve = try curves.min_by(it => (it.distance.round(), it.grip.file != chosen))
   if curve.distance > reach { return none }
 
-  mark = nearest_mark(piece, curve.hold.file, place)
-  if mark.distance <= reach { mark.hold } else { curve.hold }
+  mark = nearest_mark(piece, curve.grip.file, place)
+  if mark.distance <= reach { mark.grip } else { curve.grip }
 }
 
 // Of several marks on one spot, it's the last, which is drawn on top.
@@ -28,7 +28,7 @@ fn nearest_mark(piece: Piece, file: Size, place: Vector) -> Candidate {
   candidates = List.filled_by(marks.size, mark => {
     at = Vector.of(marks[mark].spot)
     Candidate {
-      hold: Hold { file, mark, is_new: false, place: at },
+      grip: Grip { file, mark, is_new: false, place: at },
       distance: (place - at).length(),
     }
   })
@@ -41,7 +41,7 @@ fn nearest_span(track: Track, file: Size, place: Vector) -> Candidate {
     (from, to) = (track.vertices[i], track.vertices[i + 1])
     mark = track.marks_along.count(along => along <= from.along)
     distance = place.distance_to_segment(from.in_cm(), to.in_cm())
-    Candidate { hold: Hold { file, mark, is_new: true, place }, distance }
+    Candidate { grip: Grip { file, mark, is_new: true, place }, distance }
   }))
 }
 
