@@ -1,5 +1,6 @@
 // A file of dancers: the marks that its curve goes through, and when it goes.
 import json { Json }
+import ./holds { Hold, clash }
 import ./stage { Spot }
 
 pub const most_marks = 12
@@ -28,7 +29,8 @@ pub data Mark is Json { spot: Spot, pin: Count? = none }
 
 // The leader enters `delay` counts after the `cue`, and each dancer follows `spacing` counts behind
 // the one before. Where no pin lies ahead to set the pace, they walk at about `easy_stride`.
-// `names` says who dances each place, as far as that has been filled in.
+// `names` says who dances each place, as far as that has been filled in. The `holds` keep their
+// counts, as pins do.
 pub data DanceFile is Json {
   ribbon: Ribbon,
   marks: List<Mark>,
@@ -38,7 +40,10 @@ pub data DanceFile is Json {
   delay: Delay = 0,
   easy_stride: Stride = 55,
   names: List<Text> = [],
-} where 2 <= marks.size <= most_marks and are_in_order(cue + delay, marks)
+  holds: List<Hold> = [],
+}
+  where 2 <= marks.size <= most_marks and are_in_order(cue + delay, marks),
+    clash(holds, cue + delay, marks) is none
 
 // The first mark belongs to the entry, and each pin comes after the entry and the pins before it.
 pub fn are_in_order(entry: Int, marks: [Mark]) -> Bool {
@@ -58,12 +63,28 @@ pub fn are_in_order(entry: Int, marks: [Mark]) -> Bool {
 
 pub fn DanceFile.entry(self) -> Int { @cue + @delay }
 
-// The same file with another delay, or none if it would then enter too late to make its first pin.
+// Whether a leader who entered on that count would be too late for a pin.
+pub fn DanceFile.misses_pin(self, entry: Int) -> Bool {
+  claim result == any mark in @marks { mark.pin is some(pin) and pin <= entry }
+
+  not are_in_order(entry, @marks)
+}
+
+pub fn DanceFile.misses_hold(self, entry: Int) -> Bool {
+  claim result == any hold in @holds { hold.from <= entry }
+
+  @holds.first() is some(first) and first.from <= entry
+}
+
+// The same file with another delay, or none if it would then miss a pin or a hold.
 pub fn DanceFile.delayed(self, delay: Delay) -> DanceFile? {
-  claim (result is none) == any mark in @marks { mark.pin is some(pin) and pin <= @cue + delay }
+  claim (result is none)
+    == ((any mark in @marks { mark.pin is some(pin) and pin <= @cue + delay })
+      or any hold in @holds { hold.from <= @cue + delay })
   claim if result is some(file) { file == DanceFile { ..self, delay } }
 
-  if are_in_order(@cue + delay, @marks) { DanceFile { ..self, delay } } else { none }
+  if @misses_pin(@cue + delay) or @misses_hold(@cue + delay) { return none }
+  DanceFile { ..self, delay }
 }
 
 pub fn DanceFile.with_name(self, dancer: Size, name: Str) -> DanceFile {

@@ -1,6 +1,7 @@
 // The changes that can be made to a piece's files. Each returns the changed piece, or none if that
-// would break one of its rules.
+// would break one of its rules. A hold can break several, so its changes fail with the reason.
 import ./dance_file { Count, DanceFile, Mark, Ribbon, are_in_order, most_marks }
+import ./holds { Clash, Hold }
 import ./piece { Piece }
 import ./stage { Spot }
 
@@ -54,17 +55,53 @@ pub fn pin(piece: Piece, file: Size, mark: Size, count: Count?) -> Piece? {
   var marks = piece.files[file].marks
   marks[mark].pin = count
   if not are_in_order(piece.files[file].entry(), marks) { return none }
+  if count is some(on) and piece.files[file].holds.any(hold => hold.covers(on)) { return none }
   with_file(piece, file, DanceFile { ..piece.files[file], marks })
 }
 
 // A new cue starts the search afresh, so it clears the delay.
 pub fn cue(piece: Piece, file: Size, cue: Count) -> Piece? {
-  if not are_in_order(cue, piece.files[file].marks) { return none }
+  claim if result is some(cued) {
+    every i, it in cued.files { it.holds == piece.files[i].holds }
+  }
+
+  if piece.files[file].misses_pin(cue) or piece.files[file].misses_hold(cue) { return none }
   with_file(piece, file, DanceFile { ..piece.files[file], cue, delay: 0 })
 }
 
+pub data HoldRefused { file: Size, clash: Clash }
+
+pub fn add_hold(piece: Piece, file: Size, hold: Hold) -> Piece {
+  with_holds(piece, file, piece.files[file].holds + [hold])
+}
+
+pub fn add_hold_to_all(piece: Piece, hold: Hold) -> Piece {
+  var all = piece
+  for file in 0..piece.files.size { all = add_hold(all, file, hold) }
+  all
+}
+
+pub fn change_hold(piece: Piece, file: Size, index: Size, hold: Hold) -> Piece {
+  var changed = piece.files[file].holds
+  changed[index] = hold
+  with_holds(piece, file, changed)
+}
+
+pub fn remove_hold(piece: Piece, file: Size, index: Size) -> Piece {
+  var fewer = piece.files[file]
+  _ = fewer.holds.remove(index)
+  with_file(piece, file, fewer)
+}
+
+// They're kept in the order of the music, whichever was entered first.
+fn with_holds(piece: Piece, file: Size, entered: [Hold]) -> Piece {
+  (own, sorted) = (piece.files[file], entered.sorted_by(hold => hold.from))
+  if holds.clash(sorted, own.entry(), own.marks) is some(clash) { fail HoldRefused { file, clash } }
+  with_file(piece, file, DanceFile { ..own, holds: sorted })
+}
+
 pub fn with_file(piece: Piece, index: Size, take file: DanceFile) -> Piece {
-  var files = piece.files
+  var files = copy piece.files
   files[index] = file
   Piece { ..piece, files }
 }
@@ -85,7 +122,8 @@ pub fn add_file(piece: Piece, spots: [Spot]) -> Piece? {
   Piece { ..piece, files: piece.files + [file] }
 }
 
-// A mirror image has the same pins and entry, so the two meet wherever they cross the center line.
+// A mirror image has the same pins, holds and entry, so the two meet wherever they cross the center
+// line.
 pub fn add_mirror(piece: Piece, file: Size) -> Piece? {
   Piece { ..piece, files: piece.files + [piece.files[file].mirrored(try free_ribbon(piece))] }
 }

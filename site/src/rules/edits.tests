@@ -1,4 +1,4 @@
-import ./helpers { mark, piece_of, ten_by_eight, trio }
+import ./helpers { hold, holding, mark, piece_of, rose_across, ten_by_eight, trio }
 
 fn mirrored_pair() -> Piece {
   rose = trio(:rose, [mark(-400, 700), mark(100, 400, pin: 9), mark(300, 0, pin: 17)])
@@ -53,4 +53,40 @@ test "a new file takes the first free ribbon, and there's none for a fifth" {
   for _ in 0..3 { piece = add_mirror(piece, 0) else panic("refused") }
   expect piece.files.map(file => file.ribbon) == [:gold, :rose, :jade, :iris]
   expect add_mirror(piece, 0) is none
+}
+
+fn held_piece() -> Piece { piece_of([holding(rose_across(exit: 25), 11, 8)]) }
+
+fn refusal(piece: Piece, more: Hold) -> Clash? {
+  _ = add_hold(piece, 0, more) catch refused { return refused.clash }
+  none
+}
+
+test "a hold begins after the entry and the hold before it, and covers no pin" {
+  expect refusal(held_piece(), hold(1, 2)) == :too_early
+  expect refusal(held_piece(), hold(19, 2)) == :overlap(hold(11, 8), hold(19, 2))
+  expect refusal(held_piece(), hold(9, 2)) == :overlap(hold(9, 2), hold(11, 8))
+  expect refusal(held_piece(), hold(11, 1)) == :overlap(hold(11, 8), hold(11, 1))
+  expect refusal(held_piece(), hold(21, 4)) == :on_pin(hold(21, 4), 1)
+  expect refusal(held_piece(), each(hold(2, 8), hold(20, 4), hold(25, 32))) is none
+}
+
+test "a pin may be on a hold's first count and no other, and a cue comes before it" {
+  expect pin(held_piece(), 0, 1, each(12, 19)) is none
+  expect pin(held_piece(), 0, 1, each(11, 20)) is not none
+  expect cue(held_piece(), 0, 11) is none and cue(held_piece(), 0, 10) is not none
+}
+
+test "a file has up to four holds, in the order of the music" {
+  var piece = held_piece()
+  for from in [40, 3, 30] { piece = add_hold(piece, 0, hold(from, 2)) }
+  expect refusal(piece, hold(50, 2)) == :too_many
+  piece = remove_hold(change_hold(piece, 0, 0, hold(35, 4)), 0, 3)
+  expect piece.files[0].holds == [hold(11, 8), hold(30, 2), hold(35, 4)]
+}
+
+test "a hold for every file names the one that refuses it" {
+  piece = piece_of([rose_across(), rose_across(exit: 25).mirrored(:gold)])
+  expect add_hold_to_all(piece, hold(20, 8)) fails HoldRefused { file: 1, .. }
+  expect add_hold_to_all(piece, hold(7, 8)).files.all(file => file.holds == [hold(7, 8)])
 }

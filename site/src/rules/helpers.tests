@@ -1,5 +1,6 @@
 // Pieces whose figures can be worked out by hand.
 import ./dance_file { Count, DanceFile, Mark, Ribbon, Spacing }
+import ./holds { Hold, Length }
 import ./offers { Outcome }
 import ./piece { Piece }
 import ./stage { Across, Spot, Stage, Upstage }
@@ -15,6 +16,17 @@ pub fn trio(ribbon: Ribbon, take marks: List<Mark>) -> DanceFile {
 
 pub fn soloist(ribbon: Ribbon, take marks: List<Mark>) -> DanceFile {
   DanceFile { ..trio(ribbon, marks), dancers: 1 }
+}
+
+pub fn hold(from: Count, counts: Length) -> Hold { Hold { from, counts } }
+
+pub fn holding(file: DanceFile, from: Count, counts: Length) -> DanceFile {
+  DanceFile { ..file, holds: file.holds + [hold(from, counts)] }
+}
+
+// Rose goes 8 m across, 4 m up. Unless her exit is pinned, that's in 16 steps.
+pub fn rose_across(exit: Count? = none) -> DanceFile {
+  trio(:rose, [mark(-400, 400), mark(400, 400, pin: exit)])
 }
 
 pub fn piece_of(take files: List<DanceFile>) -> Piece { Piece { stage: ten_by_eight, files } }

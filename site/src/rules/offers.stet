@@ -57,7 +57,7 @@ pub fn Threading.rank(self) -> (Int, Int, Int) {
 
 // A refusal gives the longest stride if that's too long, then the tightest gap, and then the
 // closest pass.
-pub type Outcome = offered(Threading) | refused(Problem) | misses_pin
+pub type Outcome = offered(Threading) | refused(Problem) | misses_pin | misses_hold
 
 pub spec fn is_safe(piece: Piece, pattern: Pattern) -> Bool {
   plan.is_safe(pattern.crossings, pattern.trails(), pattern.walks(piece), piece.limits)
@@ -86,6 +86,13 @@ pub fn try_delays(piece: Piece, pattern: Pattern, file: Size) -> List<Outcome> {
   claim every delay: Delay {
     (result[delay] is :offered(_))
       == (piece.delayed(file, delay) is some(delayed) and is_safe(delayed, pattern))
+  }
+
+  // One that's too late says so, and gives a missed pin before a missed hold.
+  claim every delay: Delay {
+    spec own = piece.files[file]
+    (result[delay] is :misses_pin) == own.misses_pin(own.cue + delay)
+      and (result[delay] is :misses_pin | :misses_hold) == (piece.delayed(file, delay) is none)
   }
 
   // An offer is ranked by how the piece threads with that delay.
@@ -125,7 +132,8 @@ pub fn try_delays(piece: Piece, pattern: Pattern, file: Size) -> List<Outcome> {
 }
 
 fn try_delay(piece: Piece, pattern: Pattern, trails: [Trail], file: Size, delay: Delay) -> Outcome {
-  delayed = piece.delayed(file, delay) else return :misses_pin
+  if piece.files[file].misses_pin(piece.files[file].cue + delay) { return :misses_pin }
+  delayed = piece.delayed(file, delay) else return :misses_hold
   walks = pattern.walks(delayed)
   match refusal(pattern.crossings, trails, walks, piece.limits) {
     some(problem) => :refused(problem)

@@ -1,5 +1,5 @@
 import ./dance_file { DanceFile, Mark, Ribbon }
-import ./helpers { mark, plus_sign, ten_by_eight, trio }
+import ./helpers { holding, mark, piece_of, plus_sign, rose_across, ten_by_eight, trio }
 import ./piece { Limits }
 import ./vector { Vector }
 
@@ -42,6 +42,12 @@ test "a delay before a pin costs stride, and one that's exactly at the limit is 
 test "a file can't enter on its pin's count or after it" {
   expect outcomes(plus_sign(gold_pin: 9))[7..10]
     == [:refused(:too_long(1, 8000)), :misses_pin, :misses_pin]
+}
+
+test "a file can't enter on a hold's first count or after it, and a missed pin comes first" {
+  found = outcomes(piece_of([holding(rose_across(exit: 14), 11, 2)]), file: 0)
+  expect found[9] is :refused(:too_long(..))
+  expect found[10..14] == [:misses_hold, :misses_hold, :misses_hold, :misses_pin]
 }
 
 test "no delay is offered while two other files clash, or another's stride is too long" {

@@ -25,7 +25,7 @@ pub fn Piece.find(self, ribbon: Ribbon) -> Size? {
   @files.find_where(file => file.ribbon == ribbon)
 }
 
-// The same piece with another delay for one file, or none if that file would miss its first pin.
+// The same piece with another delay for one file, or none if it would miss a pin or a hold.
 pub fn Piece.delayed(self, index: Int, delay: Delay) -> Piece? {
   require 0 <= index < @files.size
   claim (result is none) == (@files[index].delayed(delay) is none)

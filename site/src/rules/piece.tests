@@ -1,5 +1,5 @@
 import json
-import ./helpers { plus_sign }
+import ./helpers { holding, piece_of, plus_sign, rose_across }
 
 test "a delay moves the entry, and has to leave a count before the first pin" {
   piece = plus_sign(gold_pin: 9)
@@ -18,4 +18,28 @@ test "a piece reads back from JSON, unless it breaks a rule" {
     (`"x":400`, `"x":501`),
   )
   expect text.contains(good) and json.try_decode<Piece>(text.replace(good, bad)) is none
+}
+
+test "a piece reads back with its holds, unless one breaks a rule" {
+  piece = piece_of([holding(holding(rose_across(exit: 25), 11, 8), 967, 32)])
+  text = json.encode(piece)
+  expect json.try_decode<Piece>(text) == piece
+
+  (good, bad) = each(
+    (`"from":11`, `"from":1`),
+    (`"from":11`, `"from":17`),
+    (`"from":967`, `"from":968`),
+    (`"from":967,"counts":32`, `"from":19,"counts":2`),
+    (`"counts":8`, `"counts":0`),
+    (`"from":967,"counts":32`, `"from":900,"counts":33`),
+  )
+  expect text.contains(good) and json.try_decode<Piece>(text.replace(good, bad)) is none
+}
+
+test "a piece that was saved before there were holds opens with none" {
+  text = `{"stage":{"width":1000,"depth":800},"files":[{"ribbon":"rose","marks":[`
+    + `{"spot":{"x":-400,"y":400},"pin":null},{"spot":{"x":400,"y":400},"pin":25}],`
+    + `"dancers":3,"spacing":4,"cue":1,"delay":0,"easy_stride":50,"names":[]}],`
+    + `"limits":{"gap":100,"stride":75},"tempo":108}`
+  expect json.try_decode<Piece>(text) == piece_of([rose_across(exit: 25)])
 }

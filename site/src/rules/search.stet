@@ -18,8 +18,8 @@ spec fn differs_only_in_delays(other: Piece, piece: Piece) -> Bool {
   (other.stage, other.limits, other.tempo) == (piece.stage, piece.limits, piece.tempo)
     and other.files.size == piece.files.size
     and every i, file in other.files {
-      (file.ribbon, file.marks, file.names)
-          == (piece.files[i].ribbon, piece.files[i].marks, piece.files[i].names)
+      (file.ribbon, file.names) == (piece.files[i].ribbon, piece.files[i].names)
+        and (file.marks, file.holds) == (piece.files[i].marks, piece.files[i].holds)
         and (file.dancers, file.spacing) == (piece.files[i].dancers, piece.files[i].spacing)
         and (file.cue, file.easy_stride) == (piece.files[i].cue, piece.files[i].easy_stride)
     }
@@ -127,7 +127,7 @@ fn extended(mix: Mix, delay: Int, pairings: [Pairing]) -> Mix? {
   Mix { delays, threading }
 }
 
-// Each file's walk with each delay, or none where it would miss its first pin.
+// Each file's walk with each delay, or none where it would miss a pin or a hold.
 fn walks_by_delay(piece: Piece, pattern: Pattern) -> List<List<Walk?>> {
   claim are_walks_of(result, piece, pattern)
 

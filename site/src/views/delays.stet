@@ -69,6 +69,7 @@ fn caption(outcome: Outcome) -> Text {
     :refused(:too_long(_, stride)) => "Stride {words.stride(stride)}"
     :refused(:brush(brush)) => "Brush {brush.distance} cm"
     :misses_pin => "Misses pin"
+    :misses_hold => "Misses hold"
   }
 }
 
@@ -80,5 +81,6 @@ fn detail(outcome: Outcome) -> Text {
     }
     :refused(problem) => reasons.problem(problem, studio.piece)
     :misses_pin => "That’s too late for the first pin."
+    :misses_hold => "That’s too late for the first hold."
   }
 }
