@@ -2,7 +2,8 @@
 // that run along the stage's edge, and marks that are on another curve or just beside it.
 import random { Rng }
 import ./dance_file { DanceFile, Mark, Ribbon }
-import ./helpers { piece_of, ten_by_eight }
+import ./helpers { hold, piece_of, ten_by_eight }
+import ./holds { Hold }
 import ./piece { Limits, Piece }
 import ./stage { Spot }
 import ./track { Track }
@@ -16,6 +17,32 @@ pub fn tangle(seed: u64, most_files: Int = 3) -> Piece {
   var files = List<DanceFile>()
   for i, spots in ways { files.push(file_along(edit rng, Ribbon.all[i], spots)) }
   Piece { ..piece_of(files), limits: Limits { gap: 25 * rng.between(1, 6), stride: 200 } }
+}
+
+// A tangle in which most files have holds. Some are in every file, and so begin together.
+pub fn held_tangle(seed: u64, most_files: Int = 3) -> Piece {
+  var piece = tangle(seed, most_files: most_files), rng = random.new(~seed)
+  shared = hold(rng.between(21, 40), rng.between(1, 8))
+  for edit file in piece.files {
+    if rng.chance(0.3) { file = with_time_for(file, shared) }
+    for _ in 0..rng.below(4) {
+      after = file.holds.last()?.until() else file.entry()
+      counts = if rng.chance(0.1) { 32 } else { rng.between(1, 6) }
+      file = with_time_for(file, hold(after + rng.between(1, 12), counts))
+    }
+  }
+
+  piece
+}
+
+// The pins after the hold are put off, so that the strides stay as they were.
+fn with_time_for(file: DanceFile, more: Hold) -> DanceFile {
+  var marks = file.marks
+  for edit mark in marks {
+    if mark.pin is some(pin) and pin > more.from { mark.pin = pin + more.counts }
+  }
+
+  DanceFile { ..file, marks, holds: file.holds + [more] }
 }
 
 fn pick<T: Copy>(edit rng: Rng, items: [T]) -> T { rng.choice(items) else panic("no choice") }
@@ -98,18 +125,37 @@ fn exact_place(track: Track, along: F64) -> Vector {
   (from.place * (1.0 - share) + to.place * share) / 10.0
 }
 
+// For how many ticks a dancer has been stepping, or none if she isn't on stage.
+pub fn danced(walk: Walk, dancer: Int, time: Int) -> Int? {
+  var ticks = time - (walk.entry + dancer * walk.spacing) * 100
+  for it in walk.holds { ticks -= (time - it.from * 100).clamp(0, it.counts * 100) }
+
+  last = (walk.footfalls.size - 1) * 100
+  is_waiting = ticks == 0 and walk.holds.any(it => it.from * 100 <= time < it.until() * 100)
+  is_gone = ticks == last and walk.holds.any(it => it.from * 100 < time <= it.until() * 100)
+  if ticks < 0 or ticks > last or is_waiting or is_gone { none } else { ticks }
+}
+
+// A count by which everyone has gone.
+pub fn curtain(walks: [Walk]) -> Int {
+  ends = walks.map(walk => {
+    stood = walk.holds.sum(it => Int(it.counts))
+    walk.entry + walk.dancers * walk.spacing + walk.footfalls.size + stood
+  })
+
+  ends.max() else 0
+}
+
 // The nearest that any two dancers come, in centimeters, by looking at them all on every tick.
 // Each is in the middle of the millimeter that her walk gives.
 pub fn least_distance(tracks: [Track], walks: [Walk]) -> F64? {
-  last = walks.map(it => it.entry + it.dancers * it.spacing + it.footfalls.size).max() else 0
   var least: F64? = none
-  for time in 0..=last * 100 {
+  for time in 0..=curtain(walks) * 100 {
     var places = List<Vector>()
     for file, walk in walks {
       for dancer in 0..walk.dancers {
-        steps = time - (walk.entry + dancer * walk.spacing) * 100
-        if steps < 0 or steps > (walk.footfalls.size - 1) * 100 { continue }
-        place = exact_place(tracks[file], F64(walk.along(dancer, time)) + 0.5)
+        ticks = danced(walk, dancer, time) else continue
+        place = exact_place(tracks[file], F64(walk.leader_along(ticks)) + 0.5)
         for other in places {
           least = min((place - other).length(), least else F64.infinity())
         }

@@ -1,18 +1,23 @@
 // Where each dancer of a file is at each moment. They all take the leader's steps, in canon.
-// Distances are in millimeters along the track, and times are in ticks.
+// Distances are in millimeters along the track, and times are in ticks. A `time` is a moment of the
+// music, but a time `since_entry` counts steps, and so leaves out the holds.
+import ./beat
 import ./dance_file { DanceFile, Dancers, Mark, Spacing }
+import ./holds { Hold }
 import ./piece { ticks_per_count }
 import ./track { mm_per_cm }
 
-// `footfalls[n]` is how far along the leader is, n counts after the `entry`.
+// `footfalls[n]` is how far along the leader is, n steps after the `entry`.
 pub type Walk {
   pub readonly entry: Size,
   pub readonly dancers: Dancers,
   pub readonly spacing: Spacing,
   pub readonly footfalls: List<Size>,
+  pub readonly holds: List<Hold>,
 }
   claim @footfalls.size >= 1 and @footfalls[0] == 0
   claim never_goes_back(@footfalls)
+  claim holds.come_in_order(@holds, @entry)
 
 spec fn never_goes_back(distances: [Size]) -> Bool {
   every later in 0..distances.size {
@@ -24,20 +29,25 @@ spec fn length_of(footfalls: [Size], step: Int) -> Int {
   if 0 <= step < footfalls.size - 1 { footfalls[step + 1] - footfalls[step] } else { 0 }
 }
 
+// How many steps the leader has taken by a count.
+pub spec fn steps_by(file: DanceFile, count: Int) -> Int {
+  beat.stepped(file.holds, count * ticks_per_count) / ticks_per_count - file.cue - file.delay
+}
+
 // Whether the leader comes to a pinned mark between the start of one step and that of a later one.
 spec fn has_pin_between(file: DanceFile, earlier: Int, later: Int) -> Bool {
   any mark in file.marks {
-    mark.pin is some(pin) and earlier < pin - file.cue - file.delay <= later
+    mark.pin is some(pin) and earlier < steps_by(file, pin) <= later
   }
 }
 
 // How many steps it is from the entry to the last of these marks that's pinned, if any is.
-spec fn steps_to_last_pin(marks: [Mark], entry: Int) -> Int {
+spec fn steps_to_last_pin(marks: [Mark], file: DanceFile) -> Int {
   last = marks.last() else return 0
   if last.pin is some(pin) {
-    pin - entry
+    steps_by(file, pin)
   } else {
-    steps_to_last_pin(marks[..marks.size - 1], entry)
+    steps_to_last_pin(marks[..marks.size - 1], file)
   }
 }
 
@@ -55,10 +65,11 @@ pub fn Walk.new(file: DanceFile, marks_along: [Size]) -> Walk {
   require marks_along.size == file.marks.size and marks_along.is_sorted()
   claim result.entry == file.cue + file.delay
   claim result.dancers == file.dancers and result.spacing == file.spacing
+  claim result.holds == file.holds
 
   // The leader is on each pinned mark on its count, whatever the delay, and ends on the last mark.
   claim every i, mark in file.marks {
-    if mark.pin is some(pin) { result.footfalls.get(pin - result.entry) == marks_along[i] }
+    if mark.pin is some(pin) { result.footfalls.get(steps_by(file, pin)) == marks_along[i] }
   }
 
   claim result.footfalls.last() == marks_along.last()
@@ -66,7 +77,7 @@ pub fn Walk.new(file: DanceFile, marks_along: [Size]) -> Walk {
   // She doesn't get there early, and wait.
   claim every i in 1..file.marks.size {
     if file.marks[i].pin is some(pin) and marks_along[i - 1] < marks_along[i] {
-      result.footfalls[pin - result.entry - 1] < marks_along[i]
+      result.footfalls[steps_by(file, pin) - 1] < marks_along[i]
     }
   }
 
@@ -74,7 +85,7 @@ pub fn Walk.new(file: DanceFile, marks_along: [Size]) -> Walk {
   claim are_even(result.footfalls, file)
 
   // After the last pin, no step is longer than the easy stride, and one step fewer wouldn't do.
-  spec pinned = steps_to_last_pin(file.marks, file.cue + file.delay)
+  spec pinned = steps_to_last_pin(file.marks, file)
   spec easy = file.easy_stride * mm_per_cm
   claim 0 <= pinned < result.footfalls.size
   claim every step in pinned..result.footfalls.size - 1 {
@@ -88,12 +99,13 @@ pub fn Walk.new(file: DanceFile, marks_along: [Size]) -> Walk {
   for i, mark in file.marks {
     // The leader hasn't yet gone past the mark before this one, so she never has to walk back.
     invariant footfalls[footfalls.size - 1] <= marks_along[max(i - 1, 0)] or footfalls.size == 1
-    invariant footfalls.size - 1 == steps_to_last_pin(file.marks[..i], file.cue + file.delay)
+    invariant footfalls.size - 1 == steps_to_last_pin(file.marks[..i], file)
     invariant are_even(footfalls, file)
     invariant footfalls.size == 1 or has_pin_between(file, footfalls.size - 2, footfalls.size - 1)
 
     pin = mark.pin else continue
-    step_evenly(edit footfalls, marks_along[i], pin - file.entry() - (footfalls.size - 1))
+    steps = beat.steps_at(file.holds, pin * ticks_per_count) / ticks_per_count - file.entry()
+    step_evenly(edit footfalls, marks_along[i], steps - (footfalls.size - 1))
   }
 
   exit = marks_along[marks_along.size - 1]
@@ -103,7 +115,13 @@ pub fn Walk.new(file: DanceFile, marks_along: [Size]) -> Walk {
     proof enough_steps_are_easy(rest, easy)
   }
 
-  Walk { entry: file.entry(), dancers: file.dancers, spacing: file.spacing, footfalls }
+  Walk {
+    entry: file.entry(),
+    dancers: file.dancers,
+    spacing: file.spacing,
+    footfalls,
+    holds: file.holds,
+  }
 }
 
 fn step_evenly(edit footfalls: List<Size>, to: Size, steps: Int) {
@@ -151,32 +169,77 @@ proof fn shares_are_even(way: Int, steps: Int, step: Int) {
   claim way / steps <= way * step / steps - way * (step - 1) / steps <= way.ceil_div(steps)
 }
 
-// The count on which a dancer steps on. The leader is dancer 0.
-pub fn Walk.entry_of(self, dancer: Int) -> Int { @entry + dancer * @spacing }
+// When a dancer would enter, if there were no holds. The leader is dancer 0.
+pub spec fn Walk.start(self, dancer: Int) -> Int { (@entry + dancer * @spacing) * ticks_per_count }
 
-pub fn Walk.exit_of(self, dancer: Int) -> Int { @entry_of(dancer) + @footfalls.size - 1 }
+// When she has been stepping for so long. If she's due to enter as a hold begins, she waits it out.
+pub spec fn Walk.lands(self, dancer: Int, since_entry: Int) -> Int {
+  edge: beat.Edge = if since_entry == 0 { :leaving } else { :landing }
+  beat.timed(@holds, @start(dancer) + since_entry, edge)
+}
 
-// How many ticks each dancer takes from her entry to her exit.
+// When she goes on from there. If she exits as a hold begins, she's gone.
+pub spec fn Walk.moves_on(self, dancer: Int, since_entry: Int) -> Int {
+  if since_entry == @duration() { return @lands(dancer, since_entry) }
+  beat.timed(@holds, @start(dancer) + since_entry, :leaving)
+}
+
+// From when to when a dancer is in one place. They're the same moment, unless she holds there.
+pub data Stay { from: Int, until: Int }
+
+pub fn Walk.stay(self, dancer: Int, since_entry: Int) -> Stay {
+  claim result.from == @lands(dancer, since_entry)
+  claim result.until == @moves_on(dancer, since_entry)
+
+  from = @landing(dancer, since_entry)
+  if since_entry == @duration() { return Stay { from, until: from } }
+  Stay { from, until: beat.time_of(@holds, @start_of(dancer) + since_entry, :leaving) }
+}
+
+fn Walk.landing(self, dancer: Int, since_entry: Int) -> Int {
+  claim result == @lands(dancer, since_entry)
+
+  edge: beat.Edge = if since_entry == 0 { :leaving } else { :landing }
+  beat.time_of(@holds, @start_of(dancer) + since_entry, edge)
+}
+
+fn Walk.start_of(self, dancer: Int) -> Int { (@entry + dancer * @spacing) * ticks_per_count }
+
+// The count on which a dancer steps on.
+pub fn Walk.entry_of(self, dancer: Int) -> Int {
+  claim result * ticks_per_count == @lands(dancer, 0)
+
+  @landing(dancer, 0) / ticks_per_count
+}
+
+pub fn Walk.exit_of(self, dancer: Int) -> Int {
+  claim result * ticks_per_count == @lands(dancer, @duration())
+
+  @landing(dancer, @duration()) / ticks_per_count
+}
+
+// How many ticks each dancer steps for, from her entry to her exit.
 pub fn Walk.duration(self) -> Int { (@footfalls.size - 1) * ticks_per_count }
 
 pub fn Walk.is_on_stage(self, dancer: Int, time: Int) -> Bool {
   @entry_of(dancer) * ticks_per_count <= time <= @exit_of(dancer) * ticks_per_count
 }
 
+// Whether a dancer is on stage for one of her file's holds.
+pub fn Walk.is_in(self, dancer: Int, hold: Hold) -> Bool {
+  @entry_of(dancer) < hold.from < @exit_of(dancer)
+}
+
+// The claims' own word for how far along a dancer is.
+pub spec fn Walk.how_far(self, dancer: Int, time: Int) -> Int {
+  @gone(beat.stepped(@holds, time) - @start(dancer))
+}
+
 // How far along a dancer is. She waits at the first mark before her entry, and stays at the last.
 pub fn Walk.along(self, dancer: Int, time: Int) -> Int {
-  spec since_entry = time - (@entry + dancer * @spacing) * ticks_per_count
-  spec step = since_entry / ticks_per_count
-  spec ticks = since_entry % ticks_per_count
-  claim result
-    == if since_entry <= 0 {
-      0
-    } else {
-      @footfalls[min(step, @footfalls.size - 1)]
-        + length_of(@footfalls, step) * ticks / ticks_per_count
-    }
+  claim result == @how_far(dancer, time)
 
-  @leader_along(time - @entry_of(dancer) * ticks_per_count)
+  @leader_along(beat.steps_at(@holds, time) - @start_of(dancer))
 }
 
 pub spec fn Walk.gone(self, since_entry: Int) -> Int {
@@ -208,19 +271,21 @@ fn part_of(stride: Size, ticks: Size) -> Int {
   stride * ticks / ticks_per_count
 }
 
-// The claims' own word for when a dancer gets to a place on her track.
-pub spec fn Walk.due(self, dancer: Int, along: Size) -> Int {
-  (@entry + dancer * @spacing) * ticks_per_count + @time_to(along)
+// The claims' own words for when a dancer gets to a place on her track, and when she leaves it.
+pub spec fn Walk.due(self, dancer: Int, along: Size) -> Int { @lands(dancer, @time_to(along)) }
+
+pub spec fn Walk.leaves(self, dancer: Int, along: Size) -> Int {
+  @moves_on(dancer, @time_to(along))
 }
 
 // When a dancer first gets that far along, to the nearest tick.
 pub fn Walk.arrival(self, dancer: Int, along: Size) -> Int {
   claim result == @due(dancer, along)
 
-  @entry_of(dancer) * ticks_per_count + @time_to(along)
+  @landing(dancer, @time_to(along))
 }
 
-// How long it takes from the entry to get that far along.
+// How long she steps for, from the entry, to get that far along.
 pub fn Walk.time_to(self, along: Size) -> Int {
   // It's within the step that gets there, and off by no more than half a tick.
   claim if along == 0 { result == 0 }

@@ -1,5 +1,7 @@
 import ./dance_file { Delay }
-import ./helpers { mark, trio }
+import ./helpers { holding, mark, rose_across, trio }
+import ./plan { Pattern }
+import ./tangles { curtain, danced, held_tangle }
 
 // A track of 8 m, with a mark at 3 m that's pinned to count 5.
 fn pinned_walk(delay: Delay) -> Walk {
@@ -38,4 +40,49 @@ test "a dancer is at a place when she's said to arrive there" (delay: u8, distan
   along = Int(distance) % 8001
   time = walk.arrival(1, along)
   expect walk.along(1, time - 1) <= along <= walk.along(1, time + 1)
+}
+
+fn held_walk(from: Int) -> Walk { Walk(holding(rose_across(), from, 8), [0, 8000]) }
+
+test "everyone lands on a hold's first count, stands until its last, and then steps on" {
+  walk = held_walk(7)
+  expect [600, 700, 1100, 1500, 1550, 1600].map(time => walk.along(0, time))
+    == [2500, 3000, 3000, 3000, 3250, 3500]
+  expect walk.along(1, 1100) == 1000
+  expect [0, 1, 2].map(it => (walk.entry_of(it), walk.exit_of(it))) == [(1, 25), (5, 29), (17, 33)]
+}
+
+test "a dancer who's due to enter on a hold's first count waits, and one who exits on it is gone" {
+  waiting = held_walk(9)
+  expect waiting.entry_of(2) == 17 and not waiting.is_on_stage(2, each(900, 1200, 1699))
+
+  leaving = held_walk(17)
+  expect leaving.exit_of(0) == 17 and not leaving.is_on_stage(0, 1701)
+  expect (leaving.along(2, 2000), leaving.exit_of(2)) == (4000, 33)
+}
+
+test "a pin keeps its count through a hold, so the strides to it lengthen and stay even" {
+  walk = Walk(holding(rose_across(exit: 25), 11, 8), [0, 8000])
+  expect walk.footfalls == List.filled_by(17, step => step * 500)
+  expect (walk.along(0, 1500), walk.exit_of(0)) == (5000, 25)
+}
+
+test "dancers are where a plain count of their steps puts them, and leaders keep their pins" (
+  seed: u64,
+) {
+  piece = held_tangle(seed, most_files: 1)
+  pattern = Pattern.of(piece)
+  walk = pattern.walks(piece)[0]
+  for time in 0..=curtain([copy walk]) * 100 by 50 {
+    for dancer in 0..walk.dancers {
+      ticks = danced(walk, dancer, time)
+      expect walk.is_on_stage(dancer, time) == (ticks is not none)
+      if ticks is some(since) { expect walk.along(dancer, time) == walk.leader_along(since) }
+    }
+  }
+
+  for i, mark in piece.files[0].marks {
+    pin = mark.pin else continue
+    expect walk.arrival(0, pattern.tracks[0].marks_along[i]) == pin * 100
+  }
 }

@@ -1,0 +1,50 @@
+// A file's steps keep their own time, which stops during its holds. This goes between that time
+// and the music's. Both are in ticks, and they're the same up to the first hold.
+import ./holds { Hold }
+import ./piece { ticks_per_count }
+
+// The steps' time at a moment of the music. It's the music's, with each hold cut out.
+pub spec fn stepped(holds: [Hold], time: Int) -> Int {
+  hold = holds.last() else return time
+  stood = min(max(time - hold.from * ticks_per_count, 0), hold.counts * ticks_per_count)
+  stepped(holds[..holds.size - 1], time - stood)
+}
+
+pub fn steps_at(holds: [Hold], time: Int) -> Int {
+  claim result == stepped(holds, time)
+
+  var steps = time
+  for i, hold in reverse holds {
+    invariant stepped(holds[..i], steps) == stepped(holds, time)
+
+    from = hold.from * ticks_per_count
+    if steps > from { steps = max(from, steps - hold.counts * ticks_per_count) }
+  }
+
+  steps
+}
+
+// Steps that end as a hold begins are landed on its first count, and left on its last.
+pub type Edge = landing | leaving
+
+// The moment of the music at which the steps get to a time of their own, or go on from it.
+pub spec fn timed(holds: [Hold], steps: Int, edge: Edge) -> Int {
+  hold = holds.last() else return steps
+  (time, from) = (timed(holds[..holds.size - 1], steps, edge), hold.from * ticks_per_count)
+  is_put_off = time > from or (time == from and edge == :leaving)
+  if is_put_off { time + hold.counts * ticks_per_count } else { time }
+}
+
+pub fn time_of(holds: [Hold], steps: Int, edge: Edge) -> Int {
+  claim result == timed(holds, steps, edge)
+
+  var time = steps
+  for i, hold in holds {
+    invariant time == timed(holds[..i], steps, edge)
+
+    from = hold.from * ticks_per_count
+    if time > from or (time == from and edge == :leaving) { time += hold.counts * ticks_per_count }
+  }
+
+  time
+}
