@@ -6,13 +6,40 @@ import ./vector { Vector }
 // A point that's on both tracks, given by how far along each it is.
 pub data Contact { first: Size, second: Size }
 
+// One of the two ways through a crossing.
+pub type Way = first | second
+
+pub fn Contact.along(self, way: Way) -> Size {
+  if way == :first { @first } else { @second }
+}
+
+// A straight part of a crossing. Dancers who walk through it only have to be timed at the
+// crossing's contacts, but one may hold anywhere along it.
+pub data Link { from: Contact, to: Contact }
+
+// The point of the link that's so far along one of its ways, if it has one.
+pub fn Link.point_at(self, way: Way, along: Int) -> Contact? {
+  (from, to) = (@from.along(way), @to.along(way))
+  if from == to or along < min(from, to) or along > max(from, to) { return none }
+  (part, whole) = ((along - from).abs(), (to - from).abs())
+  Contact {
+    first: (@from.first * (whole - part) + @to.first * part + whole / 2) / whole,
+    second: (@from.second * (whole - part) + @to.second * part + whole / 2) / whole,
+  }
+}
+
 // At a pause, each dancer has to be gone before the next comes, so it's timed as a tiny loop.
 pub type Kind = plain | pause
 
 // `first` and `second` are the files' places in the piece, and are equal where a file loops through
 // itself. A cut has one contact. Files that share a lane have many.
-pub data Crossing { first: Size, second: Size, contacts: List<Contact>, kind: Kind = :plain }
-  where not contacts.is_empty()
+pub data Crossing {
+  first: Size,
+  second: Size,
+  contacts: List<Contact>,
+  links: List<Link> = [],
+  kind: Kind = :plain,
+} where not contacts.is_empty()
 
 pub fn Crossing.is_loop(self) -> Bool { @first == @second }
 pub fn Crossing.is_pause(self) -> Bool { @kind == :pause }
@@ -25,8 +52,8 @@ pub fn among(tracks: [Track]) -> List<Crossing> {
   for first in 0..tracks.size {
     crossings.append(within(tracks[first], first))
     for second in first + 1..tracks.size {
-      for contacts in meetings(tracks[first], tracks[second]) {
-        crossings.push(Crossing { first, second, contacts })
+      for met in meetings(tracks[first], tracks[second]) {
+        crossings.push(Crossing { first, second, contacts: met.contacts, links: met.links })
       }
     }
   }
@@ -38,8 +65,8 @@ pub fn among(tracks: [Track]) -> List<Crossing> {
 fn within(track: Track, file: Size) -> List<Crossing> {
   pauses = track.pauses()
   loops = meetings(track, track, is_loop: true)
-    .filter(contacts => not contacts.all(it => is_one_visit(it, pauses)))
-    .map(contacts => Crossing { first: file, second: file, contacts })
+    .filter(met => not met.contacts.all(it => is_one_visit(it, pauses)))
+    .map(met => Crossing { first: file, second: file, contacts: met.contacts, links: met.links })
 
   stands = pauses.map(pause => {
     contacts = [pause.from, pause.to].map(second => Contact { first: pause.from, second })
@@ -49,22 +76,55 @@ fn within(track: Track, file: Size) -> List<Crossing> {
   (loops + stands).sorted_by(crossing => crossing.contacts.map(it => it.first).max() else 0)
 }
 
-// The contacts at each place where two tracks meet.
-fn meetings(first: Track, second: Track, is_loop: Bool = false) -> List<List<Contact>> {
-  runs(touches(first, second, is_loop))
-    .flat_map(stretch => crossings_in(stretch))
-    .map(contacts => Set.of(contacts).into_list())
+data Meeting { contacts: List<Contact>, links: List<Link> }
+
+// Each place where two tracks meet.
+fn meetings(first: Track, second: Track, is_loop: Bool = false) -> List<Meeting> {
+  runs(touches(first, second, is_loop)).flat_map(stretch => meetings_in(stretch))
 }
 
 // Where segment `i` of one track meets segment `j` of the other, and where it's `near` it.
 data Touch { i: Int, j: Int, contacts: List<Contact>, near: List<Nearness> }
 
-// The contacts of each crossing in a stretch where two tracks are near. A lane has all of its
-// length. Any other crossing is just where the curves meet, which they may do twice, or not at all.
-fn crossings_in(stretch: [Touch]) -> List<List<Contact>> {
+// Each crossing in a stretch where two tracks are near. A lane has all of its length.
+fn meetings_in(stretch: [Touch]) -> List<Meeting> {
   near = stretch.flat_map(touch => touch.near)
-  if lanes.is_lane(near) { return [near.map(it => it.contact)] }
+  if lanes.is_lane(near) {
+    links = stretch.filter_map(touch => link_through(touch.near.map(it => it.contact)))
+    return [Meeting { contacts: distinct(near.map(it => it.contact)), links }]
+  }
 
+  cuts_in(stretch, near).map(cut => {
+    contacts = distinct(cut)
+    links = stretch.filter_map(touch => link_through(touch.contacts.filter(it => contacts.has(it))))
+    Meeting { links: links + contacts.flat_map(it => links_round(it)), contacts }
+  })
+}
+
+fn distinct(contacts: [Contact]) -> List<Contact> { Set.of(contacts).into_list() }
+
+// The contacts of two segments are in a line.
+fn link_through(contacts: [Contact]) -> Link? {
+  from = try contacts.min_by(it => (it.first, it.second))
+  Link { from, to: try contacts.max_by(it => (it.first, it.second)) }
+}
+
+// A dancer who holds within a lane's width of a cut is on it, as a mark there would be.
+fn links_round(at: Contact) -> List<Link> {
+  [
+    Link {
+      from: Contact { ..at, first: max(at.first - lanes.width, 0) },
+      to: Contact { ..at, first: at.first + lanes.width },
+    },
+    Link {
+      from: Contact { ..at, second: max(at.second - lanes.width, 0) },
+      to: Contact { ..at, second: at.second + lanes.width },
+    },
+  ]
+}
+
+// Any other crossing is just where the curves meet, which they may do twice, or not at all.
+fn cuts_in(stretch: [Touch], near: [Nearness]) -> List<List<Contact>> {
   met = runs(stretch.filter(touch => not touch.contacts.is_empty()))
     .map(run => run.flat_map(touch => touch.contacts))
 

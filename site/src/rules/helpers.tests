@@ -29,6 +29,12 @@ pub fn rose_across(exit: Count? = none) -> DanceFile {
   trio(:rose, [mark(-400, 400), mark(400, 400, pin: exit)])
 }
 
+// Gold goes 6 m downstage, so many centimeters toward stage left. Her leader is on Rose's way 6
+// steps after her entry.
+pub fn gold_down(across: Across = 0) -> DanceFile {
+  DanceFile { ..trio(:gold, [mark(across, 700), mark(across, 100)]), cue: 5 }
+}
+
 pub fn piece_of(take files: List<DanceFile>) -> Piece { Piece { stage: ten_by_eight, files } }
 
 // Rose goes 8 m across and Gold goes 8 m downstage. Both leaders reach the middle on count 9.

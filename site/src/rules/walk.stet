@@ -285,6 +285,12 @@ pub fn Walk.arrival(self, dancer: Int, along: Size) -> Int {
   @landing(dancer, @time_to(along))
 }
 
+pub fn Walk.stay_at(self, dancer: Int, along: Size) -> Stay {
+  claim result.from == @due(dancer, along) and result.until == @leaves(dancer, along)
+
+  @stay(dancer, @time_to(along))
+}
+
 // How long she steps for, from the entry, to get that far along.
 pub fn Walk.time_to(self, along: Size) -> Int {
   // It's within the step that gets there, and off by no more than half a tick.

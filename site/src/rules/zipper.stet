@@ -1,7 +1,7 @@
 // How two files take turns at a crossing. Times are in ticks.
-import ./crossings { Contact, Crossing }
+import ./crossings { Contact, Crossing, Way }
 import ./piece { Gap, ticks_per_count }
-import ./walk { Walk }
+import ./walk { Stay, Walk }
 
 // The rule for a crossing: any two dancers who use it are at least `gap` apart.
 pub spec fn keeps_gap(crossing: Crossing, first: Walk, second: Walk, gap: Int) -> Bool {
@@ -24,8 +24,8 @@ spec fn is_clear(
   }
 }
 
-// One of the two passes every point of the crossing at least `gap` before the other does. That it's
-// the same one throughout stops them from meeting head on in a shared lane.
+// One of the two leaves every point of the crossing at least `gap` before the other comes to it.
+// That it's the same one throughout stops them from meeting head on in a shared lane.
 spec fn are_apart(
   crossing: Crossing,
   first: Walk,
@@ -34,12 +34,27 @@ spec fn are_apart(
   other: Int,
   gap: Int,
 ) -> Bool {
-  (every at in crossing.contacts {
-    second.due(other, at.second) - first.due(one, at.first) >= gap
+  points = crossing.contacts
+    + halts(crossing, :first, first, one)
+    + halts(crossing, :second, second, other)
+  (every at in points {
+    second.due(other, at.second) - first.leaves(one, at.first) >= gap
   })
-    or (every at in crossing.contacts {
-      first.due(one, at.first) - second.due(other, at.second) >= gap
+    or (every at in points {
+      first.due(one, at.first) - second.leaves(other, at.second) >= gap
     })
+}
+
+// The points of a crossing at which a dancer holds, on one of the ways through it.
+fn halts(crossing: Crossing, way: Way, walk: Walk, dancer: Int) -> List<Contact> {
+  var found = List<Contact>()
+  for hold in walk.holds {
+    if not walk.is_in(dancer, hold) { continue }
+    along = walk.along(dancer, hold.from * ticks_per_count)
+    for link in crossing.links { found.push(link.point_at(way, along) else continue) }
+  }
+
+  found
 }
 
 // The shortest time between two dancers at a crossing. It's none for a soloist's own loop.
@@ -48,7 +63,7 @@ pub fn tightest_gap(crossing: Crossing, first: Walk, second: Walk) -> Int? {
     keeps_gap(crossing, first, second, gap) == ((result else gap) >= gap)
   }
 
-  lead = Lead.of(crossing, first, second)
+  timing = Timing.of(crossing, first, second)
   var tightest: Int? = none
   for one in 0..first.dancers {
     invariant every gap: Gap {
@@ -64,7 +79,7 @@ pub fn tightest_gap(crossing: Crossing, first: Walk, second: Walk) -> Int? {
       }
 
       if crossing.is_loop() and one == other { continue }
-      between = lead.gap_between(crossing, first, second, one, other)
+      between = timing.gap_between(crossing, first, second, one, other)
       tightest = min(between, tightest else between)
     }
   }
@@ -72,9 +87,77 @@ pub fn tightest_gap(crossing: Crossing, first: Walk, second: Walk) -> Int? {
   tightest
 }
 
-// The least and the most by which the first file's leader is ahead of the second's, over the points
-// of a crossing. Everyone takes their leader's steps, so nobody else has to be timed.
+// Everyone takes their leader's steps, so without holds, nobody else has to be timed. But a hold
+// finds each dancer at another place.
+type Timing = by_leaders(Lead) | by_dancers(firsts: List<Visit>, seconds: List<Visit>)
+
+fn Timing.of(crossing: Crossing, first: Walk, second: Walk) -> Timing {
+  if first.holds.is_empty() and second.holds.is_empty() {
+    return :by_leaders(Lead.of(crossing, first, second))
+  }
+
+  :by_dancers(visits(crossing, :first, first), visits(crossing, :second, second))
+}
+
+fn Timing.gap_between(
+  self,
+  crossing: Crossing,
+  first: Walk,
+  second: Walk,
+  one: Int,
+  other: Int,
+) -> Int {
+  claim every gap: Gap {
+    are_apart(crossing, first, second, one, other, gap) == (result >= gap)
+  }
+
+  lead = match self {
+    :by_leaders(leaders) => {
+      shift = (other * second.spacing - one * first.spacing) * ticks_per_count
+      Lead { least: leaders.least + shift, most: leaders.most + shift }
+    }
+    :by_dancers(firsts, seconds) => lead_of(first, one, firsts[one], second, other, seconds[other])
+  }
+
+  max(0, max(lead.least, -lead.most))
+}
+
+// The least and the most by which a dancer of the first file is ahead of one of the second, over
+// the points of a crossing and the time that each spends on them.
 data Lead { least: Int, most: Int }
+
+// One dancer's stay at each contact of a crossing, and the points of it at which she holds.
+data Visit { stays: List<Stay>, halts: List<Contact> }
+
+fn visits(crossing: Crossing, way: Way, walk: Walk) -> List<Visit> {
+  steps = crossing.contacts.map(at => walk.time_to(at.along(way)))
+  List.filled_by(walk.dancers, dancer => {
+    stays = steps.map(since_entry => walk.stay(dancer, since_entry))
+    Visit { stays, halts: halts(crossing, way, walk, dancer) }
+  })
+}
+
+fn lead_of(first: Walk, one: Int, hers: Visit, second: Walk, other: Int, theirs: Visit) -> Lead {
+  var lead = Lead.between(hers.stays[0], theirs.stays[0])
+  for i in 1..hers.stays.size {
+    lead = lead.with_more(Lead.between(hers.stays[i], theirs.stays[i]))
+  }
+
+  for at in hers.halts + theirs.halts {
+    lead =
+      lead.with_more(Lead.between(first.stay_at(one, at.first), second.stay_at(other, at.second)))
+  }
+
+  lead
+}
+
+fn Lead.between(hers: Stay, theirs: Stay) -> Lead {
+  Lead { least: theirs.from - hers.until, most: theirs.until - hers.from }
+}
+
+fn Lead.with_more(self, more: Lead) -> Lead {
+  Lead { least: min(@least, more.least), most: max(@most, more.most) }
+}
 
 fn lead_at(at: Contact, first: Walk, second: Walk) -> Int {
   claim result == lead_due(at, first, second)
@@ -97,23 +180,6 @@ fn Lead.of(crossing: Crossing, first: Walk, second: Walk) -> Lead {
 
   leads = crossing.contacts.map(at => lead_at(at, first, second))
   Lead { least: leads.min() else panic("no contact"), most: leads.max() else panic("no contact") }
-}
-
-fn Lead.gap_between(
-  self,
-  crossing: Crossing,
-  first: Walk,
-  second: Walk,
-  one: Int,
-  other: Int,
-) -> Int {
-  proved require @is_of(crossing, first, second)
-  claim every gap: Gap {
-    are_apart(crossing, first, second, one, other, gap) == (result >= gap)
-  }
-
-  shift = (other * second.spacing - one * first.spacing) * ticks_per_count
-  max(0, max(@least + shift, -(@most + shift)))
 }
 
 // One dancer's going through a crossing. In a loop, `is_first` says that it's her first time.

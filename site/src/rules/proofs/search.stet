@@ -169,6 +169,7 @@ proof fn alone_is_the_same(
   require shared == crossings.filter(it => it.first == earlier and it.second == later)
   require alone.size == shared.size and every i, it in alone {
     it.contacts == shared[i].contacts
+      and it.links == shared[i].links
       and it.first == 0
       and it.second == if earlier == later { 0 } else { 1 }
   }
