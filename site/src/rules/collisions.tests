@@ -1,13 +1,13 @@
 // Checks the crossings that are found, and the delays that are offered, against a plain model of
 // the floor. It tries every segment against every other, and shares no sums with the page.
 import ./crossings { Crossing }
-import ./dance_file { Delay }
+import ./dance_file { DanceFile, Delay }
 import ./helpers { is_in_time }
 import ./offers
 import ./piece { Piece }
 import ./plan { Pattern }
 import ./search
-import ./tangles { least_distance, tangle }
+import ./tangles { any_tangle, least_distance, tangle }
 import ./track { Track, Vertex }
 import ./vector { Vector }
 import ./walk { Walk }
@@ -171,8 +171,8 @@ test "a lane of over a meter is one crossing, from where it starts to where it e
   }
 }
 
-// The count on which the leader gets to a place, and by how much rounding could change that. A
-// pause is a millimeter long, and has to be timed exactly.
+// The count on which the leader would get to a place without holds, and by how much rounding could
+// change that. A pause is a millimeter long, and has to be timed exactly.
 fn timing(walk: Walk, along: F64) -> (F64, F64) {
   var count = F64(walk.entry), doubt = 0.005
   for step in 1..walk.footfalls.size {
@@ -189,23 +189,39 @@ fn timing(walk: Walk, along: F64) -> (F64, F64) {
   (count, doubt)
 }
 
+// The count of the music for one that leaves out the holds.
+fn put_off(count: F64, file: DanceFile) -> F64 {
+  var later = count
+  for hold in file.holds {
+    if F64(hold.from) < later { later += F64(hold.counts) }
+  }
+
+  later
+}
+
+// The soonest and the latest that a dancer could be at a place, given the rounding.
+fn window(file: DanceFile, walk: Walk, dancer: Int, along: F64) -> (F64, F64) {
+  (count, doubt) = timing(walk, along)
+  own = count + F64(dancer * file.spacing)
+  (put_off(own - doubt, file), put_off(own + doubt, file))
+}
+
 // The meetings at which two dancers are less than the least gap apart.
 fn too_close(piece: Piece, pattern: Pattern, all: [Meeting]) -> List<Meeting> {
   walks = pattern.walks(piece)
   all.filter(meeting => {
     (first, second) = (piece.files[meeting.first], piece.files[meeting.second])
-    (comes, doubt) = timing(walks[meeting.first], meeting.first_along)
-    (other_comes, other_doubt) = timing(walks[meeting.second], meeting.second_along)
     not Int(first.dancers).all_below(one => Int(second.dancers).all_below(other => {
-      apart = other_comes - comes + F64(other * second.spacing - one * first.spacing)
+      hers = window(first, walks[meeting.first], one, meeting.first_along)
+      theirs = window(second, walks[meeting.second], other, meeting.second_along)
       (meeting.first, one) == (meeting.second, other)
-        or apart.abs() + doubt + other_doubt >= F64(piece.limits.gap) / 100.0
+        or max(theirs.1 - hers.0, hers.1 - theirs.0) >= F64(piece.limits.gap) / 100.0
     }))
   })
 }
 
 test "every delay that's offered or found has the gap wherever curves meet" (seed: u64) {
-  piece = tangle(seed)
+  piece = any_tangle(seed, each(false, true))
   pattern = Pattern.of(piece)
   all = meetings(pattern.tracks)
   for delay, outcome in offers.try_delays(piece, pattern, 0) {
@@ -230,7 +246,7 @@ test "a delay that keeps the gap and the stride is offered just if nobody brushe
   seed: u64,
   delay: Delay,
 ) {
-  piece = tangle(seed)
+  piece = any_tangle(seed, each(false, true))
   pattern = Pattern.of(piece)
   file = delay % piece.files.size
   delayed = piece.delayed(file, delay) else return
@@ -244,7 +260,7 @@ test "a delay that keeps the gap and the stride is offered just if nobody brushe
 }
 
 test "nobody brushes on the floor with the delays that the search finds" (seed: u64) {
-  piece = tangle(seed)
+  piece = any_tangle(seed, each(false, true))
   pattern = Pattern.of(piece)
   found = search.thread_all(piece, pattern) else return
   expect spare_room(found, pattern) > -rounding

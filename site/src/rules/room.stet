@@ -1,8 +1,7 @@
 // How near dancers come to each other, anywhere on the stage. A time gap only covers places where
 // curves meet, and not curves that run close by each other, or a file that bunches up.
-import ./piece { ticks_per_count }
 import ./trail { Stretch, Trail, um_per_cm }
-import ./walk { Walk }
+import ./walk { Stay, Walk }
 
 part proofs/room
 
@@ -61,49 +60,38 @@ pub fn closest_of(first: Route, second: Route, under: Int) -> Brush? {
       and files_stay_apart(first, second, brush.distance)
   }
 
-  by_lag = couples(first, second)
   var closest: Brush? = none
-  for lag, couple in by_lag {
-    invariant if closest is some(brush) {
-      brush.distance < under and brush.is_between(first, second)
-    }
-
-    invariant every done, _ in by_lag {
-      _rest.has(done) or stay_apart(first, second, done, closest?.distance else under)
-    }
-
-    closest =
-      closer(closest, pass_of(first, couple.0, second, couple.1, lag, reach(closest, under)))
+  for (one, other) in couples(first, second) {
+    closest = closer(closest, pass_of(first, one, second, other, reach(closest, under)))
   }
 
-  prove every lag, _ in by_lag { stay_apart(first, second, lag, closest?.distance else under) }
-  prove files_stay_apart(first, second, closest?.distance else under)
   closest
 }
 
-// The first two dancers who enter with each lag. Everyone takes their leader's steps, so any others
-// only repeat their pass.
-fn couples(first: Route, second: Route) -> Map<Int, (Int, Int)> {
-  claim every lag, (one, other) in result {
-    are_two(first, one, second, other) and lag == lag_of(first, one, second, other)
-  }
-
-  claim every one in 0..first.walk.dancers {
-    every other in 0..second.walk.dancers {
-      if are_two(first, one, second, other) { result.has(lag_of(first, one, second, other)) }
-    }
-  }
-
-  var found = Map<Int, (Int, Int)>()
-  for one in 0..first.walk.dancers {
-    for other in 0..second.walk.dancers {
+// The dancers who have to be measured. Everyone takes their leader's steps, so of those who never
+// hold, any two only repeat the pass of the first two who enter with the same lag.
+fn couples(first: Route, second: Route) -> List<(Int, Int)> {
+  (ones, others) = (times_on_stage(first.walk), times_on_stage(second.walk))
+  var found = List<(Int, Int)>(), lags = Set<Int>()
+  for one, hers in ones {
+    for other, theirs in others {
       if first.file == second.file and other <= one { continue }
-      lag = (second.walk.entry_of(other) - first.walk.entry_of(one)) * ticks_per_count
-      if not found.has(lag) { found[lag] = (one, other) }
+      if hers.until < theirs.from or theirs.until < hers.from { continue }
+      if hers.until - hers.from == first.walk.duration()
+          and theirs.until - theirs.from == second.walk.duration() {
+        if lags.has(theirs.from - hers.from) { continue }
+        lags.add(theirs.from - hers.from)
+      }
+
+      found.push((one, other))
     }
   }
 
   found
+}
+
+fn times_on_stage(walk: Walk) -> List<Stay> {
+  List.filled_by(walk.dancers, dancer => walk.on_stage(dancer))
 }
 
 // Of two passes that read the same, the earlier is the one to report.
@@ -117,21 +105,22 @@ fn reach(closest: Brush?, under: Int) -> Int {
   if closest is some(brush) { brush.distance + 1 } else { under }
 }
 
-fn pass_of(first: Route, one: Int, second: Route, other: Int, lag: Int, under: Int) -> Brush? {
-  proved require are_two(first, one, second, other) and lag == lag_of(first, one, second, other)
-  claim stay_apart(first, second, lag, result?.distance else under)
+fn pass_of(first: Route, one: Int, second: Route, other: Int, under: Int) -> Brush? {
+  proved require are_two(first, one, second, other)
+  claim stay_apart(first, one, second, other, result?.distance else under)
   claim if result is some(brush) { brush.distance < under and brush.is_between(first, second) }
 
-  (from, to) = (max(0, lag), min(first.walk.duration(), lag + second.walk.duration()))
+  (hers, theirs) = (first.walk.on_stage(one), second.walk.on_stage(other))
+  (from, to) = (max(hers.from, theirs.from), min(hers.until, theirs.until))
   if from > to { return none }
 
-  look =
-    nearest(first, second, lag, from, to, Look { since: from, cm: under, to_beat: least_of(under) })
+  start = Look { time: from, cm: under, to_beat: least_of(under) }
+  look = nearest(first, one, second, other, from, to, start)
   if look.cm == under { return none }
   Brush {
     one: Performer { file: first.file, dancer: one },
     other: Performer { file: second.file, dancer: other },
-    time: first.walk.entry_of(one) * ticks_per_count + look.since,
+    time: look.time,
     distance: look.cm,
   }
 }
@@ -145,44 +134,55 @@ fn whole_cm(um: Int) -> Int { (um + um_per_cm / 2 + hair) / um_per_cm }
 // The fewest micrometers that round to so many centimeters.
 fn least_of(cm: Int) -> Int { cm * um_per_cm - um_per_cm / 2 - hair }
 
-// How far apart two dancers are, so many ticks `since` the first one's entry. A later tick is only
-// nearer if it's under `to_beat` micrometers.
-type Look { since: Int, cm: Int, to_beat: Int }
+// How far apart two dancers are at a `time`. A later tick is only nearer if it's under `to_beat`
+// micrometers.
+type Look { time: Int, cm: Int, to_beat: Int }
   claim nearest_cm(@to_beat) == @cm
 
-// The tick on which they're nearest, unless none beats the `best` so far. The second enters `lag`
-// ticks after the first. Most of the time they're far apart, and that's ruled out in a few looks.
-fn nearest(first: Route, second: Route, lag: Int, from: Int, to: Int, best: Look) -> Look {
-  proved require 0 <= from <= to
+// The tick on which they're nearest, unless none beats the `best` so far. Most of the time they're
+// far apart, and that's ruled out in a few looks.
+fn nearest(
+  first: Route,
+  one: Int,
+  second: Route,
+  other: Int,
+  from: Int,
+  to: Int,
+  best: Look,
+) -> Look {
+  proved require from <= to
   claim result.to_beat <= best.to_beat
-  claim every since in from..=to { distance(first, second, lag, since) >= result.to_beat }
+  claim every time in from..=to { distance(first, one, second, other, time) >= result.to_beat }
   claim result == best
-    or (from <= result.since <= to
-      and distance(first, second, lag, result.since) < best.to_beat
-      and result.cm == nearest_cm(distance(first, second, lag, result.since)))
+    or (from <= result.time <= to
+      and distance(first, one, second, other, result.time) < best.to_beat
+      and result.cm == nearest_cm(distance(first, one, second, other, result.time)))
 
-  (own, theirs) = (first.stretch(from, to), second.stretch(from - lag, to - lag))
+  (own, theirs) = (first.stretch(one, from, to), second.stretch(other, from, to))
   um = first.trail.clearance(own, second.trail, theirs)
   if um >= best.to_beat { return best }
   if from == to {
     cm = whole_cm(um)
-    return Look { since: from, cm, to_beat: max(um - hair, least_of(cm)) }
+    return Look { time: from, cm, to_beat: max(um - hair, least_of(cm)) }
   }
 
-  middle = (from + to) / 2
-  nearest(first, second, lag, middle + 1, to, nearest(first, second, lag, from, middle, best))
+  middle = from + (to - from) / 2
+  so_far = nearest(first, one, second, other, from, middle, best)
+  nearest(first, one, second, other, middle + 1, to, so_far)
 }
 
-// The way that a dancer goes between two ticks since her entry.
-fn Route.stretch(self, from: Int, to: Int) -> Stretch {
-  claim result.from == @walk.gone(from) and result.to == @walk.gone(to)
-  claim every since in from..=to { result.from <= @walk.gone(since) <= result.to }
+// The way that a dancer goes between two moments.
+fn Route.stretch(self, dancer: Int, from: Int, to: Int) -> Stretch {
+  claim result.from == @walk.how_far(dancer, from) and result.to == @walk.how_far(dancer, to)
+  claim every time in from..=to { result.from <= @walk.how_far(dancer, time) <= result.to }
 
-  prove every since in from..=to { @walk.gone(from) <= @walk.gone(since) <= @walk.gone(to) } by {
+  prove every time in from..=to {
+    @walk.how_far(dancer, from) <= @walk.how_far(dancer, time) <= @walk.how_far(dancer, to)
+  } by {
     // She's between the two ends throughout, since she never goes back.
-    walk.nobody_goes_back(@walk, from, since)
-    walk.nobody_goes_back(@walk, since, to)
+    walk.nobody_goes_back(@walk, dancer, from, time)
+    walk.nobody_goes_back(@walk, dancer, time, to)
   }
 
-  Stretch { from: @walk.leader_along(from), to: @walk.leader_along(to) }
+  Stretch { from: @walk.along(dancer, from), to: @walk.along(dancer, to) }
 }

@@ -1,12 +1,12 @@
 import ./dance_file { DanceFile }
-import ./helpers { mark, piece_of, soloist, trio }
+import ./helpers { gold_down, holding, mark, piece_of, rose_across, soloist, trio }
 import ./plan { Pattern }
-import ./tangles { least_distance, tangle }
+import ./tangles { any_tangle, least_distance }
 
 test "the closest pass is as near as any two dancers ever come, to the nearest centimeter" (
   seed: u64,
 ) {
-  piece = tangle(seed)
+  piece = any_tangle(seed, each(false, true))
   pattern = Pattern.of(piece)
   walks = pattern.walks(piece)
   found = closest_pass(pattern.trails(), walks)
@@ -44,4 +44,12 @@ test "a pass isn't widened by rounding a walk down" {
   ])
   pattern = Pattern.of(piece)
   expect closest_pass(pattern.trails(), pattern.walks(piece))?.distance == 61
+}
+
+// Rose 2 stands in the middle from 13 to 21, and Gold 2 goes by her on 15.
+test "a dancer who's standing needs her room too" {
+  piece = piece_of([holding(rose_across(), 13, 8), gold_down(across: 25)])
+  pattern = Pattern.of(piece)
+  brush = closest_pass(pattern.trails(), pattern.walks(piece)) else panic("nobody")
+  expect (brush.one.dancer, brush.other.dancer, brush.time / 10, brush.distance) == (1, 1, 150, 25)
 }

@@ -1,7 +1,7 @@
 import ../examples { Example }
 import ./dance_file { Ribbon }
 import ./helpers { mark, piece_of, plus_sign, trio }
-import ./tangles { tangle }
+import ./tangles { any_tangle }
 
 fn delays(piece: Piece) -> List<Int>? {
   thread_all(piece, Pattern.of(piece)).map(found => found.files.map(file => Int(file.delay)))
@@ -92,7 +92,7 @@ fn every_mix(piece: Piece) -> List<Piece> {
 }
 
 test "among loops and pauses, the search finds the best of all the safe mixes" (seed: u64) {
-  piece = tangle(seed, most_files: 2)
+  piece = any_tangle(seed, each(false, true), most_files: 2)
   pattern = Pattern.of(piece)
   trails = pattern.trails()
   scores = every_mix(piece)

@@ -178,6 +178,9 @@ pub spec fn Walk.lands(self, dancer: Int, since_entry: Int) -> Int {
   beat.timed(@holds, @start(dancer) + since_entry, edge)
 }
 
+pub spec fn Walk.enters(self, dancer: Int) -> Int { @lands(dancer, 0) }
+pub spec fn Walk.exits(self, dancer: Int) -> Int { @lands(dancer, @duration()) }
+
 // When she goes on from there. If she exits as a hold begins, she's gone.
 pub spec fn Walk.moves_on(self, dancer: Int, since_entry: Int) -> Int {
   if since_entry == @duration() { return @lands(dancer, since_entry) }
@@ -206,23 +209,23 @@ fn Walk.landing(self, dancer: Int, since_entry: Int) -> Int {
 fn Walk.start_of(self, dancer: Int) -> Int { (@entry + dancer * @spacing) * ticks_per_count }
 
 // The count on which a dancer steps on.
-pub fn Walk.entry_of(self, dancer: Int) -> Int {
-  claim result * ticks_per_count == @lands(dancer, 0)
+pub fn Walk.entry_of(self, dancer: Int) -> Int { @on_stage(dancer).from / ticks_per_count }
 
-  @landing(dancer, 0) / ticks_per_count
-}
+pub fn Walk.exit_of(self, dancer: Int) -> Int { @on_stage(dancer).until / ticks_per_count }
 
-pub fn Walk.exit_of(self, dancer: Int) -> Int {
-  claim result * ticks_per_count == @lands(dancer, @duration())
+// From her entry to her exit, including both.
+pub fn Walk.on_stage(self, dancer: Int) -> Stay {
+  claim result.from == @enters(dancer) and result.until == @exits(dancer)
 
-  @landing(dancer, @duration()) / ticks_per_count
+  Stay { from: @landing(dancer, 0), until: @landing(dancer, @duration()) }
 }
 
 // How many ticks each dancer steps for, from her entry to her exit.
 pub fn Walk.duration(self) -> Int { (@footfalls.size - 1) * ticks_per_count }
 
 pub fn Walk.is_on_stage(self, dancer: Int, time: Int) -> Bool {
-  @entry_of(dancer) * ticks_per_count <= time <= @exit_of(dancer) * ticks_per_count
+  stay = @on_stage(dancer)
+  stay.from <= time <= stay.until
 }
 
 // Whether a dancer is on stage for one of her file's holds.
@@ -248,9 +251,9 @@ pub spec fn Walk.gone(self, since_entry: Int) -> Int {
   @footfalls[min(step, @footfalls.size - 1)] + length_of(@footfalls, step) * ticks / ticks_per_count
 }
 
-pub proof fn nobody_goes_back(walk: Walk, earlier: Int, later: Int) {
+pub proof fn nobody_goes_back(walk: Walk, dancer: Int, earlier: Int, later: Int) {
   require earlier <= later
-  claim walk.gone(earlier) <= walk.gone(later)
+  claim walk.how_far(dancer, earlier) <= walk.how_far(dancer, later)
 }
 
 // How far along any dancer is, so many ticks after her own entry.

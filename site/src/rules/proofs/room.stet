@@ -21,9 +21,7 @@ spec fn stays_apart_from(later: Size, few: Int, trails: [Trail], walks: [Walk], 
 pub spec fn files_stay_apart(first: Route, second: Route, cm: Int) -> Bool {
   every one in 0..first.walk.dancers {
     every other in 0..second.walk.dancers {
-      if are_two(first, one, second, other) {
-        stay_apart(first, second, lag_of(first, one, second, other), cm)
-      }
+      if are_two(first, one, second, other) { stay_apart(first, one, second, other, cm) }
     }
   }
 }
@@ -35,33 +33,30 @@ spec fn are_two(first: Route, one: Int, second: Route, other: Int) -> Bool {
     and (first.file != second.file or one < other)
 }
 
-// How many ticks after one dancer another enters.
-spec fn lag_of(first: Route, one: Int, second: Route, other: Int) -> Int {
-  second.walk.due(other, 0) - first.walk.due(one, 0)
-}
-
 // Whether two dancers are at least so many centimeters apart on every tick that both are on stage.
-// Ticks are counted `since` the first one's entry, and the second enters `lag` ticks after her.
-spec fn stay_apart(first: Route, second: Route, lag: Int, cm: Int) -> Bool {
-  every since in max(0, lag)..=min(first.walk.duration(), lag + second.walk.duration()) {
-    nearest_cm(distance(first, second, lag, since)) >= cm
-  }
+spec fn stay_apart(first: Route, one: Int, second: Route, other: Int, cm: Int) -> Bool {
+  from = max(first.walk.enters(one), second.walk.enters(other))
+  to = min(first.walk.exits(one), second.walk.exits(other))
+  every time in from..=to { nearest_cm(distance(first, one, second, other, time)) >= cm }
 }
 
-spec fn distance(first: Route, second: Route, lag: Int, since: Int) -> Int {
-  first.trail.distance(first.walk.gone(since), second.trail, second.walk.gone(since - lag))
+spec fn distance(first: Route, one: Int, second: Route, other: Int, time: Int) -> Int {
+  first.trail.distance(
+    first.walk.how_far(one, time),
+    second.trail,
+    second.walk.how_far(other, time),
+  )
 }
 
 spec fn nearest_cm(um: Int) -> Int { (um + 5000 + hair).floor_div(10_000) }
 
 // Whether its two dancers are both on stage at its time, and just that far apart.
 pub spec fn Brush.is_between(self, first: Route, second: Route) -> Bool {
-  lag = lag_of(first, @one.dancer, second, @other.dancer)
-  since = @time - first.walk.due(@one.dancer, 0)
   (@one.file, @other.file) == (first.file, second.file)
     and are_two(first, @one.dancer, second, @other.dancer)
-    and max(0, lag) <= since <= min(first.walk.duration(), lag + second.walk.duration())
-    and @distance == nearest_cm(distance(first, second, lag, since))
+    and first.walk.enters(@one.dancer) <= @time <= first.walk.exits(@one.dancer)
+    and second.walk.enters(@other.dancer) <= @time <= second.walk.exits(@other.dancer)
+    and @distance == nearest_cm(distance(first, @one.dancer, second, @other.dancer, @time))
 }
 
 spec fn Brush.happens(self, trails: [Trail], walks: [Walk]) -> Bool {
@@ -100,11 +95,9 @@ pub proof fn nobody_brushes(
   spec first = Route.of(one.file, trails, walks)
   spec second = Route.of(other.file, trails, walks)
   if (one.file, one.dancer) < (other.file, other.dancer) {
-    spec lag = lag_of(first, one.dancer, second, other.dancer)
-    prove stay_apart(first, second, lag, shoulder_room)
+    prove stay_apart(first, one.dancer, second, other.dancer, shoulder_room)
   } else {
-    spec lag = lag_of(second, other.dancer, first, one.dancer)
-    prove stay_apart(second, first, lag, shoulder_room)
+    prove stay_apart(second, other.dancer, first, one.dancer, shoulder_room)
   }
 }
 
