@@ -1,10 +1,11 @@
 // What one dancer needs to know: where to be on which count, and whom to go between.
 import ./crossings { Crossing }
 import ./dance_file { Mark, Ribbon }
+import ./holds { Hold }
 import ./piece { Piece, ticks_per_count }
 import ./plan { Pattern }
-import ./stage { Spot }
-import ./track { mm_per_cm }
+import ./stage { Spot, Stage }
+import ./track { Track, mm_per_cm }
 import ./vector { rounded }
 import ./walk { Walk }
 import ./zipper { Pass }
@@ -14,8 +15,9 @@ part proofs/cards
 pub data Dancer { ribbon: Ribbon, place: Int }
 
 // A stride is the one that takes her to the mark, in millimeters. Of several marks on one spot, she
-// can `reach` the first, `remain` on any in the middle, and `leave` the last. At a crossing, she
-// goes `behind` one dancer of the other file and `ahead_of` the next.
+// can `reach` the first, `remain` on any in the middle, and `leave` the last, unless a hold keeps
+// her on it. At a crossing, she goes `behind` one dancer of the other file and `ahead_of` the next.
+// If she `is_pausing` when a hold ends, the rest of her file goes on, but she doesn't yet.
 pub type Task =
   | enter
   | reach(mark: Size, stride: Int)
@@ -24,12 +26,14 @@ pub type Task =
   | exit(mark: Size, stride: Int)
   | stand(crossing: Size)
   | cross(crossing: Size, behind: Dancer?, ahead_of: Dancer?)
+  | hold(counts: Int)
+  | go_on(is_pausing: Bool)
 
 pub data Cue { time: Int, spot: Spot, task: Task }
 
 // Whether a cue gives a mark its own spot, the moment at which the dancer's walk gets there, and
 // the longest step that she takes on the way from the mark before. She's only sent on from a mark
-// if the next one is somewhere else.
+// if the next one is somewhere else, and she doesn't hold there.
 spec fn is_for_mark(
   cue: Cue,
   mark: Int,
@@ -49,11 +53,13 @@ spec fn is_for_mark(
         and walk.has_longest(stride, along[mark - 1], along[mark])
       :remain(on) => on == mark
         and 0 < mark < marks.size - 1
-        and marks[mark - 1].spot == cue.spot == marks[mark + 1].spot
+        and marks[mark - 1].spot == cue.spot
+        and (marks[mark + 1].spot == cue.spot or walk.leaves(dancer, along[mark]) > cue.time)
       :leave(from) => from == mark
         and 0 < mark < marks.size - 1
         and marks[mark - 1].spot == cue.spot
         and marks[mark + 1].spot != cue.spot
+        and walk.leaves(dancer, along[mark]) <= cue.time
       :exit(to, stride) => to == mark
         and 0 < mark == marks.size - 1
         and if marks[mark - 1].spot == cue.spot {
@@ -112,6 +118,32 @@ spec fn misses_no_crossing(
   }
 }
 
+// Whether a cue is on a hold's first count and gives its length, or sends her on at its last.
+spec fn begins(cue: Cue, hold: Hold) -> Bool {
+  cue.task is :hold(counts) and counts == hold.counts and cue.time == hold.from * ticks_per_count
+}
+
+spec fn ends(cue: Cue, hold: Hold) -> Bool {
+  cue.task is :go_on(_) and cue.time == (hold.from + hold.counts) * ticks_per_count
+}
+
+// Whether it's for a hold that she's on stage for, and has the spot where her walk is by then.
+spec fn is_for_hold(cue: Cue, stage: Stage, track: Track, walk: Walk, dancer: Int) -> Bool {
+  any hold in walk.holds {
+    walk.is_in(dancer, hold)
+      and (begins(cue, hold) or ends(cue, hold))
+      and cue.spot == track.spot_at(walk.along(dancer, hold.from * ticks_per_count), stage)
+  }
+}
+
+spec fn misses_no_hold(cues: [Cue], holds: [Hold], walk: Walk, dancer: Int) -> Bool {
+  every hold in holds {
+    if walk.is_in(dancer, hold) {
+      (any cue in cues { begins(cue, hold) }) and any cue in cues { ends(cue, hold) }
+    }
+  }
+}
+
 // A dancer's cues, in the order in which she meets them.
 pub fn cues(piece: Piece, pattern: Pattern, walks: [Walk], file: Size, dancer: Int) -> List<Cue> {
   spec own = piece.files[file].marks
@@ -124,9 +156,13 @@ pub fn cues(piece: Piece, pattern: Pattern, walks: [Walk], file: Size, dancer: I
 
   claim misses_no_crossing(result, pattern.crossings, walks[file], file, dancer)
 
+  // It has the start and the end of every hold that she's on stage for.
+  claim misses_no_hold(result, walks[file].holds, walks[file], dancer)
+
   // It has nothing else.
   claim every cue in result {
     is_for_crossing(cue, pattern.crossings, walks[file], file, dancer)
+      or is_for_hold(cue, piece.stage, pattern.tracks[file], walks[file], dancer)
       or any mark in 0..own.size { is_for_mark(cue, mark, own, along, walks[file], dancer) }
   }
 
@@ -135,8 +171,30 @@ pub fn cues(piece: Piece, pattern: Pattern, walks: [Walk], file: Size, dancer: I
 
   marks = mark_cues(piece, pattern.tracks[file].marks_along, walks[file], file, dancer)
   last = marks.size - 1
-  on_the_way = marks[..last] + crossing_cues(piece, pattern, walks, file, dancer)
+
+  // A hold comes after whatever she reaches on its first count.
+  on_the_way = marks[..last]
+    + crossing_cues(piece, pattern, walks, file, dancer)
+    + hold_cues(piece.stage, pattern.tracks[file], walks[file], dancer)
   on_the_way.sorted_by(cue => cue.time) + [marks[last]]
+}
+
+fn hold_cues(stage: Stage, track: Track, walk: Walk, dancer: Int) -> List<Cue> {
+  claim every cue in result { is_for_hold(cue, stage, track, walk, dancer) }
+  claim misses_no_hold(result, walk.holds, walk, dancer)
+
+  var found = List<Cue>()
+  for hold in walk.holds {
+    if not walk.is_in(dancer, hold) { continue }
+    (from, until) = (hold.from * ticks_per_count, hold.until() * ticks_per_count)
+    (along, next) = (walk.along(dancer, from), walk.along(dancer, until + ticks_per_count))
+    spot = track.spot_at(along, stage)
+    is_pausing = track.pauses().any(pause => pause.from <= along and next <= pause.to)
+    found.push(Cue { time: from, spot, task: :hold(hold.counts) })
+    found.push(Cue { time: until, spot, task: :go_on(is_pausing) })
+  }
+
+  found
 }
 
 fn mark_cues(piece: Piece, along: [Size], walk: Walk, file: Size, dancer: Int) -> List<Cue> {
@@ -147,20 +205,20 @@ fn mark_cues(piece: Piece, along: [Size], walk: Walk, file: Size, dancer: Int) -
 
   marks = piece.files[file].marks
   List.filled_by(marks.size, i => {
-    stride = stride_to(i, marks, along, walk)
+    (stride, stay) = (stride_to(i, marks, along, walk), walk.stay_at(dancer, along[i]))
     task: Task = if i == 0 {
       :enter
     } else if i == marks.size - 1 {
       :exit(i, stride)
     } else if marks[i - 1].spot != marks[i].spot {
       :reach(i, stride)
-    } else if marks[i + 1].spot == marks[i].spot {
+    } else if marks[i + 1].spot == marks[i].spot or stay.until > stay.from {
       :remain(i)
     } else {
       :leave(i)
     }
 
-    Cue { time: walk.arrival(dancer, along[i]), spot: marks[i].spot, task }
+    Cue { time: stay.from, spot: marks[i].spot, task }
   })
 }
 

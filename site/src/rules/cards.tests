@@ -1,6 +1,6 @@
 import ./dance_file { DanceFile }
 import ./helpers { mark, piece_of, trio }
-import ./tangles { tangle }
+import ./tangles { any_tangle, danced, held_tangle }
 import ./vector { Vector }
 
 // The cards of each file, dancer by dancer.
@@ -13,7 +13,7 @@ fn deck(piece: Piece, pattern: Pattern) -> List<List<List<Cue>>> {
 
 // A spot is rounded to a centimeter and a time to a tick, and a lane is 5 mm wide.
 test "a dancer is on each spot of her card at its moment, from her entry to her exit" (seed: u64) {
-  piece = tangle(seed)
+  piece = any_tangle(seed, each(false, true))
   pattern = Pattern.of(piece)
   walks = pattern.walks(piece)
   for file, cards in deck(piece, pattern) {
@@ -35,7 +35,7 @@ fn time_at(card: [Cue], crossing: Int) -> Int {
 }
 
 test "whom a card has her go between agrees with the counts on the other file's cards" (seed: u64) {
-  piece = tangle(seed)
+  piece = any_tangle(seed, each(false, true))
   pattern = Pattern.of(piece)
   cards = deck(piece, pattern)
   for at, crossing in pattern.crossings {
@@ -67,4 +67,26 @@ test "in her own file's loop, a dancer crosses twice, and never goes next to her
 
   expect neighbors[0] == [(-1, 1), (4, 5)]
   expect neighbors[5] == [(0, 1), (4, -1)]
+}
+
+// Half a centimeter each way is 0.71 cm, and the drawing of a curve is rounded to millimeters.
+test "a card has just the holds that she's on stage for, and she stands on its spot throughout" (
+  seed: u64,
+) {
+  piece = held_tangle(seed, most_files: 1)
+  pattern = Pattern.of(piece)
+  walk = pattern.walks(piece)[0]
+  for dancer, card in deck(piece, pattern)[0] {
+    danced_in = walk.holds.filter(hold => danced(walk, dancer, hold.from * 100 + 50) is not none)
+    expect card.count(cue => cue.task is :hold(_) | :go_on(_)) == 2 * danced_in.size
+    for hold in danced_in {
+      at = card.find_last_where(cue => cue.time == hold.from * 100) else panic("no cue")
+      expect card[at].task == :hold(hold.counts)
+      expect card[at + 1].task is :go_on(_) and card[at + 1].time == hold.until() * 100
+      for time in hold.from * 100..=hold.until() * 100 by 25 {
+        place = pattern.tracks[0].place_at(walk.along(dancer, time))
+        expect (place - Vector.of(card[at].spot)).length() < 0.9
+      }
+    }
+  }
 }

@@ -169,3 +169,14 @@ pub fn Track.place_at(self, along: Int) -> Vector {
   share = F64(along - from.along) / F64(to.along - from.along)
   from.in_cm() + (to.in_cm() - from.in_cm()) * share
 }
+
+// The same place to the nearest centimeter, for a dancer who's sent to stand there. A walk is
+// rounded down, so as in a trail, she's taken to be in the middle of her millimeter.
+pub fn Track.spot_at(self, along: Int, stage: Stage) -> Spot {
+  middle = F64(along) + 0.5
+  next = min(@vertices.partition_point(it => it.point.along < middle), @vertices.size - 1)
+  (from, to) = (@vertices[next - 1].point, @vertices[next].point)
+  share = (middle - from.along) / (to.along - from.along)
+  place = (from.place + (to.place - from.place) * share) / F64(mm_per_cm)
+  stage.nearest(rounded(place.x), rounded(place.y))
+}

@@ -43,6 +43,7 @@ li {
 
 .count { font-size: 1rem; font-variant-numeric: tabular-nums }
 .crosses :is(.count, .task) { color: var(--ribbon); font-weight: 600 }
+.holds .task { font-weight: 700 }
 small { font-size: 0.72rem; color: var(--muted-foreground) }
 
 @media print {

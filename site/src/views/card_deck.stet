@@ -53,7 +53,8 @@ view Card(index: Size, dancer: Size) {
       if dancer == 0 {
         "You lead."
       } else {
-        "Follow {file.ribbon.label} {dancer}, {words.counts(file.spacing * ticks_per_count)} behind."
+        "Follow {file.ribbon.label} {dancer}, {words.counts(file.spacing * ticks_per_count)} behind"
+        if file.holds.is_empty() { "." } else { ", not counting holds." }
       }
     </p>
     <Miniature
@@ -61,6 +62,7 @@ view Card(index: Size, dancer: Size) {
       tracks={studio.pattern.tracks}
       label="The way of {title}"
       only={index}
+      holds={cues.filter(cue => cue.task is :hold(_))}
     />
     <ol>
       for i, cue in cues key i { <Line cue={cue}/> }
@@ -99,7 +101,7 @@ view NameField(index: Size, dancer: Size, label: Str) {
 view Line(cue: Cue) {
   time = words.nearest_quarter(cue.time)
 
-  <li class.crosses={cue.task is :cross(..)}>
+  <li class.crosses={cue.task is :cross(..)} class.holds={cue.task is :hold(_) | :go_on(_)}>
     <b class="count">{words.in_quarters(time)}</b>
     <span class="task">
       {instruction(cue.task)}
@@ -123,6 +125,8 @@ fn instruction(task: Task) -> Text {
     :cross(_, some(a), none) => "Cross behind {title_of(a)}"
     :cross(_, none, some(b)) => "Cross ahead of {title_of(b)}"
     :cross(_, none, none) => "Cross your own way"
+    :hold(counts) => "Hold for {words.counts(counts * ticks_per_count)}"
+    :go_on(is_pausing) => if is_pausing { "Go on standing still" } else { "Go on" }
   }
 }
 

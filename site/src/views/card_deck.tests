@@ -3,11 +3,12 @@ import test_tabs { BrowserTab, css, role }
 import ../page_helpers { enter, open_with, pull }
 import ../rules/dance_file { DanceFile }
 import ../rules/helpers {
-  diagonal, mark, pausing_rose, piece_of, plain_x, plus_sign, soloist, trio,
+  diagonal, gold_down, holding, mark, rose_across, pausing_rose, piece_of, plain_x, plus_sign,
+  soloist, trio,
 }
 import ../rules/piece { Piece }
 import ../rules/plan { Pattern }
-import ../rules/tangles { tangle }
+import ../rules/tangles { any_tangle }
 import ../rules/track { Track }
 import ../rules/vector { Vector }
 import ../rules/walk { Walk }
@@ -147,7 +148,7 @@ fn is_off_spot(cue: Cue, from: Int, track: Track, walk: Walk) -> Bool {
 
 // This goes by where she is on the floor, in the count before each line and in the count after it.
 test "she moves off wherever her card says to go on, and stands until it does" (seed: u64) {
-  piece = tangle(seed, most_files: 1)
+  piece = any_tangle(seed, each(false, true), most_files: 1)
   pattern = Pattern.of(piece)
   (track, walks) = (pattern.tracks[0], pattern.walks(piece))
   var stand: Cue? = none
@@ -158,8 +159,10 @@ test "she moves off wherever her card says to go on, and stands until it does" (
     }
 
     if said.ends_with("strides") { expect is_off_spot(cue, cue.time - 100, track, walks[0]) }
-    if said == "Stand still" { stand = cue }
-    if said.starts_with("Go on") {
+    if said == "Stand still" or said.starts_with("Hold") { stand = cue }
+    if said == "Go on standing still" {
+      expect not is_off_spot(cue, cue.time, track, walks[0])
+    } else if said.starts_with("Go on") {
       expect is_off_spot(cue, cue.time, track, walks[0])
       stand = none
     }
@@ -251,4 +254,69 @@ test "the cards warn of a brush even if they're opened while its curve is still 
   pull(tab, [(-400, 700), (-400, 420)])
   tab.press_in(role(:tab, "Dancers’ cards"), "enter")
   expect cards_that_warn(tab) == 2
+}
+
+fn open_cards(take files: List<DanceFile>) -> BrowserTab {
+  tab = open_with(piece_of(files))
+  show_cards(tab)
+  tab
+}
+
+// Each line's count and task.
+fn timed_tasks(tab: BrowserTab, title: Str) -> List<Text> {
+  tab.texts(css("[aria-label='{title}'] li > :is(.count, .task)")).chunks(2).map(it => it.join(" "))
+}
+
+test "a dancer who's on stage for a hold has its counts and her own spot, and the rest wait" {
+  tab = open_cards([holding(rose_across(), 7, 8)])
+  expect lines(tab, "Rose 1") == [
+    "1 | Enter at A | 1st eight, 1 | 4 m SR, 4 m up",
+    "7 | Hold for 8 counts | 1st eight, 7 | 1 m SR, 4 m up",
+    "15 | Go on | 2nd eight, 7 | 1 m SR, 4 m up",
+    "25 | Exit at B in 50 cm strides | 4th eight, 1 | 4 m SL, 4 m up",
+  ]
+  expect lines(tab, "Rose 2")[1] == "7 | Hold for 8 counts | 1st eight, 7 | 3 m SR, 4 m up"
+  expect timed_tasks(tab, "Rose 2")[3] == "29 Exit at B in 50 cm strides"
+  expect timed_tasks(tab, "Rose 3") == ["17 Enter at A", "33 Exit at B in 50 cm strides"]
+  expect tab.texts(css(".follows"))[2] == "Follow Rose 2, 4 counts behind, not counting holds."
+
+  // A meter is drawn as 65 units, and the middle of the stage is at 500, 310.
+  expect tab.texts(css("svg .hold")) == ["on 7", "on 7"]
+  expect ["Rose 1", "Rose 2"].map(
+    it => tab.attribute(css("[aria-label='{it}'] .hold"), "transform") else ""
+  ) == ["translate(435.0,310.0)", "translate(305.0,310.0)"]
+}
+
+test "a dancer who would enter or exit on a hold's first count doesn't hold" {
+  waiting = open_cards([holding(rose_across(), 9, 8)])
+  expect timed_tasks(waiting, "Rose 3") == ["17 Enter at A", "33 Exit at B in 50 cm strides"]
+
+  leaving = open_cards([holding(rose_across(), 17, 8)])
+  expect timed_tasks(leaving, "Rose 1") == ["1 Enter at A", "17 Exit at B in 50 cm strides"]
+  expect lines(leaving, "Rose 3")[1] == "17 | Hold for 8 counts | 3rd eight, 1 | Center, 4 m up"
+  expect timed_tasks(leaving, "Rose 3")[3] == "33 Exit at B in 50 cm strides"
+}
+
+test "a mark and a crossing that she reaches on a hold's first count come before it" {
+  rose = trio(:rose, [mark(-400, 400), mark(0, 400), mark(400, 400)])
+  tab = open_cards([holding(rose, 13, 1), DanceFile { ..gold_down(), dancers: 1 }])
+  expect timed_tasks(tab, "Rose 2")[1..5]
+    == ["13 Reach B in 50 cm strides", "13 Cross behind Gold 1", "13 Hold for 1 count", "14 Go on"]
+}
+
+// She has 13 steps, so the first ends 338.46 cm from the center, where her walk says 338.5.
+test "a hold's spot is to the nearest centimeter, though a walk is rounded down" {
+  tab = open_cards([holding(rose_across(exit: 22), 2, 8)])
+  expect tab.texts(css("[aria-label='Rose 1'] .holds .place"))[0] == "3.38 m SR, 4 m up"
+}
+
+// Rose 1 pauses from 5 to 7, and Rose 2 would from 9 to 11.
+test "a card doesn't send her off her spot while a pause or a hold still keeps her there" {
+  within = open_cards([holding(pausing_rose(), 10, 4)])
+  expect timed_tasks(within, "Rose 2")[2..6]
+    == ["9 Stand still", "10 Hold for 4 counts", "14 Go on standing still", "15 Go on from C"]
+
+  after = open_cards([holding(pausing_rose(), 7, 4)])
+  expect timed_tasks(after, "Rose 1")[2..6]
+    == ["5 Stand still", "7 Be on C", "7 Hold for 4 counts", "11 Go on"]
 }

@@ -7,3 +7,6 @@ text { text-anchor: middle; dominant-baseline: central }
 .audience { fill: var(--muted-foreground); font-size: 32px }
 .mark circle { fill: var(--ribbon) }
 .mark text { fill: var(--card); font-size: 40px; font-weight: 700 }
+.hold circle { fill: none; stroke: var(--foreground); stroke-width: 6 }
+.hold .spot { fill: var(--foreground); stroke: none }
+.hold text { fill: var(--foreground); font-size: 40px; font-weight: 700 }
