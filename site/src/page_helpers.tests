@@ -52,6 +52,13 @@ pub fn saved_marks(tab: BrowserTab, file: Int) -> List<(Int, Int)> {
   piece.files[file].marks.map(mark => (Int(mark.spot.x), Int(mark.spot.y)))
 }
 
+// Fills in the form for a new hold, and sends it by one of its buttons.
+pub fn add_hold(tab: BrowserTab, from: Int, counts: Int, button: Str = "Add a hold") {
+  tab.type("Hold from", "{from}")
+  tab.type("Hold for", "{counts}")
+  tab.click(button)
+}
+
 // Types in a field, and presses Enter.
 pub fn enter(tab: BrowserTab, field: Str, text: Str) {
   tab.type(field, text)

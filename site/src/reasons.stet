@@ -1,7 +1,8 @@
 // Sentences that say what's wrong with a piece.
 import ./rules/crossings { Crossing }
 import ./rules/dance_file { letter }
-import ./rules/edits
+import ./rules/edits { HoldRefused }
+import ./rules/holds { Hold, most_holds }
 import ./rules/piece { Piece }
 import ./rules/plan { Pattern, Problem }
 import ./rules/room { Brush }
@@ -25,6 +26,27 @@ pub fn problem(problem: Problem, piece: Piece) -> Text {
     :brush(brush) => "{dancers_in(brush, piece)} brush, only {brush.distance} cm apart."
   }
 }
+
+pub fn clash(refused: HoldRefused, piece: Piece) -> Text {
+  file = piece.files[refused.file]
+  name = file.ribbon.label
+  match refused.clash {
+    :too_many => "{name} already has {most_holds} holds. Remove one first."
+    :too_early => "A hold has to begin after {name}’s entry on count {file.entry()}."
+    :overlap(earlier, later) =>
+      "{name} would hold {span(earlier)}, and {span(later)}. A hold has to begin after the one before it has ended."
+    :on_pin(hold, mark) => {
+      pin = file.marks[mark].pin else panic("that mark has no pin")
+      "{name}’s mark {letter(mark)} is pinned to count {pin}. {no_pin_in(hold)}"
+    }
+  }
+}
+
+pub fn no_pin_in(hold: Hold) -> Text {
+  "A hold {span(hold)} can only have a pin on its first count."
+}
+
+pub fn span(hold: Hold) -> Text { "from {hold.from} to {hold.until()}" }
 
 // Such as "Rose 1 and Gold 2".
 pub fn dancers_in(brush: Brush, piece: Piece) -> Text {
@@ -59,8 +81,9 @@ pub fn advice(piece: Piece, pattern: Pattern, problems: [Problem], file: Size) -
     }
   }
 
+  movable = if piece.files.all(it => it.holds.is_empty()) { "a pin" } else { "a pin or a hold" }
   brush_among_others(piece, pattern, file)
-    else "Try dragging a curve, moving a pin, or leaving more counts between dancers."
+    else "Try dragging a curve, moving {movable}, or leaving more counts between dancers."
 }
 
 // The piece's own problems may not have this brush, if the file has a closer one or lacks a gap.

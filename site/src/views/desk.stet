@@ -4,6 +4,7 @@ import ../studio
 import ./delays { Delays }
 import ./file_buttons { FileButtons }
 import ./file_settings { FileSettings }
+import ./hold_table { HoldTable }
 import ./limits { LimitFields }
 import ./marks { Marks }
 import ./thread_button { ThreadButton }
@@ -33,6 +34,10 @@ pub view Desk() {
           </section>
           <FileSettings index={index}/>
           <FileButtons index={index}/>
+          <section>
+            <h2>"Holds " <small>"the whole file stops for a picture"</small></h2>
+            <HoldTable file={index}/>
+          </section>
           <section>
             <h2>"Marks " <small>"type a count to pin the leader to it"</small></h2>
             <Marks index={index}/>

@@ -1,6 +1,6 @@
 import test_tabs { BrowserTab, css, open_blank_tab, open_tab, wait }
 import ../page_helpers { enter, open_with }
-import ../rules/helpers { plus_sign }
+import ../rules/helpers { holding, piece_of, plus_sign, rose_across }
 
 with test_tabs
 
@@ -59,6 +59,11 @@ fn in_the_refit() -> List<Asked> {
   })
 }
 
+// A hold's row has the same two fields as the form that adds one.
+fn for_a_hold(name: Str) -> List<Asked> {
+  [whole("{name} from", 1, 999), whole("{name} for", 1, 32, unit: " counts")]
+}
+
 const nonsense: List<Text> = ["wide", "-5", "1,000", "5 5", "99999999999999999999"]
 
 test "every field says its name and its range, whatever it refuses, and changes nothing" {
@@ -86,10 +91,28 @@ test "every field says its name and its range, whatever it refuses, and changes 
   }
 }
 
+test "a hold's fields do too, in its row and in the form" {
+  set_time_limit(120s)
+  asked = (for_a_hold("Hold 1") + for_a_hold("Hold"))[each(0..4)]
+  tab = open_with(piece_of([holding(rose_across(), 7, 8)]))
+  tab.type("Hold from", "40")
+  before = tab.stored(:local, "piece")
+  for text in asked.misses + nonsense + [""] {
+    wait(1m)
+    enter(tab, asked.label, text)
+    expect messages(tab).starts_with("{asked.label}: Enter {asked.range}")
+    expect tab.stored(:local, "piece") == before
+    expect (tab.value("Hold 1 from"), tab.value("Hold 1 for")) == ("7", "8")
+  }
+}
+
 test "the page has no number field but those" {
-  tab = open_with(plus_sign())
+  var piece = plus_sign()
+  piece.files[1] = holding(piece.files[1], 7, 8)
+  tab = open_with(piece)
   tab.click("Refit the stage")
-  expect tab.count(css("input[inputmode]")) == on_the_desk().size + in_the_refit().size
+  expect tab.count(css("input[inputmode]"))
+    == on_the_desk().size + in_the_refit().size + 2 * for_a_hold("Hold").size
 }
 
 test "a count that the pins rule out is refused by name too" {

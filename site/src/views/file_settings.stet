@@ -48,8 +48,10 @@ fn set_cue(index: Size, cue: Count) {
 }
 
 fn explain_cue(file: DanceFile) {
-  pin = file.marks.filter_map(it => it.pin).first() else panic("only a pin rules out a cue")
+  ahead = file.marks.filter_map(it => it.pin).map(pin => (pin, "pin"))
+    + file.holds.map(hold => (hold.from, "hold"))
+  (count, first) = ahead.min_by(it => it.0) else panic("only a pin or a hold rules out a cue")
   refuse(
-    "Cue: Enter a whole number from 1 to {pin - 1}. The cue has to come before the file’s first pin."
+    "Cue: Enter a whole number from 1 to {count - 1}. The cue has to come before the file’s first {first}."
   )
 }

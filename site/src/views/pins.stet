@@ -1,6 +1,7 @@
 // The controls that pin a mark to a count.
 import icons { Icon }
 import widgets/toasts
+import ../reasons
 import ../rules/dance_file { Count, letter }
 import ../rules/edits
 import ../rules/piece { ticks_per_count }
@@ -54,11 +55,15 @@ fn toggle_pin(file: Size, mark: Size, label: Str) {
 }
 
 fn set_pin(file: Size, mark: Size, label: Str, count: Count?) {
-  studio.save(edits.pin(studio.piece, file, mark, count) else return explain(file, mark, label))
+  studio.save(edits.pin(studio.piece, file, mark, count) else return explain(file, mark, label, count))
 }
 
-fn explain(index: Size, mark: Size, label: Str) {
+fn explain(index: Size, mark: Size, label: Str, count: Count?) {
   file = studio.piece.files[index]
+  if count is some(pin) and file.holds.first_where(it => it.covers(pin)) is some(hold) {
+    return refuse("{label}: {reasons.no_pin_in(hold)}")
+  }
+
   after = file.marks[..mark].filter_map(it => it.pin).last().map(pin => Int(pin)) else file.entry()
   before =
     file.marks[mark + 1..].filter_map(it => it.pin).first().map(pin => " and before count {pin}")

@@ -1,0 +1,159 @@
+// A file's holds, and the form that adds one to it or to every file.
+import fields
+import icons { Icon }
+import extra/data_table { column }
+import ../playback
+import ../reasons
+import ../rules/edits
+import ../rules/holds { Hold, latest_end, most_holds }
+import ../rules/piece { ticks_per_count }
+import ../rules/quantities { Quantity }
+import ../studio
+import ./field { Field, refuse }
+
+data Row { id: Int, index: Size }
+pub Row is fields.Fields
+
+live columns = [
+  column("from", "From", has_data: false),
+  column("counts", "Counts", has_data: false),
+  column("until", "Until", has_data: false),
+  column("picture", "Picture", has_data: false),
+]
+
+pub view HoldTable(file: Size) {
+  // A hold that's moved past another takes its row's id along, so that the focus stays with it.
+  var ids = List.filled_by(most_holds, index => Int(index))
+
+  live own = studio.piece.files[file].holds
+  live rows = List.filled_by(@own.size, index => Row { id: @ids[index], index })
+  live table = data_table.table(@rows, row => "{row.id}", @columns)
+
+  fn change(index: Size, hold: Hold) {
+    changed = edits.change_hold(studio.piece, file, index, hold) catch refused {
+      return refuse(reasons.clash(refused, studio.piece))
+    }
+
+    id = @ids.remove(index)
+    @ids.insert(changed.files[file].holds.count(it => it.from < hold.from), id)
+    studio.save(changed)
+  }
+
+  if not @rows.is_empty() {
+    <data_table.Table table={@table} label="Holds" class="hold-table" cards={false}>
+      view cell(row, field) {
+        <Cell file={file} index={row.index} field={field} on.accept={change(row.index, value)}/>
+      }
+    </data_table.Table>
+  }
+  <NewHold file={file}/>
+}
+
+view Cell(file: Size, index: Size, field: Str, on.accept: Hold) {
+  live from = "Hold {index + 1} from"
+  live counts = "Hold {index + 1} for"
+
+  fn read_row(from_typed: Str, counts_typed: Str) {
+    on.accept(read_hold(@from, from_typed, @counts, counts_typed) else return)
+  }
+
+  hold = studio.piece.files.get(file)?.holds.get(index) else return
+
+  match field {
+    "from" => <input
+      class="short"
+      inputmode="numeric"
+      aria-label={@from}
+      value="{hold.from}"
+      on.change={read_row(value, "{hold.counts}")}
+    />
+    "counts" => <input
+      class="short"
+      inputmode="numeric"
+      aria-label={@counts}
+      value="{hold.counts}"
+      on.change={read_row("{hold.from}", value)}
+    />
+    "until" => "{hold.until()}"
+    else => <div class="buttons">
+      <ShowButton hold={hold} label="Show hold {index + 1} on the stage"/>
+      // The second half of a double click would land on the next hold's button.
+      <button
+        class="ghost small icon"
+        aria-label="Remove hold {index + 1}"
+        data-tip="Remove this hold"
+        on.click={
+          if event.click_count <= 1 { studio.save(edits.remove_hold(studio.piece, file, index)) }
+        }
+      >
+        <Icon name={icons.trash_2}/>
+      </button>
+    </div>
+  }
+}
+
+// The picture is a tick into the hold, when anyone who exits on its first count has gone.
+view ShowButton(hold: Hold, label: Str) {
+  if hold.from < playback.last_count {
+    <button
+      class="link"
+      aria-label={label}
+      data-tip="Show this on the stage"
+      on.click={playback.go_to(hold.from * ticks_per_count + 1)}
+    >
+      "Show"
+    </button>
+  } else {
+    <small class="muted">"All gone"</small>
+  }
+}
+
+// It's read when it's sent, so that a number that's refused can't leave an older one to be added.
+view NewHold(file: Size) {
+  var from = ""
+  var counts = "8"
+
+  fn add(to_all: Bool) {
+    hold = read_hold("Hold from", @from, "Hold for", @counts) else return
+    changed = {
+      if to_all {
+        edits.add_hold_to_all(studio.piece, hold)
+      } else {
+        edits.add_hold(studio.piece, file, hold)
+      }
+    } catch refused {
+      return refuse(reasons.clash(refused, studio.piece))
+    }
+
+    studio.save(changed)
+    @from = ""
+  }
+
+  <form on.submit={add(false)}>
+    <div class="fields">
+      <Field label="Hold from" unit="count"><input inputmode="numeric" value={edit @from}/></Field>
+      <Field label="Hold for" unit="counts">
+        <input inputmode="numeric" value={edit @counts}/>
+      </Field>
+    </div>
+    <div class="row">
+      <button class="small"><Icon name={icons.plus}/>"Add a hold"</button>
+      <button class="small" type="button" on.click={add(true)}>"Add to every file"</button>
+    </div>
+  </form>
+}
+
+// The hold that two fields give. If they give none, it says why.
+fn read_hold(from_label: Str, from_typed: Str, counts_label: Str, counts_typed: Str) -> Hold? {
+  from = try read(:count, from_label, from_typed)
+  counts = try read(:hold, counts_label, counts_typed)
+  if from + counts <= latest_end { return Hold { from, counts } }
+  refuse("A hold has to end by count {latest_end}, and that one would end on {from + counts}.")
+  none
+}
+
+fn read(quantity: Quantity, label: Str, typed: Str) -> Int? {
+  number = quantity.read(typed)
+  if number is none { refuse(quantity.refusal(label)) }
+  number
+}
