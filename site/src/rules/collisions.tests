@@ -2,14 +2,14 @@
 // the floor. It tries every segment against every other, and shares no sums with the page.
 import ./crossings { Crossing }
 import ./dance_file { DanceFile, Delay }
-import ./helpers { is_in_time }
+import ./helpers { is_in_time, mark, piece_of, soloist }
 import ./offers
 import ./piece { Piece }
 import ./plan { Pattern }
 import ./search
 import ./tangles { any_tangle, least_distance, tangle }
 import ./track { Track, Vertex }
-import ./vector { Vector }
+import ./vector { Vector, rounded }
 import ./walk { Walk }
 
 // A point of the floor that two files both pass, or one file twice, by how far along each it is.
@@ -169,6 +169,34 @@ test "a lane of over a meter is one crossing, from where it starts to where it e
   for second in 1..pattern.tracks.size {
     expect has_its_lanes(pattern, second, 50.0) or has_its_lanes(pattern, second, 1.0)
   }
+}
+
+// A dancer may hold anywhere, and is timed against whoever passes the point that's beside her.
+fn check_pairing(pattern: Pattern) {
+  if pattern.tracks.size < 2 { return }
+  links = pattern.crossings.filter(it => not it.is_loop()).flat_map(it => it.links)
+  if long_lanes(pattern.tracks, 0, 1, 50.0).is_empty() { return }
+  (start, end) = long_lanes(pattern.tracks, 0, 1, 1.0).last() else return
+  for along in rounded(start.first_along + leeway)..rounded(end.first_along - leeway) by 7 {
+    points = links.filter_map(link => link.point_at(:first, along))
+    expect not points.is_empty()
+    for at in points {
+      apart = pattern.tracks[0].place_at(along) - pattern.tracks[1].place_at(at.second)
+      expect at.first == along and apart.length() < 1.2
+    }
+  }
+}
+
+test "each point of a long lane is paired with the other file's point beside it" (seed: u64) {
+  check_pairing(Pattern.of(tangle(seed, most_files: 2)))
+}
+
+test "so is each point of a lane whose two curves slowly draw apart" {
+  start = [mark(-180, 200), mark(-200, 200)]
+  check_pairing(Pattern.of(piece_of([
+    soloist(:rose, start + [mark(-500, 500)]),
+    soloist(:gold, start + [mark(-500, 495)]),
+  ])))
 }
 
 // The count on which the leader would get to a place without holds, and by how much rounding could

@@ -80,17 +80,21 @@ data Meeting { contacts: List<Contact>, links: List<Link> }
 
 // Each place where two tracks meet.
 fn meetings(first: Track, second: Track, is_loop: Bool = false) -> List<Meeting> {
-  runs(touches(first, second, is_loop)).flat_map(stretch => meetings_in(stretch))
+  runs(touches(first, second, is_loop)).flat_map(stretch => meetings_in(stretch, first, second))
 }
 
 // Where segment `i` of one track meets segment `j` of the other, and where it's `near` it.
 data Touch { i: Int, j: Int, contacts: List<Contact>, near: List<Nearness> }
 
 // Each crossing in a stretch where two tracks are near. A lane has all of its length.
-fn meetings_in(stretch: [Touch]) -> List<Meeting> {
+fn meetings_in(stretch: [Touch], first: Track, second: Track) -> List<Meeting> {
   near = stretch.flat_map(touch => touch.near)
   if lanes.is_lane(near) {
-    links = stretch.filter_map(touch => link_through(touch.near.map(it => it.contact)))
+    links = stretch.filter_map(touch => {
+      ends = lanes.loose_ends(first, touch.i, second, touch.j)
+      link_through(touch.near.map(it => it.contact) + ends)
+    })
+
     return [Meeting { contacts: distinct(near.map(it => it.contact)), links }]
   }
 
@@ -103,10 +107,11 @@ fn meetings_in(stretch: [Touch]) -> List<Meeting> {
 
 fn distinct(contacts: [Contact]) -> List<Contact> { Set.of(contacts).into_list() }
 
-// The contacts of two segments are in a line.
+// The contacts of two segments are in a line. One by itself has no length to hold in.
 fn link_through(contacts: [Contact]) -> Link? {
   from = try contacts.min_by(it => (it.first, it.second))
-  Link { from, to: try contacts.max_by(it => (it.first, it.second)) }
+  to = try contacts.max_by(it => (it.first, it.second))
+  if from == to { none } else { Link { from, to } }
 }
 
 // A dancer who holds within a lane's width of a cut is on it, as a mark there would be.

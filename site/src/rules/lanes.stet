@@ -53,6 +53,24 @@ pub fn near(first: Track, i: Int, second: Track, j: Int) -> List<Nearness> {
   found
 }
 
+// Where an end of each segment is near the other's, though neither is beside the other segment.
+// That can happen as two segments draw apart. Their neighbors have the contact for that place.
+pub fn loose_ends(first: Track, i: Int, second: Track, j: Int) -> List<Contact> {
+  (a, b) = (first.vertices[i - 1].point, first.vertices[i].point)
+  (c, d) = (second.vertices[j - 1].point, second.vertices[j].point)
+  var found = List<Contact>()
+  for own in [a, b] {
+    for other in [c, d] {
+      if (own.place - other.place).length() > F64(width) + hair { continue }
+      if along_beside(own.place, c, d) is none and along_beside(other.place, a, b) is none {
+        found.push(Contact { first: whole_mm(own.along), second: whole_mm(other.along) })
+      }
+    }
+  }
+
+  found
+}
+
 // How far along a track is as its segment `i` passes a vertex of `own`. A mark that's just outside
 // a corner is beside neither of the corner's segments, but it still touches the curve there.
 fn along_passing(vertex: Vertex, own: Track, track: Track, i: Int) -> Size? {
