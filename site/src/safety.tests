@@ -3,7 +3,7 @@ import test_tabs { BrowserTab, css, role }
 import ./page_helpers { open_with }
 import ./rules/piece { Piece }
 import ./rules/plan { Pattern }
-import ./rules/tangles { tangle }
+import ./rules/tangles { any_tangle }
 
 with test_tabs
 
@@ -48,11 +48,12 @@ fn state_of(piece: Piece) -> State {
 test "the tiles, a refit's preview and every card agree with the verdict" {
   set_time_limit(5m)
   state = each(State.safe, State.brushing, State.out_of_time)
+  has_holds = each(false, true)
   var seed: u64 = 0
   for _ in 0..8 {
     seed += 1
-    while state_of(tangle(seed)) != state { seed += 1 }
-    tab = open_with(tangle(seed))
+    while state_of(any_tangle(seed, has_holds)) != state { seed += 1 }
+    tab = open_with(any_tangle(seed, has_holds))
     said =
       [is_called_safe(tab), preview_calls_safe(tab)] + tiles_call_safe(tab) + cards_call_safe(tab)
     expect said.size >= 4 and said.all(it => it == (state == :safe))

@@ -1,8 +1,9 @@
 import test_tabs { BrowserTab, css, open_tab, role }
-import ../page_helpers { enter, open_with, pull }
+import ../page_helpers { add_hold, enter, open_with, pull }
 import ../rules/dance_file { Count, DanceFile }
 import ../rules/helpers {
-  diagonal, mark, pausing_rose, piece_of, plain_x, plus_sign, soloist, trio,
+  diagonal, gold_down, holding, mark, rose_across, pausing_rose, piece_of, plain_x, plus_sign,
+  soloist, trio,
 }
 import ../rules/piece { Piece }
 import ../rules/stage { Upstage }
@@ -394,4 +395,56 @@ test "a tile that's refused for a stride gives the longest, and its tip names th
     == "Enter on count 1. Gold needs strides of 100 cm."
   expect tab.attribute("Delay 3: Stride 115 cm", "data-tip")
     == "Enter on count 4. Rose needs strides of 115 cm."
+}
+
+test "a hold before a pin lengthens the strides, and a delay can miss it" {
+  tab = open_with(piece_of([rose_across(exit: 25)]))
+  expect verdict(tab)[1] == "The longest stride is 34 cm."
+  add_hold(tab, 11, 8)
+  expect verdict(tab)[1] == "The longest stride is 50 cm."
+  expect captions(tab) == tiles([
+    (6, "Clear"), (1, "Stride 80 cm"), (1, "Stride 89 cm"), (1, "Stride 100 cm"),
+    (1, "Stride 115 cm"), (6, "Misses hold"),
+  ])
+  expect tab.attribute("Delay 10: Misses hold", "data-tip")
+    == "Enter on count 11. That’s too late for the first hold."
+
+  tab.click(role(:tab, "Dancers’ cards"))
+  expect tab.texts(css("[aria-label='Rose 1'] .count")) == ["1", "11", "19", "25"]
+  expect tab.texts(css("[aria-label='Rose 1'] .place"))[1] == "1 m SL, 4 m up"
+}
+
+// Rose's dancers are in the middle on 9, from 13 to 21, and on 25.
+test "nobody is sent through a crossing while a dancer holds on it" {
+  tab = open_with(piece_of([holding(rose_across(), 13, 8), gold_down()]))
+  expect captions(tab) == tiles([(11, "Collision"), (3, "Zipper"), (1, "Collision"), (1, "Clear")])
+  expect tab.texts(css(".tile.best strong")) == ["+12"]
+  tab.click("Find the best entries")
+  expect tab.has_text(css(".toast"), "The best entries are Rose on 2, Gold on 14.")
+}
+
+test "files that hold together zip as they would without it" {
+  tab = open_with(piece_of([rose_across(), gold_down()]))
+  add_hold(tab, 13, 8, button: "Add to every file")
+  expect verdict(tab)[..2] == ["Every crossing zips", "The tightest gap is 2 counts."]
+  tab.click(role(:tab, "Dancers’ cards"))
+  expect tab.texts(css("[aria-label='Gold 3'] .count"))[0] == "21"
+}
+
+test "a file may walk through another that's holding, if it has the room" {
+  between = open_with(piece_of([holding(rose_across(), 11, 16), gold_down()]))
+  expect verdict(between)[1] == "The tightest gap is 2 counts."
+  expect between.count(css(".verdict.clash")) == 0
+
+  beside = open_with(piece_of([holding(rose_across(), 13, 8), gold_down(across: 25)]))
+  expect captions(beside)[0] == "Brush 25 cm"
+}
+
+// Rose holds on a corner between two of her curve's segments, or else between two corners.
+test "a dancer who holds in a lane is in the way of one who enters and exits behind her" {
+  rose = DanceFile { ..rose_across(), dancers: 1 }
+  gold = DanceFile { ..rose, ribbon: :gold, cue: 3 }
+  tab = open_with(piece_of([holding(rose, each(7, 8), 4), holding(gold, 15, 4)]))
+  expect captions(tab) == tiles([(3, "Collision"), (9, "Clear"), (4, "Misses hold")])
+  expect tab.texts(css(".tile.best strong")) == ["+3"]
 }
