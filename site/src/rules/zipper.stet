@@ -182,18 +182,24 @@ fn Lead.of(crossing: Crossing, first: Walk, second: Walk) -> Lead {
   Lead { least: leads.min() else panic("no contact"), most: leads.max() else panic("no contact") }
 }
 
-// One dancer's going through a crossing. In a loop, `is_first` says that it's her first time.
-pub data Pass { is_first: Bool, dancer: Int, time: Int }
+// One dancer's going through a crossing. In a loop, `is_first` says that it's her first time. She
+// comes at its `time`, and if she holds there, she stays `until` later.
+pub data Pass { is_first: Bool, dancer: Int, time: Int, until: Int }
 
 pub spec fn Pass.is_due(self, crossing: Crossing, first: Walk, second: Walk) -> Bool {
+  at = crossing.contacts[0]
   if @is_first {
-    0 <= @dancer < first.dancers and @time == first.due(@dancer, crossing.contacts[0].first)
+    0 <= @dancer < first.dancers
+      and @time == first.due(@dancer, at.first)
+      and @until == first.leaves(@dancer, at.first)
   } else {
-    0 <= @dancer < second.dancers and @time == second.due(@dancer, crossing.contacts[0].second)
+    0 <= @dancer < second.dancers
+      and @time == second.due(@dancer, at.second)
+      and @until == second.leaves(@dancer, at.second)
   }
 }
 
-// Everyone who goes through a crossing, in the order in which they do.
+// Everyone who goes through a crossing, in the order in which they come.
 pub fn passes(crossing: Crossing, first: Walk, second: Walk) -> List<Pass> {
   // Each dancer of each file goes through, when she's due at the crossing's first point.
   claim every pass in result { pass.is_due(crossing, first, second) }
@@ -210,14 +216,21 @@ pub fn passes(crossing: Crossing, first: Walk, second: Walk) -> List<Pass> {
 
   at = crossing.contacts[0]
   firsts = List.filled_by(first.dancers, dancer => {
-    Pass { is_first: true, dancer, time: first.arrival(dancer, at.first) }
+    stay = first.stay_at(dancer, at.first)
+    Pass { is_first: true, dancer, time: stay.from, until: stay.until }
   })
 
   seconds = List.filled_by(second.dancers, dancer => {
-    Pass { is_first: false, dancer, time: second.arrival(dancer, at.second) }
+    stay = second.stay_at(dancer, at.second)
+    Pass { is_first: false, dancer, time: stay.from, until: stay.until }
   })
 
   (firsts + seconds).sorted_by(pass => pass.time)
+}
+
+// When the last dancer has left.
+pub fn end_of(passes: [Pass]) -> Int {
+  passes.map(pass => pass.until).max() else panic("a file has at least one dancer")
 }
 
 // The places in `passes` at which the turn goes to the other file.

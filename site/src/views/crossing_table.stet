@@ -46,7 +46,7 @@ pub view CrossingTable() {
 view Name(index: Int) {
   crossing = studio.pattern.crossings.get(index) else return
   passes = plan.passes_at(crossing, studio.walks)
-  (from, to) = (passes[0].time, passes[passes.size - 1].time)
+  (from, to) = (passes[0].time, zipper.end_of(passes))
 
   <div class="two-lines">
     <b>"{index + 1} · {reasons.files_at(crossing, studio.piece)}"</b>

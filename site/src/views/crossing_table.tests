@@ -1,6 +1,6 @@
 import test_tabs { BrowserTab, css }
 import ../page_helpers { open_with, places }
-import ../rules/helpers { mark, piece_of, plus_sign, trio }
+import ../rules/helpers { gold_down, holding, mark, piece_of, rose_across, plus_sign, trio }
 
 with test_tabs
 
@@ -40,4 +40,16 @@ test "with no crossings, the table says how to get one" {
   tab = open_with(piece_of([trio(:rose, [mark(-400, 0), mark(400, 0)])]))
   expect tab.has_text(css(".crossings"), "No curves cross.")
     and tab.is_visible("Nothing crosses yet")
+}
+
+// Gold's dancers are in the middle on 11, 15 and 19, and Rose 3 stands there from 17 to 26.
+test "a dancer who holds on a crossing is in its row until she leaves" {
+  tab = open_with(piece_of([holding(rose_across(), 17, 9), gold_down()]))
+  expect cells(tab) == ["1 · Rose and Gold", "Counts 9 to 26", "0 counts", "Too close"]
+  expect tab.attribute(css(".teeth svg"), "aria-label")
+    == "Rose 1, Gold 1, Rose 2, Gold 2, Rose 3, Gold 3"
+
+  // The picture has 412 units for 18 counts.
+  widths = [3, 5].map(n => tab.attribute(css(":nth-child({n} of .tooth) rect"), "width") else "")
+  expect widths.map(it => it.cut('.').0) == ["22", "228"]
 }

@@ -1,5 +1,6 @@
 // A crossing as a zipper: time runs to the right, and each dancer is a tooth on her file's tape.
-// A tooth is as wide as the requested gap, so teeth overlap where dancers are too close.
+// A tooth is as wide as the requested gap and any time that she holds there, so teeth overlap where
+// dancers are too close.
 import ../playback
 import ../rules/dance_file { Ribbon }
 import ../rules/zipper { Pass }
@@ -9,7 +10,7 @@ const margin = 14.0
 
 pub view Teeth(passes: List<Pass>, first: Ribbon, second: Ribbon, gap: Int) {
   live from = passes[0].time - gap / 2
-  live scale = (width - 2.0 * margin) / F64(passes[passes.size - 1].time + gap - gap / 2 - @from)
+  live scale = (width - 2.0 * margin) / F64(zipper.end_of(passes) + gap - gap / 2 - @from)
   live tooth = max(F64(gap) * @scale, 2.0)
   live order =
     passes.map(pass => "{(if pass.is_first { first } else { second }).label} {pass.dancer + 1}")
@@ -25,7 +26,7 @@ pub view Teeth(passes: List<Pass>, first: Ribbon, second: Ribbon, gap: Int) {
         <rect
           x={-@tooth / 2.0}
           y={if pass.is_first { 13 } else { 20 }}
-          width={@tooth}
+          width={@tooth + F64(pass.until - pass.time) * @scale}
           height="17"
           rx="3"
         />

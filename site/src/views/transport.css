@@ -5,7 +5,8 @@
 .play:hover { background: white }
 .play :global(svg) { fill: currentColor }
 
-input[type="range"] { flex: 1; min-width: 0; margin-inline: 0.5rem; accent-color: #fbeedd }
+.bar { position: relative; display: flex; flex: 1; min-width: 0; margin-inline: 0.5rem }
+input[type="range"] { flex: 1; min-width: 0; margin-inline: 0; accent-color: #fbeedd }
 
 .now { display: grid; flex: none; width: 6.2rem; margin: 0; line-height: 1.2; font-variant-numeric: tabular-nums }
 .now strong { font: 600 1.2rem var(--font-heading) }

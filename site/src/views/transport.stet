@@ -4,6 +4,7 @@ import ../metronome
 import ../playback
 import ../rules/piece { ticks_per_count }
 import ../words
+import ./hold_marks { HoldMarks }
 
 pub view Transport() {
   live count = playback.time / ticks_per_count
@@ -37,16 +38,19 @@ pub view Transport() {
     >
       <Icon name={icons.chevron_right}/>
     </button>
-    <input
-      type="range"
-      aria-label="Moment in the music"
-      aria-valuetext="Count {@count}"
-      min={playback.start}
-      max={playback.end}
-      step="10"
-      value={playback.time}
-      on.input={playback.go_to(value)}
-    />
+    <div class="bar">
+      <input
+        type="range"
+        aria-label="Moment in the music"
+        aria-valuetext="Count {@count}"
+        min={playback.start}
+        max={playback.end}
+        step="10"
+        value={playback.time}
+        on.input={playback.go_to(value)}
+      />
+      <HoldMarks/>
+    </div>
     <p class="now">
       <strong>"Count {@count}"</strong>
       <small>{words.in_eights(@count)}</small>
