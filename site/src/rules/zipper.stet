@@ -80,6 +80,9 @@ pub fn tightest_gap(crossing: Crossing, first: Walk, second: Walk) -> Int? {
 
       if crossing.is_loop() and one == other { continue }
       between = timing.gap_between(crossing, first, second, one, other)
+
+      // Nothing is tighter than a collision.
+      if between == 0 { return 0 }
       tightest = min(between, tightest else between)
     }
   }
@@ -111,20 +114,14 @@ fn Timing.gap_between(
     are_apart(crossing, first, second, one, other, gap) == (result >= gap)
   }
 
-  lead = match self {
-    :by_leaders(leaders) => {
+  match self {
+    :by_leaders(lead) => {
       shift = (other * second.spacing - one * first.spacing) * ticks_per_count
-      Lead { least: leaders.least + shift, most: leaders.most + shift }
+      max(0, max(lead.least + shift, -(lead.most + shift)))
     }
-    :by_dancers(firsts, seconds) => lead_of(first, one, firsts[one], second, other, seconds[other])
+    :by_dancers(firsts, seconds) => gap_of(first, one, firsts[one], second, other, seconds[other])
   }
-
-  max(0, max(lead.least, -lead.most))
 }
-
-// The least and the most by which a dancer of the first file is ahead of one of the second, over
-// the points of a crossing and the time that each spends on them.
-data Lead { least: Int, most: Int }
 
 // One dancer's stay at each contact of a crossing, and the points of it at which she holds.
 data Visit { stays: List<Stay>, halts: List<Contact> }
@@ -137,27 +134,26 @@ fn visits(crossing: Crossing, way: Way, walk: Walk) -> List<Visit> {
   })
 }
 
-fn lead_of(first: Walk, one: Int, hers: Visit, second: Walk, other: Int, theirs: Visit) -> Lead {
-  var lead = Lead.between(hers.stays[0], theirs.stays[0])
-  for i in 1..hers.stays.size {
-    lead = lead.with_more(Lead.between(hers.stays[i], theirs.stays[i]))
+// The least by which she's ahead at any point, or else the least by which she's behind.
+fn gap_of(first: Walk, one: Int, hers: Visit, second: Walk, other: Int, theirs: Visit) -> Int {
+  var ahead = Int.max_value(), behind = Int.max_value()
+  for i, own in hers.stays {
+    ahead = min(ahead, theirs.stays[i].from - own.until)
+    behind = min(behind, own.from - theirs.stays[i].until)
   }
 
   for at in hers.halts + theirs.halts {
-    lead =
-      lead.with_more(Lead.between(first.stay_at(one, at.first), second.stay_at(other, at.second)))
+    (own, their) = (first.stay_at(one, at.first), second.stay_at(other, at.second))
+    ahead = min(ahead, their.from - own.until)
+    behind = min(behind, own.from - their.until)
   }
 
-  lead
+  max(0, max(ahead, behind))
 }
 
-fn Lead.between(hers: Stay, theirs: Stay) -> Lead {
-  Lead { least: theirs.from - hers.until, most: theirs.until - hers.from }
-}
-
-fn Lead.with_more(self, more: Lead) -> Lead {
-  Lead { least: min(@least, more.least), most: max(@most, more.most) }
-}
+// The least and the most by which the first file's leader is ahead of the second's, over the points
+// of a crossing.
+data Lead { least: Int, most: Int }
 
 fn lead_at(at: Contact, first: Walk, second: Walk) -> Int {
   claim result == lead_due(at, first, second)
