@@ -47,7 +47,7 @@ view Page() {
 
 view Studio() {
   <div class="studio">
-    <section class="theater dark" aria-label="Floor pattern">
+    <section id="theater" class="theater dark" aria-label="Floor pattern">
       <Prompt/>
       <Floor/>
       <Transport/>

@@ -92,15 +92,16 @@ view Cell(file: Size, index: Size, field: Str, on.accept: Hold) {
   }
 }
 
-// The picture is a tick into the hold, when anyone who exits on its first count has gone.
+// The picture is a tick into the hold, when anyone who exits on its first count has gone. The rows
+// are far enough down the page that the stage may be out of sight.
+fn show(hold: Hold) {
+  playback.go_to(hold.from * ticks_per_count + 1)
+  Window.scroll_into_view("theater")
+}
+
 view ShowButton(hold: Hold, label: Str) {
   if hold.from < playback.last_count {
-    <button
-      class="link"
-      aria-label={label}
-      data-tip="Show this on the stage"
-      on.click={playback.go_to(hold.from * ticks_per_count + 1)}
-    >
+    <button class="link" aria-label={label} data-tip="Show this on the stage" on.click={show(hold)}>
       "Show"
     </button>
   } else {

@@ -139,3 +139,12 @@ test "a hold's picture has just the dancers who stand in it" {
   enter(tab, "Hold 1 from", "25")
   expect tab.is_visible("All gone") and not tab.is_visible("Show hold 1 on the stage")
 }
+
+test "on a phone, the picture is brought into view, and the rows fit" {
+  tab = open_held()
+  tab.resize(360, 640)
+  tab.focus("Hold from")
+  expect tab.bounding_box(css(".floor")).y < 0.0 and not tab.overflows_horizontally(css("html"))
+  tab.click("Show hold 1 on the stage")
+  expect tab.bounding_box(css(".floor")).y >= 0.0
+}
