@@ -33,8 +33,7 @@ pub fn clash(refused: HoldRefused, piece: Piece) -> Text {
   match refused.clash {
     :too_many => "{name} already has {most_holds} holds. Remove one first."
     :too_early => "A hold has to begin after {name}’s entry on count {file.entry()}."
-    :overlap(earlier, later) =>
-      "{name} would hold {span(earlier)}, and {span(later)}. A hold has to begin after the one before it has ended."
+    :overlap(earlier, later) => "{name} would hold {span(earlier)}, and {span(later)}. A hold has to begin after the one before it has ended."
     :on_pin(hold, mark) => {
       pin = file.marks[mark].pin else panic("that mark has no pin")
       "{name}’s mark {letter(mark)} is pinned to count {pin}. {no_pin_in(hold)}"

@@ -1,4 +1,5 @@
 // What one dancer needs to know: where to be on which count, and whom to go between.
+import ./beat
 import ./crossings { Crossing }
 import ./dance_file { Mark, Ribbon }
 import ./holds { Hold }
@@ -130,7 +131,7 @@ spec fn ends(cue: Cue, hold: Hold) -> Bool {
 // Whether it's for a hold that she's on stage for, and has the spot where her walk is by then.
 spec fn is_for_hold(cue: Cue, stage: Stage, track: Track, walk: Walk, dancer: Int) -> Bool {
   any hold in walk.holds {
-    walk.is_in(dancer, hold)
+    walk.stands_in(dancer, hold)
       and (begins(cue, hold) or ends(cue, hold))
       and cue.spot == track.spot_at(walk.along(dancer, hold.from * ticks_per_count), stage)
   }
@@ -138,7 +139,7 @@ spec fn is_for_hold(cue: Cue, stage: Stage, track: Track, walk: Walk, dancer: In
 
 spec fn misses_no_hold(cues: [Cue], holds: [Hold], walk: Walk, dancer: Int) -> Bool {
   every hold in holds {
-    if walk.is_in(dancer, hold) {
+    if walk.stands_in(dancer, hold) {
       (any cue in cues { begins(cue, hold) }) and any cue in cues { ends(cue, hold) }
     }
   }

@@ -17,8 +17,26 @@ pub fn Contact.along(self, way: Way) -> Size {
 // crossing's contacts, but one may hold anywhere along it.
 pub data Link { from: Contact, to: Contact }
 
-// The point of the link that's so far along one of its ways, if it has one.
+// Whether a point is so far along one of the link's ways, and the same share of the other way.
+pub spec fn Link.has(self, at: Contact, way: Way, along: Int) -> Bool {
+  opaque
+
+  (from, to) = (@from.along(way), @to.along(way))
+  from != to
+    and min(from, to) <= along <= max(from, to)
+    and at.first == mean(@from.first, (to - along).abs(), @to.first, (along - from).abs())
+    and at.second == mean(@from.second, (to - along).abs(), @to.second, (along - from).abs())
+}
+
+// A weighted mean, to the nearest whole number.
+spec fn mean(one: Int, weight: Int, other: Int, other_weight: Int) -> Int {
+  total = weight + other_weight
+  (one * weight + other * other_weight + total / 2) / max(total, 1)
+}
+
 pub fn Link.point_at(self, way: Way, along: Int) -> Contact? {
+  claim every at: Contact { @has(at, way, along) == (result == some(at)) }
+
   (from, to) = (@from.along(way), @to.along(way))
   if from == to or along < min(from, to) or along > max(from, to) { return none }
   (part, whole) = ((along - from).abs(), (to - from).abs())

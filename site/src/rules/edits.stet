@@ -76,6 +76,12 @@ pub fn add_hold(piece: Piece, file: Size, hold: Hold) -> Piece {
 }
 
 pub fn add_hold_to_all(piece: Piece, hold: Hold) -> Piece {
+  claim if succeeds {
+    result.files.size == piece.files.size and every i, file in result.files {
+      is_permutation(file.holds, piece.files[i].holds + [hold])
+    }
+  }
+
   var all = piece
   for file in 0..piece.files.size { all = add_hold(all, file, hold) }
   all

@@ -1,10 +1,11 @@
 // What follows from a piece: its tracks, its crossings, everyone's steps, and what's wrong with it.
+import ./beat
 import ./crossings { Contact, Crossing }
 import ./piece { Gap, Limits, Piece, ticks_per_count }
 import ./room { Brush }
 import ./track { Track, mm_per_cm }
 import ./trail { Trail }
-import ./walk { Walk }
+import ./walk { Walk, comes_and_then_leaves, stays_behind }
 import ./zipper { Pass }
 
 // The floor pattern doesn't depend on any timing, so one serves for every delay that's tried.
@@ -63,6 +64,8 @@ pub proof fn nobody_has_to_leap(
   claim walks[file].along(dancer, (count + 1) * ticks_per_count)
       - walks[file].along(dancer, count * ticks_per_count)
     <= limits.stride * mm_per_cm
+
+  beat.keeps_pace(walks[file].holds, count * ticks_per_count, (count + 1) * ticks_per_count)
 }
 
 // Nor is she ever due at a point of a crossing at the same moment as anyone else, whether from
@@ -79,6 +82,18 @@ pub proof fn nobody_collides(crossings: [Crossing], walks: [Walk], limits: Limit
           or first.arrival(one, contact.first) != second.arrival(other, contact.second)
       }
     }
+  }
+
+  prove every one in 0..first.dancers {
+    every other in 0..second.dancers {
+      if (crossings[at].first, one) != (crossings[at].second, other) {
+        every contact in crossings[at].contacts {
+          first.due(one, contact.first) != second.due(other, contact.second)
+        }
+      }
+    }
+  } by {
+    zipper.come_apart(crossings[at], first, second, one, other, limits.gap)
   }
 }
 
@@ -99,6 +114,17 @@ pub proof fn nobody_walks_into_a_pause(
   spec walk = walks[crossings[at].first]
   claim every behind in 1..walk.dancers {
     walk.arrival(behind, from) >= walk.arrival(behind - 1, to) + limits.gap
+      and walk.arrival(behind, from) >= walk.stay_at(behind - 1, to).until + limits.gap
+  }
+
+  prove every behind in 1..walk.dancers {
+    walk.due(behind - 1, to) <= walk.leaves(behind - 1, to) <= walk.due(behind, from) - limits.gap
+  } by {
+    zipper.one_goes_first(crossings[at], walk, walk, behind, behind - 1, limits.gap)
+    stays_behind(walk, behind - 1, behind, from)
+    comes_and_then_leaves(walk, behind, from)
+    comes_and_then_leaves(walk, behind - 1, to)
+    prove crossings[at].contacts[0].second == from and crossings[at].contacts[1].second == to
   }
 }
 

@@ -60,21 +60,43 @@ pub fn closest_of(first: Route, second: Route, under: Int) -> Brush? {
       and files_stay_apart(first, second, brush.distance)
   }
 
+  measured = couples(first, second)
   var closest: Brush? = none
-  for (one, other) in couples(first, second) {
+  for i, (one, other) in measured {
+    invariant if closest is some(brush) {
+      brush.distance < under and brush.is_between(first, second)
+    }
+
+    invariant every done in measured[..i] {
+      stay_apart(first, done.0, second, done.1, closest?.distance else under)
+    }
+
     closest = closer(closest, pass_of(first, one, second, other, reach(closest, under)))
   }
 
+  proof the_rest_repeat(first, second, measured, closest?.distance else under)
   closest
 }
 
 // The dancers who have to be measured. Everyone takes their leader's steps, so of those who never
 // hold, any two only repeat the pass of the first two who enter with the same lag.
 fn couples(first: Route, second: Route) -> List<(Int, Int)> {
+  claim every couple in result { are_two(first, couple.0, second, couple.1) }
+  claim every one in 0..first.walk.dancers {
+    covers(result, first, one, second, second.walk.dancers)
+  }
+
   (ones, others) = (times_on_stage(first.walk), times_on_stage(second.walk))
   var found = List<(Int, Int)>(), lags = Set<Int>()
   for one, hers in ones {
+    invariant every lag in lags { has_lag(found, first, second, lag) }
+    invariant every done in 0..one { covers(found, first, done, second, second.walk.dancers) }
+
     for other, theirs in others {
+      invariant every lag in lags { has_lag(found, first, second, lag) }
+      invariant every done in 0..one { covers(found, first, done, second, second.walk.dancers) }
+      invariant covers(found, first, one, second, other)
+
       if first.file == second.file and other <= one { continue }
       if hers.until < theirs.from or theirs.until < hers.from { continue }
       if hers.until - hers.from == first.walk.duration()
@@ -91,6 +113,11 @@ fn couples(first: Route, second: Route) -> List<(Int, Int)> {
 }
 
 fn times_on_stage(walk: Walk) -> List<Stay> {
+  claim result.size == walk.dancers
+  claim every dancer, stay in result {
+    stay.from == walk.enters(dancer) and stay.until == walk.exits(dancer)
+  }
+
   List.filled_by(walk.dancers, dancer => walk.on_stage(dancer))
 }
 

@@ -37,7 +37,11 @@ pub fn held_tangle(seed: u64, most_files: Int = 3) -> Piece {
 
 // Each test of the timing runs on both kinds.
 pub fn any_tangle(seed: u64, has_holds: Bool, most_files: Int = 3) -> Piece {
-  if has_holds { held_tangle(seed, most_files: most_files) } else { tangle(seed, most_files: most_files) }
+  if has_holds {
+    held_tangle(seed, most_files: most_files)
+  } else {
+    tangle(seed, most_files: most_files)
+  }
 }
 
 // The pins after the hold are put off, so that the strides stay as they were.

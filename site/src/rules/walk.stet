@@ -72,6 +72,10 @@ pub fn Walk.new(file: DanceFile, marks_along: [Size]) -> Walk {
     if mark.pin is some(pin) { result.footfalls.get(steps_by(file, pin)) == marks_along[i] }
   }
 
+  claim every i, mark in file.marks {
+    if mark.pin is some(pin) { result.how_far(0, pin * ticks_per_count) == marks_along[i] }
+  }
+
   claim result.footfalls.last() == marks_along.last()
 
   // She doesn't get there early, and wait.
@@ -94,6 +98,28 @@ pub fn Walk.new(file: DanceFile, marks_along: [Size]) -> Walk {
 
   claim (result.footfalls.size - 2 - pinned) * easy
     < marks_along[marks_along.size - 1] - result.footfalls[pinned]
+
+  // No hold covers a pin, so there's a step between any two, and between the entry and the first.
+  prove every mark in file.marks {
+    if mark.pin is some(pin) { steps_by(file, pin) > 0 }
+  } by {
+    beat.steps_between(file.holds, file.cue + file.delay, file.cue + file.delay, mark.pin else 0)
+  }
+
+  prove every later, mark in file.marks {
+    every earlier in 0..later {
+      if mark.pin is some(pin) and file.marks[earlier].pin is some(before) {
+        steps_by(file, before) < steps_by(file, pin)
+      }
+    }
+  } by {
+    beat.steps_between(
+      file.holds,
+      file.cue + file.delay,
+      file.marks[earlier].pin else 0,
+      mark.pin else 0,
+    )
+  }
 
   var footfalls: List<Size> = [0]
   for i, mark in file.marks {
@@ -229,8 +255,15 @@ pub fn Walk.is_on_stage(self, dancer: Int, time: Int) -> Bool {
 }
 
 // Whether a dancer is on stage for one of her file's holds.
+pub spec fn Walk.stands_in(self, dancer: Int, hold: Hold) -> Bool {
+  @enters(dancer) < hold.from * ticks_per_count < @exits(dancer)
+}
+
 pub fn Walk.is_in(self, dancer: Int, hold: Hold) -> Bool {
-  @entry_of(dancer) < hold.from < @exit_of(dancer)
+  claim result == @stands_in(dancer, hold)
+
+  stay = @on_stage(dancer)
+  stay.from < hold.from * ticks_per_count < stay.until
 }
 
 // The claims' own word for how far along a dancer is.
@@ -254,6 +287,8 @@ pub spec fn Walk.gone(self, since_entry: Int) -> Int {
 pub proof fn nobody_goes_back(walk: Walk, dancer: Int, earlier: Int, later: Int) {
   require earlier <= later
   claim walk.how_far(dancer, earlier) <= walk.how_far(dancer, later)
+
+  beat.keeps_pace(walk.holds, earlier, later)
 }
 
 // How far along any dancer is, so many ticks after her own entry.
@@ -374,11 +409,66 @@ pub fn Walk.longest_stride(self) -> Int {
 }
 
 // At no moment is a dancer further along than one who is ahead of her in the file, and she gets to
-// every place later.
+// every place at least a count after that one has left it.
 pub proof fn dancers_keep_their_order(walk: Walk, ahead: Int, behind: Int, time: Int, along: Size) {
   require 0 <= ahead < behind < walk.dancers
   claim walk.along(behind, time) <= walk.along(ahead, time)
   claim walk.arrival(behind, along) >= walk.arrival(ahead, along) + ticks_per_count
+  claim walk.arrival(behind, along) >= walk.stay_at(ahead, along).until + ticks_per_count
+
+  stays_behind(walk, ahead, behind, along)
+}
+
+pub proof fn stays_behind(walk: Walk, ahead: Int, behind: Int, along: Size) {
+  claim if ahead < behind {
+    walk.due(ahead, along) <= walk.leaves(ahead, along) <= walk.due(behind, along) - ticks_per_count
+  }
+
+  spec since = walk.time_to(along)
+  if ahead < behind {
+    beat.only_widens(walk.holds, walk.start(ahead) + since, walk.start(behind) + since)
+  }
+
+  beat.lands_before_leaving(walk.holds, walk.start(ahead) + since)
+  beat.lands_before_leaving(walk.holds, walk.start(behind) + since)
+}
+
+// From a hold's first count to its last, nobody in its file moves, enters or exits.
+pub proof fn nobody_moves_in_a_hold(walk: Walk, at: Size, dancer: Int, time: Int) {
+  require at < walk.holds.size
+
+  spec from = walk.holds[at].from * ticks_per_count
+  spec until = from + walk.holds[at].counts * ticks_per_count
+
+  require from <= time <= until
+
+  claim walk.along(dancer, time) == walk.along(dancer, from)
+  claim if from < time < until {
+    walk.is_on_stage(dancer, time) == walk.is_in(dancer, walk.holds[at])
+  }
+
+  beat.stops(walk.holds, walk.entry, at, time)
+  if from < time < until {
+    beat.is_on_one_side(walk.holds, walk.entry, at, walk.start(dancer))
+    beat.is_on_one_side(walk.holds, walk.entry, at, walk.start(dancer) + walk.duration())
+  }
+}
+
+// She never leaves a place before she has come to it.
+pub proof fn comes_and_then_leaves(walk: Walk, dancer: Int, along: Size) {
+  claim walk.due(dancer, along) <= walk.leaves(dancer, along)
+
+  beat.lands_before_leaving(walk.holds, walk.start(dancer) + walk.time_to(along))
+}
+
+// A dancer who is on stage for no longer than she steps has no hold, and just takes her steps.
+pub proof fn steps_straight_through(walk: Walk, dancer: Int, time: Int) {
+  require walk.exits(dancer) - walk.enters(dancer) == walk.duration()
+  require walk.enters(dancer) <= time <= walk.exits(dancer)
+  claim walk.how_far(dancer, time) == walk.gone(time - walk.enters(dancer))
+
+  beat.keeps_pace(walk.holds, walk.enters(dancer), time)
+  beat.keeps_pace(walk.holds, time, walk.exits(dancer))
 }
 
 // Each dancer steps on from the first mark on a whole count, and isn't on stage before it.

@@ -8,7 +8,13 @@ import ../rules/track { Track }
 import ../rules/vector { Vector }
 import ../words
 
-pub view Miniature(piece: Piece, tracks: List<Track>, label: Str, only: Size? = none, holds: List<Cue> = []) {
+pub view Miniature(
+  piece: Piece,
+  tracks: List<Track>,
+  label: Str,
+  only: Size? = none,
+  holds: List<Cue> = [],
+) {
   fit = Frame(piece.stage)
   (wide, deep) = (F64(piece.stage.width) * fit.scale, F64(piece.stage.depth) * fit.scale)
   (left, back) = (fit.origin.x - wide / 2.0, fit.origin.y - deep)

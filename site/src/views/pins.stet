@@ -55,7 +55,9 @@ fn toggle_pin(file: Size, mark: Size, label: Str) {
 }
 
 fn set_pin(file: Size, mark: Size, label: Str, count: Count?) {
-  studio.save(edits.pin(studio.piece, file, mark, count) else return explain(file, mark, label, count))
+  studio.save(
+    edits.pin(studio.piece, file, mark, count) else return explain(file, mark, label, count)
+  )
 }
 
 fn explain(index: Size, mark: Size, label: Str, count: Count?) {

@@ -2,7 +2,7 @@
 part of cards
 
 // A card has her enter on her file's count, and gives a pinned mark its pin. She's later than her
-// leader by just her place in the file.
+// leader by just her place in the file, and by the holds that come in between.
 pub proof fn a_card_keeps_to_the_music(piece: Piece, pattern: Pattern, file: Size, dancer: Size) {
   require file < piece.files.size
     and file < pattern.tracks.size
@@ -10,19 +10,71 @@ pub proof fn a_card_keeps_to_the_music(piece: Piece, pattern: Pattern, file: Siz
 
   spec own = piece.files[file]
   spec along = pattern.tracks[file].marks_along
-  spec later = dancer * own.spacing
+  spec later = dancer * own.spacing * ticks_per_count
   claim if cues(piece, pattern, pattern.walks(piece), file, dancer) returns card {
     every cue in card {
       match cue.task {
-        :enter => along[0] > 0 or cue.time == (own.cue + own.delay + later) * ticks_per_count
+        :enter => along[0] > 0
+          or cue.time
+            == beat.timed(own.holds, (own.cue + own.delay) * ticks_per_count + later, :leaving)
         :reach(mark, _) | :remain(mark) | :leave(mark) | :exit(mark, _) => if own.marks[mark].pin
               is some(pin)
             and along[mark - 1] < along[mark] {
-          cue.time == (pin + later) * ticks_per_count
+          cue.time == beat.timed(
+            own.holds,
+            beat.stepped(own.holds, pin * ticks_per_count) + later,
+            :landing,
+          ) and if dancer == 0 or own.holds.is_empty() { cue.time == pin * ticks_per_count + later }
         }
         else => true
       }
     }
+  }
+
+  prove if pattern.walks(piece) returns walks {
+    every i in 1..own.marks.size {
+      if own.marks[i].pin is some(pin) and along[i - 1] < along[i] {
+        walks[file].time_to(along[i]) > 0
+          and walks[file].start(0) + walks[file].time_to(along[i])
+            == beat.stepped(own.holds, pin * ticks_per_count)
+      }
+    }
+  }
+
+  prove every mark in own.marks {
+    if mark.pin is some(pin) {
+      beat.timed(own.holds, beat.stepped(own.holds, pin * ticks_per_count), :landing)
+        == pin * ticks_per_count
+    }
+  } by {
+    beat.lands_on(own.holds, own.cue + own.delay, mark.pin else 0)
+  }
+}
+
+// Where a card says to hold, she's on its spot for as long as it says.
+pub proof fn she_stands_where_her_card_says(
+  piece: Piece,
+  pattern: Pattern,
+  walks: [Walk],
+  file: Size,
+  dancer: Size,
+  time: Int,
+) {
+  require file < min(walks.size, pattern.tracks.size)
+  claim if cues(piece, pattern, walks, file, dancer) returns card {
+    every cue in card {
+      if cue.task is :hold(counts) and cue.time <= time <= cue.time + counts * ticks_per_count {
+        cue.spot == pattern.tracks[file].spot_at(walks[file].along(dancer, time), piece.stage)
+      }
+    }
+  }
+
+  prove every at, hold in walks[file].holds {
+    if hold.from * ticks_per_count <= time <= (hold.from + hold.counts) * ticks_per_count {
+      walks[file].how_far(dancer, time) == walks[file].how_far(dancer, hold.from * ticks_per_count)
+    }
+  } by {
+    beat.stops(walks[file].holds, walks[file].entry, at, time)
   }
 }
 
@@ -64,6 +116,24 @@ pub proof fn no_two_cards_clash(
           (own.time - cue.time).abs() >= piece.limits.gap
         }
       }
+    }
+  }
+
+  prove every crossing in pattern.crossings {
+    spec at = crossing.contacts[0]
+    (if crossing.first == one.0 and crossing.second == other.0 {
+      (walks[one.0].due(one.1, at.first) - walks[other.0].due(other.1, at.second)).abs()
+        >= piece.limits.gap
+    })
+      and if crossing.first == other.0 and crossing.second == one.0 {
+        (walks[one.0].due(one.1, at.second) - walks[other.0].due(other.1, at.first)).abs()
+          >= piece.limits.gap
+      }
+  } by {
+    if crossing.first == one.0 and crossing.second == other.0 {
+      zipper.come_apart(crossing, walks[one.0], walks[other.0], one.1, other.1, piece.limits.gap)
+    } else if crossing.first == other.0 and crossing.second == one.0 {
+      zipper.come_apart(crossing, walks[other.0], walks[one.0], other.1, one.1, piece.limits.gap)
     }
   }
 }

@@ -50,6 +50,89 @@ spec fn distance(first: Route, one: Int, second: Route, other: Int, time: Int) -
 
 spec fn nearest_cm(um: Int) -> Int { (um + 5000 + hair).floor_div(10_000) }
 
+spec fn never_holds(route: Route, dancer: Int) -> Bool {
+  route.walk.exits(dancer) - route.walk.enters(dancer) == route.walk.duration()
+}
+
+// How many ticks after one dancer another enters.
+spec fn lag_of(first: Route, one: Int, second: Route, other: Int) -> Int {
+  second.walk.enters(other) - first.walk.enters(one)
+}
+
+// Whether any of the couples who never hold have that lag.
+spec fn has_lag(couples: [(Int, Int)], first: Route, second: Route, lag: Int) -> Bool {
+  any couple in couples {
+    never_holds(first, couple.0)
+      and never_holds(second, couple.1)
+      and lag_of(first, couple.0, second, couple.1) == lag
+  }
+}
+
+// Whether the couples have every pass of one dancer with the leading `others` of the second file.
+spec fn covers(couples: [(Int, Int)], first: Route, one: Int, second: Route, others: Int) -> Bool {
+  every other in 0..others {
+    not are_two(first, one, second, other)
+      or first.walk.exits(one) < second.walk.enters(other)
+      or second.walk.exits(other) < first.walk.enters(one)
+      or (any couple in couples { couple.0 == one and couple.1 == other })
+      or (never_holds(first, one)
+        and never_holds(second, other)
+        and has_lag(couples, first, second, lag_of(first, one, second, other)))
+  }
+}
+
+// Two dancers who never hold make the same pass as any others who enter with their lag.
+proof fn passes_alike(
+  first: Route,
+  one: Int,
+  second: Route,
+  other: Int,
+  like: (Int, Int),
+  cm: Int,
+) {
+  require never_holds(first, one) and never_holds(second, other)
+  require never_holds(first, like.0) and never_holds(second, like.1)
+  require lag_of(first, one, second, other) == lag_of(first, like.0, second, like.1)
+  require stay_apart(first, like.0, second, like.1, cm)
+  claim stay_apart(first, one, second, other, cm)
+
+  spec shift = first.walk.enters(like.0) - first.walk.enters(one)
+  spec from = max(first.walk.enters(one), second.walk.enters(other))
+  spec to = min(first.walk.exits(one), second.walk.exits(other))
+  prove every time in from..=to { nearest_cm(distance(first, one, second, other, time)) >= cm } by {
+    walk.steps_straight_through(first.walk, one, time)
+    walk.steps_straight_through(second.walk, other, time)
+    walk.steps_straight_through(first.walk, like.0, time + shift)
+    walk.steps_straight_through(second.walk, like.1, time + shift)
+    prove nearest_cm(distance(first, like.0, second, like.1, time + shift)) >= cm
+  }
+}
+
+proof fn the_rest_repeat(first: Route, second: Route, couples: [(Int, Int)], cm: Int) {
+  require every one in 0..first.walk.dancers {
+    covers(couples, first, one, second, second.walk.dancers)
+  }
+
+  require every couple in couples { stay_apart(first, couple.0, second, couple.1, cm) }
+  claim files_stay_apart(first, second, cm)
+
+  prove every one in 0..first.walk.dancers {
+    every other in 0..second.walk.dancers {
+      every like in couples {
+        if never_holds(first, one)
+            and never_holds(second, other)
+            and never_holds(first, like.0)
+            and never_holds(second, like.1)
+            and lag_of(first, one, second, other) == lag_of(first, like.0, second, like.1) {
+          stay_apart(first, one, second, other, cm)
+        }
+      }
+    }
+  } by {
+    passes_alike(first, one, second, other, like, cm)
+  }
+}
+
 // Whether its two dancers are both on stage at its time, and just that far apart.
 pub spec fn Brush.is_between(self, first: Route, second: Route) -> Bool {
   (@one.file, @other.file) == (first.file, second.file)
