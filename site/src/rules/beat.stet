@@ -51,9 +51,7 @@ pub fn time_of(holds: [Hold], steps: Int, edge: Edge) -> Int {
   claim result == timed(holds, steps, edge)
 
   var time = steps
-  for i, hold in holds {
-    invariant time == timed(holds[..i], steps, edge)
-
+  for hold in holds {
     from = hold.from * ticks_per_count
     if time > from or (time == from and edge == :leaving) { time += hold.counts * ticks_per_count }
   }

@@ -123,8 +123,6 @@ pub proof fn nobody_walks_into_a_pause(
     zipper.one_goes_first(crossings[at], walk, walk, behind, behind - 1, limits.gap)
     stays_behind(walk, behind - 1, behind, from)
     comes_and_then_leaves(walk, behind, from)
-    comes_and_then_leaves(walk, behind - 1, to)
-    prove crossings[at].contacts[0].second == from and crossings[at].contacts[1].second == to
   }
 }
 

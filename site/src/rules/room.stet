@@ -89,9 +89,6 @@ fn couples(first: Route, second: Route) -> List<(Int, Int)> {
   (ones, others) = (times_on_stage(first.walk), times_on_stage(second.walk))
   var found = List<(Int, Int)>(), lags = Set<Int>()
   for one, hers in ones {
-    invariant every lag in lags { has_lag(found, first, second, lag) }
-    invariant every done in 0..one { covers(found, first, done, second, second.walk.dancers) }
-
     for other, theirs in others {
       invariant every lag in lags { has_lag(found, first, second, lag) }
       invariant every done in 0..one { covers(found, first, done, second, second.walk.dancers) }

@@ -102,8 +102,6 @@ pub fn Walk.new(file: DanceFile, marks_along: [Size]) -> Walk {
   // No hold covers a pin, so there's a step between any two, and between the entry and the first.
   prove every mark in file.marks {
     if mark.pin is some(pin) { steps_by(file, pin) > 0 }
-  } by {
-    beat.steps_between(file.holds, file.cue + file.delay, file.cue + file.delay, mark.pin else 0)
   }
 
   prove every later, mark in file.marks {
@@ -430,7 +428,6 @@ pub proof fn stays_behind(walk: Walk, ahead: Int, behind: Int, along: Size) {
   }
 
   beat.lands_before_leaving(walk.holds, walk.start(ahead) + since)
-  beat.lands_before_leaving(walk.holds, walk.start(behind) + since)
 }
 
 // From a hold's first count to its last, nobody in its file moves, enters or exits.
@@ -457,8 +454,6 @@ pub proof fn nobody_moves_in_a_hold(walk: Walk, at: Size, dancer: Int, time: Int
 // She never leaves a place before she has come to it.
 pub proof fn comes_and_then_leaves(walk: Walk, dancer: Int, along: Size) {
   claim walk.due(dancer, along) <= walk.leaves(dancer, along)
-
-  beat.lands_before_leaving(walk.holds, walk.start(dancer) + walk.time_to(along))
 }
 
 // A dancer who is on stage for no longer than she steps has no hold, and just takes her steps.

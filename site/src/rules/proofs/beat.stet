@@ -57,7 +57,6 @@ pub proof fn steps_between(holds: [Hold], entry: Int, earlier: Int, later: Int) 
 
   lands_on(holds, entry, earlier)
   lands_on(holds, entry, later)
-  keeps_pace(holds, earlier * ticks_per_count, later * ticks_per_count)
 }
 
 // No step is landed or left in the middle of a hold, and none is left on its first count.

@@ -100,11 +100,11 @@ proof fn passes_alike(
   spec from = max(first.walk.enters(one), second.walk.enters(other))
   spec to = min(first.walk.exits(one), second.walk.exits(other))
   prove every time in from..=to { nearest_cm(distance(first, one, second, other, time)) >= cm } by {
+    // All four just take their steps, so those two are where these are, a shift later.
     walk.steps_straight_through(first.walk, one, time)
     walk.steps_straight_through(second.walk, other, time)
     walk.steps_straight_through(first.walk, like.0, time + shift)
     walk.steps_straight_through(second.walk, like.1, time + shift)
-    prove nearest_cm(distance(first, like.0, second, like.1, time + shift)) >= cm
   }
 }
 

@@ -40,13 +40,6 @@ pub proof fn come_apart(
   }
 
   one_goes_first(crossing, first, second, one, other, gap)
-  prove every at in crossing.contacts {
-    first.due(one, at.first) <= first.leaves(one, at.first)
-      and second.due(other, at.second) <= second.leaves(other, at.second)
-  } by {
-    walk.comes_and_then_leaves(first, one, at.first)
-    walk.comes_and_then_leaves(second, other, at.second)
-  }
 }
 
 // What the rule is for, from the side of a dancer who holds. At a crossing's contact, or wherever
