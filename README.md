@@ -80,68 +80,86 @@ the period step by a count, Ctrl+Z undoes, and Escape drops a drag.
   refused with the reason, and a delay that does says *Misses hold*. A hold for every file is one step
   for Undo, and if any file refuses it, none gets it.
 - Delays, cues, refits and the search never move a hold. A new mirror image gets its file's holds.
+  They're listed in the order of the music, and one can be moved past another.
 - Gaps are in counts of the music. A dancer who holds on a crossing, or at any point of a lane, is there
-  until she leaves, and the gap runs from her leaving to the next one's coming. Within 5 mm of a crossing
-  is on it. Standing dancers need their 30 cm too. Zippers go by the order of coming.
+  until she leaves, and the gap runs from her leaving to the next one's coming. For the gap, within 5 mm of
+  where two curves cut is on the crossing. Standing dancers need their 30 cm too. Zippers go by the order
+  of coming, and a crossing's row runs until the last dancer has left its first point.
 - A dancer who's on stage for a hold has *Hold for 8 counts* and *Go on* on her card, with her own spot.
-  A mark or crossing that she reaches on the first count comes before the hold.
+  A mark or crossing that she reaches on the first count comes before the hold. How far she follows
+  behind is given as *not counting holds*.
 - A card never sends her off a spot that she has to stay on. If a hold ends while she's in a pause, it
   says *Go on standing still*. If a pause ends as a hold begins, it says *Be on* the pause's last mark.
-- The bar of counts ends at the last exit, so a hold that begins after that has no mark and no picture.
+- The bar of counts ends at the last exit, so a hold that begins then or later has no mark and no picture.
 
 ## The rules that it keeps
 
 These are proved, for calls that return. The proofs start from the curves as they were measured and
-the crossings that were found. Measuring and finding are only tested.
+the crossings that were found, with which points of a lane lie side by side. Measuring and finding are
+only tested.
 
 - **Dancers keep their order within a file.** At no moment is a dancer further along than one who is
-  ahead of her, and she gets to every place at least a count later.
+  ahead of her, and she gets to every place at least a count after that one has left it.
 - **Entries fall on whole counts.**
+- **During a hold, nobody in its file moves,** and between its first count and its last, nobody enters or
+  exits. That the steps go on at one to a count after it, for every dancer, is only tested.
 - **A delay is offered only if every crossing that was found has the requested gap, nobody's stride
   exceeds the limit, and no two dancers brush.** That covers all the files, and not just the delayed one.
-  Every such delay is offered, if it leaves a count before the first pin. Each is ranked by how the piece
-  threads with that delay. The starred one ranks best among them, and is the shortest that does.
+  Every such delay is offered, if it leaves a count before the first pin and the first hold. One that
+  doesn't says which it misses. Each offer is ranked by how the piece threads with that delay. The
+  starred one ranks best among them, and is the shortest that does.
   Counting the zippers and the goings between, which decide the rank, is only tested.
 - A delay that's refused for a gap gives the widest that every crossing keeps, and names a crossing that
-  keeps no more. One that's refused for a brush keeps the gap and the stride, and gives the closest pass.
+  keeps no more. One that's refused for a stride gives the longest of the piece, and names a file that
+  takes it. One that's refused for a brush keeps the gap and the stride, and gives the closest pass.
 - **Find the best entries changes nothing but the delays, and what it finds keeps to those limits.**
   If it finds none, no mix of delays does. That its mix is the best of the safe ones is only tested.
 - In a piece that keeps to those limits, nobody covers more than the longest stride from one count to
   the next, and no two dancers are due together at a crossing that was found, even in their own file's
   loop. A dancer comes to a pause that was found at least the gap after the one before her has left it.
+  Nobody is due at a point of a crossing or a lane within the gap of the time that another holds there.
 - In such a piece, on every hundredth of a count, any two dancers who are on stage are 30 cm apart or
   more, to the nearest centimeter. Two who are named for the closest pass are both on stage at its moment,
   and just that far apart, and no two are ever nearer. Where a curve is at each millimeter along it is
   part of the measuring.
 - The crossings and files that are blamed are just the ones at fault, and the tightest gap is the
   widest that every crossing keeps, as far as the 8 counts that can be asked for. The figure that's
-  given with a stride that's too long is only tested.
+  given with a stride that's too long is that file's longest.
 - The leader is on each pinned mark on its count, and ends on the last mark. Any two steps with no pin
   between them are within a millimeter of each other. After the last pin, none is longer than the
   easy stride, and there are as few as that allows.
 - **A card follows the walk that it's given.** It has every mark and every crossing of that walk, at
   the moment when she gets there, with each mark's spot and the longest stride on the way to it. It
-  only sends her on from a mark if the next is somewhere else. A lane is given by one of its points,
-  and the only other lines are for pauses. So in a piece that keeps to the limits, no card asks for a
-  longer stride, and the moments on two files' cards at a crossing are at least the gap apart before
-  they're rounded. Rounding a moment to a quarter moves it by less than an eighth of a count.
+  only sends her on from a mark if the next is somewhere else, and she doesn't hold there. A lane is given
+  by one of its points, and the only other lines are for pauses and holds. So in a piece that keeps to the
+  limits, no card asks for a longer stride, and the moments on two files' cards at a crossing are at least
+  the gap apart before they're rounded. Rounding a moment to a quarter moves it by less than an eighth of
+  a count.
+- **A card has the start and the end of just the holds that she's on stage for,** and its spot for each is
+  the one that's measured for where her walk has her, all through the hold. That the measuring is right to
+  a centimeter, that a hold comes last on its count, and when it says *Go on standing still* are only tested.
 - A card has her enter on her count and reach a pinned mark on its count, later than her leader by
-  just her place in the file. That holds if each mark was measured as further than the one before,
-  starting from 0, which is only tested.
+  just her place in the file and the holds in between. That's so if each mark was measured as further
+  than the one before, starting from 0, which is only tested.
 - A pause is never a zipper, and nobody goes between two others in it. The same goes for a file's own
   loop or lane, if each dancer has been through both ways before the next comes.
 - A refit leaves every mark on the stage, and changes nothing but the stage and where the marks are.
   That it keeps the pattern's shape is only tested.
+- A delay or a cue moves no hold. A hold that's taken for every file is added to each one's own.
 
 These are checked as the page runs, whenever a piece is changed or opened: its marks are on the stage,
-and its pins come in order after the entry. The two functions that check it have proved claims.
+its pins and its holds come in order after the entry, and no hold covers a pin. The three functions that
+check it have proved claims.
 
 Everything else is only tested. Several tests draw random tangles, with loops, pauses, turns back and
-marks on other curves, and compare the page's answers with plain models:
+marks on other curves, and compare the page's answers with plain models. Those of the offers, the search,
+the closest pass and the cards draw them both with holds and without.
 
 - Every point that two curves have in common, every mark within 5 mm of a curve, and every lane of over
   a meter between two files is part of a crossing, to within 3 cm along the curves. Every delay that's
-  offered or found has the gap at those points and marks.
+  offered or found has the gap at those points and marks. Each point of such a lane is paired with one
+  beside it.
+- Each dancer is on stage, and is as far along, as a plain count of her steps and holds says.
 - The closest pass is right to the nearest centimeter, against a look at every two dancers on every
   hundredth of a count. By that model, a delay that keeps the gap and the stride is offered just if
   nobody brushes, and nobody does with the search's mix or when the verdict is green.
@@ -150,26 +168,28 @@ marks on other curves, and compare the page's answers with plain models:
 - The search's mix is as good as the best of all the mixes, for up to two files. For three, it's
   compared with some of them.
 - A dancer is on each spot of her card at its moment, and whom she goes between agrees with the other
-  cards. She moves off wherever it says *Go on*, and stands until it does. Each span is as long as a
-  tape along it would say.
+  cards. She moves off wherever it says *Go on*, unless that's *standing still*, and stands until it does.
+  Each span is as long as a tape along it would say.
 
-The offers are also compared with a separate model of two straight files. Straight lanes are drawn at
-many angles, to check that they get the same offers and that no two dancers meet in them. Other tests
-cover what counts as a zipper, where a card says *Stand still*, mirroring and the fields' messages.
-No proof covers what the page draws, or that it gives the cards the same walks as the verdict, so page
-tests read back its words, figures and drawings. Nothing tests the metronome's sound, or a real printer.
+The offers are also compared with a separate model of two straight files, and the gap with one of two
+files that hold anywhere in a straight lane. Straight lanes are drawn at many angles, to check that they
+get the same offers and that no two dancers meet in them. Other tests cover what counts as a zipper,
+where a card says *Stand still*, mirroring and the fields' messages. No proof covers what the page
+draws, or that it gives the cards the same walks as the verdict, so page tests read back its words,
+figures and drawings. Nothing tests the metronome's sound, or a real printer.
 
 ## The code
 
-site/src/rules has the rules, with no vars or views. Read `dance_file`, `track`, `walk`, `crossings`,
-`lanes`, `zipper`, `trail`, `room`, `plan` and `offers`, in that order. The longer proofs about `room`,
-`search` and `cards` are in its proofs folder, and the models of the floor in collisions.tests and
-tangles.tests. site/src has the page's state, starting from `studio`, and site/src/views draws it.
+site/src/rules has the rules, with no vars or views. Read `dance_file`, `holds`, `track`, `beat`,
+`walk`, `crossings`, `lanes`, `zipper`, `trail`, `room`, `plan` and `offers`, in that order. The longer
+proofs about `beat`, `zipper`, `room`, `search` and `cards` are in its proofs folder, and the models of
+the floor in collisions.tests and tangles.tests. site/src has the page's state, starting from `studio`,
+and site/src/views draws it.
 
 It uses Stet's look, data_table, undo, uploads, icons, dialog, menus, tabs, toasts, tooltips and
 shortcuts. It leaves these, which might have fitted:
 
 - zoomable, since a drag on the stage pulls a curve, and the whole stage is always in view.
 - panes, since the stage already grows with the window, and the panel beside it needs just one width.
-- sortable, since the order of a file's marks and dancers is the dance itself.
+- sortable, since the order of a file's marks, holds and dancers is the dance itself.
 - data_table on the cards, whose cues are a list of sentences to print and cut out.
