@@ -117,7 +117,8 @@ only tested.
 - In a piece that keeps to those limits, nobody covers more than the longest stride from one count to
   the next, and no two dancers are due together at a crossing that was found, even in their own file's
   loop. A dancer comes to a pause that was found at least the gap after the one before her has left it.
-  Nobody is due at a point of a crossing or a lane within the gap of the time that another holds there.
+  Nobody is due at a point of a crossing or a lane within the gap of another's stay there. For a dancer
+  who steps onto it and holds, that stay is the whole hold.
 - In such a piece, on every hundredth of a count, any two dancers who are on stage are 30 cm apart or
   more, to the nearest centimeter. Two who are named for the closest pass are both on stage at its moment,
   and just that far apart, and no two are ever nearer. Where a curve is at each millimeter along it is

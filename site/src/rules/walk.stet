@@ -451,6 +451,24 @@ pub proof fn nobody_moves_in_a_hold(walk: Walk, at: Size, dancer: Int, time: Int
   }
 }
 
+// A dancer who steps onto the place where she holds is due there on the hold's first count, and
+// leaves it on the last.
+pub proof fn stays_for_her_hold(walk: Walk, at: Size, dancer: Int, step: Size) {
+  require at < walk.holds.size and 0 < step < walk.footfalls.size - 1
+  require walk.footfalls[step - 1] < walk.footfalls[step]
+
+  spec hold = walk.holds[at]
+  spec steps = beat.stepped(walk.holds, hold.from * ticks_per_count)
+
+  require steps == walk.start(dancer) + step * ticks_per_count
+
+  claim walk.how_far(dancer, hold.from * ticks_per_count) == walk.footfalls[step]
+  claim walk.due(dancer, walk.footfalls[step]) == hold.from * ticks_per_count
+  claim walk.leaves(dancer, walk.footfalls[step]) == (hold.from + hold.counts) * ticks_per_count
+
+  beat.spans(walk.holds, walk.entry, at)
+}
+
 // She never leaves a place before she has come to it.
 pub proof fn comes_and_then_leaves(walk: Walk, dancer: Int, along: Size) {
   claim walk.due(dancer, along) <= walk.leaves(dancer, along)

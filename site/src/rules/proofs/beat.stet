@@ -70,3 +70,29 @@ pub proof fn is_on_one_side(holds: [Hold], entry: Int, at: Int, steps: Int) {
 
   if at < holds.size - 1 { is_on_one_side(holds[..holds.size - 1], entry, at, steps) }
 }
+
+// The step that's landed on a hold's first count is left on its last.
+pub proof fn spans(holds: [Hold], entry: Int, at: Int) {
+  require come_in_order(holds, entry) and 0 <= at < holds.size
+
+  spec from = holds[at].from * ticks_per_count
+  claim timed(holds, stepped(holds, from), :landing) == from
+  claim timed(holds, stepped(holds, from), :leaving) == from + holds[at].counts * ticks_per_count
+
+  if at < holds.size - 1 {
+    spans(holds[..holds.size - 1], entry, at)
+  } else {
+    lands_on(holds[..at], entry, holds[at].from)
+    is_after_all(holds[..at], entry, from)
+  }
+}
+
+proof fn is_after_all(holds: [Hold], entry: Int, time: Int) {
+  require come_in_order(holds, entry)
+  require every hold in holds { (hold.from + hold.counts) * ticks_per_count < time }
+  claim timed(holds, stepped(holds, time), :leaving) == time
+
+  if holds.last() is some(hold) {
+    is_after_all(holds[..holds.size - 1], entry, cut_out(hold, time))
+  }
+}
