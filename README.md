@@ -19,10 +19,11 @@ are experimental, and it has only been tried in Chromium.
 2. **Pin marks to counts.** The leader is on a pinned mark on that count of the music, whatever the delay.
 3. **Hold a picture.** A whole file stops on one count, and goes on together. *Add to every file* stops
    them all, and a hold's row shows its picture on the stage.
-4. **Choose an entry.** Enter the least gap and the longest stride. The third limit is room, which is
+4. **Let a dancer come in late.** Under *Late entries*, anyone but a leader can have up to 8 more counts.
+5. **Choose an entry.** Enter the least gap and the longest stride. The third limit is room, which is
    always 30 cm. Each tile then offers its delay, or says why it can't.
    *Find the best entries* tries every mix of delays for all the files.
-5. **Play it, and print the cards.** A piece can also be downloaded, and opened elsewhere.
+6. **Play it, and print the cards.** A piece can also be downloaded, and opened elsewhere.
 
 The arrow keys move a focused mark, + adds one after it, and Delete removes it. P plays, the comma and
 the period step by a count, Ctrl+Z undoes, and Escape drops a drag.
@@ -91,6 +92,26 @@ the period step by a count, Ctrl+Z undoes, and Escape drops a drag.
 - A card never sends her off a spot that she has to stay on. If a hold ends while she's in a pause, it
   says *Go on standing still*. If a pause ends as a hold begins, it says *Be on* the pause's last mark.
 - The bar of counts ends at the last exit, so a hold that begins then or later has no mark and no picture.
+
+### Late dancers
+
+- Any dancer but a leader can be 0 to 8 whole counts late. She takes her leader's steps that many counts
+  later than she would have, and nobody else's counts move. Like spacing, it counts steps, so a hold puts
+  it off. Her card, and that of the one behind her, say how far each really follows.
+- **Dancers still keep their order, which comes before the 0 to 8.** Each enters at least a count after the
+  one ahead. So at a spacing of 4, a dancer can be at most 3 counts later than the one behind her, and only
+  the last can be 8 late by herself. To make more time, widen the spacing, or make those behind late first.
+- Any change that would break that order is refused, with who would lose her place and the numbers that
+  would do. That goes for making a dancer late, making the one behind her less late, narrowing the spacing,
+  and adding dancers behind a late one. A downloaded piece that breaks it isn't opened.
+- Lateness belongs to a place in the file, and is forgotten when that place is cut. Cues, delays, refits
+  and the search leave it alone. Nobody's late in a new mirror image, or in an older piece.
+
+### A card's drawing
+
+- A hold's spot is drawn over any mark. Its count goes above its ring, or below it far upstage, unless a
+  mark, another hold or another count is in the way. It then takes the nearest clear place, with a line to
+  its spot. A mark's letter moves aside in the same way if a hold's spot is on it.
 
 ## The rules that it keeps
 
