@@ -1,6 +1,7 @@
 // A file of dancers: the marks that its curve goes through, and when it goes.
 import json { Json }
 import ./holds { Hold, clash }
+import ./lateness { Late, first_caught_up, late_by }
 import ./stage { Spot }
 
 pub const most_marks = 12
@@ -28,9 +29,9 @@ pub Ribbon is Json
 pub data Mark is Json { spot: Spot, pin: Count? = none }
 
 // The leader enters `delay` counts after the `cue`, and each dancer follows `spacing` counts behind
-// the one before. Where no pin lies ahead to set the pace, they walk at about `easy_stride`.
-// `names` says who dances each place, as far as that has been filled in. The `holds` keep their
-// counts, as pins do.
+// the one before, unless either is `late`. Where no pin lies ahead to set the pace, they walk at
+// about `easy_stride`. `names` says who dances each place, as far as that has been filled in. The
+// `holds` keep their counts, as pins do.
 pub data DanceFile is Json {
   ribbon: Ribbon,
   marks: List<Mark>,
@@ -41,9 +42,12 @@ pub data DanceFile is Json {
   easy_stride: Stride = 55,
   names: List<Text> = [],
   holds: List<Hold> = [],
+  late: List<Late> = [],
 }
   where 2 <= marks.size <= most_marks and are_in_order(cue + delay, marks),
-    clash(holds, cue + delay, marks) is none
+    clash(holds, cue + delay, marks) is none,
+    late.size <= dancers and late_by(late, 0) == 0,
+    first_caught_up(late, dancers, spacing) is none
 
 // The first mark belongs to the entry, and each pin comes after the entry and the pins before it.
 pub fn are_in_order(entry: Int, marks: [Mark]) -> Bool {
@@ -87,6 +91,31 @@ pub fn DanceFile.delayed(self, delay: Delay) -> DanceFile? {
   DanceFile { ..self, delay }
 }
 
+// A change is refused if that dancer would no longer enter before the one behind her.
+pub data CaughtUp { dancer: Int }
+
+pub fn DanceFile.with_late(self, dancer: Size, counts: Late) -> DanceFile {
+  require 0 < dancer < @dancers
+
+  late = List.filled_by(@dancers, i => if i == dancer { counts } else { late_by(@late, i) })
+  @lined_up(@dancers, @spacing, late)
+}
+
+pub fn DanceFile.with_spacing(self, spacing: Spacing) -> DanceFile {
+  @lined_up(@dancers, spacing, @late)
+}
+
+// A place that's cut forgets how late it was.
+pub fn DanceFile.with_dancers(self, dancers: Dancers) -> DanceFile {
+  @lined_up(dancers, @spacing, @late)
+}
+
+fn DanceFile.lined_up(self, dancers: Dancers, spacing: Spacing, all_late: [Late]) -> DanceFile {
+  late = lateness.of_first(dancers, all_late)
+  if first_caught_up(late, dancers, spacing) is some(dancer) { fail CaughtUp { dancer } }
+  DanceFile { ..self, dancers, spacing, late }
+}
+
 pub fn DanceFile.with_name(self, dancer: Size, name: Str) -> DanceFile {
   names =
     List.filled_by(max(@names.size, dancer + 1), i => if i == dancer { name } else { @name(i) })
@@ -101,6 +130,7 @@ pub fn DanceFile.mirrored(self, ribbon: Ribbon) -> DanceFile {
     ..self,
     ribbon,
     names: [],
+    late: [],
     marks: @marks.map(mark => Mark { ..mark, spot: mark.spot.mirrored() }),
   }
 }

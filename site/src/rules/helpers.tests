@@ -1,6 +1,7 @@
 // Pieces whose figures can be worked out by hand.
 import ./dance_file { Count, DanceFile, Mark, Ribbon, Spacing }
 import ./holds { Hold, Length }
+import ./lateness { Late }
 import ./offers { Outcome }
 import ./piece { Piece }
 import ./stage { Across, Spot, Stage, Upstage }
@@ -22,6 +23,11 @@ pub fn hold(from: Count, counts: Length) -> Hold { Hold { from, counts } }
 
 pub fn holding(file: DanceFile, from: Count, counts: Length) -> DanceFile {
   DanceFile { ..file, holds: file.holds + [hold(from, counts)] }
+}
+
+// The place is counted from 1, as on the page.
+pub fn made_late(file: DanceFile, place: Int, counts: Late) -> DanceFile {
+  file.with_late(place - 1, counts) catch _ { panic("she would lose her place") }
 }
 
 // Rose goes 8 m across, 4 m up. Unless her exit is pinned, that's in 16 steps.
