@@ -48,12 +48,12 @@ fn state_of(piece: Piece) -> State {
 test "the tiles, a refit's preview and every card agree with the verdict" {
   set_time_limit(5m)
   state = each(State.safe, State.brushing, State.out_of_time)
-  has_holds = each(false, true)
+  (has_holds, has_late) = (each(false, true), each(false, true))
   var seed: u64 = 0
   for _ in 0..8 {
     seed += 1
-    while state_of(any_tangle(seed, has_holds)) != state { seed += 1 }
-    tab = open_with(any_tangle(seed, has_holds))
+    while state_of(any_tangle(seed, has_holds, has_late)) != state { seed += 1 }
+    tab = open_with(any_tangle(seed, has_holds, has_late))
     said =
       [is_called_safe(tab), preview_calls_safe(tab)] + tiles_call_safe(tab) + cards_call_safe(tab)
     expect said.size >= 4 and said.all(it => it == (state == :safe))

@@ -1,6 +1,6 @@
 import ./dance_file { DanceFile }
 import ./helpers { mark, piece_of, trio }
-import ./tangles { any_tangle, danced, held_tangle }
+import ./tangles { any_tangle, danced }
 import ./vector { Vector }
 
 // The cards of each file, dancer by dancer.
@@ -13,7 +13,7 @@ fn deck(piece: Piece, pattern: Pattern) -> List<List<List<Cue>>> {
 
 // A spot is rounded to a centimeter and a time to a tick, and a lane is 5 mm wide.
 test "a dancer is on each spot of her card at its moment, from her entry to her exit" (seed: u64) {
-  piece = any_tangle(seed, each(false, true))
+  piece = any_tangle(seed, each(false, true), each(false, true))
   pattern = Pattern.of(piece)
   walks = pattern.walks(piece)
   for file, cards in deck(piece, pattern) {
@@ -35,7 +35,7 @@ fn time_at(card: [Cue], crossing: Int) -> Int {
 }
 
 test "whom a card has her go between agrees with the counts on the other file's cards" (seed: u64) {
-  piece = any_tangle(seed, each(false, true))
+  piece = any_tangle(seed, each(false, true), each(false, true))
   pattern = Pattern.of(piece)
   cards = deck(piece, pattern)
   for at, crossing in pattern.crossings {
@@ -73,7 +73,7 @@ test "in her own file's loop, a dancer crosses twice, and never goes next to her
 test "a card has just the holds that she's on stage for, and she stands on its spot throughout" (
   seed: u64,
 ) {
-  piece = held_tangle(seed, most_files: 1)
+  piece = any_tangle(seed, true, each(false, true), most_files: 1)
   pattern = Pattern.of(piece)
   walk = pattern.walks(piece)[0]
   for dancer, card in deck(piece, pattern)[0] {

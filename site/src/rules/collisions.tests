@@ -230,7 +230,7 @@ fn put_off(count: F64, file: DanceFile) -> F64 {
 // The soonest and the latest that a dancer could be at a place, given the rounding.
 fn window(file: DanceFile, walk: Walk, dancer: Int, along: F64) -> (F64, F64) {
   (count, doubt) = timing(walk, along)
-  own = count + F64(dancer * file.spacing)
+  own = count + F64(dancer * file.spacing + (file.late.get(dancer) else 0))
   (put_off(own - doubt, file), put_off(own + doubt, file))
 }
 
@@ -249,7 +249,7 @@ fn too_close(piece: Piece, pattern: Pattern, all: [Meeting]) -> List<Meeting> {
 }
 
 test "every delay that's offered or found has the gap wherever curves meet" (seed: u64) {
-  piece = any_tangle(seed, each(false, true))
+  piece = any_tangle(seed, each(false, true), each(false, true))
   pattern = Pattern.of(piece)
   all = meetings(pattern.tracks)
   for delay, outcome in offers.try_delays(piece, pattern, 0) {
@@ -274,7 +274,7 @@ test "a delay that keeps the gap and the stride is offered just if nobody brushe
   seed: u64,
   delay: Delay,
 ) {
-  piece = any_tangle(seed, each(false, true))
+  piece = any_tangle(seed, each(false, true), each(false, true))
   pattern = Pattern.of(piece)
   file = delay % piece.files.size
   delayed = piece.delayed(file, delay) else return
@@ -288,7 +288,7 @@ test "a delay that keeps the gap and the stride is offered just if nobody brushe
 }
 
 test "nobody brushes on the floor with the delays that the search finds" (seed: u64) {
-  piece = any_tangle(seed, each(false, true))
+  piece = any_tangle(seed, each(false, true), each(false, true))
   pattern = Pattern.of(piece)
   found = search.thread_all(piece, pattern) else return
   expect spare_room(found, pattern) > -rounding

@@ -7,11 +7,6 @@ pub type Late = Int where 0 <= it <= most_late
 // A file's list goes by place, from the leader, who is dancer 0. Anyone past its end is on time.
 pub fn late_by(late: [Late], dancer: Int) -> Late { late.get(dancer) else 0 }
 
-// How many steps a dancer is behind her leader.
-pub fn lag(late: [Late], spacing: Int, dancer: Int) -> Int {
-  dancer * spacing + late_by(late, dancer)
-}
-
 // Each dancer is at least a step behind the one before.
 pub spec fn keep_order(late: [Late], dancers: Int, spacing: Int) -> Bool {
   every behind in 1..dancers { late_by(late, behind - 1) < spacing + late_by(late, behind) }
@@ -22,7 +17,7 @@ pub fn first_caught_up(late: [Late], dancers: Int, spacing: Int) -> Int? {
   require spacing >= 1
   claim (result is none) == keep_order(late, dancers, spacing)
   claim if result is some(ahead) {
-    0 <= ahead < dancers - 1 and lag(late, spacing, ahead) >= lag(late, spacing, ahead + 1)
+    0 <= ahead < dancers - 1 and late_by(late, ahead) >= spacing + late_by(late, ahead + 1)
   }
 
   for ahead, counts in late {

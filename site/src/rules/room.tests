@@ -6,7 +6,7 @@ import ./tangles { any_tangle, least_distance }
 test "the closest pass is as near as any two dancers ever come, to the nearest centimeter" (
   seed: u64,
 ) {
-  piece = any_tangle(seed, each(false, true))
+  piece = any_tangle(seed, each(false, true), each(false, true))
   pattern = Pattern.of(piece)
   walks = pattern.walks(piece)
   found = closest_pass(pattern.trails(), walks)

@@ -92,7 +92,7 @@ fn every_mix(piece: Piece) -> List<Piece> {
 }
 
 test "among loops and pauses, the search finds the best of all the safe mixes" (seed: u64) {
-  piece = any_tangle(seed, each(false, true), most_files: 2)
+  piece = any_tangle(seed, each(false, true), each(false, true), most_files: 2)
   pattern = Pattern.of(piece)
   trails = pattern.trails()
   scores = every_mix(piece)

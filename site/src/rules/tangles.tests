@@ -4,6 +4,7 @@ import random { Rng }
 import ./dance_file { DanceFile, Mark, Ribbon }
 import ./helpers { hold, piece_of, ten_by_eight }
 import ./holds { Hold }
+import ./lateness { Late }
 import ./piece { Limits, Piece }
 import ./stage { Spot }
 import ./track { Track }
@@ -35,13 +36,31 @@ pub fn held_tangle(seed: u64, most_files: Int = 3) -> Piece {
   piece
 }
 
-// Each test of the timing runs on both kinds.
-pub fn any_tangle(seed: u64, has_holds: Bool, most_files: Int = 3) -> Piece {
-  if has_holds {
+// The same piece, with most of its dancers late. Many are as late as the one behind allows.
+fn with_latecomers(take piece: Piece, seed: u64) -> Piece {
+  var changed = piece, rng = random.new(seed ^ 1)
+  for edit file in changed.files {
+    var late: List<Late> = List.filled(file.dancers, 0)
+    for dancer in reverse 1..file.dancers {
+      most = min(8, file.spacing - 1 + (late.get(dancer + 1) else 8))
+      late[dancer] = if rng.chance(0.3) { most } else { rng.between(0, most) }
+    }
+
+    file = DanceFile { ..file, late }
+  }
+
+  changed
+}
+
+// Each test of the timing runs with holds and without, and with late dancers and without.
+pub fn any_tangle(seed: u64, has_holds: Bool, has_late: Bool, most_files: Int = 3) -> Piece {
+  piece = if has_holds {
     held_tangle(seed, most_files: most_files)
   } else {
     tangle(seed, most_files: most_files)
   }
+
+  if has_late { with_latecomers(piece, seed) } else { piece }
 }
 
 // The pins after the hold are put off, so that the strides stay as they were.
@@ -136,7 +155,7 @@ fn exact_place(track: Track, along: F64) -> Vector {
 
 // For how many ticks a dancer has been stepping, or none if she isn't on stage.
 pub fn danced(walk: Walk, dancer: Int, time: Int) -> Int? {
-  var ticks = time - (walk.entry + dancer * walk.spacing) * 100
+  var ticks = time - (walk.entry + dancer * walk.spacing + (walk.late.get(dancer) else 0)) * 100
   for it in walk.holds { ticks -= (time - it.from * 100).clamp(0, it.counts * 100) }
 
   last = (walk.footfalls.size - 1) * 100
@@ -149,7 +168,7 @@ pub fn danced(walk: Walk, dancer: Int, time: Int) -> Int? {
 pub fn curtain(walks: [Walk]) -> Int {
   ends = walks.map(walk => {
     stood = walk.holds.sum(it => Int(it.counts))
-    walk.entry + walk.dancers * walk.spacing + walk.footfalls.size + stood
+    walk.entry + walk.dancers * walk.spacing + walk.footfalls.size + stood + 8
   })
 
   ends.max() else 0

@@ -4,6 +4,7 @@
 import ./beat
 import ./dance_file { DanceFile, Dancers, Mark, Spacing }
 import ./holds { Hold }
+import ./lateness { Late, late_by }
 import ./piece { ticks_per_count }
 import ./track { mm_per_cm }
 
@@ -12,12 +13,14 @@ pub type Walk {
   pub readonly entry: Size,
   pub readonly dancers: Dancers,
   pub readonly spacing: Spacing,
+  pub readonly late: List<Late>,
   pub readonly footfalls: List<Size>,
   pub readonly holds: List<Hold>,
 }
   claim @footfalls.size >= 1 and @footfalls[0] == 0
   claim never_goes_back(@footfalls)
   claim holds.come_in_order(@holds, @entry)
+  claim late_by(@late, 0) == 0 and lateness.keep_order(@late, @dancers, @spacing)
 
 spec fn never_goes_back(distances: [Size]) -> Bool {
   every later in 0..distances.size {
@@ -65,7 +68,7 @@ pub fn Walk.new(file: DanceFile, marks_along: [Size]) -> Walk {
   require marks_along.size == file.marks.size and marks_along.is_sorted()
   claim result.entry == file.cue + file.delay
   claim result.dancers == file.dancers and result.spacing == file.spacing
-  claim result.holds == file.holds
+  claim result.holds == file.holds and result.late == file.late
 
   // The leader is on each pinned mark on its count, whatever the delay, and ends on the last mark.
   claim every i, mark in file.marks {
@@ -143,6 +146,7 @@ pub fn Walk.new(file: DanceFile, marks_along: [Size]) -> Walk {
     entry: file.entry(),
     dancers: file.dancers,
     spacing: file.spacing,
+    late: file.late,
     footfalls,
     holds: file.holds,
   }
@@ -193,8 +197,13 @@ proof fn shares_are_even(way: Int, steps: Int, step: Int) {
   claim way / steps <= way * step / steps - way * (step - 1) / steps <= way.ceil_div(steps)
 }
 
-// When a dancer would enter, if there were no holds. The leader is dancer 0.
-pub spec fn Walk.start(self, dancer: Int) -> Int { (@entry + dancer * @spacing) * ticks_per_count }
+// How many steps a dancer is behind the leader, who is dancer 0.
+pub fn Walk.lag(self, dancer: Int) -> Int { dancer * @spacing + late_by(@late, dancer) }
+
+// When she would enter, if there were no holds.
+pub spec fn Walk.start(self, dancer: Int) -> Int {
+  (@entry + dancer * @spacing + late_by(@late, dancer)) * ticks_per_count
+}
 
 // When she has been stepping for so long. If she's due to enter as a hold begins, she waits it out.
 pub spec fn Walk.lands(self, dancer: Int, since_entry: Int) -> Int {
@@ -230,7 +239,7 @@ fn Walk.landing(self, dancer: Int, since_entry: Int) -> Int {
   beat.time_of(@holds, @start_of(dancer) + since_entry, edge)
 }
 
-fn Walk.start_of(self, dancer: Int) -> Int { (@entry + dancer * @spacing) * ticks_per_count }
+fn Walk.start_of(self, dancer: Int) -> Int { (@entry + @lag(dancer)) * ticks_per_count }
 
 // The count on which a dancer steps on.
 pub fn Walk.entry_of(self, dancer: Int) -> Int { @on_stage(dancer).from / ticks_per_count }

@@ -1,7 +1,7 @@
-import ./dance_file { Delay }
-import ./helpers { holding, mark, rose_across, trio }
+import ./dance_file { DanceFile, Delay }
+import ./helpers { holding, made_late, mark, rose_across, trio }
 import ./plan { Pattern }
-import ./tangles { curtain, danced, held_tangle }
+import ./tangles { any_tangle, curtain, danced }
 
 // A track of 8 m, with a mark at 3 m that's pinned to count 5.
 fn pinned_walk(delay: Delay) -> Walk {
@@ -67,10 +67,26 @@ test "a pin keeps its count through a hold, so the strides to it lengthen and st
   expect (walk.along(0, 1500), walk.exit_of(0)) == (5000, 25)
 }
 
+fn entries_and_exits(file: DanceFile) -> List<(Int, Int)> {
+  walk = Walk(file, [0, 8000])
+  List.filled_by(walk.dancers, it => (walk.entry_of(it), walk.exit_of(it)))
+}
+
+test "a late dancer takes her leader's steps later, and nobody else's counts move" {
+  expect entries_and_exits(made_late(rose_across(), 2, 2)) == [(1, 17), (7, 23), (9, 25)]
+  expect entries_and_exits(made_late(rose_across(exit: 25), 3, 8)) == [(1, 25), (5, 29), (17, 41)]
+}
+
+test "a hold puts a late dancer off, and she waits if she's now due on its first count" {
+  held = holding(rose_across(), 7, 8)
+  expect entries_and_exits(made_late(held, 2, 1)) == [(1, 25), (6, 30), (17, 33)]
+  expect entries_and_exits(made_late(held, 2, 2)) == [(1, 25), (15, 31), (17, 33)]
+}
+
 test "dancers are where a plain count of their steps puts them, and leaders keep their pins" (
   seed: u64,
 ) {
-  piece = held_tangle(seed, most_files: 1)
+  piece = any_tangle(seed, each(false, true), each(false, true), most_files: 1)
   pattern = Pattern.of(piece)
   walk = pattern.walks(piece)[0]
   for time in 0..=curtain([copy walk]) * 100 by 50 {

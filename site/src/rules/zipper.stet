@@ -301,7 +301,7 @@ fn Lead.gap_between(
     are_apart(crossing, first, second, one, other, gap) == (result >= gap)
   }
 
-  shift = (other * second.spacing - one * first.spacing) * ticks_per_count
+  shift = (second.lag(other) - first.lag(one)) * ticks_per_count
   max(0, max(@least + shift, -(@most + shift)))
 }
 

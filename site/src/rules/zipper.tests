@@ -2,6 +2,7 @@ import ./crossings { Contact }
 import ./dance_file { Count, DanceFile, Dancers, Spacing }
 import ./helpers { gold_down, holding, mark, piece_of, rose_across, soloist, trio }
 import ./holds { Length }
+import ./lateness { Late }
 import ./plan { Pattern }
 import ./tangles { tangle }
 
@@ -105,10 +106,24 @@ type Soon = Int where 1 <= it <= 24
 
 // What follows is a plain model of two files that share a straight lane of 8 m. Each hold begins so
 // many counts after the entry, or after the hold before.
-data Laner { cue: Soon, steps: Steps, dancers: Few, spacing: Spacing, holds: List<(Soon, Length)> }
+data Laner {
+  cue: Soon,
+  steps: Steps,
+  dancers: Few,
+  spacing: Spacing,
+  holds: List<(Soon, Length)>,
+  late: (Late, Late)?,
+}
+
+// The second of three is no later than leaves her a count ahead of the third.
+fn Laner.late_by(self, dancer: Int) -> Late {
+  (second, third) = @late else return 0
+  [0, min(second, third + @spacing - 1), third][dancer]
+}
 
 fn Laner.file(self, take file: DanceFile) -> DanceFile {
-  var held = DanceFile { ..file, cue: @cue, dancers: @dancers, spacing: @spacing }
+  late = List.filled_by(@dancers, dancer => @late_by(dancer))
+  var held = DanceFile { ..file, cue: @cue, dancers: @dancers, spacing: @spacing, late }
   var count: Int = @cue
   for (wait, counts) in @holds[..min(@holds.size, 4)] {
     held = holding(held, count + wait, counts)
@@ -134,7 +149,7 @@ fn counts_of_steps(file: DanceFile) -> List<(Int, Int)> {
 // When a dancer comes to a point that's `part` of the `whole` way along, and when she leaves it.
 fn Laner.times(self, counts: [(Int, Int)], dancer: Int, part: Int, whole: Int) -> (F64, F64) {
   (step, rest) = (part * @steps / whole, part * @steps % whole)
-  (lands, starts) = counts[dancer * @spacing + step]
+  (lands, starts) = counts[dancer * @spacing + @late_by(dancer) + step]
   passes = F64(starts) + F64(rest) / F64(whole)
   if rest > 0 or part == 0 { return (passes, passes) }
   (F64(lands), F64(if part == whole { lands } else { starts }))

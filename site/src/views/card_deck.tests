@@ -148,7 +148,7 @@ fn is_off_spot(cue: Cue, from: Int, track: Track, walk: Walk) -> Bool {
 
 // This goes by where she is on the floor, in the count before each line and in the count after it.
 test "she moves off wherever her card says to go on, and stands until it does" (seed: u64) {
-  piece = any_tangle(seed, each(false, true), most_files: 1)
+  piece = any_tangle(seed, each(false, true), false, most_files: 1)
   pattern = Pattern.of(piece)
   (track, walks) = (pattern.tracks[0], pattern.walks(piece))
   var stand: Cue? = none
