@@ -2,6 +2,7 @@
 import unicode
 import ./dance_file { most_dancers }
 import ./holds { longest_hold }
+import ./lateness { most_late }
 
 type Tenths = Decimal(1)
 type Hundredths = Decimal(2)
@@ -19,6 +20,7 @@ pub table Quantity | least: Int | most: Int    | precision: Precision | unit: St
   tempo            | 30         | 240          | :whole               | " bpm"
   dancers          | 1          | most_dancers | :whole               | ""
   spacing          | 1          | 16           | :whole               | " counts"
+  late             | 0          | most_late    | :whole               | " counts"
   count            | 1          | 999          | :whole               | ""
   hold             | 1          | longest_hold | :whole               | " counts"
   side             | 40         | 300          | :tenths              | " m"

@@ -42,6 +42,10 @@ fn on_the_desk() -> List<Asked> {
     whole("Spacing", 1, 16, unit: " counts"),
     whole("Cue", 1, 999),
     whole("Easy stride", 20, 200, unit: " cm"),
+    whole("Gold 3 late by", 0, 8, unit: " counts"),
+
+    // Any later, and she wouldn't be ahead of Gold 3.
+    Asked { ..whole("Gold 2 late by", 0, 8, unit: " counts"), ends: ["0", "3"] },
 
     // Count 1 is the entry's.
     Asked { ..whole("Count at B", 1, 999), ends: ["2", "999"] },
@@ -68,7 +72,7 @@ const nonsense: List<Text> = ["wide", "-5", "1,000", "5 5", "9999999999999999999
 
 test "every field says its name and its range, whatever it refuses, and changes nothing" {
   set_time_limit(120s)
-  field = each(0..10)
+  field = each(0..12)
   asked = (on_the_desk() + in_the_refit())[field]
   tab = open_with(plus_sign())
   if field >= on_the_desk().size { tab.click("Refit the stage") }
