@@ -53,7 +53,8 @@ view Card(index: Size, dancer: Size) {
       if dancer == 0 {
         "You lead."
       } else {
-        "Follow {file.ribbon.label} {dancer}, {words.counts(file.spacing * ticks_per_count)} behind"
+        behind = studio.walks[index].lag(dancer) - studio.walks[index].lag(dancer - 1)
+        "Follow {file.ribbon.label} {dancer}, {words.counts(behind * ticks_per_count)} behind"
         if file.holds.is_empty() { "." } else { ", not counting holds." }
       }
     </p>

@@ -3,8 +3,8 @@ import test_tabs { BrowserTab, css, role }
 import ../page_helpers { enter, open_with, pull }
 import ../rules/dance_file { DanceFile }
 import ../rules/helpers {
-  diagonal, gold_down, holding, mark, rose_across, pausing_rose, piece_of, plain_x, plus_sign,
-  soloist, trio,
+  diagonal, gold_down, holding, made_late, mark, rose_across, pausing_rose, piece_of, plain_x,
+  plus_sign, soloist, trio,
 }
 import ../rules/piece { Piece }
 import ../rules/plan { Pattern }
@@ -319,4 +319,46 @@ test "a card doesn't send her off her spot while a pause or a hold still keeps h
   after = open_cards([holding(pausing_rose(), 7, 4)])
   expect timed_tasks(after, "Rose 1")[2..6]
     == ["5 Stand still", "7 Be on C", "7 Hold for 4 counts", "11 Go on"]
+}
+
+test "a late dancer's card has her new counts, and each says how far she really follows" {
+  tab = open_cards([made_late(rose_across(), 2, 2)])
+  expect tab.texts(css("li .count")) == ["1", "17", "7", "23", "9", "25"]
+  expect tab.texts(css(".follows"))
+    == ["You lead.", "Follow Rose 1, 6 counts behind.", "Follow Rose 2, 2 counts behind."]
+
+  both = open_cards([made_late(made_late(rose_across(), 3, 2), 2, 5)])
+  expect both.texts(css(".follows"))[1..]
+    == ["Follow Rose 1, 9 counts behind.", "Follow Rose 2, 1 count behind."]
+}
+
+test "a late dancer takes her leader's strides, and so gets to a pinned mark later" {
+  tab = open_cards([made_late(rose_across(exit: 25), 3, 8)])
+  expect tab.texts(css("li .count")) == ["1", "25", "5", "29", "17", "41"]
+  expect tab.texts(css("li:last-child .task")).all(it => it == "Exit at B in 34 cm strides")
+}
+
+test "a late dancer holds with her file, or waits offstage if she's now due as the hold begins" {
+  held = holding(rose_across(), 7, 8)
+  one = open_cards([made_late(held, 2, 1)])
+  expect lines(one, "Rose 2") == [
+    "6 | Enter at A | 1st eight, 6 | 4 m SR, 4 m up",
+    "7 | Hold for 8 counts | 1st eight, 7 | 3.5 m SR, 4 m up",
+    "15 | Go on | 2nd eight, 7 | 3.5 m SR, 4 m up",
+    "30 | Exit at B in 50 cm strides | 4th eight, 6 | 4 m SL, 4 m up",
+  ]
+  others = [timed_tasks(one, "Rose 1"), timed_tasks(one, "Rose 3")]
+  expect (others[0][3], others[1][0]) == ("25 Exit at B in 50 cm strides", "17 Enter at A")
+
+  two = open_cards([made_late(held, 2, 2)])
+  expect timed_tasks(two, "Rose 2") == ["15 Enter at A", "31 Exit at B in 50 cm strides"]
+  expect [timed_tasks(two, "Rose 1"), timed_tasks(two, "Rose 3")] == others
+  expect two.texts(css(".follows"))[1] == "Follow Rose 1, 6 counts behind, not counting holds."
+}
+
+test "a late dancer who collides is warned of it, and every card says that it isn't safe" {
+  tab = open_cards([made_late(rose_across(), 2, 2), gold_down()])
+  expect cards_that_warn(tab) == 6
+  expect ["Rose 2", "Gold 2"].all(title => timed_tasks(tab, title)[1].starts_with("15 Cross"))
+  expect tab.texts(css("[aria-label='Rose 2'] .danger")) == ["Too close"]
 }

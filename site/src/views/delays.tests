@@ -2,8 +2,8 @@ import test_tabs { BrowserTab, css, open_tab, role }
 import ../page_helpers { add_hold, enter, open_with, pull }
 import ../rules/dance_file { Count, DanceFile }
 import ../rules/helpers {
-  diagonal, gold_down, holding, mark, rose_across, pausing_rose, piece_of, plain_x, plus_sign,
-  soloist, trio,
+  diagonal, gold_down, holding, made_late, mark, rose_across, pausing_rose, piece_of, plain_x,
+  plus_sign, soloist, trio,
 }
 import ../rules/piece { Piece }
 import ../rules/stage { Upstage }
@@ -447,4 +447,27 @@ test "a dancer who holds in a lane is in the way of one who enters and exits beh
   tab = open_with(piece_of([holding(rose, each(7, 8), 4), holding(gold, 15, 4)]))
   expect captions(tab) == tiles([(3, "Collision"), (9, "Clear"), (4, "Misses hold")])
   expect tab.texts(css(".tile.best strong")) == ["+3"]
+}
+
+// Gold's dancers are in the middle on 11, 15 and 19, and Rose's on 9, 13 and 17 if nobody's late.
+test "the verdict, a crossing's row, the tiles and the search go by a late dancer's counts" {
+  tab = open_with(piece_of([made_late(rose_across(), 2, 1), gold_down()]))
+  expect verdict(tab)[..2] == ["Every crossing zips", "The tightest gap is 1 count."]
+  expect tab.texts(css(".crossings .gap > *")) == ["1 count", "Zipper"]
+
+  tab.click(role(:tab, "Rose"))
+  enter(tab, "Rose 2 late by", "2")
+  expect verdict(tab) == ["1 problem to mend", "Dancers collide at crossing 1."]
+  expect tab.texts(css(".crossings .gap > *")) == ["0 counts", "Too close"]
+  tab.click(role(:tab, "Gold"))
+  expect captions(tab) == tiles([
+    (1, "Collision"), (1, "Zipper"), (1, "Collision"), (1, "Clear"), (1, "Collision"),
+    (1, "Zipper"), (1, "Collision"), (9, "Clear"),
+  ])
+  expect tab.texts(css(".tile.best strong")) == ["+1"]
+
+  tab.click("Find the best entries")
+  expect tab.texts(css(".flag"))[0] == "enter 6"
+  tab.click(role(:tab, "Rose"))
+  expect tab.texts(css(".flag"))[0] == "enter 1" and tab.value("Rose 2 late by") == "2"
 }
