@@ -7,6 +7,11 @@ text { text-anchor: middle; dominant-baseline: central }
 .audience { fill: var(--muted-foreground); font-size: 32px }
 .mark circle { fill: var(--ribbon) }
 .mark text { fill: var(--card); font-size: 40px; font-weight: 700 }
-.hold circle { fill: none; stroke: var(--foreground); stroke-width: 6 }
-.hold .spot { fill: var(--foreground); stroke: none }
-.hold text { fill: var(--foreground); font-size: 40px; font-weight: 700 }
+.mark .aside { fill: var(--ribbon) }
+.mark line { stroke: var(--ribbon); stroke-width: 4 }
+.ring { fill: none; stroke: var(--foreground); stroke-width: 6 }
+.ring line { stroke-width: 4 }
+.hold { fill: var(--foreground); font-size: 40px; font-weight: 700 }
+
+/* A pale edge sets these off from any mark or curve that's under them. */
+.hold, .aside { stroke: var(--muted); stroke-width: 10; stroke-linejoin: round; paint-order: stroke }
