@@ -3,7 +3,7 @@ import widgets/tabs
 import ../studio
 import ./delays { Delays }
 import ./file_buttons { FileButtons }
-import ./file_settings { FileSettings }
+import ./file_settings { FileSettings, LateEntries }
 import ./hold_table { HoldTable }
 import ./limits { LimitFields }
 import ./marks { Marks }
@@ -34,6 +34,7 @@ pub view Desk() {
           </section>
           <FileSettings index={index}/>
           <FileButtons index={index}/>
+          <LateEntries index={index}/>
           <section>
             <h2>"Holds " <small>"the whole file stops for a picture"</small></h2>
             <HoldTable file={index}/>

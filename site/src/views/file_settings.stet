@@ -39,11 +39,16 @@ pub view FileSettings(index: Size) {
       on.accept={set(index, DanceFile { ..@file, easy_stride: value })}
     />
   </div>
-  if @file.dancers > 1 {
+}
+
+pub view LateEntries(index: Size) {
+  live dancers = studio.piece.files[index].dancers
+
+  if @dancers > 1 {
     <section>
       <h2>"Late entries " <small>"nobody else’s counts move"</small></h2>
       <div class="late-entries">
-        for dancer in 1..@file.dancers { <LateField index={index} dancer={dancer}/> }
+        for dancer in 1..@dancers { <LateField index={index} dancer={dancer}/> }
       </div>
     </section>
   }
@@ -59,7 +64,13 @@ view LateField(index: Size, dancer: Size) {
       unit={if counts == 1 { "count" } else { "counts" }}
       quantity={:late}
       number={counts}
-      on.accept={set_in_order(index, label, :late, value, n => file.with_late(dancer, n))}
+      on.accept={set_in_order(
+        index,
+        label,
+        :late,
+        value,
+        n => studio.piece.files[index].with_late(dancer, n),
+      )}
     />
   </div>
 }
