@@ -1,7 +1,7 @@
 // A file of dancers: the marks that its curve goes through, and when it goes.
 import json { Json }
 import ./holds { Hold, clash }
-import ./lateness { Late, first_caught_up, late_by }
+import ./lateness { Late, first_caught_up, keep_order, late_by }
 import ./stage { Spot }
 
 pub const most_marks = 12
@@ -97,16 +97,38 @@ pub data CaughtUp { dancer: Int }
 pub fn DanceFile.with_late(self, dancer: Size, counts: Late) -> DanceFile {
   require 0 < dancer < @dancers
 
+  // It's refused just if she wouldn't enter after the one ahead, and before the one behind.
+  claim fails
+    == (@spacing + counts <= late_by(@late, dancer - 1)
+      or (dancer + 1 < @dancers and counts >= @spacing + late_by(@late, dancer + 1)))
+  claim if succeeds {
+    result == DanceFile { ..self, late: result.late } and every i in 0..@dancers {
+      late_by(result.late, i) == if i == dancer { counts } else { late_by(@late, i) }
+    }
+  }
+
   late = List.filled_by(@dancers, i => if i == dancer { counts } else { late_by(@late, i) })
   @lined_up(@dancers, @spacing, late)
 }
 
 pub fn DanceFile.with_spacing(self, spacing: Spacing) -> DanceFile {
+  claim succeeds == keep_order(@late, @dancers, spacing)
+  claim if succeeds {
+    every i in 0..@dancers { late_by(result.late, i) == late_by(@late, i) }
+  }
+
   @lined_up(@dancers, spacing, @late)
 }
 
 // A place that's cut forgets how late it was.
 pub fn DanceFile.with_dancers(self, dancers: Dancers) -> DanceFile {
+  claim succeeds == keep_order(@late, dancers, @spacing)
+  claim if succeeds {
+    every i: Size {
+      late_by(result.late, i) == if i < dancers { late_by(@late, i) } else { 0 }
+    }
+  }
+
   @lined_up(dancers, @spacing, @late)
 }
 
@@ -126,6 +148,8 @@ pub fn DanceFile.name(self, dancer: Int) -> Text { @names.get(dancer) else "" }
 
 // Other dancers, who go the same way on the other side of the stage.
 pub fn DanceFile.mirrored(self, ribbon: Ribbon) -> DanceFile {
+  claim result.late.is_empty()
+
   DanceFile {
     ..self,
     ribbon,

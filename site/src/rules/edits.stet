@@ -62,7 +62,9 @@ pub fn pin(piece: Piece, file: Size, mark: Size, count: Count?) -> Piece? {
 // A new cue starts the search afresh, so it clears the delay.
 pub fn cue(piece: Piece, file: Size, cue: Count) -> Piece? {
   claim if result is some(cued) {
-    every i, it in cued.files { it.holds == piece.files[i].holds }
+    every i, it in cued.files {
+      it.holds == piece.files[i].holds and it.late == piece.files[i].late
+    }
   }
 
   if piece.files[file].misses_pin(cue) or piece.files[file].misses_hold(cue) { return none }

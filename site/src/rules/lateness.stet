@@ -27,8 +27,16 @@ pub fn first_caught_up(late: [Late], dancers: Int, spacing: Int) -> Int? {
   none
 }
 
-// The list for the first few dancers. It stops at the last who's late, so that setting everyone back
-// to 0 gives the piece as it was.
+// So each is at least a step behind everyone who's ahead of her.
+pub proof fn all_keep_order(late: [Late], dancers: Int, spacing: Int, ahead: Int, behind: Int) {
+  require keep_order(late, dancers, spacing) and 0 <= ahead < behind < dancers
+  claim ahead * spacing + late_by(late, ahead) < behind * spacing + late_by(late, behind)
+
+  if ahead < behind - 1 { all_keep_order(late, dancers, spacing, ahead, behind - 1) }
+}
+
+// The list for the first few dancers. It stops at the last who's late, so that setting everyone
+// back to 0 gives the piece as it was.
 pub fn of_first(dancers: Size, late: [Late]) -> List<Late> {
   claim result.size <= dancers
   claim every dancer in 0..dancers { late_by(result, dancer) == late_by(late, dancer) }

@@ -22,6 +22,7 @@ spec fn differs_only_in_delays(other: Piece, piece: Piece) -> Bool {
         and (file.marks, file.holds) == (piece.files[i].marks, piece.files[i].holds)
         and (file.dancers, file.spacing) == (piece.files[i].dancers, piece.files[i].spacing)
         and (file.cue, file.easy_stride) == (piece.files[i].cue, piece.files[i].easy_stride)
+        and file.late == piece.files[i].late
     }
 }
 

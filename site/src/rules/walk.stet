@@ -63,6 +63,28 @@ spec fn are_even(footfalls: [Size], file: DanceFile) -> Bool {
   }
 }
 
+// A file's steps follow from these alone. Who takes them, and how late, is no part of it.
+spec fn footfalls_for(marks: [Mark], along: [Size], holds: [Hold], entry: Int, easy: Int) -> [Int] {
+  pinned = to_last_pin(marks, along, holds, entry)
+  exit = along.last() else 0
+  rest = exit - (pinned.last() else 0)
+  if rest > 0 and easy > 0 { evenly(pinned, exit, rest.ceil_div(easy)) } else { pinned }
+}
+
+spec fn to_last_pin(marks: [Mark], along: [Size], holds: [Hold], entry: Int) -> [Int] {
+  last = marks.last() else return [0]
+  so_far = to_last_pin(marks[..marks.size - 1], along, holds, entry)
+  pin = last.pin else return so_far
+  steps = beat.stepped(holds, pin * ticks_per_count) / ticks_per_count - entry
+  evenly(so_far, along.get(marks.size - 1) else 0, steps - (so_far.size - 1))
+}
+
+spec fn evenly(so_far: [Int], to: Int, steps: Int) -> [Int] {
+  if steps < 1 { return so_far }
+  from = so_far.last() else 0
+  so_far + range_list(1, steps + 1).map(step => from + (to - from) * step / steps)
+}
+
 // Takes even steps from each pin to the next, and easy ones from the last pin to the exit.
 pub fn Walk.new(file: DanceFile, marks_along: [Size]) -> Walk {
   require marks_along.size == file.marks.size and marks_along.is_sorted()
@@ -102,6 +124,9 @@ pub fn Walk.new(file: DanceFile, marks_along: [Size]) -> Walk {
   claim (result.footfalls.size - 2 - pinned) * easy
     < marks_along[marks_along.size - 1] - result.footfalls[pinned]
 
+  claim result.footfalls
+    == footfalls_for(file.marks, marks_along, file.holds, file.cue + file.delay, easy)
+
   // No hold covers a pin, so there's a step between any two, and between the entry and the first.
   prove every mark in file.marks {
     if mark.pin is some(pin) { steps_by(file, pin) > 0 }
@@ -128,6 +153,8 @@ pub fn Walk.new(file: DanceFile, marks_along: [Size]) -> Walk {
     invariant footfalls[footfalls.size - 1] <= marks_along[max(i - 1, 0)] or footfalls.size == 1
     invariant footfalls.size - 1 == steps_to_last_pin(file.marks[..i], file)
     invariant are_even(footfalls, file)
+    invariant footfalls
+      == to_last_pin(file.marks[..i], marks_along, file.holds, file.cue + file.delay)
     invariant footfalls.size == 1 or has_pin_between(file, footfalls.size - 2, footfalls.size - 1)
 
     pin = mark.pin else continue
@@ -158,6 +185,7 @@ fn step_evenly(edit footfalls: List<Size>, to: Size, steps: Int) {
   claim footfalls.size == old footfalls.size + steps and footfalls[footfalls.size - 1] == to
   claim every i, footfall in old footfalls { footfalls[i] == footfall }
   claim never_goes_back(footfalls)
+  claim footfalls == evenly(old footfalls, to, steps)
 
   // Each step is its share of the way, rounded up or down.
   spec way = to - (old footfalls)[old footfalls.size - 1]
@@ -170,6 +198,10 @@ fn step_evenly(edit footfalls: List<Size>, to: Size, steps: Int) {
   from = footfalls[footfalls.size - 1]
   for step in 1..=steps {
     invariant footfalls[footfalls.size - 1] == from + way * (step - 1) / steps
+    invariant every done in 1..step {
+      footfalls[old footfalls.size - 1 + done] == from + way * done / steps
+    }
+
     invariant every done in old footfalls.size - 1..footfalls.size - 1 {
       way / steps <= length_of(footfalls, done) <= way.ceil_div(steps)
     }
@@ -198,7 +230,11 @@ proof fn shares_are_even(way: Int, steps: Int, step: Int) {
 }
 
 // How many steps a dancer is behind the leader, who is dancer 0.
-pub fn Walk.lag(self, dancer: Int) -> Int { dancer * @spacing + late_by(@late, dancer) }
+pub fn Walk.lag(self, dancer: Int) -> Int {
+  claim result * ticks_per_count == @start(dancer) - @start(0)
+
+  dancer * @spacing + late_by(@late, dancer)
+}
 
 // When she would enter, if there were no holds.
 pub spec fn Walk.start(self, dancer: Int) -> Int {
@@ -423,20 +459,47 @@ pub proof fn dancers_keep_their_order(walk: Walk, ahead: Int, behind: Int, time:
   claim walk.arrival(behind, along) >= walk.arrival(ahead, along) + ticks_per_count
   claim walk.arrival(behind, along) >= walk.stay_at(ahead, along).until + ticks_per_count
 
+  lateness.all_keep_order(walk.late, walk.dancers, walk.spacing, ahead, behind)
   stays_behind(walk, ahead, behind, along)
 }
 
 pub proof fn stays_behind(walk: Walk, ahead: Int, behind: Int, along: Size) {
-  claim if ahead < behind {
+  claim if 0 <= ahead < behind < walk.dancers {
     walk.due(ahead, along) <= walk.leaves(ahead, along) <= walk.due(behind, along) - ticks_per_count
   }
 
   spec since = walk.time_to(along)
-  if ahead < behind {
+  if 0 <= ahead < behind < walk.dancers {
+    lateness.all_keep_order(walk.late, walk.dancers, walk.spacing, ahead, behind)
     beat.only_widens(walk.holds, walk.start(ahead) + since, walk.start(behind) + since)
   }
 
   beat.lands_before_leaving(walk.holds, walk.start(ahead) + since)
+}
+
+// Making one dancer late leaves the file's steps as they were. Everyone else enters, exits and gets
+// to each place when she did, and is just as far along at every moment.
+pub proof fn nobody_else_moves(
+  file: DanceFile,
+  marks_along: [Size],
+  dancer: Size,
+  counts: Late,
+  other: Size,
+) {
+  require marks_along.size == file.marks.size and marks_along.is_sorted()
+  require 0 < dancer < file.dancers and other < file.dancers and other != dancer
+  claim if file.with_late(dancer, counts) returns changed
+      and Walk(file, marks_along) returns before
+      and Walk(changed, marks_along) returns after {
+    after.footfalls == before.footfalls
+      and after.enters(other) == before.enters(other)
+      and after.exits(other) == before.exits(other)
+      and (every time: Int { after.how_far(other, time) == before.how_far(other, time) })
+      and every along: Size {
+        after.due(other, along) == before.due(other, along)
+          and after.leaves(other, along) == before.leaves(other, along)
+      }
+  }
 }
 
 // From a hold's first count to its last, nobody in its file moves, enters or exits.

@@ -2,7 +2,7 @@
 part of cards
 
 // A card has her enter on her file's count, and gives a pinned mark its pin. She's later than her
-// leader by just her place in the file, and by the holds that come in between.
+// leader by just her place in the file and how late she is, and by the holds that come in between.
 pub proof fn a_card_keeps_to_the_music(piece: Piece, pattern: Pattern, file: Size, dancer: Size) {
   require file < piece.files.size
     and file < pattern.tracks.size
@@ -10,7 +10,7 @@ pub proof fn a_card_keeps_to_the_music(piece: Piece, pattern: Pattern, file: Siz
 
   spec own = piece.files[file]
   spec along = pattern.tracks[file].marks_along
-  spec later = dancer * own.spacing * ticks_per_count
+  spec later = (dancer * own.spacing + (own.late.get(dancer) else 0)) * ticks_per_count
   claim if cues(piece, pattern, pattern.walks(piece), file, dancer) returns card {
     every cue in card {
       match cue.task {
