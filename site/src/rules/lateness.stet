@@ -1,5 +1,7 @@
 // A dancer may come in late. She takes her leader's steps that many counts later than she would
 // have, and nobody else's counts move. So she can only be as late as leaves her ahead of the next.
+import ./dance_file { Dancers, Spacing }
+
 pub const most_late = 8
 
 pub type Late = Int where 0 <= it <= most_late
@@ -13,8 +15,7 @@ pub spec fn keep_order(late: [Late], dancers: Int, spacing: Int) -> Bool {
 }
 
 // The first dancer who wouldn't enter before the one behind her.
-pub fn first_caught_up(late: [Late], dancers: Int, spacing: Int) -> Int? {
-  require spacing >= 1
+pub fn first_caught_up(late: [Late], dancers: Dancers, spacing: Spacing) -> Int? {
   claim (result is none) == keep_order(late, dancers, spacing)
   claim if result is some(ahead) {
     0 <= ahead < dancers - 1 and late_by(late, ahead) >= spacing + late_by(late, ahead + 1)

@@ -470,6 +470,7 @@ pub proof fn stays_behind(walk: Walk, ahead: Int, behind: Int, along: Size) {
 
   spec since = walk.time_to(along)
   if 0 <= ahead < behind < walk.dancers {
+    // She starts at least a step later, however late anyone is, and a hold only widens that.
     lateness.all_keep_order(walk.late, walk.dancers, walk.spacing, ahead, behind)
     beat.only_widens(walk.holds, walk.start(ahead) + since, walk.start(behind) + since)
   }
