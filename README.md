@@ -111,7 +111,7 @@ the period step by a count, Ctrl+Z undoes, and Escape drops a drag.
 
 - A hold's spot is drawn over any mark. Its count goes above its ring, or below it far upstage, unless a
   mark, another hold or another count is in the way. It then takes the nearest clear place, with a line to
-  its spot. A mark's letter moves aside in the same way if a hold's spot is on it.
+  its spot. A mark's letter moves aside in the same way, and off the curve, if a hold's spot is on it.
 
 ## The rules that it keeps
 
@@ -120,8 +120,14 @@ the crossings that were found, with which points of a lane lie side by side. Mea
 only tested.
 
 - **Dancers keep their order within a file.** At no moment is a dancer further along than one who is
-  ahead of her, and she gets to every place at least a count after that one has left it.
+  ahead of her, and she gets to every place at least a count after that one has left it. That's so however
+  late anyone is.
 - **Entries fall on whole counts.**
+- **Making one dancer late changes nobody else's steps or counts.** Everyone else in her file enters,
+  exits and gets to each place when she did, and is just as far along at every moment. A number from 0 to 8
+  is refused just if it would break the order, and so is a spacing or a number of dancers. A cut place
+  forgets how late it was, and nobody's late in a mirror image. That the other files stay as they were,
+  and that a card words how far she follows rightly, are only tested.
 - **During a hold, nobody in its file moves,** and between its first count and its last, nobody enters or
   exits. That the steps go on at one to a count after it, for every dancer, is only tested.
 - **A delay is offered only if every crossing that was found has the requested gap, nobody's stride
@@ -161,27 +167,29 @@ only tested.
   the one that's measured for where her walk has her, all through the hold. That the measuring is right to
   a centimeter, that a hold comes last on its count, and when it says *Go on standing still* are only tested.
 - A card has her enter on her count and reach a pinned mark on its count, later than her leader by
-  just her place in the file and the holds in between. That's so if each mark was measured as further
-  than the one before, starting from 0, which is only tested.
+  just her place in the file, how late she is, and the holds in between. That's so if each mark was
+  measured as further than the one before, starting from 0, which is only tested.
 - A pause is never a zipper, and nobody goes between two others in it. The same goes for a file's own
   loop or lane, if each dancer has been through both ways before the next comes.
 - A refit leaves every mark on the stage, and changes nothing but the stage and where the marks are.
   That it keeps the pattern's shape is only tested.
-- A delay or a cue moves no hold. A hold that's taken for every file is added to each one's own.
+- A delay or a cue moves no hold, and leaves everyone as late as she was. A hold that's taken for every
+  file is added to each one's own.
 
 These are checked as the page runs, whenever a piece is changed or opened: its marks are on the stage,
-its pins and its holds come in order after the entry, and no hold covers a pin. The three functions that
-check it have proved claims.
+its pins and its holds come in order after the entry, no hold covers a pin, no leader is late, and each
+dancer enters after the one ahead. The functions that check the marks, the pins, the holds and the order
+have proved claims.
 
 Everything else is only tested. Several tests draw random tangles, with loops, pauses, turns back and
 marks on other curves, and compare the page's answers with plain models. Those of the offers, the search,
-the closest pass and the cards draw them both with holds and without.
+the closest pass and the cards draw them with holds and without, and with late dancers and without.
 
 - Every point that two curves have in common, every mark within 5 mm of a curve, and every lane of over
   a meter between two files is part of a crossing, to within 3 cm along the curves. Every delay that's
   offered or found has the gap at those points and marks. Each point of such a lane is paired with one
   beside it.
-- Each dancer is on stage, and is as far along, as a plain count of her steps and holds says.
+- Each dancer is on stage, and is as far along, as a plain count of her steps, her lateness and her holds says.
 - The closest pass is right to the nearest centimeter, against a look at every two dancers on every
   hundredth of a count. By that model, a delay that keeps the gap and the stride is offered just if
   nobody brushes, and nobody does with the search's mix or when the verdict is green.
@@ -192,21 +200,23 @@ the closest pass and the cards draw them both with holds and without.
 - A dancer is on each spot of her card at its moment, and whom she goes between agrees with the other
   cards. She moves off wherever it says *Go on*, unless that's *standing still*, and stands until it does.
   Each span is as long as a tape along it would say.
+- In a card's drawing, each hold's count is clear of the marks, the rings and the other counts, and no spot
+  hides a mark's letter, even with 12 marks and 4 holds bunched together.
 
 The offers are also compared with a separate model of two straight files, and the gap with one of two
-files that hold anywhere in a straight lane. Straight lanes are drawn at many angles, to check that they
-get the same offers and that no two dancers meet in them. Other tests cover what counts as a zipper,
-where a card says *Stand still*, mirroring and the fields' messages. No proof covers what the page
-draws, or that it gives the cards the same walks as the verdict, so page tests read back its words,
-figures and drawings. Nothing tests the metronome's sound, or a real printer.
+files that hold anywhere in a straight lane, and may have late dancers. Straight lanes are drawn at many
+angles, to check that they get the same offers and that no two dancers meet in them. Other tests cover
+what counts as a zipper, where a card says *Stand still*, mirroring and the fields' messages. No proof
+covers what the page draws, or that it gives the cards the same walks as the verdict, so page tests read
+back its words, figures and drawings. Nothing tests the metronome's sound, or a real printer.
 
 ## The code
 
-site/src/rules has the rules, with no vars or views. Read `dance_file`, `holds`, `track`, `beat`,
-`walk`, `crossings`, `lanes`, `zipper`, `trail`, `room`, `plan` and `offers`, in that order. The longer
-proofs about `beat`, `zipper`, `room`, `search` and `cards` are in its proofs folder, and the models of
-the floor in collisions.tests and tangles.tests. site/src has the page's state, starting from `studio`,
-and site/src/views draws it.
+site/src/rules has the rules, with no vars or views. Read `dance_file`, `holds`, `lateness`, `track`,
+`beat`, `walk`, `crossings`, `lanes`, `zipper`, `trail`, `room`, `plan` and `offers`, in that order. The
+longer proofs about `beat`, `zipper`, `room`, `search` and `cards` are in its proofs folder, and the
+models of the floor in collisions.tests and tangles.tests. site/src has the page's state, starting from
+`studio`, and site/src/views draws it.
 
 It uses Stet's look, data_table, undo, uploads, icons, dialog, menus, tabs, toasts, tooltips and
 shortcuts. It leaves these, which might have fitted:
@@ -214,4 +224,5 @@ shortcuts. It leaves these, which might have fitted:
 - zoomable, since a drag on the stage pulls a curve, and the whole stage is always in view.
 - panes, since the stage already grows with the window, and the panel beside it needs just one width.
 - sortable, since the order of a file's marks, holds and dancers is the dance itself.
-- data_table on the cards, whose cues are a list of sentences to print and cut out.
+- data_table on the cards, whose cues are a list of sentences to print and cut out, and for the late
+  entries, which are one field for each dancer and would take three times the height as rows.
