@@ -48,7 +48,8 @@ the period step by a count, Ctrl+Z undoes, and Escape drops a drag.
   count or more. It sends her on from the last of the marks, and says *Be on* for any in the middle.
 - A safe delay is offered even if one file merely waits for the other. Its tile then says *Clear* and
   not *Zipper*. The best delay has the most zippers, then the most dancers going between two others,
-  then the widest gap in quarter counts, and then the least waiting.
+  then the widest gap in quarter counts, and then the least waiting. If nobody goes between two others,
+  a wider gap doesn't count, so the shortest safe delay is the best.
 - A time gap says nothing about curves that only run close together, or about a dancer who creeps away
   from a crossing. So room is a limit too. Two dancers, of one file or of two, *brush* if both are on
   stage and their centers are under 30 cm apart, to the nearest centimeter. A dancer is on stage from
@@ -115,66 +116,81 @@ the period step by a count, Ctrl+Z undoes, and Escape drops a drag.
 
 ## The rules that it keeps
 
-These are proved, for calls that return. The proofs start from the curves as they were measured and
-the crossings that were found, with which points of a lane lie side by side. Measuring and finding are
-only tested.
+The rules below are proved, apart from what each calls only tested. They all share these gaps:
 
-- **Dancers keep their order within a file.** At no moment is a dancer further along than one who is
-  ahead of her, and she gets to every place at least a count after that one has left it. That's so however
-  late anyone is.
+- The proofs start from the curves as they were measured, and the crossings and lanes that were found.
+  Measuring and finding are only tested. A lane is timed at points along it, and wherever someone holds.
+- They cover the answers that are worked out. That the page shows and saves those answers is only tested.
+- They don't rule out a crash or a hang.
+
+*Safe* means that every crossing has the least gap, no stride is over the limit, and no two dancers brush.
+
+### Steps and counts
+
+- **Dancers keep their order within a file,** however late anyone is. Nobody is ever further along than one
+  who's ahead of her, and she's always at least a count behind. That alone doesn't stop her from walking
+  into one who's in a pause or a loop. Only a safe piece rules that out.
 - **Entries fall on whole counts.**
-- **Making one dancer late changes nobody else's steps or counts.** Everyone else in her file enters,
-  exits and gets to each place when she did, and is just as far along at every moment. A number from 0 to 8
-  is refused just if it would break the order, and so is a spacing or a number of dancers. A cut place
-  forgets how late it was, and nobody's late in a mirror image. That the other files stay as they were,
-  and that a card words how far she follows rightly, are only tested.
+- **Making one dancer late changes nobody else's steps or counts** in her file. That the other files stay
+  as they were is only tested.
+- A lateness from 0 to 8, a spacing or a number of dancers is refused if it would break the order, and only
+  then. A cut place forgets how late it was, and nobody's late in a new mirror image.
 - **During a hold, nobody in its file moves,** and between its first count and its last, nobody enters or
-  exits. That the steps go on at one to a count after it, for every dancer, is only tested.
-- **A delay is offered only if every crossing that was found has the requested gap, nobody's stride
-  exceeds the limit, and no two dancers brush.** That covers all the files, and not just the delayed one.
-  Every such delay is offered, if it leaves a count before the first pin and the first hold. One that
-  doesn't says which it misses. Each offer is ranked by how the piece threads with that delay. The
-  starred one ranks best among them, and is the shortest that does.
-  Counting the zippers and the goings between, which decide the rank, is only tested.
-- A delay that's refused for a gap gives the widest that every crossing keeps, and names a crossing that
-  keeps no more. One that's refused for a stride gives the longest of the piece, and names a file that
-  takes it. One that's refused for a brush keeps the gap and the stride, and gives the closest pass.
-- **Find the best entries changes nothing but the delays, and what it finds keeps to those limits.**
-  If it finds none, no mix of delays does. That its mix is the best of the safe ones is only tested.
-- In a piece that keeps to those limits, nobody covers more than the longest stride from one count to
-  the next, and no two dancers are due together at a crossing that was found, even in their own file's
-  loop. A dancer comes to a pause that was found at least the gap after the one before her has left it.
-  Nobody is due at a point of a crossing or a lane within the gap of another's stay there. For a dancer
-  who steps onto it and holds, that stay is the whole hold.
-- In such a piece, on every hundredth of a count, any two dancers who are on stage are 30 cm apart or
-  more, to the nearest centimeter. Two who are named for the closest pass are both on stage at its moment,
-  and just that far apart, and no two are ever nearer. Where a curve is at each millimeter along it is
-  part of the measuring.
-- The crossings and files that are blamed are just the ones at fault, and the tightest gap is the
-  widest that every crossing keeps, as far as the 8 counts that can be asked for. The figure that's
-  given with a stride that's too long is that file's longest.
-- The leader is on each pinned mark on its count, and ends on the last mark. Any two steps with no pin
-  between them are within a millimeter of each other. After the last pin, none is longer than the
-  easy stride, and there are as few as that allows.
-- **A card follows the walk that it's given.** It has every mark and every crossing of that walk, at
-  the moment when she gets there, with each mark's spot and the longest stride on the way to it. It
-  only sends her on from a mark if the next is somewhere else, and she doesn't hold there. A lane is given
-  by one of its points, and the only other lines are for pauses and holds. So in a piece that keeps to the
-  limits, no card asks for a longer stride, and the moments on two files' cards at a crossing are at least
-  the gap apart before they're rounded. Rounding a moment to a quarter moves it by less than an eighth of
-  a count.
-- **A card has the start and the end of just the holds that she's on stage for,** and its spot for each is
-  the one that's measured for where her walk has her, all through the hold. That the measuring is right to
-  a centimeter, that a hold comes last on its count, and when it says *Go on standing still* are only tested.
-- A card has her enter on her count and reach a pinned mark on its count, later than her leader by
-  just her place in the file, how late she is, and the holds in between. That's so if each mark was
-  measured as further than the one before, starting from 0, which is only tested.
+  exits. That everyone then goes on at one step to a count is only tested.
+- The leader is on each pinned mark on its count, and ends on the last mark. Steps with no pin between them
+  are even, to a millimeter. After the last pin, none is longer than the easy stride, and there are as few
+  as that allows.
+
+### Delays and the search
+
+- **A delay is offered only if the whole piece is then safe.** Every such delay is offered, if it leaves a
+  count before the first pin and the first hold. One that doesn't says which it misses.
+- The star is on the offer that ranks best, and on the shortest if several tie. Counting the zippers and
+  the goings between, which decide the rank, is only tested.
+- A refused delay gives a true figure: the piece's longest stride and a file that takes it, or its tightest
+  gap and a crossing that has it, or its closest pass. A brush is only given if the gap and the stride are kept.
+- **Find the best entries changes nothing but the delays, and what it finds is safe.** If it finds nothing,
+  no mix of delays up to 15 counts is safe. That it finds the best of the safe mixes is only tested.
 - A pause is never a zipper, and nobody goes between two others in it. The same goes for a file's own
   loop or lane, if each dancer has been through both ways before the next comes.
+
+### A safe piece, and one that isn't
+
+- In a safe piece, nobody covers more than the longest stride from one count to the next.
+- At each of its crossings, loops and pauses, one dancer leaves at least the gap before another comes.
+  A dancer who steps onto a crossing and holds is there for the whole hold.
+- On every hundredth of a count, any two of its dancers who are on stage are 30 cm apart or more, to the
+  nearest centimeter.
+- The two who are named for the closest pass are both on stage then, and just that far apart. No two are
+  ever nearer.
+- The crossings and files that are blamed for a gap or a stride are just the ones at fault. The figures for
+  a file's longest stride and for the tightest gap are right, the gap as far as the 8 counts that can be
+  asked for.
+
+### Cards
+
+- **A card has each of her marks and crossings, at the moment when she gets there.** A lane is given by just
+  one of its points. Each mark has its spot, and the longest stride on the way to it. The only other lines
+  are for pauses and holds.
+- She enters, and reaches each pinned mark, later than her leader by just her place in the file, how late
+  she is, and the holds in between.
+- It only sends her on from a mark if the next is somewhere else, and she doesn't hold there.
+- **It has the start and the end of just the holds that she's on stage for,** and she's on its spot all
+  through each.
+- In a safe piece, no card asks for a stride over the limit, and two files' cards are at least the gap apart
+  at a crossing, before rounding. Rounding to a quarter moves a moment by less than an eighth of a count.
+- The rest of a card is only tested: whom she crosses between, a crossing's spot, how far she follows behind,
+  when it tells her to stand still, and the order of lines that share a count.
+
+### Changes
+
 - A refit leaves every mark on the stage, and changes nothing but the stage and where the marks are.
-  That it keeps the pattern's shape is only tested.
-- A delay or a cue moves no hold, and leaves everyone as late as she was. A hold that's taken for every
-  file is added to each one's own.
+  That it keeps the pattern's shape isn't proved, and isn't always so. Scaled marks are rounded to 5 cm,
+  which can bend a straight way or part a shared lane, so look at the preview. REVIEWS.md has examples.
+- A delay or a cue moves no hold, and leaves everyone as late as she was. A hold for every file is added to
+  those that each already has.
+
+### Checked or tested, and not proved
 
 These are checked as the page runs, whenever a piece is changed or opened: its marks are on the stage,
 its pins and its holds come in order after the entry, no hold covers a pin, no leader is late, and each
