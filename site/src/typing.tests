@@ -1,8 +1,8 @@
 // What becomes of a number between the typing and the saving.
 import json
-import test_tabs { BrowserTab, css, role }
-import ./page_helpers { in_picture, open_with }
-import ./rules/helpers { gold_down, mark, piece_of, rose_across, trio }
+import test_tabs { BrowserTab, css, open_tab, role, wait }
+import ./page_helpers { enter, in_picture, open_with }
+import ./rules/helpers { gold_down, holding, mark, piece_of, rose_across, trio }
 import ./rules/piece { Piece }
 
 with test_tabs
@@ -53,4 +53,103 @@ test "a count is saved for its own mark when another mark or the bare floor is t
   tab.type("Count at this mark", "12")
   tap_stage(tab, x, y)
   expect pins(tab) == [0, 12, 0] and tab.texts(css(".chosen-mark b")).join("") == chosen
+}
+
+// Every field that's saved by itself, with a number that changes the piece below.
+const entries: List<(Text, Text)> = [
+  ("Least gap", "1.50"),
+  ("Longest stride", "60"),
+  ("Tempo", "90"),
+  ("Dancers", "2"),
+  ("Spacing", "6"),
+  ("Cue", "2"),
+  ("Easy stride", "40"),
+  ("Rose 2 late by", "2"),
+  ("Rose 3 late by", "5"),
+  ("Hold 1 from", "4"),
+  ("Hold 1 for", "3"),
+  ("Count at B", "12"),
+  ("Count at C", "30"),
+  ("Count at this mark", "12"),
+]
+
+fn delayed_and_late() -> Piece {
+  rose = trio(:rose, [mark(-400, 400), mark(-100, 400), mark(400, 400, pin: 25)])
+  var piece = piece_of([holding(helpers.made_late(rose, 3, 1), 6, 2), gold_down(across: 200)])
+  piece.files[0].delay = 1
+  piece
+}
+
+// Shows that piece, with Rose's mark B chosen and the last message gone.
+fn start_over(tab: BrowserTab) {
+  tab.store(:local, "piece", json.encode(delayed_and_late()))
+  wait(1m)
+  for name in ["Floor", "Rose"] { tab.click(role(:tab, name)) }
+  tab.focus("Mark B")
+}
+
+test "those are all the fields, but for the two that are sent with a new hold" {
+  tab = open_tab("/")
+  start_over(tab)
+  expect tab.count(css("input[inputmode]")) == entries.size + 2
+}
+
+type Target = bare_floor | another_mark | another_curve | another_file | the_cards | its_pin
+type Exit = tap(Target) | click(Target) | key(Text) | reload
+
+fn leave(tab: BrowserTab, field: Str, exit: Exit) {
+  match exit {
+    :tap(target) => press(tab, field, target, true)
+    :click(target) => press(tab, field, target, false)
+    :key(key) => {
+      tab.press(key)
+      tab.press("tab")
+    }
+    :reload => tab.reload()
+  }
+}
+
+fn press(tab: BrowserTab, field: Str, target: Target, by_finger: Bool) {
+  control = match target {
+    :bare_floor => return press_stage(tab, -300, 100, by_finger)
+    :another_mark => return press_stage(tab, 400, 400, by_finger)
+    :another_curve => return press_stage(tab, 200, 600, by_finger)
+    :another_file => role(:tab, "Gold")
+    :the_cards => role(:tab, "Dancers’ cards")
+    :its_pin => if field.starts_with("Count at") { "{field} is pinned" } else { css("h1") }
+  }
+
+  if by_finger { tab.tap(control) } else { tab.click(control) }
+}
+
+fn press_stage(tab: BrowserTab, x: Int, y: Int, by_finger: Bool) {
+  if by_finger { tap_stage(tab, x, y) } else { page_helpers.drag(tab, [(x, y)]) }
+}
+
+fn outcome(tab: BrowserTab) -> (Piece, List<Text>) { (saved(tab), tab.texts(css(".toast"))) }
+
+test "however a field is left, its number is saved or refused just as it is by Enter" {
+  set_time_limit(3m)
+  (field, number) = entries[each(0..14)]
+  tab = open_tab("/")
+  exits = Target.all.flat_map(target => [Exit.tap(target), Exit.click(target)])
+    + [Exit.key("tab"), Exit.key("escape")]
+
+  for typed in [number, "1000"] {
+    start_over(tab)
+    enter(tab, field, typed)
+    by_enter = outcome(tab)
+    is_saved = typed == number
+    expect (by_enter.0 != delayed_and_late(), by_enter.1.is_empty()) == (is_saved, is_saved)
+
+    // A page that has been closed can't give a reason.
+    lost_by = (if is_saved { exits + [Exit.reload] } else { exits }).filter(exit => {
+      start_over(tab)
+      tab.type(field, typed)
+      leave(tab, field, exit)
+      outcome(tab) != by_enter
+    })
+
+    expect lost_by == []
+  }
 }
