@@ -65,8 +65,9 @@ the period step by a count, Ctrl+Z undoes, and Escape drops a drag.
   a reload. A browser that's killed can lose its last minute, and a saved piece that can't be read gives
   way to the first example. A download is the only other copy.
 - A field that refuses a number gives its name and its range, and the piece stays as it was. A comma
-  does for a decimal point. A number is saved on Enter or when its field is left, and a dancer's name
-  as it's typed.
+  does for a decimal point. A number is saved on Enter or however its field is left, for the file and
+  the mark that it was typed for, and a dancer's name as it's typed. A press on a pin button just after
+  typing its count only enters that count. A new hold's numbers and a refit's wait for their form's button.
 - Distances are kept to a millimeter, and times to a hundredth of a count. A piece has up to 4 files,
   each with up to 16 dancers, 12 marks, 4 holds and 15 counts of delay.
 

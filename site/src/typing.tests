@@ -73,19 +73,22 @@ const entries: List<(Text, Text)> = [
   ("Count at this mark", "12"),
 ]
 
+// Gold comes once Rose has gone, so that no entry changes the verdict's height, which would move a
+// button from under the mouse.
 fn delayed_and_late() -> Piece {
   rose = trio(:rose, [mark(-400, 400), mark(-100, 400), mark(400, 400, pin: 25)])
   var piece = piece_of([holding(helpers.made_late(rose, 3, 1), 6, 2), gold_down(across: 200)])
-  piece.files[0].delay = 1
+  (piece.files[0].delay, piece.files[1].cue) = (1, 60)
   piece
 }
 
-// Shows that piece, with Rose's mark B chosen and the last message gone.
+// Shows that piece with Rose's mark B chosen, and lets the last message go, which it won't while
+// it's under the mouse.
 fn start_over(tab: BrowserTab) {
   tab.store(:local, "piece", json.encode(delayed_and_late()))
-  wait(1m)
   for name in ["Floor", "Rose"] { tab.click(role(:tab, name)) }
   tab.focus("Mark B")
+  wait(1m)
 }
 
 test "those are all the fields, but for the two that are sent with a new hold" {
@@ -128,28 +131,35 @@ fn press_stage(tab: BrowserTab, x: Int, y: Int, by_finger: Bool) {
 
 fn outcome(tab: BrowserTab) -> (Piece, List<Text>) { (saved(tab), tab.texts(css(".toast"))) }
 
-test "however a field is left, its number is saved or refused just as it is by Enter" {
-  set_time_limit(3m)
-  (field, number) = entries[each(0..14)]
+// The exits after which the piece or the message isn't what Enter gives.
+fn lost_by(field: Str, number: Str, exits: [Exit]) -> List<Exit> {
   tab = open_tab("/")
-  exits = Target.all.flat_map(target => [Exit.tap(target), Exit.click(target)])
-    + [Exit.key("tab"), Exit.key("escape")]
-
-  for typed in [number, "1000"] {
+  [number, "1000"].flat_map(typed => {
     start_over(tab)
     enter(tab, field, typed)
-    by_enter = outcome(tab)
-    is_saved = typed == number
-    expect (by_enter.0 != delayed_and_late(), by_enter.1.is_empty()) == (is_saved, is_saved)
+    (by_enter, is_good) = (outcome(tab), typed == number)
+    expect (by_enter.0 != delayed_and_late(), by_enter.1.is_empty()) == (is_good, is_good)
 
     // A page that has been closed can't give a reason.
-    lost_by = (if is_saved { exits + [Exit.reload] } else { exits }).filter(exit => {
+    exits.filter(exit => is_good or exit != :reload).filter(exit => {
       start_over(tab)
       tab.type(field, typed)
       leave(tab, field, exit)
       outcome(tab) != by_enter
     })
+  })
+}
 
-    expect lost_by == []
-  }
+test "every field's number is saved or refused as it is by Enter, if the field is taken away" {
+  set_time_limit(2m)
+  (field, number) = entries[each(0..14)]
+  expect lost_by(field, number, [:tap(:another_curve), :reload]) == []
+}
+
+test "and so is that of each kind of field, however it's left" {
+  set_time_limit(3m)
+  (field, number) =
+    each(("Cue", "2"), ("Hold 1 from", "4"), ("Count at C", "30"), ("Count at this mark", "12"))
+  presses = Target.all.flat_map(target => [Exit.tap(target), Exit.click(target)])
+  expect lost_by(field, number, presses + [:key("tab"), :key("escape")]) == []
 }

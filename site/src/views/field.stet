@@ -1,5 +1,6 @@
 // Fields for numbers. They read their own text, since Stet's notice for a number that it can't read
 // doesn't say what would do.
+import browser
 import widgets/toasts
 import ../rules/quantities { Quantity }
 
@@ -11,6 +12,37 @@ pub view Field(label: Str, unit: Str, children: view()) {
   </label>
 }
 
+// Every number that's saved by itself is typed in one of these. It shows the `saved` text, and
+// passes on what's typed at Enter, or when it or the page is left.
+pub view NumberInput(saved: Str, on.enter: Text, ...input) {
+  var typed: Text? = none
+
+  fn enter() { on.enter(@typed.take() else return) }
+
+  task enter_before_closing {
+    run while @typed is not none
+
+    await Window.wait_for(["pagehide"])
+    enter()
+  }
+
+  <input
+    ...
+    value={@typed else saved}
+    on.input={@typed = value}
+    on.change={enter()}
+    on.blur={@typed = none}
+  />
+}
+
+// A field that's taken off the page loses what was typed in it. So whatever could do that while the
+// field has the focus waits for this first.
+pub fn leave() {
+  input = document.active_element?.as<HTMLInputElement>() else return
+  input.blur()
+  await next_draw()
+}
+
 // It passes on a number that it accepts, and explains any other and goes back to its `number`.
 pub view NumberField(label: Str, unit: Str, quantity: Quantity, number: Int, on.accept: Int) {
   fn read(typed: Str) {
@@ -18,10 +50,10 @@ pub view NumberField(label: Str, unit: Str, quantity: Quantity, number: Int, on.
   }
 
   <Field label={label} unit={unit}>
-    <input
+    <NumberInput
       inputmode={if quantity.precision == :whole { "numeric" } else { "decimal" }}
-      value={quantity.write(number)}
-      on.change={read(value)}
+      saved={quantity.write(number)}
+      on.enter={read(value)}
     />
   </Field>
 }

@@ -8,6 +8,7 @@ import ../shaping
 import ../studio
 import ./boards { Boards }
 import ./dancers { Dancers }
+import ./field
 import ./handles { Handles }
 
 live fit = Frame(studio.piece.stage)
@@ -26,7 +27,11 @@ pub view Floor() {
     aria-label="Stage"
     class.playing={playback.is_playing}
     class.drawing={casting.is_drawing}
-    on.pointerdown={if casting.is_drawing { casting.press(event) } else { shaping.press(event) }}
+    on.pointerdown={
+      // A finger, unlike a mouse, presses before it takes the focus.
+      await field.leave()
+      if casting.is_drawing { casting.press(event) } else { shaping.press(event) }
+    }
     on.pointermove={
       casting.drag(event)
       shaping.drag(event)

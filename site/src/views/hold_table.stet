@@ -9,7 +9,7 @@ import ../rules/holds { Hold, latest_end, most_holds }
 import ../rules/piece { ticks_per_count }
 import ../rules/quantities { Quantity }
 import ../studio
-import ./field { Field, refuse }
+import ./field { Field, NumberInput, refuse }
 
 data Row { id: Int, index: Size }
 pub Row is fields.Fields
@@ -60,19 +60,19 @@ view Cell(file: Size, index: Size, field: Str, on.accept: Hold) {
   hold = studio.piece.files.get(file)?.holds.get(index) else return
 
   match field {
-    "from" => <input
+    "from" => <NumberInput
       class="short"
       inputmode="numeric"
       aria-label={@from}
-      value="{hold.from}"
-      on.change={read_row(value, "{hold.counts}")}
+      saved="{hold.from}"
+      on.enter={read_row(value, "{hold.counts}")}
     />
-    "counts" => <input
+    "counts" => <NumberInput
       class="short"
       inputmode="numeric"
       aria-label={@counts}
-      value="{hold.counts}"
-      on.change={read_row("{hold.from}", value)}
+      saved="{hold.counts}"
+      on.enter={read_row("{hold.from}", value)}
     />
     "until" => "{hold.until()}"
     else => <div class="buttons">

@@ -5,10 +5,20 @@ import ../rules/dance_file { letter }
 import ../shaping
 import ../studio
 import ../words
+import ./field
+import ./floor
 import ./pins { PinField }
 
 pub view Prompt() {
-  <div class="prompt">
+  // Escape lets go of the chosen mark, which takes its field away.
+  <div
+    class="prompt"
+    on.keydown.escape={
+      event.stop_propagation()
+      await field.leave()
+      floor.let_go()
+    }
+  >
     if casting.is_drawing {
       <p><b>"Draw the new file’s way across the stage, from its entry to its exit."</b></p>
       if studio.chosen is not none {
