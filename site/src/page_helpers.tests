@@ -1,7 +1,9 @@
 // Steps and questions that the page's tests share.
 import json
 import test_tabs { BrowserTab, css, open_tab }
+import ./frame { Frame }
 import ./rules/piece { Piece }
+import ./rules/vector { Vector }
 
 pub fn open_with(piece: Piece) -> BrowserTab {
   tab = open_tab("/")
@@ -46,10 +48,23 @@ pub fn drag(tab: BrowserTab, way: [(Int, Int)]) {
   tab.pointer_up()
 }
 
+pub fn saved(tab: BrowserTab) -> Piece {
+  json.try_decode<Piece>(tab.stored(:local, "piece") else "") else panic("nothing is saved")
+}
+
+// The chosen file's curve as it's drawn, in centimeters.
+pub fn drawn_curve(tab: BrowserTab) -> List<Vector> {
+  frame = Frame(saved(tab).stage)
+  points = tab.attribute(css(".chosen .curve"), "points") else panic("no curve")
+  points.split(' ').list().map(point => {
+    [x, y] = point.split(',').list().filter_map(it => it.to_float()) else panic("not a point")
+    frame.to_floor(Vector { x, y })
+  })
+}
+
 // The marks of a file as they're saved.
 pub fn saved_marks(tab: BrowserTab, file: Int) -> List<(Int, Int)> {
-  piece = json.try_decode<Piece>(tab.stored(:local, "piece") else "") else panic("nothing is saved")
-  piece.files[file].marks.map(mark => (Int(mark.spot.x), Int(mark.spot.y)))
+  saved(tab).files[file].marks.map(mark => (Int(mark.spot.x), Int(mark.spot.y)))
 }
 
 // Fills in the form for a new hold, and sends it by one of its buttons.

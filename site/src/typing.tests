@@ -1,15 +1,11 @@
 // What becomes of a number between the typing and the saving.
 import json
 import test_tabs { BrowserTab, css, open_tab, role, wait }
-import ./page_helpers { enter, in_picture, open_with }
+import ./page_helpers { enter, in_picture, open_with, saved }
 import ./rules/helpers { gold_down, holding, mark, piece_of, rose_across, trio }
 import ./rules/piece { Piece }
 
 with test_tabs
-
-fn saved(tab: BrowserTab) -> Piece {
-  json.try_decode<Piece>(tab.stored(:local, "piece") else "") else panic("nothing is saved")
-}
 
 fn pins(tab: BrowserTab) -> List<Int> { saved(tab).files[0].marks.map(it => it.pin else 0) }
 
