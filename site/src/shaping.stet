@@ -100,9 +100,8 @@ pub fn nudge(file: Size, mark: Size, across: Int, up: Int) {
 
 // Adds a mark on the curve, halfway from one mark to the next. Nothing comes after the exit.
 pub fn add_after(file: Size, mark: Size) {
-  track = studio.pattern.tracks[file]
-  if mark == track.marks_along.size - 1 { return }
-  halfway = snapped(track.place_at((track.marks_along[mark] + track.marks_along[mark + 1]) / 2))
+  if mark == studio.piece.files[file].marks.size - 1 { return }
+  halfway = edits.halfway_after(studio.piece, file, mark)
   if not apply(file, :insert(mark + 1, halfway)) { return say_full() }
   studio.choose(studio.piece.files[file].ribbon, mark: mark + 1)
   focus_on(mark + 1)

@@ -4,6 +4,7 @@ import ./dance_file { Count, DanceFile, Mark, Ribbon, are_in_order, most_marks }
 import ./holds { Clash, Hold }
 import ./piece { Piece }
 import ./stage { Spot }
+import ./track { Track }
 
 pub type Reshape = move(mark: Size, to: Spot) | insert(mark: Size, at: Spot) | remove(mark: Size)
 
@@ -40,6 +41,13 @@ fn reshaped(file: DanceFile, change: Reshape) -> DanceFile? {
   // A pinned mark that has become the first takes the entry's count.
   marks[0].pin = none
   DanceFile { ..file, marks }
+}
+
+// The spot for a new mark that's halfway along the curve from one mark to the next.
+pub fn halfway_after(piece: Piece, file: Size, mark: Size) -> Spot {
+  track = Track.through(piece.files[file].marks.map(it => it.spot), piece.stage)
+  halfway = track.place_at((track.marks_along[mark] + track.marks_along[mark + 1]) / 2)
+  halfway.snapped_to(piece.stage)
 }
 
 // Another file whose marks are this one's, reflected in the center line.
