@@ -35,6 +35,10 @@ the period step by a count, Ctrl+Z undoes, and Escape drops a drag.
   shortened so that the exit falls on a count.
 - A delay moves the entry and not the pins, so it lengthens the strides up to the first pin.
   A new cue clears the delay, and a pinned mark that becomes the entry loses its pin.
+- A curve is smooth, except where it *turns straight back*: three or more marks in a row are within 10 cm
+  of one straight line, and go both ways along it, each way within 30 degrees. The curve then keeps to that
+  line, and turns on the spot. It still does after a refit of either kind, or a +. If the 5 cm grid or a
+  new edge would spoil that, the marks are put on the line, to the nearest centimeter.
 - A crossing is anywhere that two curves cross, touch or share a lane, or where a file loops through
   itself or stands still. Two marks on one spot, pinned to different counts, make such a pause.
 - Two curves share a lane where they stay within 5 mm of each other from one mark to another, of either
@@ -187,7 +191,8 @@ The rules below are proved, apart from what each calls only tested. They all sha
 
 - A refit leaves every mark on the stage, and changes nothing but the stage and where the marks are.
   That it keeps the pattern's shape isn't proved, and isn't always so. Scaled marks are rounded to 5 cm,
-  which can bend a straight way or part a shared lane, so look at the preview. REVIEWS.md has examples.
+  which can bend a way that only goes straight on, or part a shared lane, so look at the preview.
+  REVIEWS.md has an example.
 - A delay or a cue moves no hold, and leaves everyone as late as she was. A hold for every file is added to
   those that each already has.
 
@@ -206,6 +211,8 @@ the closest pass and the cards draw them with holds and without, and with late d
   a meter between two files is part of a crossing, to within 3 cm along the curves. Every delay that's
   offered or found has the gap at those points and marks. Each point of such a lane is paired with one
   beside it.
+- A straight way that turns back stays within 10 cm of its line through any run of refits and new marks.
+  A refit that leaves only a centimeter or so of its way back can lose the turn.
 - Each dancer is on stage, and is as far along, as a plain count of her steps, her lateness and her holds says.
 - The closest pass is right to the nearest centimeter, against a look at every two dancers on every
   hundredth of a count. By that model, a delay that keeps the gap and the stride is offered just if
@@ -230,7 +237,7 @@ back its words, figures and drawings. Nothing tests the metronome's sound, or a 
 ## The code
 
 site/src/rules has the rules, with no vars or views. Read `dance_file`, `holds`, `lateness`, `track`,
-`beat`, `walk`, `crossings`, `lanes`, `zipper`, `trail`, `room`, `plan` and `offers`, in that order. The
+`about_turn`, `beat`, `walk`, `crossings`, `lanes`, `zipper`, `trail`, `room`, `plan` and `offers`, in that order. The
 longer proofs about `beat`, `zipper`, `room`, `search` and `cards` are in its proofs folder, and the
 models of the floor in collisions.tests and tangles.tests. site/src has the page's state, starting from
 `studio`, and site/src/views draws it.

@@ -1,9 +1,10 @@
 import random { Rng }
+import ./dance_file { Mark }
 import ./edits
 import ./helpers { mark, piece_of, soloist }
 import ./piece { Piece }
 import ./refit { Fit }
-import ./stage { Stage }
+import ./stage { Side, Stage }
 import ./track { Track }
 import ./vector { Vector }
 
@@ -59,4 +60,36 @@ test "for as long as a straight way turns back, no refits or new marks bend it" 
       if goes_back(piece) { expect swing(piece) <= 10.0 }
     }
   }
+}
+
+fn way(places: [(Int, Int)]) -> Piece {
+  piece_of([soloist(:rose, places.map(((x, y)) => mark(x, y)))])
+}
+
+fn turns_back(places: [(Int, Int)]) -> Bool { not among(places_of(way(places))).is_empty() }
+
+test "a way turns straight back if it comes back within 10 cm and 30 degrees of its line" {
+  expect turns_back([(-400, 400), (400, 400), (0, 410)])
+  expect not turns_back([(-400, 400), (400, 400), (0, 411)])
+  expect turns_back([(-400, 400), (400, 400), (382, 410)])
+  expect not turns_back([(-400, 400), (400, 400), (383, 410)])
+  expect turns_back([(-400, 400), (400, 400), (400, 400), (0, 405)])
+  expect not turns_back([(-400, 400), (0, 405), (0, 405), (400, 400)])
+}
+
+// These are the lengths that it had before there was any leeway.
+test "a way that comes back wider than that keeps its round turn" {
+  spots = way([(-400, 400), (400, 400), (0, 415)]).files[0].marks.map(it => it.spot)
+  expect Track.through(spots, helpers.ten_by_eight).marks_along == [0, 10191, 15291]
+}
+
+fn marks_on(width: Side, depth: Side, fit: Fit) -> List<Mark> {
+  diagonal = way([(-400, 700), (400, 100), (0, 400)])
+  refit.refit(diagonal, Stage { width, depth }, fit).files[0].marks
+}
+
+test "a refit only moves a mark onto its line if it would otherwise be too far off" {
+  expect marks_on(900, 700, :scale) == [mark(-360, 615), mark(360, 90), mark(0, 350)]
+  expect marks_on(1000, 690, :trim) == [mark(-400, 690), mark(400, 100), mark(0, 400)]
+  expect marks_on(1000, 600, :trim) == [mark(-400, 600), mark(400, 100), mark(-22, 364)]
 }

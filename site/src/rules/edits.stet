@@ -1,10 +1,12 @@
 // The changes that can be made to a piece's files. Each returns the changed piece, or none if that
 // would break one of its rules. A hold can break several, so its changes fail with the reason.
+import ./about_turn
 import ./dance_file { Count, DanceFile, Mark, Ribbon, are_in_order, most_marks }
 import ./holds { Clash, Hold }
 import ./piece { Piece }
 import ./stage { Spot }
 import ./track { Track }
+import ./vector { Vector }
 
 pub type Reshape = move(mark: Size, to: Spot) | insert(mark: Size, at: Spot) | remove(mark: Size)
 
@@ -43,11 +45,19 @@ fn reshaped(file: DanceFile, change: Reshape) -> DanceFile? {
   DanceFile { ..file, marks }
 }
 
-// The spot for a new mark that's halfway along the curve from one mark to the next.
+// The spot for a new mark that's halfway along the curve from one mark to the next. If a way would
+// then no longer turn straight back, it's midway between the two.
 pub fn halfway_after(piece: Piece, file: Size, mark: Size) -> Spot {
-  track = Track.through(piece.files[file].marks.map(it => it.spot), piece.stage)
+  spots = piece.files[file].marks.map(it => it.spot)
+  track = Track.through(spots, piece.stage)
   halfway = track.place_at((track.marks_along[mark] + track.marks_along[mark + 1]) / 2)
-  halfway.snapped_to(piece.stage)
+  spot = halfway.snapped_to(piece.stage)
+
+  var places = spots.map(it => Vector.of(it))
+  turn = about_turn.around(about_turn.among(places), mark, mark + 1) else return spot
+  places.insert(mark + 1, Vector.of(spot))
+  if about_turn.is_made_by(places[turn.first..turn.last + 2]) { return spot }
+  ((places[mark] + places[mark + 2]) / 2.0).rounded_to(piece.stage)
 }
 
 // Another file whose marks are this one's, reflected in the center line.

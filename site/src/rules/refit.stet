@@ -1,4 +1,5 @@
 // Moves a piece to another stage. The music is the same, so every pin and entry keeps its count.
+import ./about_turn { Line }
 import ./dance_file { DanceFile, Mark }
 import ./piece { Piece }
 import ./stage { Spot, Stage, is_on }
@@ -21,11 +22,23 @@ pub fn refit(piece: Piece, stage: Stage, fit: Fit) -> Piece {
   }
 
   files = piece.files.map(file => {
-    marks = file.marks.map(mark => Mark { ..mark, spot: moved(mark.spot, piece.stage, stage, fit) })
-    DanceFile { ..file, marks }
+    DanceFile { ..file, marks: refitted(file.marks, piece.stage, stage, fit) }
   })
 
   Piece { ..piece, stage, files }
+}
+
+// Marks that turned straight back, and no longer would, are put back on their line.
+fn refitted(marks: [Mark], from: Stage, to: Stage, fit: Fit) -> List<Mark> {
+  turns = about_turn.among(marks.map(mark => Vector.of(mark.spot)))
+  spots = marks.map(mark => moved(mark.spot, from, to, fit))
+  List.filled_by(marks.size, at => {
+    mark = Mark { ..marks[at], spot: spots[at] }
+    turn = about_turn.around(turns, at, at) else return mark
+    run = spots[turn.first..turn.last + 1].map(spot => Vector.of(spot))
+    if about_turn.is_made_by(run) { return mark }
+    Mark { ..mark, spot: Line.spanning(run).nearest_to(Vector.of(mark.spot)).rounded_to(to) }
+  })
 }
 
 fn moved(spot: Spot, from: Stage, to: Stage, fit: Fit) -> Spot {

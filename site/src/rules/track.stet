@@ -1,5 +1,6 @@
 // The smooth curve through a file's marks, as many short straight segments. The page draws,
 // measures and crosses the same segments, so what's seen is what's checked.
+import ./about_turn { AboutTurn }
 import ./stage { Spot, Stage }
 import ./vector { Vector, rounded }
 
@@ -34,12 +35,14 @@ pub fn Track.through(spots: [Spot], stage: Stage) -> Track {
   require spots.size >= 2
 
   places = spots.map(spot => Vector.of(spot))
+  turns = about_turn.among(places)
+  headings = List.filled_by(places.size, mark => heading(places, turns, mark))
   entry = Point { place: on_stage(places[0], stage), along: 0.0 }
   var track = Track { vertices: [vertex_for(entry, 0.0)], marks_along: [0] }
   for span in 0..places.size - 1 {
     (from, to) = (on_stage(places[span], stage), on_stage(places[span + 1], stage))
     curve = List.filled_by(segments_per_span, step => {
-      on_stage(between(places, span, F64(step + 1) / F64(segments_per_span)), stage)
+      on_stage(between(places, headings, span, F64(step + 1) / F64(segments_per_span)), stage)
     })
 
     if spots[span] == spots[span + 1] {
@@ -131,29 +134,34 @@ fn vertex_for(point: Point, along: F64) -> Vertex {
 }
 
 // A place on the cubic Bézier curve from one mark to the next, where `t` goes from 0 to 1.
-fn between(places: [Vector], span: Int, t: F64) -> Vector {
+fn between(places: [Vector], headings: [Vector], span: Int, t: F64) -> Vector {
   (from, to) = (places[span], places[span + 1])
   handle = (to - from).length() * reach
-  leaving = from + heading(places, span) * handle
-  arriving = to - heading(places, span + 1) * handle
+  leaving = from + headings[span] * handle
+  arriving = to - headings[span + 1] * handle
   u = 1.0 - t
   from * (u * u * u) + leaving * (3.0 * u * u * t) + arriving * (3.0 * u * t * t) + to * (t * t * t)
 }
 
 // At a mark, the curve heads halfway between the way it came and the way it goes on.
-fn heading(places: [Vector], mark: Int) -> Vector {
+fn heading(places: [Vector], turns: [AboutTurn], mark: Int) -> Vector {
   last = places.size - 1
   if last == 1 { return (places[1] - places[0]).unit() }
-  if mark == 0 { return arc_end(places[1] - places[0], heading(places, 1)) }
+  if mark == 0 {
+    return arc_end(places[1] - places[0], heading(places, turns, 1))
+  }
+
   if mark == last {
-    return arc_end(places[last] - places[last - 1], heading(places, last - 1))
+    return arc_end(places[last] - places[last - 1], heading(places, turns, last - 1))
   }
 
   (came, goes) = (places[mark] - places[mark - 1], places[mark + 1] - places[mark])
 
-  // One that turns straight back has no heading, though on a diagonal the sum below may not be
-  // zero.
-  if came.cross(goes) == 0.0 and came.dot(goes) < 0.0 { return Vector {} }
+  // A way that turns straight back keeps to its line, and so has no heading at the turn itself.
+  if about_turn.around(turns, mark - 1, mark + 1) is some(turn) {
+    return (turn.line.heading(came) + turn.line.heading(goes)).unit()
+  }
+
   (came.unit() + goes.unit()).unit()
 }
 

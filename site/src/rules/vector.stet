@@ -18,18 +18,26 @@ pub fn Vector.unit(self) -> Vector {
   if @length() == 0.0 { self } else { self / @length() }
 }
 
-// How far this is from the nearest place on the segment between two others.
-pub fn Vector.distance_to_segment(self, from: Vector, to: Vector) -> F64 {
+// The way to this from the nearest place on the segment between two others.
+pub fn Vector.offset_from_segment(self, from: Vector, to: Vector) -> Vector {
   span = to - from
-  if span.length() == 0.0 { return (self - from).length() }
+  if span.length() == 0.0 { return self - from }
   share = ((self - from).dot(span) / span.dot(span)).clamp(0.0, 1.0)
-  (self - from - span * share).length()
+  self - from - span * share
+}
+
+pub fn Vector.distance_to_segment(self, from: Vector, to: Vector) -> F64 {
+  @offset_from_segment(from, to).length()
 }
 
 // The nearest point of the grid that's on the stage.
 pub fn Vector.snapped_to(self, stage: Stage) -> Spot {
   stage.nearest(rounded(@x / F64(grid)) * grid, rounded(@y / F64(grid)) * grid)
 }
+
+// The nearest centimeter that's on the stage, for where the grid is too coarse to keep marks in
+// line.
+pub fn Vector.rounded_to(self, stage: Stage) -> Spot { stage.nearest(rounded(@x), rounded(@y)) }
 
 // Halves round away from zero, so that a place and its mirror image round alike.
 pub fn rounded(value: F64) -> Int { value.round().to_int_clamped(-(1 << 40), 1 << 40) }
