@@ -1,6 +1,7 @@
 import test_tabs { BrowserTab, css, role }
-import ./page_helpers { open_with, saved_marks }
-import ./rules/helpers { mark, piece_of, plus_sign, trio }
+import ./page_helpers { drawn_curve, open_with, saved_marks }
+import ./rules/helpers { furthest_apart, line_of, mark, piece_of, plus_sign, trio }
+import ./rules/vector { rounded }
 
 with test_tabs
 
@@ -59,4 +60,46 @@ test "there's room for four files, and all of them can be removed and brought ba
   expect tab.is_visible("The stage is empty") and tab.is_disabled("Play")
   tab.click("Undo")
   expect files(tab) == ["Rose"]
+}
+
+fn draw_alone(way: [(Int, Int)]) -> BrowserTab {
+  tab = open_with(piece_of([]))
+  page_helpers.drag(tab, way)
+  tab
+}
+
+// Four rows a meter apart, which are joined by half circles.
+fn serpentine() -> List<(Int, Int)> {
+  var way: List<(Int, Int)> = [(-450, 600)]
+  for (side, middle) in [(1, 550), (-1, 450), (1, 350)] {
+    for eighth in 0..=8 {
+      angle = (F64(eighth) * 22.5).to_radians()
+      way.push((side * (350 + rounded(50.0 * angle.sin())), middle + rounded(50.0 * angle.cos())))
+    }
+  }
+
+  way + [(-450, 300)]
+}
+
+test "an L, a narrow V and a serpentine are each where they were drawn, with no message" {
+  way: List<(Int, Int)> = match each("L", "V", "serpentine") {
+    "L" => [(-400, 700), (300, 700), (300, 100)]
+    "V" => [(-400, 450), (400, 400), (-400, 350)]
+    else => serpentine()
+  }
+
+  tab = draw_alone(way)
+  expect furthest_apart(drawn_curve(tab), line_of(way)) <= 50.0
+  expect tab.count(css(".toast")) == 0
+}
+
+test "a straight stroke gets two marks" {
+  expect saved_marks(draw_alone([(-400, 700), (0, 400), (400, 100)]), 0)
+    == [(-400, 700), (400, 100)]
+}
+
+test "a zigzag that 12 marks can't follow is added, and the page says so" {
+  tab = draw_alone(List.filled_by(21, i => (i * 50 - 500, 100 + i % 2 * 600)))
+  expect saved_marks(tab, 0).size == 12
+  expect tab.has_text(css(".toast"), "Rose has all 12 marks, and is still over 50 cm from")
 }

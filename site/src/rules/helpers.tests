@@ -5,6 +5,7 @@ import ./lateness { Late }
 import ./offers { Outcome }
 import ./piece { Piece }
 import ./stage { Across, Spot, Stage, Upstage }
+import ./vector { Vector }
 
 pub const ten_by_eight = Stage { width: 1000, depth: 800 }
 
@@ -73,3 +74,28 @@ pub fn plain_x(spacing: Spacing) -> Piece {
 // Whether a delay got past the gap and the stride. A test of the crossings asks this, since a brush
 // would refuse most of the delays that a missed crossing lets through.
 pub fn is_in_time(outcome: Outcome) -> Bool { outcome is :offered(_) | :refused(:brush(_)) }
+
+pub fn line_of(places: [(Int, Int)]) -> List<Vector> {
+  places.map(((x, y)) => Vector { x: F64(x), y: F64(y) })
+}
+
+// The furthest that either of two lines gets from the other, by a look every few centimeters.
+pub fn furthest_apart(one: [Vector], other: [Vector]) -> F64 {
+  var most = 0.0
+  for (own, theirs) in [(one, other), (other, one)] {
+    for i in 1..own.size {
+      looks = (own[i] - own[i - 1]).length().to_int_clamped(0, 10000) / 3 + 1
+      for look in 0..=looks {
+        place = own[i - 1] + (own[i] - own[i - 1]) * (F64(look) / F64(looks))
+        var least = F64.infinity()
+        for j in 1..theirs.size {
+          least = min(least, place.distance_to_segment(theirs[j - 1], theirs[j]))
+        }
+
+        most = max(most, least)
+      }
+    }
+  }
+
+  most
+}
