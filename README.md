@@ -39,6 +39,9 @@ the period step by a count, Ctrl+Z undoes, and Escape drops a drag.
   of one straight line, and go both ways along it, each way within 30 degrees. The curve then keeps to that
   line, and turns on the spot. It still does after a refit of either kind, or a +. If the 5 cm grid or a
   new edge would spoil that, the marks are put on the line, to the nearest centimeter.
+- A drawn file's curve stays within 50 cm of the stroke, and passes within 50 cm of all of it, with few
+  marks. What's drawn off the stage counts as on its edge. If the page has used all 12 marks and is still
+  further off, it adds the file and says so. A stroke of under a meter is a slip, and adds nothing.
 - A crossing is anywhere that two curves cross, touch or share a lane, or where a file loops through
   itself or stands still. Two marks on one spot, pinned to different counts, make such a pause.
 - Two curves share a lane where they stay within 5 mm of each other from one mark to another, of either
@@ -213,6 +216,7 @@ the closest pass and the cards draw them with holds and without, and with late d
   beside it.
 - A straight way that turns back stays within 10 cm of its line through any run of refits and new marks.
   A refit that leaves only a centimeter or so of its way back can lose the turn.
+- A drawn curve is within 50 cm of its stroke, or else it has 12 marks and is said to be further off.
 - Each dancer is on stage, and is as far along, as a plain count of her steps, her lateness and her holds says.
 - The closest pass is right to the nearest centimeter, against a look at every two dancers on every
   hundredth of a count. By that model, a delay that keeps the gap and the stride is offered just if

@@ -1,8 +1,9 @@
 // Adding a file to the piece, by drawing it or otherwise, and taking one out.
 import widgets/toasts
+import ./rules/dance_file { most_marks }
 import ./rules/edits
 import ./rules/piece { Piece }
-import ./rules/sketch
+import ./rules/sketch { Sketch, closeness }
 import ./rules/vector { Vector }
 import ./shaping
 import ./studio
@@ -35,11 +36,17 @@ pub fn drag(event: PointerEvent) {
 
 pub fn release(event: PointerEvent) {
   if @pointer != event.id { return }
-  on_stage = @stroke.map(place => Vector.of(shaping.snapped(place)))
+  sketched = Sketch.of(@stroke, studio.piece.stage)
   (@pointer, @stroke) = (none, [])
-  marks = sketch.marks_for(on_stage)
-    else return toasts.show("Hold the pointer down, and draw from the entry to the exit.")
-  add(edits.add_file(studio.piece, marks.map(place => shaping.snapped(place))))
+  Sketch { spots, is_close } =
+    sketched else return toasts.show("Hold the pointer down, and draw from the entry to the exit.")
+  if not is_close and edits.free_ribbon(studio.piece) is some(ribbon) {
+    toasts.show(
+      "{ribbon.label} has all {most_marks} marks, and is still over {closeness} cm from what you drew."
+    )
+  }
+
+  add(edits.add_file(studio.piece, spots))
 }
 
 // Each straight file is further downstage than the last, so that no two share a lane.

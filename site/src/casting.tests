@@ -17,8 +17,8 @@ test "a stroke becomes a file, even if it starts in the wings or on another curv
   add_by(tab, "Draw a file on the stage")
   page_helpers.drag(tab, [(-560, 400), (-300, 510), (-100, 600), (400, 100)])
   expect files(tab) == ["Rose", "Gold", "Jade"]
-  expect saved_marks(tab, 2) == [(-500, 400), (-100, 600), (400, 100)]
-  expect tab.count(css(".handle")) == 3
+  expect saved_marks(tab, 2) == [(-500, 400), (-155, 575), (-20, 520), (400, 100)]
+  expect tab.count(css(".handle")) == 4
 }
 
 test "a click while drawing adds nothing, and Escape drops a stroke" {

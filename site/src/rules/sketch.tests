@@ -1,20 +1,36 @@
 import random { Rng }
-import ./helpers { furthest_apart, ten_by_eight }
-import ./track { Track }
+import ./helpers { furthest_apart, line_of, ten_by_eight }
 
-fn stroke_of(xs_and_ys: [(Int, Int)]) -> List<Vector> {
-  xs_and_ys.map(((x, y)) => Vector { x: F64(x), y: F64(y) })
+fn marks_for(stroke: [Vector]) -> Int? { Sketch.of(stroke, ten_by_eight)?.spots.size }
+
+// Part of a ring round the middle of the stage.
+fn arc(degrees: Int) -> List<Vector> {
+  List.filled_by(degrees / 10 + 1, i => {
+    angle = F64(i * 10).to_radians()
+    Vector { x: 300.0 * angle.cos(), y: 400.0 + 300.0 * angle.sin() }
+  })
 }
 
-test "a stroke keeps its corners and loses its wobbles" {
-  stroke = stroke_of([(0, 0), (100, 20), (200, -20), (300, 0), (310, 150), (300, 300)])
-  expect marks_for(stroke) == stroke_of([(0, 0), (300, 0), (300, 300)])
+test "a simple stroke gets few marks, and none for its wobbles" {
+  expect marks_for(line_of([(0, 100), (100, 140), (200, 60), (300, 100)])) == 2
+  expect marks_for(line_of([(-400, 700), (400, 100), (-400, 700)])) == 3
+  expect marks_for(line_of([(-400, 450), (400, 400), (-400, 350)])) == 4
+  expect marks_for(line_of([(-400, 700), (300, 700), (300, 100)])) == 5
+  expect (marks_for(arc(180)), marks_for(arc(360))) == (3, 4)
+}
+
+test "a ring that's drawn twice is walked twice" {
+  sketch = Sketch.of(arc(720), ten_by_eight) else panic("a slip")
+  length = Track.through(sketch.spots, ten_by_eight).marks_along.last() else 0
+  expect (length - 37700).abs() < 2000
 }
 
 test "a slip makes no marks, and a scribble makes no more than a file can have" {
-  expect marks_for([]) is none and marks_for(stroke_of([(0, 0), (99, 0)])) is none
-  scribble = stroke_of(List.filled_by(40, i => (i * 100, i % 2 * 500)))
-  expect marks_for(scribble)?.size == 12
+  expect marks_for([]) is none and marks_for(line_of([(0, 0)])) is none
+  expect marks_for(line_of([(0, 0), (99, 0)])) is none
+  expect marks_for(line_of([(0, 0), (100, 0)])) == 2
+  expect marks_for(line_of([(600, 850), (900, 1200)])) is none
+  expect marks_for(line_of(List.filled_by(40, i => (i * 25 - 500, i % 2 * 500)))) == 12
 }
 
 // Straight lines and arcs that join smoothly or at corners, by a steady hand or a shaky one. They
@@ -45,11 +61,14 @@ fn as_it_counts(stroke: [Vector]) -> List<Vector> {
   })
 }
 
-test "any stroke's curve is within 50 cm of it both ways, unless it has all 12 marks" {
+test "any stroke's curve is within 50 cm of it both ways, or has all 12 marks and says it isn't" {
   set_time_limit(2m)
   var rng = random.new(u64(each(0..60)))
-  stroke = as_it_counts(any_stroke(edit rng))
-  spots = (marks_for(stroke) else return).map(place => place.snapped_to(ten_by_eight))
-  curve = Track.through(spots, ten_by_eight).vertices.map(it => it.in_cm())
-  expect furthest_apart(curve, stroke) <= 50.0 or spots.size == 12
+  stroke = any_stroke(edit rng)
+  sketch = Sketch.of(stroke, ten_by_eight) else return
+  track = Track.through(sketch.spots, ten_by_eight)
+  curve = track.vertices.map(it => it.in_cm())
+  expect sketch.is_close == (furthest_apart(curve, as_it_counts(stroke)) <= 50.0)
+  expect sketch.is_close or sketch.spots.size == 12
+  expect track.pauses().is_empty()
 }

@@ -30,6 +30,12 @@ pub fn Vector.distance_to_segment(self, from: Vector, to: Vector) -> F64 {
   @offset_from_segment(from, to).length()
 }
 
+// The nearest place that's on the stage.
+pub fn Vector.kept_on(self, stage: Stage) -> Vector {
+  side = F64(stage.width / 2)
+  Vector { x: @x.clamp(-side, side), y: @y.clamp(0.0, F64(stage.depth)) }
+}
+
 // The nearest point of the grid that's on the stage.
 pub fn Vector.snapped_to(self, stage: Stage) -> Spot {
   stage.nearest(rounded(@x / F64(grid)) * grid, rounded(@y / F64(grid)) * grid)
