@@ -51,6 +51,30 @@ test "a count is saved for its own mark when another mark or the bare floor is t
   expect pins(tab) == [0, 12, 0] and tab.texts(css(".chosen-mark b")).join("") == chosen
 }
 
+test "Ctrl+Z after a new cue brings back the delay, and Ctrl+Shift+Z clears it again" {
+  tab = open_tab("/")
+  tab.click("Find the best entries")
+  enter(tab, "Cue", "2")
+  tab.press("ctrl+z")
+  for key in ["shift", "tab"] {
+    tab.press(key)
+    expect (tab.value("Cue"), tab.texts(css(".tile[aria-pressed=true] strong"))) == ("1", ["+4"])
+    expect tab.is_visible("Every crossing zips")
+  }
+
+  tab.press("ctrl+shift+z")
+  expect (tab.value("Cue"), tab.texts(css(".tile[aria-pressed=true] strong"))) == ("2", ["+0"])
+}
+
+test "Ctrl+Z after cutting dancers brings them back as late as they were" {
+  tab = open_with(piece_of([rose_across()]))
+  enter(tab, "Rose 3 late by", "2")
+  enter(tab, "Dancers", "2")
+  tab.press("ctrl+z")
+  expect tab.value("Dancers") == "3" and saved(tab).files[0].late == [0, 0, 2]
+  expect tab.value("Rose 3 late by") == "2"
+}
+
 // Every field that's saved by itself, with a number that changes the piece below.
 const entries: List<(Text, Text)> = [
   ("Least gap", "1.50"),
