@@ -183,3 +183,68 @@ test "and so is that of each kind of field, however it's left" {
   presses = Target.all.flat_map(target => [Exit.tap(target), Exit.click(target)])
   expect lost_by(field, number, presses + [:key("tab"), :key("escape")]) == []
 }
+
+// The piece, and what each of its fields shows.
+fn all_shown(tab: BrowserTab) -> (Piece, List<Text>) {
+  fields = entries.map(it => it.0).filter(field => tab.count(field) > 0)
+  (saved(tab), fields.map(field => tab.value(field)))
+}
+
+// All that's shown after each step back and forth, from two entries on.
+fn undone(field: Str, number: Str, by_keys: Bool) -> List<(Piece, List<Text>)> {
+  tab = open_tab("/")
+  start_over(tab)
+  enter(tab, "Tempo", "100")
+  tab.type("Hold from", "40")
+  enter(tab, field, number)
+  seen = ["Undo", "Undo", "Redo", "Redo"].map(button => {
+    key = if button == "Undo" { "ctrl+z" } else { "ctrl+shift+z" }
+    if by_keys { tab.press(key) } else { tab.click(button) }
+    all_shown(tab)
+  })
+
+  tab.click(css("h1"))
+  seen + [all_shown(tab)]
+}
+
+const for_a_new_hold: List<(Text, Text)> = [("Hold from", "30"), ("Hold for", "4")]
+
+test "after Enter in any field, the keys do just what Undo and Redo do" {
+  set_time_limit(2m)
+  (field, number) = (entries + for_a_new_hold)[each(0..16)]
+  by_buttons = undone(field, number, false)
+  expect by_buttons[1].0 == delayed_and_late()
+  expect undone(field, number, true) == by_buttons
+}
+
+test "before Enter, they take back the typing and nothing else, however often they're pressed" {
+  set_time_limit(2m)
+  (field, number) = (entries + for_a_new_hold)[each(0..16)]
+  tab = open_tab("/")
+  start_over(tab)
+  enter(tab, "Tempo", "100")
+  enter(tab, field, number)
+  (before, text) = (all_shown(tab), tab.value(field))
+  tab.press("7")
+  for key in ["ctrl+z", "ctrl+z", "ctrl+z", "ctrl+z", "ctrl+shift+z", "ctrl+z"] {
+    tab.press(key)
+    expect saved(tab) == before.0
+  }
+
+  expect tab.value(field) == text
+  tab.click(css("h1"))
+  expect all_shown(tab) == before
+}
+
+test "nor do they reach a field from behind the refit's dialog" {
+  tab = open_tab("/")
+  start_over(tab)
+  enter(tab, "Cue", "2")
+  before = all_shown(tab)
+  tab.click("Refit the stage")
+  tab.type("Width", "7")
+  for _ in 0..4 { tab.press("ctrl+z") }
+  expect tab.value("Width") == "10.0"
+  tab.click("Cancel")
+  expect all_shown(tab) == before
+}
