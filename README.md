@@ -75,6 +75,9 @@ the period step by a count, Ctrl+Z undoes, and Escape drops a drag.
   does for a decimal point. A number is saved on Enter or however its field is left, for the file and
   the mark that it was typed for, and a dancer's name as it's typed. A press on a pin button just after
   typing its count only enters that count. A new hold's numbers and a refit's wait for their form's button.
+- In a number's field, Ctrl+Z and Ctrl+Shift+Z do just what Undo and Redo do, unless it's being typed in.
+  From the first key until Enter or until it's left, Ctrl+Z only takes back all of that typing, and
+  Ctrl+Shift+Z does nothing. A dancer's name and a refit's size have the browser's own undo.
 - Distances are kept to a millimeter, and times to a hundredth of a count. A piece has up to 4 files,
   each with up to 16 dancers, 12 marks, 4 holds and 15 counts of delay.
 

@@ -248,3 +248,15 @@ test "nor do they reach a field from behind the refit's dialog" {
   tab.click("Cancel")
   expect all_shown(tab) == before
 }
+
+test "Enter ends the typing even if it changes nothing, and what was undone can be typed again" {
+  tab = open_tab("/")
+  start_over(tab)
+  enter(tab, "Cue", "2")
+  enter(tab, "Cue", each("2", "wide"))
+  tab.press("ctrl+z")
+  expect saved(tab) == delayed_and_late() and tab.value("Cue") == "1"
+  tab.type("Cue", "2")
+  tab.press("tab")
+  expect saved(tab).files[0].cue == 2
+}

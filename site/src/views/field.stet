@@ -2,6 +2,7 @@
 // doesn't say what would do.
 import browser
 import widgets/toasts
+import ../keys
 import ../rules/quantities { Quantity }
 
 // A labeled field, with its unit after it.
@@ -17,21 +18,30 @@ pub view Field(label: Str, unit: Str, children: view()) {
 pub view NumberInput(saved: Str, on.enter: Text, ...input) {
   var typed: Text? = none
 
-  fn enter() { on.enter(@typed.take() else return) }
+  fn enter(text: Str) {
+    @typed = none
+    if text != saved { on.enter(text) }
+  }
 
   task enter_before_closing {
     run while @typed is not none
 
     await Window.wait_for(["pagehide"])
-    enter()
+    enter(@typed else saved)
   }
 
   <input
     ...
     value={@typed else saved}
     on.input={@typed = value}
-    on.change={enter()}
+    on.change={enter(value)}
     on.blur={@typed = none}
+    on.keydown={
+      keys.press_in_field(event, @typed is not none, () => @typed = saved)
+
+      // Enter ends the typing even if there's no change.
+      if event.key == "Enter" and value == saved { @typed = none }
+    }
   />
 }
 

@@ -2,6 +2,7 @@
 import fields
 import icons { Icon }
 import extra/data_table { column }
+import ../keys
 import ../playback
 import ../reasons
 import ../rules/edits
@@ -114,6 +115,15 @@ view NewHold(file: Size) {
   var from = ""
   var counts = "8"
 
+  // What the two held when the form was last sent, and whether either has been typed in since.
+  var sent = (@from, @counts)
+  var is_typing = false
+
+  fn send(to_all: Bool) {
+    add(to_all)
+    (@sent, @is_typing) = ((@from, @counts), false)
+  }
+
   fn add(to_all: Bool) {
     hold = read_hold("Hold from", @from, "Hold for", @counts) else return
     changed = {
@@ -130,7 +140,11 @@ view NewHold(file: Size) {
     @from = ""
   }
 
-  <form on.submit={add(false)}>
+  <form
+    on.submit={send(false)}
+    on.input={@is_typing = true}
+    on.keydown={keys.press_in_field(event, @is_typing, () => { (@from, @counts) = @sent })}
+  >
     <div class="fields">
       <Field label="Hold from" unit="count"><input inputmode="numeric" value={edit @from}/></Field>
       <Field label="Hold for" unit="counts">
@@ -139,7 +153,7 @@ view NewHold(file: Size) {
     </div>
     <div class="row">
       <button class="small"><Icon name={icons.plus}/>"Add a hold"</button>
-      <button class="small" type="button" on.click={add(true)}>"Add to every file"</button>
+      <button class="small" type="button" on.click={send(true)}>"Add to every file"</button>
     </div>
   </form>
 }
