@@ -1,6 +1,7 @@
 import ../examples { Example }
-import ./dance_file { Ribbon }
+import ./dance_file { Ribbon, Spacing }
 import ./helpers { mark, piece_of, plus_sign, trio }
+import ./stage { Stage }
 import ./tangles { any_tangle }
 
 fn delays(piece: Piece) -> List<Int>? {
@@ -54,12 +55,24 @@ fn file_for(way: Way, ribbon: Ribbon) -> DanceFile {
   DanceFile { ribbon, marks, dancers: way.dancers, spacing: way.spacing + 1 }
 }
 
-fn score(piece: Piece, pattern: Pattern) -> ((Int, Int, Int), Int) {
-  (
-    Threading.of(pattern.crossings, pattern.walks(piece)).rank(),
-    -piece.files.sum(it => Int(it.delay)),
-  )
+// The README's ranking, a crossing at a time. The greater is the better.
+fn score(piece: Piece, pattern: Pattern) -> (Int, Int, Int, List<Int>, Int) {
+  walks = pattern.walks(piece)
+  var zippers = 0, between = 0, all_gaps = List<Int>(), threaded_gaps = List<Int>()
+  for crossing in pattern.crossings {
+    passes = plan.passes_at(crossing, walks)
+    quarters = plan.gap_at(crossing, walks).map(gap => gap / 25) else widest
+    if zipper.weave(crossing, passes) == :zipper { zippers += 1 }
+    between += zipper.threaded(crossing, passes)
+    all_gaps.push(quarters)
+    threaded_gaps.push(if zipper.threaded(crossing, passes) > 0 { quarters } else { widest })
+  }
+
+  tightest = if between > 0 { all_gaps.min() else widest } else { 0 }
+  (zippers, between, tightest, threaded_gaps.sorted(), -piece.files.sum(it => Int(it.delay)))
 }
+
+const widest = 1_000_000
 
 test "nothing that's offered a file at a time beats the search" (
   one: Way,
@@ -102,4 +115,68 @@ test "among loops and pauses, the search finds the best of all the safe mixes" (
     .map(mix => score(mix, pattern))
 
   expect thread_all(piece, pattern).map(found => score(found, pattern)) == scores.max()
+}
+
+// The same piece on a deeper stage, with a pause far upstage that leaves a gap of just 1 count.
+fn with_a_tight_pause(piece: Piece) -> Piece {
+  marks = [mark(-400, 2900), mark(-100, 2900, pin: 7), mark(-100, 2900, pin: 10), mark(400, 2900)]
+  Piece {
+    ..piece,
+    stage: Stage { width: 1000, depth: 3000 },
+    files: piece.files + [trio(:iris, marks)],
+  }
+}
+
+fn starred(piece: Piece, pattern: Pattern, file: Size) -> Piece? {
+  piece.delayed(file, try offers.best(offers.try_delays(piece, pattern, file)))
+}
+
+test "beside a tight pause, the star and the search are the best of all that's offered" (
+  one: Way,
+  two: Way,
+) {
+  var piece = with_a_tight_pause(piece_of([file_for(one, :rose), file_for(two, :gold)]))
+  for edit file in piece.files[..2] { file.spacing *= 3 }
+  pattern = Pattern.of(piece)
+  var best_of_all = List<Piece>()
+  for first in 0..delay_count {
+    tried = piece.delayed(0, first) else panic("late")
+    var offered = List<Piece>()
+    for delay, outcome in offers.try_delays(tried, pattern, 1) {
+      if outcome is :offered(_) { offered.push(tried.delayed(1, delay) else panic("late")) }
+    }
+
+    best = offered.max_by(it => score(it, pattern))
+    expect starred(tried, pattern, 1) == best
+    best_of_all.push(best else continue)
+  }
+
+  if best_of_all.map(it => score(it, pattern)).max() is some(best) {
+    expect thread_all(piece, pattern) is some(found) and score(found, pattern) >= best
+  }
+}
+
+type Aside = Int where -300 <= it <= 300
+
+// This knows nothing of the ranking.
+test "two files that take turns do so as evenly with dancers elsewhere as without" (
+  aside: Aside,
+  dancers: Few,
+  spacing: Spacing,
+) {
+  var alone = piece_of([helpers.rose_across(), helpers.gold_down(across: aside)])
+  for edit file in alone.files {
+    (file.dancers, file.spacing) = (dancers + 1, max(spacing, 3))
+  }
+
+  gaps = [copy alone, with_a_tight_pause(alone)].map(piece => {
+    pattern = Pattern.of(piece)
+    [starred(piece, pattern, 1), thread_all(piece, pattern)].map(best => {
+      (crossing, walks) = (pattern.crossings[0], pattern.walks(try best))
+      if zipper.threaded(crossing, plan.passes_at(crossing, walks)) == 0 { return none }
+      some((try plan.gap_at(crossing, walks)) / 25)
+    })
+  })
+
+  expect gaps[0] == gaps[1]
 }
