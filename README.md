@@ -55,8 +55,11 @@ the period step by a count, Ctrl+Z undoes, and Escape drops a drag.
   count or more. It sends her on from the last of the marks, and says *Be on* for any in the middle.
 - A safe delay is offered even if one file merely waits for the other. Its tile then says *Clear* and
   not *Zipper*. The best delay has the most zippers, then the most dancers going between two others,
-  then the widest gap in quarter counts, and then the least waiting. If nobody goes between two others,
-  a wider gap doesn't count, so the shortest safe delay is the best.
+  then the widest gap in quarter counts, then the most even crossings, and then the least waiting. If nobody
+  goes between two others, a wider gap doesn't count, so the shortest safe delay is the best.
+- For the most even crossings, take those where someone goes between two others, and compare their gaps in
+  quarter counts: the tightest first, then the next tightest, and so on. The wider wins, and any other
+  crossing or pause counts as the widest there is. The star and the search rank in the same way.
 - A time gap says nothing about curves that only run close together, or about a dancer who creeps away
   from a crossing. So room is a limit too. Two dancers, of one file or of two, *brush* if both are on
   stage and their centers are under 30 cm apart, to the nearest centimeter. A dancer is on stage from
@@ -157,7 +160,7 @@ The rules below are proved, apart from what each calls only tested. They all sha
 - **A delay is offered only if the whole piece is then safe.** Every such delay is offered, if it leaves a
   count before the first pin and the first hold. One that doesn't says which it misses.
 - The star is on the offer that ranks best, and on the shortest if several tie. Counting the zippers and
-  the goings between, which decide the rank, is only tested.
+  the goings between, and listing the gaps where someone goes between, which decide the rank, is only tested.
 - A refused delay gives a true figure: the piece's longest stride and a file that takes it, or its tightest
   gap and a crossing that has it, or its closest pass. A brush is only given if the gap and the stride are kept.
 - **Find the best entries changes nothing but the delays, and what it finds is safe.** If it finds nothing,
@@ -228,6 +231,7 @@ the closest pass and the cards draw them with holds and without, and with late d
   curve isn't called safe if it will brush.
 - The search's mix is as good as the best of all the mixes, for up to two files. For three, it's
   compared with some of them.
+- A tight pause elsewhere doesn't change how evenly the star or the search threads two straight files.
 - A dancer is on each spot of her card at its moment, and whom she goes between agrees with the other
   cards. She moves off wherever it says *Go on*, unless that's *standing still*, and stands until it does.
   Each span is as long as a tape along it would say.

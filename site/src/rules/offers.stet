@@ -9,7 +9,13 @@ import ./zipper
 
 // How well the files thread: how many crossings are zippers, how many times a dancer goes between
 // two of another file, and the tightest gap of all. A pause only counts toward the gap.
-pub data Threading { zippers: Int = 0, threaded: Int = 0, gap: Int? = none }
+// `threaded_gaps` has the gap of each crossing where someone goes between two others.
+pub data Threading {
+  zippers: Int = 0,
+  threaded: Int = 0,
+  gap: Int? = none,
+  threaded_gaps: List<Int> = [],
+}
 
 pub fn Threading.of(crossings: [Crossing], walks: [Walk]) -> Threading {
   // A pause is never a zipper, and nobody goes between two others in it.
@@ -26,34 +32,43 @@ pub fn Threading.of(crossings: [Crossing], walks: [Walk]) -> Threading {
   var total = Threading {}
   for crossing in crossings {
     passes = plan.passes_at(crossing, walks)
-    total = total.with_more(Threading {
+    (threaded, gap) = (zipper.threaded(crossing, passes), plan.gap_at(crossing, walks))
+    total.add(Threading {
       zippers: if zipper.weave(crossing, passes) == :zipper { 1 } else { 0 },
-      threaded: zipper.threaded(crossing, passes),
-      gap: plan.gap_at(crossing, walks),
+      threaded,
+      gap,
+      threaded_gaps: if threaded > 0 and gap is some(ticks) { [ticks] } else { [] },
     })
   }
 
   total
 }
 
-pub fn Threading.with_more(self, more: Threading) -> Threading {
-  gap = if @gap is some(own) { some(min(own, more.gap else own)) } else { more.gap }
-  Threading { zippers: @zippers + more.zippers, threaded: @threaded + more.threaded, gap }
+pub fn Threading.add(edit self, more: Threading) {
+  @zippers += more.zippers
+  @threaded += more.threaded
+  @gap = if @gap is some(own) { some(min(own, more.gap else own)) } else { more.gap }
+  @threaded_gaps.extend(more.threaded_gaps)
 }
 
-// The order of the README: the most zippers, then the most goings between, then the widest gap.
-spec fn Threading.merit(self) -> (Int, Int, Int) {
-  (@zippers, @threaded, if @threaded > 0 and @gap is some(gap) { gap / 25 } else { 0 })
+// The order of the README: the most zippers, then the most goings between, then the widest gap,
+// and then the widest gaps where someone goes between two others, from the tightest up.
+spec fn Threading.merit(self) -> (Int, Int, Int, [Int]) {
+  tightest = if @threaded > 0 and @gap is some(gap) { gap / 25 } else { 0 }
+  (@zippers, @threaded, tightest, @threaded_gaps.sorted().map(gap => gap / 25) + [Int.max_value()])
 }
 
 // The greater is the better. Gaps are compared in quarters of a count, since nobody would wait for
-// less. Among files that never interleave, a wider gap is only a longer wait.
-pub fn Threading.rank(self) -> (Int, Int, Int) {
+// less. Among files that never interleave, a wider gap is only a longer wait. The list ends with
+// the widest gap there is, which stands for all the other crossings and the pauses.
+pub fn Threading.rank(self) -> (Int, Int, Int, List<Int>) {
   claim result == @merit()
 
-  quarters = (@gap else 0) * 4 / ticks_per_count
-  (@zippers, @threaded, if @threaded > 0 { quarters } else { 0 })
+  tightest = if @threaded > 0 { quarters(@gap else 0) } else { 0 }
+  (@zippers, @threaded, tightest, @threaded_gaps.sorted().map(quarters) + [Int.max_value()])
 }
+
+fn quarters(gap: Int) -> Int { gap * 4 / ticks_per_count }
 
 // A refusal gives the longest stride if that's too long, then the tightest gap, and then the
 // closest pass.
@@ -172,7 +187,7 @@ pub fn best(outcomes: [Outcome]) -> Int? {
     }
   }
 
-  var chosen: Int? = none, best_rank = (0, 0, 0)
+  var chosen: Int? = none, best_rank = Threading {}.rank()
   for delay, outcome in outcomes {
     :offered(threading) = outcome else continue
     if chosen is none or threading.rank() > best_rank {

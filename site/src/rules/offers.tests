@@ -20,7 +20,7 @@ test "every delay is offered but those that bring two dancers to the middle toge
   found = outcomes(plus_sign())
   expect offered(found) == [1, 2, 3, 5, 6, 7, 9, 10, 11, 12, 13, 14, 15]
   expect found[4] == :refused(:too_close(0, 0))
-  expect found[2] == :offered(Threading { zippers: 1, threaded: 4, gap: 200 })
+  expect found[2] == :offered(Threading { zippers: 1, threaded: 4, gap: 200, threaded_gaps: [200] })
   expect best(found) == 2
 }
 

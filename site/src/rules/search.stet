@@ -121,9 +121,7 @@ fn extended(mix: Mix, delay: Int, pairings: [Pairing]) -> Mix? {
 
   delays = mix.delays + [delay]
   var threading = mix.threading
-  for earlier, pairing in pairings {
-    threading = threading.with_more(try pairing[delays[earlier]][delay])
-  }
+  for earlier, pairing in pairings { threading.add(try pairing[delays[earlier]][delay]) }
 
   Mix { delays, threading }
 }
