@@ -189,6 +189,17 @@ pub fn best(outcomes: [Outcome]) -> Int? {
 
   var chosen: Int? = none, best_rank = Threading {}.rank()
   for delay, outcome in outcomes {
+    invariant if chosen is some(at) {
+      0 <= at < delay and outcomes[at] is :offered(starred) and best_rank == starred.merit()
+    }
+
+    invariant every other in 0..delay {
+      if outcomes[other] is :offered(rival) {
+        chosen is some(at)
+          and if other < at { rival.merit() < best_rank } else { rival.merit() <= best_rank }
+      }
+    }
+
     :offered(threading) = outcome else continue
     if chosen is none or threading.rank() > best_rank {
       (chosen, best_rank) = (delay, threading.rank())

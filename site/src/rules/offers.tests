@@ -160,3 +160,17 @@ test "the offers agree with the model, wherever rounding couldn't decide" (
     if spare_time < -0.03 or spare_stride < -0.2 { expect outcome is :refused(_) }
   }
 }
+
+// The star among delays that differ only in the gaps where someone goes between two others.
+fn best_of(gaps: [List<Int>]) -> Int? {
+  best(gaps.map(threaded_gaps => {
+    Outcome.offered(Threading { zippers: 1, threaded: 6, gap: 100, threaded_gaps })
+  }))
+}
+
+test "those gaps are compared in quarters from the tightest up, and one fewer counts as widest" {
+  expect best_of([[800, 100], [200, 200]]) == 1
+  expect best_of([[300, 100], [100, 325]]) == 1
+  expect best_of([[300, 100], [124, 324]]) == 0
+  expect best_of([[200, 800], [200]]) == 1
+}
