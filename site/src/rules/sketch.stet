@@ -133,12 +133,16 @@ fn thinned(line: [Vector]) -> List<Vector> {
 fn apart(one: [Vector], other: [Vector]) -> F64 { max(strays(one, other), strays(other, one)) }
 
 fn strays(places: [Vector], line: [Vector]) -> F64 {
-  var most = 0.0
+  var longest = grain, most = 0.0
+  for i in 1..line.size { longest = max(longest, (line[i] - line[i - 1]).length()) }
   for place in places {
-    var least = F64.infinity()
-    for i in 1..line.size {
-      least = min(least, place.distance_to_segment(line[i - 1], line[i]))
-      if least <= most { break }
+    var least = F64.infinity(), i = 1
+    while i < line.size and least > most {
+      distance = place.distance_to_segment(line[i - 1], line[i])
+      least = min(least, distance)
+
+      // From that far off, the line takes at least this many segments to come any nearer.
+      i += 1 + ((distance - least) / longest).floor().to_int_clamped(0, line.size)
     }
 
     most = max(most, least)
