@@ -51,6 +51,30 @@ test "a count is saved for its own mark when another mark or the bare floor is t
   expect pins(tab) == [0, 12, 0] and tab.texts(css(".chosen-mark b")).join("") == chosen
 }
 
+test "a finger that leaves a field can go on to pull a mark, which is a step of its own" {
+  tab = open_with_b_chosen()
+  tab.type("Count at this mark", "12")
+  ((x, y), (_, up)) = (in_picture(400, 400), in_picture(400, 600))
+  tab.finger_down(css(".floor"), x, y)
+  tab.finger_move(css(".floor"), x, up)
+  tab.finger_up()
+  expect saved(tab).files[0].marks[1..] == [mark(0, 400, pin: 12), mark(400, 600)]
+  tab.tap("Undo")
+  expect saved(tab).files[0].marks[1..] == [mark(0, 400, pin: 12), mark(400, 400)]
+}
+
+test "once a count has been entered, its pin button unpins it, by a click or by the keys" {
+  tab = open_with_b_chosen()
+  enter(tab, "Count at this mark", "12")
+  if each(true, false) {
+    tab.click("Count at this mark is pinned")
+  } else {
+    for key in ["tab", "enter"] { tab.press(key) }
+  }
+
+  expect pins(tab) == [0, 0, 0] and tab.is_enabled("Undo")
+}
+
 test "Ctrl+Z after a new cue brings back the delay, and Ctrl+Shift+Z clears it again" {
   tab = open_tab("/")
   tab.click("Find the best entries")
@@ -118,7 +142,7 @@ test "those are all the fields, but for the two that are sent with a new hold" {
 }
 
 type Target = bare_floor | another_mark | another_curve | another_file | the_cards | its_pin
-type Exit = tap(Target) | click(Target) | key(Text) | reload
+type Exit = tap(Target) | click(Target) | key(Text) | another_window | reload
 
 fn leave(tab: BrowserTab, field: Str, exit: Exit) {
   match exit {
@@ -128,6 +152,7 @@ fn leave(tab: BrowserTab, field: Str, exit: Exit) {
       tab.press(key)
       tab.press("tab")
     }
+    :another_window => tab.fire_event(field, "blur")
     :reload => tab.reload()
   }
 }
@@ -181,7 +206,7 @@ test "and so is that of each kind of field, however it's left" {
   (field, number) =
     each(("Cue", "2"), ("Hold 1 from", "4"), ("Count at C", "30"), ("Count at this mark", "12"))
   presses = Target.all.flat_map(target => [Exit.tap(target), Exit.click(target)])
-  expect lost_by(field, number, presses + [:key("tab"), :key("escape")]) == []
+  expect lost_by(field, number, presses + [:key("tab"), :key("escape"), :another_window]) == []
 }
 
 // The piece, and what each of its fields shows.

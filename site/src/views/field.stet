@@ -35,7 +35,7 @@ pub view NumberInput(saved: Str, on.enter: Text, ...input) {
     value={@typed else saved}
     on.input={@typed = value}
     on.change={enter(value)}
-    on.blur={@typed = none}
+    on.blur={enter(@typed else saved)}
     on.keydown={
       keys.press_in_field(event, @typed is not none, () => @typed = saved)
 
