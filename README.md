@@ -35,10 +35,10 @@ the period step by a count, Ctrl+Z undoes, and Escape drops a drag.
   shortened so that the exit falls on a count.
 - A delay moves the entry and not the pins, so it lengthens the strides up to the first pin.
   A new cue clears the delay, and a pinned mark that becomes the entry loses its pin.
-- A curve is smooth, except where it *turns straight back*: three or more marks in a row are within 10 cm
-  of one straight line, and go both ways along it, each way within 30 degrees. The curve then keeps to that
-  line, and turns on the spot. It still does after a refit of either kind, or a +. If the 5 cm grid or a
-  new edge would spoil that, the marks are put on the line, to the nearest centimeter.
+- A curve rounds a turn, unless it *turns straight back*. That's where three or more marks in a row are
+  within 10 cm of one straight line, and go both ways along it, to within 30 degrees. The curve then keeps
+  to that line, and turns on the spot. It still does after a + or a refit of either kind. If the 5 cm grid
+  or a new edge would spoil that, the marks go on the line, to the nearest centimeter, even ones that fit.
 - A drawn file's curve stays within 50 cm of the stroke, and passes within 50 cm of all of it, with few
   marks. What's drawn off the stage counts as on its edge. If the page has used all 12 marks and is still
   further off, it adds the file and says so. A stroke of under a meter is a slip, and adds nothing.
@@ -235,6 +235,8 @@ the closest pass and the cards draw them with holds and without, and with late d
 - A dancer is on each spot of her card at its moment, and whom she goes between agrees with the other
   cards. She moves off wherever it says *Go on*, unless that's *standing still*, and stands until it does.
   Each span is as long as a tape along it would say.
+- A number is saved or refused just as by Enter when its field is left by a finger, the mouse or a key.
+  In every field, Ctrl+Z after Enter does what Undo does. Touch is Chromium's emulation, and not a device.
 - In a card's drawing, each hold's count is clear of the marks, the rings and the other counts, and no spot
   hides a mark's letter, even with 12 marks and 4 holds bunched together.
 
