@@ -250,10 +250,10 @@ back its words, figures and drawings. Nothing tests the metronome's sound, or a 
 ## The code
 
 site/src/rules has the rules, with no vars or views. Read `dance_file`, `holds`, `lateness`, `track`,
-`about_turn`, `beat`, `walk`, `crossings`, `lanes`, `zipper`, `trail`, `room`, `plan` and `offers`, in that order. The
-longer proofs about `beat`, `zipper`, `room`, `search` and `cards` are in its proofs folder, and the
-models of the floor in collisions.tests and tangles.tests. site/src has the page's state, starting from
-`studio`, and site/src/views draws it.
+`about_turn`, `beat`, `walk`, `crossings`, `lanes`, `zipper`, `trail`, `room`, `plan` and `offers`, in
+that order. The longer proofs about `beat`, `zipper`, `room`, `search` and `cards` are in its proofs
+folder, and the models of the floor in collisions.tests and tangles.tests. site/src has the page's state,
+starting from `studio`, and site/src/views draws it.
 
 It uses Stet's look, data_table, undo, uploads, icons, dialog, menus, tabs, toasts, tooltips and
 shortcuts. It leaves these, which might have fitted:
