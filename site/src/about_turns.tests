@@ -1,17 +1,10 @@
 // A way that turns straight back, as the page draws it.
 import test_tabs { BrowserTab, css }
-import ./page_helpers { open_with, saved_marks }
+import ./page_helpers { open_with, refit_to, saved_marks, strides }
 import ./rules/helpers { mark, piece_of, soloist }
 import ./rules/vector { Vector }
 
 with test_tabs
-
-fn refit_to(tab: BrowserTab, width: Str, depth: Str) {
-  tab.click("Refit the stage")
-  tab.type("Width", width)
-  tab.type("Depth", depth)
-  tab.click("Refit")
-}
 
 // How far the curve gets from the straight line from A to B, in centimeters.
 fn swing(tab: BrowserTab) -> F64 {
@@ -20,8 +13,6 @@ fn swing(tab: BrowserTab) -> F64 {
   curve = page_helpers.drawn_curve(tab)
   curve.map(place => place.distance_to_segment(Vector.of(a), Vector.of(b))).max() else panic("none")
 }
-
-fn strides(tab: BrowserTab) -> List<Text> { tab.texts(css(".marks td:last-child span")) }
 
 fn open_down_and_halfway_back() -> BrowserTab {
   var piece = piece_of([soloist(:rose, [mark(-400, 700), mark(400, 100), mark(0, 400, pin: 31)])])

@@ -1,6 +1,6 @@
 // Steps and questions that the page's tests share.
 import json
-import test_tabs { BrowserTab, css, open_tab }
+import test_tabs { BrowserTab, css, open_tab, role, wait }
 import ./frame { Frame }
 import ./rules/piece { Piece }
 import ./rules/vector { Vector }
@@ -78,4 +78,37 @@ pub fn add_hold(tab: BrowserTab, from: Int, counts: Int, button: Str = "Add a ho
 pub fn enter(tab: BrowserTab, field: Str, text: Str) {
   tab.type(field, text)
   tab.press("enter")
+}
+
+pub fn show_cards(tab: BrowserTab) { tab.click(role(:tab, "Dancers’ cards")) }
+
+// What the page has just said. It then waits for that to go.
+pub fn said(tab: BrowserTab) -> Text {
+  message = tab.texts(css(".toast")).join(" ").replace(" ×", "")
+  wait(1m)
+  message
+}
+
+// The stride to each of the chosen file's marks.
+pub fn strides(tab: BrowserTab) -> List<Text> { tab.texts(css(".marks td:last-child span")) }
+
+// Opens the refit's dialog, and types in any side that's given, in meters.
+pub fn open_refit(tab: BrowserTab, width: Str? = none, depth: Str? = none) {
+  tab.click("Refit the stage")
+  if width is some(typed) { tab.type("Width", typed) }
+  if depth is some(typed) { tab.type("Depth", typed) }
+}
+
+pub fn refit_to(tab: BrowserTab, width: Str, depth: Str) {
+  open_refit(tab, width: width, depth: depth)
+  tab.click("Refit")
+}
+
+// Downloads the piece, and opens it in another browser.
+pub fn open_download(tab: BrowserTab) -> BrowserTab {
+  tab.click("Download this piece")
+  other = open_tab("/", browser: "laptop")
+  other.add_file("piece.json", "application/json", tab.downloads()[0].body)
+  other.type(css("input[type=file]"), "piece.json")
+  other
 }

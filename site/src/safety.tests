@@ -1,6 +1,6 @@
 // The tiles, the verdict, a refit's preview and the cards each say whether a piece is safe.
 import test_tabs { BrowserTab, css, role }
-import ./page_helpers { open_with }
+import ./page_helpers { open_refit, open_with, show_cards }
 import ./rules/piece { Piece }
 import ./rules/plan { Pattern }
 import ./rules/tangles { any_tangle }
@@ -19,7 +19,7 @@ fn tiles_call_safe(tab: BrowserTab) -> List<Bool> {
 
 // A refit to the same stage changes nothing.
 fn preview_calls_safe(tab: BrowserTab) -> Bool {
-  tab.click("Refit the stage")
+  open_refit(tab)
   is_safe = tab.has_text(css(".preview"), "Everything would keep to the limits.")
   tab.click("Cancel")
   is_safe
@@ -27,7 +27,7 @@ fn preview_calls_safe(tab: BrowserTab) -> Bool {
 
 // Each is read as if it had been cut out.
 fn cards_call_safe(tab: BrowserTab) -> List<Bool> {
-  tab.click(role(:tab, "Dancers’ cards"))
+  show_cards(tab)
   said = tab.texts(css("article")).map(card => not card.contains("Not safe to dance yet"))
   tab.click(role(:tab, "Floor"))
   said

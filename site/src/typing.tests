@@ -1,7 +1,7 @@
 // What becomes of a number between the typing and the saving.
 import json
 import test_tabs { BrowserTab, css, open_tab, role, wait }
-import ./page_helpers { enter, in_picture, open_with, saved }
+import ./page_helpers { enter, in_picture, open_refit, open_with, saved }
 import ./rules/helpers { gold_down, holding, mark, piece_of, rose_across, trio }
 import ./rules/piece { Piece }
 
@@ -266,8 +266,7 @@ test "nor do they reach a field from behind the refit's dialog" {
   start_over(tab)
   enter(tab, "Cue", "2")
   before = all_shown(tab)
-  tab.click("Refit the stage")
-  tab.type("Width", "7")
+  open_refit(tab, width: "7")
   for _ in 0..4 { tab.press("ctrl+z") }
   expect tab.value("Width") == "10.0"
   tab.click("Cancel")

@@ -1,9 +1,5 @@
-import ./helpers { ten_by_eight }
+import ./helpers { ten_by_eight, track_of }
 import ./track { whole_mm }
-
-fn track_of(places: [(Int, Int)]) -> Track {
-  Track.through(places.map(((x, y)) => ten_by_eight.nearest(x, y)), ten_by_eight)
-}
 
 fn contacts(first: [(Int, Int)], second: [(Int, Int)]) -> List<List<(Int, Int)>> {
   among([track_of(first), track_of(second)])

@@ -5,6 +5,7 @@ import ./lateness { Late }
 import ./offers { Outcome }
 import ./piece { Piece }
 import ./stage { Across, Spot, Stage, Upstage }
+import ./track { Track }
 import ./vector { Vector }
 
 pub const ten_by_eight = Stage { width: 1000, depth: 800 }
@@ -74,6 +75,10 @@ pub fn plain_x(spacing: Spacing) -> Piece {
 // Whether a delay got past the gap and the stride. A test of the crossings asks this, since a brush
 // would refuse most of the delays that a missed crossing lets through.
 pub fn is_in_time(outcome: Outcome) -> Bool { outcome is :offered(_) | :refused(:brush(_)) }
+
+pub fn track_of(places: [(Int, Int)]) -> Track {
+  Track.through(places.map(((x, y)) => ten_by_eight.nearest(x, y)), ten_by_eight)
+}
 
 pub fn line_of(places: [(Int, Int)]) -> List<Vector> {
   places.map(((x, y)) => Vector { x: F64(x), y: F64(y) })

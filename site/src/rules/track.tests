@@ -1,10 +1,6 @@
-import ./helpers { ten_by_eight }
+import ./helpers { ten_by_eight, track_of }
 import ./plan { Pattern }
 import ./tangles { tangle }
-
-fn track_of(places: [(Int, Int)]) -> Track {
-  Track.through(places.map(((x, y)) => ten_by_eight.nearest(x, y)), ten_by_eight)
-}
 
 test "marks in a line make a straight track" {
   track = track_of([(-400, 100), (-100, 100), (400, 100)])

@@ -1,12 +1,10 @@
-import json
 import test_tabs { BrowserTab, css, role }
-import ../page_helpers { enter, open_with, pull }
+import ../page_helpers { enter, open_with, pull, saved, show_cards, strides }
 import ../rules/dance_file { DanceFile }
 import ../rules/helpers {
   diagonal, gold_down, holding, made_late, mark, rose_across, pausing_rose, piece_of, plain_x,
   plus_sign, soloist, trio,
 }
-import ../rules/piece { Piece }
 import ../rules/plan { Pattern }
 import ../rules/tangles { any_tangle }
 import ../rules/track { Track }
@@ -14,8 +12,6 @@ import ../rules/vector { Vector }
 import ../rules/walk { Walk }
 
 with test_tabs
-
-fn show_cards(tab: BrowserTab) { tab.click(role(:tab, "Dancers’ cards")) }
 
 fn lines(tab: BrowserTab, title: Str) -> List<Text> {
   tab.texts(css("[aria-label='{title}'] li > *")).chunks(4).map(parts => parts.join(" | "))
@@ -134,11 +130,10 @@ test "a card doesn't send her on from the middle of a stand, or give her strides
   ])
 
   tab = open_with(piece_of([rose]))
-  strides = tab.texts(css(".marks td:last-child span"))
+  expect strides(tab) == ["50 cm", "0 cm", "0 cm", "50 cm"]
   show_cards(tab)
   expect tab.texts(css("li .count"))[2..5] == ["5", "{middle}", "{until}"]
   expect tasks(tab, "Rose 1")[2..5] == ["Stand still", "Be on C", "Go on from D"]
-  expect strides == ["50 cm", "0 cm", "0 cm", "50 cm"]
 }
 
 // Whether the leader is anywhere but on a cue's spot, in the count that starts at that moment.
@@ -179,7 +174,7 @@ test "a name is kept even if the page is closed while it's still being typed" {
 }
 
 fn saved_names(tab: BrowserTab) -> List<Text> {
-  piece = json.try_decode<Piece>(tab.stored(:local, "piece") else "") else panic("nothing is saved")
+  piece = saved(tab)
   List.filled_by(3, dancer => piece.files[0].name(dancer).trim())
 }
 

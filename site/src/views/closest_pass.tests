@@ -1,6 +1,6 @@
 import json
 import test_tabs { BrowserTab, css, role }
-import ../page_helpers { open_with }
+import ../page_helpers { open_refit, open_with, saved, show_cards }
 import ../rules/helpers { mark, piece_of, plain_x, plus_sign, soloist, trio }
 import ../rules/dance_file { DanceFile }
 import ../rules/piece { Limits, Piece }
@@ -28,7 +28,7 @@ test "files that pass too near are a problem, though their curves never meet" {
   expect tab.texts(css(".closest")) == ["Rose 1 and Gold 1 brush, only 20 cm apart."]
   tab.click("20 cm apart")
   expect tab.value("Moment in the music") == "900"
-  tab.click(role(:tab, "Dancers’ cards"))
+  show_cards(tab)
   expect tab.has_text(css(".alert"), "1 problem to mend. Two dancers would brush each other.")
 }
 
@@ -71,7 +71,7 @@ test "a saved piece that brushes opens unchanged, with a problem to mend" {
 fn says_brush(tab: BrowserTab) -> Bool { tab.texts(css(".verdict.clash .closest")).size == 1 }
 
 fn saved_least_distance(tab: BrowserTab) -> F64 {
-  piece = json.try_decode<Piece>(tab.stored(:local, "piece") else "") else panic("nothing is saved")
+  piece = saved(tab)
   pattern = Pattern.of(piece)
   least_distance(pattern.tracks, pattern.walks(piece)) else F64.infinity()
 }
@@ -120,8 +120,7 @@ test "a curve that's held where its dancers would brush others isn't called safe
 
 test "a refit that would make dancers brush says so before it's made" {
   tab = open_with(passing_files(40, 40))
-  tab.click("Refit the stage")
-  tab.type("Depth", "4")
+  open_refit(tab, depth: "4")
   expect tab.has_text(
     css(".preview"),
     "1 problem to mend. On that stage, two dancers would brush, only 20 cm apart.",
@@ -149,12 +148,11 @@ test "what's said ahead of a drag or a refit never hides a warning that comes af
       expect not was_reassuring
     }
 
-    tab.click("Refit the stage")
-    for side in ["Width", "Depth"] { tab.type(side, "4") }
-    said = ["to mend", "would brush"].map(it => tab.has_text(css(".preview"), it))
+    open_refit(tab, width: "4", depth: "4")
+    warnings = ["to mend", "would brush"].map(it => tab.has_text(css(".preview"), it))
     tab.click("Refit")
-    expect said == [tab.count(css(".verdict.clash")) == 1, says_brush(tab)]
-    if said[1] { tight_refits += 1 } else if is_reassuring(tab) { roomy_refits += 1 }
+    expect warnings == [tab.count(css(".verdict.clash")) == 1, says_brush(tab)]
+    if warnings[1] { tight_refits += 1 } else if is_reassuring(tab) { roomy_refits += 1 }
     tab.close()
   }
 

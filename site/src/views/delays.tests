@@ -1,5 +1,5 @@
 import test_tabs { BrowserTab, css, open_tab, role }
-import ../page_helpers { add_hold, enter, open_with, pull }
+import ../page_helpers { add_hold, enter, open_refit, open_with, pull, show_cards }
 import ../rules/dance_file { Count, DanceFile }
 import ../rules/helpers {
   diagonal, gold_down, holding, made_late, mark, rose_across, pausing_rose, piece_of, plain_x,
@@ -235,9 +235,7 @@ test "a tile that's refused for a gap gives the tightest, and its tip names that
 test "soloists whom a refit sends head on are held back until they have room" {
   gold = soloist(:gold, [mark(200, 250), mark(-200, 550)])
   tab = open_with(piece_of([soloist(:rose, diagonal()), gold]))
-  tab.click("Refit the stage")
-  tab.type("Width", "8.3")
-  tab.type("Depth", "6.6")
+  open_refit(tab, width: "8.3", depth: "6.6")
   expect tab.has_text(css(".preview"), "There would be 1 problem to mend.")
   tab.click("Refit")
   expect verdict(tab) == ["1 problem to mend"]
@@ -409,7 +407,7 @@ test "a hold before a pin lengthens the strides, and a delay can miss it" {
   expect tab.attribute("Delay 10: Misses hold", "data-tip")
     == "Enter on count 11. That’s too late for the first hold."
 
-  tab.click(role(:tab, "Dancers’ cards"))
+  show_cards(tab)
   expect tab.texts(css("[aria-label='Rose 1'] .count")) == ["1", "11", "19", "25"]
   expect tab.texts(css("[aria-label='Rose 1'] .place"))[1] == "1 m SL, 4 m up"
 }
@@ -427,7 +425,7 @@ test "files that hold together zip as they would without it" {
   tab = open_with(piece_of([rose_across(), gold_down()]))
   add_hold(tab, 13, 8, button: "Add to every file")
   expect verdict(tab)[..2] == ["Every crossing zips", "The tightest gap is 2 counts."]
-  tab.click(role(:tab, "Dancers’ cards"))
+  show_cards(tab)
   expect tab.texts(css("[aria-label='Gold 3'] .count"))[0] == "21"
 }
 

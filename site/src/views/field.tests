@@ -1,5 +1,5 @@
 import test_tabs { BrowserTab, css, open_blank_tab, open_tab, wait }
-import ../page_helpers { enter, open_with }
+import ../page_helpers { enter, open_refit, open_with }
 import ../rules/helpers { holding, piece_of, plus_sign, rose_across }
 
 with test_tabs
@@ -75,7 +75,7 @@ test "every field says its name and its range, whatever it refuses, and changes 
   field = each(0..12)
   asked = (on_the_desk() + in_the_refit())[field]
   tab = open_with(plus_sign())
-  if field >= on_the_desk().size { tab.click("Refit the stage") }
+  if field >= on_the_desk().size { open_refit(tab) }
   before = tab.stored(:local, "piece")
 
   // An empty pin is no pin, and not a mistake.
@@ -114,7 +114,7 @@ test "the page has no number field but those" {
   var piece = plus_sign()
   piece.files[1] = holding(piece.files[1], 7, 8)
   tab = open_with(piece)
-  tab.click("Refit the stage")
+  open_refit(tab)
   expect tab.count(css("input[inputmode]"))
     == on_the_desk().size + in_the_refit().size + 2 * for_a_hold("Hold").size
 }

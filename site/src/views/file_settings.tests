@@ -1,5 +1,5 @@
 import test_tabs { BrowserTab, css, open_tab, role, wait }
-import ../page_helpers { enter, open_with, places }
+import ../page_helpers { enter, open_download, open_with, places, refit_to, said }
 import ../rules/helpers { made_late, piece_of, rose_across }
 
 with test_tabs
@@ -7,13 +7,6 @@ with test_tabs
 // How late the second and the third dancer are.
 fn late(tab: BrowserTab, file: Str = "Rose") -> List<Text> {
   [2, 3].map(place => tab.value("{file} {place} late by"))
-}
-
-// What the page has just said. It then waits for that to go.
-fn said(tab: BrowserTab) -> Text {
-  message = tab.texts(css(".toast")).join(" ").replace(" ×", "")
-  wait(1m)
-  message
 }
 
 fn open_with_last_late() -> BrowserTab {
@@ -68,19 +61,12 @@ test "she stays late through a reload, a download, a cue, a delay and a refit" {
   tab.reload()
   expect late(tab) == ["0", "8"]
 
-  tab.click("Download this piece")
-  other = open_tab("/", browser: "laptop")
-  other.add_file("piece.json", "application/json", tab.downloads()[0].body)
-  other.type(css("input[type=file]"), "piece.json")
-  expect late(other) == ["0", "8"]
+  expect late(open_download(tab)) == ["0", "8"]
 
   enter(tab, "Cue", "3")
   tab.click("Delay 1: Clear")
   expect tab.texts(css(".flag"))[0] == "enter 4" and late(tab) == ["0", "8"]
-  tab.click("Refit the stage")
-  tab.type("Width", "8")
-  tab.type("Depth", "6")
-  tab.click("Refit")
+  refit_to(tab, "8", "6")
   expect tab.is_visible("Upstage · 8 m wide × 6 m deep") and late(tab) == ["0", "8"]
 }
 

@@ -1,5 +1,7 @@
 import test_tabs { BrowserTab, css, open_tab, role, wait }
-import ../page_helpers { add_hold, enter, open_with, places }
+import ../page_helpers {
+  add_hold, enter, open_download, open_with, places, refit_to, said, show_cards,
+}
 import ../rules/helpers { holding, piece_of, rose_across }
 
 with test_tabs
@@ -10,13 +12,6 @@ fn rows(tab: BrowserTab) -> List<Text> {
   List.filled_by(ends.size, i => {
     "{tab.value("Hold {i + 1} from")} + {tab.value("Hold {i + 1} for")} = {ends[i]}"
   })
-}
-
-// What the page has just said. It then waits for that to go.
-fn said(tab: BrowserTab) -> Text {
-  message = tab.texts(css(".toast")).join(" ").replace(" ×", "")
-  wait(1m)
-  message
 }
 
 fn open_held() -> BrowserTab { open_with(piece_of([holding(rose_across(), 7, 8)])) }
@@ -88,7 +83,7 @@ test "a hold for every file is one step, and none gets it if any refuses it" {
   expect tab.texts(css(".tile small")) == tiles and tab.texts(css(".tile.best strong")) == ["+4"]
   expect tab.is_visible("The tightest gap is 1.43 counts.")
 
-  tab.click(role(:tab, "Dancers’ cards"))
+  show_cards(tab)
   expect tab.texts(css("[aria-label='Rose 8'] .holds .count")) == ["33", "41"]
   expect tab.texts(css("[aria-label='Gold 8'] .holds")) == []
   expect tab.texts(css("[aria-label='Gold 8'] li:first-child .count")) == ["41"]
@@ -107,16 +102,9 @@ test "a hold for every file is one step, and none gets it if any refuses it" {
 test "a hold is kept by a reload, a download, a refit, a cue, a search and a mirror image" {
   tab = open_held()
   tab.reload()
-  tab.click("Download this piece")
-  other = open_tab("/", browser: "laptop")
-  other.add_file("piece.json", "application/json", tab.downloads()[0].body)
-  other.type(css("input[type=file]"), "piece.json")
-  expect rows(other) == ["7 + 8 = 15"]
+  expect rows(open_download(tab)) == ["7 + 8 = 15"]
 
-  tab.click("Refit the stage")
-  tab.type("Width", "8")
-  tab.type("Depth", "6")
-  tab.click("Refit")
+  refit_to(tab, "8", "6")
   tab.click("Delay 2: Clear")
   enter(tab, "Cue", "3")
   tab.click("Find the best entries")

@@ -1,5 +1,5 @@
 import test_tabs { BrowserTab, css, role }
-import ../page_helpers { enter, open_with, saved_marks }
+import ../page_helpers { enter, open_with, saved_marks, strides }
 import ../rules/helpers { mark, piece_of, plus_sign, trio }
 
 with test_tabs
@@ -10,8 +10,6 @@ fn open_line() -> BrowserTab {
     trio(:rose, [mark(-400, 250), mark(-180, 250), mark(0, 250), mark(400, 250)]),
   ]))
 }
-
-fn strides(tab: BrowserTab) -> List<Text> { tab.texts(css(".marks td:last-child span")) }
 
 test "each mark is listed with its place, the leader's count and her stride" {
   tab = open_line()

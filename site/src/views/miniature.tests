@@ -1,5 +1,5 @@
 import test_tabs { BoundingBox, BrowserTab, css, open_tab, role }
-import ../page_helpers { add_hold, enter, open_with }
+import ../page_helpers { add_hold, enter, open_with, show_cards }
 import ../rules/helpers { holding, mark, piece_of, trio }
 
 with test_tabs
@@ -26,7 +26,7 @@ test "in the first example, a hold's count and its spot can be read beside a mar
   }
 
   add_hold(tab, 21, 8, button: "Add to every file")
-  tab.click(role(:tab, "Dancers’ cards"))
+  show_cards(tab)
   for title in ["Rose 1", "Rose 4"] {
     expect tab.texts(css("[aria-label='{title}'] .hold")) == ["on 21"]
     expect boxes(tab, title, ".spot").size == 1 and is_readable(tab, title)
@@ -38,7 +38,7 @@ test "in the first example, a hold's count and its spot can be read beside a mar
 test "a hold that's right on a mark leaves its letter readable" {
   rose = trio(:rose, [mark(-400, 400), mark(0, 400, pin: 9), mark(400, 400)])
   tab = open_with(piece_of([holding(holding(rose, 9, 2), 12, 2)]))
-  tab.click(role(:tab, "Dancers’ cards"))
+  show_cards(tab)
   expect tab.texts(css("[aria-label='Rose 1'] .hold")) == ["on 9", "on 12"]
   expect ["Rose 1", "Rose 2", "Rose 3"].all(title => is_readable(tab, title))
   counts = boxes(tab, "Rose 1", ".hold text")

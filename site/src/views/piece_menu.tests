@@ -1,5 +1,5 @@
 import test_tabs { css, open_tab }
-import ../page_helpers { open_with, saved_marks }
+import ../page_helpers { open_download, open_with, saved_marks }
 import ../rules/helpers { plus_sign }
 
 with test_tabs
@@ -27,13 +27,10 @@ test "starting afresh can be undone" {
 test "a downloaded piece opens in another browser, and any other file is turned away" {
   tab = open_with(plus_sign(gold_pin: 17))
   tab.click("Delay 4: Zipper")
-  tab.click("Download this piece")
-
-  other = open_tab("/", browser: "laptop")
-  other.add_file("piece.json", "application/json", tab.downloads()[0].body)
-  other.add_file("notes.json", "application/json", `{"stage":{"width":1,"depth":1}}`.bytes)
-  other.type(css("input[type=file]"), "piece.json")
+  other = open_download(tab)
   expect other.texts(css(".flag")) == ["enter 5", "count 17"]
+
+  other.add_file("notes.json", "application/json", `{"stage":{"width":1,"depth":1}}`.bytes)
   other.type(css("input[type=file]"), "notes.json")
   expect other.is_visible("That isn’t a piece that was downloaded from this page.")
   expect other.texts(css(".flag")) == ["enter 5", "count 17"]

@@ -1,12 +1,12 @@
 import test_tabs { BrowserTab, css }
-import ../page_helpers { open_with, saved_marks }
+import ../page_helpers { open_refit, open_with, saved_marks }
 import ../rules/helpers { plus_sign }
 
 with test_tabs
 
 fn open_dialog() -> BrowserTab {
   tab = open_with(plus_sign(gold_pin: 13))
-  tab.click("Refit the stage")
+  open_refit(tab)
   tab
 }
 
@@ -45,6 +45,6 @@ test "a size that's missing or impossible changes nothing, and is forgotten at C
   }
 
   tab.click("Cancel")
-  tab.click("Refit the stage")
+  open_refit(tab)
   expect tab.value("Width") == "10.0" and saved_marks(tab, 0) == [(-400, 400), (400, 400)]
 }
