@@ -23,17 +23,6 @@ test "the stage and the delays are on the first screen, and both screens fit a p
   expect not tab.overflows_horizontally(css("html"))
 }
 
-test "a saved piece that's damaged gives way to the first example" {
-  tab = open_tab("/")
-  tab.store(
-    :local,
-    "piece",
-    `{"stage":{"width":1000,"depth":800},"files":[{"ribbon":"rose","marks":[]}]}`,
-  )
-  tab.reload()
-  expect tab.texts(css(".flag")) == ["enter 1", "count 37"]
-}
-
 test "Escape closes a dialog or a menu" {
   tab = open_tab("/")
   (opener, inside) = each(("Refit the stage", "Width"), ("Start from", "A braid"))

@@ -112,3 +112,26 @@ pub fn open_download(tab: BrowserTab) -> BrowserTab {
   other.type(css("input[type=file]"), "piece.json")
   other
 }
+
+pub fn offered(tab: BrowserTab) -> List<Text> {
+  tab.texts(css(".tile[aria-disabled=false] strong"))
+}
+
+pub fn captions(tab: BrowserTab) -> List<Text> { tab.texts(css(".tile small")) }
+
+pub fn verdict(tab: BrowserTab) -> List<Text> {
+  tab.texts(css(".verdict :is(h2, p):not(.closest, .hint)"))
+}
+
+// So many tiles in a row with each caption.
+pub fn tiles(rows: [(Int, Str)]) -> List<Text> {
+  rows.flat_map(((count, caption)) => List.filled(count, "{caption}"))
+}
+
+// How far the curve gets from the straight line from A to B, in centimeters.
+pub fn swing(tab: BrowserTab) -> F64 {
+  piece = saved(tab)
+  (a, b) = (piece.files[0].marks[0].spot, piece.files[0].marks[1].spot)
+  curve = drawn_curve(tab)
+  curve.map(place => place.distance_to_segment(Vector.of(a), Vector.of(b))).max() else panic("none")
+}

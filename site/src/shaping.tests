@@ -1,6 +1,6 @@
 import test_tabs { css, role }
-import ./page_helpers { in_picture, open_with, places, point_at, saved_marks }
-import ./rules/helpers { mark, pausing_rose, piece_of, plus_sign, trio }
+import ./page_helpers { in_picture, open_with, places, point_at, saved_marks, swing }
+import ./rules/helpers { four_in_line, mark, pausing_rose, piece_of, plus_sign, soloist, trio }
 import ./rules/plan { Pattern }
 import ./rules/tangles { tangle }
 import ./rules/vector { rounded }
@@ -81,6 +81,21 @@ test "the keys move and remove a mark, but leave an entry and an exit" {
   tab.press_in("Mark A", "delete")
   expect saved_marks(tab, 0) == [(5, 445), (400, 0)]
   expect tab.has_text(css(".toast"), "needs an entry and an exit")
+}
+
+test "the keys alone can add a mark after any other, and go on to move it" {
+  tab = open_with(four_in_line())
+  tab.focus("Mark A")
+  for key in ["tab", "tab", "+", "shift+up"] { tab.press(key) }
+  expect saved_marks(tab, 0) == [(-400, 250), (-180, 250), (0, 250), (200, 300), (400, 250)]
+}
+
+test "a new mark leaves a way there and back straight, and its exit on its count" {
+  tab = open_with(piece_of([soloist(:rose, [mark(-400, 700), mark(395, 150), mark(-400, 700)])]))
+  expect tab.attribute("Count at C", "placeholder") == "40"
+  tab.press_in("Mark B", "+")
+  expect saved_marks(tab, 0).size == 4 and swing(tab) <= 10.0
+  expect tab.attribute("Count at D", "placeholder") == "40"
 }
 
 test "a press on two marks that share a spot takes the one that's drawn on top" {

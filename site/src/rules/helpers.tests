@@ -53,6 +53,11 @@ pub fn plus_sign(gold_pin: Count? = none) -> Piece {
   ])
 }
 
+// Rose goes a straight 8 m from stage right to stage left, with marks at 2.2 m and at 4 m.
+pub fn four_in_line() -> Piece {
+  piece_of([trio(:rose, [mark(-400, 250), mark(-180, 250), mark(0, 250), mark(400, 250)])])
+}
+
 // A straight 10 m, from upstage right to downstage left.
 pub fn diagonal() -> List<Mark> { [mark(-400, 700), mark(400, 100)] }
 
@@ -70,6 +75,14 @@ pub fn pausing_rose(from: Count? = 5, to: Count? = 7) -> DanceFile {
 pub fn plain_x(spacing: Spacing) -> Piece {
   rose = DanceFile { ..trio(:rose, [mark(-400, 200), mark(400, 600)]), spacing }
   piece_of([copy rose, rose.mirrored(:gold)])
+}
+
+// Rose goes 8 m across, 4 m up, from count 1 to count 17. Gold comes the other way.
+pub fn head_on(gold_up: Upstage, gold_cue: Count = 1) -> Piece {
+  piece_of([
+    soloist(:rose, [mark(-400, 400), mark(400, 400)]),
+    DanceFile { ..soloist(:gold, [mark(400, gold_up), mark(-400, gold_up)]), cue: gold_cue },
+  ])
 }
 
 // Whether a delay got past the gap and the stride. A test of the crossings asks this, since a brush

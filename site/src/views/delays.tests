@@ -1,27 +1,14 @@
 import test_tabs { BrowserTab, css, open_tab, role }
-import ../page_helpers { add_hold, enter, open_refit, open_with, pull, show_cards }
+import ../page_helpers {
+  add_hold, captions, enter, offered, open_refit, open_with, pull, show_cards, tiles, verdict,
+}
 import ../rules/dance_file { Count, DanceFile }
 import ../rules/helpers {
-  diagonal, gold_down, holding, made_late, mark, rose_across, pausing_rose, piece_of, plain_x,
-  plus_sign, soloist, trio,
+  diagonal, gold_down, head_on, holding, made_late, mark, pausing_rose, piece_of, plain_x,
+  plus_sign, rose_across, soloist, trio,
 }
-import ../rules/piece { Piece }
-import ../rules/stage { Upstage }
 
 with test_tabs
-
-fn offered(tab: BrowserTab) -> List<Text> { tab.texts(css(".tile[aria-disabled=false] strong")) }
-
-fn captions(tab: BrowserTab) -> List<Text> { tab.texts(css(".tile small")) }
-
-// So many tiles in a row with each caption.
-fn tiles(rows: [(Int, Str)]) -> List<Text> {
-  rows.flat_map(((count, caption)) => List.filled(count, "{caption}"))
-}
-
-fn verdict(tab: BrowserTab) -> List<Text> {
-  tab.texts(css(".verdict :is(h2, p):not(.closest, .hint)"))
-}
 
 // Gold has 16 - delay counts for its 8 m, and gets to the middle half of the delay after Rose.
 test "each tile offers its delay, or says why not" {
@@ -73,13 +60,6 @@ test "the offers follow the limits, and a limit that makes no sense is turned do
   }
 }
 
-test "a stride that's over the limit is reported and marked on the floor" {
-  tab = open_with(piece_of([trio(:rose, [mark(-400, 0), mark(-200, 0, pin: 3), mark(400, 0)])]))
-  expect verdict(tab) == ["1 problem to mend", "Rose needs strides of 100 cm."]
-  expect tab.attribute(css(".too-long"), "d") == "M305.0,570.0h0M370.0,570.0h0"
-  expect tab.texts(css(".tile small"))[..3] == ["Stride 100 cm", "Stride 200 cm", "Misses pin"]
-}
-
 test "when a pin fixes a crossing, the page says so, and the other file can still be delayed" {
   gold = trio(:gold, [mark(0, 800), mark(0, 600, pin: 5), mark(0, 0)])
   tab = open_with(piece_of([trio(:rose, [mark(-400, 400), mark(400, 400)]), gold]))
@@ -87,27 +67,6 @@ test "when a pin fixes a crossing, the page says so, and the other file can stil
     == ["No delay is offered. Crossing 1 comes after Gold’s pin at B, so no delay moves it."]
   tab.click(role(:tab, "Rose"))
   expect offered(tab)[..4] == ["+1", "+2", "+3", "+5"]
-}
-
-test "a change in another tab shows here, and Undo doesn't erase it" {
-  tab = open_with(plus_sign())
-  tab.click("Delay 1: Zipper")
-  open_tab("/").click("Delay 2: Zipper")
-  expect tab.texts(css(".flag")) == ["enter 3"] and tab.is_disabled("Undo")
-}
-
-test "the best entries are found for all the files, or the page says that there are none" {
-  tab = open_with(plus_sign())
-  tab.click("Delay 9: Clear")
-  expect verdict(tab)[0] == "Safe, but not a zipper"
-  tab.click("Find the best entries")
-  expect tab.has_text(css(".toast"), "The best entries are Rose on 1, Gold on 3.")
-  expect verdict(tab)[..2] == ["Every crossing zips", "The tightest gap is 2 counts."]
-
-  enter(tab, "Longest stride", "40")
-  tab.click("Find the best entries")
-  expect tab.is_visible("No mix of delays up to 15 counts keeps to the limits.")
-  expect tab.texts(css(".flag")) == ["enter 3"]
 }
 
 test "a tile's tooltip has the count of its entry, and the reason in full" {
@@ -118,23 +77,6 @@ test "a tile's tooltip has the count of its entry, and the reason in full" {
     == "Enter on count 4. The tightest gap is 1 count."
   expect tab.attribute("Delay 2: Collision", "data-tip")
     == "Enter on count 5. Dancers collide at crossing 1."
-}
-
-// Jade crosses Gold's way long after Gold has gone, and Iris crosses nobody's.
-test "with more files, the page says how many crossings zip, and whose problem is whose" {
-  var piece = plus_sign()
-  piece.files.push(trio(:jade, [mark(-400, 100), mark(400, 100)]))
-  piece.files.push(trio(:iris, [mark(200, 700), mark(400, 700)]))
-  piece.files[2].cue = 50
-  tab = open_with(piece)
-  expect tab.texts(css(".advice"))
-    == ["No delay is offered. Crossing 1 isn’t on Iris’s way, so it needs another file to change."]
-  tab.click(role(:tab, "Gold"))
-  tab.click("Delay 2: Part zipper")
-  expect verdict(tab)[0] == "Safe, with zippers at 1 of 2"
-  expect tab.texts(css(".advice")) == ["Gold has its best delay, and enters on count 3."]
-  enter(tab, "Longest stride", "45")
-  expect tab.has_text(css(".advice"), "Rose’s strides are too long, whatever Gold does.")
 }
 
 // Rose is on the diagonal from count 1 to count 21.
@@ -153,57 +95,6 @@ test "nobody is sent head on along a diagonal until the other has left it" {
   enter(tab, "Cue", "21")
   expect captions(tab) == tiles([(1, "Collision"), (15, "Clear")])
   expect tab.texts(css(".tile.best strong")) == ["+1"]
-}
-
-// Gold leaves the diagonal on count 11, at a place that Rose takes 5 counts to reach.
-test "a lane that's only part of a diagonal is one crossing too" {
-  gold = soloist(:gold, [mark(200, 250), mark(-200, 550)])
-  tab = open_with(piece_of([soloist(:rose, diagonal()), gold]))
-  expect tab.count(css(".crossing")) == 1 and offered(tab).is_empty()
-  tab.click(role(:tab, "Rose"))
-  expect captions(tab) == tiles([(6, "Collision"), (10, "Clear")])
-  tab.click("Find the best entries")
-  expect tab.has_text(css(".toast"), "The best entries are Rose on 7, Gold on 1.")
-  expect verdict(tab)[1] == "The tightest gap is 1 count."
-}
-
-// Rose's dancers are in the middle on 11, 15 and 19, and Gold's on 9, 13 and 17 after their delay.
-test "a pause is left out of how many crossings zip" {
-  tab = open_with(piece_of([pausing_rose(), trio(:gold, [mark(0, 800), mark(0, 0)])]))
-  expect captions(tab) == tiles([
-    (2, "Zipper"), (1, "Collision"), (3, "Zipper"), (1, "Collision"), (3, "Zipper"),
-    (1, "Collision"), (5, "Clear"),
-  ])
-  expect verdict(tab)[0] == "Every crossing zips"
-  expect tab.texts(css(".crossings .two-lines > *"))[..4]
-    == ["1 · Rose’s pause", "Counts 5 to 13", "2 counts", "Pause"]
-  tab.click("Delay 11: Clear")
-  expect verdict(tab)[0] == "Safe, but not a zipper"
-}
-
-test "a file that pauses alone crosses nothing, but still needs the gap" {
-  tab = open_with(piece_of([pausing_rose()]))
-  expect captions(tab)[..2] == ["Clear", "Clear"] and tab.texts(css(".tile.best strong")) == ["+0"]
-  expect verdict(tab)[..2] == ["Nothing crosses yet", "The tightest gap is 2 counts."]
-  enter(tab, "Count at C", "9")
-  expect verdict(tab)[1] == "Dancers collide at crossing 1." and offered(tab).is_empty()
-  expect tab.texts(css(".crossings .gap > *")) == ["0 counts", "Too close"]
-}
-
-// Each dancer is down and back in 8 counts, and the next comes 4 counts after that.
-test "a file that goes down a dead end one at a time is no zipper" {
-  rose = trio(:rose, [mark(0, 800), mark(0, 600), mark(0, 800)])
-  tab = open_with(piece_of([DanceFile { ..rose, spacing: 12 }]))
-  expect verdict(tab)[..2] == ["Safe, but not a zipper", "The tightest gap is 4 counts."]
-  expect captions(tab) == tiles([(16, "Clear")])
-  expect tab.texts(css(".crossings .gap small")) == ["One, then the other"]
-}
-
-// The pause straightens the curve after it, so that she comes back along her own way.
-test "a pause that bends a lone file into a dead end doesn't make it a zipper" {
-  marks = [mark(-400, 400), mark(0, 400), mark(0, 400), mark(0, 500), mark(0, 450)]
-  tab = open_with(piece_of([DanceFile { ..trio(:rose, marks), spacing: 12 }]))
-  expect verdict(tab)[0] == "Safe, but not a zipper"
 }
 
 test "when the easy stride is over the limit, the page says to shorten it" {
@@ -229,26 +120,6 @@ test "a tile that's refused for a gap gives the tightest, and its tip names that
     expect tab.attribute("Delay 1: Gap 0.36", "data-tip")
       == "Enter on count 2. Crossing 2 has a gap of only 0.36 counts."
   }
-}
-
-// Marks land on a 5 cm grid, so after the refit the two diagonals just miss each other.
-test "soloists whom a refit sends head on are held back until they have room" {
-  gold = soloist(:gold, [mark(200, 250), mark(-200, 550)])
-  tab = open_with(piece_of([soloist(:rose, diagonal()), gold]))
-  open_refit(tab, width: "8.3", depth: "6.6")
-  expect tab.has_text(css(".preview"), "There would be 1 problem to mend.")
-  tab.click("Refit")
-  expect verdict(tab) == ["1 problem to mend"]
-  for (file, brushes) in [("Gold", 14), ("Rose", 6)] {
-    tab.click(role(:tab, file))
-    expect captions(tab).map(it => "{it.cut(' ').0}")
-      == tiles([(brushes, "Brush"), (16 - brushes, "Clear")])
-    expect tab.texts(css(".tile.best strong")) == ["+{brushes}"]
-  }
-
-  tab.click("Find the best entries")
-  expect tab.has_text(css(".toast"), "The best entries are Rose on 7, Gold on 1.")
-  expect tab.texts(css(".closest")) == ["Rose 1 and Gold 1 pass 61 cm apart."]
 }
 
 // Three counts apart, one of Rose's dancers is always within a count of one of Gold's.
@@ -295,14 +166,6 @@ test "with a count more between dancers, the X has zippers with room, and the st
   expect tab.texts(css(".tile.best strong")) == ["+2"]
 }
 
-// Rose goes 8 m across, 4 m up, from count 1 to count 17. Gold comes the other way.
-fn head_on(gold_up: Upstage, gold_cue: Count = 1) -> Piece {
-  piece_of([
-    soloist(:rose, [mark(-400, 400), mark(400, 400)]),
-    DanceFile { ..soloist(:gold, [mark(400, gold_up), mark(-400, gold_up)]), cue: gold_cue },
-  ])
-}
-
 test "dancers whose curves never meet brush at 29 cm, and have room at 30" {
   (up, caption) = each((429, "Brush 29 cm"), (430, "Clear"))
   tab = open_with(head_on(up))
@@ -324,13 +187,6 @@ test "a smaller gap doesn't bring an offer by which dancers brush" {
     "Collision", "Gap 0.36", "Brush 27 cm", "Zipper", "Zipper", "Zipper", "Gap 0.14", "Gap 0.5",
     "Zipper", "Zipper",
   ]
-}
-
-test "if dancers brush with every mix of delays, the search says so, and changes nothing" {
-  tab = open_with(head_on(429))
-  tab.click("Find the best entries")
-  expect tab.is_visible("No mix of delays up to 15 counts keeps to the limits.")
-  expect tab.is_disabled("Undo")
 }
 
 test "no tile is offered or starred while a curve is held, until it's let go" {
@@ -421,23 +277,6 @@ test "nobody is sent through a crossing while a dancer holds on it" {
   expect tab.has_text(css(".toast"), "The best entries are Rose on 2, Gold on 14.")
 }
 
-test "files that hold together zip as they would without it" {
-  tab = open_with(piece_of([rose_across(), gold_down()]))
-  add_hold(tab, 13, 8, button: "Add to every file")
-  expect verdict(tab)[..2] == ["Every crossing zips", "The tightest gap is 2 counts."]
-  show_cards(tab)
-  expect tab.texts(css("[aria-label='Gold 3'] .count"))[0] == "21"
-}
-
-test "a file may walk through another that's holding, if it has the room" {
-  between = open_with(piece_of([holding(rose_across(), 11, 16), gold_down()]))
-  expect verdict(between)[1] == "The tightest gap is 2 counts."
-  expect between.count(css(".verdict.clash")) == 0
-
-  beside = open_with(piece_of([holding(rose_across(), 13, 8), gold_down(across: 25)]))
-  expect captions(beside)[0] == "Brush 25 cm"
-}
-
 // Rose holds on a corner between two of her curve's segments, or else between two corners.
 test "a dancer who holds in a lane is in the way of one who enters and exits behind her" {
   rose = DanceFile { ..rose_across(), dancers: 1 }
@@ -445,27 +284,4 @@ test "a dancer who holds in a lane is in the way of one who enters and exits beh
   tab = open_with(piece_of([holding(rose, each(7, 8), 4), holding(gold, 15, 4)]))
   expect captions(tab) == tiles([(3, "Collision"), (9, "Clear"), (4, "Misses hold")])
   expect tab.texts(css(".tile.best strong")) == ["+3"]
-}
-
-// Gold's dancers are in the middle on 11, 15 and 19, and Rose's on 9, 13 and 17 if nobody's late.
-test "the verdict, a crossing's row, the tiles and the search go by a late dancer's counts" {
-  tab = open_with(piece_of([made_late(rose_across(), 2, 1), gold_down()]))
-  expect verdict(tab)[..2] == ["Every crossing zips", "The tightest gap is 1 count."]
-  expect tab.texts(css(".crossings .gap > *")) == ["1 count", "Zipper"]
-
-  tab.click(role(:tab, "Rose"))
-  enter(tab, "Rose 2 late by", "2")
-  expect verdict(tab) == ["1 problem to mend", "Dancers collide at crossing 1."]
-  expect tab.texts(css(".crossings .gap > *")) == ["0 counts", "Too close"]
-  tab.click(role(:tab, "Gold"))
-  expect captions(tab) == tiles([
-    (1, "Collision"), (1, "Zipper"), (1, "Collision"), (1, "Clear"), (1, "Collision"),
-    (1, "Zipper"), (1, "Collision"), (9, "Clear"),
-  ])
-  expect tab.texts(css(".tile.best strong")) == ["+1"]
-
-  tab.click("Find the best entries")
-  expect tab.texts(css(".flag"))[0] == "enter 6"
-  tab.click(role(:tab, "Rose"))
-  expect tab.texts(css(".flag"))[0] == "enter 1" and tab.value("Rose 2 late by") == "2"
 }

@@ -1,8 +1,31 @@
 import test_tabs { BrowserTab, css, open_tab, role, wait }
 import ../page_helpers { enter, open_download, open_with, places, refit_to, said }
-import ../rules/helpers { made_late, piece_of, rose_across }
+import ../rules/helpers { made_late, piece_of, plus_sign, rose_across }
 
 with test_tabs
+
+test "a file's settings change that file alone, even if its field is left by choosing another" {
+  tab = open_with(plus_sign())
+  enter(tab, "Spacing", "2")
+  enter(tab, "Easy stride", "40")
+  tab.type("Dancers", "5")
+  tab.click(role(:tab, "Rose"))
+  expect ["Dancers", "Spacing", "Easy stride"].map(it => tab.value(it)) == ["3", "4", "50"]
+  tab.click(role(:tab, "Gold"))
+  expect ["Dancers", "Spacing", "Easy stride"].map(it => tab.value(it)) == ["5", "2", "40"]
+
+  // Gold's last dancer enters on count 9, and takes 20 steps.
+  expect tab.attribute("Moment in the music", "max") == "2900"
+}
+
+test "a cue is a whole count before the first pin, and a new one clears the delay" {
+  tab = open_with(plus_sign(gold_pin: 17))
+  tab.click("Delay 4: Zipper")
+  enter(tab, "Cue", each("1.5", "0", "17"))
+  expect tab.texts(css(".flag")) == ["enter 5", "count 17"]
+  enter(tab, "Cue", "3")
+  expect tab.texts(css(".flag")) == ["enter 3", "count 17"]
+}
 
 // How late the second and the third dancer are.
 fn late(tab: BrowserTab, file: Str = "Rose") -> List<Text> {

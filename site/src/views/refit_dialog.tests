@@ -1,6 +1,6 @@
 import test_tabs { BrowserTab, css }
-import ../page_helpers { open_refit, open_with, saved_marks }
-import ../rules/helpers { plus_sign }
+import ../page_helpers { open_refit, open_with, refit_to, saved_marks, strides, swing }
+import ../rules/helpers { mark, piece_of, plus_sign, soloist }
 
 with test_tabs
 
@@ -47,4 +47,25 @@ test "a size that's missing or impossible changes nothing, and is forgotten at C
   tab.click("Cancel")
   open_refit(tab)
   expect tab.value("Width") == "10.0" and saved_marks(tab, 0) == [(-400, 400), (400, 400)]
+}
+
+fn open_down_and_halfway_back() -> BrowserTab {
+  var piece = piece_of([soloist(:rose, [mark(-400, 700), mark(400, 100), mark(0, 400, pin: 31)])])
+  piece.limits.stride = 50
+  open_with(piece)
+}
+
+test "a way down a diagonal and halfway back stays straight on a smaller stage, and back again" {
+  tab = open_down_and_halfway_back()
+  refit_to(tab, "9", "7")
+  expect swing(tab) <= 10.0
+  expect strides(tab) == ["45 cm", "45 cm"] and tab.count(css(".verdict.clash")) == 0
+  refit_to(tab, "10", "8")
+  expect swing(tab) <= 10.0
+}
+
+test "it does where its marks need no rounding, too" {
+  tab = open_down_and_halfway_back()
+  refit_to(tab, "8", "6")
+  expect swing(tab) <= 10.0 and strides(tab) == ["40 cm", "40 cm"]
 }
