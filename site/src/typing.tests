@@ -201,7 +201,7 @@ test "every field's number is saved or refused as it is by Enter, if the field i
   expect lost_by(field, number, [:tap(:another_curve), :reload]) == []
 }
 
-test "and so is that of each kind of field, however it's left" {
+test "each kind of field saves or refuses its number as it does at Enter, however it's left" {
   set_time_limit(3m)
   (field, number) =
     each(("Cue", "2"), ("Hold 1 from", "4"), ("Count at C", "30"), ("Count at this mark", "12"))
@@ -234,7 +234,7 @@ fn undone(field: Str, number: Str, by_keys: Bool) -> List<(Piece, List<Text>)> {
 
 const for_a_new_hold: List<(Text, Text)> = [("Hold from", "30"), ("Hold for", "4")]
 
-test "after Enter in any field, the keys do just what Undo and Redo do" {
+test "after Enter in any field, Ctrl+Z and Ctrl+Shift+Z do just what Undo and Redo do" {
   set_time_limit(2m)
   (field, number) = (entries + for_a_new_hold)[each(0..16)]
   by_buttons = undone(field, number, false)
@@ -242,7 +242,7 @@ test "after Enter in any field, the keys do just what Undo and Redo do" {
   expect undone(field, number, true) == by_buttons
 }
 
-test "before Enter, they take back the typing and nothing else, however often they're pressed" {
+test "before Enter, any run of Ctrl+Z and Ctrl+Shift+Z takes back the typing and nothing else" {
   set_time_limit(2m)
   (field, number) = (entries + for_a_new_hold)[each(0..16)]
   tab = open_tab("/")
@@ -261,7 +261,7 @@ test "before Enter, they take back the typing and nothing else, however often th
   expect all_shown(tab) == before
 }
 
-test "nor do they reach a field from behind the refit's dialog" {
+test "Ctrl+Z in the refit's dialog doesn't reach the piece or the fields behind it" {
   tab = open_tab("/")
   start_over(tab)
   enter(tab, "Cue", "2")

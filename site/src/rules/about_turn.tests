@@ -78,7 +78,7 @@ test "a way turns straight back if it comes back within 10 cm and 30 degrees of 
 }
 
 // These are the lengths that it had before there was any leeway.
-test "a way that comes back wider than that keeps its round turn" {
+test "a way that comes back 15 cm off its line keeps its round turn" {
   spots = way([(-400, 400), (400, 400), (0, 415)]).files[0].marks.map(it => it.spot)
   expect Track.through(spots, helpers.ten_by_eight).marks_along == [0, 10191, 15291]
 }

@@ -191,7 +191,7 @@ test "each point of a long lane is paired with the other file's point beside it"
   check_pairing(Pattern.of(tangle(seed, most_files: 2)))
 }
 
-test "so is each point of a lane whose two curves slowly draw apart" {
+test "each point of a lane whose curves slowly draw apart is paired with the one beside it" {
   start = [mark(-180, 200), mark(-200, 200)]
   check_pairing(Pattern.of(piece_of([
     soloist(:rose, start + [mark(-500, 500)]),

@@ -6,7 +6,7 @@ test "a dancer can only be as late as leaves her a count ahead of the next" {
   expect rose_across().with_late(2, 8).with_late(1, 8).late == [0, 8, 8]
 }
 
-test "nobody catches up with her by being less late, following closer or joining the file" {
+test "nobody catches up with a late dancer by being less late, following closer or joining the file" {
   both = made_late(made_late(rose_across(), 3, 8), 2, 6)
   expect both.with_late(2, 3).late == [0, 6, 3]
   expect both.with_late(2, 2) fails CaughtUp { dancer: 1 }

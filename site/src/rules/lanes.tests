@@ -168,7 +168,7 @@ test "a lane is found between the corners of long curves, if it's a meter long" 
   expect (along[along.size - 1] - along[0] - length).abs() <= 1
 }
 
-test "a curve that's shared is one lane too, and nobody is sent head on along it" (
+test "a curve that's shared is one lane, and nobody is sent head on along it" (
   from: Slope,
   by_way_of: (Slope, Slope),
   to: Slope,

@@ -135,7 +135,7 @@ fn Straight.file(self, ribbon: Ribbon, take marks: List<Mark>) -> DanceFile {
   DanceFile { ribbon, marks, dancers: @dancers, spacing: @spacing }
 }
 
-test "the offers agree with the model, wherever rounding couldn't decide" (
+test "two straight files get the offers of a plain model, wherever rounding couldn't decide" (
   across: Straight,
   down: Straight,
   quarters: Few,
@@ -168,7 +168,7 @@ fn best_of(gaps: [List<Int>]) -> Int? {
   }))
 }
 
-test "those gaps are compared in quarters from the tightest up, and one fewer counts as widest" {
+test "threaded gaps are compared in quarters from the tightest up, and one fewer counts as widest" {
   expect best_of([[800, 100], [200, 200]]) == 1
   expect best_of([[300, 100], [100, 325]]) == 1
   expect best_of([[300, 100], [124, 324]]) == 0

@@ -47,7 +47,7 @@ test "a pass isn't widened by rounding a walk down" {
 }
 
 // Rose 2 stands in the middle from 13 to 21, and Gold 2 goes by her on 15.
-test "a dancer who's standing needs her room too" {
+test "a dancer who's standing in a hold needs her room" {
   piece = piece_of([holding(rose_across(), 13, 8), gold_down(across: 25)])
   pattern = Pattern.of(piece)
   brush = closest_pass(pattern.trails(), pattern.walks(piece)) else panic("nobody")

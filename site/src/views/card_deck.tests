@@ -119,7 +119,7 @@ test "a card says to stand still only where the pins make her stop" {
   ]
 }
 
-test "a card doesn't send her on from the middle of a stand, or give her strides in it" {
+test "a card doesn't send a dancer on from the middle of a stand, or give her strides in it" {
   (until, middle) = each((13, "9"), (6, "5½"))
   rose = soloist(:rose, [
     mark(-400, 400),
@@ -142,7 +142,7 @@ fn is_off_spot(cue: Cue, from: Int, track: Track, walk: Walk) -> Bool {
 }
 
 // This goes by where she is on the floor, in the count before each line and in the count after it.
-test "she moves off wherever her card says to go on, and stands until it does" (seed: u64) {
+test "a dancer moves off wherever her card says to go on, and stands until it does" (seed: u64) {
   piece = any_tangle(seed, each(false, true), false, most_files: 1)
   pattern = Pattern.of(piece)
   (track, walks) = (pattern.tracks[0], pattern.walks(piece))

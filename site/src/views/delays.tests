@@ -147,7 +147,7 @@ test "a zipper in which dancers would brush isn't offered, starred or found" {
   expect tab.texts(css(".closest")) == ["Rose 3 and Gold 1 pass 44 cm apart."]
 }
 
-test "with a count more between dancers, the X has zippers with room, and the star is on one" {
+test "an X with 4 counts between dancers has zippers with room, and the star is on one" {
   tab = open_with(plain_x(4))
   (brush, zipper) = ("Brush 22 cm", "Zipper")
   expect captions(tab)[..11] == [

@@ -119,7 +119,7 @@ test "the page has no number field but those" {
     == on_the_desk().size + in_the_refit().size + 2 * for_a_hold("Hold").size
 }
 
-test "a count that the pins rule out is refused by name too" {
+test "a cue or a count that the pins rule out is refused with its field's name" {
   tab = open_with(plus_sign(gold_pin: 17))
   enter(tab, "Cue", "17")
   expect messages(tab).starts_with("Cue: Enter a whole number from 1 to 16. ")

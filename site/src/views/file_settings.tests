@@ -79,7 +79,7 @@ test "a run-through goes on until a late dancer has gone" {
   expect tab.is_visible("Count 41") and places(tab, ".dancer") == [(400, 400)]
 }
 
-test "she stays late through a reload, a download, a cue, a delay and a refit" {
+test "a dancer stays late through a reload, a download, a cue, a delay and a refit" {
   tab = open_with_last_late()
   tab.reload()
   expect late(tab) == ["0", "8"]

@@ -128,7 +128,7 @@ test "a hold's picture has just the dancers who stand in it" {
   expect tab.is_visible("All gone") and not tab.is_visible("Show hold 1 on the stage")
 }
 
-test "on a phone, the picture is brought into view, and the rows fit" {
+test "on a phone, a hold's picture is brought into view, and the rows fit" {
   tab = open_held()
   tab.resize(360, 640)
   tab.focus("Hold from")

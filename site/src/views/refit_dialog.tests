@@ -64,7 +64,7 @@ test "a way down a diagonal and halfway back stays straight on a smaller stage, 
   expect swing(tab) <= 10.0
 }
 
-test "it does where its marks need no rounding, too" {
+test "a way that turns straight back stays straight through a refit that rounds no mark" {
   tab = open_down_and_halfway_back()
   refit_to(tab, "8", "6")
   expect swing(tab) <= 10.0 and strides(tab) == ["40 cm", "40 cm"]

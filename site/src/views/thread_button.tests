@@ -30,7 +30,7 @@ test "if dancers brush with every mix of delays, the search says so, and changes
 }
 
 // Gold leaves the diagonal on count 11, at a place that Rose takes 5 counts to reach.
-test "a lane that's only part of a diagonal is one crossing too" {
+test "the search has one file wait until the other has left the part of a diagonal that they share" {
   gold = soloist(:gold, [mark(200, 250), mark(-200, 550)])
   tab = open_with(piece_of([soloist(:rose, diagonal()), gold]))
   expect tab.count(css(".crossing")) == 1 and offered(tab).is_empty()
@@ -93,7 +93,7 @@ test "a tight pause that meets neither file doesn't make their zipper uneven" {
   expect tab.is_visible("The tightest gap is 1 count.")
 }
 
-test "nor does a tight zipper" {
+test "a tight zipper that meets neither file doesn't make their zipper uneven" {
   tab = open_rose_and_gold_with([
     four(:jade, 2, [mark(-600, 150), mark(-200, 150)]),
     four(:iris, 2, [mark(-400, 300), mark(-400, 0)]),
@@ -105,7 +105,7 @@ test "nor does a tight zipper" {
   expect tab.is_visible("Every crossing zips")
 }
 
-test "the examples' best entries have the same tightest gaps as ever" {
+test "the examples' best entries have tightest gaps of 1.43, 2 and 1.82 counts" {
   (example, gap) = each((Example.swans, "1.43"), (Example.braid, "2"), (Example.lattice, "1.82"))
   tab = open_with(example.piece())
   tab.click("Find the best entries")
