@@ -1,6 +1,7 @@
 // What becomes of a number between the typing and the saving.
 import json
 import test_tabs { BrowserTab, css, open_tab, role, wait }
+import ./number_fields { Asked, delayed_and_late, each_found, start_over }
 import ./page_helpers { enter, in_picture, open_refit, open_with, saved }
 import ./rules/helpers { gold_down, holding, mark, piece_of, rose_across, trio }
 import ./rules/piece { Piece }
@@ -99,48 +100,6 @@ test "Ctrl+Z after cutting dancers brings them back as late as they were" {
   expect tab.value("Rose 3 late by") == "2"
 }
 
-// Every field that's saved by itself, with a number that changes the piece below.
-const entries: List<(Text, Text)> = [
-  ("Least gap", "1.50"),
-  ("Longest stride", "60"),
-  ("Tempo", "90"),
-  ("Dancers", "2"),
-  ("Spacing", "6"),
-  ("Cue", "2"),
-  ("Easy stride", "40"),
-  ("Rose 2 late by", "2"),
-  ("Rose 3 late by", "5"),
-  ("Hold 1 from", "4"),
-  ("Hold 1 for", "3"),
-  ("Count at B", "12"),
-  ("Count at C", "30"),
-  ("Count at this mark", "12"),
-]
-
-// Gold comes once Rose has gone, so that no entry changes the verdict's height, which would move a
-// button from under the mouse.
-fn delayed_and_late() -> Piece {
-  rose = trio(:rose, [mark(-400, 400), mark(-100, 400), mark(400, 400, pin: 25)])
-  var piece = piece_of([holding(helpers.made_late(rose, 3, 1), 6, 2), gold_down(across: 200)])
-  (piece.files[0].delay, piece.files[1].cue) = (1, 60)
-  piece
-}
-
-// Shows that piece with Rose's mark B chosen, and lets the last message go, which it won't while
-// it's under the mouse.
-fn start_over(tab: BrowserTab) {
-  tab.store(:local, "piece", json.encode(delayed_and_late()))
-  for name in ["Floor", "Rose"] { tab.click(role(:tab, name)) }
-  tab.focus("Mark B")
-  wait(1m)
-}
-
-test "those are all the fields, but for the two that are sent with a new hold" {
-  tab = open_tab("/")
-  start_over(tab)
-  expect tab.count(css("input[inputmode]")) == entries.size + 2
-}
-
 type Target = bare_floor | another_mark | another_curve | another_file | the_cards | its_pin
 type Exit = tap(Target) | click(Target) | key(Text) | another_window | reload
 
@@ -197,8 +156,8 @@ fn lost_by(field: Str, number: Str, exits: [Exit]) -> List<Exit> {
 
 test "every field's number is saved or refused as it is by Enter, if the field is taken away" {
   set_time_limit(2m)
-  (field, number) = entries[each(0..14)]
-  expect lost_by(field, number, [:tap(:another_curve), :reload]) == []
+  asked = each_found([:on_the_desk, :in_a_row])
+  expect lost_by(asked.label, asked.sample, [:tap(:another_curve), :reload]) == []
 }
 
 test "each kind of field saves or refuses its number as it does at Enter, however it's left" {
@@ -211,7 +170,9 @@ test "each kind of field saves or refuses its number as it does at Enter, howeve
 
 // The piece, and what each of its fields shows.
 fn all_shown(tab: BrowserTab) -> (Piece, List<Text>) {
-  fields = entries.map(it => it.0).filter(field => tab.count(field) > 0)
+  fields = number_fields.found([:on_the_desk, :in_a_row])
+    .map(it => it.label)
+    .filter(field => tab.count(field) > 0)
   (saved(tab), fields.map(field => tab.value(field)))
 }
 
@@ -232,11 +193,10 @@ fn undone(field: Str, number: Str, by_keys: Bool) -> List<(Piece, List<Text>)> {
   seen + [all_shown(tab)]
 }
 
-const for_a_new_hold: List<(Text, Text)> = [("Hold from", "30"), ("Hold for", "4")]
-
 test "after Enter in any field, Ctrl+Z and Ctrl+Shift+Z do just what Undo and Redo do" {
   set_time_limit(2m)
-  (field, number) = (entries + for_a_new_hold)[each(0..16)]
+  Asked { label: field, sample: number, .. } =
+    each_found([:on_the_desk, :in_a_row, :for_a_new_hold])
   by_buttons = undone(field, number, false)
   expect by_buttons[1].0 == delayed_and_late()
   expect undone(field, number, true) == by_buttons
@@ -244,7 +204,8 @@ test "after Enter in any field, Ctrl+Z and Ctrl+Shift+Z do just what Undo and Re
 
 test "before Enter, any run of Ctrl+Z and Ctrl+Shift+Z takes back the typing and nothing else" {
   set_time_limit(2m)
-  (field, number) = (entries + for_a_new_hold)[each(0..16)]
+  Asked { label: field, sample: number, .. } =
+    each_found([:on_the_desk, :in_a_row, :for_a_new_hold])
   tab = open_tab("/")
   start_over(tab)
   enter(tab, "Tempo", "100")

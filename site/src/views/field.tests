@@ -1,6 +1,7 @@
 import test_tabs { BrowserTab, css, open_blank_tab, open_tab, wait }
+import ../number_fields { each_found }
 import ../page_helpers { enter, open_refit, open_with }
-import ../rules/helpers { holding, piece_of, plus_sign, rose_across }
+import ../rules/helpers { gold_down, holding, mark, piece_of, plus_sign, rose_across, trio }
 
 with test_tabs
 
@@ -16,70 +17,19 @@ test "a refused limit is explained by name, and stays as it was" {
   expect tab.is_disabled("Undo")
 }
 
-// Each field's label, what it asks for, its least and its most, and some near misses.
-data Asked { label: Text, range: Text, ends: List<Text>, misses: List<Text> }
-
-fn whole(label: Str, least: Int, most: Int, unit: Str = "") -> Asked {
-  Asked {
-    label,
-    range: "a whole number from {least} to {most}{unit}",
-    ends: ["{least}", "{most}"],
-    misses: ["{least - 1}", "{most + 1}", "{least}.5"],
-  }
-}
-
-fn on_the_desk() -> List<Asked> {
-  [
-    Asked {
-      label: "Least gap",
-      range: "a number from 0.01 to 8 counts, to two decimal places",
-      ends: ["0.01", "8.00"],
-      misses: ["0", "8.01", "1.255"],
-    },
-    whole("Longest stride", 20, 200, unit: " cm"),
-    whole("Tempo", 30, 240, unit: " bpm"),
-    whole("Dancers", 1, 16),
-    whole("Spacing", 1, 16, unit: " counts"),
-    whole("Cue", 1, 999),
-    whole("Easy stride", 20, 200, unit: " cm"),
-    whole("Gold 3 late by", 0, 8, unit: " counts"),
-
-    // Any later, and she wouldn't be ahead of Gold 3.
-    Asked { ..whole("Gold 2 late by", 0, 8, unit: " counts"), ends: ["0", "3"] },
-
-    // Count 1 is the entry's.
-    Asked { ..whole("Count at B", 1, 999), ends: ["2", "999"] },
-  ]
-}
-
-fn in_the_refit() -> List<Asked> {
-  ["Width", "Depth"].map(label => {
-    Asked {
-      label,
-      range: "a number from 4 to 30 m, to one decimal place",
-      ends: ["4", "30"],
-      misses: ["3.9", "30.1", "7.55"],
-    }
-  })
-}
-
-// A hold's row has the same two fields as the form that adds one.
-fn for_a_hold(name: Str) -> List<Asked> {
-  [whole("{name} from", 1, 999), whole("{name} for", 1, 32, unit: " counts")]
-}
-
 const nonsense: List<Text> = ["wide", "-5", "1,000", "5 5", "99999999999999999999"]
 
 test "every field says its name and its range, whatever it refuses, and changes nothing" {
   set_time_limit(120s)
-  field = each(0..12)
-  asked = (on_the_desk() + in_the_refit())[field]
-  tab = open_with(plus_sign())
-  if field >= on_the_desk().size { open_refit(tab) }
+  asked = each_found([:on_the_desk, :in_the_refit])
+  rose = trio(:rose, [mark(-400, 400), mark(-100, 400), mark(400, 400)])
+  tab = open_with(piece_of([gold_down(), rose]))
+  tab.focus("Mark B")
+  if asked.place == :in_the_refit { open_refit(tab) }
   before = tab.stored(:local, "piece")
 
   // An empty pin is no pin, and not a mistake.
-  blank: List<Text> = if asked.label == "Count at B" { [] } else { [""] }
+  blank: List<Text> = if asked.label.starts_with("Count at") { [] } else { [""] }
   for text in asked.misses + nonsense + blank {
     wait(1m)
     enter(tab, asked.label, text)
@@ -95,9 +45,9 @@ test "every field says its name and its range, whatever it refuses, and changes 
   }
 }
 
-test "a hold's fields do too, in its row and in the form" {
+test "a hold's field says its name and its range, whatever it refuses, in a row or in the form" {
   set_time_limit(120s)
-  asked = (for_a_hold("Hold 1") + for_a_hold("Hold"))[each(0..4)]
+  asked = each_found([:in_a_row, :for_a_new_hold])
   tab = open_with(piece_of([holding(rose_across(), 7, 8)]))
   tab.type("Hold from", "40")
   before = tab.stored(:local, "piece")
@@ -108,15 +58,6 @@ test "a hold's fields do too, in its row and in the form" {
     expect tab.stored(:local, "piece") == before
     expect (tab.value("Hold 1 from"), tab.value("Hold 1 for")) == ("7", "8")
   }
-}
-
-test "the page has no number field but those" {
-  var piece = plus_sign()
-  piece.files[1] = holding(piece.files[1], 7, 8)
-  tab = open_with(piece)
-  open_refit(tab)
-  expect tab.count(css("input[inputmode]"))
-    == on_the_desk().size + in_the_refit().size + 2 * for_a_hold("Hold").size
 }
 
 test "a cue or a count that the pins rule out is refused with its field's name" {
