@@ -135,3 +135,8 @@ pub fn swing(tab: BrowserTab) -> F64 {
   curve = drawn_curve(tab)
   curve.map(place => place.distance_to_segment(Vector.of(a), Vector.of(b))).max() else panic("none")
 }
+
+// The count and the task of each line of a card.
+pub fn timed_tasks(tab: BrowserTab, title: Str) -> List<Text> {
+  tab.texts(css("[aria-label='{title}'] li > :is(.count, .task)")).chunks(2).map(it => it.join(" "))
+}

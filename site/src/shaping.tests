@@ -1,5 +1,5 @@
 import test_tabs { css, role }
-import ./page_helpers { in_picture, open_with, places, point_at, saved_marks, swing }
+import ./page_helpers { in_picture, open_with, places, point_at, said, saved, saved_marks, swing }
 import ./rules/helpers { four_in_line, mark, pausing_rose, piece_of, plus_sign, soloist, trio }
 import ./rules/plan { Pattern }
 import ./rules/tangles { tangle }
@@ -66,11 +66,25 @@ test "a second finger is ignored, and a touch that's canceled changes nothing" {
   expect places(tab, ".handle") == [(0, 800), (0, 0)] and tab.is_disabled("Undo")
 }
 
+fn twelve_marks() -> Piece {
+  piece_of([trio(:rose, List.filled_by(12, i => mark(i * 80 - 440, 400)))])
+}
+
 test "a thirteenth mark is refused" {
-  tab = open_with(piece_of([trio(:rose, List.filled_by(12, i => mark(i * 80 - 440, 400)))]))
+  tab = open_with(twelve_marks())
   page_helpers.drag(tab, [(0, 400), (0, 500), (0, 600)])
   expect tab.count(css(".handle")) == 12
   expect tab.count(css(".toast")) == 1 and tab.has_text(css(".toast"), "up to 12 marks")
+}
+
+test "with 12 marks, + does nothing on the last, and is refused on any other" {
+  tab = open_with(twelve_marks())
+  tab.press_in("Mark L", "+")
+  expect said(tab) == ""
+  tab.press_in("Mark A", "+")
+  expect tab.attribute(css(".toast"), "data-kind") == "info"
+  expect said(tab) == "A file can have up to 12 marks. Remove one first."
+  expect saved(tab) == twelve_marks()
 }
 
 test "the keys move and remove a mark, but leave an entry and an exit" {

@@ -58,6 +58,12 @@ pub fn four_in_line() -> Piece {
   piece_of([trio(:rose, [mark(-400, 250), mark(-180, 250), mark(0, 250), mark(400, 250)])])
 }
 
+// Rose's mark C is pinned to 9, which is also the first count of her hold.
+pub fn pinned_at_a_hold() -> Piece {
+  marks = [mark(-400, 400), mark(-200, 400), mark(0, 400, pin: 9), mark(400, 400, pin: 25)]
+  piece_of([holding(trio(:rose, marks), 9, 8)])
+}
+
 // A straight 10 m, from upstage right to downstage left.
 pub fn diagonal() -> List<Mark> { [mark(-400, 700), mark(400, 100)] }
 

@@ -1,5 +1,5 @@
 import test_tabs { BrowserTab, css, role }
-import ../page_helpers { enter, open_with, pull, saved, show_cards, strides }
+import ../page_helpers { enter, open_with, pull, saved, show_cards, strides, timed_tasks }
 import ../rules/dance_file { DanceFile }
 import ../rules/helpers {
   diagonal, gold_down, holding, made_late, mark, rose_across, pausing_rose, piece_of, plain_x,
@@ -255,11 +255,6 @@ fn open_cards(take files: List<DanceFile>) -> BrowserTab {
   tab = open_with(piece_of(files))
   show_cards(tab)
   tab
-}
-
-// Each line's count and task.
-fn timed_tasks(tab: BrowserTab, title: Str) -> List<Text> {
-  tab.texts(css("[aria-label='{title}'] li > :is(.count, .task)")).chunks(2).map(it => it.join(" "))
 }
 
 test "a dancer who's on stage for a hold has its counts and her own spot, and the rest wait" {

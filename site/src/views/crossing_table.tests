@@ -1,6 +1,8 @@
 import test_tabs { BrowserTab, css }
-import ../page_helpers { open_with, places }
-import ../rules/helpers { gold_down, holding, mark, piece_of, rose_across, plus_sign, trio }
+import ../page_helpers { open_with, places, show_cards, timed_tasks, verdict }
+import ../rules/helpers {
+  gold_down, holding, mark, piece_of, plus_sign, rose_across, soloist, trio,
+}
 
 with test_tabs
 
@@ -52,4 +54,17 @@ test "a dancer who holds on a crossing is in its row until she leaves" {
   // The picture has 412 units for 18 counts.
   widths = [3, 5].map(n => tab.attribute(css(":nth-child({n} of .tooth) rect"), "width") else "")
   expect widths.map(it => it.cut('.').0) == ["22", "228"]
+}
+
+test "a soloist's loop has nobody to meet and no gap, and she crosses her own way twice" {
+  marks = [mark(-400, 100), mark(100, 500), mark(0, 700), mark(-100, 500), mark(400, 100)]
+  tab = open_with(piece_of([soloist(:rose, marks)]))
+  expect verdict(tab)[0] == "Safe, but not a zipper" and not tab.has_text(css(".verdict"), "gap")
+  expect cells(tab)[..3] == ["1 · Rose’s loop", "Counts 10.13 to 29.87", "Nobody to meet"]
+
+  show_cards(tab)
+  card = timed_tasks(tab, "Rose 1")
+  expect card.filter(line => line.contains("Cross"))
+    == ["10¼ Cross your own way", "29¾ Cross your own way"]
+  expect card[card.size - 1].starts_with("39 Exit at E")
 }

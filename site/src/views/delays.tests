@@ -285,3 +285,13 @@ test "a dancer who holds in a lane is in the way of one who enters and exits beh
   expect captions(tab) == tiles([(3, "Collision"), (9, "Clear"), (4, "Misses hold")])
   expect tab.texts(css(".tile.best strong")) == ["+3"]
 }
+
+test "the advice only speaks of moving a hold if the piece has one" {
+  tab = open_with(piece_of([DanceFile { ..rose_across(), spacing: 1, easy_stride: 25 }]))
+  for movable in ["a pin", "a pin or a hold"] {
+    if movable != "a pin" { add_hold(tab, 7, 8) }
+    expect tab.texts(css(".advice")) == [
+      "No delay is offered. Try dragging a curve, moving {movable}, or leaving more counts between dancers.",
+    ]
+  }
+}

@@ -1,6 +1,6 @@
 import test_tabs { BrowserTab, css, open_tab, role, wait }
 import ../page_helpers { enter, open_download, open_with, places, refit_to, said }
-import ../rules/helpers { made_late, piece_of, plus_sign, rose_across }
+import ../rules/helpers { made_late, piece_of, pinned_at_a_hold, plus_sign, rose_across }
 
 with test_tabs
 
@@ -25,6 +25,17 @@ test "a cue is a whole count before the first pin, and a new one clears the dela
   expect tab.texts(css(".flag")) == ["enter 5", "count 17"]
   enter(tab, "Cue", "3")
   expect tab.texts(css(".flag")) == ["enter 3", "count 17"]
+}
+
+test "a cue or a delay that misses a pin and a hold on one count is refused for the pin" {
+  tab = open_with(pinned_at_a_hold())
+  enter(tab, "Cue", "9")
+  expect said(tab)
+    == "Cue: Enter a whole number from 1 to 8. The cue has to come before the file’s first pin."
+  expect tab.is_disabled("Undo")
+  expect tab.attribute("Delay 0: Clear", "data-tip") == "Enter on count 1. Nobody’s way is crossed."
+  expect tab.attribute("Delay 8: Misses pin", "data-tip")
+    == "Enter on count 9. That’s too late for the first pin."
 }
 
 // How late the second and the third dancer are.

@@ -112,3 +112,15 @@ test "the verdict, a crossing's row, the tiles and the search go by a late dance
   tab.click(role(:tab, "Rose"))
   expect tab.texts(css(".flag"))[0] == "enter 1" and tab.value("Rose 2 late by") == "2"
 }
+
+test "of four problems, the verdict lists the first three, and gives no hint" {
+  tab = open_with(piece_of([
+    soloist(:rose, [mark(-400, 500), mark(400, 500)]),
+    DanceFile { ..soloist(:gold, [mark(-400, 300), mark(400, 300)]), cue: 5 },
+    soloist(:jade, [mark(-100, 800), mark(-100, 0)]),
+    DanceFile { ..soloist(:iris, [mark(100, 800), mark(100, 0)]), cue: 5 },
+  ]))
+  expect verdict(tab)
+    == ["4 problems to mend"] + [1, 2, 3].map(it => "Dancers collide at crossing {it}.")
+  expect tab.count(css(".hint")) == 0
+}
