@@ -1,10 +1,12 @@
-// Sentences that say what's wrong with a piece.
+// Sentences that say what's wrong with a piece, or with a change to it.
 import ./rules/crossings { Crossing }
-import ./rules/dance_file { letter }
-import ./rules/edits { HoldRefused }
-import ./rules/holds { Hold, most_holds }
+import ./rules/dance_file { DanceFile, letter, most_marks }
+import ./rules/edits
+import ./rules/holds { Clash, Hold, latest_end, most_holds }
 import ./rules/piece { Piece }
 import ./rules/plan { Pattern, Problem }
+import ./rules/quantities { Quantity }
+import ./rules/refusal { Refusal }
 import ./rules/room { Brush }
 import ./rules/track { mm_per_cm }
 import ./words
@@ -27,10 +29,42 @@ pub fn problem(problem: Problem, piece: Piece) -> Text {
   }
 }
 
-pub fn clash(refused: HoldRefused, piece: Piece) -> Text {
-  file = piece.files[refused.file]
+// All that the page says when it refuses a change. If that was typed, `field` is the field's label.
+pub fn refusal(why: Refusal, field: Str, piece: Piece) -> Text {
+  match why {
+    :out_of_range(quantity) => "{field}: Enter {range_of(quantity)}."
+    :too_many_marks => "A file can have up to {most_marks} marks. Remove one first."
+    :too_few_marks => "A file needs an entry and an exit."
+    :pin_in_hold(hold) => "{field}: {no_pin_in(hold)}"
+    :pin_out_of_order(mark, after, before) => {
+      until = before.map(pin => " and before count {pin}") else ""
+      "{field}: Mark {letter(mark)} has to come after count {after}{until}."
+    }
+    :pin_too_late => "A pin can’t be later than count 999."
+    :cue_too_late(deadline) => {
+      range = "from 1 to {deadline.count - 1}"
+      "{field}: Enter a whole number {range}. The cue has to come before the file’s first {deadline.set_by.name}."
+    }
+    :hold_ends_too_late(until) =>
+      "A hold has to end by count {latest_end}, and that one would end on {until}."
+    :hold_clashes(file, clash) => clash_in(piece.files[file], clash)
+    :caught_up(file, dancer, quantity, least, most) => {
+      (name, range) = (piece.files[file].ribbon.label, "from {least} to {most}{quantity.unit}")
+      "{field}: Enter a whole number {range}. Dancers keep their order, so {name} {dancer + 1} has to enter before {name} {dancer + 2}, even when she’s late."
+    }
+  }
+}
+
+// Such as "a number from 4 to 30 m, to one decimal place".
+fn range_of(quantity: Quantity) -> Text {
+  precision = quantity.precision
+  (least, most) = (F64(quantity.least) / precision.parts, F64(quantity.most) / precision.parts)
+  "{precision.noun} from {least} to {most}{quantity.unit}{precision.limit}"
+}
+
+fn clash_in(file: DanceFile, clash: Clash) -> Text {
   name = file.ribbon.label
-  match refused.clash {
+  match clash {
     :too_many => "{name} already has {most_holds} holds. Remove one first."
     :too_early => "A hold has to begin after {name}’s entry on count {file.entry()}."
     :overlap(earlier, later) => "{name} would hold {span(earlier)}, and {span(later)}. A hold has to begin after the one before it has ended."
@@ -41,7 +75,7 @@ pub fn clash(refused: HoldRefused, piece: Piece) -> Text {
   }
 }
 
-pub fn no_pin_in(hold: Hold) -> Text {
+fn no_pin_in(hold: Hold) -> Text {
   "A hold {span(hold)} can only have a pin on its first count."
 }
 

@@ -1,7 +1,5 @@
 // Changes to the shape of a curve, by the pointer or by the keys.
-import widgets/toasts
 import ./frame { Frame }
-import ./rules/dance_file { most_marks }
 import ./rules/edits { Reshape }
 import ./rules/piece { Piece }
 import ./rules/reach { Grip }
@@ -51,8 +49,8 @@ pub fn drag(event: PointerEvent) {
 
   (file, mark, spot) = (held.grip.file, held.grip.mark, snapped(held.grip.place + moved))
   change: Reshape = if held.grip.is_new { :insert(mark, spot) } else { :move(mark, spot) }
-  draft = edits.reshape(held.before, file, change, @moves_mirror) else {
-    say_full()
+  draft = edits.reshape(held.before, file, change, @moves_mirror) catch why {
+    studio.refuse(why)
     return cancel()
   }
 
@@ -88,10 +86,6 @@ fn cm_per_pixel(event: PointerEvent) -> F64 {
 
 pub fn snapped(place: Vector) -> Spot { place.snapped_to(studio.piece.stage) }
 
-fn say_full() {
-  toasts.show("A file can have up to {most_marks} marks. Remove one first.")
-}
-
 // Moves a mark by a number of centimeters toward stage left and upstage.
 pub fn nudge(file: Size, mark: Size, across: Int, up: Int) {
   spot = studio.piece.files[file].marks[mark].spot
@@ -102,17 +96,16 @@ pub fn nudge(file: Size, mark: Size, across: Int, up: Int) {
 pub fn add_after(file: Size, mark: Size) {
   if mark == studio.piece.files[file].marks.size - 1 { return }
   halfway = edits.halfway_after(studio.piece, file, mark)
-  if not apply(file, :insert(mark + 1, halfway)) { return say_full() }
+  if not apply(file, :insert(mark + 1, halfway)) { return }
   studio.choose(studio.piece.files[file].ribbon, mark: mark + 1)
   focus_on(mark + 1)
 }
 
 pub fn remove(file: Size, mark: Size) {
-  if not apply(file, :remove(mark)) { return toasts.show("A file needs an entry and an exit.") }
-  studio.forget_gesture()
+  if apply(file, :remove(mark)) { studio.forget_gesture() }
 }
 
+// Returns false if the change is refused.
 fn apply(file: Size, change: Reshape) -> Bool {
-  studio.save(edits.reshape(studio.piece, file, change, @moves_mirror) else return false)
-  true
+  studio.attempt(() => edits.reshape(studio.piece, file, change, @moves_mirror))
 }

@@ -1,10 +1,13 @@
 // The piece that's open, the file that's chosen, and all that follows from them.
 import storage
 import extra/undo
+import widgets/toasts
 import ./examples { Example }
+import ./reasons
 import ./rules/dance_file { Ribbon }
 import ./rules/piece { Piece }
 import ./rules/plan { Pattern }
+import ./rules/refusal { Refusal }
 
 var history = undo.History<Piece>.new(max_steps: 200)
 
@@ -73,6 +76,23 @@ pub fn save(take changed: Piece, joins: Bool = false) {
   if changed == @saved.value { return }
   if not joins { @history.record(@saved.value) }
   @saved.set(changed)
+}
+
+// Saves the piece that a change gives, or else says why it's refused and returns false.
+pub fn attempt(change: fn() -> Piece fails Refusal, field: Str = "") -> Bool {
+  changed = change() catch why {
+    refuse(why, field: field)
+    return false
+  }
+
+  save(changed)
+  true
+}
+
+// A change that only meets a limit of the page gets a notice, and any other an error.
+pub fn refuse(why: Refusal, field: Str = "") {
+  is_notice = why is :too_many_marks | :too_few_marks | :pin_too_late
+  toasts.show(reasons.refusal(why, field, @piece), kind: if is_notice { :info } else { :error })
 }
 
 pub live can_undo = @history.can_undo()

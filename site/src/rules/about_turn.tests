@@ -24,8 +24,9 @@ fn changed(edit rng: Rng, piece: Piece) -> Piece {
   }
 
   after = rng.below(piece.files[0].marks.size - 1)
-  edits.reshape(piece, 0, :insert(after + 1, edits.halfway_after(piece, 0, after)), false)
-    else panic("too many marks")
+  edits.reshape(piece, 0, :insert(after + 1, edits.halfway_after(piece, 0, after)), false) catch _ {
+    panic("too many marks")
+  }
 }
 
 fn places_of(piece: Piece) -> List<Vector> { piece.files[0].marks.map(it => Vector.of(it.spot)) }

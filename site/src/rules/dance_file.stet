@@ -80,6 +80,17 @@ pub fn DanceFile.misses_hold(self, entry: Int) -> Bool {
   @holds.first() is some(first) and first.from <= entry
 }
 
+// The count of a file's first pin or its first hold, which its leader has to enter before.
+pub data Deadline { count: Count, set_by: Fixture }
+
+pub type Fixture = pin | hold
+
+// If a pin and a hold have the same count, it's the pin's.
+pub fn DanceFile.deadline(self) -> Deadline? {
+  pins = @marks.filter_map(mark => mark.pin).map(count => Deadline { count, set_by: :pin })
+  (pins + @holds.map(hold => Deadline { count: hold.from, set_by: :hold })).min_by(it => it.count)
+}
+
 // The same file with another delay, or none if it would then miss a pin or a hold.
 pub fn DanceFile.delayed(self, delay: Delay) -> DanceFile? {
   claim (result is none)

@@ -1,9 +1,14 @@
-// The changes that can be made to a piece's files. Each returns the changed piece, or none if that
-// would break one of its rules. A hold can break several, so its changes fail with the reason.
+// The changes that can be made to a piece's files. Each returns the changed piece, or fails with
+// a Refusal if that would break one of its rules.
 import ./about_turn
-import ./dance_file { Count, DanceFile, Mark, Ribbon, are_in_order, most_marks }
-import ./holds { Clash, Hold }
-import ./piece { Piece }
+import ./dance_file {
+  CaughtUp, Count, DanceFile, Dancers, Mark, Ribbon, Spacing, are_in_order, most_marks,
+}
+import ./holds { Hold, Length, latest_end }
+import ./lateness { Late }
+import ./piece { Piece, ticks_per_count }
+import ./quantities { Quantity }
+import ./refusal { Refusal }
 import ./stage { Spot }
 import ./track { Track }
 import ./vector { Vector }
@@ -20,17 +25,17 @@ fn Reshape.mirrored(self) -> Reshape {
 
 // With `mirror_too`, the file's mirror image changes in the same way, and so stays its mirror
 // image.
-pub fn reshape(piece: Piece, file: Size, change: Reshape, mirror_too: Bool) -> Piece? {
+pub fn reshape(piece: Piece, file: Size, change: Reshape, mirror_too: Bool) -> Piece {
   var files = piece.files
-  files[file] = try reshaped(piece.files[file], change)
+  files[file] = reshaped(piece.files[file], change)
   if mirror_too and mirror_of(piece, file) is some(twin) {
-    files[twin] = try reshaped(piece.files[twin], change.mirrored())
+    files[twin] = reshaped(piece.files[twin], change.mirrored())
   }
 
   Piece { ..piece, files }
 }
 
-fn reshaped(file: DanceFile, change: Reshape) -> DanceFile? {
+fn reshaped(file: DanceFile, change: Reshape) -> DanceFile {
   var marks = file.marks
   match change {
     :move(mark, to) => marks[mark].spot = to
@@ -38,7 +43,8 @@ fn reshaped(file: DanceFile, change: Reshape) -> DanceFile? {
     :remove(mark) => _ = marks.remove(mark)
   }
 
-  if not (2 <= marks.size <= most_marks) { return none }
+  if marks.size < 2 { fail Refusal.too_few_marks }
+  if marks.size > most_marks { fail Refusal.too_many_marks }
 
   // A pinned mark that has become the first takes the entry's count.
   marks[0].pin = none
@@ -69,27 +75,83 @@ pub fn mirror_of(piece: Piece, file: Size) -> Size? {
   })
 }
 
-pub fn pin(piece: Piece, file: Size, mark: Size, count: Count?) -> Piece? {
-  var marks = piece.files[file].marks
+// A count that's both in a hold and out of order is refused for the hold.
+pub fn pin(piece: Piece, file: Size, mark: Size, count: Count?) -> Piece {
+  own = piece.files[file]
+  if count is some(on) and own.holds.first_where(it => it.covers(on)) is some(hold) {
+    fail Refusal.pin_in_hold(hold)
+  }
+
+  var marks = own.marks
   marks[mark].pin = count
-  if not are_in_order(piece.files[file].entry(), marks) { return none }
-  if count is some(on) and piece.files[file].holds.any(hold => hold.covers(on)) { return none }
-  with_file(piece, file, DanceFile { ..piece.files[file], marks })
+  if not are_in_order(own.entry(), marks) {
+    after = marks[..mark].filter_map(it => it.pin).last().map(it => Int(it)) else own.entry()
+    fail Refusal.pin_out_of_order(mark, after, marks[mark + 1..].filter_map(it => it.pin).first())
+  }
+
+  with_file(piece, file, DanceFile { ..own, marks })
+}
+
+// Pins a mark to the count that's nearest to a moment.
+pub fn pin_near(piece: Piece, file: Size, mark: Size, time: Int) -> Piece {
+  count = Count.of((time + ticks_per_count / 2) / ticks_per_count) else fail Refusal.pin_too_late
+  pin(piece, file, mark, count)
 }
 
 // A new cue starts the search afresh, so it clears the delay.
-pub fn cue(piece: Piece, file: Size, cue: Count) -> Piece? {
-  claim if result is some(cued) {
-    every i, it in cued.files {
+pub fn cue(piece: Piece, file: Size, cue: Count) -> Piece {
+  claim fails == (piece.files[file].misses_pin(cue) or piece.files[file].misses_hold(cue))
+  claim if succeeds {
+    every i, it in result.files {
       it.holds == piece.files[i].holds and it.late == piece.files[i].late
     }
   }
 
-  if piece.files[file].misses_pin(cue) or piece.files[file].misses_hold(cue) { return none }
+  if piece.files[file].deadline() is some(deadline) and deadline.count <= cue {
+    fail Refusal.cue_too_late(deadline)
+  }
+
   with_file(piece, file, DanceFile { ..piece.files[file], cue, delay: 0 })
 }
 
-pub data HoldRefused { file: Size, clash: Clash }
+pub fn dancers(piece: Piece, file: Size, number: Dancers) -> Piece {
+  in_order(piece, file, :dancers, number, it => piece.files[file].with_dancers(it))
+}
+
+pub fn spacing(piece: Piece, file: Size, counts: Spacing) -> Piece {
+  in_order(piece, file, :spacing, counts, it => piece.files[file].with_spacing(it))
+}
+
+pub fn late(piece: Piece, file: Size, dancer: Size, counts: Late) -> Piece {
+  in_order(piece, file, :late, counts, it => piece.files[file].with_late(dancer, it))
+}
+
+// The piece with the file that a number gives. If that would cost a dancer her place, the refusal
+// has the numbers that wouldn't. The file's present number is always one of them.
+fn in_order(
+  piece: Piece,
+  file: Size,
+  quantity: Quantity,
+  number: Int,
+  file_with: fn(Int) -> DanceFile fails CaughtUp,
+) -> Piece {
+  changed = file_with(number) catch caught_up {
+    var allowed = List<Int>()
+    for other in quantity.least..=quantity.most {
+      _ = file_with(other) catch _ { continue }
+      allowed.push(other)
+    }
+
+    fail Refusal.caught_up(file, caught_up.dancer, quantity, allowed[0], allowed[allowed.size - 1])
+  }
+
+  with_file(piece, file, changed)
+}
+
+pub fn new_hold(from: Count, counts: Length) -> Hold {
+  if from + counts > latest_end { fail Refusal.hold_ends_too_late(from + counts) }
+  Hold { from, counts }
+}
 
 pub fn add_hold(piece: Piece, file: Size, hold: Hold) -> Piece {
   with_holds(piece, file, piece.files[file].holds + [hold])
@@ -122,7 +184,10 @@ pub fn remove_hold(piece: Piece, file: Size, index: Size) -> Piece {
 // They're kept in the order of the music, whichever was entered first.
 fn with_holds(piece: Piece, file: Size, entered: [Hold]) -> Piece {
   (own, sorted) = (piece.files[file], entered.sorted_by(hold => hold.from))
-  if holds.clash(sorted, own.entry(), own.marks) is some(clash) { fail HoldRefused { file, clash } }
+  if holds.clash(sorted, own.entry(), own.marks) is some(clash) {
+    fail Refusal.hold_clashes(file, clash)
+  }
+
   with_file(piece, file, DanceFile { ..own, holds: sorted })
 }
 
@@ -142,7 +207,7 @@ pub fn free_ribbon(piece: Piece) -> Ribbon? {
   Ribbon.all.first_where(ribbon => piece.find(ribbon) is none)
 }
 
-// A new file comes last.
+// A new file comes last. It's none if no ribbon is free, when the page doesn't offer to add one.
 pub fn add_file(piece: Piece, spots: [Spot]) -> Piece? {
   file = DanceFile { ribbon: try free_ribbon(piece), marks: spots.map(spot => Mark { spot }) }
   Piece { ..piece, files: piece.files + [file] }

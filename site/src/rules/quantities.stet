@@ -3,6 +3,7 @@ import unicode
 import ./dance_file { most_dancers }
 import ./holds { longest_hold }
 import ./lateness { most_late }
+import ./refusal { Refusal }
 
 type Tenths = Decimal(1)
 type Hundredths = Decimal(2)
@@ -26,21 +27,24 @@ pub table Quantity | least: Int | most: Int    | precision: Precision | unit: St
   side             | 40         | 300          | :tenths              | " m"
 }
 
-// What was typed, or none if it isn't accepted.
-pub fn Quantity.read(self, typed: Str) -> Int? {
-  claim if result is some(number) { @least <= number <= @most }
+// The number that was typed, which is refused unless it's in range.
+pub fn Quantity.read(self, typed: Str) -> Int {
+  claim if succeeds { @least <= result <= @most }
 
+  if @precision.read(typed) is some(number) and @least <= number <= @most { return number }
+  fail Refusal.out_of_range(self)
+}
+
+fn Precision.read(self, typed: Str) -> Int? {
   text = respelled(typed)
 
   // "1,000" could be one or a thousand.
   if (text.cut('.').1 else "").size >= 3 { return none }
-  number = match @precision {
+  match self {
     :whole => try text.to_int()
     :tenths => (try Tenths.read(text)).units
     :hundredths => (try Hundredths.read(text)).units
   }
-
-  if @least <= number <= @most { number } else { none }
 }
 
 // A keyboard may have another language's digits, or a comma for its decimal point.
@@ -64,10 +68,4 @@ pub fn Quantity.write(self, number: Int) -> Text {
     :tenths => "{Tenths.units(number)}"
     :hundredths => "{Hundredths.units(number)}"
   }
-}
-
-// What the field with that label says when it refuses something.
-pub fn Quantity.refusal(self, label: Str) -> Text {
-  (least, most) = (F64(@least) / @precision.parts, F64(@most) / @precision.parts)
-  "{label}: Enter {@precision.noun} from {least} to {most}{@unit}{@precision.limit}."
 }

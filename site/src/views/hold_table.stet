@@ -4,13 +4,11 @@ import icons { Icon }
 import extra/data_table { column }
 import ../keys
 import ../playback
-import ../reasons
 import ../rules/edits
-import ../rules/holds { Hold, latest_end, most_holds }
+import ../rules/holds { Hold, most_holds }
 import ../rules/piece { ticks_per_count }
-import ../rules/quantities { Quantity }
 import ../studio
-import ./field { Field, NumberInput, refuse }
+import ./field { Field, NumberInput, read }
 
 data Row { id: Int, index: Size }
 pub Row is fields.Fields
@@ -31,8 +29,8 @@ pub view HoldTable(file: Size) {
   live table = data_table.table(@rows, row => "{row.id}", @columns)
 
   fn change(index: Size, hold: Hold) {
-    changed = edits.change_hold(studio.piece, file, index, hold) catch refused {
-      return refuse(reasons.clash(refused, studio.piece))
+    changed = edits.change_hold(studio.piece, file, index, hold) catch why {
+      return studio.refuse(why)
     }
 
     id = @ids.remove(index)
@@ -126,18 +124,15 @@ view NewHold(file: Size) {
 
   fn add(to_all: Bool) {
     hold = read_hold("Hold from", @from, "Hold for", @counts) else return
-    changed = {
+    is_added = studio.attempt(() => {
       if to_all {
         edits.add_hold_to_all(studio.piece, hold)
       } else {
         edits.add_hold(studio.piece, file, hold)
       }
-    } catch refused {
-      return refuse(reasons.clash(refused, studio.piece))
-    }
+    })
 
-    studio.save(changed)
-    @from = ""
+    if is_added { @from = "" }
   }
 
   <form
@@ -162,13 +157,8 @@ view NewHold(file: Size) {
 fn read_hold(from_label: Str, from_typed: Str, counts_label: Str, counts_typed: Str) -> Hold? {
   from = try read(:count, from_label, from_typed)
   counts = try read(:hold, counts_label, counts_typed)
-  if from + counts <= latest_end { return Hold { from, counts } }
-  refuse("A hold has to end by count {latest_end}, and that one would end on {from + counts}.")
-  none
-}
-
-fn read(quantity: Quantity, label: Str, typed: Str) -> Int? {
-  number = quantity.read(typed)
-  if number is none { refuse(quantity.refusal(label)) }
-  number
+  edits.new_hold(from, counts) catch why {
+    studio.refuse(why)
+    none
+  }
 }

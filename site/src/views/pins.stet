@@ -1,14 +1,12 @@
 // The controls that pin a mark to a count.
 import icons { Icon }
-import widgets/toasts
-import ../reasons
-import ../rules/dance_file { Count, letter }
+import ../rules/dance_file { Count }
 import ../rules/edits
-import ../rules/piece { ticks_per_count }
+import ../rules/piece
 import ../rules/quantities { Quantity }
 import ../studio
 import ../words
-import ./field { NumberInput, refuse }
+import ./field { NumberInput }
 
 // While a mark isn't pinned, its field is empty and shows when the leader happens to pass.
 pub view PinField(file: Size, mark: Size, label: Str) {
@@ -45,36 +43,20 @@ fn arrival(file: Size, mark: Size) -> Int {
   studio.walks[file].arrival(0, studio.pattern.tracks[file].marks_along[mark])
 }
 
+// A field that's cleared unpins its mark.
 fn read_pin(file: Size, mark: Size, label: Str, typed: Str) {
-  if typed.is_blank() { return set_pin(file, mark, label, none) }
-  count: Count = Quantity.count.read(typed) else return refuse(Quantity.count.refusal(label))
-  set_pin(file, mark, label, count)
+  _ = studio.attempt(field: label, () => {
+    count: Count? = if typed.is_blank() { none } else { Quantity.count.read(typed) }
+    edits.pin(studio.piece, file, mark, count)
+  })
 }
 
 fn toggle_pin(file: Size, mark: Size, label: Str) {
-  if studio.piece.files[file].marks[mark].pin is not none {
-    return set_pin(file, mark, label, none)
-  }
-
-  nearest = Count.of((arrival(file, mark) + ticks_per_count / 2) / ticks_per_count)
-    else return toasts.show("A pin can’t be later than count 999.")
-  set_pin(file, mark, label, nearest)
-}
-
-fn set_pin(file: Size, mark: Size, label: Str, count: Count?) {
-  studio.save(
-    edits.pin(studio.piece, file, mark, count) else return explain(file, mark, label, count)
-  )
-}
-
-fn explain(index: Size, mark: Size, label: Str, count: Count?) {
-  file = studio.piece.files[index]
-  if count is some(pin) and file.holds.first_where(it => it.covers(pin)) is some(hold) {
-    return refuse("{label}: {reasons.no_pin_in(hold)}")
-  }
-
-  after = file.marks[..mark].filter_map(it => it.pin).last().map(pin => Int(pin)) else file.entry()
-  before =
-    file.marks[mark + 1..].filter_map(it => it.pin).first().map(pin => " and before count {pin}")
-  refuse("{label}: Mark {letter(mark)} has to come after count {after}{before else ""}.")
+  _ = studio.attempt(field: label, () => {
+    if studio.piece.files[file].marks[mark].pin is none {
+      edits.pin_near(studio.piece, file, mark, arrival(file, mark))
+    } else {
+      edits.pin(studio.piece, file, mark, none)
+    }
+  })
 }

@@ -1,6 +1,7 @@
 // Asks for another stage's size, and shows what the piece would be like on it.
 import icons { Icon }
 import widgets/dialog
+import ../reasons
 import ../rules/piece { Piece }
 import ../rules/plan { Pattern }
 import ../rules/quantities { Quantity }
@@ -57,8 +58,8 @@ view RefitDialog(on.close) {
         <Preview piece={piece}/>
       } else {
         <div class="empty" role="status">
-          if side.read(@width) is none { <p>{side.refusal("Width")}</p> }
-          if side.read(@depth) is none { <p>{side.refusal("Depth")}</p> }
+          if objection("Width", @width) is some(text) { <p>{text}</p> }
+          if objection("Depth", @depth) is some(text) { <p>{text}</p> }
         </div>
       }
       <footer>
@@ -70,7 +71,12 @@ view RefitDialog(on.close) {
 }
 
 fn stage_of(width: Str, depth: Str) -> Stage? {
-  Stage { width: (try side.read(width)) * 10, depth: (try side.read(depth)) * 10 }
+  (Stage { width: side.read(width) * 10, depth: side.read(depth) * 10 }) catch _ { none }
+}
+
+fn objection(label: Str, typed: Str) -> Text? {
+  _ = side.read(typed) catch why { return reasons.refusal(why, label, studio.piece) }
+  none
 }
 
 view Preview(piece: Piece) {
