@@ -1,9 +1,9 @@
 // What becomes of a number between the typing and the saving.
 import json
-import test_tabs { BrowserTab, css, open_tab, role, wait }
+import test_tabs { BrowserTab, css, open_tab, role }
 import ./number_fields { Asked, delayed_and_late, each_found, start_over }
 import ./page_helpers { enter, in_picture, open_refit, open_with, saved }
-import ./rules/helpers { gold_down, holding, mark, piece_of, rose_across, trio }
+import ./rules/helpers { gold_down, mark, piece_of, rose_across, trio }
 import ./rules/piece { Piece }
 
 with test_tabs

@@ -1,4 +1,4 @@
-import ./helpers { ten_by_eight, track_of }
+import ./helpers { track_of }
 import ./track { whole_mm }
 
 fn contacts(first: [(Int, Int)], second: [(Int, Int)]) -> List<List<(Int, Int)>> {

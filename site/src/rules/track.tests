@@ -1,4 +1,4 @@
-import ./helpers { ten_by_eight, track_of }
+import ./helpers { track_of }
 import ./plan { Pattern }
 import ./tangles { tangle }
 

@@ -1,5 +1,5 @@
 import json
-import test_tabs { BrowserTab, css, role }
+import test_tabs { BrowserTab, css }
 import ../page_helpers { open_refit, open_with, saved, show_cards }
 import ../rules/helpers { mark, piece_of, plain_x, plus_sign, soloist, trio }
 import ../rules/dance_file { DanceFile }

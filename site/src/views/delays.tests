@@ -1,11 +1,11 @@
-import test_tabs { BrowserTab, css, open_tab, role }
+import test_tabs { css, open_tab, role }
 import ../page_helpers {
-  add_hold, captions, enter, offered, open_refit, open_with, pull, show_cards, tiles, verdict,
+  add_hold, captions, enter, offered, open_with, pull, show_cards, tiles, verdict,
 }
-import ../rules/dance_file { Count, DanceFile }
+import ../rules/dance_file { DanceFile }
 import ../rules/helpers {
-  diagonal, gold_down, head_on, holding, made_late, mark, pausing_rose, piece_of, plain_x,
-  plus_sign, rose_across, soloist, trio,
+  diagonal, gold_down, head_on, holding, mark, piece_of, plain_x, plus_sign, rose_across, soloist,
+  trio,
 }
 
 with test_tabs

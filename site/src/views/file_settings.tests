@@ -1,4 +1,4 @@
-import test_tabs { BrowserTab, css, open_tab, role, wait }
+import test_tabs { BrowserTab, css, role, wait }
 import ../page_helpers { enter, open_download, open_with, places, refit_to, said }
 import ../rules/helpers { made_late, piece_of, pinned_at_a_hold, plus_sign, rose_across }
 

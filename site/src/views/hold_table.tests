@@ -1,4 +1,4 @@
-import test_tabs { BrowserTab, css, open_tab, role, wait }
+import test_tabs { BrowserTab, css, open_tab, role }
 import ../page_helpers {
   add_hold, enter, open_download, open_with, places, refit_to, said, show_cards,
 }

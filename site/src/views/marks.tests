@@ -1,6 +1,6 @@
-import test_tabs { BrowserTab, css, role }
-import ../page_helpers { enter, open_with, saved_marks, strides }
-import ../rules/helpers { four_in_line, mark, piece_of, plus_sign, trio }
+import test_tabs { css }
+import ../page_helpers { open_with, strides }
+import ../rules/helpers { four_in_line }
 
 with test_tabs
 

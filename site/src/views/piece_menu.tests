@@ -1,4 +1,4 @@
-import test_tabs { css, open_tab }
+import test_tabs { css }
 import ../page_helpers { open_download, open_with, saved_marks }
 import ../rules/helpers { plus_sign }
 

@@ -1,5 +1,5 @@
 import test_tabs { css }
-import ../page_helpers { enter, open_with, said, saved_marks, strides }
+import ../page_helpers { enter, open_with, said, strides }
 import ../rules/dance_file { DanceFile }
 import ../rules/helpers { four_in_line, piece_of, pinned_at_a_hold, rose_across }
 

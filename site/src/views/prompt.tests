@@ -1,5 +1,5 @@
 import test_tabs { css }
-import ../page_helpers { enter, open_with, saved_marks, strides }
+import ../page_helpers { enter, open_with, saved_marks }
 import ../rules/helpers { four_in_line }
 
 with test_tabs

@@ -1,11 +1,9 @@
-import test_tabs { css, open_tab, role }
-import ../page_helpers {
-  add_hold, captions, enter, offered, open_refit, open_with, show_cards, tiles, verdict,
-}
+import test_tabs { css, role }
+import ../page_helpers { add_hold, captions, enter, offered, open_with, show_cards, tiles, verdict }
 import ../rules/dance_file { DanceFile }
 import ../rules/helpers {
-  diagonal, gold_down, head_on, holding, made_late, mark, pausing_rose, piece_of, plus_sign,
-  rose_across, soloist, trio,
+  gold_down, holding, made_late, mark, pausing_rose, piece_of, plus_sign, rose_across, soloist,
+  trio,
 }
 
 with test_tabs
