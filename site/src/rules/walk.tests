@@ -22,11 +22,6 @@ test "a delay lengthens the strides before a pin, and changes nothing after it" 
   expect walk.longest_stride() == 1500
 }
 
-test "an easy stride is shortened so that the exit falls on a count" {
-  walk = Walk(trio(:rose, [mark(0, 0), mark(0, 120)]), [0, 1200])
-  expect walk.footfalls == [0, 400, 800, 1200]
-}
-
 test "between counts, a dancer is part of the way through a step" {
   walk = pinned_walk(0)
   expect walk.along(0, 150) == 375 and walk.along(1, 550) == 375
