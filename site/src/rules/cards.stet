@@ -2,6 +2,7 @@
 import ./beat
 import ./crossings { Crossing }
 import ./dance_file { Mark, Ribbon }
+import ./gaps
 import ./holds { Hold }
 import ./piece { Piece, ticks_per_count }
 import ./plan { Pattern }

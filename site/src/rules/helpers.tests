@@ -1,4 +1,5 @@
 // Pieces whose figures can be worked out by hand.
+import ./crossings { Contact, Crossing }
 import ./dance_file { Count, DanceFile, Mark, Ribbon, Spacing }
 import ./holds { Hold, Length }
 import ./lateness { Late }
@@ -7,6 +8,7 @@ import ./piece { Piece }
 import ./stage { Across, Spot, Stage, Upstage }
 import ./track { Track }
 import ./vector { Vector }
+import ./walk { Walk }
 
 pub const ten_by_eight = Stage { width: 1000, depth: 800 }
 
@@ -89,6 +91,15 @@ pub fn head_on(gold_up: Upstage, gold_cue: Count = 1) -> Piece {
     soloist(:rose, [mark(-400, 400), mark(400, 400)]),
     DanceFile { ..soloist(:gold, [mark(400, gold_up), mark(-400, gold_up)]), cue: gold_cue },
   ])
+}
+
+// Three dancers who walk 8 m in 16 counts.
+pub fn trio_walk(cue: Count, spacing: Spacing = 4) -> Walk {
+  Walk(DanceFile { ..trio(:rose, [mark(-400, 0), mark(400, 0)]), cue, spacing }, [0, 8000])
+}
+
+pub fn crossing_at(contacts: [(Size, Size)], second: Size = 1) -> Crossing {
+  Crossing { first: 0, second, contacts: contacts.map(it => Contact { first: it.0, second: it.1 }) }
 }
 
 // Whether a delay got past the gap and the stride. A test of the crossings asks this, since a brush

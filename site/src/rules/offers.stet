@@ -1,6 +1,7 @@
 // Tries each entry delay for one file, with the others left as they are.
 import ./crossings { Crossing }
 import ./dance_file { Delay, longest_delay }
+import ./gaps
 import ./piece { Gap, Limits, Piece, ticks_per_count }
 import ./plan { Pattern, Problem }
 import ./trail { Trail }
@@ -25,7 +26,7 @@ pub fn Threading.of(crossings: [Crossing], walks: [Walk]) -> Threading {
   // The tightest gap is the widest that every crossing keeps.
   claim every gap: Gap {
     ((result.gap else gap) >= gap) == every crossing in crossings {
-      zipper.keeps_gap(crossing, walks[crossing.first], walks[crossing.second], gap)
+      gaps.keeps_gap(crossing, walks[crossing.first], walks[crossing.second], gap)
     }
   }
 

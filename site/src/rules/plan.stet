@@ -1,6 +1,7 @@
 // What follows from a piece: its tracks, its crossings, everyone's steps, and what's wrong with it.
 import ./beat
 import ./crossings { Contact, Crossing }
+import ./gaps
 import ./piece { Gap, Limits, Piece, ticks_per_count }
 import ./room { Brush }
 import ./track { Track, mm_per_cm }
@@ -43,7 +44,7 @@ pub spec fn keeps_time(crossings: [Crossing], walks: [Walk], limits: Limits) -> 
 
 pub spec fn has_gap(crossing: Crossing, walks: [Walk], gap: Int) -> Bool {
   max(crossing.first, crossing.second) < walks.size
-    and zipper.keeps_gap(crossing, walks[crossing.first], walks[crossing.second], gap)
+    and gaps.keeps_gap(crossing, walks[crossing.first], walks[crossing.second], gap)
 }
 
 pub spec fn keeps_stride(walk: Walk, limits: Limits) -> Bool {
@@ -93,7 +94,7 @@ pub proof fn nobody_collides(crossings: [Crossing], walks: [Walk], limits: Limit
       }
     }
   } by {
-    zipper.come_apart(crossings[at], first, second, one, other, limits.gap)
+    gaps.come_apart(crossings[at], first, second, one, other, limits.gap)
   }
 }
 
@@ -120,7 +121,7 @@ pub proof fn nobody_walks_into_a_pause(
   prove every behind in 1..walk.dancers {
     walk.due(behind - 1, to) <= walk.leaves(behind - 1, to) <= walk.due(behind, from) - limits.gap
   } by {
-    zipper.one_goes_first(crossings[at], walk, walk, behind, behind - 1, limits.gap)
+    gaps.one_goes_first(crossings[at], walk, walk, behind, behind - 1, limits.gap)
     stays_behind(walk, behind - 1, behind, from)
     comes_and_then_leaves(walk, behind, from)
   }
@@ -203,7 +204,7 @@ pub fn timing_problems(crossings: [Crossing], walks: [Walk], limits: Limits) -> 
 }
 
 pub fn gap_at(crossing: Crossing, walks: [Walk]) -> Int? {
-  zipper.tightest_gap(crossing, walks[crossing.first], walks[crossing.second])
+  gaps.tightest_gap(crossing, walks[crossing.first], walks[crossing.second])
 }
 
 pub fn passes_at(crossing: Crossing, walks: [Walk]) -> List<Pass> {

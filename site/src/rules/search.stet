@@ -2,6 +2,7 @@
 // safe mix that changing one delay at a time never reaches.
 import ./crossings { Crossing }
 import ./dance_file { DanceFile, longest_delay }
+import ./gaps
 import ./offers { Threading }
 import ./piece { Limits, Piece }
 import ./plan { Pattern }

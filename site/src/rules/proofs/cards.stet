@@ -131,9 +131,9 @@ pub proof fn no_two_cards_clash(
       }
   } by {
     if crossing.first == one.0 and crossing.second == other.0 {
-      zipper.come_apart(crossing, walks[one.0], walks[other.0], one.1, other.1, piece.limits.gap)
+      gaps.come_apart(crossing, walks[one.0], walks[other.0], one.1, other.1, piece.limits.gap)
     } else if crossing.first == other.0 and crossing.second == one.0 {
-      zipper.come_apart(crossing, walks[other.0], walks[one.0], other.1, one.1, piece.limits.gap)
+      gaps.come_apart(crossing, walks[other.0], walks[one.0], other.1, one.1, piece.limits.gap)
     }
   }
 }

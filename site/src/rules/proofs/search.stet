@@ -33,7 +33,7 @@ spec fn keep_time(
     and plan.keeps_stride(second, limits)
     and every crossing in crossings {
       if crossing.first == earlier and crossing.second == later {
-        zipper.keeps_gap(crossing, first, if earlier == later { first } else { second }, limits.gap)
+        gaps.keeps_gap(crossing, first, if earlier == later { first } else { second }, limits.gap)
       }
     }
 }
@@ -179,7 +179,7 @@ proof fn alone_is_the_same(
     == keep_time(crossings, earlier, later, first, second, limits)
 
   prove every i in 0..shared.size {
-    zipper.keeps_gap(alone[i], first, other, limits.gap)
-      == zipper.keeps_gap(shared[i], first, other, limits.gap)
+    gaps.keeps_gap(alone[i], first, other, limits.gap)
+      == gaps.keeps_gap(shared[i], first, other, limits.gap)
   }
 }

@@ -1,0 +1,70 @@
+// What follows from the rule for a crossing, for any two dancers who use it.
+part of gaps
+
+// The same one of them leaves each of its contacts at least the gap before the other comes.
+pub proof fn one_goes_first(
+  crossing: Crossing,
+  first: Walk,
+  second: Walk,
+  one: Int,
+  other: Int,
+  gap: Int,
+) {
+  require keeps_gap(crossing, first, second, gap)
+  require 0 <= one < first.dancers and 0 <= other < second.dancers
+  require (crossing.first, one) != (crossing.second, other)
+  claim (every at in crossing.contacts {
+    second.due(other, at.second) - first.leaves(one, at.first) >= gap
+  })
+    or every at in crossing.contacts {
+      first.due(one, at.first) - second.leaves(other, at.second) >= gap
+    }
+
+  prove are_apart(crossing, first, second, one, other, gap)
+}
+
+// So they never come to one within the gap of each other.
+pub proof fn come_apart(
+  crossing: Crossing,
+  first: Walk,
+  second: Walk,
+  one: Int,
+  other: Int,
+  gap: Int,
+) {
+  require keeps_gap(crossing, first, second, gap)
+  require 0 <= one < first.dancers and 0 <= other < second.dancers
+  require (crossing.first, one) != (crossing.second, other)
+  claim every at in crossing.contacts {
+    (second.due(other, at.second) - first.due(one, at.first)).abs() >= gap
+  }
+
+  one_goes_first(crossing, first, second, one, other, gap)
+}
+
+// What the rule is for, from the side of a dancer who holds. At a crossing's contact, or wherever
+// in a lane either of two dancers stands, the two are never there at one moment or within the gap
+// of it.
+pub proof fn nobody_walks_into_a_hold(
+  crossing: Crossing,
+  first: Walk,
+  second: Walk,
+  dancers: (Int, Int),
+  times: (Int, Int),
+  at: Contact,
+  gap: Int,
+) {
+  spec one = dancers.0
+  spec other = dancers.1
+
+  require keeps_gap(crossing, first, second, gap)
+    and (crossing.first, one) != (crossing.second, other)
+  require 0 <= one < first.dancers and 0 <= other < second.dancers
+  require is_timed(at, crossing, first, second, one, other)
+  require first.due(one, at.first) <= times.0 <= first.leaves(one, at.first)
+  require second.due(other, at.second) <= times.1 <= second.leaves(other, at.second)
+
+  claim (times.0 - times.1).abs() >= gap
+
+  prove are_apart(crossing, first, second, one, other, gap)
+}
