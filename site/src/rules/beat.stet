@@ -6,12 +6,12 @@ import ./piece { ticks_per_count }
 part proofs/beat
 
 // The steps' time at a moment of the music. It's the music's, with each hold cut out.
-pub spec fn stepped(holds: [Hold], time: Int) -> Int {
+pub spec fn spec_steps_at(holds: [Hold], time: Int) -> Int {
   claim if time % ticks_per_count == 0 { result % ticks_per_count == 0 }
   claim if holds.all(hold => time <= hold.from * ticks_per_count) { result == time }
 
   hold = holds.last() else return time
-  stepped(holds[..holds.size - 1], cut_out(hold, time))
+  spec_steps_at(holds[..holds.size - 1], cut_out(hold, time))
 }
 
 spec fn cut_out(hold: Hold, time: Int) -> Int {
@@ -19,11 +19,11 @@ spec fn cut_out(hold: Hold, time: Int) -> Int {
 }
 
 pub fn steps_at(holds: [Hold], time: Int) -> Int {
-  claim result == stepped(holds, time)
+  claim result == spec_steps_at(holds, time)
 
   var steps = time
   for i, hold in reverse holds {
-    invariant stepped(holds[..i], steps) == stepped(holds, time)
+    invariant spec_steps_at(holds[..i], steps) == spec_steps_at(holds, time)
 
     from = hold.from * ticks_per_count
     if steps > from { steps = max(from, steps - hold.counts * ticks_per_count) }
@@ -36,19 +36,19 @@ pub fn steps_at(holds: [Hold], time: Int) -> Int {
 pub type Edge = landing | leaving
 
 // The moment of the music at which the steps get to a time of their own, or go on from it.
-pub spec fn timed(holds: [Hold], steps: Int, edge: Edge) -> Int {
-  claim stepped(holds, result) == steps
+pub spec fn spec_time_of(holds: [Hold], steps: Int, edge: Edge) -> Int {
+  claim spec_steps_at(holds, result) == steps
   claim if steps % ticks_per_count == 0 { result % ticks_per_count == 0 }
   claim if holds.all(hold => steps < hold.from * ticks_per_count) { result == steps }
 
   hold = holds.last() else return steps
-  (time, from) = (timed(holds[..holds.size - 1], steps, edge), hold.from * ticks_per_count)
+  (time, from) = (spec_time_of(holds[..holds.size - 1], steps, edge), hold.from * ticks_per_count)
   is_put_off = time > from or (time == from and edge == :leaving)
   if is_put_off { time + hold.counts * ticks_per_count } else { time }
 }
 
 pub fn time_of(holds: [Hold], steps: Int, edge: Edge) -> Int {
-  claim result == timed(holds, steps, edge)
+  claim result == spec_time_of(holds, steps, edge)
 
   var time = steps
   for hold in holds {

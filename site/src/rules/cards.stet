@@ -46,7 +46,7 @@ spec fn is_for_mark(
 ) -> Bool {
   0 <= mark < min(marks.size, along.size)
     and cue.spot == marks[mark].spot
-    and cue.time == walk.due(dancer, along[mark])
+    and cue.time == walk.spec_arrival(dancer, along[mark])
     and match cue.task {
       :enter => mark == 0
       :reach(to, stride) => to == mark
@@ -56,12 +56,13 @@ spec fn is_for_mark(
       :remain(on) => on == mark
         and 0 < mark < marks.size - 1
         and marks[mark - 1].spot == cue.spot
-        and (marks[mark + 1].spot == cue.spot or walk.leaves(dancer, along[mark]) > cue.time)
+        and (marks[mark + 1].spot == cue.spot
+          or walk.spec_departure(dancer, along[mark]) > cue.time)
       :leave(from) => from == mark
         and 0 < mark < marks.size - 1
         and marks[mark - 1].spot == cue.spot
         and marks[mark + 1].spot != cue.spot
-        and walk.leaves(dancer, along[mark]) <= cue.time
+        and walk.spec_departure(dancer, along[mark]) <= cue.time
       :exit(to, stride) => to == mark
         and 0 < mark == marks.size - 1
         and if marks[mark - 1].spot == cue.spot {
@@ -75,8 +76,8 @@ spec fn is_for_mark(
 
 // Whether the dancer's walk gets to a crossing at that moment, by either of the ways through it.
 spec fn is_due_at(time: Int, crossing: Crossing, walk: Walk, file: Size, dancer: Int) -> Bool {
-  (crossing.first == file and time == walk.due(dancer, crossing.contacts[0].first))
-    or (crossing.second == file and time == walk.due(dancer, crossing.contacts[0].second))
+  (crossing.first == file and time == walk.spec_arrival(dancer, crossing.contacts[0].first))
+    or (crossing.second == file and time == walk.spec_arrival(dancer, crossing.contacts[0].second))
 }
 
 spec fn is_for_crossing(
@@ -114,9 +115,9 @@ spec fn misses_no_crossing(
     crossing.kind == :pause
       or not (0 <= dancer < walk.dancers)
       or ((crossing.first != file
-          or has_cue_for(cues, at, walk.due(dancer, crossing.contacts[0].first)))
+          or has_cue_for(cues, at, walk.spec_arrival(dancer, crossing.contacts[0].first)))
         and (crossing.second != file
-          or has_cue_for(cues, at, walk.due(dancer, crossing.contacts[0].second))))
+          or has_cue_for(cues, at, walk.spec_arrival(dancer, crossing.contacts[0].second))))
   }
 }
 
@@ -132,7 +133,7 @@ spec fn ends(cue: Cue, hold: Hold) -> Bool {
 // Whether it's for a hold that she's on stage for, and has the spot where her walk is by then.
 spec fn is_for_hold(cue: Cue, stage: Stage, track: Track, walk: Walk, dancer: Int) -> Bool {
   any hold in walk.holds {
-    walk.stands_in(dancer, hold)
+    walk.spec_stands_in(dancer, hold)
       and (begins(cue, hold) or ends(cue, hold))
       and cue.spot == track.spot_at(walk.along(dancer, hold.from * ticks_per_count), stage)
   }
@@ -140,7 +141,7 @@ spec fn is_for_hold(cue: Cue, stage: Stage, track: Track, walk: Walk, dancer: In
 
 spec fn misses_no_hold(cues: [Cue], holds: [Hold], walk: Walk, dancer: Int) -> Bool {
   every hold in holds {
-    if walk.stands_in(dancer, hold) {
+    if walk.spec_stands_in(dancer, hold) {
       (any cue in cues { begins(cue, hold) }) and any cue in cues { ends(cue, hold) }
     }
   }
@@ -187,7 +188,7 @@ fn hold_cues(stage: Stage, track: Track, walk: Walk, dancer: Int) -> List<Cue> {
 
   var found = List<Cue>()
   for hold in walk.holds {
-    if not walk.is_in(dancer, hold) { continue }
+    if not walk.stands_in(dancer, hold) { continue }
     (from, until) = (hold.from * ticks_per_count, hold.until() * ticks_per_count)
     (along, next) = (walk.along(dancer, from), walk.along(dancer, until + ticks_per_count))
     spot = track.spot_at(along, stage)

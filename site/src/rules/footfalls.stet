@@ -20,7 +20,7 @@ pub spec fn length_of(footfalls: [Size], step: Int) -> Int {
 
 // How many steps the leader has taken by a count.
 spec fn steps_by(file: DanceFile, count: Int) -> Int {
-  beat.stepped(file.holds, count * ticks_per_count) / ticks_per_count - file.cue - file.delay
+  beat.spec_steps_at(file.holds, count * ticks_per_count) / ticks_per_count - file.cue - file.delay
 }
 
 // Whether the leader comes to a pinned mark between the start of one step and that of a later one.
@@ -50,7 +50,7 @@ spec fn are_even(footfalls: [Size], file: DanceFile) -> Bool {
 }
 
 // A file's steps follow from these alone. Who takes them, and how late, is no part of it.
-spec fn footfalls_for(marks: [Mark], along: [Size], holds: [Hold], entry: Int, easy: Int) -> [Int] {
+spec fn spec_lay_out(marks: [Mark], along: [Size], holds: [Hold], entry: Int, easy: Int) -> [Int] {
   pinned = to_last_pin(marks, along, holds, entry)
   exit = along.last() else 0
   rest = exit - (pinned.last() else 0)
@@ -61,7 +61,7 @@ spec fn to_last_pin(marks: [Mark], along: [Size], holds: [Hold], entry: Int) -> 
   last = marks.last() else return [0]
   so_far = to_last_pin(marks[..marks.size - 1], along, holds, entry)
   pin = last.pin else return so_far
-  steps = beat.stepped(holds, pin * ticks_per_count) / ticks_per_count - entry
+  steps = beat.spec_steps_at(holds, pin * ticks_per_count) / ticks_per_count - entry
   evenly(so_far, along.get(marks.size - 1) else 0, steps - (so_far.size - 1))
 }
 
@@ -101,7 +101,7 @@ pub fn lay_out(file: DanceFile, marks_along: [Size]) -> List<Size> {
 
   claim (result.size - 2 - pinned) * easy < marks_along[marks_along.size - 1] - result[pinned]
 
-  claim result == footfalls_for(file.marks, marks_along, file.holds, file.cue + file.delay, easy)
+  claim result == spec_lay_out(file.marks, marks_along, file.holds, file.cue + file.delay, easy)
 
   // No hold covers a pin, so there's a step between any two, and between the entry and the first.
   prove every mark in file.marks {

@@ -38,23 +38,23 @@ spec fn are_apart(
 ) -> Bool {
   (every at: Contact {
     if is_timed(at, crossing, first, second, one, other) {
-      lead_by(at, first, second, one, other) >= gap
+      ahead_by(at, first, second, one, other) >= gap
     }
   })
     or (every at: Contact {
       if is_timed(at, crossing, first, second, one, other) {
-        lag_by(at, first, second, one, other) >= gap
+        behind_by(at, first, second, one, other) >= gap
       }
     })
 }
 
 // From one dancer's leaving a point to the other's coming, and the other way round.
-spec fn lead_by(at: Contact, first: Walk, second: Walk, one: Int, other: Int) -> Int {
-  second.due(other, at.second) - first.leaves(one, at.first)
+spec fn ahead_by(at: Contact, first: Walk, second: Walk, one: Int, other: Int) -> Int {
+  second.spec_arrival(other, at.second) - first.spec_departure(one, at.first)
 }
 
-spec fn lag_by(at: Contact, first: Walk, second: Walk, one: Int, other: Int) -> Int {
-  first.due(one, at.first) - second.leaves(other, at.second)
+spec fn behind_by(at: Contact, first: Walk, second: Walk, one: Int, other: Int) -> Int {
+  first.spec_arrival(one, at.first) - second.spec_departure(other, at.second)
 }
 
 // Two dancers are timed at a crossing's contacts, and at any other point of it where either holds.
@@ -73,8 +73,8 @@ spec fn is_timed(
 
 spec fn holds_on(at: Contact, links: [Link], way: Way, walk: Walk, dancer: Int) -> Bool {
   any hold in walk.holds {
-    walk.stands_in(dancer, hold) and any link in links {
-      link.has(at, way, walk.how_far(dancer, hold.from * ticks_per_count))
+    walk.spec_stands_in(dancer, hold) and any link in links {
+      link.has(at, way, walk.spec_along(dancer, hold.from * ticks_per_count))
     }
   }
 }
@@ -87,7 +87,7 @@ fn halts(crossing: Crossing, way: Way, walk: Walk, dancer: Int) -> List<Contact>
 
   var found = List<Contact>()
   for hold in walk.holds {
-    if not walk.is_in(dancer, hold) { continue }
+    if not walk.stands_in(dancer, hold) { continue }
     along = walk.along(dancer, hold.from * ticks_per_count)
     for link in crossing.links { found.push(link.point_at(way, along) else continue) }
   }
@@ -130,12 +130,13 @@ pub fn tightest_gap(crossing: Crossing, first: Walk, second: Walk) -> Int? {
 
 // Everyone takes their leader's steps, so without holds, nobody else has to be timed. But a hold
 // finds each dancer at another place.
-type Timing = by_leaders(Lead) | by_dancers(firsts: List<Visit>, seconds: List<Visit>)
+type Timing = by_leaders(HeadStart) | by_dancers(firsts: List<Visit>, seconds: List<Visit>)
 
 spec fn Timing.is_of(self, crossing: Crossing, first: Walk, second: Walk) -> Bool {
   match self {
-    :by_leaders(lead) =>
-      first.holds.is_empty() and second.holds.is_empty() and lead.is_of(crossing, first, second)
+    :by_leaders(head_start) => first.holds.is_empty()
+      and second.holds.is_empty()
+      and head_start.is_of(crossing, first, second)
     :by_dancers(firsts, seconds) =>
       are_visits(firsts, crossing, :first, first) and are_visits(seconds, crossing, :second, second)
   }
@@ -145,7 +146,7 @@ fn Timing.of(crossing: Crossing, first: Walk, second: Walk) -> Timing {
   claim result.is_of(crossing, first, second)
 
   if first.holds.is_empty() and second.holds.is_empty() {
-    return :by_leaders(Lead.of(crossing, first, second))
+    return :by_leaders(HeadStart.of(crossing, first, second))
   }
 
   :by_dancers(visits(crossing, :first, first), visits(crossing, :second, second))
@@ -165,7 +166,7 @@ fn Timing.gap_between(
   }
 
   match self {
-    :by_leaders(lead) => lead.gap_between(crossing, first, second, one, other)
+    :by_leaders(head_start) => head_start.gap_between(crossing, first, second, one, other)
     :by_dancers(firsts, seconds) =>
       gap_of(crossing, first, one, firsts[one], second, other, seconds[other])
   }
@@ -177,8 +178,8 @@ data Visit { stays: List<Stay>, halts: List<Contact> }
 spec fn Visit.is_of(self, crossing: Crossing, way: Way, walk: Walk, dancer: Int) -> Bool {
   @stays.size == crossing.contacts.size
     and (every i, at in crossing.contacts {
-      @stays[i].from == walk.due(dancer, at.along(way))
-        and @stays[i].until == walk.leaves(dancer, at.along(way))
+      @stays[i].from == walk.spec_arrival(dancer, at.along(way))
+        and @stays[i].until == walk.spec_departure(dancer, at.along(way))
     })
     and every at: Contact {
       @halts.has(at) == holds_on(at, crossing.links, way, walk, dancer)
@@ -220,12 +221,13 @@ fn gap_of(
   for i, own in hers.stays {
     invariant every gap: Gap {
       (ahead >= gap)
-        == every done in crossing.contacts[..i] { lead_by(done, first, second, one, other) >= gap }
+        == every done in crossing.contacts[..i] { ahead_by(done, first, second, one, other) >= gap }
     }
 
     invariant every gap: Gap {
-      (behind >= gap)
-        == every done in crossing.contacts[..i] { lag_by(done, first, second, one, other) >= gap }
+      (behind >= gap) == every done in crossing.contacts[..i] {
+        behind_by(done, first, second, one, other) >= gap
+      }
     }
 
     ahead = min(ahead, theirs.stays[i].from - own.until)
@@ -239,13 +241,13 @@ fn gap_of(
     invariant every gap: Gap {
       (ahead >= gap)
         == (ahead_before >= gap
-          and every done in both[..i] { lead_by(done, first, second, one, other) >= gap })
+          and every done in both[..i] { ahead_by(done, first, second, one, other) >= gap })
     }
 
     invariant every gap: Gap {
       (behind >= gap)
         == (behind_before >= gap
-          and every done in both[..i] { lag_by(done, first, second, one, other) >= gap })
+          and every done in both[..i] { behind_by(done, first, second, one, other) >= gap })
     }
 
     (own, their) = (first.stay_at(one, at.first), second.stay_at(other, at.second))
@@ -262,32 +264,35 @@ fn gap_of(
 
 // The least and the most by which the first file's leader is ahead of the second's, over the points
 // of a crossing.
-data Lead { least: Int, most: Int }
+data HeadStart { least: Int, most: Int }
 
-fn lead_at(at: Contact, first: Walk, second: Walk) -> Int {
-  claim result == lead_due(at, first, second)
+fn head_start_at(at: Contact, first: Walk, second: Walk) -> Int {
+  claim result == spec_head_start_at(at, first, second)
 
   second.arrival(0, at.second) - first.arrival(0, at.first)
 }
 
-spec fn lead_due(at: Contact, first: Walk, second: Walk) -> Int {
-  second.due(0, at.second) - first.due(0, at.first)
+spec fn spec_head_start_at(at: Contact, first: Walk, second: Walk) -> Int {
+  second.spec_arrival(0, at.second) - first.spec_arrival(0, at.first)
 }
 
-spec fn Lead.is_of(self, crossing: Crossing, first: Walk, second: Walk) -> Bool {
-  (every at in crossing.contacts { @least <= lead_due(at, first, second) <= @most })
-    and (any at in crossing.contacts { lead_due(at, first, second) == @least })
-    and (any at in crossing.contacts { lead_due(at, first, second) == @most })
+spec fn HeadStart.is_of(self, crossing: Crossing, first: Walk, second: Walk) -> Bool {
+  (every at in crossing.contacts { @least <= spec_head_start_at(at, first, second) <= @most })
+    and (any at in crossing.contacts { spec_head_start_at(at, first, second) == @least })
+    and (any at in crossing.contacts { spec_head_start_at(at, first, second) == @most })
 }
 
-fn Lead.of(crossing: Crossing, first: Walk, second: Walk) -> Lead {
+fn HeadStart.of(crossing: Crossing, first: Walk, second: Walk) -> HeadStart {
   claim result.is_of(crossing, first, second)
 
-  leads = crossing.contacts.map(at => lead_at(at, first, second))
-  Lead { least: leads.min() else panic("no contact"), most: leads.max() else panic("no contact") }
+  starts = crossing.contacts.map(at => head_start_at(at, first, second))
+  HeadStart {
+    least: starts.min() else panic("no contact"),
+    most: starts.max() else panic("no contact"),
+  }
 }
 
-fn Lead.gap_between(
+fn HeadStart.gap_between(
   self,
   crossing: Crossing,
   first: Walk,

@@ -89,7 +89,7 @@ pub proof fn nobody_collides(crossings: [Crossing], walks: [Walk], limits: Limit
     every other in 0..second.dancers {
       if (crossings[at].first, one) != (crossings[at].second, other) {
         every contact in crossings[at].contacts {
-          first.due(one, contact.first) != second.due(other, contact.second)
+          first.spec_arrival(one, contact.first) != second.spec_arrival(other, contact.second)
         }
       }
     }
@@ -119,7 +119,9 @@ pub proof fn nobody_walks_into_a_pause(
   }
 
   prove every behind in 1..walk.dancers {
-    walk.due(behind - 1, to) <= walk.leaves(behind - 1, to) <= walk.due(behind, from) - limits.gap
+    walk.spec_arrival(behind - 1, to)
+      <= walk.spec_departure(behind - 1, to)
+      <= walk.spec_arrival(behind, from) - limits.gap
   } by {
     gaps.one_goes_first(crossings[at], walk, walk, behind, behind - 1, limits.gap)
     stays_behind(walk, behind - 1, behind, from)

@@ -112,7 +112,7 @@ fn couples(first: Route, second: Route) -> List<(Int, Int)> {
 fn times_on_stage(walk: Walk) -> List<Stay> {
   claim result.size == walk.dancers
   claim every dancer, stay in result {
-    stay.from == walk.enters(dancer) and stay.until == walk.exits(dancer)
+    stay.from == walk.spec_entry(dancer) and stay.until == walk.spec_exit(dancer)
   }
 
   List.filled_by(walk.dancers, dancer => walk.on_stage(dancer))
@@ -197,11 +197,11 @@ fn nearest(
 
 // The way that a dancer goes between two moments.
 fn Route.stretch(self, dancer: Int, from: Int, to: Int) -> Stretch {
-  claim result.from == @walk.how_far(dancer, from) and result.to == @walk.how_far(dancer, to)
-  claim every time in from..=to { result.from <= @walk.how_far(dancer, time) <= result.to }
+  claim result.from == @walk.spec_along(dancer, from) and result.to == @walk.spec_along(dancer, to)
+  claim every time in from..=to { result.from <= @walk.spec_along(dancer, time) <= result.to }
 
   prove every time in from..=to {
-    @walk.how_far(dancer, from) <= @walk.how_far(dancer, time) <= @walk.how_far(dancer, to)
+    @walk.spec_along(dancer, from) <= @walk.spec_along(dancer, time) <= @walk.spec_along(dancer, to)
   } by {
     // She's between the two ends throughout, since she never goes back.
     walk.nobody_goes_back(@walk, dancer, from, time)

@@ -183,7 +183,7 @@ pub fn least_distance(tracks: [Track], walks: [Walk]) -> F64? {
     for file, walk in walks {
       for dancer in 0..walk.dancers {
         ticks = danced(walk, dancer, time) else continue
-        place = exact_place(tracks[file], F64(walk.leader_along(ticks)) + 0.5)
+        place = exact_place(tracks[file], F64(walk.along_after(ticks)) + 0.5)
         for other in places {
           least = min((place - other).length(), least else F64.infinity())
         }

@@ -1,6 +1,9 @@
 // Where each dancer of a file is at each moment. They all take the leader's steps, in canon.
 // Distances are in millimeters along the track, and times are in ticks. A `time` is a moment of the
 // music, but a time `since_entry` counts steps, and so leaves out the holds.
+//
+// Claims speak of the `spec_` functions. Each is followed by the code that's proved to equal it,
+// which has the rest of its name, or else gives a Stay that runs from one of them to another.
 import ./beat
 import ./dance_file { DanceFile, Dancers, Spacing }
 import ./footfalls { lay_out, length_of, never_goes_back }
@@ -10,7 +13,7 @@ import ./piece { ticks_per_count }
 
 part strides, proofs/walk
 
-// `footfalls[n]` is how far along the leader is, n steps after the `entry`.
+// `footfalls[n]` is how far along any dancer is after n steps. The leader starts on `entry`.
 pub type Walk {
   pub readonly entry: Size,
   pub readonly dancers: Dancers,
@@ -33,7 +36,9 @@ pub fn Walk.new(file: DanceFile, marks_along: [Size]) -> Walk {
 
   // The leader is on each pinned mark on its count, whatever the delay.
   claim every i, mark in file.marks {
-    if mark.pin is some(pin) { result.how_far(0, pin * ticks_per_count) == marks_along[i] }
+    if mark.pin is some(pin) {
+      result.spec_along(0, pin * ticks_per_count) == marks_along[i]
+    }
   }
 
   Walk {
@@ -48,60 +53,60 @@ pub fn Walk.new(file: DanceFile, marks_along: [Size]) -> Walk {
 
 // How many steps a dancer is behind the leader, who is dancer 0.
 pub fn Walk.lag(self, dancer: Int) -> Int {
-  claim result * ticks_per_count == @start(dancer) - @start(0)
+  claim result * ticks_per_count == @spec_start(dancer) - @spec_start(0)
 
   dancer * @spacing + late_by(@late, dancer)
 }
 
 // When she would enter, if there were no holds.
-pub spec fn Walk.start(self, dancer: Int) -> Int {
+pub spec fn Walk.spec_start(self, dancer: Int) -> Int {
   (@entry + dancer * @spacing + late_by(@late, dancer)) * ticks_per_count
 }
 
+fn Walk.start(self, dancer: Int) -> Int { (@entry + @lag(dancer)) * ticks_per_count }
+
 // When she has been stepping for so long. If she's due to enter as a hold begins, she waits it out.
-pub spec fn Walk.lands(self, dancer: Int, since_entry: Int) -> Int {
+pub spec fn Walk.spec_landing(self, dancer: Int, since_entry: Int) -> Int {
   edge: beat.Edge = if since_entry == 0 { :leaving } else { :landing }
-  beat.timed(@holds, @start(dancer) + since_entry, edge)
+  beat.spec_time_of(@holds, @spec_start(dancer) + since_entry, edge)
 }
 
-pub spec fn Walk.enters(self, dancer: Int) -> Int { @lands(dancer, 0) }
-pub spec fn Walk.exits(self, dancer: Int) -> Int { @lands(dancer, @duration()) }
+fn Walk.landing(self, dancer: Int, since_entry: Int) -> Int {
+  claim result == @spec_landing(dancer, since_entry)
 
-// When she goes on from there. If she exits as a hold begins, she's gone.
-pub spec fn Walk.moves_on(self, dancer: Int, since_entry: Int) -> Int {
-  if since_entry == @duration() { return @lands(dancer, since_entry) }
-  beat.timed(@holds, @start(dancer) + since_entry, :leaving)
+  edge: beat.Edge = if since_entry == 0 { :leaving } else { :landing }
+  beat.time_of(@holds, @start(dancer) + since_entry, edge)
 }
 
 // From when to when a dancer is in one place. They're the same moment, unless she holds there.
 pub data Stay { from: Int, until: Int }
 
+// When she goes on from there. If she exits as a hold begins, she's gone.
+pub spec fn Walk.spec_leaving(self, dancer: Int, since_entry: Int) -> Int {
+  if since_entry == @duration() { return @spec_landing(dancer, since_entry) }
+  beat.spec_time_of(@holds, @spec_start(dancer) + since_entry, :leaving)
+}
+
 pub fn Walk.stay(self, dancer: Int, since_entry: Int) -> Stay {
-  claim result.from == @lands(dancer, since_entry)
-  claim result.until == @moves_on(dancer, since_entry)
+  claim result.from == @spec_landing(dancer, since_entry)
+  claim result.until == @spec_leaving(dancer, since_entry)
 
   from = @landing(dancer, since_entry)
   if since_entry == @duration() { return Stay { from, until: from } }
-  Stay { from, until: beat.time_of(@holds, @start_of(dancer) + since_entry, :leaving) }
+  Stay { from, until: beat.time_of(@holds, @start(dancer) + since_entry, :leaving) }
 }
-
-fn Walk.landing(self, dancer: Int, since_entry: Int) -> Int {
-  claim result == @lands(dancer, since_entry)
-
-  edge: beat.Edge = if since_entry == 0 { :leaving } else { :landing }
-  beat.time_of(@holds, @start_of(dancer) + since_entry, edge)
-}
-
-fn Walk.start_of(self, dancer: Int) -> Int { (@entry + @lag(dancer)) * ticks_per_count }
 
 // The count on which a dancer steps on.
 pub fn Walk.entry_of(self, dancer: Int) -> Int { @on_stage(dancer).from / ticks_per_count }
 
 pub fn Walk.exit_of(self, dancer: Int) -> Int { @on_stage(dancer).until / ticks_per_count }
 
+pub spec fn Walk.spec_entry(self, dancer: Int) -> Int { @spec_landing(dancer, 0) }
+pub spec fn Walk.spec_exit(self, dancer: Int) -> Int { @spec_landing(dancer, @duration()) }
+
 // From her entry to her exit, including both.
 pub fn Walk.on_stage(self, dancer: Int) -> Stay {
-  claim result.from == @enters(dancer) and result.until == @exits(dancer)
+  claim result.from == @spec_entry(dancer) and result.until == @spec_exit(dancer)
 
   Stay { from: @landing(dancer, 0), until: @landing(dancer, @duration()) }
 }
@@ -115,38 +120,37 @@ pub fn Walk.is_on_stage(self, dancer: Int, time: Int) -> Bool {
 }
 
 // Whether a dancer is on stage for one of her file's holds.
-pub spec fn Walk.stands_in(self, dancer: Int, hold: Hold) -> Bool {
-  @enters(dancer) < hold.from * ticks_per_count < @exits(dancer)
+pub spec fn Walk.spec_stands_in(self, dancer: Int, hold: Hold) -> Bool {
+  @spec_entry(dancer) < hold.from * ticks_per_count < @spec_exit(dancer)
 }
 
-pub fn Walk.is_in(self, dancer: Int, hold: Hold) -> Bool {
-  claim result == @stands_in(dancer, hold)
+pub fn Walk.stands_in(self, dancer: Int, hold: Hold) -> Bool {
+  claim result == @spec_stands_in(dancer, hold)
 
   stay = @on_stage(dancer)
   stay.from < hold.from * ticks_per_count < stay.until
 }
 
-// The claims' own word for how far along a dancer is.
-pub spec fn Walk.how_far(self, dancer: Int, time: Int) -> Int {
-  @gone(beat.stepped(@holds, time) - @start(dancer))
-}
-
 // How far along a dancer is. She waits at the first mark before her entry, and stays at the last.
-pub fn Walk.along(self, dancer: Int, time: Int) -> Int {
-  claim result == @how_far(dancer, time)
-
-  @leader_along(beat.steps_at(@holds, time) - @start_of(dancer))
+pub spec fn Walk.spec_along(self, dancer: Int, time: Int) -> Int {
+  @spec_along_after(beat.spec_steps_at(@holds, time) - @spec_start(dancer))
 }
 
-pub spec fn Walk.gone(self, since_entry: Int) -> Int {
+pub fn Walk.along(self, dancer: Int, time: Int) -> Int {
+  claim result == @spec_along(dancer, time)
+
+  @along_after(beat.steps_at(@holds, time) - @start(dancer))
+}
+
+// How far along any dancer is, so many ticks after her own entry.
+pub spec fn Walk.spec_along_after(self, since_entry: Int) -> Int {
   if since_entry <= 0 { return 0 }
   (step, ticks) = (since_entry / ticks_per_count, since_entry % ticks_per_count)
   @footfalls[min(step, @footfalls.size - 1)] + length_of(@footfalls, step) * ticks / ticks_per_count
 }
 
-// How far along any dancer is, so many ticks after her own entry.
-pub fn Walk.leader_along(self, since_entry: Int) -> Int {
-  claim result == @gone(since_entry)
+pub fn Walk.along_after(self, since_entry: Int) -> Int {
+  claim result == @spec_along_after(since_entry)
 
   if since_entry <= 0 { return 0 }
   step = since_entry / ticks_per_count
@@ -162,22 +166,25 @@ fn part_of(stride: Size, ticks: Size) -> Int {
   stride * ticks / ticks_per_count
 }
 
-// The claims' own words for when a dancer gets to a place on her track, and when she leaves it.
-pub spec fn Walk.due(self, dancer: Int, along: Size) -> Int { @lands(dancer, @time_to(along)) }
-
-pub spec fn Walk.leaves(self, dancer: Int, along: Size) -> Int {
-  @moves_on(dancer, @time_to(along))
+// When a dancer first gets that far along, to the nearest tick.
+pub spec fn Walk.spec_arrival(self, dancer: Int, along: Size) -> Int {
+  @spec_landing(dancer, @time_to(along))
 }
 
-// When a dancer first gets that far along, to the nearest tick.
 pub fn Walk.arrival(self, dancer: Int, along: Size) -> Int {
-  claim result == @due(dancer, along)
+  claim result == @spec_arrival(dancer, along)
 
   @landing(dancer, @time_to(along))
 }
 
+// When she leaves that place.
+pub spec fn Walk.spec_departure(self, dancer: Int, along: Size) -> Int {
+  @spec_leaving(dancer, @time_to(along))
+}
+
 pub fn Walk.stay_at(self, dancer: Int, along: Size) -> Stay {
-  claim result.from == @due(dancer, along) and result.until == @leaves(dancer, along)
+  claim result.from == @spec_arrival(dancer, along)
+    and result.until == @spec_departure(dancer, along)
 
   @stay(dancer, @time_to(along))
 }

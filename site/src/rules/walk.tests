@@ -88,7 +88,7 @@ test "dancers are where a plain count of their steps puts them, and leaders keep
     for dancer in 0..walk.dancers {
       ticks = danced(walk, dancer, time)
       expect walk.is_on_stage(dancer, time) == (ticks is not none)
-      if ticks is some(since) { expect walk.along(dancer, time) == walk.leader_along(since) }
+      if ticks is some(since) { expect walk.along(dancer, time) == walk.along_after(since) }
     }
   }
 

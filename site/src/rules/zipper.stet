@@ -13,12 +13,12 @@ pub spec fn Pass.is_due(self, crossing: Crossing, first: Walk, second: Walk) -> 
   at = crossing.contacts[0]
   if @is_first {
     0 <= @dancer < first.dancers
-      and @time == first.due(@dancer, at.first)
-      and @until == first.leaves(@dancer, at.first)
+      and @time == first.spec_arrival(@dancer, at.first)
+      and @until == first.spec_departure(@dancer, at.first)
   } else {
     0 <= @dancer < second.dancers
-      and @time == second.due(@dancer, at.second)
-      and @until == second.leaves(@dancer, at.second)
+      and @time == second.spec_arrival(@dancer, at.second)
+      and @until == second.spec_departure(@dancer, at.second)
   }
 }
 

@@ -15,14 +15,17 @@ pub proof fn a_card_keeps_to_the_music(piece: Piece, pattern: Pattern, file: Siz
     every cue in card {
       match cue.task {
         :enter => along[0] > 0
-          or cue.time
-            == beat.timed(own.holds, (own.cue + own.delay) * ticks_per_count + later, :leaving)
+          or cue.time == beat.spec_time_of(
+            own.holds,
+            (own.cue + own.delay) * ticks_per_count + later,
+            :leaving,
+          )
         :reach(mark, _) | :remain(mark) | :leave(mark) | :exit(mark, _) => if own.marks[mark].pin
               is some(pin)
             and along[mark - 1] < along[mark] {
-          cue.time == beat.timed(
+          cue.time == beat.spec_time_of(
             own.holds,
-            beat.stepped(own.holds, pin * ticks_per_count) + later,
+            beat.spec_steps_at(own.holds, pin * ticks_per_count) + later,
             :landing,
           ) and if dancer == 0 or own.holds.is_empty() { cue.time == pin * ticks_per_count + later }
         }
@@ -35,15 +38,15 @@ pub proof fn a_card_keeps_to_the_music(piece: Piece, pattern: Pattern, file: Siz
     every i in 1..own.marks.size {
       if own.marks[i].pin is some(pin) and along[i - 1] < along[i] {
         walks[file].time_to(along[i]) > 0
-          and walks[file].start(0) + walks[file].time_to(along[i])
-            == beat.stepped(own.holds, pin * ticks_per_count)
+          and walks[file].spec_start(0) + walks[file].time_to(along[i])
+            == beat.spec_steps_at(own.holds, pin * ticks_per_count)
       }
     }
   }
 
   prove every mark in own.marks {
     if mark.pin is some(pin) {
-      beat.timed(own.holds, beat.stepped(own.holds, pin * ticks_per_count), :landing)
+      beat.spec_time_of(own.holds, beat.spec_steps_at(own.holds, pin * ticks_per_count), :landing)
         == pin * ticks_per_count
     }
   } by {
@@ -71,7 +74,8 @@ pub proof fn she_stands_where_her_card_says(
 
   prove every at, hold in walks[file].holds {
     if hold.from * ticks_per_count <= time <= (hold.from + hold.counts) * ticks_per_count {
-      walks[file].how_far(dancer, time) == walks[file].how_far(dancer, hold.from * ticks_per_count)
+      walks[file].spec_along(dancer, time)
+        == walks[file].spec_along(dancer, hold.from * ticks_per_count)
     }
   } by {
     beat.stops(walks[file].holds, walks[file].entry, at, time)
@@ -122,12 +126,15 @@ pub proof fn no_two_cards_clash(
   prove every crossing in pattern.crossings {
     spec at = crossing.contacts[0]
     (if crossing.first == one.0 and crossing.second == other.0 {
-      (walks[one.0].due(one.1, at.first) - walks[other.0].due(other.1, at.second)).abs()
-        >= piece.limits.gap
+      (
+        walks[one.0].spec_arrival(one.1, at.first) - walks[other.0].spec_arrival(other.1, at.second)
+      ).abs() >= piece.limits.gap
     })
       and if crossing.first == other.0 and crossing.second == one.0 {
-        (walks[one.0].due(one.1, at.second) - walks[other.0].due(other.1, at.first)).abs()
-          >= piece.limits.gap
+        (
+          walks[one.0].spec_arrival(one.1, at.second)
+            - walks[other.0].spec_arrival(other.1, at.first)
+        ).abs() >= piece.limits.gap
       }
   } by {
     if crossing.first == one.0 and crossing.second == other.0 {

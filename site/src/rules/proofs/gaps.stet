@@ -14,10 +14,10 @@ pub proof fn one_goes_first(
   require 0 <= one < first.dancers and 0 <= other < second.dancers
   require (crossing.first, one) != (crossing.second, other)
   claim (every at in crossing.contacts {
-    second.due(other, at.second) - first.leaves(one, at.first) >= gap
+    second.spec_arrival(other, at.second) - first.spec_departure(one, at.first) >= gap
   })
     or every at in crossing.contacts {
-      first.due(one, at.first) - second.leaves(other, at.second) >= gap
+      first.spec_arrival(one, at.first) - second.spec_departure(other, at.second) >= gap
     }
 
   prove are_apart(crossing, first, second, one, other, gap)
@@ -36,7 +36,7 @@ pub proof fn come_apart(
   require 0 <= one < first.dancers and 0 <= other < second.dancers
   require (crossing.first, one) != (crossing.second, other)
   claim every at in crossing.contacts {
-    (second.due(other, at.second) - first.due(one, at.first)).abs() >= gap
+    (second.spec_arrival(other, at.second) - first.spec_arrival(one, at.first)).abs() >= gap
   }
 
   one_goes_first(crossing, first, second, one, other, gap)
@@ -61,8 +61,10 @@ pub proof fn nobody_walks_into_a_hold(
     and (crossing.first, one) != (crossing.second, other)
   require 0 <= one < first.dancers and 0 <= other < second.dancers
   require is_timed(at, crossing, first, second, one, other)
-  require first.due(one, at.first) <= times.0 <= first.leaves(one, at.first)
-  require second.due(other, at.second) <= times.1 <= second.leaves(other, at.second)
+  require first.spec_arrival(one, at.first) <= times.0 <= first.spec_departure(one, at.first)
+  require second.spec_arrival(other, at.second)
+    <= times.1
+    <= second.spec_departure(other, at.second)
 
   claim (times.0 - times.1).abs() >= gap
 

@@ -35,28 +35,28 @@ spec fn are_two(first: Route, one: Int, second: Route, other: Int) -> Bool {
 
 // Whether two dancers are at least so many centimeters apart on every tick that both are on stage.
 spec fn stay_apart(first: Route, one: Int, second: Route, other: Int, cm: Int) -> Bool {
-  from = max(first.walk.enters(one), second.walk.enters(other))
-  to = min(first.walk.exits(one), second.walk.exits(other))
+  from = max(first.walk.spec_entry(one), second.walk.spec_entry(other))
+  to = min(first.walk.spec_exit(one), second.walk.spec_exit(other))
   every time in from..=to { nearest_cm(distance(first, one, second, other, time)) >= cm }
 }
 
 spec fn distance(first: Route, one: Int, second: Route, other: Int, time: Int) -> Int {
   first.trail.distance(
-    first.walk.how_far(one, time),
+    first.walk.spec_along(one, time),
     second.trail,
-    second.walk.how_far(other, time),
+    second.walk.spec_along(other, time),
   )
 }
 
 spec fn nearest_cm(um: Int) -> Int { (um + 5000 + hair).floor_div(10_000) }
 
 spec fn never_holds(route: Route, dancer: Int) -> Bool {
-  route.walk.exits(dancer) - route.walk.enters(dancer) == route.walk.duration()
+  route.walk.spec_exit(dancer) - route.walk.spec_entry(dancer) == route.walk.duration()
 }
 
 // How many ticks after one dancer another enters.
 spec fn lag_of(first: Route, one: Int, second: Route, other: Int) -> Int {
-  second.walk.enters(other) - first.walk.enters(one)
+  second.walk.spec_entry(other) - first.walk.spec_entry(one)
 }
 
 // Whether any of the couples who never hold have that lag.
@@ -72,8 +72,8 @@ spec fn has_lag(couples: [(Int, Int)], first: Route, second: Route, lag: Int) ->
 spec fn covers(couples: [(Int, Int)], first: Route, one: Int, second: Route, others: Int) -> Bool {
   every other in 0..others {
     not are_two(first, one, second, other)
-      or first.walk.exits(one) < second.walk.enters(other)
-      or second.walk.exits(other) < first.walk.enters(one)
+      or first.walk.spec_exit(one) < second.walk.spec_entry(other)
+      or second.walk.spec_exit(other) < first.walk.spec_entry(one)
       or (any couple in couples { couple.0 == one and couple.1 == other })
       or (never_holds(first, one)
         and never_holds(second, other)
@@ -96,9 +96,9 @@ proof fn passes_alike(
   require stay_apart(first, like.0, second, like.1, cm)
   claim stay_apart(first, one, second, other, cm)
 
-  spec shift = first.walk.enters(like.0) - first.walk.enters(one)
-  spec from = max(first.walk.enters(one), second.walk.enters(other))
-  spec to = min(first.walk.exits(one), second.walk.exits(other))
+  spec shift = first.walk.spec_entry(like.0) - first.walk.spec_entry(one)
+  spec from = max(first.walk.spec_entry(one), second.walk.spec_entry(other))
+  spec to = min(first.walk.spec_exit(one), second.walk.spec_exit(other))
   prove every time in from..=to { nearest_cm(distance(first, one, second, other, time)) >= cm } by {
     // All four just take their steps, so those two are where these are, a shift later.
     walk.steps_straight_through(first.walk, one, time)
@@ -137,8 +137,8 @@ proof fn the_rest_repeat(first: Route, second: Route, couples: [(Int, Int)], cm:
 pub spec fn Brush.is_between(self, first: Route, second: Route) -> Bool {
   (@one.file, @other.file) == (first.file, second.file)
     and are_two(first, @one.dancer, second, @other.dancer)
-    and first.walk.enters(@one.dancer) <= @time <= first.walk.exits(@one.dancer)
-    and second.walk.enters(@other.dancer) <= @time <= second.walk.exits(@other.dancer)
+    and first.walk.spec_entry(@one.dancer) <= @time <= first.walk.spec_exit(@one.dancer)
+    and second.walk.spec_entry(@other.dancer) <= @time <= second.walk.spec_exit(@other.dancer)
     and @distance == nearest_cm(distance(first, @one.dancer, second, @other.dancer, @time))
 }
 

@@ -15,29 +15,31 @@ pub proof fn dancers_keep_their_order(walk: Walk, ahead: Int, behind: Int, time:
 
 pub proof fn stays_behind(walk: Walk, ahead: Int, behind: Int, along: Size) {
   claim if 0 <= ahead < behind < walk.dancers {
-    walk.due(ahead, along) <= walk.leaves(ahead, along) <= walk.due(behind, along) - ticks_per_count
+    walk.spec_arrival(ahead, along)
+      <= walk.spec_departure(ahead, along)
+      <= walk.spec_arrival(behind, along) - ticks_per_count
   }
 
   spec since = walk.time_to(along)
   if 0 <= ahead < behind < walk.dancers {
     // She starts at least a step later, however late anyone is, and a hold only widens that.
     lateness.all_keep_order(walk.late, walk.dancers, walk.spacing, ahead, behind)
-    beat.only_widens(walk.holds, walk.start(ahead) + since, walk.start(behind) + since)
+    beat.only_widens(walk.holds, walk.spec_start(ahead) + since, walk.spec_start(behind) + since)
   }
 
-  beat.lands_before_leaving(walk.holds, walk.start(ahead) + since)
+  beat.lands_before_leaving(walk.holds, walk.spec_start(ahead) + since)
 }
 
 pub proof fn nobody_goes_back(walk: Walk, dancer: Int, earlier: Int, later: Int) {
   require earlier <= later
-  claim walk.how_far(dancer, earlier) <= walk.how_far(dancer, later)
+  claim walk.spec_along(dancer, earlier) <= walk.spec_along(dancer, later)
 
   beat.keeps_pace(walk.holds, earlier, later)
 }
 
 // She never leaves a place before she has come to it.
 pub proof fn comes_and_then_leaves(walk: Walk, dancer: Int, along: Size) {
-  claim walk.due(dancer, along) <= walk.leaves(dancer, along)
+  claim walk.spec_arrival(dancer, along) <= walk.spec_departure(dancer, along)
 }
 
 // Each dancer steps on from the first mark on a whole count, and isn't on stage before it.
@@ -63,12 +65,14 @@ pub proof fn nobody_else_moves(
       and Walk(file, marks_along) returns before
       and Walk(changed, marks_along) returns after {
     after.footfalls == before.footfalls
-      and after.enters(other) == before.enters(other)
-      and after.exits(other) == before.exits(other)
-      and (every time: Int { after.how_far(other, time) == before.how_far(other, time) })
+      and after.spec_entry(other) == before.spec_entry(other)
+      and after.spec_exit(other) == before.spec_exit(other)
+      and (every time: Int {
+        after.spec_along(other, time) == before.spec_along(other, time)
+      })
       and every along: Size {
-        after.due(other, along) == before.due(other, along)
-          and after.leaves(other, along) == before.leaves(other, along)
+        after.spec_arrival(other, along) == before.spec_arrival(other, along)
+          and after.spec_departure(other, along) == before.spec_departure(other, along)
       }
   }
 }
@@ -84,13 +88,13 @@ pub proof fn nobody_moves_in_a_hold(walk: Walk, at: Size, dancer: Int, time: Int
 
   claim walk.along(dancer, time) == walk.along(dancer, from)
   claim if from < time < until {
-    walk.is_on_stage(dancer, time) == walk.is_in(dancer, walk.holds[at])
+    walk.is_on_stage(dancer, time) == walk.stands_in(dancer, walk.holds[at])
   }
 
   beat.stops(walk.holds, walk.entry, at, time)
   if from < time < until {
-    beat.is_on_one_side(walk.holds, walk.entry, at, walk.start(dancer))
-    beat.is_on_one_side(walk.holds, walk.entry, at, walk.start(dancer) + walk.duration())
+    beat.is_on_one_side(walk.holds, walk.entry, at, walk.spec_start(dancer))
+    beat.is_on_one_side(walk.holds, walk.entry, at, walk.spec_start(dancer) + walk.duration())
   }
 }
 
@@ -101,23 +105,24 @@ pub proof fn stays_for_her_hold(walk: Walk, at: Size, dancer: Int, step: Size) {
   require walk.footfalls[step - 1] < walk.footfalls[step]
 
   spec hold = walk.holds[at]
-  spec steps = beat.stepped(walk.holds, hold.from * ticks_per_count)
+  spec steps = beat.spec_steps_at(walk.holds, hold.from * ticks_per_count)
 
-  require steps == walk.start(dancer) + step * ticks_per_count
+  require steps == walk.spec_start(dancer) + step * ticks_per_count
 
-  claim walk.how_far(dancer, hold.from * ticks_per_count) == walk.footfalls[step]
-  claim walk.due(dancer, walk.footfalls[step]) == hold.from * ticks_per_count
-  claim walk.leaves(dancer, walk.footfalls[step]) == (hold.from + hold.counts) * ticks_per_count
+  claim walk.spec_along(dancer, hold.from * ticks_per_count) == walk.footfalls[step]
+  claim walk.spec_arrival(dancer, walk.footfalls[step]) == hold.from * ticks_per_count
+  claim walk.spec_departure(dancer, walk.footfalls[step])
+    == (hold.from + hold.counts) * ticks_per_count
 
   beat.spans(walk.holds, walk.entry, at)
 }
 
 // A dancer who is on stage for no longer than she steps has no hold, and just takes her steps.
 pub proof fn steps_straight_through(walk: Walk, dancer: Int, time: Int) {
-  require walk.exits(dancer) - walk.enters(dancer) == walk.duration()
-  require walk.enters(dancer) <= time <= walk.exits(dancer)
-  claim walk.how_far(dancer, time) == walk.gone(time - walk.enters(dancer))
+  require walk.spec_exit(dancer) - walk.spec_entry(dancer) == walk.duration()
+  require walk.spec_entry(dancer) <= time <= walk.spec_exit(dancer)
+  claim walk.spec_along(dancer, time) == walk.spec_along_after(time - walk.spec_entry(dancer))
 
-  beat.keeps_pace(walk.holds, walk.enters(dancer), time)
-  beat.keeps_pace(walk.holds, time, walk.exits(dancer))
+  beat.keeps_pace(walk.holds, walk.spec_entry(dancer), time)
+  beat.keeps_pace(walk.holds, time, walk.spec_exit(dancer))
 }

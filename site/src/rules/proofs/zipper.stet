@@ -8,8 +8,8 @@ pub proof fn one_at_a_time_is_no_zipper(crossing: Crossing, walk: Walk) {
 
   require crossing.first == crossing.second
   require every next in 1..walk.dancers {
-    walk.due(next - 1, at.second) < walk.due(next, at.first)
-      and walk.due(next - 1, at.first) < walk.due(next, at.second)
+    walk.spec_arrival(next - 1, at.second) < walk.spec_arrival(next, at.first)
+      and walk.spec_arrival(next - 1, at.first) < walk.spec_arrival(next, at.second)
   }
 
   claim if passes(crossing, walk, walk) returns found {
@@ -18,8 +18,8 @@ pub proof fn one_at_a_time_is_no_zipper(crossing: Crossing, walk: Walk) {
 
   prove every later in 0..walk.dancers {
     every earlier in 0..later {
-      max(walk.due(earlier, at.first), walk.due(earlier, at.second))
-        < min(walk.due(later, at.first), walk.due(later, at.second))
+      max(walk.spec_arrival(earlier, at.first), walk.spec_arrival(earlier, at.second))
+        < min(walk.spec_arrival(later, at.first), walk.spec_arrival(later, at.second))
     }
   } by {
     stays_behind(walk, earlier, later - 1, at.first)
