@@ -7,7 +7,7 @@ import ./rules/piece { Piece }
 import ./rules/plan { Pattern, Problem }
 import ./rules/quantities { Quantity }
 import ./rules/refusal { Refusal }
-import ./rules/room { Brush }
+import ./rules/room { Pass }
 import ./rules/track { mm_per_cm }
 import ./words
 
@@ -82,8 +82,8 @@ fn no_pin_in(hold: Hold) -> Text {
 pub fn span(hold: Hold) -> Text { "from {hold.from} to {hold.until()}" }
 
 // Such as "Rose 1 and Gold 2".
-pub fn dancers_in(brush: Brush, piece: Piece) -> Text {
-  [brush.one, brush.other]
+pub fn dancers_in(pass: Pass, piece: Piece) -> Text {
+  [pass.one, pass.other]
     .map(it => "{piece.files[it.file].ribbon.label} {it.dancer + 1}")
     .join(" and ")
 }

@@ -22,7 +22,7 @@ var pull: Pull? = none
 pub live is_pulling = @pull is not none
 
 pub fn press(event: PointerEvent) {
-  if event.button != 0 or (@pull is some(held) and held.pointer != event.id) { return }
+  if event.button != 0 or (@pull is some(active) and active.pointer != event.id) { return }
 
   // If this pointer was still thought to be down, its release was lost.
   if @is_pulling { cancel() }
@@ -37,19 +37,19 @@ pub fn press(event: PointerEvent) {
 }
 
 pub fn drag(event: PointerEvent) {
-  held = copy @pull else return
-  if held.pointer != event.id { return }
+  active = copy @pull else return
+  if active.pointer != event.id { return }
 
   // Undo, a key or another tab may have changed the piece under the pointer.
-  if held.before != studio.saved_piece { return cancel() }
+  if active.before != studio.saved_piece { return cancel() }
 
-  moved = place_of(event) - held.from
-  if not held.has_moved and moved.length() < slack * cm_per_pixel(event) { return }
-  @pull = Pull { ..held, has_moved: true }
+  moved = place_of(event) - active.from
+  if not active.has_moved and moved.length() < slack * cm_per_pixel(event) { return }
+  @pull = Pull { ..active, has_moved: true }
 
-  (file, mark, spot) = (held.grip.file, held.grip.mark, snapped(held.grip.place + moved))
-  change: Reshape = if held.grip.is_new { :insert(mark, spot) } else { :move(mark, spot) }
-  draft = edits.reshape(held.before, file, change, @moves_mirror) catch why {
+  (file, mark, spot) = (active.grip.file, active.grip.mark, snapped(active.grip.place + moved))
+  change: Reshape = if active.grip.is_new { :insert(mark, spot) } else { :move(mark, spot) }
+  draft = edits.reshape(active.before, file, change, @moves_mirror) catch why {
     studio.refuse(why)
     return cancel()
   }
@@ -63,7 +63,7 @@ pub fn release(event: PointerEvent) {
   @pull = none
   if studio.draft is some(draft) { studio.save(draft) }
 
-  // The browser gave the focus to whatever was on top, which may not be the mark that was held.
+  // The browser gave the focus to whatever was on top, which may not be the mark that was pulled.
   if studio.chosen_mark is some(mark) { focus_on(mark) }
 }
 

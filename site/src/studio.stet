@@ -31,9 +31,9 @@ pub live trails = @pattern.trails()
 live limits = @piece.limits
 pub live problems = plan.problems(@pattern.crossings, @trails, @walks, @limits)
 
-// Looking for a brush would slow a drag, so while a curve is held, the floor's screen goes by the
-// gaps and strides alone, and calls nothing safe.
-pub live is_held = @draft is not none
+// Looking for a brush would slow a drag, so while there's a draft, the floor's screen goes by
+// the gaps and strides alone, and calls nothing safe.
+pub live has_draft = @draft is not none
 pub live timing_problems = plan.timing_problems(@pattern.crossings, @walks, @limits)
 
 var chosen_ribbon: Ribbon? = none

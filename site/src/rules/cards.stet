@@ -10,7 +10,7 @@ import ./stage { Spot, Stage }
 import ./track { Track, mm_per_cm }
 import ./vector { rounded }
 import ./walk { Walk }
-import ./zipper { Pass }
+import ./zipper { Turn }
 
 part proofs/cards
 
@@ -253,27 +253,27 @@ fn crossing_cues(
 
     place = crossing.place(pattern.tracks)
     spot = piece.stage.nearest(rounded(place.x), rounded(place.y))
-    passes = plan.passes_at(crossing, walks)
-    for i, pass in passes {
+    turns = plan.turns_at(crossing, walks)
+    for i, turn in turns {
       invariant misses_no_crossing(found, pattern.crossings[..index], walks[file], file, dancer)
-      invariant every done in passes[..i] {
+      invariant every done in turns[..i] {
         if crossing.kind != :pause and file_of(done, crossing) == file and done.dancer == dancer {
           has_cue_for(found, index, done.time)
         }
       }
 
-      if file_of(pass, crossing) != file or pass.dancer != dancer { continue }
+      if file_of(turn, crossing) != file or turn.dancer != dancer { continue }
       if crossing.is_pause() {
-        if pass.is_first and stands_at(crossing, walks[file]) {
-          found.push(Cue { time: pass.time, spot, task: :stand(index) })
+        if turn.is_first and stands_at(crossing, walks[file]) {
+          found.push(Cue { time: turn.time, spot, task: :stand(index) })
         }
 
         continue
       }
 
-      behind = first_met(pass, passes[..i].reversed(), crossing, piece)
-      ahead_of = first_met(pass, passes[i + 1..], crossing, piece)
-      found.push(Cue { time: pass.time, spot, task: :cross(index, behind, ahead_of) })
+      behind = first_met(turn, turns[..i].reversed(), crossing, piece)
+      ahead_of = first_met(turn, turns[i + 1..], crossing, piece)
+      found.push(Cue { time: turn.time, spot, task: :cross(index, behind, ahead_of) })
     }
   }
 
@@ -285,12 +285,12 @@ fn stands_at(pause: Crossing, walk: Walk) -> Bool {
   pause.contacts.any(it => walk.time_to(it.second) - walk.time_to(it.first) >= ticks_per_count)
 }
 
-fn file_of(pass: Pass, crossing: Crossing) -> Size {
-  if pass.is_first { crossing.first } else { crossing.second }
+fn file_of(turn: Turn, crossing: Crossing) -> Size {
+  if turn.is_first { crossing.first } else { crossing.second }
 }
 
 // The first of the others who comes to the crossing by the other way, and isn't the dancer herself.
-fn first_met(own: Pass, others: [Pass], crossing: Crossing, piece: Piece) -> Dancer? {
+fn first_met(own: Turn, others: [Turn], crossing: Crossing, piece: Piece) -> Dancer? {
   met = try others.first_where(other => {
     other.is_first != own.is_first and not (crossing.is_loop() and other.dancer == own.dancer)
   })

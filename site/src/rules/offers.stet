@@ -32,10 +32,10 @@ pub fn Threading.of(crossings: [Crossing], walks: [Walk]) -> Threading {
 
   var total = Threading {}
   for crossing in crossings {
-    passes = plan.passes_at(crossing, walks)
-    (threaded, gap) = (zipper.threaded(crossing, passes), plan.gap_at(crossing, walks))
+    turns = plan.turns_at(crossing, walks)
+    (threaded, gap) = (zipper.threaded(crossing, turns), plan.gap_at(crossing, walks))
     total.add(Threading {
-      zippers: if zipper.weave(crossing, passes) == :zipper { 1 } else { 0 },
+      zippers: if zipper.weave(crossing, turns) == :zipper { 1 } else { 0 },
       threaded,
       gap,
       threaded_gaps: if threaded > 0 and gap is some(ticks) { [ticks] } else { [] },

@@ -19,7 +19,7 @@ pub data Piece is Json {
   tempo: Tempo = 108,
 }
   where files.size.all_below(i => files[..i].all(earlier => earlier.ribbon != files[i].ribbon)),
-    files.all(file => file.marks.all(mark => stage.holds(mark.spot)))
+    files.all(file => file.marks.all(mark => stage.contains(mark.spot)))
 
 pub fn Piece.find(self, ribbon: Ribbon) -> Size? {
   @files.find_where(file => file.ribbon == ribbon)

@@ -3,11 +3,11 @@ import ./beat
 import ./crossings { Contact, Crossing }
 import ./gaps
 import ./piece { Gap, Limits, Piece, ticks_per_count }
-import ./room { Brush }
+import ./room { Pass }
 import ./track { Track, mm_per_cm }
 import ./trail { Trail }
 import ./walk { Walk, comes_and_then_leaves, stays_behind }
-import ./zipper { Pass }
+import ./zipper { Turn }
 
 // The floor pattern doesn't depend on any timing, so one serves for every delay that's tried.
 pub data Pattern { tracks: List<Track>, crossings: List<Crossing> }
@@ -133,7 +133,7 @@ pub proof fn nobody_walks_into_a_pause(
 pub type Problem =
   | too_close(crossing: Size, gap: Int)
   | too_long(file: Size, stride: Int)
-  | brush(Brush)
+  | brush(Pass)
 
 // All that's wrong with a piece. Dancers who lack the gap often brush too, so a brush only counts
 // where there's no other problem, and then it's the closest pass.
@@ -209,8 +209,8 @@ pub fn gap_at(crossing: Crossing, walks: [Walk]) -> Int? {
   gaps.tightest_gap(crossing, walks[crossing.first], walks[crossing.second])
 }
 
-pub fn passes_at(crossing: Crossing, walks: [Walk]) -> List<Pass> {
-  zipper.passes(crossing, walks[crossing.first], walks[crossing.second])
+pub fn turns_at(crossing: Crossing, walks: [Walk]) -> List<Turn> {
+  zipper.turns(crossing, walks[crossing.first], walks[crossing.second])
 }
 
 pub fn longest_stride(walks: [Walk]) -> Int {

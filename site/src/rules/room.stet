@@ -11,9 +11,10 @@ pub const shoulder_room = 30
 pub data Performer { file: Size, dancer: Int }
 
 // Two dancers at their nearest. The `distance` between their centers is to the nearest centimeter.
-pub data Brush { one: Performer, other: Performer, time: Int, distance: Int }
+pub data Pass { one: Performer, other: Performer, time: Int, distance: Int }
 
-pub fn Brush.is_tight(self) -> Bool { @distance < shoulder_room }
+// A pass is only a brush if it leaves too little room.
+pub fn Pass.is_brush(self) -> Bool { @distance < shoulder_room }
 
 // A file's way across the floor, and its steps along it.
 pub data Route { file: Size, trail: read Trail, walk: read Walk }
@@ -24,13 +25,13 @@ fn Route.of(file: Size, trails: [Trail], walks: [Walk]) -> Route {
 
 // The nearest that any two dancers come, if that's `under` so many centimeters. By default, it's
 // however far that may be.
-pub fn closest_pass(trails: [Trail], walks: [Walk], under: Int = across_any_stage) -> Brush? {
+pub fn closest_pass(trails: [Trail], walks: [Walk], under: Int = across_any_stage) -> Pass? {
   claim (result is none) == all_stay_apart(trails, walks, under)
-  claim if result is some(brush) { brush.distance < under and brush.is_closest(trails, walks) }
+  claim if result is some(pass) { pass.distance < under and pass.is_closest(trails, walks) }
 
-  var closest: Brush? = none
+  var closest: Pass? = none
   for later in 0..walks.size {
-    invariant if closest is some(brush) { brush.distance < under and brush.happens(trails, walks) }
+    invariant if closest is some(pass) { pass.distance < under and pass.happens(trails, walks) }
     invariant every done in 0..later {
       stays_apart_from(done, done + 1, trails, walks, closest?.distance else under)
     }
@@ -52,20 +53,18 @@ pub fn closest_pass(trails: [Trail], walks: [Walk], under: Int = across_any_stag
 const across_any_stage = 5000
 
 // The same for a dancer of one file and a dancer of another, or for two of one file.
-pub fn closest_of(first: Route, second: Route, under: Int) -> Brush? {
+pub fn closest_of(first: Route, second: Route, under: Int) -> Pass? {
   claim (result is none) == files_stay_apart(first, second, under)
-  claim if result is some(brush) {
-    brush.distance < under
-      and brush.is_between(first, second)
-      and files_stay_apart(first, second, brush.distance)
+  claim if result is some(pass) {
+    pass.distance < under
+      and pass.is_between(first, second)
+      and files_stay_apart(first, second, pass.distance)
   }
 
   measured = couples(first, second)
-  var closest: Brush? = none
+  var closest: Pass? = none
   for i, (one, other) in measured {
-    invariant if closest is some(brush) {
-      brush.distance < under and brush.is_between(first, second)
-    }
+    invariant if closest is some(pass) { pass.distance < under and pass.is_between(first, second) }
 
     invariant every done in measured[..i] {
       stay_apart(first, done.0, second, done.1, closest?.distance else under)
@@ -119,20 +118,20 @@ fn times_on_stage(walk: Walk) -> List<Stay> {
 }
 
 // Of two passes that read the same, the earlier is the one to report.
-fn closer(one: Brush?, other: Brush?) -> Brush? {
+fn closer(one: Pass?, other: Pass?) -> Pass? {
   (some(a), some(b)) = (one, other) else return if one is none { other } else { one }
   if (b.distance, b.time) < (a.distance, a.time) { other } else { one }
 }
 
 // What a pass has to be under, to be as close as the closest so far.
-fn reach(closest: Brush?, under: Int) -> Int {
-  if closest is some(brush) { brush.distance + 1 } else { under }
+fn reach(closest: Pass?, under: Int) -> Int {
+  if closest is some(pass) { pass.distance + 1 } else { under }
 }
 
-fn pass_of(first: Route, one: Int, second: Route, other: Int, under: Int) -> Brush? {
+fn pass_of(first: Route, one: Int, second: Route, other: Int, under: Int) -> Pass? {
   proved require are_two(first, one, second, other)
   claim stay_apart(first, one, second, other, result?.distance else under)
-  claim if result is some(brush) { brush.distance < under and brush.is_between(first, second) }
+  claim if result is some(pass) { pass.distance < under and pass.is_between(first, second) }
 
   (hers, theirs) = (first.walk.on_stage(one), second.walk.on_stage(other))
   (from, to) = (max(hers.from, theirs.from), min(hers.until, theirs.until))
@@ -141,7 +140,7 @@ fn pass_of(first: Route, one: Int, second: Route, other: Int, under: Int) -> Bru
   start = Look { time: from, cm: under, to_beat: least_of(under) }
   look = nearest(first, one, second, other, from, to, start)
   if look.cm == under { return none }
-  Brush {
+  Pass {
     one: Performer { file: first.file, dancer: one },
     other: Performer { file: second.file, dancer: other },
     time: look.time,

@@ -12,17 +12,17 @@ test "the closest pass is as near as any two dancers ever come, to the nearest c
   found = closest_pass(pattern.trails(), walks)
   least = least_distance(pattern.tracks, walks)
   expect (found is none) == (least is none)
-  brush = found else return
+  pass = found else return
 
   // The model's sums aren't rounded to micrometers, so a half may go either way.
-  expect ((least else panic("nobody")) - F64(brush.distance)).abs() <= 0.501
+  expect ((least else panic("nobody")) - F64(pass.distance)).abs() <= 0.501
 
   // The two who are named are drawn that near at the moment that's given. Drawing rounds a few mm.
-  [one, other] = [brush.one, brush.other].map(it => {
-    pattern.tracks[it.file].place_at(walks[it.file].along(it.dancer, brush.time))
+  [one, other] = [pass.one, pass.other].map(it => {
+    pattern.tracks[it.file].place_at(walks[it.file].along(it.dancer, pass.time))
   }) else panic("not two")
 
-  expect ((one - other).length() - F64(brush.distance)).abs() < 1.0
+  expect ((one - other).length() - F64(pass.distance)).abs() < 1.0
 }
 
 // Each takes 20 steps of 29.5 cm, a count behind the one before.
@@ -31,8 +31,8 @@ test "a pass is as near, and is first seen at the same moment, whichever way a f
   marks = [mark(-across / 2, 100), mark(across / 2, 100 + up, pin: 21)]
   piece = piece_of([DanceFile { ..trio(:rose, marks), spacing: 1 }])
   pattern = Pattern.of(piece)
-  brush = closest_pass(pattern.trails(), pattern.walks(piece)) else panic("nobody")
-  expect (brush.one.dancer, brush.other.dancer, brush.time, brush.distance) == (0, 1, 200, 30)
+  pass = closest_pass(pattern.trails(), pattern.walks(piece)) else panic("nobody")
+  expect (pass.one.dancer, pass.other.dancer, pass.time, pass.distance) == (0, 1, 200, 30)
 }
 
 // When Gold exits, Rose has taken 3 of her 17 steps. That's 145.59 cm, which leaves them 61.42 cm
@@ -50,6 +50,6 @@ test "a pass isn't widened by rounding a walk down" {
 test "a dancer who's standing in a hold needs her room" {
   piece = piece_of([holding(rose_across(), 13, 8), gold_down(across: 25)])
   pattern = Pattern.of(piece)
-  brush = closest_pass(pattern.trails(), pattern.walks(piece)) else panic("nobody")
-  expect (brush.one.dancer, brush.other.dancer, brush.time / 10, brush.distance) == (1, 1, 150, 25)
+  pass = closest_pass(pattern.trails(), pattern.walks(piece)) else panic("nobody")
+  expect (pass.one.dancer, pass.other.dancer, pass.time / 10, pass.distance) == (1, 1, 150, 25)
 }

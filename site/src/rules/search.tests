@@ -60,12 +60,12 @@ fn score(piece: Piece, pattern: Pattern) -> (Int, Int, Int, List<Int>, Int) {
   walks = pattern.walks(piece)
   var zippers = 0, between = 0, all_gaps = List<Int>(), threaded_gaps = List<Int>()
   for crossing in pattern.crossings {
-    passes = plan.passes_at(crossing, walks)
+    turns = plan.turns_at(crossing, walks)
     quarters = plan.gap_at(crossing, walks).map(gap => gap / 25) else widest
-    if zipper.weave(crossing, passes) == :zipper { zippers += 1 }
-    between += zipper.threaded(crossing, passes)
+    if zipper.weave(crossing, turns) == :zipper { zippers += 1 }
+    between += zipper.threaded(crossing, turns)
     all_gaps.push(quarters)
-    threaded_gaps.push(if zipper.threaded(crossing, passes) > 0 { quarters } else { widest })
+    threaded_gaps.push(if zipper.threaded(crossing, turns) > 0 { quarters } else { widest })
   }
 
   tightest = if between > 0 { all_gaps.min() else widest } else { 0 }
@@ -173,7 +173,7 @@ test "two files that take turns do so as evenly with dancers elsewhere as withou
     pattern = Pattern.of(piece)
     [starred(piece, pattern, 1), thread_all(piece, pattern)].map(best => {
       (crossing, walks) = (pattern.crossings[0], pattern.walks(try best))
-      if zipper.threaded(crossing, plan.passes_at(crossing, walks)) == 0 { return none }
+      if zipper.threaded(crossing, plan.turns_at(crossing, walks)) == 0 { return none }
       some((try plan.gap_at(crossing, walks)) / 25)
     })
   })

@@ -16,12 +16,12 @@ pub data Stage is Json { width: Side, depth: Side }
 
 pub fn Spot.mirrored(self) -> Spot { Spot { x: -@x, y: @y } }
 
-// A spot on an edge is on the stage. Claims say it in these words, and don't rely on `holds`.
+// A spot on an edge is on the stage. Claims say it in these words, and don't rely on `contains`.
 pub spec fn is_on(spot: Spot, stage: Stage) -> Bool {
   2 * spot.x.abs() <= stage.width and 0 <= spot.y <= stage.depth
 }
 
-pub fn Stage.holds(self, spot: Spot) -> Bool {
+pub fn Stage.contains(self, spot: Spot) -> Bool {
   claim result == is_on(spot, self)
 
   -(@width / 2) <= spot.x <= @width / 2 and spot.y <= @depth

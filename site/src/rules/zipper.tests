@@ -3,8 +3,8 @@ import ./helpers { crossing_at, trio_walk }
 import ./plan { Pattern }
 import ./tangles { tangle }
 
-fn order(passes: [Pass]) -> Text {
-  passes.map(it => if it.is_first { "a" } else { "b" }).join("")
+fn order(turns: [Turn]) -> Text {
+  turns.map(it => if it.is_first { "a" } else { "b" }).join("")
 }
 
 test "files weave as a zipper, unevenly or not at all" {
@@ -15,7 +15,7 @@ test "files weave as a zipper, unevenly or not at all" {
     (trio_walk(11), "aaabbb", Weave.apart, 0),
   )
   middle = crossing_at([(4000, 4000)])
-  found = passes(middle, trio_walk(1), second)
+  found = turns(middle, trio_walk(1), second)
   expect (order(found), weave(middle, found), threaded(middle, found)) == (letters, kind, between)
 }
 
@@ -31,7 +31,7 @@ test "a file zips with itself just where its leader comes back among those who f
     at = crossing.contacts[0]
     comes_back = file.arrival(0, at.second)
     is_among = file.arrival(1, at.first) <= comes_back < file.arrival(dancers - 1, at.first)
-    found = passes(crossing, file, file)
+    found = turns(crossing, file, file)
     expect weave(crossing, found) == if is_among { :zipper } else { :apart }
     expect (threaded(crossing, found) > 0) == is_among
   }

@@ -243,7 +243,7 @@ test "each card of a piece that brushes says that it isn't safe, until that's me
   expect tab.count(css("article")) == 6 and cards_that_warn(tab) == 0
 }
 
-test "the cards warn of a brush even if they're opened while its curve is still held" {
+test "the cards warn of a brush even if they're opened while its curve is still being dragged" {
   gold = soloist(:gold, [mark(400, 420), mark(-400, 700)])
   tab = open_with(piece_of([soloist(:rose, [mark(-400, 400), mark(400, 400)]), gold]))
   pull(tab, [(-400, 700), (-400, 420)])

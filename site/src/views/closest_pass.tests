@@ -108,7 +108,7 @@ fn passing_files(at_entry: Upstage, at_exit: Upstage) -> Piece {
   ])
 }
 
-test "a curve that's held where its dancers would brush others isn't called safe" {
+test "a curve that's dragged where its dancers would brush others isn't called safe" {
   tab = open_with(passing_files(20, 300))
   expect tab.texts(css(".verdict h2")) == ["Safe, but not a zipper"]
   page_helpers.pull(tab, [(-400, 700), (-400, 420)])

@@ -45,8 +45,8 @@ pub view CrossingTable() {
 
 view Name(index: Int) {
   crossing = studio.pattern.crossings.get(index) else return
-  passes = plan.passes_at(crossing, studio.walks)
-  (from, to) = (passes[0].time, zipper.end_of(passes))
+  turns = plan.turns_at(crossing, studio.walks)
+  (from, to) = (turns[0].time, zipper.end_of(turns))
 
   <div class="two-lines">
     <b>"{index + 1} · {reasons.files_at(crossing, studio.piece)}"</b>
@@ -64,7 +64,7 @@ view Order(index: Int) {
   crossing = studio.pattern.crossings.get(index) else return
 
   <Teeth
-    passes={plan.passes_at(crossing, studio.walks)}
+    turns={plan.turns_at(crossing, studio.walks)}
     first={studio.piece.files[crossing.first].ribbon}
     second={studio.piece.files[crossing.second].ribbon}
     gap={studio.piece.limits.gap}
@@ -80,7 +80,7 @@ view Gap(index: Int) {
     if studio.is_too_close(index) {
       <small class="danger">"Too close"</small>
     } else {
-      <small>{zipper.weave(crossing, plan.passes_at(crossing, studio.walks)).label}</small>
+      <small>{zipper.weave(crossing, plan.turns_at(crossing, studio.walks)).label}</small>
     }
   </div>
 }

@@ -6,10 +6,10 @@ import ../studio
 import ../words
 
 pub view Delays(index: Size) {
-  if studio.is_held { <Waiting/> } else { <Tiles index={index}/> }
+  if studio.has_draft { <Waiting/> } else { <Tiles index={index}/> }
 }
 
-// Nothing is offered while a curve is held, since nobody has looked for a brush.
+// Nothing is offered while a curve is dragged, since nobody has looked for a brush.
 view Waiting() {
   <div class="delays" role="group" aria-label="Entry delays">
     for delay in 0..=longest_delay {

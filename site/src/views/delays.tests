@@ -189,7 +189,7 @@ test "a smaller gap doesn't bring an offer by which dancers brush" {
   ]
 }
 
-test "no tile is offered or starred while a curve is held, until it's let go" {
+test "no tile is offered or starred while a curve is dragged, until it's let go" {
   (up, caption) = each((400, "Brush 20 cm"), (600, "Clear"))
   gold = soloist(:gold, [mark(400, 420), mark(-400, 700)])
   tab = open_with(piece_of([soloist(:rose, [mark(-400, 400), mark(400, 400)]), gold]))

@@ -5,11 +5,11 @@ import ../rules/offers { Threading }
 import ../rules/plan
 import ../studio
 import ../words
-import ./closest_pass { ClosestPass, Pass }
+import ./closest_pass { ClosestPass, PassLine }
 
 const most_listed = 3
 
-live problems = if studio.is_held { studio.timing_problems } else { studio.problems }
+live problems = if studio.has_draft { studio.timing_problems } else { studio.problems }
 
 pub view Verdict() {
   live is_within_limits = @problems.is_empty()
@@ -17,14 +17,14 @@ pub view Verdict() {
   <div
     class="verdict"
     class.clash={not @is_within_limits}
-    class.pending={@is_within_limits and studio.is_held}
+    class.pending={@is_within_limits and studio.has_draft}
     role="status"
   >
     if studio.piece.files.is_empty() {
       <Icon name={icons.spline}/>
       <div><h2>"The stage is empty"</h2><p>"Draw a file of dancers on it to begin."</p></div>
     } else if @is_within_limits {
-      <Icon name={if studio.is_held { icons.circle_dashed } else { icons.circle_check }}/>
+      <Icon name={if studio.has_draft { icons.circle_dashed } else { icons.circle_check }}/>
       <Good/>
     } else {
       <Icon name={icons.triangle_alert}/>
@@ -45,9 +45,9 @@ view Good() {
       } else if threading.zippers == most_zippers {
         "Every crossing zips"
       } else if threading.zippers == 0 {
-        "{if studio.is_held { "Within the limits" } else { "Safe" }}, but not a zipper"
+        "{if studio.has_draft { "Within the limits" } else { "Safe" }}, but not a zipper"
       } else {
-        if studio.is_held { "Zippers" } else { "Safe, with zippers" }
+        if studio.has_draft { "Zippers" } else { "Safe, with zippers" }
         " at {threading.zippers} of {most_zippers}"
       }
     </h2>
@@ -62,7 +62,7 @@ view Bad() {
     <h2>{@problems.size.with_noun("problem")} " to mend"</h2>
     for i, problem in @problems[..min(@problems.size, most_listed)] key i {
       if problem is :brush(brush) {
-        <Pass brush={brush}/>
+        <PassLine pass={brush}/>
       } else {
         <p>{reasons.problem(problem, studio.piece)}</p>
       }

@@ -134,7 +134,7 @@ proof fn the_rest_repeat(first: Route, second: Route, couples: [(Int, Int)], cm:
 }
 
 // Whether its two dancers are both on stage at its time, and just that far apart.
-pub spec fn Brush.is_between(self, first: Route, second: Route) -> Bool {
+pub spec fn Pass.is_between(self, first: Route, second: Route) -> Bool {
   (@one.file, @other.file) == (first.file, second.file)
     and are_two(first, @one.dancer, second, @other.dancer)
     and first.walk.spec_entry(@one.dancer) <= @time <= first.walk.spec_exit(@one.dancer)
@@ -142,12 +142,12 @@ pub spec fn Brush.is_between(self, first: Route, second: Route) -> Bool {
     and @distance == nearest_cm(distance(first, @one.dancer, second, @other.dancer, @time))
 }
 
-spec fn Brush.happens(self, trails: [Trail], walks: [Walk]) -> Bool {
+spec fn Pass.happens(self, trails: [Trail], walks: [Walk]) -> Bool {
   @one.file <= @other.file < min(walks.size, trails.size)
     and @is_between(Route.of(@one.file, trails, walks), Route.of(@other.file, trails, walks))
 }
 
-pub spec fn Brush.is_closest(self, trails: [Trail], walks: [Walk]) -> Bool {
+pub spec fn Pass.is_closest(self, trails: [Trail], walks: [Walk]) -> Bool {
   @happens(trails, walks) and all_stay_apart(trails, walks, @distance)
 }
 
@@ -185,20 +185,20 @@ pub proof fn nobody_brushes(
 }
 
 // Nor is anyone blamed for a pass that doesn't happen.
-pub proof fn a_brush_is_real(brush: Brush, trails: [Trail], walks: [Walk]) {
-  require max(brush.one.file, brush.other.file) < min(walks.size, trails.size)
-  require brush.is_closest(trails, walks)
+pub proof fn the_closest_pass_is_real(pass: Pass, trails: [Trail], walks: [Walk]) {
+  require max(pass.one.file, pass.other.file) < min(walks.size, trails.size)
+  require pass.is_closest(trails, walks)
 
-  spec hers = walks[brush.one.file]
-  spec theirs = walks[brush.other.file]
-  claim brush.one != brush.other
-  claim hers.is_on_stage(brush.one.dancer, brush.time)
-    and theirs.is_on_stage(brush.other.dancer, brush.time)
-  claim brush.distance == nearest_cm(
-    trails[brush.one.file].distance(
-      hers.along(brush.one.dancer, brush.time),
-      trails[brush.other.file],
-      theirs.along(brush.other.dancer, brush.time),
+  spec hers = walks[pass.one.file]
+  spec theirs = walks[pass.other.file]
+  claim pass.one != pass.other
+  claim hers.is_on_stage(pass.one.dancer, pass.time)
+    and theirs.is_on_stage(pass.other.dancer, pass.time)
+  claim pass.distance == nearest_cm(
+    trails[pass.one.file].distance(
+      hers.along(pass.one.dancer, pass.time),
+      trails[pass.other.file],
+      theirs.along(pass.other.dancer, pass.time),
     )
   )
 }

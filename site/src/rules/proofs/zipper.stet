@@ -12,7 +12,7 @@ pub proof fn one_at_a_time_is_no_zipper(crossing: Crossing, walk: Walk) {
       and walk.spec_arrival(next - 1, at.first) < walk.spec_arrival(next, at.second)
   }
 
-  claim if passes(crossing, walk, walk) returns found {
+  claim if turns(crossing, walk, walk) returns found {
     weave(crossing, found) != :zipper and threaded(crossing, found) == 0
   }
 
@@ -28,7 +28,7 @@ pub proof fn one_at_a_time_is_no_zipper(crossing: Crossing, walk: Walk) {
     stays_behind(walk, earlier, later, at.second)
   }
 
-  prove if passes(crossing, walk, walk) returns found {
+  prove if turns(crossing, walk, walk) returns found {
     every i in 1..found.size { found[i - 1].dancer <= found[i].dancer }
   }
 }
