@@ -54,19 +54,31 @@ pub fn Threading.add(edit self, more: Threading) {
 
 // The order of the README: the most zippers, then the most goings between, then the widest gap,
 // and then the widest gaps where someone goes between two others, from the tightest up.
-spec fn Threading.merit(self) -> (Int, Int, Int, [Int]) {
+spec fn Threading.spec_rank(self) -> (Int, Int, Int, [Int]) {
   tightest = if @threaded > 0 and @gap is some(gap) { gap / 25 } else { 0 }
   (@zippers, @threaded, tightest, @threaded_gaps.sorted().map(gap => gap / 25) + [Int.max_value()])
 }
 
-// The greater is the better. Gaps are compared in quarters of a count, since nobody would wait for
-// less. Among files that never interleave, a wider gap is only a longer wait. The list ends with
-// the widest gap there is, which stands for all the other crossings and the pauses.
-pub fn Threading.rank(self) -> (Int, Int, Int, List<Int>) {
-  claim result == @merit()
+// The greater is the better, part by part. Gaps are in quarters of a count, since nobody would wait
+// for less. The `tightest_gap` is 0 if nobody goes between two others, where a wider one is only a
+// longer wait. The `threaded_gaps` go from the tightest up, and end with the widest gap there is,
+// which stands for all the other crossings and the pauses.
+pub data Rank { zippers: Int, threaded: Int, tightest_gap: Int, threaded_gaps: List<Int> }
+pub Rank is Ordered
 
-  tightest = if @threaded > 0 { quarters(@gap else 0) } else { 0 }
-  (@zippers, @threaded, tightest, @threaded_gaps.sorted().map(quarters) + [Int.max_value()])
+spec fn Rank.parts(self) -> (Int, Int, Int, [Int]) {
+  (@zippers, @threaded, @tightest_gap, @threaded_gaps)
+}
+
+pub fn Threading.rank(self) -> Rank {
+  claim result.parts() == @spec_rank()
+
+  Rank {
+    zippers: @zippers,
+    threaded: @threaded,
+    tightest_gap: if @threaded > 0 { quarters(@gap else 0) } else { 0 },
+    threaded_gaps: @threaded_gaps.sorted().map(quarters) + [Int.max_value()],
+  }
 }
 
 fn quarters(gap: Int) -> Int { gap * 4 / ticks_per_count }
@@ -180,9 +192,9 @@ pub fn best(outcomes: [Outcome]) -> Int? {
     every other, outcome in outcomes {
       if outcome is :offered(rival) {
         if other < delay {
-          rival.merit() < starred.merit()
+          rival.spec_rank() < starred.spec_rank()
         } else {
-          rival.merit() <= starred.merit()
+          rival.spec_rank() <= starred.spec_rank()
         }
       }
     }
@@ -191,13 +203,19 @@ pub fn best(outcomes: [Outcome]) -> Int? {
   var chosen: Int? = none, best_rank = Threading {}.rank()
   for delay, outcome in outcomes {
     invariant if chosen is some(at) {
-      0 <= at < delay and outcomes[at] is :offered(starred) and best_rank == starred.merit()
+      0 <= at < delay
+        and outcomes[at] is :offered(starred)
+        and best_rank.parts() == starred.spec_rank()
     }
 
     invariant every other in 0..delay {
       if outcomes[other] is :offered(rival) {
         chosen is some(at)
-          and if other < at { rival.merit() < best_rank } else { rival.merit() <= best_rank }
+          and if other < at {
+            rival.spec_rank() < best_rank.parts()
+          } else {
+            rival.spec_rank() <= best_rank.parts()
+          }
       }
     }
 
