@@ -1,5 +1,5 @@
 import ./dance_file { DanceFile }
-import ./helpers { mark, piece_of, trio }
+import ./helpers { entry_of, mark, piece_of, trio }
 import ./tangles { any_tangle, danced }
 import ./vector { Vector }
 
@@ -19,7 +19,7 @@ test "a dancer is on each spot of her card at its moment, from her entry to her 
   for file, cards in deck(piece, pattern) {
     for dancer, card in cards {
       expect card[0].task == :enter and card.is_sorted_by(cue => cue.time)
-      expect card[0].time == walks[file].entry_of(dancer) * 100
+      expect card[0].time == entry_of(walks[file], dancer) * 100
       expect card[card.size - 1].time == walks[file].exit_of(dancer) * 100
       for cue in card {
         place = pattern.tracks[file].place_at(walks[file].along(dancer, cue.time))

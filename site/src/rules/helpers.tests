@@ -98,6 +98,9 @@ pub fn trio_walk(cue: Count, spacing: Spacing = 4) -> Walk {
   Walk(DanceFile { ..trio(:rose, [mark(-400, 0), mark(400, 0)]), cue, spacing }, [0, 8000])
 }
 
+// The count on which a dancer steps on.
+pub fn entry_of(walk: Walk, dancer: Int) -> Int { walk.on_stage(dancer).from / 100 }
+
 pub fn crossing_at(contacts: [(Size, Size)], second: Size = 1) -> Crossing {
   Crossing { first: 0, second, contacts: contacts.map(it => Contact { first: it.0, second: it.1 }) }
 }

@@ -69,33 +69,32 @@ pub proof fn nobody_has_to_leap(
   beat.keeps_pace(walks[file].holds, count * ticks_per_count, (count + 1) * ticks_per_count)
 }
 
-// Nor is she ever due at a point of a crossing at the same moment as anyone else, whether from
-// another file, or from her own in a loop or a pause.
-pub proof fn nobody_collides(crossings: [Crossing], walks: [Walk], limits: Limits, at: Size) {
+// Nor does she share a point of a crossing with anyone else, whether from another file, or from her
+// own in a loop or a pause. One of the two has left it at least the gap before the other comes.
+pub proof fn nobody_collides(
+  crossings: [Crossing],
+  walks: [Walk],
+  limits: Limits,
+  at: Size,
+  one: Size,
+  other: Size,
+) {
   require keeps_time(crossings, walks, limits) and at < crossings.size
 
   spec first = walks[crossings[at].first]
   spec second = walks[crossings[at].second]
+
+  require one < first.dancers and other < second.dancers
+  require (crossings[at].first, one) != (crossings[at].second, other)
+
   claim every contact in crossings[at].contacts {
-    every one in 0..first.dancers {
-      every other in 0..second.dancers {
-        (crossings[at].first, one) == (crossings[at].second, other)
-          or first.arrival(one, contact.first) != second.arrival(other, contact.second)
-      }
-    }
+    spec hers = first.stay_at(one, contact.first)
+    spec theirs = second.stay_at(other, contact.second)
+    hers.from <= hers.until <= theirs.from - limits.gap
+      or theirs.from <= theirs.until <= hers.from - limits.gap
   }
 
-  prove every one in 0..first.dancers {
-    every other in 0..second.dancers {
-      if (crossings[at].first, one) != (crossings[at].second, other) {
-        every contact in crossings[at].contacts {
-          first.spec_arrival(one, contact.first) != second.spec_arrival(other, contact.second)
-        }
-      }
-    }
-  } by {
-    gaps.come_apart(crossings[at], first, second, one, other, limits.gap)
-  }
+  gaps.one_goes_first(crossings[at], first, second, one, other, limits.gap)
 }
 
 // Nor does anyone come to a pause while the dancer before her is still standing there.
@@ -114,8 +113,7 @@ pub proof fn nobody_walks_into_a_pause(
 
   spec walk = walks[crossings[at].first]
   claim every behind in 1..walk.dancers {
-    walk.arrival(behind, from) >= walk.arrival(behind - 1, to) + limits.gap
-      and walk.arrival(behind, from) >= walk.stay_at(behind - 1, to).until + limits.gap
+    walk.arrival(behind, from) >= walk.stay_at(behind - 1, to).until + limits.gap
   }
 
   prove every behind in 1..walk.dancers {

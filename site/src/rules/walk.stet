@@ -96,9 +96,7 @@ pub fn Walk.stay(self, dancer: Int, since_entry: Int) -> Stay {
   Stay { from, until: beat.time_of(@holds, @start(dancer) + since_entry, :leaving) }
 }
 
-// The count on which a dancer steps on.
-pub fn Walk.entry_of(self, dancer: Int) -> Int { @on_stage(dancer).from / ticks_per_count }
-
+// The count on which a dancer reaches the last mark.
 pub fn Walk.exit_of(self, dancer: Int) -> Int { @on_stage(dancer).until / ticks_per_count }
 
 pub spec fn Walk.spec_entry(self, dancer: Int) -> Int { @spec_landing(dancer, 0) }

@@ -1,5 +1,5 @@
 import ./dance_file { DanceFile, Delay }
-import ./helpers { holding, made_late, mark, rose_across, trio }
+import ./helpers { entry_of, holding, made_late, mark, rose_across, trio }
 import ./plan { Pattern }
 import ./tangles { any_tangle, curtain, danced }
 
@@ -18,7 +18,7 @@ test "steps are even up to a pin, and easy after it" {
 
 test "a delay lengthens the strides before a pin, and changes nothing after it" {
   walk = pinned_walk(2)
-  expect (walk.entry_of(0), walk.entry_of(1), walk.exit_of(0)) == (3, 7, 15)
+  expect (entry_of(walk, 0), entry_of(walk, 1), walk.exit_of(0)) == (3, 7, 15)
   expect walk.longest_stride() == 1500
 }
 
@@ -44,12 +44,12 @@ test "everyone lands on a hold's first count, stands until its last, and then st
   expect [600, 700, 1100, 1500, 1550, 1600].map(time => walk.along(0, time))
     == [2500, 3000, 3000, 3000, 3250, 3500]
   expect walk.along(1, 1100) == 1000
-  expect [0, 1, 2].map(it => (walk.entry_of(it), walk.exit_of(it))) == [(1, 25), (5, 29), (17, 33)]
+  expect [0, 1, 2].map(it => (entry_of(walk, it), walk.exit_of(it))) == [(1, 25), (5, 29), (17, 33)]
 }
 
 test "a dancer who's due to enter on a hold's first count waits, and one who exits on it is gone" {
   waiting = held_walk(9)
-  expect waiting.entry_of(2) == 17 and not waiting.is_on_stage(2, each(900, 1200, 1699))
+  expect entry_of(waiting, 2) == 17 and not waiting.is_on_stage(2, each(900, 1200, 1699))
 
   leaving = held_walk(17)
   expect leaving.exit_of(0) == 17 and not leaving.is_on_stage(0, 1701)
@@ -64,7 +64,7 @@ test "a pin keeps its count through a hold, so the strides to it lengthen and st
 
 fn entries_and_exits(file: DanceFile) -> List<(Int, Int)> {
   walk = Walk(file, [0, 8000])
-  List.filled_by(walk.dancers, it => (walk.entry_of(it), walk.exit_of(it)))
+  List.filled_by(walk.dancers, it => (entry_of(walk, it), walk.exit_of(it)))
 }
 
 test "a late dancer takes her leader's steps later, and nobody else's counts move" {

@@ -6,7 +6,6 @@ part of walk
 pub proof fn dancers_keep_their_order(walk: Walk, ahead: Int, behind: Int, time: Int, along: Size) {
   require 0 <= ahead < behind < walk.dancers
   claim walk.along(behind, time) <= walk.along(ahead, time)
-  claim walk.arrival(behind, along) >= walk.arrival(ahead, along) + ticks_per_count
   claim walk.arrival(behind, along) >= walk.stay_at(ahead, along).until + ticks_per_count
 
   lateness.all_keep_order(walk.late, walk.dancers, walk.spacing, ahead, behind)
