@@ -1,6 +1,7 @@
 // The stage seen from above, with each file's curve and the crossings between them.
 import ../casting
 import ../frame { Frame }
+import ../gestures
 import ../playback
 import ../rules/track { Track, mm_per_cm }
 import ../rules/walk { Walk }
@@ -8,16 +9,10 @@ import ../shaping
 import ../studio
 import ./boards { Boards }
 import ./dancers { Dancers }
-import ./field
 import ./handles { Handles }
+import ./typing
 
 live fit = Frame(studio.piece.stage)
-
-// Drops whatever is being dragged or drawn.
-pub fn let_go() {
-  casting.drop_pen()
-  shaping.cancel()
-}
 
 pub view Floor() {
   <svg
@@ -29,7 +24,7 @@ pub view Floor() {
     class.drawing={casting.is_drawing}
     on.pointerdown={
       // A finger, unlike a mouse, presses before it takes the focus.
-      await field.leave()
+      await typing.leave_field()
       if casting.is_drawing { casting.press(event) } else { shaping.press(event) }
     }
     on.pointermove={
@@ -40,7 +35,7 @@ pub view Floor() {
       casting.release(event)
       shaping.release(event)
     }
-    on.pointercancel={let_go()}
+    on.pointercancel={gestures.let_go()}
   >
     <Boards stage={studio.piece.stage}/>
     for i, file in studio.piece.files key file.ribbon {

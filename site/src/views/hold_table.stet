@@ -2,13 +2,13 @@
 import fields
 import icons { Icon }
 import extra/data_table { column }
-import ../keys
 import ../playback
 import ../rules/edits
 import ../rules/holds { Hold, most_holds }
 import ../rules/piece { ticks_per_count }
 import ../studio
-import ./field { Field, NumberInput, read }
+import ./field { Field, read }
+import ./typing { NumberInput, Typing }
 
 data Row { id: Int, index: Size }
 pub Row is fields.Fields
@@ -108,22 +108,18 @@ view ShowButton(hold: Hold, label: Str) {
   }
 }
 
+data HoldTexts { from: Text = "", counts: Text = "8" }
+
 // It's read when it's sent, so that a number that's refused can't leave an older one to be added.
 view NewHold(file: Size) {
-  var from = ""
-  var counts = "8"
+  var at_rest = HoldTexts {}
+  var typing = Typing<HoldTexts>()
 
-  // What the two held when the form was last sent, and whether either has been typed in since.
-  var sent = (@from, @counts)
-  var is_typing = false
+  live shown = @typing.shown(@at_rest)
 
   fn send(to_all: Bool) {
-    add(to_all)
-    (@sent, @is_typing) = ((@from, @counts), false)
-  }
-
-  fn add(to_all: Bool) {
-    hold = read_hold("Hold from", @from, "Hold for", @counts) else return
+    @at_rest = @typing.end(@at_rest)
+    hold = read_hold("Hold from", @at_rest.from, "Hold for", @at_rest.counts) else return
     is_added = studio.attempt(() => {
       if to_all {
         edits.add_hold_to_all(studio.piece, hold)
@@ -132,18 +128,24 @@ view NewHold(file: Size) {
       }
     })
 
-    if is_added { @from = "" }
+    if is_added { @at_rest.from = "" }
   }
 
-  <form
-    on.submit={send(false)}
-    on.input={@is_typing = true}
-    on.keydown={keys.press_in_field(event, @is_typing, () => { (@from, @counts) = @sent })}
-  >
+  <form on.submit={send(false)} on.keydown={@typing = @typing.after_key(event, @at_rest)}>
     <div class="fields">
-      <Field label="Hold from" unit="count"><input inputmode="numeric" value={edit @from}/></Field>
+      <Field label="Hold from" unit="count">
+        <input
+          inputmode="numeric"
+          value={@shown.from}
+          on.input={@typing.change(HoldTexts { ..@shown, from: value })}
+        />
+      </Field>
       <Field label="Hold for" unit="counts">
-        <input inputmode="numeric" value={edit @counts}/>
+        <input
+          inputmode="numeric"
+          value={@shown.counts}
+          on.input={@typing.change(HoldTexts { ..@shown, counts: value })}
+        />
       </Field>
     </div>
     <div class="row">

@@ -6,9 +6,9 @@ import uploads
 import widgets/menus
 import widgets/toasts
 import ../examples { Example }
+import ../gestures
 import ../rules/piece { Piece }
 import ../studio
-import ./floor
 
 pub view PieceMenu() {
   <uploads.FileButton
@@ -54,7 +54,7 @@ action open_file(file: File) {
 }
 
 fn replace_with(take piece: Piece) {
-  floor.let_go()
+  gestures.let_go()
   if piece != studio.piece { toasts.show("Undo brings back the piece that was here.") }
   studio.save(piece)
 }

@@ -6,36 +6,26 @@ import ../rules/piece
 import ../rules/quantities { Quantity }
 import ../studio
 import ../words
-import ./field { NumberInput }
+import ./typing { NumberWithButton }
 
 // While a mark isn't pinned, its field is empty and shows when the leader happens to pass.
 pub view PinField(file: Size, mark: Size, label: Str) {
-  // A press on the button may leave the field, and so enter a count, which its click mustn't undo.
-  var has_entered = false
-
   pin = (studio.piece.files.get(file)?.marks.get(mark) else return).pin
 
   <span class="pin" class.pinned={pin is not none}>
-    <NumberInput
-      inputmode="numeric"
-      aria-label={label}
-      placeholder={words.count(arrival(file, mark))}
+    <NumberWithButton
+      label={label}
       saved={pin.map(count => "{count}") else ""}
-      on.enter={
-        @has_entered = true
-        read_pin(file, mark, label, value)
-      }
-    />
-    <button
+      placeholder={words.count(arrival(file, mark))}
+      on.enter={read_pin(file, mark, label, value)}
+      on.press={toggle_pin(file, mark, label)}
       class="ghost icon small"
       aria-label="{label} is pinned"
       aria-pressed={pin is not none}
       data-tip={if pin is not none { "Unpin" } else { "Pin to the nearest count" }}
-      on.pointerdown={@has_entered = false}
-      on.click={if event.click_count == 0 or not @has_entered { toggle_pin(file, mark, label) }}
     >
       <Icon name={icons.pin}/>
-    </button>
+    </NumberWithButton>
   </span>
 }
 

@@ -1,13 +1,13 @@
 // The line above the stage, which says what to do, or has the controls of the chosen mark.
 import icons { Icon }
 import ../casting
+import ../gestures
 import ../rules/dance_file { letter }
 import ../shaping
 import ../studio
 import ../words
-import ./field
-import ./floor
 import ./pins { PinField }
+import ./typing
 
 pub view Prompt() {
   // Escape lets go of the chosen mark, which takes its field away.
@@ -15,8 +15,8 @@ pub view Prompt() {
     class="prompt"
     on.keydown.escape={
       event.stop_propagation()
-      await field.leave()
-      floor.let_go()
+      await typing.leave_field()
+      gestures.let_go()
     }
   >
     if casting.is_drawing {

@@ -1,10 +1,9 @@
 // What becomes of a number between the typing and the saving.
-import json
 import test_tabs { BrowserTab, css, open_tab, role }
-import ./number_fields { Asked, delayed_and_late, each_found, start_over }
-import ./page_helpers { enter, in_picture, open_refit, open_with, saved }
-import ./rules/helpers { gold_down, mark, piece_of, rose_across, trio }
-import ./rules/piece { Piece }
+import ../number_fields { Asked, delayed_and_late, each_found, start_over }
+import ../page_helpers { enter, in_picture, open_refit, open_with, saved }
+import ../rules/helpers { gold_down, mark, piece_of, rose_across, trio }
+import ../rules/piece { Piece }
 
 with test_tabs
 
@@ -244,4 +243,21 @@ test "Enter ends the typing even if it changes nothing, and what was undone can 
   tab.type("Cue", "2")
   tab.press("tab")
   expect saved(tab).files[0].cue == 2
+}
+
+test "a new hold's typing lasts until its form is sent, and Ctrl+Z takes back that of both fields" {
+  tab = open_with(piece_of([rose_across()]))
+  page_helpers.add_hold(tab, 7, 4)
+  tab.type("Hold from", "20")
+  tab.type("Hold for", "2")
+  tab.click(css("h1"))
+  tab.press_in("Hold for", "ctrl+z")
+  expect (tab.value("Hold from"), tab.value("Hold for")) == ("", "4")
+  expect saved(tab).files[0].holds.size == 1
+
+  // A hold that's refused ends the typing too, and stays in the form.
+  enter(tab, "Hold from", "8")
+  tab.press("ctrl+z")
+  expect (tab.value("Hold from"), tab.value("Hold for")) == ("8", "4")
+  expect saved(tab).files[0].holds.is_empty()
 }
