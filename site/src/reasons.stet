@@ -1,8 +1,8 @@
 // Sentences that say what's wrong with a piece, or with a change to it.
 import ./rules/crossings { Crossing }
-import ./rules/dance_file { DanceFile, letter, most_marks }
+import ./rules/dance_file { DanceFile, latest_count, letter, most_marks }
 import ./rules/edits
-import ./rules/holds { Clash, Hold, latest_end, most_holds }
+import ./rules/holds { Clash, Hold, most_holds }
 import ./rules/piece { Piece }
 import ./rules/plan { Pattern, Problem }
 import ./rules/quantities { Quantity }
@@ -40,13 +40,13 @@ pub fn refusal(why: Refusal, field: Str, piece: Piece) -> Text {
       until = before.map(pin => " and before count {pin}") else ""
       "{field}: Mark {letter(mark)} has to come after count {after}{until}."
     }
-    :pin_too_late => "A pin can’t be later than count 999."
+    :pin_too_late => "A pin can’t be later than count {latest_count}."
     :cue_too_late(deadline) => {
       range = "from 1 to {deadline.count - 1}"
       "{field}: Enter a whole number {range}. The cue has to come before the file’s first {deadline.set_by.name}."
     }
     :hold_ends_too_late(until) =>
-      "A hold has to end by count {latest_end}, and that one would end on {until}."
+      "A hold has to end by count {latest_count}, and that one would end on {until}."
     :hold_clashes(file, clash) => clash_in(piece.files[file], clash)
     :caught_up(file, dancer, quantity, least, most) => {
       (name, range) = (piece.files[file].ribbon.label, "from {least} to {most}{quantity.unit}")

@@ -7,13 +7,19 @@ import ./stage { Spot }
 pub const most_marks = 12
 pub const most_dancers = 16
 pub const longest_delay = 15
+pub const widest_spacing = 16
+pub const latest_count = 999
+
+// A stride is entered in centimeters.
+pub const least_stride = 20
+pub const most_stride = 200
 
 // The music's first count is 1. Everyone takes one step to a count.
-pub type Count = Int where 1 <= it <= 999, "Enter a whole count from 1 to 999."
+pub type Count = Int where 1 <= it <= latest_count
 pub type Delay = Int where 0 <= it <= longest_delay
-pub type Dancers = Int where 1 <= it <= most_dancers, "A file has from 1 to 16 dancers."
-pub type Spacing = Int where 1 <= it <= 16, "Enter from 1 to 16 whole counts."
-pub type Stride = Int where 20 <= it <= 200, "Enter from 20 to 200 cm."
+pub type Dancers = Int where 1 <= it <= most_dancers
+pub type Spacing = Int where 1 <= it <= widest_spacing
+pub type Stride = Int where least_stride <= it <= most_stride
 
 // A file is known by its color.
 pub table Ribbon | label: Str {

@@ -2,9 +2,10 @@
 // a Refusal if that would break one of its rules.
 import ./about_turn
 import ./dance_file {
-  CaughtUp, Count, DanceFile, Dancers, Mark, Ribbon, Spacing, are_in_order, most_marks,
+  CaughtUp, Count, DanceFile, Dancers, Mark, Ribbon, Spacing, are_in_order, latest_count,
+  most_marks,
 }
-import ./holds { Hold, Length, latest_end }
+import ./holds { Hold, Length }
 import ./lateness { Late }
 import ./piece { Piece, ticks_per_count }
 import ./quantities { Quantity }
@@ -149,7 +150,7 @@ fn in_order(
 }
 
 pub fn new_hold(from: Count, counts: Length) -> Hold {
-  if from + counts > latest_end { fail Refusal.hold_ends_too_late(from + counts) }
+  if from + counts > latest_count { fail Refusal.hold_ends_too_late(from + counts) }
   Hold { from, counts }
 }
 

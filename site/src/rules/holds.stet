@@ -1,15 +1,14 @@
 // A hold stops a whole file for a picture. Everyone lands on its first count, stands until its
 // last, and lands her next step on the count after that.
 import json { Json }
-import ./dance_file { Count, Mark }
+import ./dance_file { Count, Mark, latest_count }
 
 pub const most_holds = 4
 pub const longest_hold = 32
-pub const latest_end = 999
 
 pub type Length = Int where 1 <= it <= longest_hold
 
-pub data Hold is Json { from: Count, counts: Length } where from + counts <= latest_end
+pub data Hold is Json { from: Count, counts: Length } where from + counts <= latest_count
 
 // Its last count.
 pub fn Hold.until(self) -> Int { @from + @counts }

@@ -6,8 +6,14 @@ import ./stage { Stage }
 // Times between counts are kept in hundredths of a count.
 pub const ticks_per_count = 100
 
-pub type Gap = Int where 1 <= it <= 8 * ticks_per_count
-pub type Tempo = Int where 30 <= it <= 240, "Enter from 30 to 240 counts a minute."
+pub const widest_gap = 8 * ticks_per_count
+
+// A tempo is in counts a minute.
+pub const slowest_tempo = 30
+pub const fastest_tempo = 240
+
+pub type Gap = Int where 1 <= it <= widest_gap
+pub type Tempo = Int where slowest_tempo <= it <= fastest_tempo
 
 // `gap` is the least time between two dancers at a crossing, and `stride` is the longest step.
 pub data Limits is Json { gap: Gap = ticks_per_count, stride: Stride = 75 }

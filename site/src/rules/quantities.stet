@@ -1,9 +1,11 @@
 // The numbers that can be typed, and what each field accepts.
 import unicode
-import ./dance_file { most_dancers }
+import ./dance_file { latest_count, least_stride, most_dancers, most_stride, widest_spacing }
 import ./holds { longest_hold }
 import ./lateness { most_late }
+import ./piece { fastest_tempo, slowest_tempo, widest_gap }
 import ./refusal { Refusal }
+import ./stage { longest_side, shortest_side }
 
 type Tenths = Decimal(1)
 type Hundredths = Decimal(2)
@@ -14,17 +16,22 @@ pub table Precision | parts: F64 | noun: Str        | limit: Str {
   hundredths        | 100.0      | "a number"       | ", to two decimal places"
 }
 
+pub const cm_per_tenth = 10
+
+const least_side = shortest_side / cm_per_tenth
+const most_side = longest_side / cm_per_tenth
+
 // A quantity is counted in its last place, so a gap is in ticks, and a side in tenths of a meter.
-pub table Quantity | least: Int | most: Int    | precision: Precision | unit: Str {
-  gap              | 1          | 800          | :hundredths          | " counts"
-  stride           | 20         | 200          | :whole               | " cm"
-  tempo            | 30         | 240          | :whole               | " bpm"
-  dancers          | 1          | most_dancers | :whole               | ""
-  spacing          | 1          | 16           | :whole               | " counts"
-  late             | 0          | most_late    | :whole               | " counts"
-  count            | 1          | 999          | :whole               | ""
-  hold             | 1          | longest_hold | :whole               | " counts"
-  side             | 40         | 300          | :tenths              | " m"
+pub table Quantity | least: Int    | most: Int      | precision: Precision | unit: Str {
+  gap              | 1             | widest_gap     | :hundredths          | " counts"
+  stride           | least_stride  | most_stride    | :whole               | " cm"
+  tempo            | slowest_tempo | fastest_tempo  | :whole               | " bpm"
+  dancers          | 1             | most_dancers   | :whole               | ""
+  spacing          | 1             | widest_spacing | :whole               | " counts"
+  late             | 0             | most_late      | :whole               | " counts"
+  count            | 1             | latest_count   | :whole               | ""
+  hold             | 1             | longest_hold   | :whole               | " counts"
+  side             | least_side    | most_side      | :tenths              | " m"
 }
 
 // The number that was typed, which is refused unless it's in range.

@@ -4,9 +4,12 @@ import json { Json }
 // Marks land on a grid, which is as fine as anyone can tape a floor.
 pub const grid = 5
 
-pub type Side = Int where 400 <= it <= 3000, "must be from 4 to 30 meters"
-pub type Across = Int where -1500 <= it <= 1500
-pub type Upstage = Int where 0 <= it <= 3000
+pub const shortest_side = 400
+pub const longest_side = 3000
+
+pub type Side = Int where shortest_side <= it <= longest_side
+pub type Across = Int where -longest_side / 2 <= it <= longest_side / 2
+pub type Upstage = Int where 0 <= it <= longest_side
 
 // x runs from the center line toward stage left, which is the audience's right, and y runs upstage
 // from the front edge. Measuring from the center line makes a mirror image exact.

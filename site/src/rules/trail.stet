@@ -1,12 +1,13 @@
 // A track as a table of where it is at each millimeter, for measuring between dancers. Places and
 // distances are in whole micrometers, so that no rounding can hide a near pass.
+import ./stage { longest_side }
 import ./track { Track, mm_per_cm }
 import ./vector { rounded }
 
 pub const um_per_cm = 10_000
 
-// The largest stage is 30 m deep, and a trail may end a millimeter or two past its edge.
-const farthest = 3001 * um_per_cm
+// A trail may end a millimeter or two past the largest stage's edge.
+const farthest = (longest_side + 1) * um_per_cm
 
 type Place = Int where -farthest <= it <= farthest
 type Apart = Int where 0 <= it <= 2 * farthest

@@ -4,7 +4,7 @@ import widgets/dialog
 import ../reasons
 import ../rules/piece { Piece }
 import ../rules/plan { Pattern }
-import ../rules/quantities { Quantity }
+import ../rules/quantities { Quantity, cm_per_tenth }
 import ../rules/refit { Fit }
 import ../rules/stage { Stage }
 import ../studio
@@ -24,8 +24,8 @@ pub view RefitButton() {
 }
 
 view RefitDialog(on.close) {
-  var width = side.write(studio.piece.stage.width / 10)
-  var depth = side.write(studio.piece.stage.depth / 10)
+  var width = side.write(studio.piece.stage.width / cm_per_tenth)
+  var depth = side.write(studio.piece.stage.depth / cm_per_tenth)
   var fit = Fit.scale
 
   live refitted = stage_of(@width, @depth).map(stage => refit.refit(studio.piece, stage, @fit))
@@ -71,7 +71,8 @@ view RefitDialog(on.close) {
 }
 
 fn stage_of(width: Str, depth: Str) -> Stage? {
-  (Stage { width: side.read(width) * 10, depth: side.read(depth) * 10 }) catch _ { none }
+  (across, up) = (side.read(width), side.read(depth)) catch _ { return none }
+  Stage { width: across * cm_per_tenth, depth: up * cm_per_tenth }
 }
 
 fn objection(label: Str, typed: Str) -> Text? {
