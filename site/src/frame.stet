@@ -11,11 +11,17 @@ const widest = 880.0
 const deepest = 520.0
 
 // `scale` is in the picture's units to a centimeter, and `origin` is the middle of the front edge.
-pub data Frame { scale: F64, origin: Vector }
+pub data Frame { scale: F64, origin: Vector, boards: Rectangle }
+
+// Where the stage is in the picture.
+pub data Rectangle { left: F64, back: F64, wide: F64, deep: F64 }
 
 pub fn Frame.new(stage: Stage) -> Frame {
   scale = min(widest / F64(stage.width), deepest / F64(stage.depth))
-  Frame { scale, origin: Vector { x: width / 2.0, y: (height + F64(stage.depth) * scale) / 2.0 } }
+  (wide, deep) = (F64(stage.width) * scale, F64(stage.depth) * scale)
+  origin = Vector { x: width / 2.0, y: (height + deep) / 2.0 }
+  boards = Rectangle { left: origin.x - wide / 2.0, back: origin.y - deep, wide, deep }
+  Frame { scale, origin, boards }
 }
 
 pub fn Frame.to_picture(self, place: Vector) -> Vector {

@@ -8,7 +8,6 @@ import ./rules/plan { Pattern, Problem }
 import ./rules/quantities { Quantity }
 import ./rules/refusal { Refusal }
 import ./rules/room { Pass }
-import ./rules/track { mm_per_cm }
 import ./words
 
 // Such as "Rose and Gold", or "Rose’s loop".
@@ -134,7 +133,7 @@ fn is_easy_stride_too_long(piece: Piece, pattern: Pattern, file: Size) -> Bool {
   along = pattern.tracks[file].marks_along
   last_pin = piece.files[file].marks.find_last_where(it => it.pin is not none) else 0
   stride = pattern.walks(piece)[file].stride_between(along[last_pin], along[along.size - 1])
-  stride > piece.limits.stride * mm_per_cm
+  piece.limits.is_too_long(stride)
 }
 
 fn pin_before(crossing: Crossing, piece: Piece, pattern: Pattern, file: Size) -> Int? {

@@ -2,6 +2,7 @@
 import json { Json }
 import ./dance_file { DanceFile, Delay, Ribbon, Stride }
 import ./stage { Stage }
+import ./track { mm_per_cm }
 
 // Times between counts are kept in hundredths of a count.
 pub const ticks_per_count = 100
@@ -17,6 +18,9 @@ pub type Tempo = Int where slowest_tempo <= it <= fastest_tempo
 
 // `gap` is the least time between two dancers at a crossing, and `stride` is the longest step.
 pub data Limits is Json { gap: Gap = ticks_per_count, stride: Stride = 75 }
+
+// A walk's stride is in millimeters, and one that's just at the limit is allowed.
+pub fn Limits.is_too_long(self, stride: Int) -> Bool { stride > @stride * mm_per_cm }
 
 pub data Piece is Json {
   stage: Stage,

@@ -192,7 +192,7 @@ pub fn timing_problems(crossings: [Crossing], walks: [Walk], limits: Limits) -> 
   var found = List<Problem>()
   for i, walk in walks {
     stride = walk.longest_stride()
-    if stride > limits.stride * mm_per_cm { found.push(:too_long(i, stride)) }
+    if limits.is_too_long(stride) { found.push(:too_long(i, stride)) }
   }
 
   for i, crossing in crossings {

@@ -178,13 +178,20 @@ pub fn Track.place_at(self, along: Int) -> Vector {
   from.in_cm() + (to.in_cm() - from.in_cm()) * share
 }
 
-// The same place to the nearest centimeter, for a dancer who's sent to stand there. A walk is
-// rounded down, so as in a trail, she's taken to be in the middle of her millimeter.
+// A walk is rounded down, so a dancer who's so far along is taken to be in the middle of her
+// millimeter.
+fn middle_of(along: Int) -> F64 { F64(along) + 0.5 }
+
+pub fn Point.is_behind_dancer(self, along: Int) -> Bool { @along < middle_of(along) }
+
+// Where she is, in millimeters, if this is the last point that's behind her.
+pub fn Point.dancer_toward(self, next: Point, along: Int) -> Vector {
+  @place + (next.place - @place) * ((middle_of(along) - @along) / (next.along - @along))
+}
+
+// Where she is to the nearest centimeter, for a dancer who's sent to stand there.
 pub fn Track.spot_at(self, along: Int, stage: Stage) -> Spot {
-  middle = F64(along) + 0.5
-  next = min(@vertices.partition_point(it => it.point.along < middle), @vertices.size - 1)
-  (from, to) = (@vertices[next - 1].point, @vertices[next].point)
-  share = (middle - from.along) / (to.along - from.along)
-  place = (from.place + (to.place - from.place) * share) / F64(mm_per_cm)
-  stage.nearest(rounded(place.x), rounded(place.y))
+  next = min(@vertices.partition_point(it => it.point.is_behind_dancer(along)), @vertices.size - 1)
+  place = @vertices[next - 1].point.dancer_toward(@vertices[next].point, along) / F64(mm_per_cm)
+  place.rounded_to(stage)
 }

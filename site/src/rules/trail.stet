@@ -67,12 +67,8 @@ pub fn Trail.new(track: Track) -> Trail {
   points = track.vertices.map(vertex => vertex.point)
   var across = List<Place>(), up = List<Place>(), next = 1
   for along in 0..=track.vertices[points.size - 1].along {
-    // A walk is rounded down, so a dancer is taken to be in the middle of her millimeter.
-    middle = F64(along) + 0.5
-    while next < points.size - 1 and points[next].along < middle { next += 1 }
-    (from, to) = (points[next - 1], points[next])
-    share = (middle - from.along) / (to.along - from.along)
-    place = (from.place + (to.place - from.place) * share) * F64(um_per_cm / mm_per_cm)
+    while next < points.size - 1 and points[next].is_behind_dancer(along) { next += 1 }
+    place = points[next - 1].dancer_toward(points[next], along) * F64(um_per_cm / mm_per_cm)
     across.push(rounded(place.x))
     up.push(rounded(place.y))
   }

@@ -1,13 +1,12 @@
 // The bare stage, with a line every meter from the center and from the front.
-import ../frame { Frame }
+import ../frame { Frame, Rectangle }
 import ../rules/stage { Stage }
 import ../words
 
 pub view Boards(stage: Stage) {
   frame = Frame(stage)
-  (wide, deep) = (F64(stage.width) * frame.scale, F64(stage.depth) * frame.scale)
-  (left, front) = (frame.origin.x - wide / 2.0, frame.origin.y)
-  back = front - deep
+  Rectangle { left, back, wide, deep } = frame.boards
+  front = frame.origin.y
 
   <g class="boards">
     <rect class="wood" x={left} y={back} width={wide} height={deep} rx="3"/>
@@ -26,7 +25,7 @@ pub view Boards(stage: Stage) {
 }
 
 fn grid(stage: Stage, frame: Frame) -> Text {
-  (wide, deep) = (F64(stage.width) * frame.scale, F64(stage.depth) * frame.scale)
+  Rectangle { left, wide, deep, .. } = frame.boards
   var path = ""
   for meter in -(stage.width / 200)..=stage.width / 200 {
     path.add("M{frame.origin.x + F64(meter * 100) * frame.scale},{frame.origin.y}v{-deep}")
@@ -34,7 +33,7 @@ fn grid(stage: Stage, frame: Frame) -> Text {
 
   for meter in 1..=stage.depth / 100 {
     y = frame.origin.y - F64(meter * 100) * frame.scale
-    path.add("M{frame.origin.x - wide / 2.0},{y}h{wide}")
+    path.add("M{left},{y}h{wide}")
   }
 
   path

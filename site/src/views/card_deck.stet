@@ -4,7 +4,7 @@ import ../rules/cards { Cue, Dancer, Task }
 import ../rules/dance_file { letter }
 import ../rules/edits
 import ../rules/piece { ticks_per_count }
-import ../rules/track { mm_per_cm }
+import ../rules/track
 import ../studio
 import ../words
 import ./miniature { Miniature }
@@ -137,7 +137,7 @@ fn title_of(dancer: Dancer) -> Text { "{dancer.ribbon.label} {dancer.place + 1}"
 fn warning(task: Task) -> Text? {
   match task {
     :cross(crossing, _, _) | :stand(crossing) if studio.is_too_close(crossing) => "Too close"
-    :reach(_, stride) | :exit(_, stride) if stride > studio.piece.limits.stride * mm_per_cm =>
+    :reach(_, stride) | :exit(_, stride) if studio.piece.limits.is_too_long(stride) =>
       "Too long"
     else => none
   }

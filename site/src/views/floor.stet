@@ -3,7 +3,7 @@ import ../casting
 import ../frame { Frame }
 import ../gestures
 import ../playback
-import ../rules/track { Track, mm_per_cm }
+import ../rules/track { Track }
 import ../rules/walk { Walk }
 import ../shaping
 import ../studio
@@ -64,8 +64,8 @@ pub view Floor() {
 
 // A file's curve has a dot for each footfall. Those that end too long a stride stand out.
 view Curve(track: Track, walk: Walk) {
-  limit = studio.piece.limits.stride * mm_per_cm
-  too_long = walk.footfalls.filter(along => walk.stride_into(along) > limit)
+  limits = studio.piece.limits
+  too_long = walk.footfalls.filter(along => limits.is_too_long(walk.stride_into(along)))
 
   points = @fit.points(track)
 

@@ -3,7 +3,6 @@ import fields
 import extra/data_table { column }
 import ../rules/cards
 import ../rules/dance_file { letter }
-import ../rules/track { mm_per_cm }
 import ../studio
 import ../words
 import ./pins { PinField }
@@ -27,7 +26,7 @@ pub view Marks(index: Size) {
         "count" if row.mark == 0 => "Enters on {studio.piece.files[index].entry()}"
         "count" => <PinField file={index} mark={row.mark} label="Count at {letter(row.mark)}"/>
         else => if row.mark > 0 {
-          <span class.danger={row.stride > studio.piece.limits.stride * mm_per_cm}>
+          <span class.danger={studio.piece.limits.is_too_long(row.stride)}>
             {words.stride(row.stride)}
           </span>
         }

@@ -1,6 +1,6 @@
 // A small drawing of a floor pattern. If one file is singled out, it has its marks, and the rest
 // are faint. Each spot at which a dancer `holds` has a ring, with the hold's first count.
-import ../frame { Frame }
+import ../frame { Frame, Rectangle }
 import ../labels { Label, Labels, mark_radius, ring_radius, spot_radius }
 import ../rules/cards { Cue }
 import ../rules/dance_file { DanceFile, letter }
@@ -17,8 +17,7 @@ pub view Miniature(
   holds: List<Cue> = [],
 ) {
   fit = Frame(piece.stage)
-  (wide, deep) = (F64(piece.stage.width) * fit.scale, F64(piece.stage.depth) * fit.scale)
-  (left, back) = (fit.origin.x - wide / 2.0, fit.origin.y - deep)
+  Rectangle { left, back, wide, deep } = fit.boards
   audience = fit.origin + Vector { y: 28.0 }
 
   <svg viewBox="0 0 {frame.width} {frame.height}" role="img" aria-label={label}>
