@@ -89,9 +89,6 @@ test "nobody is sent head on along a diagonal until the other has left it" {
     expect captions(tab) == tiles([(16, "Collision")])
   }
 
-  tab.click("Find the best entries")
-  expect tab.is_visible("No mix of delays up to 15 counts keeps to the limits.")
-
   enter(tab, "Cue", "21")
   expect captions(tab) == tiles([(1, "Collision"), (15, "Clear")])
   expect tab.texts(css(".tile.best strong")) == ["+1"]
@@ -123,7 +120,7 @@ test "a tile that's refused for a gap gives the tightest, and its tip names that
 }
 
 // Three counts apart, one of Rose's dancers is always within a count of one of Gold's.
-test "a zipper in which dancers would brush isn't offered, starred or found" {
+test "a zipper in which dancers would brush isn't offered or starred" {
   tab = open_with(plain_x(3))
   brush = "Brush 22 cm"
   expect captions(tab) == tiles([
@@ -140,11 +137,6 @@ test "a zipper in which dancers would brush isn't offered, starred or found" {
     == "Enter on count 6. Rose 3 and Gold 1 brush, only 22 cm apart."
   tab.fire_event("Delay 1: {brush}", "click")
   expect tab.texts(css(".tile[aria-pressed=true] strong")) == ["+0"]
-
-  tab.click("Find the best entries")
-  expect tab.has_text(css(".toast"), "The best entries are Rose on 1, Gold on 9.")
-  expect verdict(tab)[0] == "Safe, but not a zipper"
-  expect tab.texts(css(".closest")) == ["Rose 3 and Gold 1 pass 44 cm apart."]
 }
 
 test "an X with 4 counts between dancers has zippers with room, and the star is on one" {
@@ -273,8 +265,6 @@ test "nobody is sent through a crossing while a dancer holds on it" {
   tab = open_with(piece_of([holding(rose_across(), 13, 8), gold_down()]))
   expect captions(tab) == tiles([(11, "Collision"), (3, "Zipper"), (1, "Collision"), (1, "Clear")])
   expect tab.texts(css(".tile.best strong")) == ["+12"]
-  tab.click("Find the best entries")
-  expect tab.has_text(css(".toast"), "The best entries are Rose on 2, Gold on 14.")
 }
 
 // Rose holds on a corner between two of her curve's segments, or else between two corners.

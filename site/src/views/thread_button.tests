@@ -2,7 +2,10 @@ import test_tabs { BrowserTab, css, role }
 import ../examples { Example }
 import ../page_helpers { captions, enter, offered, open_refit, open_with, saved, tiles, verdict }
 import ../rules/dance_file { DanceFile, Mark, Ribbon, Spacing }
-import ../rules/helpers { diagonal, head_on, mark, piece_of, plus_sign, soloist, trio }
+import ../rules/helpers {
+  diagonal, gold_down, head_on, holding, mark, piece_of, plain_x, plus_sign, rose_across, soloist,
+  trio,
+}
 import ../rules/piece { Piece }
 import ../rules/stage { Stage }
 
@@ -59,6 +62,28 @@ test "soloists whom a refit sends head on are held back until they have room" {
   tab.click("Find the best entries")
   expect tab.has_text(css(".toast"), "The best entries are Rose on 7, Gold on 1.")
   expect tab.texts(css(".closest")) == ["Rose 1 and Gold 1 pass 61 cm apart."]
+}
+
+// Rose is on the diagonal from count 1 to count 21.
+test "the search sends nobody head on along a diagonal that takes longer than any delay" {
+  gold = soloist(:gold, [mark(400, 100), mark(0, 400), mark(-400, 700)])
+  tab = open_with(piece_of([soloist(:rose, diagonal()), gold]))
+  tab.click("Find the best entries")
+  expect tab.is_visible("No mix of delays up to 15 counts keeps to the limits.")
+}
+
+test "the search passes over a zipper in which dancers would brush" {
+  tab = open_with(plain_x(3))
+  tab.click("Find the best entries")
+  expect tab.has_text(css(".toast"), "The best entries are Rose on 1, Gold on 9.")
+  expect verdict(tab)[0] == "Safe, but not a zipper"
+  expect tab.texts(css(".closest")) == ["Rose 3 and Gold 1 pass 44 cm apart."]
+}
+
+test "the search sends nobody through a crossing while a dancer holds on it" {
+  tab = open_with(piece_of([holding(rose_across(), 13, 8), gold_down()]))
+  tab.click("Find the best entries")
+  expect tab.has_text(css(".toast"), "The best entries are Rose on 2, Gold on 14.")
 }
 
 fn four(ribbon: Ribbon, spacing: Spacing, take marks: List<Mark>) -> DanceFile {
