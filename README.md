@@ -280,7 +280,7 @@ Chromium, `stet prove` proves the claims, and `stet release` writes the site to 
   typing begins, ends and is taken back.
 - A change that's refused fails with a `Refusal`, from rules/edits or rules/quantities. `reasons.refusal`
   has its sentence, and `studio.attempt` shows it.
-- Tests are beside what they test. They share page_helpers.tests, number_fields.tests and
+- Tests are filed by what they test. They share page_helpers.tests, number_fields.tests and
   rules/helpers.tests, and the models of the floor are in rules/collisions.tests and rules/tangles.tests.
 
 The page uses Stet's look, data_table, undo, uploads, icons, dialog, menus, tabs, toasts, tooltips and

@@ -137,8 +137,7 @@ fn title_of(dancer: Dancer) -> Text { "{dancer.ribbon.label} {dancer.place + 1}"
 fn warning(task: Task) -> Text? {
   match task {
     :cross(crossing, _, _) | :stand(crossing) if studio.is_too_close(crossing) => "Too close"
-    :reach(_, stride) | :exit(_, stride) if studio.piece.limits.is_too_long(stride) =>
-      "Too long"
+    :reach(_, stride) | :exit(_, stride) if studio.piece.limits.is_too_long(stride) => "Too long"
     else => none
   }
 }
